@@ -1,0 +1,42 @@
+# Notes
+
+## Open questions
+The brief is silent on these. Each says what the app does today.
+
+- **When is "an evening"?** It's a calendar day in the street's time zone that turns over at 4 a.m., so a look at 11:59 p.m. and one at 12:01 a.m. are the same evening. The organizer chooses the hour, and isn't made to wait for dusk.
+- **What may the notebook take for granted?** Only two things: the street is dark when every switch is off, and no switch flips a bulb on its own house. It doesn't reason from how the app tends to deal, or from the fact that the target can be made.
+- **May it predict part of the street?** Yes, a house at a time. A house that the evenings don't determine exactly gets question marks, and there's a prediction for the street only when every house has one.
+- **What if a household stops playing?** Nobody may set its switches for it, so the organizer gives the puzzle up, removes the household and deals again.
+
+## Rules that always hold
+1. The target can always be made with the switches that were dealt.
+2. Only someone who lives in a household can set its switches. The organizer and the site's admins can't.
+3. The notebook predicts a pattern only when past evenings determine it exactly, and does so whenever they do.
+4. A street gets one look each evening, even if a new puzzle is dealt, and only its organizer can reveal it.
+5. A look shows just what the switches make, as they were set at that moment. It's never changed afterward.
+6. Nobody sees the wiring until the puzzle is over, not even the organizer, and it never changes.
+7. A switch only flips bulbs on other houses.
+8. Nobody is moved into a household by someone else, and nobody lives in two on one street.
+9. Only a street's organizer and the people who live on it can see anything of it. Someone with an invitation sees the names of the street, its organizer and the household that invited them.
+
+## Who may do what
+- **A visitor** can read how to play, and practice on a pretend street.
+- **Anyone with an account** can start a street, and is then its organizer.
+- **The organizer** invites households, removes them, deals a puzzle, reveals each evening, gives a puzzle up, hands the job to a neighbor, and deletes the street. They may have a household too.
+- **A neighbor** sets their household's switches, says that it's ready, renames it, invites housemates, and moves out.
+- **Both** see everyone's switches and the notebook, and write messages and plans to the street.
+- **The site's admins and staff** manage accounts, and have no rights on any street.
+
+## Other rules
+- A street has up to 12 households, and needs two for a puzzle. Each house has five bulbs, and every household gets the same number of switches, from two to four.
+- Each switch flips two or three bulbs. Just one setting makes the target, and it has a switch on in every household.
+- A puzzle is solved when a look shows the target. A prediction of it isn't enough.
+- The street's link starts a new household. Only a household's own link lets someone into it, and only the people who live there see that. Either can be replaced, which ends the old one.
+- A household that moves in during a puzzle watches until the next deal.
+- A household that holds switches in the running puzzle can't be removed, and its last person can't move out.
+- A household's first person can remove its later ones. Whenever someone leaves a household, its link is replaced, and so is the street's if they were removed.
+- "Ready" is only a signal, and each look clears it. The organizer needn't wait for it.
+- A reveal is refused if a switch has moved since the organizer saw it, so that the one look isn't spent by surprise.
+- A street's time zone can't be changed, since that could buy a second look.
+- A plan is only a suggestion. Each household still sets its own switches.
+- The street shows its 50 newest messages.
