@@ -1,0 +1,46 @@
+// The first screen has someone's streets, and a form to start another.
+import locale
+import ../../src/streets { ListedStreet }
+import ./layout { Field, Shell }
+
+view Home() at "/" in Shell {
+  live my_streets = await Server.streets.mine()
+
+  <h1>"Your streets"</h1>
+  <div class="columns top">
+    <div class="wide stack">
+      for street in @my_streets { <StreetCard street={street}/> }
+      if @my_streets.is_empty() {
+        <div class="empty">
+          <h2>"You aren't on a street yet"</h2>
+          <p>"Open the link that your organizer sent you, or start a street of your own."</p>
+        </div>
+      }
+    </div>
+    <NewStreetForm/>
+  </div>
+}
+
+view StreetCard(street: ListedStreet) {
+  <div class="card street-card"><h2>{street.name}</h2></div>
+}
+
+view NewStreetForm() {
+  var zone = locale.zone_name() else "UTC"
+
+  <form class="card" on.submit={_ = await Server.streets.start(form)}>
+    <hgroup>
+      <h2>"Start a street"</h2>
+      <p>"You'll invite the households, deal the switches and reveal each evening."</p>
+    </hgroup>
+    <Field label="Street name" name="name" placeholder="Juniper Lane" required autocomplete="off"/>
+    <Field
+      label="Time zone"
+      hint="It says when one evening ends, and can't be changed."
+      name="zone"
+      value={@zone}
+      required
+    />
+    <button class="primary">"Start the street"</button>
+  </form>
+}

@@ -1,0 +1,32 @@
+// Starting a street, and listing someone's streets.
+import calls
+import tzdata
+import server/backend { Tx, User }
+import ./state { State }
+
+pub type PlaceName = state.PlaceName
+
+pub data ListedStreet { key id: Text, name: Text }
+
+export query mine(user: User, db: State) -> List<ListedStreet> {
+  db.streets
+    .all_with_key(it => it.organizer, user.id)
+    .map(row => ListedStreet { id: row.key(), name: row.value().name })
+}
+
+// Returns the new street's id.
+export mutation start(
+  user: User,
+  edit db: State,
+  edit tx: Tx,
+  name: PlaceName,
+  zone: Text,
+) -> Text {
+  if tzdata.load(zone) is none {
+    fail calls.invalid("Enter a time zone such as America/Chicago.", field: "zone")
+  }
+
+  id = tx.new_id()
+  db.streets.insert(id, state.Street { name, organizer_id: user.id, zone, invitation: tx.new_id() })
+  id
+}
