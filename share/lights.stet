@@ -1,0 +1,79 @@
+// How switches and bulbs are numbered, and what a wiring does. A set of switches or of bulbs is
+// one bit for each, so that flipping is an exclusive or.
+
+pub const max_houses = 12
+pub const max_switches_each = 4
+pub const bulbs_per_house = 5
+
+// A house's place in the street, counted from the left.
+pub type House = Int where 0 <= it < max_houses
+
+// Each house has four places for switches, whether or not they're all dealt.
+pub type Switch = Int where 0 <= it < max_houses * max_switches_each
+pub type Bulb = Int where 0 <= it < max_houses * bulbs_per_house
+
+// A bulb's place on its house.
+pub type Socket = Int where 0 <= it < bulbs_per_house
+
+pub type Bit = Int where 0 <= it < 64
+pub type Switches = u64
+pub type Bulbs = u64
+
+pub type HouseCount = Int where 2 <= it <= max_houses
+pub type HandSize = Int where 2 <= it <= max_switches_each, "Choose from two to four switches."
+
+// How big a puzzle is.
+pub data Shape { houses: HouseCount, switches_each: HandSize }
+
+// What the street saw on one evening.
+pub data Look { switches: Switches, lit: Bulbs }
+
+pub fn only(place: Bit) -> u64 { u64(1) << place }
+
+pub fn has(set: u64, place: Bit) -> Bool { (set & only(place)) != 0 }
+
+pub fn switches_at(house: House) -> Switches { u64(0b1111) << (house * max_switches_each) }
+
+pub fn bulbs_at(house: House) -> Bulbs { u64(0b11111) << (house * bulbs_per_house) }
+
+pub fn house_of(switch: Switch) -> House { switch / max_switches_each }
+
+pub fn bulb_at(house: House, place: Socket) -> Bulb { house * bulbs_per_house + place }
+
+// The switches that one house is dealt.
+pub fn Shape.hand(self, house: House) -> List<Switch> {
+  List.filled_by(@switches_each, place => Switch(house * max_switches_each + place))
+}
+
+pub fn Shape.all_houses(self) -> List<House> { List.filled_by(@houses, house => House(house)) }
+
+pub fn Shape.all_switches(self) -> List<Switch> { @all_houses().flat_map(house => @hand(house)) }
+
+// The same switches, as a set.
+pub fn Shape.dealt(self) -> Switches {
+  one_hand = only(@switches_each) - 1
+  (one_hand *% 0x1111_1111_1111) & (only(@houses * max_switches_each) - 1)
+}
+
+pub fn Shape.all_bulbs(self) -> Bulbs { only(@houses * bulbs_per_house) - 1 }
+
+// The bulbs that each switch flips.
+pub type Wiring = List<Bulbs> where it.size == max_houses * max_switches_each
+
+// Starting from a dark street, each switch that's on flips its bulbs.
+pub fn lit_by(wiring: Wiring, on: Switches) -> Bulbs {
+  var lit: Bulbs = 0
+  for switch, bulbs in wiring {
+    if has(on, switch) { lit ^= bulbs }
+  }
+
+  lit
+}
+
+pub fn only_reaches_neighbors(wiring: Wiring) -> Bool {
+  for switch, bulbs in wiring {
+    if (bulbs & bulbs_at(house_of(switch))) != 0 { return false }
+  }
+
+  true
+}
