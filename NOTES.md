@@ -34,7 +34,7 @@ The brief is silent on these. Each says what the app does today.
 - The street's link starts a new household. Only a household's own link lets someone into it, and only the people who live there see that. Either can be replaced, which ends the old one.
 - A household that moves in during a puzzle watches until the next deal.
 - A household that holds switches in the running puzzle can't be removed, and its last person can't move out.
-- A household's first person can remove its later ones. Whenever someone leaves a household, its link is replaced, and so is the street's if they were removed.
+- A household's first person can remove its later ones. Whenever someone leaves a household, its link is replaced. The street's is replaced when a household is removed, or the organizer changes.
 - "Ready" is only a signal, and each look clears it. The organizer needn't wait for it.
 - A reveal is refused if a switch has moved since the organizer saw it, so that the one look isn't spent by surprise.
 - A street's time zone can't be changed, since that could buy a second look.

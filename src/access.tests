@@ -1,7 +1,8 @@
 import server/access_test { Customer }
-import server/scenarios { anonymous }
+import server/scenarios { TestClient, anonymous }
 import server/two_worlds
 import ./account { joined, signed_in }
+import ./households { housemate, moved_in, street_code }
 import ./main { play }
 import ./people { invited }
 import ./streets
@@ -14,6 +15,9 @@ test "each route keeps users apart" with scenarios {
   access_test.run(play, set_up_users, [
     :shared("/_calls/account/join"),
     :shared("/_calls/reset/*"),
+    :shared_input("POST /_calls/households/invitation", "code"),
+    :shared_input("POST /_calls/households/move_in", "code"),
+    :shared_input("POST /_calls/households/join", "code"),
   ])
 }
 
@@ -46,7 +50,7 @@ fn set_up_users(name: Str) -> Customer {
   expect signed_out.post("/_calls/sign_out", "").status() == 204
   ((clerk, _), (leaver, leaver_id)) =
     (invited("clerk-{name}", :staff), invited("left-{name}", :staff))
-  _ = user.send(Server.streets.start("{name} street", "UTC"))
+  set_up_street(user, name)
   Customer {
     people: [user],
     staff: [copy admin, copy clerk],  // They may see every user's data.
@@ -54,4 +58,12 @@ fn set_up_users(name: Str) -> Customer {
     refused: [(signed_out, "/_calls/account/my_name"), (clerk, only_for_admins)],
     leavers: [(leaver, admin.new_call(Server.people.set_disabled(leaver_id, true)))],
   }
+}
+
+// The user organizes a street and lives on it, with a housemate and a neighbor.
+fn set_up_street(user: TestClient, name: Str) {
+  id = user.send(Server.streets.start("{name} street", "UTC"))
+  _ = user.send(Server.households.move_in(street_code(user, id), "{name} house"))
+  _ = housemate(user, id, "mate-{name}")
+  _ = moved_in(user, id, "neighbor-{name}", "next to {name}")
 }

@@ -32,3 +32,10 @@ test "only its organizer can start, change or delete a street" {
   expect not is_allowed("ann", db => db.streets.remove("elm"))
   expect not is_allowed("ann", db => db.streets.put("oak", Street { ..elm("bo"), invitation: "" }))
 }
+
+fn living_at(household_id: Str) -> Resident { Resident { household_id, since: Moment.epoch() } }
+
+test "nobody is moved into a household by someone else" {
+  expect is_allowed("cy", db => db.residents.put(("elm", "cy"), living_at("ashes")))
+  expect not is_allowed("olive", db => db.residents.put(("elm", "cy"), living_at("ashes")))
+}

@@ -2,6 +2,7 @@
 import calls
 import tzdata
 import server/backend { Tx, User }
+import ./access
 import ./state { State }
 
 pub type PlaceName = state.PlaceName
@@ -9,9 +10,8 @@ pub type PlaceName = state.PlaceName
 pub data ListedStreet { key id: Text, name: Text }
 
 export query mine(user: User, db: State) -> List<ListedStreet> {
-  db.streets
-    .all_with_key(it => it.organizer, user.id)
-    .map(row => ListedStreet { id: row.key(), name: row.value().name })
+  access.streets_of(db, user)
+    .map(viewer => ListedStreet { id: viewer.street_id, name: viewer.street.name })
 }
 
 // Returns the new street's id.

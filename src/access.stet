@@ -1,0 +1,89 @@
+// Who may see and do what. Queries and mutations get their rows from these functions, and don't
+// test the user themselves.
+import calls
+import server/backend { User }
+import ./state { Household, State, Street }
+
+// Someone who organizes a street or lives on it. Only this module can make one.
+pub check Viewer {
+  pub readonly id: Text,
+  pub readonly street_id: Text,
+  pub readonly street: Street,
+  pub readonly household_id: Text?,
+}
+
+// A stranger is told the same as if there were no such street.
+pub fn viewer(db: State, user: User, street_id: Str) -> Viewer {
+  // Everyone on the street gets in, and nobody else does.
+  claim succeeds
+    == (db.streets.row(street_id) is some(saved)
+      and (saved.organizer_id == user.id or db.residents.row((street_id, user.id)) is not none))
+
+  household_id = db.household_of(street_id, user.id)
+  if db.streets.get(street_id) is some(street)
+      and (street.organizer_id == user.id or household_id is not none) {
+    return Viewer { id: user.id, street_id, street, household_id }
+  }
+
+  fail calls.not_found("That street has been deleted, or you aren't on it.")
+}
+
+pub fn Viewer.is_organizer(self) -> Bool { @street.organizer_id == @id }
+
+pub fn organizer(db: State, user: User, street_id: Str) -> Viewer {
+  found = viewer(db, user, street_id)
+  if not found.is_organizer() { fail calls.forbidden("Only the organizer can do that.") }
+  found
+}
+
+pub fn streets_of(db: State, user: User) -> List<Viewer> {
+  organized = db.streets.all_with_key(it => it.organizer, user.id).keys()
+  lived_on = db.residents.all_with_key(it => it.user, user.id).keys().map(key => copy key.0)
+  Set.of(organized + lived_on).keys().sorted().map(street_id => viewer(db, user, street_id))
+}
+
+// ## Households
+
+// Returns the id of the viewer's household.
+pub fn Viewer.home(self) -> Text {
+  @household_id else fail calls.forbidden("You don't have a household on this street.")
+}
+
+// Whoever has been in a household longest can remove the others, in case its link gets out.
+pub fn Viewer.may_remove(self, db: State, person_id: Str) -> Bool {
+  people = db.people_in(@street_id, @household_id else return false)
+  people.first() == @id and person_id != @id and people.has(person_id)
+}
+
+pub fn Viewer.check_may_remove(self, db: State, person_id: Str) {
+  if not @may_remove(db, person_id) {
+    fail calls.forbidden("Only a household's first person can remove someone who lives there.")
+  }
+}
+
+// ## Invitations
+
+pub fn Viewer.street_invitation(self) -> Text? {
+  if @is_organizer() { @street.invitation } else { none }
+}
+
+// The organizer doesn't get other households' links, which would let them set those switches.
+pub fn Viewer.household_invitation(self, db: State) -> Text? {
+  db.households.get((@street_id, try @household_id))?.invitation
+}
+
+// What a link lets its holder into. `household` has an id too, and is none for the street's link.
+pub data Invited { street_id: Text, street: Street, household: (Text, Household)? }
+
+pub fn opened_by(db: State, code: Str) -> Invited {
+  if db.streets.find(it => it.invitation, code) is some((street_id, street)) {
+    return Invited { street_id, street, household: none }
+  }
+
+  if db.households.find(it => it.invitation, code) is some(((street_id, id), household))
+      and db.streets.get(street_id) is some(street) {
+    return Invited { street_id, street, household: (id, household) }
+  }
+
+  fail calls.not_found("That invitation no longer works. Ask for a new link.")
+}

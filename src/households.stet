@@ -1,0 +1,156 @@
+// Who lives on a street, and how they move in and out.
+import calls
+import server/backend { Tx, User }
+import ../share/lights { max_houses }
+import ./access { Viewer }
+import ./account
+import ./state { Resident, State }
+
+pub type PlaceName = state.PlaceName
+
+pub data Neighbor { key id: Text, name: Text, is_me: Bool, may_remove: Bool }
+pub data Household { key id: Text, name: PlaceName, people: List<Neighbor>, is_mine: Bool }
+
+// Each link's code is only there for those who may hand it out.
+pub data Neighborhood {
+  households: List<Household>,
+  street_invitation: Text?,
+  household_invitation: Text?,
+}
+
+export query list(user: User, db: State, street_id: Text) -> Neighborhood {
+  viewer = access.viewer(db, user, street_id)
+  Neighborhood {
+    households: db.households.all().under(street_id).map(row => Household {
+      id: row.key().1,
+      name: row.value().name,
+      people: neighbors_in(db, viewer, row.key().1),
+      is_mine: viewer.household_id == row.key().1,
+    }),
+    street_invitation: viewer.street_invitation(),
+    household_invitation: viewer.household_invitation(db),
+  }
+}
+
+fn neighbors_in(db: State, viewer: Viewer, household_id: Str) -> List<Neighbor> {
+  db.people_in(viewer.street_id, household_id).map(id => Neighbor {
+    id,
+    name: account.name_of(db, id),
+    is_me: id == viewer.id,
+    may_remove: viewer.may_remove(db, id),
+  })
+}
+
+// ## Moving in
+
+// `household` is none if the link is for a new one. `my_street_id` is only there for someone who
+// already lives on the street.
+pub data Invitation { street: Text, organizer: Text, household: Text?, my_street_id: Text? }
+
+export query invitation(user: User, db: State, code: Text) -> Invitation {
+  invited = access.opened_by(db, code)
+  Invitation {
+    street: invited.street.name,
+    organizer: account.name_of(db, invited.street.organizer_id),
+    household: invited.household.map(((_, household)) => Text(household.name)),
+    my_street_id: db.household_of(invited.street_id, user.id).map(_ => copy invited.street_id),
+  }
+}
+
+// Starts a household by the street's link, and returns the street's id.
+export mutation move_in(
+  user: User,
+  edit db: State,
+  edit tx: Tx,
+  code: Text,
+  name: PlaceName,
+) -> Text {
+  access.Invited { street_id, household, .. } = access.opened_by(db, code)
+  if household is not none { fail calls.invalid("That link is for joining a household.") }
+  if db.households.count_under(street_id) >= max_houses {
+    fail calls.invalid("The street's {max_houses} houses are taken. Ask one for its own link.")
+  }
+
+  id = tx.new_id()
+  settle(edit db, tx, street_id, id)
+  db.households.insert((street_id, id), state.Household { name, invitation: tx.new_id() })
+  street_id
+}
+
+// Joins a household by its own link, and returns the street's id.
+export mutation join(user: User, edit db: State, edit tx: Tx, code: Text) -> Text {
+  access.Invited { street_id, household, .. } = access.opened_by(db, code)
+  (id, _) = household else fail calls.invalid("That link is for starting a household.")
+  settle(edit db, tx, street_id, id)
+  street_id
+}
+
+fn settle(edit db: State, tx: Tx, street_id: Str, household_id: Str) {
+  if db.residents.has((street_id, tx.user_id)) {
+    fail calls.invalid("You already live on this street.")
+  }
+
+  db.residents.insert((street_id, tx.user_id), Resident { household_id, since: tx.now })
+}
+
+// ## A household's own affairs
+
+export mutation rename(
+  user: User,
+  edit db: State,
+  street_id: Text,
+  name: calls.Edit<PlaceName>,
+) -> PlaceName {
+  key = (street_id, access.viewer(db, user, street_id).home())
+  var household = db.households.get(key) else panic("a resident's household exists")
+  household.name = name.over(household.name)
+  db.households.put(key, household)
+  household.name
+}
+
+export mutation replace_link(user: User, edit db: State, edit tx: Tx, street_id: Text) {
+  change_locks(edit db, edit tx, street_id, access.viewer(db, user, street_id).home())
+}
+
+fn change_locks(edit db: State, edit tx: Tx, street_id: Str, id: Str) {
+  code = tx.new_id()
+  _ = db.households.update((street_id, id), household => { household.invitation = code })
+}
+
+// ## Moving out
+
+// The household goes with its last person.
+export mutation move_out(user: User, edit db: State, edit tx: Tx, street_id: Text) {
+  id = access.viewer(db, user, street_id).home()
+  db.residents.remove((street_id, user.id))
+  if db.people_in(street_id, id).is_empty() {
+    db.households.remove((street_id, id))
+  } else {
+    change_locks(edit db, edit tx, street_id, id)
+  }
+}
+
+export mutation remove_person(
+  user: User,
+  edit db: State,
+  edit tx: Tx,
+  street_id: Text,
+  person_id: Text,
+) {
+  viewer = access.viewer(db, user, street_id)
+  viewer.check_may_remove(db, person_id)
+  db.residents.remove((street_id, person_id))
+  change_locks(edit db, edit tx, street_id, viewer.home())
+}
+
+// The street's link is replaced too, or they could move straight back in.
+export mutation remove(user: User, edit db: State, edit tx: Tx, street_id: Text, id: Text) {
+  viewer = access.organizer(db, user, street_id)
+  if not db.households.has((street_id, id)) {
+    fail calls.not_found("That household has already left.")
+  }
+
+  for person_id in db.people_in(street_id, id) { db.residents.remove((street_id, person_id)) }
+  db.households.remove((street_id, id))
+  db.streets.put(street_id, state.Street { ..viewer.street, invitation: tx.new_id() })
+}
