@@ -32,6 +32,10 @@ pub fn only(place: Bit) -> u64 { u64(1) << place }
 
 pub fn has(set: u64, place: Bit) -> Bool { (set & only(place)) != 0 }
 
+pub fn with_switch(on: Switches, switch: Switch, is_on: Bool) -> Switches {
+  if is_on { on | only(switch) } else { on & ~only(switch) }
+}
+
 pub fn switches_at(house: House) -> Switches { u64(0b1111) << (house * max_switches_each) }
 
 pub fn bulbs_at(house: House) -> Bulbs { u64(0b11111) << (house * bulbs_per_house) }

@@ -2,7 +2,9 @@
 // test the user themselves.
 import calls
 import server/backend { User }
-import ./state { Household, State, Street }
+import server/private_rows
+import ../share/lights { Switch, Wiring }
+import ./state { Household, Puzzle, State, Street }
 
 // Someone who organizes a street or lives on it. Only this module can make one.
 pub check Viewer {
@@ -59,6 +61,30 @@ pub fn Viewer.check_may_remove(self, db: State, person_id: Str) {
   if not @may_remove(db, person_id) {
     fail calls.forbidden("Only a household's first person can remove someone who lives there.")
   }
+}
+
+// ## Puzzles
+
+pub fn Viewer.check_holds(self, puzzle: Puzzle, switch: Switch) {
+  if @household_id is some(id)
+      and puzzle.house_of(id) is some(house)
+      and puzzle.shape.hand(house).has(switch) {
+    return
+  }
+
+  fail calls.forbidden("Only a switch's own household can set it.")
+}
+
+// This is the only way that a wiring reaches anyone.
+pub fn Viewer.finished_wiring(self, db: State, number: Int) -> Wiring? {
+  claim if result is not none {
+    db.puzzles.row((@street_id, number)) is some(ended) and ended.outcome is not :running
+  }
+
+  puzzle = try db.puzzles.get((@street_id, number))
+  if puzzle.outcome is :running { return none }
+  stored = try db.tangles.get((@street_id, number))
+  stored.read(private_rows.read_as(@street_id))?.wiring
 }
 
 // ## Invitations

@@ -6,6 +6,8 @@ import ./households { housemate, moved_in, street_code }
 import ./main { play }
 import ./people { invited }
 import ./streets
+import ./puzzles
+import ./switches
 
 // This fails if a user can see or change what's another's, or use what's only for staff. It finds
 // each export by itself, so keep it when you replace the example. If the app is meant to share
@@ -66,4 +68,10 @@ fn set_up_street(user: TestClient, name: Str) {
   _ = user.send(Server.households.move_in(street_code(user, id), "{name} house"))
   _ = housemate(user, id, "mate-{name}")
   _ = moved_in(user, id, "neighbor-{name}", "next to {name}")
+  households = user.send(Server.households.list(id)).households.map(it => copy it.id)
+  user.send(Server.puzzles.deal(id, calls.Seen.of(households), 2))
+  user.send(Server.puzzles.give_up(id, 1))
+  user.send(Server.puzzles.deal(id, calls.Seen.of(households), 2))
+  user.send(Server.switches.set(0, true, id, 2))
+  _ = moved_in(user, id, "late-{name}", "across from {name}")
 }

@@ -124,7 +124,7 @@ export mutation move_out(user: User, edit db: State, edit tx: Tx, street_id: Tex
   id = access.viewer(db, user, street_id).home()
   db.residents.remove((street_id, user.id))
   if db.people_in(street_id, id).is_empty() {
-    db.households.remove((street_id, id))
+    close_house(edit db, street_id, id)
   } else {
     change_locks(edit db, edit tx, street_id, id)
   }
@@ -151,6 +151,17 @@ export mutation remove(user: User, edit db: State, edit tx: Tx, street_id: Text,
   }
 
   for person_id in db.people_in(street_id, id) { db.residents.remove((street_id, person_id)) }
-  db.households.remove((street_id, id))
+  close_house(edit db, street_id, id)
   db.streets.put(street_id, state.Street { ..viewer.street, invitation: tx.new_id() })
+}
+
+// Nobody could set an empty house's switches, and the target would be out of reach.
+fn close_house(edit db: State, street_id: Str, id: Str) {
+  if db.running_puzzle(street_id)?.house_of(id) is not none {
+    fail calls.invalid(
+      "The puzzle needs this household's switches, so it has to be solved or given up first."
+    )
+  }
+
+  db.households.remove((street_id, id))
 }

@@ -1,8 +1,12 @@
-// What the server saves, and the rules that every change has to follow. Rows are held in memory,
-// and each change is synced to a log on disk before the reply is sent.
+// What the server saves. rules.stet has the rules that every change has to follow.
+part rules
+
 import server/members
+import server/private_rows { Private }
 import server/saved_state
 import server/store
+import ../share/dealing { Tangle }
+import ../share/lights { Bulbs, House, Shape, Switches }
 import ./roles { Role }
 
 // A form shows the message that follows each `where`.
@@ -44,6 +48,25 @@ pub ResidentIndexes is store.Indexes<(Text, Text), Resident> {
   fn add_keys(edit self, key: (Text, Text), _resident: Resident) { @user.add(key.1) }
 }
 
+// A house in a puzzle. It keeps the household's name, in case they move out afterward.
+pub data Lot { household_id: Text, name: PlaceName }
+
+pub type Outcome = running | solved | given_up
+
+// All of a puzzle that the street may see.
+pub data Puzzle { shape: Shape, lots: List<Lot>, target: Bulbs, outcome: Outcome = :running }
+  where lots.size == shape.houses
+
+pub fn Puzzle.house_of(self, household_id: Str) -> House? {
+  @lots.find_where(lot => lot.household_id == household_id).map(place => House(place))
+}
+
+// How a household has set its switches.
+pub data Hand { on: Switches = 0 }
+
+// A street's id, a puzzle's number and a household's id.
+pub type HandKey = (Text, Int, Text)
+
 // Apart from `names`, each table's key begins with a street's id.
 pub type State {
   // By user id. Show these to others, and not email addresses.
@@ -57,6 +80,13 @@ pub type State {
   // By user id, so nobody can live in two households on one street.
   pub residents: store.Table<(Text, Text), Resident, store.InMemory, ResidentIndexes> =
     store.Table(),
+
+  // By number, from 1.
+  pub puzzles: store.Table<(Text, Int), Puzzle> = store.Table(),
+  pub tangles: store.Table<(Text, Int), Private<Tangle>> = store.Table(),
+
+  // A household that has no row has left its switches off.
+  pub hands: store.Table<HandKey, Hand> = store.Table(),
 }
 
 pub State is store.Tables
@@ -72,35 +102,6 @@ pub const store_options: saved_state.Options = saved_state.Options {
   },
 }
 
-pub State is saved_state.Stored {
-  keeps_members = true
-  keeps_jobs = true
-  staff_role = Role.staff.rank()  // The lowest rank for an export that takes `Staff`.
-
-  // This runs after every change, and nothing is saved if a rule is broken.
-  fn rules(before: State, after: State, edit tx: saved_state.Tx) {
-    State { names, streets, households: _, residents } = after
-
-    only_own_name = names.all_changes(before.names, (member_id, _, _) => member_id == tx.user_id)
-    tx.guard_rule(
-      "only staff can set someone else's name",
-      only_own_name or tx.role >= Role.staff.rank(),
-    )
-
-    only_organizer = streets.all_changes(before.streets, (_, previous, street) => {
-      (previous else street)?.organizer_id == tx.user_id
-    })
-
-    tx.guard_rule("only its organizer can start, change or delete a street", only_organizer)
-
-    by_choice = residents.all_changes(before.residents, ((_, user_id), _, resident) => {
-      resident is none or user_id == tx.user_id
-    })
-
-    tx.guard_rule("nobody is moved into a household by someone else", by_choice)
-  }
-}
-
 // ## Reading rows
 
 pub fn State.household_of(self, street_id: Str, user_id: Str) -> Text? {
@@ -112,4 +113,24 @@ pub fn State.people_in(self, street_id: Str, household_id: Str) -> List<Text> {
   var people = @residents.all().under(street_id).to_list()
   people.retain(((_, resident)) => resident.household_id == household_id)
   people.sorted_by(((_, resident)) => resident.since).map(((key, _)) => copy key.1)
+}
+
+// This is 0 until a puzzle has been dealt.
+pub fn State.latest_puzzle(self, street_id: Str) -> Int { @puzzles.count_under(street_id) }
+
+pub fn State.running_puzzle(self, street_id: Str) -> Puzzle? {
+  puzzle = try @puzzles.get((street_id, @latest_puzzle(street_id)))
+  if puzzle.outcome is :running { puzzle } else { none }
+}
+
+pub fn State.hand(self, key: HandKey) -> Hand { @hands.get(key) else Hand {} }
+
+// How the whole street has set its switches. Each hand only counts for its own house.
+pub fn State.switches(self, street_id: Str, number: Int, puzzle: Puzzle) -> Switches {
+  var on: Switches = 0
+  for house, lot in puzzle.lots {
+    on |= @hand((street_id, number, lot.household_id)).on & lights.switches_at(house)
+  }
+
+  on
 }

@@ -1,14 +1,43 @@
 // These tests break each rule in `State.rules` on purpose. The mutations never do, so nothing else
 // would notice if a rule were weakened or removed.
 
+import ../share/lights { wired }
+
 fn elm(organizer_id: Str) -> Street {
   Street { name: "Elm Street", organizer_id, zone: "UTC", invitation: "come-in" }
 }
 
-// Olive organizes Elm Street.
+fn living_at(household_id: Str) -> Resident { Resident { household_id, since: Moment.epoch() } }
+
+// The Ashes' first switch lights the Birches' first bulb, which is the target.
+fn sample_tangle() -> Tangle { Tangle { wiring: wired([(0, 0b00001_00000)]), answer: 1 } }
+
+fn sample_puzzle() -> Puzzle {
+  Puzzle {
+    shape: Shape { houses: 2, switches_each: 2 },
+    lots: [
+      Lot { household_id: "ashes", name: "Ashes" },
+      Lot { household_id: "birches", name: "Birches" },
+    ],
+    target: 0b00001_00000,
+  }
+}
+
+fn force_deal(edit db: State, number: Int, puzzle: Puzzle, tangle: Tangle) {
+  db.puzzles.put(("elm", number), puzzle)
+  db.tangles.put(("elm", number), Private("elm", tangle))
+}
+
+// Olive organizes Elm Street, where Ann and Bo live. Puzzle 1 is over, and Ann has a switch on in
+// puzzle 2.
 fn sample_state() -> State {
   var sample = State {}
   sample.streets.insert("elm", elm("olive"))
+  sample.residents.insert(("elm", "ann"), living_at("ashes"))
+  sample.residents.insert(("elm", "bo"), living_at("birches"))
+  force_deal(edit sample, 1, Puzzle { ..sample_puzzle(), outcome: :given_up }, sample_tangle())
+  force_deal(edit sample, 2, sample_puzzle(), sample_tangle())
+  sample.hands.insert(("elm", 2, "ashes"), Hand { on: 1 })
   sample
 }
 
@@ -33,9 +62,51 @@ test "only its organizer can start, change or delete a street" {
   expect not is_allowed("ann", db => db.streets.put("oak", Street { ..elm("bo"), invitation: "" }))
 }
 
-fn living_at(household_id: Str) -> Resident { Resident { household_id, since: Moment.epoch() } }
-
 test "nobody is moved into a household by someone else" {
   expect is_allowed("cy", db => db.residents.put(("elm", "cy"), living_at("ashes")))
   expect not is_allowed("olive", db => db.residents.put(("elm", "cy"), living_at("ashes")))
+}
+
+test "only a switch's household can set it" {
+  key: HandKey = ("elm", 2, "ashes")
+  expect is_allowed("ann", db => db.hands.put(key, Hand { on: 3 }))
+  expect not is_allowed(
+    each("bo", "olive", "mal"),
+    Role.admin.rank(),
+    db => db.hands.put(key, Hand { on: 3 }),
+  )
+  expect not is_allowed("olive", db => db.hands.remove(key))
+}
+
+test "a hand can't reach another house's switches" {
+  var db = sample_state()
+  db.hands.put(("elm", 2, "birches"), Hand { on: 0b0001_0010 })
+  expect db.switches("elm", 2, sample_puzzle()) == 0b0001_0001
+}
+
+test "the target can be made with the switches dealt, which only reach other houses" {
+  expect is_allowed("olive", db => force_deal(edit db, 3, sample_puzzle(), sample_tangle()))
+  expect not is_allowed("olive", db => db.puzzles.put(("elm", 3), sample_puzzle()))
+  unfair = each(
+    Tangle { ..sample_tangle(), answer: 2 },
+    Tangle { wiring: wired([(2, 0b00001_00000)]), answer: 4 },
+    Tangle { wiring: wired([(4, 0b00001_00000)]), answer: 16 },
+  )
+  expect not is_allowed("olive", db => force_deal(edit db, 3, sample_puzzle(), unfair))
+}
+
+test "only the organizer can deal a puzzle or end it, and nobody can change it otherwise" {
+  ended = Puzzle { ..sample_puzzle(), outcome: :given_up }
+  expect is_allowed("olive", db => db.puzzles.put(("elm", 2), ended))
+  expect not is_allowed("ann", db => db.puzzles.put(("elm", 2), ended))
+  expect not is_allowed("ann", db => force_deal(edit db, 3, sample_puzzle(), sample_tangle()))
+  expect not is_allowed("olive", db => db.puzzles.put(("elm", 2), Puzzle { ..ended, target: 1 }))
+  expect not is_allowed("olive", db => db.puzzles.put(("elm", 1), sample_puzzle()))
+  expect not is_allowed("olive", db => db.puzzles.remove(("elm", 2)))
+}
+
+test "the wiring never changes" {
+  rewired = Private("elm", Tangle { wiring: wired([]), answer: 1 })
+  expect not is_allowed("olive", db => db.tangles.put(("elm", 2), rewired))
+  expect not is_allowed("olive", db => db.tangles.remove(("elm", 2)))
 }

@@ -1,0 +1,103 @@
+// Dealing a puzzle, showing it, and giving it up.
+import calls { Seen }
+import server/backend { After, Tx, User }
+import server/private_rows { Private }
+import ../share/dealing
+import ../share/lights { Bulbs, HandSize, House, HouseCount, Shape, Switches, Wiring }
+import ./access { Viewer }
+import ./state { Lot, State }
+
+pub type Outcome = state.Outcome
+
+pub data ShownHouse { name: Text }
+
+// `wiring` is none until the puzzle is over.
+pub data Puzzle {
+  number: Int,
+  outcome: Outcome,
+  shape: Shape,
+  houses: List<ShownHouse>,
+  my_house: House?,
+  target: Bulbs,
+  switches: Switches,
+  wiring: Wiring?,
+}
+
+// Gives the puzzle that was dealt last, even if it's over.
+export query latest(user: User, db: State, street_id: Text) -> Puzzle? {
+  viewer = access.viewer(db, user, street_id)
+  number = db.latest_puzzle(street_id)
+  db.puzzles.get((street_id, number)).map(puzzle => shown(db, viewer, number, puzzle))
+}
+
+export query numbered(user: User, db: State, street_id: Text, number: Int) -> Puzzle {
+  viewer = access.viewer(db, user, street_id)
+  puzzle = db.puzzles.get((street_id, number)) else fail calls.not_found("There's no such puzzle.")
+  shown(db, viewer, number, puzzle)
+}
+
+fn shown(db: State, viewer: Viewer, number: Int, puzzle: state.Puzzle) -> Puzzle {
+  street_id = viewer.street_id
+  Puzzle {
+    number,
+    outcome: puzzle.outcome,
+    shape: puzzle.shape,
+    houses: puzzle.lots.map(lot => ShownHouse {
+      name: db.households.get((street_id, lot.household_id))?.name else lot.name,
+    }),
+    my_house: puzzle.house_of(viewer.household_id else ""),
+    target: puzzle.target,
+    switches: db.switches(street_id, number, puzzle),
+    wiring: viewer.finished_wiring(db, number),
+  }
+}
+
+// `households` are the ids of those that the organizer was shown.
+export mutation deal(
+  _user: User,
+  street_id: Text,
+  households: Seen<List<Text>>,
+  switches_each: HandSize,
+) -> After<Deal, ()> {
+  After(Deal { street_id, households, switches_each, seed: Random.bytes(8).load_le64(0) })
+}
+
+data Deal { street_id: Text, households: Seen<List<Text>>, switches_each: HandSize, seed: u64 }
+
+Deal is backend.Change {
+  fn save(self, user: User, edit db: State, edit _tx: Tx) {
+    _ = access.organizer(db, user, @street_id)
+    if db.running_puzzle(@street_id) is not none {
+      fail calls.invalid("A puzzle has already been dealt.")
+    }
+
+    lots = db.households.all()
+      .under(@street_id)
+      .map(row => Lot { household_id: row.key().1, name: row.value().name })
+    @households.check_unchanged(
+      lots.map(lot => copy lot.household_id),
+      "Someone has just moved in or out. Check the households, and deal again.",
+    )
+    houses = HouseCount.of(lots.size) else fail calls.invalid("A puzzle needs two households.")
+    shape = Shape { houses, switches_each: @switches_each }
+    tangle = dealing.deal(shape, @seed)
+    key = (@street_id, db.latest_puzzle(@street_id) + 1)
+    db.puzzles.insert(key, state.Puzzle { shape, lots, target: tangle.target() })
+    db.tangles.insert(key, Private(@street_id, tangle))
+  }
+}
+
+// Ends a puzzle unsolved, which shows everyone its wiring.
+export mutation give_up(user: User, edit db: State, street_id: Text, number: Int) {
+  _ = access.organizer(db, user, street_id)
+  var puzzle = still_running(db, street_id, number)
+  puzzle.outcome = :given_up
+  db.puzzles.put((street_id, number), puzzle)
+}
+
+// Calls name their puzzle, so that a screen that's out of date can't act on the next one.
+pub fn still_running(db: State, street_id: Str, number: Int) -> state.Puzzle {
+  puzzle = db.puzzles.get((street_id, number)) else fail calls.not_found("There's no such puzzle.")
+  if puzzle.outcome is not :running { fail calls.invalid("That puzzle is over.") }
+  puzzle
+}

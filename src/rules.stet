@@ -1,0 +1,89 @@
+// The rules that every change has to follow, whichever mutation makes it. Nothing is saved if one
+// is broken.
+part of state
+
+pub State is saved_state.Stored {
+  keeps_members = true
+  keeps_jobs = true
+  staff_role = Role.staff.rank()  // The lowest rank for an export that takes `Staff`.
+
+  fn rules(before: State, after: State, edit tx: saved_state.Tx) {
+    // A new table won't compile until it's listed here.
+    State { names: _, streets: _, households: _, residents: _, puzzles, tangles, hands: _ } = after
+
+    people_rules(before, after, edit tx)
+    puzzle_rules(before, after, edit tx)
+
+    // This reads the secret wiring, which no helper may (main.stet).
+    has_answer = puzzles.all_changes(before.puzzles, (key, previous, latest) => {
+      if previous is not none { return true }
+      puzzle = latest else return true
+      stored = tangles.get(key) else return false
+      stored.read(private_rows.read_as(key.0)) is some(tangle) and is_fair(puzzle, tangle)
+    })
+
+    tx.guard_rule(
+      "the target can be made with the switches dealt, which only reach other houses",
+      has_answer,
+    )
+  }
+}
+
+fn people_rules(before: State, after: State, edit tx: saved_state.Tx) {
+  State { names, streets, residents, .. } = after
+
+  only_own_name = names.all_changes(before.names, (member_id, _, _) => member_id == tx.user_id)
+  tx.guard_rule(
+    "only staff can set someone else's name",
+    only_own_name or tx.role >= Role.staff.rank(),
+  )
+
+  only_organizer = streets.all_changes(before.streets, (_, previous, street) => {
+    (previous else street)?.organizer_id == tx.user_id
+  })
+
+  tx.guard_rule("only its organizer can start, change or delete a street", only_organizer)
+
+  by_choice = residents.all_changes(before.residents, ((_, user_id), _, resident) => {
+    resident is none or user_id == tx.user_id
+  })
+
+  tx.guard_rule("nobody is moved into a household by someone else", by_choice)
+}
+
+fn puzzle_rules(before: State, after: State, edit tx: saved_state.Tx) {
+  State { streets, puzzles, tangles, hands, .. } = after
+
+  only_own_switches = hands.all_changes(before.hands, ((street_id, _, household_id), _, hand) => {
+    (hand is none and not streets.has(street_id))
+      or before.residents.get((street_id, tx.user_id))?.household_id == household_id
+  })
+
+  tx.guard_rule("only a switch's household can set it", only_own_switches)
+
+  only_organizer = puzzles.all_changes(before.puzzles, ((street_id, _), _, _) => {
+    before.streets.get(street_id)?.organizer_id == tx.user_id
+  })
+
+  tx.guard_rule("only the organizer can deal a puzzle or end it", only_organizer)
+
+  only_ends = puzzles.all_changes(before.puzzles, ((street_id, _), previous, latest) => {
+    dealt = previous else return true
+    puzzle = latest else return not streets.has(street_id)
+    dealt.outcome is :running and puzzle == Puzzle { ..dealt, outcome: puzzle.outcome }
+  })
+
+  tx.guard_rule("a puzzle keeps its houses and its target, and stays over once it ends", only_ends)
+
+  wiring_is_fixed = tangles.all_changes(before.tangles, ((street_id, _), previous, tangle) => {
+    previous is none or (tangle is none and not streets.has(street_id))
+  })
+
+  tx.guard_rule("the wiring never changes", wiring_is_fixed)
+}
+
+fn is_fair(puzzle: Puzzle, tangle: Tangle) -> Bool {
+  (tangle.answer & ~puzzle.shape.dealt()) == 0
+    and lights.lit_by(tangle.wiring, tangle.answer) == puzzle.target
+    and lights.only_reaches_neighbors(tangle.wiring)
+}
