@@ -2,6 +2,7 @@ import server/access_test { Customer }
 import server/scenarios { TestClient, anonymous }
 import server/two_worlds
 import ./account { joined, signed_in }
+import ./evenings
 import ./households { housemate, moved_in, street_code }
 import ./main { play }
 import ./people { invited }
@@ -73,5 +74,8 @@ fn set_up_street(user: TestClient, name: Str) {
   user.send(Server.puzzles.give_up(id, 1))
   user.send(Server.puzzles.deal(id, calls.Seen.of(households), 2))
   user.send(Server.switches.set(0, true, id, 2))
+  user.send(Server.switches.set_ready(id, 2, 1, true))
+  setup = evenings.Setup { puzzle: 2, evening: 1, switches: 1 }
+  user.send(Server.evenings.reveal_tonight(id, calls.Seen.of(setup)))
   _ = moved_in(user, id, "late-{name}", "across from {name}")
 }

@@ -13,12 +13,17 @@ import server/http
 import server/private_rows
 import server/saved_state
 import ./access
+import ./evenings
 import ./people
 import ./routes
 import ./state { database }
 
 // Nothing else can look at a saved wiring.
-claim never uses private_rows.read_as except [access.Viewer.finished_wiring, state.State.rules]
+claim never uses private_rows.read_as except [
+  access.Viewer.finished_wiring,
+  evenings.record_look,
+  state.State.rules,
+]
 
 fn main() {
   system.private_file_modes()  // so that this machine's other users can't read what it saves

@@ -1,17 +1,19 @@
 // Dealing a puzzle, showing it, and giving it up.
 import calls { Seen }
-import server/backend { After, Tx, User }
+import time { Date }
+import server/backend { After, Now, Tx, User }
 import server/private_rows { Private }
 import ../share/dealing
-import ../share/lights { Bulbs, HandSize, House, HouseCount, Shape, Switches, Wiring }
+import ../share/lights { Bulbs, HandSize, House, HouseCount, Look, Shape, Switches, Wiring }
 import ./access { Viewer }
+import ./nights
 import ./state { Lot, State }
 
 pub type Outcome = state.Outcome
 
-pub data ShownHouse { name: Text }
+pub data ShownHouse { name: Text, is_ready: Bool }
 
-// `wiring` is none until the puzzle is over.
+// `dates` has one for each look, and `wiring` is none until the puzzle is over.
 pub data Puzzle {
   number: Int,
   outcome: Outcome,
@@ -20,34 +22,42 @@ pub data Puzzle {
   my_house: House?,
   target: Bulbs,
   switches: Switches,
+  looks: List<Look>,
+  dates: List<Date>,
+  has_looked_tonight: Bool,
   wiring: Wiring?,
 }
 
 // Gives the puzzle that was dealt last, even if it's over.
-export query latest(user: User, db: State, street_id: Text) -> Puzzle? {
+export query latest(user: User, db: State, now: Now, street_id: Text) -> Puzzle? {
   viewer = access.viewer(db, user, street_id)
   number = db.latest_puzzle(street_id)
-  db.puzzles.get((street_id, number)).map(puzzle => shown(db, viewer, number, puzzle))
+  db.puzzles.get((street_id, number)).map(puzzle => shown(db, viewer, now, number, puzzle))
 }
 
-export query numbered(user: User, db: State, street_id: Text, number: Int) -> Puzzle {
+export query numbered(user: User, db: State, now: Now, street_id: Text, number: Int) -> Puzzle {
   viewer = access.viewer(db, user, street_id)
   puzzle = db.puzzles.get((street_id, number)) else fail calls.not_found("There's no such puzzle.")
-  shown(db, viewer, number, puzzle)
+  shown(db, viewer, now, number, puzzle)
 }
 
-fn shown(db: State, viewer: Viewer, number: Int, puzzle: state.Puzzle) -> Puzzle {
+fn shown(db: State, viewer: Viewer, now: Moment, number: Int, puzzle: state.Puzzle) -> Puzzle {
   street_id = viewer.street_id
+  evenings = db.evenings_of(street_id, number)
   Puzzle {
     number,
     outcome: puzzle.outcome,
     shape: puzzle.shape,
     houses: puzzle.lots.map(lot => ShownHouse {
       name: db.households.get((street_id, lot.household_id))?.name else lot.name,
+      is_ready: db.hand((street_id, number, lot.household_id)).ready_for == evenings.size + 1,
     }),
     my_house: puzzle.house_of(viewer.household_id else ""),
     target: puzzle.target,
     switches: db.switches(street_id, number, puzzle),
+    looks: evenings.map(((_, look)) => look),
+    dates: evenings.map(((date, _)) => date),
+    has_looked_tonight: db.has_looked(street_id, nights.evening_at(now, viewer.street.zone)),
     wiring: viewer.finished_wiring(db, number),
   }
 }

@@ -9,12 +9,22 @@ pub State is saved_state.Stored {
 
   fn rules(before: State, after: State, edit tx: saved_state.Tx) {
     // A new table won't compile until it's listed here.
-    State { names: _, streets: _, households: _, residents: _, puzzles, tangles, hands: _ } = after
+    State {
+      names: _,
+      streets: _,
+      households: _,
+      residents: _,
+      puzzles,
+      tangles,
+      hands: _,
+      evenings,
+    } = after
 
     people_rules(before, after, edit tx)
     puzzle_rules(before, after, edit tx)
+    evening_rules(before, after, edit tx)
 
-    // This reads the secret wiring, which no helper may (main.stet).
+    // These two read the secret wiring, which no helper may (main.stet).
     has_answer = puzzles.all_changes(before.puzzles, (key, previous, latest) => {
       if previous is not none { return true }
       puzzle = latest else return true
@@ -26,6 +36,17 @@ pub State is saved_state.Stored {
       "the target can be made with the switches dealt, which only reach other houses",
       has_answer,
     )
+
+    is_truthful = evenings.all_changes(before.evenings, ((street_id, _), _, latest) => {
+      evening = latest else return true
+      puzzle = before.puzzles.get((street_id, evening.puzzle)) else return false
+      stored = before.tangles.get((street_id, evening.puzzle)) else return false
+      tangle = stored.read(private_rows.read_as(street_id)) else return false
+      evening.look.switches == before.switches(street_id, evening.puzzle, puzzle)
+        and evening.look.lit == lights.lit_by(tangle.wiring, evening.look.switches)
+    })
+
+    tx.guard_rule("a look shows what the households' switches make", is_truthful)
   }
 }
 
@@ -80,6 +101,27 @@ fn puzzle_rules(before: State, after: State, edit tx: saved_state.Tx) {
   })
 
   tx.guard_rule("the wiring never changes", wiring_is_fixed)
+}
+
+fn evening_rules(before: State, after: State, edit tx: saved_state.Tx) {
+  State { streets, evenings, .. } = after
+
+  only_tonight = evenings.all_changes(before.evenings, ((street_id, date), previous, latest) => {
+    if previous is not none { return latest is none and not streets.has(street_id) }
+    street = before.streets.get(street_id) else return false
+    street.organizer_id == tx.user_id and date == nights.evening_at(tx.now, street.zone)
+  })
+
+  tx.guard_rule(
+    "a street gets one look each evening, from its organizer, and it's never changed",
+    only_tonight,
+  )
+
+  zone_is_fixed = streets.all_changes(before.streets, (_, previous, street) => {
+    previous is none or street is none or previous?.zone == street?.zone
+  })
+
+  tx.guard_rule("a street's time zone never changes", zone_is_fixed)
 }
 
 fn is_fair(puzzle: Puzzle, tangle: Tangle) -> Bool {

@@ -1,12 +1,14 @@
 // What the server saves. rules.stet has the rules that every change has to follow.
 part rules
 
+import time { Date }
 import server/members
 import server/private_rows { Private }
 import server/saved_state
 import server/store
 import ../share/dealing { Tangle }
-import ../share/lights { Bulbs, House, Shape, Switches }
+import ../share/lights { Bulbs, House, Look, Shape, Switches }
+import ./nights
 import ./roles { Role }
 
 // A form shows the message that follows each `where`.
@@ -61,11 +63,13 @@ pub fn Puzzle.house_of(self, household_id: Str) -> House? {
   @lots.find_where(lot => lot.household_id == household_id).map(place => House(place))
 }
 
-// How a household has set its switches.
-pub data Hand { on: Switches = 0 }
+// How a household has set its switches, and the number of the evening that it's ready for.
+pub data Hand { on: Switches = 0, ready_for: Int? = none }
 
 // A street's id, a puzzle's number and a household's id.
 pub type HandKey = (Text, Int, Text)
+
+pub data Evening { puzzle: Int, look: Look }
 
 // Apart from `names`, each table's key begins with a street's id.
 pub type State {
@@ -87,6 +91,9 @@ pub type State {
 
   // A household that has no row has left its switches off.
   pub hands: store.Table<HandKey, Hand> = store.Table(),
+
+  // By date, so a street has room for just one look each evening, whatever the puzzle.
+  pub evenings: store.Table<(Text, Date), Evening> = store.Table(),
 }
 
 pub State is store.Tables
@@ -133,4 +140,21 @@ pub fn State.switches(self, street_id: Str, number: Int, puzzle: Puzzle) -> Swit
   }
 
   on
+}
+
+// Returns a puzzle's looks and their dates, oldest first.
+pub fn State.evenings_of(self, street_id: Str, number: Int) -> List<(Date, Look)> {
+  @evenings.all().under(street_id).to_list().filter_map(((key, evening)) => {
+    if evening.puzzle == number { (key.1, evening.look) } else { none }
+  })
+}
+
+pub fn State.next_evening(self, street_id: Str, number: Int) -> Int {
+  @evenings_of(street_id, number).size + 1
+}
+
+// A later date counts too, in case the server's clock is put back.
+pub fn State.has_looked(self, street_id: Str, tonight: Date) -> Bool {
+  @evenings.has((street_id, tonight))
+    or @evenings.all().under(street_id).reversed().limit(1).keys().any(key => key.1 > tonight)
 }

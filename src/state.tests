@@ -28,8 +28,12 @@ fn force_deal(edit db: State, number: Int, puzzle: Puzzle, tangle: Tangle) {
   db.tangles.put(("elm", number), Private("elm", tangle))
 }
 
+const true_look = Look { switches: 1, lit: 0b00001_00000 }
+
+fn december(day: Int) -> Date { Date.parse("2027-12-{day}") else panic("not a date") }
+
 // Olive organizes Elm Street, where Ann and Bo live. Puzzle 1 is over, and Ann has a switch on in
-// puzzle 2.
+// puzzle 2. The street had a look yesterday.
 fn sample_state() -> State {
   var sample = State {}
   sample.streets.insert("elm", elm("olive"))
@@ -38,12 +42,14 @@ fn sample_state() -> State {
   force_deal(edit sample, 1, Puzzle { ..sample_puzzle(), outcome: :given_up }, sample_tangle())
   force_deal(edit sample, 2, sample_puzzle(), sample_tangle())
   sample.hands.insert(("elm", 2, "ashes"), Hand { on: 1 })
+  sample.evenings.insert(("elm", december(23)), Evening { puzzle: 2, look: true_look })
   sample
 }
 
 fn is_allowed(user_id: Str, role: Int = 0, make_edit: fn(edit State)) -> Bool {
   before = sample_state()
-  var after = copy before, tx = saved_state.fake_tx(user_id, Moment.epoch(), role)
+  var after = copy before
+  var tx = saved_state.fake_tx(user_id, december(24).start_of_day() + 18h, role)
   make_edit(edit after)
   saved_state.run_rules(before, after, edit tx)
   tx.broken_rule is none
@@ -109,4 +115,23 @@ test "the wiring never changes" {
   rewired = Private("elm", Tangle { wiring: wired([]), answer: 1 })
   expect not is_allowed("olive", db => db.tangles.put(("elm", 2), rewired))
   expect not is_allowed("olive", db => db.tangles.remove(("elm", 2)))
+}
+
+fn may_look(user_id: Str, day: Int, look: Look = true_look) -> Bool {
+  is_allowed(user_id, db => db.evenings.put(("elm", december(day)), Evening { puzzle: 2, look }))
+}
+
+test "a street gets one look each evening, from its organizer, and it's never changed" {
+  expect may_look("olive", 24)
+  expect not may_look("ann", 24) and not may_look("olive", each(22, 25))
+  expect not is_allowed("olive", db => db.evenings.remove(("elm", december(23))))
+  expect not is_allowed("olive", db => db.streets.put("elm", Street {
+    ..elm("olive"),
+    zone: "Asia/Tokyo",
+  }))
+}
+
+test "a look shows what the households' switches make" {
+  expect not may_look("olive", 24, look: Look { switches: 1, lit: 0 })
+  expect not may_look("olive", 24, look: Look { switches: 0, lit: 0 })
 }

@@ -1,8 +1,8 @@
 // Starting a street, and listing someone's streets.
 import calls
-import tzdata
 import server/backend { Tx, User }
 import ./access
+import ./nights
 import ./state { State }
 
 pub type PlaceName = state.PlaceName
@@ -22,7 +22,7 @@ export mutation start(
   name: PlaceName,
   zone: Text,
 ) -> Text {
-  if tzdata.load(zone) is none {
+  if not nights.is_zone(zone) {
     fail calls.invalid("Enter a time zone such as America/Chicago.", field: "zone")
   }
 

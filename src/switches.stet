@@ -1,4 +1,5 @@
 // What a household does with its switches.
+import calls
 import server/backend { User }
 import ../share/lights { Switch }
 import ./access
@@ -20,4 +21,26 @@ export mutation set(
   var hand = db.hand(key)
   hand.on = lights.with_switch(hand.on, switch, is_on)
   db.hands.put(key, hand)
+}
+
+// Tells the organizer whether this household has finished with its switches for an evening.
+export mutation set_ready(
+  user: User,
+  edit db: State,
+  street_id: Text,
+  puzzle_number: Int,
+  evening: Int,
+  is_ready: Bool,
+) {
+  household_id = access.viewer(db, user, street_id).home()
+  if puzzles.still_running(db, street_id, puzzle_number).house_of(household_id) is none {
+    fail calls.forbidden("Your household has no switches in this puzzle.")
+  }
+
+  if evening != db.next_evening(street_id, puzzle_number) {
+    fail calls.invalid("That evening has already been revealed.")
+  }
+
+  key = (street_id, puzzle_number, household_id)
+  db.hands.put(key, state.Hand { ..db.hand(key), ready_for: if is_ready { evening } else { none } })
 }

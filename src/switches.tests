@@ -1,4 +1,3 @@
-import calls
 import tasks
 import server/scenarios { anonymous, kill, start }
 import ./account { joined, signed_in }

@@ -1,0 +1,52 @@
+// The street's one look each evening.
+import calls { Seen }
+import time
+import server/backend { Tx, User }
+import server/private_rows
+import ../share/lights { Look, Switches }
+import ./access
+import ./nights
+import ./puzzles
+import ./state { Evening, Puzzle, State }
+
+// What the organizer was shown when they chose to spend the look. `evening` counts from 1.
+pub data Setup { puzzle: Int, evening: Int, switches: Switches }
+
+export mutation reveal_tonight(
+  user: User,
+  edit db: State,
+  edit tx: Tx,
+  street_id: Text,
+  seen: Seen<Setup>,
+) {
+  viewer = access.organizer(db, user, street_id)
+  number = seen.value.puzzle
+  puzzle = puzzles.still_running(db, street_id, number)
+  tonight = nights.evening_at(tx.now, viewer.street.zone)
+  if db.has_looked(street_id, tonight) {
+    fail calls.invalid("The street has had its look this evening. The next is tomorrow.")
+  }
+
+  seen.check_unchanged(
+    Setup {
+      puzzle: number,
+      evening: db.next_evening(street_id, number),
+      switches: db.switches(street_id, number, puzzle),
+    },
+    "The street has changed since you looked. Check the switches, and press again.",
+  )
+  record_look(edit db, street_id, number, puzzle, tonight)
+}
+
+// This reads the secret wiring, and returns nothing. So the lights only get out as a saved evening,
+// which the rules allow once a day.
+pub fn record_look(edit db: State, street_id: Str, number: Int, puzzle: Puzzle, date: time.Date) {
+  stored = db.tangles.get((street_id, number)) else panic("each puzzle has a wiring")
+  tangle = stored.read(private_rows.read_as(street_id)) else panic("a wiring is its street's")
+  switches = db.switches(street_id, number, puzzle)
+  look = Look { switches, lit: lights.lit_by(tangle.wiring, switches) }
+  db.evenings.insert((street_id, date), Evening { puzzle: number, look })
+  if look.lit == puzzle.target {
+    db.puzzles.put((street_id, number), Puzzle { ..puzzle, outcome: :solved })
+  }
+}

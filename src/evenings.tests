@@ -1,0 +1,129 @@
+import tasks
+import server/scenarios { kill, start, wait }
+import ../share/notebook { Notebook }
+import ./households { Elm }
+import ./main { play }
+import ./puzzles { deal_call, dealt_street, seen_by }
+import ./switches { turn }
+
+with scenarios
+
+const had_its_look = "The street has had its look this evening. The next is tomorrow."
+
+pub fn reveal_call(elm: Elm) -> calls.ExportCall<()> {
+  puzzle = seen_by(elm.olive, elm)
+  setup = Setup { puzzle: puzzle.number, evening: puzzle.looks.size + 1, switches: puzzle.switches }
+  Server.evenings.reveal_tonight(elm.id, Seen.of(setup))
+}
+
+pub fn set_street(elm: Elm, on: Switches) {
+  for switch in [0, 1] {
+    elm.ann.send(turn(elm, switch, is_on: lights.has(on, switch)))
+  }
+
+  for switch in [4, 5] {
+    elm.bo.send(turn(elm, switch, is_on: lights.has(on, switch)))
+  }
+}
+
+// Sets the switches, reveals them, and waits for the next evening.
+pub fn spend_evening(elm: Elm, on: Switches) {
+  set_street(elm, on)
+  elm.olive.send(reveal_call(elm))
+  wait(24h)
+}
+
+test "a street learns its wiring, and solves the puzzle by the notebook" {
+  play(() => {
+    elm = dealt_street()
+    for switch in [0, 1, 4, 5] { spend_evening(elm, lights.only(switch)) }
+    learned = seen_by(elm.bo, elm)
+    way = Notebook(learned.shape, learned.looks).way_to(learned.target) else panic("no way")
+    set_street(elm, way)
+    expect seen_by(elm.bo, elm).outcome is :running and seen_by(elm.bo, elm).wiring is none
+
+    elm.olive.send(reveal_call(elm))
+    solved = seen_by(elm.bo, elm)
+    expect solved.outcome is :solved and solved.looks[4].lit == solved.target
+    wiring = solved.wiring else panic("it's still hidden")
+    expect solved.looks[..4].map(look => look.lit) == [0, 1, 4, 5].map(switch => wiring[switch])
+    wait(24h)
+    expect elm.olive.send(reveal_call(elm)) fails e and e.message == "That puzzle is over."
+  })
+}
+
+test "only the organizer reveals, and not after a switch has moved unseen" {
+  play(() => {
+    elm = dealt_street()
+    stale = reveal_call(elm)
+    expect elm.ann.send(stale) fails e and e.message == "Only the organizer can do that."
+    elm.ann.send(turn(elm, 0))
+    expect elm.olive.send(stale) fails e and e.message.contains("Check the switches")
+    expect seen_by(elm.ann, elm).looks.is_empty()
+  })
+}
+
+// A scene starts at 09:00 UTC, which is 6 p.m. in Tokyo.
+test "there's no second look after a restart, a new deal or midnight, until 4 a.m." {
+  play(() => {
+    elm = dealt_street("Asia/Tokyo")
+    elm.olive.send(reveal_call(elm))
+    kill()
+    start([])
+    expect elm.olive.send(reveal_call(elm)) fails e and e.message == had_its_look
+    elm.olive.send(Server.puzzles.give_up(elm.id, 1))
+    elm.olive.send(deal_call(elm))
+    wait(9h + 50m)
+    expect elm.olive.send(reveal_call(elm)) fails e and e.message == had_its_look
+    wait(10m)
+    elm.olive.send(reveal_call(elm))
+    expect seen_by(elm.ann, elm).dates.map(date => "{date}") == ["2027-03-02"]
+  })
+}
+
+test "missed evenings aren't saved up, and an old screen can't spend a new one" {
+  play(() => {
+    elm = dealt_street()
+    first = reveal_call(elm)
+    elm.olive.send(first)
+    wait(72h)
+    expect elm.olive.send(first) fails e and e.code == "changed_elsewhere"
+    elm.olive.send(reveal_call(elm))
+    expect elm.olive.send(reveal_call(elm)) fails e and e.message == had_its_look
+  })
+}
+
+test "three reveals at once make one look" {
+  play(() => {
+    elm = dealt_street()
+    revealing = reveal_call(elm)
+    simulate(only: [], () => {
+      replies = tasks.map_index(3, _ => elm.olive.post_call(revealing))
+      expect replies.count(reply => reply.status() == 200) == 1
+      expect seen_by(elm.ann, elm).looks.size == 1
+    })
+  })
+}
+
+test "a look is saved once, even if the server crashes or its disk fails" {
+  play(() => {
+    elm = dealt_street()
+    (same_call, revealing) = (elm.olive.with_header("idempotency-key", "k1"), reveal_call(elm))
+    _ = simulate(() => same_call.post_call(revealing))
+    same_call.send(revealing)
+    expect seen_by(elm.ann, elm).looks.size == 1
+  })
+}
+
+test "a look clears who was ready, and a late signal doesn't count for the next" {
+  play(() => {
+    elm = dealt_street()
+    signal = Server.switches.set_ready(elm.id, 1, 1, true)
+    elm.bo.send(signal)
+    expect elm.olive.send(signal) fails e and e.kind is :forbidden
+    expect seen_by(elm.ann, elm).houses.map(it => it.is_ready) == [false, true]
+    elm.olive.send(reveal_call(elm))
+    expect elm.ann.send(signal) fails e and e.message == "That evening has already been revealed."
+    expect seen_by(elm.ann, elm).houses.map(it => it.is_ready) == [false, false]
+  })
+}

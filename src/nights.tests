@@ -1,0 +1,20 @@
+fn evening(moment: Str, zone: Str) -> Text {
+  "{evening_at(time.parse(moment) else panic("not a time"), zone)}"
+}
+
+test "an evening turns over at 4 a.m. on the street's own clocks" {
+  expect evening("2027-12-24T23:59:00-06:00", "America/Chicago") == "2027-12-24"
+  expect evening("2027-12-25T03:59:59-06:00", "America/Chicago") == "2027-12-24"
+  expect evening("2027-12-25T04:00:00-06:00", "America/Chicago") == "2027-12-25"
+  expect evening("2028-01-01T00:30:00+13:00", "Pacific/Auckland") == "2027-12-31"
+}
+
+test "it's still 4 a.m. on the days that the clocks change" {
+  expect evening("2027-03-14T03:59:00-05:00", "America/Chicago") == "2027-03-13"
+  expect evening("2027-03-14T04:00:00-05:00", "America/Chicago") == "2027-03-14"
+  expect evening("2027-11-07T03:59:00-06:00", "America/Chicago") == "2027-11-06"
+
+  // Helsinki's clocks go back from 4 a.m. to 3.
+  expect evening("2027-10-31T03:30:00+02:00", "Europe/Helsinki") == "2027-10-30"
+  expect evening("2027-10-31T04:00:00+02:00", "Europe/Helsinki") == "2027-10-31"
+}
