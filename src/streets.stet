@@ -1,17 +1,39 @@
-// Starting a street, and listing someone's streets.
-import calls
+// Starting a street, and what its organizer does to the street as a whole.
+import calls { Edit }
 import server/backend { Tx, User }
-import ./access
+import ./access { Viewer }
+import ./account
 import ./nights
 import ./state { State }
 
 pub type PlaceName = state.PlaceName
 
-pub data ListedStreet { key id: Text, name: Text }
+pub data Street {
+  key id: Text,
+  name: PlaceName,
+  organizer: Text,
+  zone: Text,
+  household_count: Int,
+  is_organizer: Bool,
+}
 
-export query mine(user: User, db: State) -> List<ListedStreet> {
-  access.streets_of(db, user)
-    .map(viewer => ListedStreet { id: viewer.street_id, name: viewer.street.name })
+export query mine(user: User, db: State) -> List<Street> {
+  access.streets_of(db, user).map(viewer => shown(db, viewer))
+}
+
+export query one(user: User, db: State, id: Text) -> Street {
+  shown(db, access.viewer(db, user, id))
+}
+
+fn shown(db: State, viewer: Viewer) -> Street {
+  Street {
+    id: viewer.street_id,
+    name: viewer.street.name,
+    organizer: account.name_of(db, viewer.street.organizer_id),
+    zone: viewer.street.zone,
+    household_count: db.households.count_under(viewer.street_id),
+    is_organizer: viewer.is_organizer(),
+  }
 }
 
 // Returns the new street's id.
@@ -29,4 +51,37 @@ export mutation start(
   id = tx.new_id()
   db.streets.insert(id, state.Street { name, organizer_id: user.id, zone, invitation: tx.new_id() })
   id
+}
+
+export mutation rename(user: User, edit db: State, id: Text, name: Edit<PlaceName>) -> PlaceName {
+  street = access.organizer(db, user, id).street
+  new_name = name.over(street.name)
+  db.streets.put(id, state.Street { ..street, name: new_name })
+  new_name
+}
+
+export mutation replace_link(user: User, edit db: State, edit tx: Tx, id: Text) {
+  street = access.organizer(db, user, id).street
+  db.streets.put(id, state.Street { ..street, invitation: tx.new_id() })
+}
+
+// The link is replaced, so that the old organizer can no longer invite anyone.
+export mutation hand_over(user: User, edit db: State, edit tx: Tx, id: Text, person_id: Text) {
+  street = access.organizer(db, user, id).street
+  if db.household_of(id, person_id) is none {
+    fail calls.invalid("Only someone who lives on the street can take over.")
+  }
+
+  db.streets.put(id, state.Street { ..street, organizer_id: person_id, invitation: tx.new_id() })
+}
+
+export mutation delete(user: User, edit db: State, id: Text) {
+  _ = access.organizer(db, user, id)
+  db.streets.remove(id)
+  _ = db.households.remove_range(:under(id))
+  _ = db.residents.remove_range(:under(id))
+  _ = db.puzzles.remove_range(:under(id))
+  _ = db.tangles.remove_range(:under(id))
+  _ = db.hands.remove_range(:under(id))
+  _ = db.evenings.remove_range(:under(id))
 }

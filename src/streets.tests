@@ -1,7 +1,10 @@
 import test_tabs { css, open_tab }
 import server/scenarios
 import ./account { join_by_form, joined }
+import ./evenings { spend_evening }
+import ./households { elm_street, street_code }
 import ./main { play }
+import ./puzzles { dealt_street, seen_by }
 
 with scenarios
 
@@ -28,5 +31,42 @@ test "a street needs a name and a real time zone" with test_tabs {
     tab.type("Time zone", "North Pole")
     tab.click("Start the street")
     expect tab.is_visible("Enter a time zone such as America/Chicago.")
+  })
+}
+
+test "only the organizer can rename a street, replace its link, hand it over or delete it" {
+  play(() => {
+    elm = elm_street()
+    ann_id = elm.households()[0].people[0].id
+    renaming = Server.streets.rename(elm.id, Edit.of("Elm Street", "Ann Street"))
+    expect elm.ann.send(renaming) fails e and e.kind is :forbidden
+    expect elm.ann.send(Server.streets.replace_link(elm.id)) fails e and e.kind is :forbidden
+    expect elm.ann.send(Server.streets.hand_over(elm.id, ann_id)) fails e and e.kind is :forbidden
+    expect elm.ann.send(Server.streets.delete(elm.id)) fails e and e.kind is :forbidden
+  })
+}
+
+test "an organizer who hands over keeps no rights, and their link ends" {
+  play(() => {
+    elm = elm_street()
+    old_code = street_code(elm.olive, elm.id)
+    expect elm.olive.send(Server.streets.hand_over(elm.id, "nobody")) fails e
+      and e.message == "Only someone who lives on the street can take over."
+    elm.olive.send(Server.streets.hand_over(elm.id, elm.households()[0].people[0].id))
+    expect elm.bo.send(Server.streets.one(elm.id)).organizer == "ann"
+    expect elm.olive.send(Server.streets.one(elm.id)) fails e and e.kind is :not_found
+    expect elm.olive.send(Server.households.move_in(old_code, "Back")) fails e
+      and e.kind is :not_found
+  })
+}
+
+test "deleting a street takes it from everyone, and leaves their other streets" {
+  play(() => {
+    elm = dealt_street()
+    spend_evening(elm, 1)
+    _ = elm.ann.send(Server.streets.start("Oak Street", "UTC"))
+    elm.olive.send(Server.streets.delete(elm.id))
+    expect elm.ann.send(Server.streets.mine()).map(it => copy it.name) == ["Oak Street"]
+    expect seen_by(elm.bo, elm) fails e and e.kind is :not_found
   })
 }

@@ -1,6 +1,6 @@
 // The first screen has someone's streets, and a form to start another.
 import locale
-import ../../src/streets { ListedStreet }
+import ../../src/streets { Street }
 import ./layout { Field, Shell }
 
 view Home() at "/" in Shell {
@@ -21,7 +21,7 @@ view Home() at "/" in Shell {
   </div>
 }
 
-view StreetCard(street: ListedStreet) {
+view StreetCard(street: Street) {
   <div class="card street-card"><h2>{street.name}</h2></div>
 }
 
