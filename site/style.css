@@ -10,6 +10,15 @@
 
 .field { display: grid; gap: 0.3rem }
 .columns.top { align-items: start }
+.brand svg { color: var(--primary) }
+
+/* Streets and households */
+.street-card { display: grid; gap: 0.4rem; color: inherit; text-decoration: none }
+.street-card:hover { border-color: var(--primary) }
+.invitation { width: 100%; max-width: 30rem; margin-inline: auto }
+.rename, .invitation-link { align-items: end; row-gap: 0.3rem }
+.rename > .field, .invitation-link > label { flex: 1 1 10rem }
+.invitation-link > small { flex-basis: 100% }
 
 /* Signing in */
 

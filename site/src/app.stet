@@ -4,9 +4,12 @@ import site
 import ./layout { Porch }
 import ./account_screen
 import ./home_screen
+import ./join_screen
+import ./neighbors_screen
 import ./people_screen
 import ./reset_screens
 import ./sign_in { SignInForm }
+import ./street_screen
 
 // The page's settings, which an ordinary app leaves as they are.
 const config = site.Config {}

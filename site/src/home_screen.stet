@@ -1,5 +1,6 @@
 // The first screen has someone's streets, and a form to start another.
 import locale
+import router
 import ../../src/streets { Street }
 import ./layout { Field, Shell }
 
@@ -22,13 +23,26 @@ view Home() at "/" in Shell {
 }
 
 view StreetCard(street: Street) {
-  <div class="card street-card"><h2>{street.name}</h2></div>
+  <a class="card street-card" href="/streets/{street.id}" aria-label={street.name}>
+    <h2>{street.name}</h2>
+    <p class="muted">
+      "{street.household_count.with_noun("household", "households")} · "
+      if street.is_organizer { "You organize it" } else { "Organized by {street.organizer}" }
+    </p>
+  </a>
 }
 
 view NewStreetForm() {
   var zone = locale.zone_name() else "UTC"
 
-  <form class="card" on.submit={_ = await Server.streets.start(form)}>
+  // allow(unchecked-edit): It only suggests this device's time zone.
+  <form
+    class="card"
+    on.submit={
+      id = await Server.streets.start(form)
+      router.push("/streets/{id}")
+    }
+  >
     <hgroup>
       <h2>"Start a street"</h2>
       <p>"You'll invite the households, deal the switches and reveal each evening."</p>

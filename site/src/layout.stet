@@ -1,6 +1,7 @@
 // What the screens share.
 import avatar { Avatar }
 import icons { Icon }
+import router
 import widgets/dialog
 import widgets/toasts
 import ../../src/account
@@ -50,10 +51,24 @@ pub view Frame(corner: view(), children: view()) {
   <div class="shell">
     <header>
       <a class="brand" href="/"><Icon name={icons.lightbulb}/>"Tangled Lights"</a>
+      if router.segments() is ["streets", id, ..] { <StreetNav id={id}/> }
       <div class="row end">corner()</div>
     </header>
     <main class="flow">children()</main>
   </div>
+}
+
+view StreetNav(id: Text) {
+  live section = router.segments().get(2) else ""
+
+  <nav aria-label="Street">
+    <a href="/streets/{id}" aria-current={if @section == "" { "page" }}>
+      <Icon name={icons.moon_star}/>"Tonight"
+    </a>
+    <a href="/streets/{id}/neighbors" aria-current={if @section == "neighbors" { "page" }}>
+      <Icon name={icons.users}/>"Neighbors"
+    </a>
+  </nav>
 }
 
 // An input and its label. If what's typed is refused, Stet puts the reason after the label, inside
