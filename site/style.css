@@ -8,6 +8,14 @@
   --font-heading: "Iowan Old Style", "Palatino Linotype", Palatino, Georgia, serif;
 }
 
+.dark {
+  --background: #0b1022;
+  --card: #131a33;
+  --popover: #19213f;
+  --muted: #1d2647;
+  --border: #283255;
+}
+
 .field { display: grid; gap: 0.3rem }
 .columns.top { align-items: start }
 .brand svg { color: var(--primary) }

@@ -1,21 +1,76 @@
-// A street's first screen.
+// A street's first screen, which has its puzzle, or waits for one.
+import ../../share/lights
+import ../../src/households { Neighborhood }
+import ../../src/puzzles { Puzzle }
 import ../../src/streets { Street }
+import ./deal_dialog { DealButton }
 import ./join_screen { OwnHouseOffer }
 import ./layout { Shell }
+import ./scene { LastLook, Scene }
 import ./street_settings { StreetLink }
-import ../../src/households
 
 view StreetScreen(id: Text) at "/streets/{id}" in Shell {
   live street = await Server.streets.one(id)
   live neighborhood = await Server.households.list(id)
+  live latest = await Server.puzzles.latest(id)
 
   <title>{@street.name}</title>
-  <hgroup>
-    <h1>{@street.name}</h1>
-    <p>"{@street.household_count.with_noun("household", "households")} so far"</p>
-  </hgroup>
-  if @neighborhood.street_invitation is some(code) {
-    <div class="card stack"><StreetLink code={code}/></div>
-    if @neighborhood.household_invitation is none { <OwnHouseOffer code={code}/> }
+  <header>
+    <hgroup>
+      <h1>{@street.name}</h1>
+      <p>{progress(@street, @latest)}</p>
+    </hgroup>
+    if @street.is_organizer and @latest?.outcome != :running {
+      <DealButton street_id={id} households={@neighborhood.households}/>
+    }
+  </header>
+  if @latest is some(puzzle) {
+    <LastLook puzzle={puzzle}/>
+  } else {
+    <Gathering street={@street} neighborhood={@neighborhood}/>
+  }
+}
+
+fn progress(street: Street, latest: Puzzle?) -> Text {
+  puzzle = latest else return "{street.household_count.with_noun("household", "households")} so far"
+  evenings = puzzle.looks.size.with_noun("evening", "evenings")
+  match puzzle.outcome {
+    :running => "Puzzle {puzzle.number} · Setting up for evening {puzzle.looks.size + 1}"
+    :solved => "Puzzle {puzzle.number} · Solved in {evenings}"
+    :given_up => "Puzzle {puzzle.number} · Given up after {evenings}"
+  }
+}
+
+view Gathering(street: Street, neighborhood: Neighborhood) {
+  live households = neighborhood.households
+
+  if not @households.is_empty() {
+    <Scene
+      names={@households.map(household => Text(household.name))}
+      lit={0}
+      label="Lights"
+      my_house={@households
+        .find_where(household => household.is_mine)
+        .map(place => lights.House(place))}
+    >
+      <h2>"The bulbs are up, but nothing's wired yet"</h2>
+      if not street.is_organizer {
+        <p>"{street.organizer} will deal the switches once everyone is here."</p>
+      }
+    </Scene>
+  }
+  if neighborhood.street_invitation is some(code) {
+    <div class="columns top">
+      <div class="card stack">
+        <hgroup>
+          <h2>"Invite the neighbors"</h2>
+          <p>
+            "You can deal once there are two households, and there's room for {lights.max_houses}."
+          </p>
+        </hgroup>
+        <StreetLink code={code}/>
+      </div>
+      if neighborhood.household_invitation is none { <OwnHouseOffer code={code}/> }
+    </div>
   }
 }

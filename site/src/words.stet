@@ -1,0 +1,38 @@
+// What houses, switches and bulbs are called.
+import ../../share/lights { Bulbs, House, Shape, Socket, Switch, Switches }
+import ../../src/puzzles { Puzzle }
+
+const letters = "ABCDEFGHIJKL"
+
+// Every house has its bulbs in this order.
+const colors: [Str] = ["red", "gold", "green", "blue", "pink"]
+
+pub fn house_letter(house: House) -> Text { letters[house..house + 1] }
+
+pub fn house_names(puzzle: Puzzle) -> List<Text> { puzzle.houses.map(house => copy house.name) }
+
+pub fn switch_name(switch: Switch) -> Text {
+  "{house_letter(lights.house_of(switch))}{switch % lights.max_switches_each + 1}"
+}
+
+pub fn switch_names(shape: Shape, on: Switches) -> List<Text> {
+  shape.all_switches().filter(switch => lights.has(on, switch)).map(switch_name)
+}
+
+// Describes one house's bulbs to someone who can't see them.
+pub fn lit_colors(house: House, lit: Bulbs) -> Text {
+  var names = List<Text>()
+  for socket, color in colors {
+    if lights.has(lit, lights.bulb_at(house, socket)) { names.push(color) }
+  }
+
+  if names.is_empty() { "dark" } else { names.join(", ") }
+}
+
+pub fn match_count(shape: Shape, lit: Bulbs, target: Bulbs) -> Text {
+  total = shape.houses * lights.bulbs_per_house
+  "{total - (lit ^ target).count_ones()} of {total} bulbs"
+}
+
+expect switch_name(0) == "A1" and switch_name(6) == "B3" and switch_name(47) == "L4"
+expect lit_colors(1, 0b10001_00110) == "red, pink" and lit_colors(2, 0b10001_00110) == "dark"
