@@ -13,12 +13,15 @@
   --card: #131a33;
   --popover: #19213f;
   --muted: #1d2647;
+  --muted-foreground: #a3adcc;
+  --secondary: #252f56;
+  --accent: #252f56;
   --border: #283255;
 }
 
 .field { display: grid; gap: 0.3rem }
 .columns.top { align-items: start }
-.brand svg { color: var(--primary) }
+header a.row { color: inherit; text-decoration: none }
 
 /* Streets and households */
 .street-card { display: grid; gap: 0.4rem; color: inherit; text-decoration: none }
@@ -27,6 +30,13 @@
 .rename, .invitation-link { align-items: end; row-gap: 0.3rem }
 .rename > .field, .invitation-link > label { flex: 1 1 10rem }
 .invitation-link > small { flex-basis: 100% }
+
+/* Playing */
+.letter { width: 0.75rem; color: var(--muted-foreground) }
+.forecast .strip { --bulb: 0.85rem }
+.everyone .status { width: 5rem }
+.everyone li > div { flex-basis: 5rem }
+.own-switches [aria-pressed=true] { border-color: var(--success); color: var(--success) }
 
 /* Signing in */
 

@@ -1,15 +1,30 @@
 // Which evening it is on a street.
 import time { Date }
 import tzdata
+import zone { Zone }
 
 // An evening lasts past midnight, or a street could look at 11:59 and again at 12:01.
 const turnover_hour = 4
 
 pub fn is_zone(name: Str) -> Bool { tzdata.load(name) is not none }
 
-pub fn evening_at(now: Moment, zone_name: Str) -> Date {
-  zone = tzdata.load(zone_name) else panic("a street's zone is checked when it's started")
-  local = zone.to_local(now)
+fn zone_named(name: Str) -> Zone {
+  tzdata.load(name) else panic("a street's zone is checked when it's started")
+}
+
+pub fn evening_at(now: Moment, zone_name: Str) -> Date { evening_in(zone_named(zone_name), now) }
+
+fn evening_in(place: Zone, now: Moment) -> Date {
+  local = place.to_local(now)
   if local.time.hour >= turnover_hour { return local.date }
   local.date.plus_days(-1) else panic("the clock is past the first day of year 0")
+}
+
+// This steps by quarter hours, since a night when the clocks change is longer or shorter.
+pub fn next_turnover(now: Moment, zone_name: Str) -> Moment {
+  place = zone_named(zone_name)
+  tonight = evening_in(place, now)
+  var moment = place.start_of_day(tonight) + 24h
+  while evening_in(place, moment) <= tonight { moment += 15m }
+  moment
 }

@@ -18,3 +18,14 @@ test "it's still 4 a.m. on the days that the clocks change" {
   expect evening("2027-10-31T03:30:00+02:00", "Europe/Helsinki") == "2027-10-30"
   expect evening("2027-10-31T04:00:00+02:00", "Europe/Helsinki") == "2027-10-31"
 }
+
+test "the next turnover is the coming 4 a.m., even if the clocks change first" {
+  (now, expected) = each(
+    ("2027-12-24T18:00:00-06:00", "2027-12-25T04:00:00-06:00"),
+    ("2027-12-25T01:00:00-06:00", "2027-12-25T04:00:00-06:00"),
+    ("2027-03-13T18:00:00-06:00", "2027-03-14T04:00:00-05:00"),
+    ("2027-11-06T18:00:00-05:00", "2027-11-07T04:00:00-06:00"),
+  )
+  expect time.parse(now).map(moment => next_turnover(moment, "America/Chicago"))
+    == time.parse(expected)
+}

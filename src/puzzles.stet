@@ -13,7 +13,8 @@ pub type Outcome = state.Outcome
 
 pub data ShownHouse { name: Text, is_ready: Bool }
 
-// `dates` has one for each look, and `wiring` is none until the puzzle is over.
+// `dates` has one for each look. `next_look_at` is none if tonight's is still to come, and `wiring`
+// is none until the puzzle is over.
 pub data Puzzle {
   number: Int,
   outcome: Outcome,
@@ -24,7 +25,7 @@ pub data Puzzle {
   switches: Switches,
   looks: List<Look>,
   dates: List<Date>,
-  has_looked_tonight: Bool,
+  next_look_at: Moment?,
   wiring: Wiring?,
 }
 
@@ -44,6 +45,7 @@ export query numbered(user: User, db: State, now: Now, street_id: Text, number: 
 fn shown(db: State, viewer: Viewer, now: Moment, number: Int, puzzle: state.Puzzle) -> Puzzle {
   street_id = viewer.street_id
   evenings = db.evenings_of(street_id, number)
+  has_looked = db.has_looked(street_id, nights.evening_at(now, viewer.street.zone))
   Puzzle {
     number,
     outcome: puzzle.outcome,
@@ -57,7 +59,7 @@ fn shown(db: State, viewer: Viewer, now: Moment, number: Int, puzzle: state.Puzz
     switches: db.switches(street_id, number, puzzle),
     looks: evenings.map(((_, look)) => look),
     dates: evenings.map(((date, _)) => date),
-    has_looked_tonight: db.has_looked(street_id, nights.evening_at(now, viewer.street.zone)),
+    next_look_at: if has_looked { nights.next_turnover(now, viewer.street.zone) } else { none },
     wiring: viewer.finished_wiring(db, number),
   }
 }

@@ -5,7 +5,8 @@
   border: 1px solid var(--border);
   border-radius: calc(var(--radius) * 1.5);
   background:
-    radial-gradient(1.5px 1.5px at 30px 26px, #fffc, #fff0) 0 0 / 173px 131px,
+    linear-gradient(#0a1030 2.8rem, #0a103000 3.4rem),
+    radial-gradient(1.5px 1.5px at 30px 66px, #fffc, #fff0) 0 0 / 173px 131px,
     radial-gradient(1px 1px at 90px 70px, #fffa, #fff0) 0 0 / 127px 97px,
     radial-gradient(2px 2px at 200px 90px, #fff8, #fff0) 0 0 / 311px 157px,
     linear-gradient(#0a1030, #1b2a5c 70%);
@@ -23,6 +24,7 @@ figcaption {
   color: #dbe3fa;
   font-size: 1rem;
 }
+figcaption :global(:is(h2, p)) { margin: 0 }
 
 /* The houses of each row share its width, so that the ground has no gaps. */
 .lots { display: flex; flex-wrap: wrap }
@@ -41,7 +43,7 @@ figcaption {
 .paint-3 { --wall: #34406e }
 .paint-4 { --wall: #314d3d }
 .wall, .chimney { fill: var(--wall) }
-.roof { fill: #121933 }
+.roof { fill: #303a63 }
 .snow { fill: var(--snow) }
 .door { fill: #161a2c }
 .window { fill: #b98f4e; opacity: 0.6 }

@@ -6,8 +6,10 @@ import ../../src/streets { Street }
 import ./deal_dialog { DealButton }
 import ./join_screen { OwnHouseOffer }
 import ./layout { Shell }
+import ./reveal_dialog { RevealButton }
 import ./scene { LastLook, Scene }
 import ./street_settings { StreetLink }
+import ./tonight { Tonight }
 
 view StreetScreen(id: Text) at "/streets/{id}" in Shell {
   live street = await Server.streets.one(id)
@@ -20,12 +22,15 @@ view StreetScreen(id: Text) at "/streets/{id}" in Shell {
       <h1>{@street.name}</h1>
       <p>{progress(@street, @latest)}</p>
     </hgroup>
-    if @street.is_organizer and @latest?.outcome != :running {
+    if @latest is some(puzzle) and puzzle.outcome is :running {
+      <NextLook street={@street} puzzle={puzzle}/>
+    } else if @street.is_organizer {
       <DealButton street_id={id} households={@neighborhood.households}/>
     }
   </header>
   if @latest is some(puzzle) {
     <LastLook puzzle={puzzle}/>
+    if puzzle.outcome is :running { <Tonight street={@street} puzzle={puzzle}/> }
   } else {
     <Gathering street={@street} neighborhood={@neighborhood}/>
   }
@@ -38,6 +43,29 @@ fn progress(street: Street, latest: Puzzle?) -> Text {
     :running => "Puzzle {puzzle.number} · Setting up for evening {puzzle.looks.size + 1}"
     :solved => "Puzzle {puzzle.number} · Solved in {evenings}"
     :given_up => "Puzzle {puzzle.number} · Given up after {evenings}"
+  }
+}
+
+view NextLook(street: Street, puzzle: Puzzle) {
+  // Nothing is saved when an evening turns over, so the server has no change to announce.
+  task watch_for_morning {
+    restart on puzzle.next_look_at
+
+    morning = puzzle.next_look_at else return
+
+    // This tries again, in case the device's clock is ahead of the server's.
+    loop {
+      await sleep(max(morning - Clock.now(), 1m))
+      Server.refresh()
+    }
+  }
+
+  if puzzle.next_look_at is not none {
+    <p class="status">"The next look is tomorrow"</p>
+  } else if street.is_organizer {
+    <RevealButton street_id={street.id} puzzle={puzzle}/>
+  } else {
+    <p class="status primary">"Tonight's look is still to come"</p>
   }
 }
 

@@ -1,4 +1,5 @@
 // What houses, switches and bulbs are called.
+import locale
 import ../../share/lights { Bulbs, House, Shape, Socket, Switch, Switches }
 import ../../src/puzzles { Puzzle }
 
@@ -32,6 +33,12 @@ pub fn lit_colors(house: House, lit: Bulbs) -> Text {
 pub fn match_count(shape: Shape, lit: Bulbs, target: Bulbs) -> Text {
   total = shape.houses * lights.bulbs_per_house
   "{total - (lit ^ target).count_ones()} of {total} bulbs"
+}
+
+pub fn evening_list(numbers: [Int]) -> Text {
+  if numbers.size > 8 { return "{numbers.size} evenings together" }
+  noun = if numbers.size == 1 { "evening" } else { "evenings" }
+  "{noun} {locale.list(numbers.map(number => "{number}"))}"
 }
 
 expect switch_name(0) == "A1" and switch_name(6) == "B3" and switch_name(47) == "L4"

@@ -1,6 +1,67 @@
-// Reads back what a page draws.
+// Sets up larger streets, and reads back what a page draws.
+import calls { Seen }
 import test_tabs { BrowserTab, css }
-import ../../share/lights { Bulbs }
+import server/scenarios { TestClient, wait }
+import ../../share/lights { Bulbs, HandSize, Switches }
+import ../account { joined }
+import ../evenings { Setup }
+import ../households { moved_in }
+import ../puzzles { Puzzle }
+import ../streets
+import ../switches
+
+// The organizer lives in the first house. `people` has someone from each.
+pub data Lane { id: Text, people: List<TestClient> }
+
+const residents: [(Str, Str)] = [
+  ("Maya", "The Okafors"), ("Tom", "Tom & Priya"), ("Ruth", "Number 9"), ("Luis", "Casa Herrera"),
+  ("Ingrid", "The Lindqvist-Abernathys"), ("Sam", "Corner House"), ("Wei", "The Zhangs"),
+  ("Noor", "Noor and the twins"), ("Pat", "The Old Bakery"), ("Kofi", "The Mensahs"),
+  ("Jo", "Flat 2B"), ("Eli", "Holly Cottage"),
+]
+
+pub fn dealt_lane(houses: Int, switches_each: HandSize) -> Lane {
+  maya = joined(residents[0].0)
+  id = maya.send(Server.streets.start("Juniper Lane", "UTC"))
+  _ = maya.send(Server.households.move_in(households.street_code(maya, id), "The Okafors"))
+  var people: List<TestClient> = [copy maya]
+  for (name, home) in residents[1..houses] {
+    people.push(moved_in(maya, id, name, households.PlaceName(Text(home))))
+  }
+
+  ids = maya.send(Server.households.list(id)).households.map(it => copy it.id)
+  maya.send(Server.puzzles.deal(id, Seen.of(ids), switches_each))
+  Lane { id, people }
+}
+
+pub fn Lane.puzzle(self) -> Puzzle {
+  @people[0].send(Server.puzzles.latest(@id)) else panic("nothing has been dealt")
+}
+
+pub fn Lane.set(self, on: Switches) {
+  puzzle = @puzzle()
+  for switch in puzzle.shape.all_switches() {
+    if not lights.has(on ^ puzzle.switches, switch) { continue }
+    @people[switch / 4].send(
+      Server.switches.set(switch, lights.has(on, switch), @id, puzzle.number)
+    )
+  }
+}
+
+// Spends an evening on each setting.
+pub fn Lane.look_at(self, settings: [Switches]) {
+  for on in settings {
+    @set(on)
+    puzzle = @puzzle()
+    setup = Setup { puzzle: puzzle.number, evening: puzzle.looks.size + 1, switches: on }
+    @people[0].send(Server.evenings.reveal_tonight(@id, Seen.of(setup)))
+    wait(24h)
+  }
+}
+
+pub fn Lane.tab(self, house: Int, screen: Str = "") -> BrowserTab {
+  @people[house].open_tab("/streets/{@id}{screen}")
+}
 
 // Returns the bulbs that are drawn with the class `state`, in the strings that `within` finds.
 // Those have to be one for each house, in order.

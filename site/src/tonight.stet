@@ -1,0 +1,99 @@
+// Getting the switches ready for the next look.
+import icons { Icon }
+import ../../share/lights { House, Switches }
+import ../../share/notebook { Notebook }
+import ../../src/puzzles { Puzzle }
+import ../../src/streets { Street }
+import ../../src/switches
+import ./bulbs { SwitchChips }
+import ./forecast { Forecast }
+import ./switch_plates { SwitchPlate }
+import ./words
+
+pub view Tonight(street: Street, puzzle: Puzzle) {
+  live notebook = Notebook(puzzle.shape, puzzle.looks)
+  live on = with_unsaved(street.id, puzzle)
+
+  <div class="columns">
+    if puzzle.my_house is some(house) {
+      <OwnSwitches street_id={street.id} puzzle={puzzle} house={house} on={@on}/>
+    }
+    <Forecast notebook={@notebook} on={@on} target={puzzle.target}/>
+  </div>
+  if puzzle.my_house is none and not street.is_organizer {
+    <p class="alert">
+      "You moved in after this puzzle was dealt. You'll get switches in the next one, and can help with the thinking now."
+    </p>
+  }
+  <EveryonesSwitches puzzle={puzzle} on={@on}/>
+}
+
+// A switch moves as soon as it's pressed, and goes back if that can't be saved.
+fn with_unsaved(street_id: Str, puzzle: Puzzle) -> Switches {
+  var on = puzzle.switches
+  for call in Server.switches.set.pending {
+    if call.args.street_id == street_id and call.args.puzzle_number == puzzle.number {
+      on = lights.with_switch(on, call.args.switch, call.args.is_on)
+    }
+  }
+
+  on
+}
+
+view OwnSwitches(street_id: Text, puzzle: Puzzle, house: House, on: Switches) {
+  live is_ready = puzzle.houses[house].is_ready
+
+  <div class="card stack own-switches">
+    <hgroup>
+      <h2>"Your switches"</h2>
+      <p>"Each flips a few bulbs on other people's houses."</p>
+    </hgroup>
+    <div class="row">
+      <SwitchPlate
+        class="large"
+        shape={puzzle.shape}
+        house={house}
+        switches={on}
+        on.set={Server.switches.set(value.switch, value.is_on, street_id, puzzle.number)}
+      />
+      <button
+        class="end"
+        aria-pressed={@is_ready}
+        on.click={
+          await Server.switches.set_ready(
+            street_id,
+            puzzle.number,
+            puzzle.looks.size + 1,
+            not @is_ready,
+          )
+        }
+      >
+        <Icon name={if @is_ready { icons.circle_check } else { icons.circle }}/>
+        "We're ready"
+      </button>
+    </div>
+  </div>
+}
+
+view EveryonesSwitches(puzzle: Puzzle, on: Switches) {
+  <div class="card stack everyone">
+    <hgroup>
+      <h2>"Up and down the street"</h2>
+      <p>
+        "{puzzle.houses.count(house => house.is_ready)} of {puzzle.houses.size} households ready"
+      </p>
+    </hgroup>
+    <ul class="list">
+      for house, shown in puzzle.houses key house {
+        <li>
+          <b class="letter">{words.house_letter(house)}</b>
+          <div>{shown.name}</div>
+          <SwitchChips shape={puzzle.shape} on={on & lights.switches_at(house)}/>
+          <span class="status" class.success={shown.is_ready}>
+            if shown.is_ready { "Ready" } else { "Deciding" }
+          </span>
+        </li>
+      }
+    </ul>
+  </div>
+}

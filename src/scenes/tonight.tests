@@ -1,0 +1,140 @@
+// An evening's play, through the page.
+import test_tabs { css }
+import server/scenarios { becomes_true, wait }
+import ../evenings { reveal_call, set_street, spend_evening }
+import ../households { moved_in }
+import ../main { play }
+import ../puzzles { dealt_street, seen_by }
+import ../switches { turn }
+import ./helpers { drawn }
+
+with scenarios, test_tabs
+
+test "neighbors set their switches, the organizer reveals, and everyone sees the lights" {
+  play(() => {
+    elm = dealt_street()
+    (olive, ann) = (elm.olive.open_tab("/streets/{elm.id}"), elm.ann.open_tab("/streets/{elm.id}"))
+    expect ann.count(css("[role=switch]")) == 2 and olive.count(css("[role=switch]")) == 0
+    expect not ann.is_visible("Reveal tonight's lights")
+    ann.click("Switch A2")
+    ann.click("We're ready")
+    expect becomes_true(15s, () => olive.is_visible("1 of 2 households ready"))
+    expect olive.texts(css(".everyone .chips")) == ["A2", "All off"]
+    expect olive.texts(css(".everyone .status")) == ["Ready", "Deciding"]
+    expect drawn(ann, ".on-house") == 0
+
+    olive.click("Reveal tonight's lights")
+    expect olive.is_visible("Not ready yet: The Birches.")
+    olive.click("Light it up")
+    expect becomes_true(15s, () => ann.is_visible("Evening 1 · Mar 1"))
+    puzzle = seen_by(elm.ann, elm)
+    expect puzzle.looks[0].switches == 0b10 and drawn(ann, ".on-house") == puzzle.looks[0].lit
+
+    misses = (puzzle.looks[0].lit ^ puzzle.target).count_ones()
+    expect ann.is_visible("{10 - misses} of 10 bulbs match the target")
+
+    // The Birches haven't pressed anything, so the Ashes' house is dark, which the target never is.
+    expect ann.texts(css(".sign small"))[0] == "Target"
+    expect ann.is_visible("0 of 2 households ready") and ann.is_checked("Switch A2")
+  })
+}
+
+// A scene starts at 9 a.m.
+test "a page that's left open overnight offers the next look at 4 a.m." {
+  play(() => {
+    elm = dealt_street()
+    elm.olive.send(reveal_call(elm))
+    wait(18h + 50m)
+    olive = elm.olive.open_tab("/streets/{elm.id}")
+    wait(9m)
+    expect olive.is_visible("The next look is tomorrow")
+    wait(2m)
+    expect olive.is_visible("Reveal tonight's lights")
+  })
+}
+
+test "the forecast follows the switches, and only shows what's certain" {
+  play(() => {
+    elm = dealt_street()
+    spend_evening(elm, 0b01)
+    spend_evening(elm, 0b11)
+    looks = seen_by(elm.ann, elm).looks
+    ann = elm.ann.open_tab("/streets/{elm.id}")
+    ann.click("Switch A1")
+    expect drawn(ann, ".predicted .bulbs") == looks[0].lit ^ looks[1].lit
+    expect drawn(ann, ".predicted .bulbs", state: "unknown") == 0
+    expect ann.has_text(css(".verdict"), "That follows from evenings 1 and 2.")
+
+    elm.bo.send(turn(elm, 4))
+    expect becomes_true(
+      15s,
+      () => ann.has_text(
+        css(".verdict"),
+        "No prediction yet. Past evenings leave 1 of 2 houses open",
+      ),
+    )
+    expect drawn(ann, ".predicted .bulbs", state: "unknown") == 0b00000_11111
+    expect drawn(ann, ".predicted .bulbs") == looks[0].lit ^ looks[1].lit
+  })
+}
+
+test "a switch that moves under the organizer's finger stops the reveal once" {
+  play(() => {
+    elm = dealt_street()
+    olive = elm.olive.open_tab("/streets/{elm.id}")
+    olive.click("Reveal tonight's lights")
+    set_street(elm, 0b01)
+    expect becomes_true(15s, () => olive.texts(css("dialog .chips")) == ["A1"])
+    olive.click("Light it up")
+    expect seen_by(elm.ann, elm).looks.is_empty()
+    olive.click("Light it up")
+    expect seen_by(elm.ann, elm).looks.size == 1
+  })
+}
+
+test "a reveal whose reply is lost makes one look, and no complaint" {
+  play(() => {
+    elm = dealt_street()
+    olive = elm.olive.open_tab("/streets/{elm.id}")
+    olive.click("Reveal tonight's lights")
+    olive.set_network(each(:lost_request(1), :lost_reply(1), :repeat(5s)))
+    olive.click("Light it up")
+    wait(45s)
+    expect seen_by(elm.ann, elm).looks.size == 1 and olive.is_visible("Evening 1 · Mar 1")
+    expect not olive.has_text(css("body"), "has had its look")
+  })
+}
+
+test "a switch moves at once, and goes back if it can't be saved" {
+  play(() => {
+    elm = dealt_street()
+    ann = elm.ann.open_tab("/streets/{elm.id}")
+    ann.set_network(:offline)
+    ann.click("Switch A1")
+    expect ann.is_checked("Switch A1")
+    wait(1m)
+    expect not ann.is_checked("Switch A1") and ann.has_text(css("body"), "can't be reached")
+  })
+}
+
+test "a switch that's pressed twice on a slow network ends as it was left" {
+  play(() => {
+    elm = dealt_street()
+    ann = elm.ann.open_tab("/streets/{elm.id}")
+    ann.set_network(:late_request(3s))
+    ann.click("Switch A1")
+    ann.set_network(:ok)
+    ann.click("Switch A1")
+    wait(20s)
+    expect seen_by(elm.ann, elm).switches == 0 and not ann.is_checked("Switch A1")
+  })
+}
+
+test "a household that moves in late is told why it has no switches" {
+  play(() => {
+    elm = dealt_street()
+    cy = moved_in(elm.olive, elm.id, "cy", "The Cedars").open_tab("/streets/{elm.id}")
+    expect cy.has_text(css(".alert"), "You moved in after this puzzle was dealt.")
+    expect cy.count(css("[role=switch]")) == 0
+  })
+}
