@@ -61,6 +61,11 @@ pub fn Shape.dealt(self) -> Switches {
 
 pub fn Shape.all_bulbs(self) -> Bulbs { only(@houses * bulbs_per_house) - 1 }
 
+// Counts the bulbs that are lit in both patterns or dark in both.
+pub fn Shape.matching(self, lit: Bulbs, target: Bulbs) -> Int {
+  (~(lit ^ target) & @all_bulbs()).count_ones()
+}
+
 // The bulbs that each switch flips.
 pub type Wiring = List<Bulbs> where it.size == max_houses * max_switches_each
 

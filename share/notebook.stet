@@ -5,11 +5,16 @@ import ./lights { Bulbs, House, Look, Shape, Switches }
 
 // Each house has a page of equations of its own. Its own switches can't reach its bulbs, so they're
 // left out there, and one house can be known before the rest.
-pub type Notebook { pub readonly shape: Shape, pages: List<System> }
+pub type Notebook { pub readonly shape: Shape, pages: List<System>, whole_street: System }
 
 // Evenings are numbered from 1, in the order of `looks`.
 pub fn Notebook.new(shape: Shape, looks: [Look]) -> Notebook {
-  Notebook { shape, pages: shape.all_houses().map(house => page_for(house, looks)) }
+  var whole_street = System()
+  for index, look in looks {
+    _ = whole_street.add(Equation { left: look.switches, right: look.lit, sources: [index + 1] })
+  }
+
+  Notebook { shape, pages: shape.all_houses().map(house => page_for(house, looks)), whole_street }
 }
 
 fn page_for(house: House, looks: [Look]) -> System {
@@ -41,6 +46,8 @@ pub fn Notebook.finding(self, on: Switches) -> Finding {
     finding.evenings.extend(proof_of_house.sources)
   }
 
+  // One sum of evenings that does for every house is easier to follow than a sum for each.
+  if @whole_street.solve(on) is some(sum) { finding.evenings = sum.sources }
   finding.evenings = Set.of(finding.evenings).keys().sorted()
   finding
 }

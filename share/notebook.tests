@@ -20,6 +20,16 @@ test "two evenings that differ by one switch prove what it flips" {
   expect notebook.predict(a2) is none and notebook.predict(a1 | a2) is none
 }
 
+test "a finding names the two evenings that differ by it, and not an earlier one" {
+  wiring = dealing.deal(three_houses, 1).wiring
+  looks = [a1 | b1, a1 | a2 | b1, a1 | a2 | b1 | c1].map(on => Look {
+    switches: on,
+    lit: lights.lit_by(wiring, on),
+  })
+
+  expect Notebook(three_houses, looks).finding(c1).evenings == [2, 3]
+}
+
 test "a house can be known before the street is" {
   notebook = Notebook(three_houses, [Look { switches: a1 | b1, lit: 0b00011_00100_10000 }])
 

@@ -8,6 +8,7 @@
   --font-heading: "Iowan Old Style", "Palatino Linotype", Palatino, Georgia, serif;
 }
 
+/* It's always evening here, so index.html makes the page dark. */
 .dark {
   --background: #0b1022;
   --card: #131a33;
@@ -37,6 +38,22 @@ header a.row { color: inherit; text-decoration: none }
 .everyone .status { width: 5rem }
 .everyone li > div { flex-basis: 5rem }
 .own-switches [aria-pressed=true] { border-color: var(--success); color: var(--success) }
+.ending h2 { font: 700 1.4rem var(--font-heading) }
+.ending.solved { border-color: var(--primary); background: linear-gradient(100deg, #f5b94233, #f5b94200) var(--card) }
+
+/* The notebook */
+.evenings .strip, .wires .strip, .target-line .strip { --bulb: 0.7rem }
+
+@media (width >= 900px) {
+  :is(.evenings, .wires) td { padding-block: 0.55rem }
+  :is(.evenings, .wires) td:has(.strip) { width: 38rem }
+}
+
+/* A strip of bulbs gets a line of its own on a phone's card. */
+@media (width < 900px) {
+  :is(.evenings, .wires) td:has(.strip) { flex-basis: 100%; order: 9 }
+  .stats { grid-template-columns: repeat(3, 1fr); gap: 0.75rem }
+}
 
 /* Signing in */
 

@@ -6,6 +6,7 @@ import ./account_screen
 import ./home_screen
 import ./join_screen
 import ./neighbors_screen
+import ./notebook_screens
 import ./people_screen
 import ./reset_screens
 import ./sign_in { SignInForm }

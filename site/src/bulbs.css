@@ -33,7 +33,7 @@
   font: 700 calc(var(--bulb, 0.6rem) * 0.95) / 0 var(--font-sans);
 }
 
-.strip { display: inline-flex; flex-wrap: wrap; gap: 0.45rem 0.8rem; vertical-align: middle }
+.strip { display: inline-flex; flex-wrap: wrap; gap: 0.45rem 1.1rem; vertical-align: middle }
 .strip-house { display: inline-flex; align-items: center; gap: 0.25rem }
 .strip-house b { width: 0.6rem; color: var(--muted-foreground); font-size: 0.7rem; text-align: center }
 

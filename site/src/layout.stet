@@ -7,17 +7,15 @@ import widgets/toasts
 import ../../src/account
 import ./sign_in { SignInAgain }
 
-// Goes around every screen. It's always evening here, so the page is always dark.
+// Goes around every screen.
 pub view Layout(children: view()) {
   <title>"Tangled Lights"</title>
-  <div class="dark">
-    if Server.session_ended { <SignInAgain/> }
+  if Server.session_ended { <SignInAgain/> }
 
-    // An invisible screen keeps its typing and its scroll position.
-    <div class.signed-out={Server.session_ended}>children()</div>
-    <dialog.ConfirmDialog/>
-    <toasts.ToastList/>
-  </div>
+  // An invisible screen keeps its typing and its scroll position.
+  <div class.signed-out={Server.session_ended}>children()</div>
+  <dialog.ConfirmDialog/>
+  <toasts.ToastList/>
 
   // The last title wins, and the screen's may be private.
   if Server.session_ended { <title>"Sign in again"</title> }
@@ -64,6 +62,9 @@ view StreetNav(id: Text) {
   <nav aria-label="Street">
     <a href="/streets/{id}" aria-current={if @section == "" { "page" }}>
       <Icon name={icons.moon_star}/>"Tonight"
+    </a>
+    <a href="/streets/{id}/notebook" aria-current={if @section == "notebook" { "page" }}>
+      <Icon name={icons.notebook_pen}/>"Notebook"
     </a>
     <a href="/streets/{id}/neighbors" aria-current={if @section == "neighbors" { "page" }}>
       <Icon name={icons.users}/>"Neighbors"

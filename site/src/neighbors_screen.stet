@@ -4,6 +4,7 @@ import router
 import widgets/dialog
 import widgets/menus
 import ../../src/households { Household, Neighbor }
+import ../../src/puzzles
 import ../../src/streets { Street }
 import ./join_screen { OwnHouseOffer }
 import ./layout { Shell }
@@ -12,6 +13,8 @@ import ./street_settings { HouseholdSettings, OrganizerSettings }
 view NeighborsScreen(id: Text) at "/streets/{id}/neighbors" in Shell {
   live street = await Server.streets.one(id)
   live neighborhood = await Server.households.list(id)
+  live latest = await Server.puzzles.latest(id)
+  live running_puzzle = if @latest?.outcome == :running { @latest?.number } else { none }
   live mine = @neighborhood.households.first_where(household => household.is_mine)
 
   <title>"Neighbors · {@street.name}"</title>
@@ -22,7 +25,7 @@ view NeighborsScreen(id: Text) at "/streets/{id}/neighbors" in Shell {
     </p>
   </hgroup>
   <div class="columns top">
-    <div class="wide card stack">
+    <div class="card stack">
       <h2>{@street.household_count.with_noun("household", "households")}</h2>
       if @neighborhood.households.is_empty() { <p class="muted">"Nobody has moved in yet."</p> }
       <ul class="list households">
@@ -37,7 +40,7 @@ view NeighborsScreen(id: Text) at "/streets/{id}/neighbors" in Shell {
       }
       if @neighborhood.street_invitation is some(code) {
         if @mine is none { <OwnHouseOffer code={code}/> }
-        <OrganizerSettings street={@street} code={code}/>
+        <OrganizerSettings street={@street} code={code} running_puzzle={@running_puzzle}/>
       }
     </div>
   </div>

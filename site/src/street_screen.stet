@@ -29,6 +29,7 @@ view StreetScreen(id: Text) at "/streets/{id}" in Shell {
     }
   </header>
   if @latest is some(puzzle) {
+    if puzzle.outcome is not :running { <Ending street={@street} puzzle={puzzle}/> }
     <LastLook puzzle={puzzle}/>
     if puzzle.outcome is :running { <Tonight street={@street} puzzle={puzzle}/> }
   } else {
@@ -67,6 +68,29 @@ view NextLook(street: Street, puzzle: Puzzle) {
   } else {
     <p class="status primary">"Tonight's look is still to come"</p>
   }
+}
+
+view Ending(street: Street, puzzle: Puzzle) {
+  <div class="card row ending" class.solved={puzzle.outcome is :solved} role="status">
+    <hgroup>
+      <h2>
+        if puzzle.outcome is :solved {
+          "You untangled the lights!"
+        } else {
+          "This one stays tangled"
+        }
+      </h2>
+      <p>
+        "The wiring isn't a secret any more. "
+        if street.is_organizer {
+          "Deal another whenever the street is ready."
+        } else {
+          "{street.organizer} can deal another."
+        }
+      </p>
+    </hgroup>
+    <a class="button end" href="/streets/{street.id}/notebook">"See the true wiring"</a>
+  </div>
 }
 
 view Gathering(street: Street, neighborhood: Neighborhood) {

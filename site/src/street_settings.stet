@@ -4,6 +4,7 @@ import router
 import widgets/dialog
 import widgets/toasts
 import ../../src/households { Household }
+import ../../src/puzzles
 import ../../src/streets { Street }
 import ./layout { Field }
 import ./street_parts { InvitationLink }
@@ -62,8 +63,20 @@ pub view HouseholdSettings(street: Street, household: Household, code: Text) {
   </div>
 }
 
-pub view OrganizerSettings(street: Street, code: Text) {
+pub view OrganizerSettings(street: Street, code: Text, running_puzzle: Int?) {
   var draft = Draft.of(street.name)
+
+  fn give_up(number: Int) {
+    detail = "Everyone will see the wiring, so there's no going back."
+    if await dialog.confirm(
+      "Give up puzzle {number}?",
+      detail: detail,
+      accept: "Yes, give up",
+      is_destructive: true,
+    ) {
+      await Server.puzzles.give_up(street.id, number)
+    }
+  }
 
   fn delete() {
     detail = "Its households, puzzles and notebooks go too, for everyone. That can't be undone."
@@ -102,6 +115,11 @@ pub view OrganizerSettings(street: Street, code: Text) {
       >
         "Replace the street's link"
       </button>
+    </div>
+    <div class="row">
+      if running_puzzle is some(number) {
+        <button class="small" on.click={await give_up(number)}>"Give up this puzzle"</button>
+      }
       <button class="small ghost danger end" on.click={await delete()}>"Delete the street"</button>
     </div>
   </div>

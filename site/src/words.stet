@@ -31,8 +31,7 @@ pub fn lit_colors(house: House, lit: Bulbs) -> Text {
 }
 
 pub fn match_count(shape: Shape, lit: Bulbs, target: Bulbs) -> Text {
-  total = shape.houses * lights.bulbs_per_house
-  "{total - (lit ^ target).count_ones()} of {total} bulbs"
+  "{shape.matching(lit, target)} of {shape.houses * lights.bulbs_per_house} bulbs"
 }
 
 pub fn evening_list(numbers: [Int]) -> Text {

@@ -1,0 +1,91 @@
+// The notebook and the end of a puzzle, through the page.
+import test_tabs { BrowserTab, css }
+import server/scenarios { becomes_true }
+import ../../share/lights { Bulbs }
+import ../../share/notebook { Notebook }
+import ../main { play }
+import ./helpers { dealt_lane, drawn }
+
+with scenarios, test_tabs
+
+// Returns the bulbs in the strip that has this label.
+fn strip(tab: BrowserTab, label: Str, state: Str = "lit") -> Bulbs {
+  drawn(tab, ".strip .bulbs[aria-label^='{label},']", state: state)
+}
+
+test "the notebook lists the evenings, and shows just what they prove" {
+  play(() => {
+    lane = dealt_lane(3, 2)
+    lane.look_at([0x011, 0x013])
+    puzzle = lane.puzzle()
+    (first, second) = (puzzle.looks[0].lit, puzzle.looks[1].lit)
+    tab = lane.tab(2, screen: "/notebook")
+    expect tab.texts(css(".stats dd")) == ["2", "1 of 6", "41%"]
+    expect tab.texts(css(".evenings small")) == ["Mar 2", "Mar 1"]
+    expect tab.texts(css(".evenings .switch-chip")) == ["A1", "A2", "B1", "A1", "B1"]
+    expect tab.texts(css(".score"))
+      == [second, first].map(lit => "{15 - (lit ^ puzzle.target).count_ones()}")
+    expect strip(tab, "Evening 1") == first and strip(tab, "Evening 2") == second
+    expect strip(tab, "Target") == puzzle.target
+
+    // A2 is the difference. A1 alone can have lit house B on the first evening, and B1 house A.
+    expect strip(tab, "A2") == first ^ second and strip(tab, "A2", state: "unknown") == 0
+    expect strip(tab, "A1") == first & 0b00000_11111_00000
+    expect strip(tab, "A1", state: "unknown") == 0b11111_00000_00000
+    expect strip(tab, "C1", state: "unknown") == 0b00000_11111_11111
+    expect tab.texts(css(".singles .proof")) == [
+      "Partly proved by evening 1", "Proved by evenings 1 and 2", "Partly proved by evening 1",
+      "Not worked out", "Not worked out", "Not worked out",
+    ]
+    expect tab.texts(css(".knots .switch-chip")) == ["A1", "B1"] and strip(tab, "A1 + B1") == first
+  })
+}
+
+test "a new puzzle's notebook is empty, and the last one's has its true wiring" {
+  play(() => {
+    lane = dealt_lane(2, 2)
+    lane.look_at([0x01])
+    maya = lane.tab(0, screen: "/neighbors")
+    expect not lane.tab(1, screen: "/neighbors").is_visible("Give up this puzzle")
+    maya.click("Give up this puzzle")
+    maya.click("Yes, give up")
+    wiring = lane.puzzle().wiring else panic("it's still hidden")
+    maya.click("Tonight")
+    expect maya.is_visible("Puzzle 1 · Given up after 1 evening")
+    maya.click("Deal a puzzle")
+    maya.click("Deal")
+
+    maya.click("Notebook")
+    expect maya.is_visible("Nothing has been revealed yet.")
+    expect maya.texts(css(".stats dd")) == ["0", "0 of 4", "0%"]
+    maya.click("Puzzle 1")
+    expect ["A1", "A2", "B1", "B2"].map(name => strip(maya, name))
+      == [0, 1, 4, 5].map(switch => wiring[switch])
+  })
+}
+
+test "the last bulb of the largest street is drawn as it was sent" {
+  play(() => {
+    lane = dealt_lane(12, 4)
+    lane.look_at([0x8000_0000_0001])
+    tab = lane.tab(11)
+    expect drawn(tab, ".on-house") == lane.puzzle().looks[0].lit
+    expect drawn(tab, ".wanted") == lane.puzzle().target and tab.is_checked("Switch L4")
+  })
+}
+
+test "everyone is told when the target lights up" {
+  play(() => {
+    lane = dealt_lane(2, 2)
+    lane.look_at([0x01, 0x02, 0x10, 0x20])
+    learned = lane.puzzle()
+    lane.set(Notebook(learned.shape, learned.looks).way_to(learned.target) else panic("no way"))
+    (maya, tom) = (lane.tab(0), lane.tab(1))
+    expect tom.has_text(css(".verdict"), "These switches make the target!")
+    maya.click("Reveal tonight's lights")
+    maya.click("Light it up")
+    expect becomes_true(15s, () => tom.is_visible("Puzzle 1 · Solved in 5 evenings"))
+    expect tom.is_visible("You untangled the lights!") and tom.count(css("[role=switch]")) == 0
+    expect tom.texts(css(".sign small")) == ["Matches", "Matches"]
+  })
+}
