@@ -38,6 +38,10 @@ header a.row { color: inherit; text-decoration: none }
 .everyone .status { width: 5rem }
 .everyone li > div { flex-basis: 5rem }
 .own-switches [aria-pressed=true] { border-color: var(--success); color: var(--success) }
+.fence form > div { flex: 1 }
+.fence ul { max-height: 24rem; overflow-y: auto }
+.fence li { flex-wrap: nowrap; align-items: start }
+.said { overflow-wrap: anywhere }
 .ending h2 { font: 700 1.4rem var(--font-heading) }
 .ending.solved { border-color: var(--primary); background: linear-gradient(100deg, #f5b94233, #f5b94200) var(--card) }
 

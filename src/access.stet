@@ -4,7 +4,7 @@ import calls
 import server/backend { User }
 import server/private_rows
 import ../share/lights { Switch, Wiring }
-import ./state { Household, Puzzle, State, Street }
+import ./state { Household, Message, Puzzle, State, Street }
 
 // Someone who organizes a street or lives on it. Only this module can make one.
 pub check Viewer {
@@ -85,6 +85,12 @@ pub fn Viewer.finished_wiring(self, db: State, number: Int) -> Wiring? {
   if puzzle.outcome is :running { return none }
   stored = try db.tangles.get((@street_id, number))
   stored.read(private_rows.read_as(@street_id))?.wiring
+}
+
+// ## Messages
+
+pub fn Viewer.may_remove_message(self, message: Message) -> Bool {
+  message.author_id == @id or @is_organizer()
 }
 
 // ## Invitations

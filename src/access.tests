@@ -3,6 +3,7 @@ import server/scenarios { TestClient, anonymous }
 import server/two_worlds
 import ./account { joined, signed_in }
 import ./evenings
+import ./fence
 import ./households { housemate, moved_in, street_code }
 import ./main { play }
 import ./people { invited }
@@ -77,5 +78,7 @@ fn set_up_street(user: TestClient, name: Str) {
   user.send(Server.switches.set_ready(id, 2, 1, true))
   setup = evenings.Setup { puzzle: 2, evening: 1, switches: 1 }
   user.send(Server.evenings.reveal_tonight(id, calls.Seen.of(setup)))
+  plan = fence.Plan { puzzle: 2, evening: 2, switches: 2 }
+  user.send(Server.fence.propose(id, plan, "{name}'s plan"))
   _ = moved_in(user, id, "late-{name}", "across from {name}")
 }

@@ -113,3 +113,9 @@ pub fn still_running(db: State, street_id: Str, number: Int) -> state.Puzzle {
   if puzzle.outcome is not :running { fail calls.invalid("That puzzle is over.") }
   puzzle
 }
+
+pub fn check_is_next(db: State, street_id: Str, number: Int, evening: Int) {
+  if evening != db.next_evening(street_id, number) {
+    fail calls.invalid("That evening has already been revealed.")
+  }
+}

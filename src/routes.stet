@@ -4,6 +4,7 @@ import server/http
 import ./account
 import ./account_mail
 import ./evenings
+import ./fence
 import ./households
 import ./people
 import ./puzzles
@@ -23,6 +24,7 @@ pub fn config() -> http.Config {
 pub fn add(edit router: backend.Router) {
   account.add_routes(edit router)
   evenings.add_routes(edit router)
+  fence.add_routes(edit router)
   households.add_routes(edit router)
   people.add_routes(edit router)
   puzzles.add_routes(edit router)

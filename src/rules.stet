@@ -18,6 +18,7 @@ pub State is saved_state.Stored {
       tangles,
       hands: _,
       evenings,
+      messages: _,
     } = after
 
     people_rules(before, after, edit tx)
@@ -51,7 +52,7 @@ pub State is saved_state.Stored {
 }
 
 fn people_rules(before: State, after: State, edit tx: saved_state.Tx) {
-  State { names, streets, residents, .. } = after
+  State { names, streets, residents, messages, .. } = after
 
   only_own_name = names.all_changes(before.names, (member_id, _, _) => member_id == tx.user_id)
   tx.guard_rule(
@@ -70,6 +71,12 @@ fn people_rules(before: State, after: State, edit tx: saved_state.Tx) {
   })
 
   tx.guard_rule("nobody is moved into a household by someone else", by_choice)
+
+  in_own_name = messages.all_changes(before.messages, (_, _, message) => {
+    message is none or message?.author_id == tx.user_id
+  })
+
+  tx.guard_rule("nobody can put words in a neighbor's mouth", in_own_name)
 }
 
 fn puzzle_rules(before: State, after: State, edit tx: saved_state.Tx) {

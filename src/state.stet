@@ -18,6 +18,9 @@ pub type UserName = Text
 pub type PlaceName = Text
   where not it.is_blank() and it.char_count() <= 40, "Enter a name of up to 40 characters."
 
+pub type MessageText = Text
+  where not it.is_blank() and it.char_count() <= 500, "Write a message of up to 500 characters."
+
 // `zone` names the time zone that the street's evenings are counted in. Whoever has `invitation`
 // can move in as a new household.
 pub data Street { name: PlaceName, organizer_id: Text, zone: Text, invitation: Text }
@@ -71,6 +74,11 @@ pub type HandKey = (Text, Int, Text)
 
 pub data Evening { puzzle: Int, look: Look }
 
+// How someone suggests that the whole street sets its switches for one evening.
+pub data Plan { puzzle: Int, evening: Int, switches: Switches }
+
+pub data Message { author_id: Text, text: MessageText, sent: Moment, plan: Plan? = none }
+
 // Apart from `names`, each table's key begins with a street's id.
 pub type State {
   // By user id. Show these to others, and not email addresses.
@@ -94,6 +102,8 @@ pub type State {
 
   // By date, so a street has room for just one look each evening, whatever the puzzle.
   pub evenings: store.Table<(Text, Date), Evening> = store.Table(),
+
+  pub messages: store.Table<(Text, Text), Message> = store.Table(),  // by id, oldest first
 }
 
 pub State is store.Tables

@@ -135,3 +135,9 @@ test "a look shows what the households' switches make" {
   expect not may_look("olive", 24, look: Look { switches: 1, lit: 0 })
   expect not may_look("olive", 24, look: Look { switches: 0, lit: 0 })
 }
+
+test "nobody can put words in a neighbor's mouth" {
+  message = Message { author_id: "ann", text: "Hello", sent: Moment.epoch() }
+  expect is_allowed("ann", db => db.messages.put(("elm", "1"), message))
+  expect not is_allowed("olive", db => db.messages.put(("elm", "1"), message))
+}

@@ -84,4 +84,5 @@ export mutation delete(user: User, edit db: State, id: Text) {
   _ = db.tangles.remove_range(:under(id))
   _ = db.hands.remove_range(:under(id))
   _ = db.evenings.remove_range(:under(id))
+  _ = db.messages.remove_range(:under(id))
 }

@@ -37,10 +37,7 @@ export mutation set_ready(
     fail calls.forbidden("Your household has no switches in this puzzle.")
   }
 
-  if evening != db.next_evening(street_id, puzzle_number) {
-    fail calls.invalid("That evening has already been revealed.")
-  }
-
+  puzzles.check_is_next(db, street_id, puzzle_number, evening)
   key = (street_id, puzzle_number, household_id)
   db.hands.put(key, state.Hand { ..db.hand(key), ready_for: if is_ready { evening } else { none } })
 }

@@ -1,20 +1,23 @@
 // A street's first screen, which has its puzzle, or waits for one.
 import ../../share/lights
+import ../../src/fence
 import ../../src/households { Neighborhood }
 import ../../src/puzzles { Puzzle }
 import ../../src/streets { Street }
 import ./deal_dialog { DealButton }
+import ./fence_card { FenceCard }
 import ./join_screen { OwnHouseOffer }
 import ./layout { Shell }
 import ./reveal_dialog { RevealButton }
 import ./scene { LastLook, Scene }
 import ./street_settings { StreetLink }
-import ./tonight { Tonight }
+import ./tonight { EveryonesSwitches, Tonight }
 
 view StreetScreen(id: Text) at "/streets/{id}" in Shell {
   live street = await Server.streets.one(id)
   live neighborhood = await Server.households.list(id)
   live latest = await Server.puzzles.latest(id)
+  live talk = await Server.fence.recent(id)
 
   <title>{@street.name}</title>
   <header>
@@ -31,10 +34,20 @@ view StreetScreen(id: Text) at "/streets/{id}" in Shell {
   if @latest is some(puzzle) {
     if puzzle.outcome is not :running { <Ending street={@street} puzzle={puzzle}/> }
     <LastLook puzzle={puzzle}/>
-    if puzzle.outcome is :running { <Tonight street={@street} puzzle={puzzle}/> }
   } else {
     <Gathering street={@street} neighborhood={@neighborhood}/>
   }
+  <div class="columns top">
+    if @latest is some(puzzle) and puzzle.outcome is :running {
+      <Tonight street={@street} puzzle={puzzle}/>
+    }
+    <div class="stack">
+      if @latest is some(puzzle) and puzzle.outcome is :running {
+        <EveryonesSwitches puzzle={puzzle}/>
+      }
+      <FenceCard street_id={id} messages={@talk.messages}/>
+    </div>
+  </div>
 }
 
 fn progress(street: Street, latest: Puzzle?) -> Text {

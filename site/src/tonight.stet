@@ -14,18 +14,16 @@ pub view Tonight(street: Street, puzzle: Puzzle) {
   live notebook = Notebook(puzzle.shape, puzzle.looks)
   live on = with_unsaved(street.id, puzzle)
 
-  <div class="columns">
+  <div class="stack">
     if puzzle.my_house is some(house) {
       <OwnSwitches street_id={street.id} puzzle={puzzle} house={house} on={@on}/>
+    } else if not street.is_organizer {
+      <p class="alert">
+        "You moved in after this puzzle was dealt. You'll get switches in the next one, and can help with the thinking now."
+      </p>
     }
     <Forecast notebook={@notebook} on={@on} target={puzzle.target}/>
   </div>
-  if puzzle.my_house is none and not street.is_organizer {
-    <p class="alert">
-      "You moved in after this puzzle was dealt. You'll get switches in the next one, and can help with the thinking now."
-    </p>
-  }
-  <EveryonesSwitches puzzle={puzzle} on={@on}/>
 }
 
 // A switch moves as soon as it's pressed, and goes back if that can't be saved.
@@ -75,7 +73,7 @@ view OwnSwitches(street_id: Text, puzzle: Puzzle, house: House, on: Switches) {
   </div>
 }
 
-view EveryonesSwitches(puzzle: Puzzle, on: Switches) {
+pub view EveryonesSwitches(puzzle: Puzzle) {
   <div class="card stack everyone">
     <hgroup>
       <h2>"Up and down the street"</h2>
@@ -88,7 +86,7 @@ view EveryonesSwitches(puzzle: Puzzle, on: Switches) {
         <li>
           <b class="letter">{words.house_letter(house)}</b>
           <div>{shown.name}</div>
-          <SwitchChips shape={puzzle.shape} on={on & lights.switches_at(house)}/>
+          <SwitchChips shape={puzzle.shape} on={puzzle.switches & lights.switches_at(house)}/>
           <span class="status" class.success={shown.is_ready}>
             if shown.is_ready { "Ready" } else { "Deciding" }
           </span>

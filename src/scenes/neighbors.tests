@@ -97,3 +97,20 @@ test "a household's first person removes a housemate, and the organizer deletes 
     )
   })
 }
+
+test "neighbors see each other's messages, newest first, and can take back their own" {
+  play(() => {
+    elm = elm_street()
+    (ann, bo) = (elm.ann.open_tab("/streets/{elm.id}"), elm.bo.open_tab("/streets/{elm.id}"))
+    for (tab, text) in [(ann, "Cocoa at six?"), (bo, "We'll be there")] {
+      tab.type("Message", text)
+      tab.click("Send")
+    }
+
+    expect becomes_true(15s, () => ann.texts(css(".said")) == ["We'll be there", "Cocoa at six?"])
+    expect ann.texts(css(".fence small")) == ["bo · now", "ann · now"]
+    expect not ann.is_visible("Remove “We'll be there”")
+    ann.click("Remove “Cocoa at six?”")
+    expect ann.texts(css(".said")) == ["We'll be there"]
+  })
+}

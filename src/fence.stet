@@ -1,0 +1,96 @@
+// What neighbors say to each other over the fence, and the plans that they propose.
+import calls
+import server/backend { Tx, User }
+import ../share/lights { Switches }
+import ./access
+import ./account
+import ./puzzles
+import ./state { State }
+
+pub type MessageText = state.MessageText
+
+pub data Message {
+  key id: Text,
+  author: Text,
+  text: Text,
+  sent: Moment,
+  is_plan: Bool,
+  may_remove: Bool,
+}
+
+pub data CurrentPlan { author: Text, switches: Switches }
+
+// `messages` has the newest first.
+pub data Fence { messages: List<Message>, plan: CurrentPlan? }
+
+const shown_messages = 50
+
+export query recent(user: User, db: State, street_id: Text) -> Fence {
+  viewer = access.viewer(db, user, street_id)
+  newest = db.messages.all().under(street_id).reversed().limit(shown_messages).to_list()
+  Fence {
+    messages: newest.map(((key, message)) => Message {
+      id: key.1,
+      author: account.name_of(db, message.author_id),
+      text: message.text,
+      sent: message.sent,
+      is_plan: message.plan is not none,
+      may_remove: viewer.may_remove_message(message),
+    }),
+    plan: current_plan(db, street_id),
+  }
+}
+
+// The newest plan stands until the evening that it was made for has been revealed.
+fn current_plan(db: State, street_id: Str) -> CurrentPlan? {
+  number = db.latest_puzzle(street_id)
+  for row in db.messages.all().under(street_id).reversed() {
+    message = row.value()
+    plan = message.plan else continue
+    if plan.puzzle != number or plan.evening != db.next_evening(street_id, number) { return none }
+    return CurrentPlan { author: account.name_of(db, message.author_id), switches: plan.switches }
+  }
+
+  none
+}
+
+export mutation say(user: User, edit db: State, edit tx: Tx, street_id: Text, text: MessageText) {
+  _ = access.viewer(db, user, street_id)
+  db.messages.insert((street_id, tx.new_id()), state.Message {
+    author_id: user.id,
+    text,
+    sent: tx.now,
+  })
+}
+
+pub type Plan = state.Plan
+
+export mutation propose(
+  user: User,
+  edit db: State,
+  edit tx: Tx,
+  street_id: Text,
+  plan: Plan,
+  text: MessageText,
+) {
+  _ = access.viewer(db, user, street_id)
+  puzzle = puzzles.still_running(db, street_id, plan.puzzle)
+  puzzles.check_is_next(db, street_id, plan.puzzle, plan.evening)
+  if (plan.switches & ~puzzle.shape.dealt()) != 0 {
+    fail calls.invalid("That plan uses a switch that wasn't dealt.")
+  }
+
+  message = state.Message { author_id: user.id, text, sent: tx.now, plan }
+  db.messages.insert((street_id, tx.new_id()), message)
+}
+
+export mutation remove(user: User, edit db: State, street_id: Text, id: Text) {
+  viewer = access.viewer(db, user, street_id)
+  message =
+    db.messages.get((street_id, id)) else fail calls.not_found("That message has already gone.")
+  if not viewer.may_remove_message(message) {
+    fail calls.forbidden("Only its author or the organizer can remove a message.")
+  }
+
+  db.messages.remove((street_id, id))
+}
