@@ -28,8 +28,8 @@ header a.row { color: inherit; text-decoration: none }
 .street-card { display: grid; gap: 0.4rem; color: inherit; text-decoration: none }
 .street-card:hover { border-color: var(--primary) }
 .invitation { width: 100%; max-width: 30rem; margin-inline: auto }
-.rename, .invitation-link { align-items: end; row-gap: 0.3rem }
-.rename > .field, .invitation-link > label { flex: 1 1 10rem }
+.inline-form, .invitation-link { align-items: end; row-gap: 0.3rem }
+.inline-form > .field, .invitation-link > label { flex: 1 1 10rem }
 .invitation-link > small { flex-basis: 100% }
 
 /* Playing */
@@ -38,6 +38,8 @@ header a.row { color: inherit; text-decoration: none }
 .everyone .status { width: 5rem }
 .everyone li > div { flex-basis: 5rem }
 .own-switches [aria-pressed=true] { border-color: var(--success); color: var(--success) }
+.plan { padding-top: 1rem; border-top: 1px solid var(--border) }
+.switchboard { display: flex; flex-wrap: wrap; justify-content: space-around; gap: 1rem 2rem }
 .fence form > div { flex: 1 }
 .fence ul { max-height: 24rem; overflow-y: auto }
 .fence li { flex-wrap: nowrap; align-items: start }

@@ -8,6 +8,7 @@ import ./join_screen
 import ./neighbors_screen
 import ./notebook_screens
 import ./people_screen
+import ./planner_screen
 import ./reset_screens
 import ./sign_in { SignInForm }
 import ./street_screen

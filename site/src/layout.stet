@@ -66,6 +66,9 @@ view StreetNav(id: Text) {
     <a href="/streets/{id}/notebook" aria-current={if @section == "notebook" { "page" }}>
       <Icon name={icons.notebook_pen}/>"Notebook"
     </a>
+    <a href="/streets/{id}/planner" aria-current={if @section == "planner" { "page" }}>
+      <Icon name={icons.pencil_ruler}/>"Planner"
+    </a>
     <a href="/streets/{id}/neighbors" aria-current={if @section == "neighbors" { "page" }}>
       <Icon name={icons.users}/>"Neighbors"
     </a>

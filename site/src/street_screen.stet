@@ -39,11 +39,11 @@ view StreetScreen(id: Text) at "/streets/{id}" in Shell {
   }
   <div class="columns top">
     if @latest is some(puzzle) and puzzle.outcome is :running {
-      <Tonight street={@street} puzzle={puzzle}/>
+      <Tonight street={@street} puzzle={puzzle} plan={@talk.plan}/>
     }
     <div class="stack">
       if @latest is some(puzzle) and puzzle.outcome is :running {
-        <EveryonesSwitches puzzle={puzzle}/>
+        <EveryonesSwitches puzzle={puzzle} plan={@talk.plan}/>
       }
       <FenceCard street_id={id} messages={@talk.messages}/>
     </div>

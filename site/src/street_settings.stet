@@ -35,7 +35,7 @@ pub view HouseholdSettings(street: Street, household: Household, code: Text) {
   <div class="card stack">
     <h2>"Your household"</h2>
     <form
-      class="row rename"
+      class="row inline-form"
       edits={edit @draft}
       key={household.id}
       on.submit={await Server.households.rename(street.id, form)}
@@ -96,7 +96,7 @@ pub view OrganizerSettings(street: Street, code: Text, running_puzzle: Int?) {
   <div class="card stack">
     <h2>"Organizer's corner"</h2>
     <form
-      class="row rename"
+      class="row inline-form"
       edits={edit @draft}
       key={street.id}
       on.submit={await Server.streets.rename(street.id, form)}

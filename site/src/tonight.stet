@@ -1,7 +1,9 @@
 // Getting the switches ready for the next look.
 import icons { Icon }
+import locale
 import ../../share/lights { House, Switches }
 import ../../share/notebook { Notebook }
+import ../../src/fence { CurrentPlan }
 import ../../src/puzzles { Puzzle }
 import ../../src/streets { Street }
 import ../../src/switches
@@ -10,13 +12,13 @@ import ./forecast { Forecast }
 import ./switch_plates { SwitchPlate }
 import ./words
 
-pub view Tonight(street: Street, puzzle: Puzzle) {
+pub view Tonight(street: Street, puzzle: Puzzle, plan: CurrentPlan?) {
   live notebook = Notebook(puzzle.shape, puzzle.looks)
   live on = with_unsaved(street.id, puzzle)
 
   <div class="stack">
     if puzzle.my_house is some(house) {
-      <OwnSwitches street_id={street.id} puzzle={puzzle} house={house} on={@on}/>
+      <OwnSwitches street_id={street.id} puzzle={puzzle} house={house} on={@on} plan={plan}/>
     } else if not street.is_organizer {
       <p class="alert">
         "You moved in after this puzzle was dealt. You'll get switches in the next one, and can help with the thinking now."
@@ -38,7 +40,7 @@ fn with_unsaved(street_id: Str, puzzle: Puzzle) -> Switches {
   on
 }
 
-view OwnSwitches(street_id: Text, puzzle: Puzzle, house: House, on: Switches) {
+view OwnSwitches(street_id: Text, puzzle: Puzzle, house: House, on: Switches, plan: CurrentPlan?) {
   live is_ready = puzzle.houses[house].is_ready
 
   <div class="card stack own-switches">
@@ -70,10 +72,33 @@ view OwnSwitches(street_id: Text, puzzle: Puzzle, house: House, on: Switches) {
         "We're ready"
       </button>
     </div>
+    if plan is some(proposed) {
+      <OwnPartOfPlan street_id={street_id} puzzle={puzzle} house={house} on={on} plan={proposed}/>
+    }
   </div>
 }
 
-pub view EveryonesSwitches(puzzle: Puzzle) {
+view OwnPartOfPlan(street_id: Text, puzzle: Puzzle, house: House, on: Switches, plan: CurrentPlan) {
+  live to_move = puzzle.shape.hand(house).filter(switch => lights.has(on ^ plan.switches, switch))
+
+  fn follow() {
+    for switch in @to_move {
+      Server.switches.set(switch, lights.has(plan.switches, switch), street_id, puzzle.number)
+    }
+  }
+
+  <div class="row plan" role="status">
+    if @to_move.is_empty() {
+      <p class="success">"Your switches follow {plan.author}'s plan."</p>
+    } else {
+      moves = @to_move.map(switch => words.switch_position(switch, plan.switches))
+      <p>"{plan.author}'s plan has {locale.list(moves)}."</p>
+      <button class="end" on.click={follow()}>"Follow the plan"</button>
+    }
+  </div>
+}
+
+pub view EveryonesSwitches(puzzle: Puzzle, plan: CurrentPlan?) {
   <div class="card stack everyone">
     <hgroup>
       <h2>"Up and down the street"</h2>
@@ -85,7 +110,13 @@ pub view EveryonesSwitches(puzzle: Puzzle) {
       for house, shown in puzzle.houses key house {
         <li>
           <b class="letter">{words.house_letter(house)}</b>
-          <div>{shown.name}</div>
+          <div>
+            {shown.name}
+            if plan is some(proposed)
+                and ((puzzle.switches ^ proposed.switches) & lights.switches_at(house)) != 0 {
+              <small class="off-plan warning">"Off the plan"</small>
+            }
+          </div>
           <SwitchChips shape={puzzle.shape} on={puzzle.switches & lights.switches_at(house)}/>
           <span class="status" class.success={shown.is_ready}>
             if shown.is_ready { "Ready" } else { "Deciding" }

@@ -16,6 +16,10 @@ pub fn switch_name(switch: Switch) -> Text {
   "{house_letter(lights.house_of(switch))}{switch % lights.max_switches_each + 1}"
 }
 
+pub fn switch_position(switch: Switch, on: Switches) -> Text {
+  "{switch_name(switch)} {if lights.has(on, switch) { "on" } else { "off" }}"
+}
+
 pub fn switch_names(shape: Shape, on: Switches) -> List<Text> {
   shape.all_switches().filter(switch => lights.has(on, switch)).map(switch_name)
 }

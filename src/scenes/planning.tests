@@ -1,0 +1,51 @@
+// Making a plan and following it, through the page.
+import test_tabs { css }
+import server/scenarios { becomes_true }
+import ../main { play }
+import ./helpers { dealt_lane, drawn }
+
+with scenarios, test_tabs
+
+test "one neighbor proposes a plan, and each household follows its own part" {
+  play(() => {
+    lane = dealt_lane(2, 2)
+    lane.set(0x01)
+    (maya, tom) = (lane.tab(0), lane.tab(1, screen: "/planner"))
+    expect tom.is_checked("Switch A1")
+    for name in ["A1", "A2", "B2"] { tom.click("Switch {name}") }
+    tom.type("Like it? Tell the street why", "Both twos")
+    tom.click("Propose for evening 1")
+    expect lane.puzzle().switches == 0x01
+
+    expect becomes_true(15s, () => maya.is_visible("Tom's plan has A1 off and A2 on."))
+    expect maya.texts(css(".off-plan")) == ["Off the plan", "Off the plan"]
+    maya.click("Follow the plan")
+    expect lane.puzzle().switches == 0x02
+    expect maya.is_visible("Your switches follow Tom's plan.") and maya.count(css(".off-plan")) == 1
+    tom.click("Follow the plan")
+    expect lane.puzzle().switches == 0x22
+  })
+}
+
+test "the planner draws what's proved, and its hints lead to the target" {
+  play(() => {
+    lane = dealt_lane(3, 2)
+    lane.look_at([0x011])
+    early = lane.tab(1, screen: "/planner")
+    expect drawn(early, ".on-house") == lane.puzzle().looks[0].lit
+    early.click("Switch B1")
+    expect drawn(early, ".on-house", state: "unknown") == 0b11111_00000_00000
+    early.click("All off")
+    early.click("Find an experiment")
+    expect early.has_text(css(".verdict"), "leave 2 of 3 houses open")
+    expect not early.is_visible("Show me the answer")
+    early.close()
+
+    lane.look_at([0x001, 0x002, 0x020, 0x100, 0x200])
+    late = lane.tab(1, screen: "/planner")
+    expect not late.is_visible("Find an experiment")
+    late.click("Show me the answer")
+    expect drawn(late, ".on-house") == lane.puzzle().target
+    expect late.has_text(css(".verdict"), "These switches make the target!")
+  })
+}
