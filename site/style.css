@@ -61,7 +61,16 @@ header a.row { color: inherit; text-decoration: none }
   .stats { grid-template-columns: repeat(3, 1fr); gap: 0.75rem }
 }
 
+/* Learning to play */
+.steps { padding: 0; list-style: decimal inside; color: var(--muted-foreground) }
+.steps strong, .steps ::marker { color: var(--foreground); font-weight: 650 }
+
 /* Signing in */
+.welcome { --gap: 3rem; margin-top: 3vh }
+.welcome > * { --gap: 1.25rem }
+.pitch { flex-grow: 2 }
+.pitch h1 { font-size: clamp(2rem, 5vw, 3rem) }
+.pitch > p { font-size: 1.1rem }
 
 .sign-in { width: 100%; max-width: 24rem; margin-inline: auto }
 .signed-out { visibility: hidden }

@@ -1,7 +1,7 @@
 // The page. Each screen is a view with an address, in one of the files that's imported here.
 import calls { CallError }
 import site
-import ./layout { Porch }
+import ./layout { Frame, Layout }
 import ./account_screen
 import ./home_screen
 import ./join_screen
@@ -9,21 +9,26 @@ import ./neighbors_screen
 import ./notebook_screens
 import ./people_screen
 import ./planner_screen
+import ./practice_screen
 import ./reset_screens
-import ./sign_in { SignInForm }
 import ./street_screen
+import ./welcome { Welcome }
 
 // The page's settings, which an ordinary app leaves as they are.
 const config = site.Config {}
 
 // This takes a screen's place if there's no such address, or if a query that the screen awaits is
 // refused.
-view ErrorPage(error: CallError) at else in Porch {
-  // If a session has just ended, the layout is already offering a sign-in.
-  if error.kind is :signed_out and not Server.session_ended {
-    <SignInForm/>
-  } else {
-    <h1>{error.message}</h1>
-    <a href="/">"Go to your streets"</a>
-  }
+view ErrorPage(error: CallError) at else in Layout {
+  <Frame>
+    // If a session has just ended, the layout is already offering a sign-in.
+    if error.kind is :signed_out and not Server.session_ended {
+      <Welcome/>
+    } else {
+      <div class="empty">
+        <h1>{error.message}</h1>
+        <a class="button" href="/">"Go to your streets"</a>
+      </div>
+    }
+  </Frame>
 }

@@ -9,7 +9,7 @@ view Home() at "/" in Shell {
 
   <h1>"Your streets"</h1>
   <div class="columns top">
-    <div class="wide stack">
+    <div class="stack">
       for street in @my_streets { <StreetCard street={street}/> }
       if @my_streets.is_empty() {
         <div class="empty">
@@ -17,6 +17,7 @@ view Home() at "/" in Shell {
           <p>"Open the link that your organizer sent you, or start a street of your own."</p>
         </div>
       }
+      <p>"New to this? " <a href="/practice">"Learn on a practice street."</a></p>
     </div>
     <NewStreetForm/>
   </div>

@@ -30,6 +30,7 @@ pub view Shell(children: view()) in Layout {
 
   <Frame>
     view corner() {
+      <a href="/practice" class="button ghost small wide-only">"How to play"</a>
       <a href="/account" class="row" aria-label="Your account">
         <Avatar name={@name}/>
         <span class="wide-only">{@name}</span>
