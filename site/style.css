@@ -25,10 +25,14 @@
 header a.row { color: inherit; text-decoration: none }
 
 /* Streets and households */
-.street-card { display: grid; gap: 0.4rem; color: inherit; text-decoration: none }
+.street-card { display: grid; gap: 0.75rem; color: inherit; text-decoration: none }
+.street-card > * { margin: 0 }
+.street-card h2 { font: 700 1.4rem var(--font-heading) }
+.street-card .strip { --bulb: 0.8rem }
 .street-card:hover { border-color: var(--primary) }
 .invitation { width: 100%; max-width: 30rem; margin-inline: auto }
 .inline-form, .invitation-link { align-items: end; row-gap: 0.3rem }
+.inline-form > button { align-self: end }
 .inline-form > .field, .invitation-link > label { flex: 1 1 10rem }
 .invitation-link > small { flex-basis: 100% }
 
@@ -38,6 +42,7 @@ header a.row { color: inherit; text-decoration: none }
 .everyone .status { width: 5rem }
 .everyone li > div { flex-basis: 5rem }
 .own-switches [aria-pressed=true] { border-color: var(--success); color: var(--success) }
+.off-plan { color: var(--primary-text) }
 .plan { padding-top: 1rem; border-top: 1px solid var(--border) }
 .switchboard { display: flex; flex-wrap: wrap; justify-content: space-around; gap: 1rem 2rem }
 .fence form > div { flex: 1 }
@@ -62,7 +67,7 @@ header a.row { color: inherit; text-decoration: none }
 }
 
 /* Learning to play */
-.steps { padding: 0; list-style: decimal inside; color: var(--muted-foreground) }
+.steps { margin-bottom: 1.5rem; padding: 0; list-style: decimal inside; color: var(--muted-foreground) }
 .steps strong, .steps ::marker { color: var(--foreground); font-weight: 650 }
 
 /* Signing in */

@@ -25,7 +25,7 @@
   box-shadow: 0 0 calc(var(--bulb, 0.6rem) * 0.9) calc(var(--bulb, 0.6rem) * var(--halo, 0)) var(--glow);
 }
 
-.bulb.unknown { border-color: transparent; background: #3b4568 }
+.bulb.unknown { border-color: #4d587e; background: #2a3352 }
 
 .bulb.unknown::after {
   content: "?";

@@ -1,8 +1,11 @@
 // The first screen has someone's streets, and a form to start another.
 import locale
 import router
+import ../../src/puzzles
 import ../../src/streets { Street }
+import ./bulbs { Strip }
 import ./layout { Field, Shell }
+import ./words
 
 view Home() at "/" in Shell {
   live my_streets = await Server.streets.mine()
@@ -24,12 +27,20 @@ view Home() at "/" in Shell {
 }
 
 view StreetCard(street: Street) {
+  live loaded = Server.puzzles.latest(street.id)
+
   <a class="card street-card" href="/streets/{street.id}" aria-label={street.name}>
     <h2>{street.name}</h2>
     <p class="muted">
       "{street.household_count.with_noun("household", "households")} · "
       if street.is_organizer { "You organize it" } else { "Organized by {street.organizer}" }
     </p>
+    if @loaded is some(latest) {
+      if latest is some(puzzle) {
+        <Strip shape={puzzle.shape} lit={puzzle.looks.last()?.lit else 0} label="Lights"/>
+      }
+      <span class="status primary">{words.progress(latest)}</span>
+    }
   </a>
 }
 

@@ -29,13 +29,16 @@ pub view Shell(children: view()) in Layout {
   task live { await Server.follow_changes() }
 
   <Frame>
-    view corner() {
-      <a href="/practice" class="button ghost small wide-only">"How to play"</a>
-      <a href="/account" class="row" aria-label="Your account">
-        <Avatar name={@name}/>
-        <span class="wide-only">{@name}</span>
-      </a>
-      <button class="ghost small" on.click={Server.sign_out("/")}>"Sign out"</button>
+    view bar() {
+      if router.segments() is ["streets", id, ..] { <StreetNav id={id}/> }
+      <div class="row end">
+        <a href="/practice" class="button ghost small wide-only">"How to play"</a>
+        <a href="/account" class="row" aria-label="Your account">
+          <Avatar name={@name}/>
+          <span class="wide-only">{@name}</span>
+        </a>
+        <button class="ghost small" on.click={Server.sign_out("/")}>"Sign out"</button>
+      </div>
     }
     children()
   </Frame>
@@ -46,12 +49,11 @@ pub view Porch(children: view()) in Layout {
   <Frame>children()</Frame>
 }
 
-pub view Frame(corner: view(), children: view()) {
+pub view Frame(bar: view(), children: view()) {
   <div class="shell">
     <header>
       <a class="brand" href="/"><Icon name={icons.lightbulb}/>"Tangled Lights"</a>
-      if router.segments() is ["streets", id, ..] { <StreetNav id={id}/> }
-      <div class="row end">corner()</div>
+      bar()
     </header>
     <main class="flow">children()</main>
   </div>

@@ -116,7 +116,7 @@ pub view NotebookPages(puzzle: Puzzle) {
   <dl class="stats">
     <div><dt>"Evenings seen"</dt><dd>"{puzzle.looks.size}"</dd></div>
     <div>
-      <dt>"Switches worked out"</dt>
+      <dt>"Switches known"</dt>
       <dd>
         "{@singles.count(switch => @notebook.predict(switch) is not none)} of {@singles.size}"
       </dd>

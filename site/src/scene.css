@@ -9,7 +9,7 @@
     radial-gradient(1.5px 1.5px at 30px 66px, #fffc, #fff0) 0 0 / 173px 131px,
     radial-gradient(1px 1px at 90px 70px, #fffa, #fff0) 0 0 / 127px 97px,
     radial-gradient(2px 2px at 200px 90px, #fff8, #fff0) 0 0 / 311px 157px,
-    linear-gradient(#0a1030, #1b2a5c 70%);
+    linear-gradient(#0a1030 3rem, #1b2a5c 70%);
   print-color-adjust: exact;
 }
 

@@ -110,6 +110,6 @@ view HouseDrawing(house: House) {
     <rect class="window" x="22" y="96" width="18" height="16" rx="1.5"/>
     <rect class="window" x="80" y="96" width="18" height="16" rx="1.5"/>
     <path class="bars" d="M31 96v16m-9-8h18M89 96v16m-9-8h18"/>
-    <path class="snow" d="M0 124v-3q14-6 30-2t22 3h16q10-6 24-4t28 3v3z"/>
+    <path class="snow" d="M0 124q14-9 30-5t22 3h16q10-6 24-4t28 6z"/>
   </svg>
 }

@@ -12,6 +12,7 @@ import ./reveal_dialog { RevealButton }
 import ./scene { LastLook, Scene }
 import ./street_settings { StreetLink }
 import ./tonight { EveryonesSwitches, Tonight }
+import ./words
 
 view StreetScreen(id: Text) at "/streets/{id}" in Shell {
   live street = await Server.streets.one(id)
@@ -23,7 +24,7 @@ view StreetScreen(id: Text) at "/streets/{id}" in Shell {
   <header>
     <hgroup>
       <h1>{@street.name}</h1>
-      <p>{progress(@street, @latest)}</p>
+      <p>{words.progress(@latest)}</p>
     </hgroup>
     if @latest is some(puzzle) and puzzle.outcome is :running {
       <NextLook street={@street} puzzle={puzzle}/>
@@ -48,16 +49,6 @@ view StreetScreen(id: Text) at "/streets/{id}" in Shell {
       <FenceCard street_id={id} messages={@talk.messages}/>
     </div>
   </div>
-}
-
-fn progress(street: Street, latest: Puzzle?) -> Text {
-  puzzle = latest else return "{street.household_count.with_noun("household", "households")} so far"
-  evenings = puzzle.looks.size.with_noun("evening", "evenings")
-  match puzzle.outcome {
-    :running => "Puzzle {puzzle.number} · Setting up for evening {puzzle.looks.size + 1}"
-    :solved => "Puzzle {puzzle.number} · Solved in {evenings}"
-    :given_up => "Puzzle {puzzle.number} · Given up after {evenings}"
-  }
 }
 
 view NextLook(street: Street, puzzle: Puzzle) {

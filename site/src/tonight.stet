@@ -114,7 +114,7 @@ pub view EveryonesSwitches(puzzle: Puzzle, plan: CurrentPlan?) {
             {shown.name}
             if plan is some(proposed)
                 and ((puzzle.switches ^ proposed.switches) & lights.switches_at(house)) != 0 {
-              <small class="off-plan warning">"Off the plan"</small>
+              <small class="off-plan">"Off the plan"</small>
             }
           </div>
           <SwitchChips shape={puzzle.shape} on={puzzle.switches & lights.switches_at(house)}/>

@@ -44,5 +44,15 @@ pub fn evening_list(numbers: [Int]) -> Text {
   "{noun} {locale.list(numbers.map(number => "{number}"))}"
 }
 
+pub fn progress(latest: Puzzle?) -> Text {
+  puzzle = latest else return "Gathering the neighbors"
+  evenings = puzzle.looks.size.with_noun("evening", "evenings")
+  match puzzle.outcome {
+    :running => "Puzzle {puzzle.number} · Setting up for evening {puzzle.looks.size + 1}"
+    :solved => "Puzzle {puzzle.number} · Solved in {evenings}"
+    :given_up => "Puzzle {puzzle.number} · Given up after {evenings}"
+  }
+}
+
 expect switch_name(0) == "A1" and switch_name(6) == "B3" and switch_name(47) == "L4"
 expect lit_colors(1, 0b10001_00110) == "red, pink" and lit_colors(2, 0b10001_00110) == "dark"

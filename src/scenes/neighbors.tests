@@ -95,6 +95,7 @@ test "a household's first person removes a housemate, and the organizer deletes 
       15s,
       () => ann.is_visible("That street has been deleted, or you aren't on it."),
     )
+    expect ann.count(css(".brand")) == 1
   })
 }
 

@@ -36,6 +36,10 @@ test "neighbors set their switches, the organizer reveals, and everyone sees the
     // The Birches haven't pressed anything, so the Ashes' house is dark, which the target never is.
     expect ann.texts(css(".sign small"))[0] == "Target"
     expect ann.is_visible("0 of 2 households ready") and ann.is_checked("Switch A2")
+
+    ann.visit("/")
+    expect ann.is_visible("Puzzle 1 · Setting up for evening 2")
+    expect drawn(ann, ".street-card .bulbs") == puzzle.looks[0].lit
   })
 }
 
