@@ -38,6 +38,19 @@ pub fn with_switch(on: Switches, switch: Switch, is_on: Bool) -> Switches {
 
 pub fn switches_at(house: House) -> Switches { u64(0b1111) << (house * max_switches_each) }
 
+pub spec fn agree_at(house: House, a: Switches, b: Switches) -> Bool {
+  (a & switches_at(house)) == (b & switches_at(house))
+}
+
+// Sets one house's switches as they are in `hand`.
+pub fn with_hand(on: Switches, house: House, hand: Switches) -> Switches {
+  claim every other in 0..max_houses {
+    agree_at(other, result, if other == house { hand } else { on })
+  }
+
+  (on & ~switches_at(house)) | (hand & switches_at(house))
+}
+
 pub fn bulbs_at(house: House) -> Bulbs { u64(0b11111) << (house * bulbs_per_house) }
 
 pub fn house_of(switch: Switch) -> House { switch / max_switches_each }
@@ -70,9 +83,23 @@ pub fn Shape.matching(self, lit: Bulbs, target: Bulbs) -> Int {
 pub type Wiring = List<Bulbs> where it.size == max_houses * max_switches_each
 
 // Starting from a dark street, each switch that's on flips its bulbs.
+pub spec fn effect(wiring: Wiring, on: Switches) -> Bulbs { effect_of_first(48, wiring, on) }
+
+pub type SwitchCount = Int where 0 <= it <= max_houses * max_switches_each
+
+pub spec fn effect_of_first(count: SwitchCount, wiring: Wiring, on: Switches) -> Bulbs {
+  if count == 0 { return 0 }
+  before = effect_of_first(count - 1, wiring, on)
+  if has(on, count - 1) { before ^ wiring[count - 1] } else { before }
+}
+
 pub fn lit_by(wiring: Wiring, on: Switches) -> Bulbs {
+  claim result == effect(wiring, on)
+
   var lit: Bulbs = 0
   for switch, bulbs in wiring {
+    invariant lit == effect_of_first(switch, wiring, on)
+
     if has(on, switch) { lit ^= bulbs }
   }
 
@@ -80,6 +107,9 @@ pub fn lit_by(wiring: Wiring, on: Switches) -> Bulbs {
 }
 
 pub fn only_reaches_neighbors(wiring: Wiring) -> Bool {
+  claim result
+    == every switch in 0..wiring.size { (wiring[switch] & bulbs_at(house_of(switch))) == 0 }
+
   for switch, bulbs in wiring {
     if (bulbs & bulbs_at(house_of(switch))) != 0 { return false }
   }

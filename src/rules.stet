@@ -33,10 +33,11 @@ pub State is saved_state.Stored {
       stored.read(private_rows.read_as(key.0)) is some(tangle) and is_fair(puzzle, tangle)
     })
 
-    tx.guard_rule(
+    kept_has_answer = tx.keeps_rule(
       "the target can be made with the switches dealt, which only reach other houses",
       has_answer,
     )
+    proved require kept_has_answer
 
     is_truthful = evenings.all_changes(before.evenings, ((street_id, _), _, latest) => {
       evening = latest else return true
@@ -47,7 +48,8 @@ pub State is saved_state.Stored {
         and evening.look.lit == lights.lit_by(tangle.wiring, evening.look.switches)
     })
 
-    tx.guard_rule("a look shows what the households' switches make", is_truthful)
+    kept_is_truthful = tx.keeps_rule("a look shows what the households' switches make", is_truthful)
+    proved require kept_is_truthful
   }
 }
 
@@ -64,19 +66,23 @@ fn people_rules(before: State, after: State, edit tx: saved_state.Tx) {
     (previous else street)?.organizer_id == tx.user_id
   })
 
-  tx.guard_rule("only its organizer can start, change or delete a street", only_organizer)
+  kept_only_organizer =
+    tx.keeps_rule("only its organizer can start, change or delete a street", only_organizer)
+  proved require kept_only_organizer
 
   by_choice = residents.all_changes(before.residents, ((_, user_id), _, resident) => {
     resident is none or user_id == tx.user_id
   })
 
-  tx.guard_rule("nobody is moved into a household by someone else", by_choice)
+  kept_by_choice = tx.keeps_rule("nobody is moved into a household by someone else", by_choice)
+  proved require kept_by_choice
 
   in_own_name = messages.all_changes(before.messages, (_, _, message) => {
     message is none or message?.author_id == tx.user_id
   })
 
-  tx.guard_rule("nobody can put words in a neighbor's mouth", in_own_name)
+  kept_in_own_name = tx.keeps_rule("nobody can put words in a neighbor's mouth", in_own_name)
+  proved require kept_in_own_name
 }
 
 fn puzzle_rules(before: State, after: State, edit tx: saved_state.Tx) {
@@ -87,13 +93,15 @@ fn puzzle_rules(before: State, after: State, edit tx: saved_state.Tx) {
       or before.residents.get((street_id, tx.user_id))?.household_id == household_id
   })
 
-  tx.guard_rule("only a switch's household can set it", only_own_switches)
+  kept_only_own_switches = tx.keeps_rule("only a switch's household can set it", only_own_switches)
+  proved require kept_only_own_switches
 
   only_organizer = puzzles.all_changes(before.puzzles, ((street_id, _), _, _) => {
     before.streets.get(street_id)?.organizer_id == tx.user_id
   })
 
-  tx.guard_rule("only the organizer can deal a puzzle or end it", only_organizer)
+  kept_dealer = tx.keeps_rule("only the organizer can deal a puzzle or end it", only_organizer)
+  proved require kept_dealer
 
   only_ends = puzzles.all_changes(before.puzzles, ((street_id, _), previous, latest) => {
     dealt = previous else return true
@@ -101,13 +109,18 @@ fn puzzle_rules(before: State, after: State, edit tx: saved_state.Tx) {
     dealt.outcome is :running and puzzle == Puzzle { ..dealt, outcome: puzzle.outcome }
   })
 
-  tx.guard_rule("a puzzle keeps its houses and its target, and stays over once it ends", only_ends)
+  kept_only_ends = tx.keeps_rule(
+    "a puzzle keeps its houses and its target, and stays over once it ends",
+    only_ends,
+  )
+  proved require kept_only_ends
 
   wiring_is_fixed = tangles.all_changes(before.tangles, ((street_id, _), previous, tangle) => {
     previous is none or (tangle is none and not streets.has(street_id))
   })
 
-  tx.guard_rule("the wiring never changes", wiring_is_fixed)
+  kept_wiring_is_fixed = tx.keeps_rule("the wiring never changes", wiring_is_fixed)
+  proved require kept_wiring_is_fixed
 }
 
 fn evening_rules(before: State, after: State, edit tx: saved_state.Tx) {
@@ -119,16 +132,18 @@ fn evening_rules(before: State, after: State, edit tx: saved_state.Tx) {
     street.organizer_id == tx.user_id and date == nights.evening_at(tx.now, street.zone)
   })
 
-  tx.guard_rule(
+  kept_only_tonight = tx.keeps_rule(
     "a street gets one look each evening, from its organizer, and it's never changed",
     only_tonight,
   )
+  proved require kept_only_tonight
 
   zone_is_fixed = streets.all_changes(before.streets, (_, previous, street) => {
     previous is none or street is none or previous?.zone == street?.zone
   })
 
-  tx.guard_rule("a street's time zone never changes", zone_is_fixed)
+  kept_zone_is_fixed = tx.keeps_rule("a street's time zone never changes", zone_is_fixed)
+  proved require kept_zone_is_fixed
 }
 
 fn is_fair(puzzle: Puzzle, tangle: Tangle) -> Bool {

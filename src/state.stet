@@ -7,7 +7,7 @@ import server/private_rows { Private }
 import server/saved_state
 import server/store
 import ../share/dealing { Tangle }
-import ../share/lights { Bulbs, House, Look, Shape, Switches }
+import ../share/lights { Bulbs, House, Look, Shape, Switches, agree_at }
 import ./nights
 import ./roles { Role }
 
@@ -144,9 +144,18 @@ pub fn State.hand(self, key: HandKey) -> Hand { @hands.get(key) else Hand {} }
 
 // How the whole street has set its switches. Each hand only counts for its own house.
 pub fn State.switches(self, street_id: Str, number: Int, puzzle: Puzzle) -> Switches {
+  // Each house's switches are as its own household left them, whatever the others have saved.
+  claim every house, lot in puzzle.lots {
+    agree_at(house, result, @hand((street_id, number, lot.household_id)).on)
+  }
+
   var on: Switches = 0
   for house, lot in puzzle.lots {
-    on |= @hand((street_id, number, lot.household_id)).on & lights.switches_at(house)
+    invariant every earlier, done in puzzle.lots[..house] {
+      agree_at(earlier, on, @hand((street_id, number, done.household_id)).on)
+    }
+
+    on = lights.with_hand(on, house, @hand((street_id, number, lot.household_id)).on)
   }
 
   on
