@@ -53,6 +53,11 @@ pub fn with_hand(on: Switches, house: House, hand: Switches) -> Switches {
 
 pub fn bulbs_at(house: House) -> Bulbs { u64(0b11111) << (house * bulbs_per_house) }
 
+// Those of the switches that might be wired to a house.
+pub fn reaching(house: House, on: Switches) -> Switches {
+  on & ~switches_at(house) & (only(max_houses * max_switches_each) - 1)
+}
+
 pub fn house_of(switch: Switch) -> House { switch / max_switches_each }
 
 pub fn bulb_at(house: House, place: Socket) -> Bulb { house * bulbs_per_house + place }
@@ -115,4 +120,39 @@ pub fn only_reaches_neighbors(wiring: Wiring) -> Bool {
   }
 
   true
+}
+
+// ## Lemmas
+
+// This is why evenings can be added up and cancelled against each other.
+pub proof fn effects_add(count: SwitchCount, wiring: Wiring, a: Switches, b: Switches) {
+  claim effect_of_first(count, wiring, a ^ b)
+    == effect_of_first(count, wiring, a) ^ effect_of_first(count, wiring, b)
+
+  if count == 0 { return }
+  last = count - 1
+  effects_add(last, wiring, a, b)
+  prove has(a ^ b, last) == (has(a, last) != has(b, last))
+}
+
+pub proof fn own_switches_dont_matter(
+  count: SwitchCount,
+  wiring: Wiring,
+  house: House,
+  on: Switches,
+) {
+  require only_reaches_neighbors(wiring)
+  claim (effect_of_first(count, wiring, reaching(house, on)) & bulbs_at(house))
+    == (effect_of_first(count, wiring, on) & bulbs_at(house))
+
+  if count == 0 { return }
+  last = count - 1
+  own_switches_dont_matter(last, wiring, house, on)
+  prove has(reaching(house, on), last) == (has(on, last) and house_of(last) != house)
+  mask_spreads(effect_of_first(last, wiring, on), wiring[last], bulbs_at(house))
+  mask_spreads(effect_of_first(last, wiring, reaching(house, on)), wiring[last], bulbs_at(house))
+}
+
+pub proof fn mask_spreads(a: u64, b: u64, mask: u64) {
+  claim ((a ^ b) & mask) == (a & mask) ^ (b & mask)
 }

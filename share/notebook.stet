@@ -1,46 +1,126 @@
 // What past evenings prove. The notebook is only given what everyone has seen, so it can't give
 // the wiring away.
+part doubt
+
 import ./elimination { Equation, System }
-import ./lights { Bulbs, House, Look, Shape, Switches }
+import ./lights { Bulbs, House, Look, Shape, Switches, Wiring, effect, reaching }
+
+// Whether this could be the wiring, for all that the street has seen.
+pub spec fn fits(wiring: Wiring, looks: [Look]) -> Bool {
+  lights.only_reaches_neighbors(wiring)
+    and every look in looks { effect(wiring, look.switches) == look.lit }
+}
 
 // Each house has a page of equations of its own. Its own switches can't reach its bulbs, so they're
 // left out there, and one house can be known before the rest.
-pub type Notebook { pub readonly shape: Shape, pages: List<System>, whole_street: System }
+pub type Notebook {
+  pub readonly shape: Shape,
+  looks: List<Look>,
+  pages: List<System>,
+  whole_street: System,
+}
+  claim @pages.size == @shape.houses
+  claim every house, page in @pages {
+    is_true(page, house, @looks) and is_complete(page, house, @looks)
+  }
+
+// A page only says what's so, whichever wiring is the real one.
+spec fn is_true(page: System, house: House, looks: [Look]) -> Bool {
+  every wiring: Wiring {
+    if fits(wiring, looks) { page.holds(wiring, lights.bulbs_at(house)) }
+  }
+}
+
+// A page has left out no evening.
+spec fn is_complete(page: System, house: House, looks: [Look]) -> Bool {
+  every look in looks { explains(page, house, look.switches) }
+}
+
+spec fn explains(page: System, house: House, on: Switches) -> Bool {
+  page.residue(reaching(house, on)) == 0
+}
 
 // Evenings are numbered from 1, in the order of `looks`.
 pub fn Notebook.new(shape: Shape, looks: [Look]) -> Notebook {
+  claim result.shape == shape and result.looks == looks
+
   var whole_street = System()
   for index, look in looks {
     _ = whole_street.add(Equation { left: look.switches, right: look.lit, sources: [index + 1] })
   }
 
-  Notebook { shape, pages: shape.all_houses().map(house => page_for(house, looks)), whole_street }
+  Notebook {
+    shape,
+    looks,
+    pages: shape.all_houses().map(house => page_for(house, looks)),
+    whole_street,
+  }
 }
 
 fn page_for(house: House, looks: [Look]) -> System {
+  claim is_true(result, house, looks) and is_complete(result, house, looks)
+
   var page = System()
   for index, look in looks {
-    _ = page.add(Equation {
+    invariant is_true(page, house, looks)
+    invariant is_complete(page, house, looks[..index])
+
+    clue = Equation {
       left: reaching(house, look.switches),
       right: look.lit & lights.bulbs_at(house),
       sources: [index + 1],
-    })
+    }
+
+    prove every wiring: Wiring {
+      if fits(wiring, looks) { clue.error(wiring, lights.bulbs_at(house)) == 0 }
+    } by {
+      lights.own_switches_dont_matter(48, wiring, house, look.switches)
+    }
+
+    _ = page.add(clue)
   }
 
   page
 }
-
-// Those of the switches that might be wired to a house.
-fn reaching(house: House, on: Switches) -> Switches { on & ~lights.switches_at(house) }
 
 // What some switches are proved to light. It says nothing about the bulbs outside `known`.
 // `evenings` are those that the proof uses, in order.
 pub data Finding { lit: Bulbs = 0, known: Bulbs = 0, evenings: List<Int> = [] }
 
 pub fn Notebook.finding(self, on: Switches) -> Finding {
+  // Every wiring that fits the evenings lights the known bulbs just so.
+  claim every wiring: Wiring {
+    if fits(wiring, @looks) { result.lit == (effect(wiring, on) & result.known) }
+  }
+
+  claim if (every house, page in @pages { explains(page, house, on) }) {
+    result.known == @shape.all_bulbs()
+  }
+
   var finding = Finding {}
   for house, page in @pages {
+    invariant if (every earlier in 0..house { explains(@pages[earlier], earlier, on) }) {
+      finding.known == lights.only(house * lights.bulbs_per_house) - 1
+    }
+
+    invariant every wiring: Wiring {
+      if fits(wiring, @looks) { finding.lit == (effect(wiring, on) & finding.known) }
+    }
+
     proof_of_house = page.solve(reaching(house, on)) else continue
+    prove every wiring: Wiring {
+      if fits(wiring, @looks) {
+        proof_of_house.right == (effect(wiring, on) & lights.bulbs_at(house))
+      }
+    } by {
+      lights.own_switches_dont_matter(48, wiring, house, on)
+    }
+
+    prove every lit: Bulbs {
+      (lit & (finding.known | lights.bulbs_at(house)))
+        == (lit & finding.known) | (lit & lights.bulbs_at(house))
+    }
+
     finding.lit |= proof_of_house.right
     finding.known |= lights.bulbs_at(house)
     finding.evenings.extend(proof_of_house.sources)
@@ -54,6 +134,13 @@ pub fn Notebook.finding(self, on: Switches) -> Finding {
 
 // Returns the whole street's lights, or none unless past evenings determine every bulb.
 pub fn Notebook.predict(self, on: Switches) -> Bulbs? {
+  // A prediction is never wrong. doubt.stet proves that there's one whenever there could be.
+  claim every wiring: Wiring {
+    if result is some(lit) and fits(wiring, @looks) {
+      lit == (effect(wiring, on) & @shape.all_bulbs())
+    }
+  }
+
   finding = @finding(on)
   if finding.known == @shape.all_bulbs() { finding.lit } else { none }
 }
