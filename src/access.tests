@@ -1,4 +1,5 @@
 import server/access_test { Customer }
+import server/request_search
 import server/scenarios { TestClient, anonymous }
 import server/two_worlds
 import ./account { joined, signed_in }
@@ -8,12 +9,11 @@ import ./households { housemate, moved_in, street_code }
 import ./main { play }
 import ./people { invited }
 import ./streets
-import ./puzzles
-import ./switches
+import ./puzzles { dealt_street }
+import ./switches { turn }
 
 // This fails if a user can see or change what's another's, or use what's only for staff. It finds
-// each export by itself, so keep it when you replace the example. If the app is meant to share
-// something, list that here.
+// each export by itself. An invitation's code is meant to work for whoever has it.
 test "each route keeps users apart" with scenarios {
   set_time_limit(5m)
   access_test.run(play, set_up_users, [
@@ -25,9 +25,8 @@ test "each route keeps users apart" with scenarios {
   ])
 }
 
-// The test above lets a `:shared` route send anything. This one plays a scene twice, changing only
-// a secret, and fails if any route then sends an outsider something different. Copy it for each
-// thing that your app hides, such as a private title or a bid.
+// These play a scene twice, changing only a secret, and fail if any route then sends an outsider
+// something different.
 test "only staff can tell what a member's email address is" with scenarios {
   set_time_limit(5m)
   two_worlds.run(play, worlds => {
@@ -38,7 +37,40 @@ test "only staff can tell what a member's email address is" with scenarios {
       () => admin.post_call(Server.people.invite("Ann", "ann@example.com", :member)),
       () => admin.post_call(Server.people.invite("Ann", "amy@example.com", :member)),
     )
+
+    try_own_street(bo)
   })
+}
+
+test "nothing tells a stranger or an admin what's happening on a street" with scenarios {
+  set_time_limit(5m)
+  two_worlds.run(play, worlds => {
+    (elm, mal) = (dealt_street(), joined("mal"))
+    _ = worlds.secretly_either(
+      owner: elm.ann,
+      outsiders: [mal, signed_in("admin"), anonymous()],
+      () => elm.ann.post_call(turn(elm, 0)),
+      () => elm.ann.post_call(turn(elm, 1)),
+    )
+
+    try_own_street(mal)
+  }, except: with_invitation)
+}
+
+// Outsiders are handed every code from the scene, and a code is meant to let them in.
+const with_invitation: [Str] = ["POST /_calls/households/move_in", "POST /_calls/households/join"]
+
+// two_worlds can't make up these two calls by itself.
+fn try_own_street(outsider: TestClient) {
+  id = outsider.send(Server.streets.start("Oak Street", "UTC"))
+  expect outsider.send(Server.puzzles.deal(id, calls.Seen.of(List<Text>()), 2)) fails e
+    and e.message == "A puzzle needs two households."
+}
+
+// Each seed takes over ten seconds, so this tries eight, and not a thorough run's usual 128.
+test "no request breaks a rule or panics" with scenarios {
+  set_time_limit(5m)
+  request_search.run(play, request_search.Seed(each(1..=8)), set_up_users)
 }
 
 // List what a lower role may use after `except`, so that a route that's added later is refused too.
@@ -47,14 +79,14 @@ const only_for_admins = """
   /_calls/people/set_disabled
   """
 
-// This is called for each of two users, on one server. If the test can't make an export work, it
-// prints a line to add here, and a release waits for that.
+// This is called for each of two users, on one server.
 fn set_up_users(name: Str) -> Customer {
   (user, signed_out, admin) = (joined(name), joined("old-{name}"), signed_in("admin"))
   expect signed_out.post("/_calls/sign_out", "").status() == 204
   ((clerk, _), (leaver, leaver_id)) =
     (invited("clerk-{name}", :staff), invited("left-{name}", :staff))
   set_up_street(user, name)
+  pass_a_street_on(user, name)
   Customer {
     people: [user],
     staff: [copy admin, copy clerk],  // They may see every user's data.
@@ -81,4 +113,17 @@ fn set_up_street(user: TestClient, name: Str) {
   plan = fence.Plan { puzzle: 2, evening: 2, switches: 2 }
   user.send(Server.fence.propose(id, plan, "{name}'s plan"))
   _ = moved_in(user, id, "late-{name}", "across from {name}")
+}
+
+// This shows the search the calls that take someone's rights away.
+fn pass_a_street_on(user: TestClient, name: Str) {
+  id = user.send(Server.streets.start("{name} close", "UTC"))
+  _ = user.send(Server.households.move_in(street_code(user, id), "{name} lodge"))
+  _ = housemate(user, id, "lodger-{name}")
+  _ = moved_in(user, id, "heir-{name}", "heir to {name}")
+  _ = moved_in(user, id, "gone-{name}", "gone from {name}")
+  households = user.send(Server.households.list(id)).households
+  user.send(Server.households.remove_person(id, households[0].people[1].id))
+  user.send(Server.households.remove(id, households[2].id))
+  user.send(Server.streets.hand_over(id, households[1].people[0].id))
 }

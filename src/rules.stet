@@ -77,12 +77,25 @@ fn people_rules(before: State, after: State, edit tx: saved_state.Tx) {
   kept_by_choice = tx.keeps_rule("nobody is moved into a household by someone else", by_choice)
   proved require kept_by_choice
 
+  still_playable = residents.all_changes(before.residents, ((street_id, _), previous, _) => {
+    resident = previous else return true
+    not after.is_stranded(street_id, resident.household_id)
+  })
+
+  tx.guard_rule("a household that holds switches has someone to set them", still_playable)
+
   in_own_name = messages.all_changes(before.messages, (_, _, message) => {
     message is none or message?.author_id == tx.user_id
   })
 
   kept_in_own_name = tx.keeps_rule("nobody can put words in a neighbor's mouth", in_own_name)
   proved require kept_in_own_name
+}
+
+// Whether a household holds switches that nobody is left to set.
+fn State.is_stranded(self, street_id: Str, household_id: Str) -> Bool {
+  @running_puzzle(street_id)?.house_of(household_id) is not none
+    and @people_in(street_id, household_id).is_empty()
 }
 
 fn puzzle_rules(before: State, after: State, edit tx: saved_state.Tx) {

@@ -141,3 +141,11 @@ test "nobody can put words in a neighbor's mouth" {
   expect is_allowed("ann", db => db.messages.put(("elm", "1"), message))
   expect not is_allowed("olive", db => db.messages.put(("elm", "1"), message))
 }
+
+test "a household that holds switches has someone to set them" {
+  expect not is_allowed("ann", db => db.residents.remove(("elm", "ann")))
+  expect is_allowed("olive", db => {
+    db.puzzles.put(("elm", 2), Puzzle { ..sample_puzzle(), outcome: :given_up })
+    db.residents.remove(("elm", "ann"))
+  })
+}
