@@ -32,7 +32,7 @@ header a.row { color: inherit; text-decoration: none }
 .street-card:hover { border-color: var(--primary) }
 .invitation { width: 100%; max-width: 30rem; margin-inline: auto }
 .inline-form, .invitation-link { align-items: end; row-gap: 0.3rem }
-.inline-form > button { align-self: end }
+.inline-form > button { align-self: end; margin-top: 0.3rem }
 .inline-form > .field, .invitation-link > label { flex: 1 1 10rem }
 .invitation-link > small { flex-basis: 100% }
 

@@ -10,6 +10,7 @@
   border-radius: 45% 45% 50% 50% / 35% 35% 65% 65%;
   background: #0d1428;
   transition: background-color 0.5s, box-shadow 0.5s;
+  transition-delay: var(--delay, 0s);
   print-color-adjust: exact;
 }
 

@@ -37,6 +37,15 @@ figcaption :global(:is(h2, p)) { margin: 0 }
 
 .on-house { --bulb: 10cqw; --halo: 0.2; position: absolute; top: 51.5%; left: 11.7%; width: 76.6% }
 
+/* A reveal runs down the street, and a solved one twinkles. */
+.last-look .on-house { --delay: calc(var(--place) * 0.18s) }
+
+@media (prefers-reduced-motion: no-preference) {
+  .solved .on-house { animation: twinkle 1.4s var(--delay) 8 alternate ease-in-out }
+}
+
+@keyframes twinkle { to { filter: brightness(1.5) } }
+
 .paint-0 { --wall: #57303f }
 .paint-1 { --wall: #274a55 }
 .paint-2 { --wall: #54452f }

@@ -11,6 +11,8 @@ pub view LastLook(puzzle: Puzzle) {
   live lit = puzzle.looks.last()?.lit else 0
 
   <Scene
+    class="last-look"
+    class.solved={puzzle.outcome is :solved}
     names={words.house_names(puzzle)}
     lit={@lit}
     label="Lights"
@@ -39,13 +41,14 @@ pub view Scene(
   known: Bulbs = u64.max_value(),
   my_house: House? = none,
   children: view(),
+  ...figure,
 ) {
-  <figure class="scene" class.crowded={names.size > 8}>
+  <figure class="scene" class.crowded={names.size > 8} ...>
     <figcaption>children()</figcaption>
     <div class="lots">
       for house, name in names key house {
         is_known = (known & lights.bulbs_at(house)) != 0
-        <div class="lot" class.mine={my_house == house}>
+        <div class="lot" class.mine={my_house == house} style.--place="{house}">
           <div class="house">
             <HouseDrawing house={house}/>
             <BulbString class="on-house" house={house} lit={lit} label={label} is_known={is_known}/>

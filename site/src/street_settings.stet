@@ -115,8 +115,6 @@ pub view OrganizerSettings(street: Street, code: Text, running_puzzle: Int?) {
       >
         "Replace the street's link"
       </button>
-    </div>
-    <div class="row">
       if running_puzzle is some(number) {
         <button class="small" on.click={await give_up(number)}>"Give up this puzzle"</button>
       }

@@ -35,7 +35,7 @@ pub view Switchboard(notebook: Notebook, target: Bulbs, edit switches: Switches)
       </button>
     }
   </div>
-  if @way is not none {
+  if @way is some(answer) and answer != @switches {
     <p class="alert success">
       "The notebook now has enough clues to make the target. Can you find how?"
     </p>

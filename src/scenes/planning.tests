@@ -44,7 +44,9 @@ test "the planner draws what's proved, and its hints lead to the target" {
     lane.look_at([0x001, 0x002, 0x020, 0x100, 0x200])
     late = lane.tab(1, screen: "/planner")
     expect not late.is_visible("Find an experiment")
+    expect late.has_text(css(".alert"), "enough clues to make the target")
     late.click("Show me the answer")
+    expect late.count(css(".alert")) == 0
     expect drawn(late, ".on-house") == lane.puzzle().target
     expect late.has_text(css(".verdict"), "These switches make the target!")
   })
