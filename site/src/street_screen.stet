@@ -87,9 +87,9 @@ view Ending(street: Street, puzzle: Puzzle) {
       <p>
         "The wiring isn't a secret any more. "
         if street.is_organizer {
-          "Deal another whenever the street is ready."
+          "Deal a new puzzle whenever the street is ready."
         } else {
-          "{street.organizer} can deal another."
+          "{street.organizer} can deal a new puzzle."
         }
       </p>
     </hgroup>

@@ -29,9 +29,20 @@ pub fn dealt_lane(houses: Int, switches_each: HandSize) -> Lane {
     people.push(moved_in(maya, id, name, households.PlaceName(Text(home))))
   }
 
-  ids = maya.send(Server.households.list(id)).households.map(it => copy it.id)
-  maya.send(Server.puzzles.deal(id, Seen.of(ids), switches_each))
-  Lane { id, people }
+  lane = Lane { id, people }
+  lane.deal(switches_each)
+  lane
+}
+
+fn Lane.deal(self, switches_each: HandSize) {
+  ids = @people[0].send(Server.households.list(@id)).households.map(it => copy it.id)
+  @people[0].send(Server.puzzles.deal(@id, Seen.of(ids), switches_each))
+}
+
+pub fn Lane.deal_again(self) {
+  puzzle = @puzzle()
+  @people[0].send(Server.puzzles.give_up(@id, puzzle.number))
+  @deal(puzzle.shape.switches_each)
 }
 
 pub fn Lane.puzzle(self) -> Puzzle {

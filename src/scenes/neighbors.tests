@@ -14,7 +14,8 @@ test "a newcomer opens the organizer's link, makes an account and moves in" {
     olive.type("Street name", "Elm Street")
     olive.click("Start the street")
     link = olive.value("Link for new households")
-    ann = open_tab("/join/{link.cut_last('/').1 else ""}", browser: "ann's phone")
+    code = link.cut_text("/join/").1 else panic("{link} isn't an invitation")
+    ann = open_tab("/join/{code}", browser: "ann's phone")
     join_by_form(ann, "ann")
     expect ann.is_visible("Welcome to Elm Street")
     ann.type("Household name", "The Ashes")

@@ -83,6 +83,7 @@ test "everyone is told when the target lights up" {
     (maya, tom) = (lane.tab(0), lane.tab(1))
     expect tom.has_text(css(".verdict"), "These switches make the target!")
     maya.click("Reveal tonight's lights")
+    expect maya.has_text(css("dialog .verdict"), "These switches make the target!")
     maya.click("Light it up")
     expect becomes_true(15s, () => tom.is_visible("Puzzle 1 · Solved in 5 evenings"))
     expect tom.is_visible("You untangled the lights!") and tom.count(css("[role=switch]")) == 0

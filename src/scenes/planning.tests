@@ -51,3 +51,14 @@ test "the planner draws what's proved, and its hints lead to the target" {
     expect late.has_text(css(".verdict"), "These switches make the target!")
   })
 }
+
+test "a house that isn't known doesn't match, even if its target is dark" {
+  play(() => {
+    lane = dealt_lane(3, 2)
+    while (lane.puzzle().target & 0b11111) != 0 { lane.deal_again() }
+    tab = lane.tab(1, screen: "/planner")
+    expect tab.texts(css(".sign small"))[0] == "Matches"
+    tab.click("Switch B1")
+    expect tab.texts(css(".sign small"))[0] == "Target"
+  })
+}

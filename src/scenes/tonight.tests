@@ -36,10 +36,28 @@ test "neighbors set their switches, the organizer reveals, and everyone sees the
     // The Birches haven't pressed anything, so the Ashes' house is dark, which the target never is.
     expect ann.texts(css(".sign small"))[0] == "Target"
     expect ann.is_visible("0 of 2 households ready") and ann.is_checked("Switch A2")
+  })
+}
 
-    ann.visit("/")
-    expect ann.is_visible("Puzzle 1 · Setting up for evening 2")
-    expect drawn(ann, ".street-card .bulbs") == puzzle.looks[0].lit
+test "the home screen has each street's latest look" {
+  play(() => {
+    elm = dealt_street()
+    spend_evening(elm, 0b01)
+    spend_evening(elm, 0b10)
+    ann = elm.ann.open_tab("/")
+    expect ann.is_visible("Puzzle 1 · Setting up for evening 3")
+    expect drawn(ann, ".street-card .bulbs") == seen_by(elm.ann, elm).looks[1].lit
+  })
+}
+
+test "a household can take back being ready" {
+  play(() => {
+    elm = dealt_street()
+    ann = elm.ann.open_tab("/streets/{elm.id}")
+    for count in [1, 0] {
+      ann.click("We're ready")
+      expect ann.is_visible("{count} of 2 households ready")
+    }
   })
 }
 
@@ -67,7 +85,9 @@ test "the forecast follows the switches, and only shows what's certain" {
     ann.click("Switch A1")
     expect drawn(ann, ".predicted .bulbs") == looks[0].lit ^ looks[1].lit
     expect drawn(ann, ".predicted .bulbs", state: "unknown") == 0
-    expect ann.has_text(css(".verdict"), "That follows from evenings 1 and 2.")
+    misses = (looks[0].lit ^ looks[1].lit ^ seen_by(elm.ann, elm).target).count_ones()
+    verdict = "Certain: {10 - misses} of 10 bulbs would match. That follows from evenings 1 and 2."
+    expect ann.has_text(css(".verdict"), verdict) and ann.is_visible("Evening 2 · Mar 2")
 
     elm.bo.send(turn(elm, 4))
     expect becomes_true(
