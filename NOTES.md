@@ -6,6 +6,7 @@ The brief is silent on these. Each says what the app does today.
 - **When is "an evening"?** It's a calendar day in the street's time zone that turns over at 4 a.m., so a look at 11:59 p.m. and one at 12:01 a.m. are the same evening. The organizer chooses the hour, and isn't made to wait for dusk.
 - **What may the notebook take for granted?** Only two things: the street is dark when every switch is off, and no switch flips a bulb on its own house. It doesn't reason from how the app tends to deal, or from the fact that the target can be made.
 - **May it predict part of the street?** Yes, a house at a time. A house that the evenings don't determine exactly gets question marks, and there's a prediction for the street only when every house has one.
+- **What if the organizer stops playing?** They can hand the job over, but nobody can take it from them. The others would have to start a new street.
 - **What if a household stops playing?** Nobody may set its switches for it, so the organizer gives the puzzle up, removes the household and deals again.
 
 ## Rules that always hold
@@ -13,7 +14,7 @@ The brief is silent on these. Each says what the app does today.
 2. Only someone who lives in a household can set its switches. The organizer and the site's admins can't.
 3. The notebook predicts a pattern only when past evenings determine it exactly, and does so whenever they do.
 4. A street gets one look each evening, even if a new puzzle is dealt, and only its organizer can reveal it.
-5. A look shows just what the switches make, as they were set at that moment. It's never changed afterward.
+5. A look shows just what the switches make, as they were set at that moment. It's never changed afterward, unless the whole street is deleted.
 6. Nobody sees the wiring until the puzzle is over, not even the organizer, and it never changes.
 7. A switch only flips bulbs on other houses.
 8. Nobody is moved into a household by someone else, and nobody lives in two on one street.
@@ -38,5 +39,6 @@ The brief is silent on these. Each says what the app does today.
 - "Ready" is only a signal, and each look clears it. The organizer needn't wait for it.
 - A reveal is refused if a switch has moved since the organizer saw it, so that the one look isn't spent by surprise.
 - A street's time zone can't be changed, since that could buy a second look.
-- A plan is only a suggestion. Each household still sets its own switches.
-- The street shows its 50 newest messages.
+- A plan is only a suggestion, and each household still sets its own switches. The newest one stands until its evening is revealed.
+- The planner offers the answer only once past evenings prove it, and only to someone who asks.
+- The street shows its 50 newest messages. A message's author or the organizer can remove it.
