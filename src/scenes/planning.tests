@@ -36,6 +36,8 @@ test "the planner draws what's proved, and its hints lead to the target" {
     early.click("Switch B1")
     expect drawn(early, ".on-house", state: "unknown") == 0b11111_00000_00000
     early.click("All off")
+    dark_in_target = 15 - lane.puzzle().target.count_ones()
+    expect early.has_text(css(".verdict"), "Certain: {dark_in_target} of 15 bulbs would match.")
     early.click("Find an experiment")
     expect early.has_text(css(".verdict"), "leave 2 of 3 houses open")
     expect not early.is_visible("Show me the answer")
