@@ -33,10 +33,18 @@ pub fn only(place: Bit) -> u64 { u64(1) << place }
 pub fn has(set: u64, place: Bit) -> Bool { (set & only(place)) != 0 }
 
 pub fn with_switch(on: Switches, switch: Switch, is_on: Bool) -> Switches {
+  claim every other: Bit {
+    has(result, other) == if other == switch { is_on } else { has(on, other) }
+  }
+
   if is_on { on | only(switch) } else { on & ~only(switch) }
 }
 
-pub fn switches_at(house: House) -> Switches { u64(0b1111) << (house * max_switches_each) }
+pub fn switches_at(house: House) -> Switches {
+  claim every place: Bit { has(result, place) == (place / max_switches_each == house) }
+
+  u64(0b1111) << (house * max_switches_each)
+}
 
 pub spec fn agree_at(house: House, a: Switches, b: Switches) -> Bool {
   (a & switches_at(house)) == (b & switches_at(house))
@@ -51,7 +59,11 @@ pub fn with_hand(on: Switches, house: House, hand: Switches) -> Switches {
   (on & ~switches_at(house)) | (hand & switches_at(house))
 }
 
-pub fn bulbs_at(house: House) -> Bulbs { u64(0b11111) << (house * bulbs_per_house) }
+pub fn bulbs_at(house: House) -> Bulbs {
+  claim every place: Bit { has(result, place) == (place / bulbs_per_house == house) }
+
+  u64(0b11111) << (house * bulbs_per_house)
+}
 
 // Those of the switches that might be wired to a house.
 pub fn reaching(house: House, on: Switches) -> Switches {
@@ -64,6 +76,13 @@ pub fn bulb_at(house: House, place: Socket) -> Bulb { house * bulbs_per_house + 
 
 // The switches that one house is dealt.
 pub fn Shape.hand(self, house: House) -> List<Switch> {
+  // Every house gets as many, and no switch is in two hands.
+  claim result.size == @switches_each
+  claim every switch: Switch {
+    result.has(switch)
+      == (house_of(switch) == house and switch % max_switches_each < @switches_each)
+  }
+
   List.filled_by(@switches_each, place => Switch(house * max_switches_each + place))
 }
 
@@ -73,6 +92,13 @@ pub fn Shape.all_switches(self) -> List<Switch> { @all_houses().flat_map(house =
 
 // The same switches, as a set.
 pub fn Shape.dealt(self) -> Switches {
+  // It has each switch that's in the hand of one of the street's houses, and nothing else.
+  claim every switch: Switch {
+    has(result, switch) == (house_of(switch) < @houses and @hand(house_of(switch)).has(switch))
+  }
+
+  claim result < only(max_houses * max_switches_each)
+
   one_hand = only(@switches_each) - 1
   (one_hand *% 0x1111_1111_1111) & (only(@houses * max_switches_each) - 1)
 }
