@@ -83,9 +83,7 @@ Deal is backend.Change {
       fail calls.invalid("A puzzle has already been dealt.")
     }
 
-    lots = db.households.all()
-      .under(@street_id)
-      .map(row => Lot { household_id: row.key().1, name: row.value().name })
+    lots = lots_on(db, @street_id)
     @households.check_unchanged(
       lots.map(lot => copy lot.household_id),
       "Someone has just moved in or out. Check the households, and deal again.",
@@ -97,6 +95,15 @@ Deal is backend.Change {
     db.puzzles.insert(key, state.Puzzle { shape, lots, target: tangle.target() })
     db.tangles.insert(key, Private(@street_id, tangle))
   }
+}
+
+// Returns a lot for each household, in the order that they moved in.
+fn lots_on(db: State, street_id: Str) -> List<Lot> {
+  claim state.are_different_households(result)
+  claim every lot in result { db.households.row((street_id, lot.household_id)) is not none }
+
+  households = db.households.all().under(street_id).to_list()
+  households.map(((key, household)) => Lot { household_id: key.1, name: household.name })
 }
 
 // Ends a puzzle unsolved, which shows everyone its wiring.

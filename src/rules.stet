@@ -99,7 +99,7 @@ fn State.is_stranded(self, street_id: Str, household_id: Str) -> Bool {
 }
 
 fn puzzle_rules(before: State, after: State, edit tx: saved_state.Tx) {
-  State { streets, puzzles, tangles, hands, .. } = after
+  State { streets, households, puzzles, tangles, hands, .. } = after
 
   only_own_switches = hands.all_changes(before.hands, ((street_id, _, household_id), _, hand) => {
     (hand is none and not streets.has(street_id))
@@ -127,6 +127,31 @@ fn puzzle_rules(before: State, after: State, edit tx: saved_state.Tx) {
     only_ends,
   )
   proved require kept_only_ends
+
+  starts_fresh = puzzles.all_changes(before.puzzles, ((street_id, number), previous, latest) => {
+    if previous is not none { return true }
+    latest?.outcome is some(:running)
+      and number == before.latest_puzzle(street_id) + 1
+      and before.running_puzzle(street_id) is none
+  })
+
+  kept_starts_fresh =
+    tx.keeps_rule("a puzzle starts out running, once the last one is over", starts_fresh)
+  proved require kept_starts_fresh
+
+  // A household that had two houses could only set the first one's switches.
+  has_own_houses = puzzles.all_changes(before.puzzles, ((street_id, _), previous, latest) => {
+    if previous is not none { return true }
+    puzzle = latest else return true
+    are_different_households(puzzle.lots)
+      and puzzle.lots.all(lot => households.has((street_id, lot.household_id)))
+  })
+
+  kept_has_own_houses = tx.keeps_rule(
+    "each house is dealt to a different one of the street's households",
+    has_own_houses,
+  )
+  proved require kept_has_own_houses
 
   wiring_is_fixed = tangles.all_changes(before.tangles, ((street_id, _), previous, tangle) => {
     previous is none or (tangle is none and not streets.has(street_id))

@@ -62,6 +62,12 @@ pub type Outcome = running | solved | given_up
 pub data Puzzle { shape: Shape, lots: List<Lot>, target: Bulbs, outcome: Outcome = :running }
   where lots.size == shape.houses
 
+pub fn are_different_households(lots: [Lot]) -> Bool {
+  every house in 0..lots.size {
+    every earlier in 0..house { lots[earlier].household_id != lots[house].household_id }
+  }
+}
+
 pub fn Puzzle.house_of(self, household_id: Str) -> House? {
   @lots.find_where(lot => lot.household_id == household_id).map(place => House(place))
 }

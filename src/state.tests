@@ -37,6 +37,10 @@ fn december(day: Int) -> Date { Date.parse("2027-12-{day}") else panic("not a da
 fn sample_state() -> State {
   var sample = State {}
   sample.streets.insert("elm", elm("olive"))
+  for id in ["ashes", "birches"] {
+    sample.households.insert(("elm", id), Household { name: "A house", invitation: id })
+  }
+
   sample.residents.insert(("elm", "ann"), living_at("ashes"))
   sample.residents.insert(("elm", "bo"), living_at("birches"))
   force_deal(edit sample, 1, Puzzle { ..sample_puzzle(), outcome: :given_up }, sample_tangle())
@@ -46,13 +50,28 @@ fn sample_state() -> State {
   sample
 }
 
-fn is_allowed(user_id: Str, role: Int = 0, make_edit: fn(edit State)) -> Bool {
-  before = sample_state()
+// The same street, once puzzle 2 is over too.
+fn between_puzzles() -> State {
+  var sample = sample_state()
+  sample.puzzles.put(("elm", 2), Puzzle { ..sample_puzzle(), outcome: :given_up })
+  sample
+}
+
+// Returns the name of the first rule that an edit breaks, or "" if it's allowed.
+fn broken_rule(before: State, user_id: Str, role: Int = 0, make_edit: fn(edit State)) -> Text {
   var after = copy before
   var tx = saved_state.fake_tx(user_id, december(24).start_of_day() + 18h, role)
   make_edit(edit after)
   saved_state.run_rules(before, after, edit tx)
-  tx.broken_rule is none
+  tx.broken_rule.map(rule => "{rule.text()}") else ""
+}
+
+fn is_allowed(user_id: Str, role: Int = 0, make_edit: fn(edit State)) -> Bool {
+  broken_rule(sample_state(), user_id, role, make_edit) == ""
+}
+
+fn broken_by_deal(puzzle: Puzzle, tangle: Tangle, number: Int = 3, dealer: Str = "olive") -> Text {
+  broken_rule(between_puzzles(), dealer, db => force_deal(edit db, number, puzzle, tangle))
 }
 
 test "only staff can set someone else's name" {
@@ -91,21 +110,43 @@ test "a hand can't reach another house's switches" {
 }
 
 test "the target can be made with the switches dealt, which only reach other houses" {
-  expect is_allowed("olive", db => force_deal(edit db, 3, sample_puzzle(), sample_tangle()))
-  expect not is_allowed("olive", db => db.puzzles.put(("elm", 3), sample_puzzle()))
+  rule = "the target can be made with the switches dealt, which only reach other houses"
+  expect broken_by_deal(sample_puzzle(), sample_tangle()) == ""
+  expect broken_rule(between_puzzles(), "olive", db => db.puzzles.put(("elm", 3), sample_puzzle()))
+    == rule
   unfair = each(
     Tangle { ..sample_tangle(), answer: 2 },
     Tangle { wiring: wired([(2, 0b00001_00000)]), answer: 4 },
     Tangle { wiring: wired([(4, 0b00001_00000)]), answer: 16 },
   )
-  expect not is_allowed("olive", db => force_deal(edit db, 3, sample_puzzle(), unfair))
+  expect broken_by_deal(sample_puzzle(), unfair) == rule
+}
+
+test "each house is dealt to a different one of the street's households" {
+  var puzzle = sample_puzzle()
+  puzzle.lots[1].household_id = each("ashes", "strangers")
+  expect broken_by_deal(puzzle, sample_tangle())
+    == "each house is dealt to a different one of the street's households"
+}
+
+test "a puzzle starts out running, once the last one is over" {
+  rule = "a puzzle starts out running, once the last one is over"
+  expect broken_by_deal(sample_puzzle(), sample_tangle(), number: each(0, 4)) == rule
+  ended = Puzzle { ..sample_puzzle(), outcome: each(:solved, :given_up) }
+  expect broken_by_deal(ended, sample_tangle()) == rule
+  expect broken_rule(
+    sample_state(),
+    "olive",
+    db => force_deal(edit db, 3, sample_puzzle(), sample_tangle()),
+  ) == rule
 }
 
 test "only the organizer can deal a puzzle or end it, and nobody can change it otherwise" {
   ended = Puzzle { ..sample_puzzle(), outcome: :given_up }
   expect is_allowed("olive", db => db.puzzles.put(("elm", 2), ended))
   expect not is_allowed("ann", db => db.puzzles.put(("elm", 2), ended))
-  expect not is_allowed("ann", db => force_deal(edit db, 3, sample_puzzle(), sample_tangle()))
+  expect broken_by_deal(sample_puzzle(), sample_tangle(), dealer: "ann")
+    == "only the organizer can deal a puzzle or end it"
   expect not is_allowed("olive", db => db.puzzles.put(("elm", 2), Puzzle { ..ended, target: 1 }))
   expect not is_allowed("olive", db => db.puzzles.put(("elm", 1), sample_puzzle()))
   expect not is_allowed("olive", db => db.puzzles.remove(("elm", 2)))
