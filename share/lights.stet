@@ -46,14 +46,10 @@ pub fn switches_at(house: House) -> Switches {
   u64(0b1111) << (house * max_switches_each)
 }
 
-pub spec fn agree_at(house: House, a: Switches, b: Switches) -> Bool {
-  (a & switches_at(house)) == (b & switches_at(house))
-}
-
 // Sets one house's switches as they are in `hand`.
 pub fn with_hand(on: Switches, house: House, hand: Switches) -> Switches {
-  claim every other in 0..max_houses {
-    agree_at(other, result, if other == house { hand } else { on })
+  claim every switch: Switch {
+    has(result, switch) == has(if house_of(switch) == house { hand } else { on }, switch)
   }
 
   (on & ~switches_at(house)) | (hand & switches_at(house))

@@ -14,12 +14,15 @@ pub check Viewer {
   pub readonly household_id: Text?,
 }
 
+pub spec fn is_on_street(db: State, user_id: Str, street_id: Str) -> Bool {
+  db.streets.row(street_id) is some(street)
+    and (street.organizer_id == user_id or db.residents.row((street_id, user_id)) is not none)
+}
+
 // A stranger is told the same as if there were no such street.
 pub fn viewer(db: State, user: User, street_id: Str) -> Viewer {
   // Everyone on the street gets in, and nobody else does.
-  claim succeeds
-    == (db.streets.row(street_id) is some(saved)
-      and (saved.organizer_id == user.id or db.residents.row((street_id, user.id)) is not none))
+  claim succeeds == is_on_street(db, user.id, street_id)
 
   household_id = db.household_of(street_id, user.id)
   if db.streets.get(street_id) is some(street)

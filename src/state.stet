@@ -7,7 +7,7 @@ import server/private_rows { Private }
 import server/saved_state
 import server/store
 import ../share/dealing { Tangle }
-import ../share/lights { Bulbs, House, Look, Shape, Switches, agree_at }
+import ../share/lights { Bulbs, House, Look, Shape, Switch, Switches }
 import ./nights
 import ./roles { Role }
 
@@ -148,17 +148,23 @@ pub fn State.running_puzzle(self, street_id: Str) -> Puzzle? {
 
 pub fn State.hand(self, key: HandKey) -> Hand { @hands.get(key) else Hand {} }
 
-// How the whole street has set its switches. Each hand only counts for its own house.
+// A switch is as its own household left it, whatever the others have saved.
+pub spec fn State.is_on(self, street_id: Str, number: Int, puzzle: Puzzle, switch: Switch) -> Bool {
+  puzzle.lots.get(lights.house_of(switch)) is some(lot)
+    and lights.has(@hand((street_id, number, lot.household_id)).on, switch)
+}
+
+// How the whole street has set its switches.
 pub fn State.switches(self, street_id: Str, number: Int, puzzle: Puzzle) -> Switches {
-  // Each house's switches are as its own household left them, whatever the others have saved.
-  claim every house, lot in puzzle.lots {
-    agree_at(house, result, @hand((street_id, number, lot.household_id)).on)
+  claim every switch: Switch {
+    lights.has(result, switch) == @is_on(street_id, number, puzzle, switch)
   }
 
   var on: Switches = 0
   for house, lot in puzzle.lots {
-    invariant every earlier, done in puzzle.lots[..house] {
-      agree_at(earlier, on, @hand((street_id, number, done.household_id)).on)
+    invariant every switch: Switch {
+      lights.has(on, switch)
+        == (lights.house_of(switch) < house and @is_on(street_id, number, puzzle, switch))
     }
 
     on = lights.with_hand(on, house, @hand((street_id, number, lot.household_id)).on)

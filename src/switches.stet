@@ -6,6 +6,28 @@ import ./access
 import ./puzzles
 import ./state { State }
 
+// Whether this person lives in the household that was dealt this switch, in a running puzzle.
+spec fn holds(db: State, user_id: Str, street_id: Str, number: Int, switch: Switch) -> Bool {
+  house = lights.house_of(switch)
+  db.streets.row(street_id) is not none
+    and db.puzzles.row((street_id, number)) is some(puzzle)
+    and puzzle.outcome is :running
+    and lights.has(puzzle.shape.dealt(), switch)
+    and db.residents.row((street_id, user_id))?.household_id == puzzle.lots[house].household_id
+}
+
+// The rules make sure of this at each deal, and that the lots never change.
+spec fn has_own_houses(db: State, street_id: Str, number: Int) -> Bool {
+  db.puzzles.row((street_id, number)) is some(puzzle)
+    and state.are_different_households(puzzle.lots)
+}
+
+// Whether a look would find this switch on.
+spec fn is_set(db: State, street_id: Str, number: Int, switch: Switch) -> Bool {
+  db.puzzles.row((street_id, number)) is some(puzzle)
+    and db.is_on(street_id, number, puzzle, switch)
+}
+
 // This takes the new position and not a flip, so two housemates who both turn a switch on agree.
 export mutation set(
   user: User,
@@ -15,6 +37,20 @@ export mutation set(
   street_id: Text,
   puzzle_number: Int,
 ) {
+  // A household can set every switch that it was dealt, and nobody else can.
+  spec is_theirs = holds(old db, user.id, street_id, puzzle_number, switch)
+  spec is_well_dealt = has_own_houses(old db, street_id, puzzle_number)
+  claim if succeeds { is_theirs }
+  claim if is_theirs and is_well_dealt { succeeds }
+
+  // That switch is then as they asked, and no other has moved.
+  claim if succeeds {
+    every other: Switch {
+      is_set(db, street_id, puzzle_number, other)
+        == if other == switch { is_on } else { is_set(old db, street_id, puzzle_number, other) }
+    }
+  }
+
   viewer = access.viewer(db, user, street_id)
   viewer.check_holds(puzzles.still_running(db, street_id, puzzle_number), switch)
   key = (street_id, puzzle_number, viewer.home())

@@ -6,7 +6,7 @@ import ../households { moved_in }
 import ../main { play }
 import ../puzzles { dealt_street, seen_by }
 import ../switches { turn }
-import ./helpers { drawn }
+import ./helpers { dealt_lane, drawn }
 
 with scenarios, test_tabs
 
@@ -160,5 +160,26 @@ test "a household that moves in late is told why it has no switches" {
     cy = moved_in(elm.olive, elm.id, "cy", "The Cedars").open_tab("/streets/{elm.id}")
     expect cy.has_text(css(".alert"), "You moved in after this puzzle was dealt.")
     expect cy.count(css("[role=switch]")) == 0
+  })
+}
+
+test "each household of the largest street turns all of its switches on, and then off" {
+  set_time_limit(2m)
+  play(() => {
+    lane = dealt_lane(12, 4)
+    var expected: u64 = 0
+    for _ in 0..2 {
+      for house, letter in "ABCDEFGHIJKL".chars.list() {
+        tab = lane.tab(house)
+        expect tab.count(css("[role=switch]")) == 4
+        for place in 0..4 {
+          tab.click("Switch {letter}{place + 1}")
+          expected ^= u64(1) << (house * 4 + place)
+          expect lane.puzzle().switches == expected
+        }
+
+        tab.close()
+      }
+    }
   })
 }
