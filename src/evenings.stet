@@ -12,6 +12,16 @@ import ./state { Evening, Puzzle, State }
 // What the organizer was shown when they chose to spend the look. `evening` counts from 1.
 pub data Setup { puzzle: Int, evening: Int, switches: Switches }
 
+spec fn is_due(db: State, user_id: Str, now: Moment, street_id: Str, seen: Setup) -> Bool {
+  db.streets.row(street_id) is some(street)
+    and street.organizer_id == user_id
+    and db.puzzles.row((street_id, seen.puzzle)) is some(puzzle)
+    and puzzle.outcome is :running
+    and not db.has_looked(street_id, nights.evening_at(now, street.zone))
+    and seen.evening == db.next_evening(street_id, seen.puzzle)
+    and seen.switches == db.switches(street_id, seen.puzzle, puzzle)
+}
+
 export mutation reveal_tonight(
   user: User,
   edit db: State,
@@ -19,6 +29,9 @@ export mutation reveal_tonight(
   street_id: Text,
   seen: Seen<Setup>,
 ) {
+  // The organizer gets the look whenever the street is due one, unless their screen is out of date.
+  claim succeeds == is_due(old db, user.id, old tx.now, street_id, seen.value)
+
   viewer = access.organizer(db, user, street_id)
   number = seen.value.puzzle
   puzzle = puzzles.still_running(db, street_id, number)

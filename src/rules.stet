@@ -162,7 +162,7 @@ fn puzzle_rules(before: State, after: State, edit tx: saved_state.Tx) {
 }
 
 fn evening_rules(before: State, after: State, edit tx: saved_state.Tx) {
-  State { streets, evenings, .. } = after
+  State { streets, puzzles, evenings, .. } = after
 
   only_tonight = evenings.all_changes(before.evenings, ((street_id, date), previous, latest) => {
     if previous is not none { return latest is none and not streets.has(street_id) }
@@ -175,6 +175,41 @@ fn evening_rules(before: State, after: State, edit tx: saved_state.Tx) {
     only_tonight,
   )
   proved require kept_only_tonight
+
+  in_order = evenings.all_changes(before.evenings, ((street_id, date), _, latest) => {
+    latest is none or not before.has_looked(street_id, date)
+  })
+
+  kept_in_order = tx.keeps_rule("a look is later than all of the street's others", in_order)
+  proved require kept_in_order
+
+  while_running = evenings.all_changes(before.evenings, ((street_id, _), _, latest) => {
+    evening = latest else return true
+    before.puzzles.get((street_id, evening.puzzle))?.outcome is some(:running)
+  })
+
+  kept_while_running = tx.keeps_rule("there's no look at a puzzle that's over", while_running)
+  proved require kept_while_running
+
+  target_solves = evenings.all_changes(before.evenings, ((street_id, _), _, latest) => {
+    evening = latest else return true
+    puzzle = puzzles.get((street_id, evening.puzzle)) else return false
+    evening.look.lit != puzzle.target or puzzle.outcome is :solved
+  })
+
+  kept_target_solves = tx.keeps_rule("a look at the target solves the puzzle", target_solves)
+  proved require kept_target_solves
+
+  was_seen = puzzles.all_changes(before.puzzles, ((street_id, number), _, latest) => {
+    puzzle = latest else return true
+    if puzzle.outcome is not :solved { return true }
+    street = before.streets.get(street_id) else return false
+    evening = evenings.get((street_id, nights.evening_at(tx.now, street.zone))) else return false
+    evening.puzzle == number and evening.look.lit == puzzle.target
+  })
+
+  kept_was_seen = tx.keeps_rule("only a look at the target solves a puzzle", was_seen)
+  proved require kept_was_seen
 
   zone_is_fixed = streets.all_changes(before.streets, (_, previous, street) => {
     previous is none or street is none or previous?.zone == street?.zone

@@ -186,6 +186,10 @@ pub fn State.next_evening(self, street_id: Str, number: Int) -> Int {
 
 // A later date counts too, in case the server's clock is put back.
 pub fn State.has_looked(self, street_id: Str, tonight: Date) -> Bool {
+  claim result == any date: Date {
+    date >= tonight and @evenings.row((street_id, date)) is not none
+  }
+
   @evenings.has((street_id, tonight))
     or @evenings.all().under(street_id).reversed().limit(1).keys().any(key => key.1 > tonight)
 }

@@ -9,8 +9,11 @@ fn elm(organizer_id: Str) -> Street {
 
 fn living_at(household_id: Str) -> Resident { Resident { household_id, since: Moment.epoch() } }
 
-// The Ashes' first switch lights the Birches' first bulb, which is the target.
-fn sample_tangle() -> Tangle { Tangle { wiring: wired([(0, 0b00001_00000)]), answer: 1 } }
+// The Ashes' first switch lights the Birches' first bulb, which is the target. Their second lights
+// the next bulb.
+fn sample_tangle() -> Tangle {
+  Tangle { wiring: wired([(0, 0b00001_00000), (1, 0b00010_00000)]), answer: 1 }
+}
 
 fn sample_puzzle() -> Puzzle {
   Puzzle {
@@ -28,7 +31,7 @@ fn force_deal(edit db: State, number: Int, puzzle: Puzzle, tangle: Tangle) {
   db.tangles.put(("elm", number), Private("elm", tangle))
 }
 
-const true_look = Look { switches: 1, lit: 0b00001_00000 }
+const true_look = Look { switches: 2, lit: 0b00010_00000 }
 
 fn december(day: Int) -> Date { Date.parse("2027-12-{day}") else panic("not a date") }
 
@@ -45,7 +48,7 @@ fn sample_state() -> State {
   sample.residents.insert(("elm", "bo"), living_at("birches"))
   force_deal(edit sample, 1, Puzzle { ..sample_puzzle(), outcome: :given_up }, sample_tangle())
   force_deal(edit sample, 2, sample_puzzle(), sample_tangle())
-  sample.hands.insert(("elm", 2, "ashes"), Hand { on: 1 })
+  sample.hands.insert(("elm", 2, "ashes"), Hand { on: 2 })
   sample.evenings.insert(("elm", december(23)), Evening { puzzle: 2, look: true_look })
   sample
 }
@@ -105,8 +108,8 @@ test "only a switch's household can set it" {
 
 test "a hand can't reach another house's switches" {
   var db = sample_state()
-  db.hands.put(("elm", 2, "birches"), Hand { on: 0b0001_0010 })
-  expect db.switches("elm", 2, sample_puzzle()) == 0b0001_0001
+  db.hands.put(("elm", 2, "birches"), Hand { on: 0b0001_0001 })
+  expect db.switches("elm", 2, sample_puzzle()) == 0b0001_0010
 }
 
 test "the target can be made with the switches dealt, which only reach other houses" {
@@ -173,8 +176,46 @@ test "a street gets one look each evening, from its organizer, and it's never ch
 }
 
 test "a look shows what the households' switches make" {
-  expect not may_look("olive", 24, look: Look { switches: 1, lit: 0 })
+  expect not may_look("olive", 24, look: Look { switches: 2, lit: 0 })
   expect not may_look("olive", 24, look: Look { switches: 0, lit: 0 })
+}
+
+test "a look is later than all of the street's others" {
+  var before = sample_state()
+  evening = Evening { puzzle: 2, look: true_look }
+  before.evenings.put(("elm", december(25)), evening)
+  expect broken_rule(before, "olive", db => db.evenings.put(("elm", december(24)), evening))
+    == "a look is later than all of the street's others"
+}
+
+test "there's no look at a puzzle that's over" {
+  evening = Evening { puzzle: 2, look: true_look }
+  expect broken_rule(
+    between_puzzles(),
+    "olive",
+    db => db.evenings.put(("elm", december(24)), evening),
+  ) == "there's no look at a puzzle that's over"
+}
+
+test "a puzzle is solved by a look at its target, and by nothing else" {
+  solved = Puzzle { ..sample_puzzle(), outcome: :solved }
+  var lit_up = sample_state()
+  lit_up.hands.put(("elm", 2, "ashes"), Hand { on: 1 })
+  hit = Evening { puzzle: 2, look: Look { switches: 1, lit: solved.target } }
+  expect broken_rule(lit_up, "olive", db => {
+    db.evenings.put(("elm", december(24)), hit)
+    db.puzzles.put(("elm", 2), solved)
+  }) == ""
+
+  expect broken_rule(lit_up, "olive", db => db.evenings.put(("elm", december(24)), hit))
+    == "a look at the target solves the puzzle"
+
+  rule = "only a look at the target solves a puzzle"
+  expect broken_rule(lit_up, "olive", db => db.puzzles.put(("elm", 2), solved)) == rule
+  expect broken_rule(sample_state(), "olive", db => {
+    db.evenings.put(("elm", december(24)), Evening { puzzle: 2, look: true_look })
+    db.puzzles.put(("elm", 2), solved)
+  }) == rule
 }
 
 test "nobody can put words in a neighbor's mouth" {
