@@ -80,8 +80,11 @@ pub fn Viewer.check_holds(self, puzzle: Puzzle, switch: Switch) {
 
 // This is the only way that a wiring reaches anyone.
 pub fn Viewer.finished_wiring(self, db: State, number: Int) -> Wiring? {
-  claim if result is not none {
+  spec is_over =
     db.puzzles.row((@street_id, number)) is some(ended) and ended.outcome is not :running
+  claim if result is not none { is_over }
+  claim if is_over {
+    identical(result, db.saved_tangle(@street_id, number)?.wiring)
   }
 
   puzzle = try db.puzzles.get((@street_id, number))

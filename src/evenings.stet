@@ -32,6 +32,17 @@ export mutation reveal_tonight(
   // The organizer gets the look whenever the street is due one, unless their screen is out of date.
   claim succeeds == is_due(old db, user.id, old tx.now, street_id, seen.value)
 
+  // The wiring is only consulted for a look that's due, and that look is then saved.
+  claim before record_look(_, _, _, _, _) {
+    is_due(old db, user.id, old tx.now, street_id, seen.value) and record_look never called
+  }
+
+  claim if fails { record_look never called }
+
+  // What it shows goes nowhere but the look, and the puzzle's outcome.
+  claim identical(db, State { ..old db, evenings: db.evenings, puzzles: db.puzzles })
+  claim db.puzzles.differs_only_at(old db.puzzles, (street_id, seen.value.puzzle))
+
   viewer = access.organizer(db, user, street_id)
   number = seen.value.puzzle
   puzzle = puzzles.still_running(db, street_id, number)

@@ -15,7 +15,9 @@ import server/saved_state
 import ./access
 import ./evenings
 import ./people
+import ./puzzles
 import ./routes
+import ./secrecy
 import ./state { database }
 
 // Nothing else can look at a saved wiring.
@@ -24,6 +26,15 @@ claim never uses private_rows.read_as except [
   evenings.record_look,
   state.State.rules,
 ]
+
+// So a wiring can only affect these three exports, and secrecy.stet proves what each gives away.
+claim never uses access.Viewer.finished_wiring except [puzzles.latest, puzzles.numbered]
+claim never uses evenings.record_look except [evenings.reveal_tonight]
+
+// Nor can another file's export call one of them, and then refuse with what it has learned.
+claim never uses puzzles.latest except [puzzles.add_routes]
+claim never uses puzzles.numbered except [puzzles.add_routes]
+claim never uses evenings.reveal_tonight except [evenings.add_routes]
 
 fn main() {
   system.private_file_modes()  // so that this machine's other users can't read what it saves

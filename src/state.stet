@@ -146,6 +146,12 @@ pub fn State.running_puzzle(self, street_id: Str) -> Puzzle? {
   if puzzle.outcome is :running { puzzle } else { none }
 }
 
+// This is only for claims, so it isn't a way to the secret.
+pub spec fn State.saved_tangle(self, street_id: Str, number: Int) -> Tangle? {
+  stored = try @tangles.row((street_id, number))
+  stored.read(private_rows.read_as(street_id))
+}
+
 pub fn State.hand(self, key: HandKey) -> Hand { @hands.get(key) else Hand {} }
 
 // A switch is as its own household left it, whatever the others have saved.
