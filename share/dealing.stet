@@ -11,6 +11,7 @@ pub fn Tangle.target(self) -> Bulbs { lights.lit_by(@wiring, @answer) }
 pub fn deal(shape: Shape, seed: u64) -> Tangle {
   claim (result.answer & ~shape.dealt()) == 0
   claim lights.only_reaches_neighbors(result.wiring)
+  claim before random.new(start) { start == seed }
 
   var rng = random.new(seed)
   Tangle { wiring: draw_wiring(shape, edit rng), answer: draw_answer(shape, edit rng) }

@@ -37,3 +37,47 @@ test "different seeds give different puzzles" {
   shape = Shape { houses: 5, switches_each: 3 }
   expect Set.of(List.filled_by(50, seed => deal(shape, u64(seed)).target())).size == 50
 }
+
+const largest = Shape { houses: 12, switches_each: 4 }
+
+test "each of the seed's 64 bits changes the wiring and the answer" (seed: u64) {
+  first = deal(largest, seed)
+  for bit in 0..64 {
+    second = deal(largest, seed ^ lights.only(bit))
+    expect second.wiring != first.wiring and second.answer != first.answer
+  }
+}
+
+// If there were only a few million wirings to try, two of these would be the same.
+test "five thousand seeds give five thousand wirings" {
+  shape = Shape { houses: 4, switches_each: 2 }
+  expect Set.of(List.filled_by(5000, seed => deal(shape, u64(seed)).wiring)).size == 5000
+}
+
+// A switch flips 2.5 of the 10 bulbs that it can reach. Two of a house's three answers have it on.
+test "no wire and no answer is a better guess than another" {
+  shape = Shape { houses: 3, switches_each: 2 }
+  tangles = List.filled_by(1200, seed => deal(shape, u64(seed)))
+  for switch in shape.all_switches() {
+    expect 720 <= tangles.count(tangle => lights.has(tangle.answer, switch)) <= 880
+    for bulb in 0..15 {
+      if bulb / 5 == switch / 4 { continue }
+      expect 230 <= tangles.count(tangle => lights.has(tangle.wiring[switch], bulb)) <= 370
+    }
+  }
+}
+
+// This eliminates by the highest bit, and shares no code with the dealer.
+test "on a street of any size, no switch does what some others do together" (
+  shape: Shape,
+  seed: u64,
+) {
+  wiring = deal(shape, seed).wiring
+  var earlier = List<Bulbs>()
+  for switch in shape.all_switches() {
+    var rest = wiring[switch]
+    for wire in earlier { rest = min(rest, rest ^ wire) }
+    expect rest != 0
+    earlier.push(rest)
+  }
+}

@@ -71,6 +71,12 @@ export mutation deal(
   households: Seen<List<Text>>,
   switches_each: HandSize,
 ) -> After<Deal, ()> {
+  // Anyone can try seeds against the target, so all 64 bits have to be fresh from the system.
+  claim succeeds
+    and any Random.bytes(count) returned bytes {
+      count == 8 and result.value.seed == bytes.load_le64(0)
+    }
+
   After(Deal { street_id, households, switches_each, seed: Random.bytes(8).load_le64(0) })
 }
 
@@ -78,6 +84,18 @@ data Deal { street_id: Text, households: Seen<List<Text>>, switches_each: HandSi
 
 Deal is backend.Change {
   fn save(self, user: User, edit db: State, edit _tx: Tx) {
+    spec dealt = (@street_id, (old db).latest_puzzle(@street_id) + 1)
+
+    // The wiring is the one that the whole seed gives, and only its target is saved in the open.
+    claim if succeeds {
+      db.puzzles.row(dealt) is some(puzzle)
+        and db.saved_tangle(dealt.0, dealt.1) == dealing.deal(puzzle.shape, @seed)
+        and puzzle.shape.switches_each == @switches_each
+        and puzzle.lots == lots_on(old db, @street_id)
+    }
+
+    claim identical(db, State { ..old db, puzzles: db.puzzles, tangles: db.tangles })
+
     _ = access.organizer(db, user, @street_id)
     if db.running_puzzle(@street_id) is not none {
       fail calls.invalid("A puzzle has already been dealt.")
