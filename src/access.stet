@@ -56,6 +56,14 @@ pub fn Viewer.home(self) -> Text {
 
 // Whoever has been in a household longest can remove the others, in case its link gets out.
 pub fn Viewer.may_remove(self, db: State, person_id: Str) -> Bool {
+  // They only ever remove a housemate, so the house isn't left empty.
+  claim if result {
+    person_id != @id
+      and @household_id is some(home)
+      and db.lives_in(@street_id, @id, home)
+      and db.lives_in(@street_id, person_id, home)
+  }
+
   people = db.people_in(@street_id, @household_id else return false)
   people.first() == @id and person_id != @id and people.has(person_id)
 }

@@ -141,6 +141,10 @@ export mutation remove_person(
   viewer.check_may_remove(db, person_id)
   db.residents.remove((street_id, person_id))
   change_locks(edit db, edit tx, street_id, viewer.home())
+
+  // The household isn't left empty, since the one who asked still lives there.
+  prove db.lives_in(street_id, user.id, viewer.household_id else "")
+  prove (old db).lives_in(street_id, person_id, viewer.household_id else "")
 }
 
 // The street's link is replaced too, or they could move straight back in.
@@ -150,7 +154,17 @@ export mutation remove(user: User, edit db: State, edit tx: Tx, street_id: Text,
     fail calls.not_found("That household has already left.")
   }
 
-  for person_id in db.people_in(street_id, id) { db.residents.remove((street_id, person_id)) }
+  for person_id in db.people_in(street_id, id) {
+    invariant every key: (Text, Text) {
+      identical(db.residents.row(key), (old db).residents.row(key))
+        or (db.residents.row(key) is none
+          and key.0 == street_id
+          and (old db).lives_in(street_id, key.1, id))
+    }
+
+    db.residents.remove((street_id, person_id))
+  }
+
   close_house(edit db, street_id, id)
   db.streets.put(street_id, state.Street { ..viewer.street, invitation: tx.new_id() })
 }

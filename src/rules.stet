@@ -54,7 +54,7 @@ pub State is saved_state.Stored {
 }
 
 fn people_rules(before: State, after: State, edit tx: saved_state.Tx) {
-  State { names, streets, residents, messages, .. } = after
+  State { names, streets, households, residents, messages, .. } = after
 
   only_own_name = names.all_changes(before.names, (member_id, _, _) => member_id == tx.user_id)
   tx.guard_rule(
@@ -82,7 +82,24 @@ fn people_rules(before: State, after: State, edit tx: saved_state.Tx) {
     not after.is_stranded(street_id, resident.household_id)
   })
 
-  tx.guard_rule("a household that holds switches has someone to set them", still_playable)
+  kept_playable =
+    tx.keeps_rule("a household that holds switches has someone to set them", still_playable)
+  proved require kept_playable
+
+  // So a deal, which goes to the street's households, never goes to an empty house.
+  starts_lived_in = households.all_changes(before.households, ((street_id, id), previous, _) => {
+    previous is not none or after.household_of(street_id, tx.user_id) == id
+  })
+
+  goes_when_empty = residents.all_changes(before.residents, ((street_id, _), previous, _) => {
+    resident = previous else return true
+    not households.has((street_id, resident.household_id))
+      or not after.people_in(street_id, resident.household_id).is_empty()
+  })
+
+  kept_lived_in =
+    tx.keeps_rule("someone lives in every household", starts_lived_in and goes_when_empty)
+  proved require kept_lived_in
 
   in_own_name = messages.all_changes(before.messages, (_, _, message) => {
     message is none or message?.author_id == tx.user_id

@@ -69,6 +69,9 @@ pub fn are_different_households(lots: [Lot]) -> Bool {
 }
 
 pub fn Puzzle.house_of(self, household_id: Str) -> House? {
+  claim (result is none) == every lot in @lots { lot.household_id != household_id }
+  claim if result is some(house) { @lots.get(house)?.household_id == household_id }
+
   @lots.find_where(lot => lot.household_id == household_id).map(place => House(place))
 }
 
@@ -131,11 +134,36 @@ pub fn State.household_of(self, street_id: Str, user_id: Str) -> Text? {
   @residents.get((street_id, user_id))?.household_id
 }
 
+pub spec fn State.lives_in(self, street_id: Str, user_id: Str, household_id: Str) -> Bool {
+  @residents.row((street_id, user_id))?.household_id == household_id
+}
+
 // Returns their user ids, starting with whoever has lived there longest.
 pub fn State.people_in(self, street_id: Str, household_id: Str) -> List<Text> {
-  var people = @residents.all().under(street_id).to_list()
-  people.retain(((_, resident)) => resident.household_id == household_id)
-  people.sorted_by(((_, resident)) => resident.since).map(((key, _)) => copy key.1)
+  claim every user_id: Text {
+    result.has(user_id) == @lives_in(street_id, user_id, household_id)
+  }
+
+  everyone = @residents.all().under(street_id).to_list()
+  prove every (key, resident) in everyone { key.0 == street_id and @residents.row(key) == resident }
+  prove every user_id: Text {
+    if @residents.row((street_id, user_id)) is some(resident) {
+      everyone.has(((street_id, user_id), resident))
+    }
+  }
+
+  people = everyone
+    .filter(((_, resident)) => resident.household_id == household_id)
+    .sorted_by(((_, resident)) => resident.since)
+  prove every (key, _) in people { @lives_in(street_id, key.1, household_id) }
+  prove every user_id: Text {
+    if @residents.row((street_id, user_id)) is some(resident)
+        and resident.household_id == household_id {
+      people.has(((street_id, user_id), resident))
+    }
+  }
+
+  people.map(((key, _)) => copy key.1)
 }
 
 // This is 0 until a puzzle has been dealt.

@@ -225,9 +225,26 @@ test "nobody can put words in a neighbor's mouth" {
 }
 
 test "a household that holds switches has someone to set them" {
-  expect not is_allowed("ann", db => db.residents.remove(("elm", "ann")))
+  expect broken_rule(sample_state(), "ann", db => {
+    db.residents.remove(("elm", "ann"))
+    db.households.remove(("elm", "ashes"))
+  }) == "a household that holds switches has someone to set them"
+
   expect is_allowed("olive", db => {
     db.puzzles.put(("elm", 2), Puzzle { ..sample_puzzle(), outcome: :given_up })
     db.residents.remove(("elm", "ann"))
+    db.households.remove(("elm", "ashes"))
+  })
+}
+
+test "someone lives in every household" {
+  rule = "someone lives in every household"
+  expect broken_rule(between_puzzles(), "ann", db => db.residents.remove(("elm", "ann"))) == rule
+  cedars = Household { name: "Cedars", invitation: "cedars" }
+  expect broken_rule(sample_state(), "cy", db => db.households.put(("elm", "cedars"), cedars))
+    == rule
+  expect is_allowed("cy", db => {
+    db.households.put(("elm", "cedars"), cedars)
+    db.residents.put(("elm", "cy"), living_at("cedars"))
   })
 }
