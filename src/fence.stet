@@ -26,6 +26,8 @@ pub data Fence { messages: List<Message>, plan: CurrentPlan? }
 const shown_messages = 50
 
 export query recent(user: User, db: State, street_id: Text) -> Fence {
+  claim succeeds == access.is_on_street(db, user.id, street_id)
+
   viewer = access.viewer(db, user, street_id)
   newest = db.messages.all().under(street_id).reversed().limit(shown_messages).to_list()
   Fence {

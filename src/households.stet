@@ -11,6 +11,12 @@ pub type PlaceName = state.PlaceName
 pub data Neighbor { key id: Text, name: Text, is_me: Bool, may_remove: Bool }
 pub data Household { key id: Text, name: PlaceName, people: List<Neighbor>, is_mine: Bool }
 
+// Whether someone lives in the household that this link opens.
+spec fn lives_behind(db: State, street_id: Str, user_id: Str, code: Str) -> Bool {
+  db.residents.row((street_id, user_id)) is some(resident)
+    and db.households.row((street_id, resident.household_id))?.invitation == code
+}
+
 // Each link's code is only there for those who may hand it out.
 pub data Neighborhood {
   households: List<Household>,
@@ -19,6 +25,19 @@ pub data Neighborhood {
 }
 
 export query list(user: User, db: State, street_id: Text) -> Neighborhood {
+  claim succeeds == access.is_on_street(db, user.id, street_id)
+
+  // The street's link only goes to its organizer, and a household's to those who live there.
+  claim if succeeds and result.street_invitation is some(code) {
+    db.streets.row(street_id) is some(street)
+      and street.organizer_id == user.id
+      and street.invitation == code
+  }
+
+  claim if succeeds and result.household_invitation is some(code) {
+    lives_behind(db, street_id, user.id, code)
+  }
+
   viewer = access.viewer(db, user, street_id)
   Neighborhood {
     households: db.households.all().under(street_id).map(row => Household {
@@ -65,6 +84,14 @@ export mutation move_in(
   code: Text,
   name: PlaceName,
 ) -> Text {
+  // The street's link never lets anyone into a household that's already there.
+  claim if succeeds {
+    (old db).streets.row(result)?.invitation == code
+      and db.residents.differs_only_at((old db).residents, (result, old tx.user_id))
+      and db.residents.row((result, old tx.user_id)) is some(resident)
+      and (old db).households.row((result, resident.household_id)) is none
+  }
+
   access.Invited { street_id, household, .. } = access.opened_by(db, code)
   if household is not none { fail calls.invalid("That link is for joining a household.") }
   if db.households.count_under(street_id) >= max_houses {
@@ -79,6 +106,12 @@ export mutation move_in(
 
 // Joins a household by its own link, and returns the street's id.
 export mutation join(user: User, edit db: State, edit tx: Tx, code: Text) -> Text {
+  claim if succeeds {
+    lives_behind(db, result, old tx.user_id, code)
+      and db.residents.differs_only_at((old db).residents, (result, old tx.user_id))
+      and identical(db.households, (old db).households)
+  }
+
   access.Invited { street_id, household, .. } = access.opened_by(db, code)
   (id, _) = household else fail calls.invalid("That link is for starting a household.")
   settle(edit db, tx, street_id, id)
@@ -149,6 +182,10 @@ export mutation remove_person(
 
 // The street's link is replaced too, or they could move straight back in.
 export mutation remove(user: User, edit db: State, edit tx: Tx, street_id: Text, id: Text) {
+  claim if succeeds {
+    every person_id: Text { not db.lives_in(street_id, person_id, id) }
+  }
+
   viewer = access.organizer(db, user, street_id)
   if not db.households.has((street_id, id)) {
     fail calls.not_found("That household has already left.")

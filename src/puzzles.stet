@@ -29,14 +29,37 @@ pub data Puzzle {
   wiring: Wiring?,
 }
 
+// The notebook works from this, so it needs every look at this puzzle, and none at another.
+spec fn is_as_saved(sent: Puzzle, db: State, street_id: Str) -> Bool {
+  db.puzzles.row((street_id, sent.number)) is some(saved)
+    and sent.shape == saved.shape
+    and sent.target == saved.target
+    and sent.outcome == saved.outcome
+    and every look: Look {
+      sent.looks.has(look) == db.has_seen(street_id, sent.number, look)
+    }
+}
+
 // Gives the puzzle that was dealt last, even if it's over.
 export query latest(user: User, db: State, now: Now, street_id: Text) -> Puzzle? {
+  claim succeeds == access.is_on_street(db, user.id, street_id)
+  claim if succeeds and result is some(sent) {
+    sent.number == db.latest_puzzle(street_id) and is_as_saved(sent, db, street_id)
+  }
+
   viewer = access.viewer(db, user, street_id)
   number = db.latest_puzzle(street_id)
   db.puzzles.get((street_id, number)).map(puzzle => shown(db, viewer, now, number, puzzle))
 }
 
 export query numbered(user: User, db: State, now: Now, street_id: Text, number: Int) -> Puzzle {
+  claim succeeds
+    == (access.is_on_street(db, user.id, street_id)
+      and db.puzzles.row((street_id, number)) is not none)
+  claim if succeeds {
+    result.number == number and is_as_saved(result, db, street_id)
+  }
+
   viewer = access.viewer(db, user, street_id)
   puzzle = db.puzzles.get((street_id, number)) else fail calls.not_found("There's no such puzzle.")
   shown(db, viewer, now, number, puzzle)

@@ -207,9 +207,22 @@ pub fn State.switches(self, street_id: Str, number: Int, puzzle: Puzzle) -> Swit
   on
 }
 
+pub spec fn State.has_seen(self, street_id: Str, number: Int, look: Look) -> Bool {
+  any date: Date {
+    @evenings.row((street_id, date)) == Evening { puzzle: number, look }
+  }
+}
+
 // Returns a puzzle's looks and their dates, oldest first.
 pub fn State.evenings_of(self, street_id: Str, number: Int) -> List<(Date, Look)> {
-  @evenings.all().under(street_id).to_list().filter_map(((key, evening)) => {
+  claim every date: Date, look: Look {
+    result.has((date, look))
+      == (@evenings.row((street_id, date)) == Evening { puzzle: number, look })
+  }
+
+  saved = @evenings.all().under(street_id).to_list()
+  prove every (key, evening) in saved { @evenings.row((street_id, key.1)) == evening }
+  saved.filter_map(((key, evening)) => {
     if evening.puzzle == number { (key.1, evening.look) } else { none }
   })
 }

@@ -18,10 +18,16 @@ pub data Street {
 }
 
 export query mine(user: User, db: State) -> List<Street> {
+  claim if succeeds {
+    every street in result { access.is_on_street(db, user.id, street.id) }
+  }
+
   access.streets_of(db, user).map(viewer => shown(db, viewer))
 }
 
 export query one(user: User, db: State, id: Text) -> Street {
+  claim succeeds == access.is_on_street(db, user.id, id)
+
   shown(db, access.viewer(db, user, id))
 }
 
