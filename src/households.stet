@@ -123,7 +123,10 @@ fn settle(edit db: State, tx: Tx, street_id: Str, household_id: Str) {
     fail calls.invalid("You already live on this street.")
   }
 
-  db.residents.insert((street_id, tx.user_id), Resident { household_id, since: tx.now })
+  // If the clock has been put back, a newcomer mustn't become first, and able to remove the others.
+  last_arrival = db.residents.all().under(street_id).map(row => row.value().since).max()
+  since = max(tx.now, (last_arrival else Moment.epoch()) + 1ms)
+  db.residents.insert((street_id, tx.user_id), Resident { household_id, since })
 }
 
 // ## A household's own affairs

@@ -1,6 +1,6 @@
 import calls { Edit }
 import tasks
-import server/scenarios { TestClient, anonymous }
+import server/scenarios { TestClient, anonymous, move_clock }
 import ./account { joined, signed_in }
 import ./households
 import ./main { play }
@@ -140,5 +140,24 @@ test "only the organizer removes a household, which can't come back by the old l
     expect elm.ann.send(Server.households.move_in(old_code, "Again")) fails e
       and e.kind is :not_found
     expect elm.olive.send(removal) fails e and e.message == "That household has already left."
+  })
+}
+
+test "a household's first person stays first, whoever's account is older and if the clock goes back" {
+  clock_change = each(0h, -1h)
+  play(() => {
+    older = ["amy", "abe", "ada"].map(name => joined(name))
+    elm = elm_street()
+    code = house_code(elm.ann, elm.id)
+    for newcomer in reverse older {
+      move_clock(clock_change)
+      _ = newcomer.send(Server.households.join(code))
+    }
+
+    expect elm.roll() == ["The Ashes: ann, ada, abe, amy", "The Birches: bo"]
+    eviction = Server.households.remove_person(elm.id, elm.households()[0].people[0].id)
+    for newcomer in older {
+      expect newcomer.send(eviction) fails e and e.kind is :forbidden
+    }
   })
 }
