@@ -1,5 +1,5 @@
 import tasks
-import server/scenarios { kill, start, wait }
+import server/scenarios { kill, move_clock, start, wait }
 import ../share/notebook { Notebook }
 import ./households { Elm }
 import ./main { play }
@@ -89,6 +89,16 @@ test "missed evenings aren't saved up, and an old screen can't spend a new one" 
     wait(72h)
     expect elm.olive.send(first) fails e and e.code == "changed_elsewhere"
     elm.olive.send(reveal_call(elm))
+    expect elm.olive.send(reveal_call(elm)) fails e and e.message == had_its_look
+  })
+}
+
+test "putting the clock back doesn't give the street an evening that it missed" {
+  play(() => {
+    elm = dealt_street()
+    wait(48h)
+    elm.olive.send(reveal_call(elm))
+    move_clock(-24h)
     expect elm.olive.send(reveal_call(elm)) fails e and e.message == had_its_look
   })
 }

@@ -19,6 +19,28 @@ test "it's still 4 a.m. on the days that the clocks change" {
   expect evening("2027-10-31T04:00:00+02:00", "Europe/Helsinki") == "2027-10-31"
 }
 
+// These change their clocks at midnight, by half an hour or by two, or are at odd offsets.
+const odd_zones: [Str] = [
+  "America/Havana", "America/Nuuk", "America/Santiago", "Antarctica/Troll", "Asia/Kathmandu",
+  "Australia/Lord_Howe", "Europe/Helsinki", "Pacific/Chatham", "Pacific/Kiritimati",
+]
+
+test "all year, each evening follows the last, and is about a day long" {
+  place = zone_named(odd_zones[each(0..odd_zones.size)])
+  start = time.parse("2027-01-01T00:00:00Z") else panic("not a time")
+  var tonight = evening_in(place, start), turnovers = List<Moment>()
+  for quarter in 0..365 * 96 {
+    now = start + 15m * quarter
+    if evening_in(place, now) == tonight { continue }
+    expect evening_in(place, now) == tonight.plus_days(1)
+    if turnovers.last() is some(last) { expect 22h <= now - last <= 26h }
+    tonight = evening_in(place, now)
+    turnovers.push(now)
+  }
+
+  expect 364 <= turnovers.size <= 365
+}
+
 test "the next turnover is the coming 4 a.m., even if the clocks change first" {
   (now, expected) = each(
     ("2027-12-24T18:00:00-06:00", "2027-12-25T04:00:00-06:00"),
