@@ -161,3 +161,35 @@ test "a household's first person stays first, whoever's account is older and if 
     }
   })
 }
+
+// Whoever could work out a link could move in, and set that household's switches.
+test "each new link is unlike the earlier ones, and any id that the street is shown" {
+  play(() => {
+    elm = elm_street()
+    var known: List<Text> = [copy elm.id]
+    for home in elm.households() {
+      known.extend([copy home.id] + home.people.map(it => copy it.id))
+    }
+
+    add_if_new(edit known, street_code(elm.olive, elm.id))
+    add_if_new(edit known, house_code(elm.ann, elm.id))
+    add_if_new(edit known, house_code(elm.bo, elm.id))
+    for _ in 0..2 {
+      elm.olive.send(Server.streets.replace_link(elm.id))
+      add_if_new(edit known, street_code(elm.olive, elm.id))
+      elm.ann.send(Server.households.replace_link(elm.id))
+      add_if_new(edit known, house_code(elm.ann, elm.id))
+    }
+
+    elm.olive.send(Server.households.remove(elm.id, elm.households()[1].id))
+    add_if_new(edit known, street_code(elm.olive, elm.id))
+    elm.olive.send(Server.streets.hand_over(elm.id, elm.households()[0].people[0].id))
+    add_if_new(edit known, street_code(elm.ann, elm.id))
+  })
+}
+
+// An id begins with the time, and only its last 18 digits are random.
+fn add_if_new(edit known: List<Text>, code: Str) {
+  expect code.size == 32 and not known.any(earlier => earlier.contains(code[14..]))
+  known.push(code)
+}
