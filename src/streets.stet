@@ -81,7 +81,22 @@ export mutation hand_over(user: User, edit db: State, edit tx: Tx, id: Text, per
   db.streets.put(id, state.Street { ..street, organizer_id: person_id, invitation: tx.new_id() })
 }
 
+// Whether any row is about this street. A new table won't compile until it's listed here.
+spec fn has_trace_of(db: State, id: Str) -> Bool {
+  State { names: _, streets, households, residents, puzzles, tangles, hands, evenings, messages } = db
+  streets.row(id) is not none
+    or households.count_in(:under(id)) > 0
+    or residents.count_in(:under(id)) > 0
+    or puzzles.count_in(:under(id)) > 0
+    or tangles.count_in(:under(id)) > 0
+    or hands.count_in(:under(id)) > 0
+    or evenings.count_in(:under(id)) > 0
+    or messages.count_in(:under(id)) > 0
+}
+
 export mutation delete(user: User, edit db: State, id: Text) {
+  claim if succeeds { not has_trace_of(db, id) }
+
   _ = access.organizer(db, user, id)
   db.streets.remove(id)
   _ = db.households.remove_range(:under(id))
