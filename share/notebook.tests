@@ -142,3 +142,16 @@ test "following its experiments untangles a street of any size, in an evening fo
     expect notebook.predict(lights.only(switch)) == tangle.wiring[switch]
   }
 }
+
+test "on a street of any size, the answer is offered just when the evenings prove it" (
+  shape: Shape,
+  seed: u64,
+) {
+  tangle = dealing.deal(shape, seed)
+  switch_count = shape.all_switches().size
+  for count in [1, switch_count / 2, switch_count - 2, switch_count + 2] {
+    notebook = Notebook(shape, random_looks(shape, tangle.wiring, count, ~seed))
+    expect notebook.way_to(tangle.target())
+      == notebook.predict(tangle.answer).map(_ => tangle.answer)
+  }
+}

@@ -3,7 +3,7 @@ import calls { Seen }
 import test_tabs { BrowserTab, css }
 import server/scenarios { TestClient, wait }
 import ../../share/lights { Bulbs, HandSize, Switches }
-import ../account { joined }
+import ../account { joined, signed_in }
 import ../evenings { Setup }
 import ../households { moved_in }
 import ../puzzles { Puzzle }
@@ -43,6 +43,11 @@ pub fn Lane.deal_again(self) {
   puzzle = @puzzle()
   @people[0].send(Server.puzzles.give_up(@id, puzzle.number))
   @deal(puzzle.shape.switches_each)
+}
+
+// A session ends after 30 days.
+pub fn Lane.sign_in_again(edit self) {
+  @people = residents[..@people.size].map(((name, _)) => signed_in(name))
 }
 
 pub fn Lane.puzzle(self) -> Puzzle {

@@ -90,3 +90,38 @@ test "everyone is told when the target lights up" {
     expect tom.texts(css(".sign small")) == ["Matches", "Matches"]
   })
 }
+
+// Each evening tries one switch, so a screen that left out any of them couldn't predict all 48.
+test "the largest street plays for seven weeks, and every screen still has every evening" {
+  set_time_limit(3m)
+  play(() => {
+    var lane = dealt_lane(12, 4)
+    singles = List.filled_by(48, switch => u64(1) << switch)
+    lane.look_at(singles[..24])
+    lane.sign_in_again()
+    lane.look_at(singles[24..])
+    lane.set((u64(1) << 48) - 1)
+    learned = lane.puzzle()
+    var all_on: Bulbs = 0
+    for look in learned.looks { all_on ^= look.lit }
+    certain = "Certain: {60 - (all_on ^ learned.target).count_ones()} of 60 bulbs would match."
+
+    maya = lane.tab(0)
+    expect drawn(maya, ".predicted .bulbs") == all_on and maya.has_text(css(".verdict"), certain)
+    maya.click("Reveal tonight's lights")
+    expect maya.has_text(css("dialog .verdict"), certain)
+    maya.click("Not yet")
+    maya.click("Notebook")
+    expect maya.texts(css(".stats dd")) == ["48", "48 of 48", "100%"]
+    maya.click("Planner")
+    expect drawn(maya, ".on-house") == all_on
+    maya.close()
+
+    lane.look_at([
+      Notebook(learned.shape, learned.looks).way_to(learned.target) else panic("no way"),
+    ])
+    solved = lane.puzzle()
+    expect solved.outcome is :solved and solved.looks.size == 49
+    expect solved.wiring == learned.looks.map(look => look.lit)
+  })
+}
