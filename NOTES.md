@@ -10,15 +10,16 @@ The brief is silent on these. Each says what the app does today.
 - **What if a household stops playing?** Nobody may set its switches for it, so the organizer gives the puzzle up, removes the household and deals again.
 
 ## Rules that always hold
-1. The target can always be made with the switches that were dealt.
+1. The target can always be made with the switches that were dealt. Each house is a different household's, and they can set every switch of it.
 2. Only someone who lives in a household can set its switches. The organizer and the site's admins can't.
 3. The notebook predicts a pattern only when past evenings determine it exactly, and does so whenever they do.
 4. A street gets one look each evening, even if a new puzzle is dealt, and only its organizer can reveal it.
 5. A look shows just what the switches make, as they were set at that moment. It's never changed afterward, unless the whole street is deleted.
-6. Nobody sees the wiring until the puzzle is over, not even the organizer, and it never changes.
+6. Nobody sees the wiring until the puzzle is over, not even the organizer, and it never changes. Until then, nothing that anyone is sent depends on it, not even a refusal, except through the target and the saved looks. It can't be found by trying a few seeds.
 7. A switch only flips bulbs on other houses.
 8. Nobody is moved into a household by someone else, and nobody lives in two on one street.
 9. Only a street's organizer and the people who live on it can see anything of it. Someone with an invitation sees the names of the street, its organizer and the household that invited them.
+10. A puzzle is solved when a look shows the target, and in no other way, so a prediction isn't enough. There's no look at a puzzle that's over.
 
 ## Who may do what
 - **A visitor** can read how to play, and practice on a pretend street.
@@ -31,14 +32,14 @@ The brief is silent on these. Each says what the app does today.
 ## Other rules
 - A street has up to 12 households, and needs two for a puzzle. Each house has five bulbs, and every household gets the same number of switches, from two to four.
 - Each switch flips two or three bulbs. Just one setting makes the target, and it has a switch on in every household.
-- A puzzle is solved when a look shows the target. A prediction of it isn't enough.
 - The street's link starts a new household. Only a household's own link lets someone into it, and only the people who live there see that. Either can be replaced, which ends the old one.
 - A household that moves in during a puzzle watches until the next deal.
 - A household that holds switches in the running puzzle can't be removed, and its last person can't move out.
-- A household's first person can remove its later ones. Whenever someone leaves a household, its link is replaced. The street's is replaced when a household is removed, or the organizer changes.
+- A household's first person is whoever moved in before the others, even if the server's clock was put back, and they can remove the later ones. Whenever someone leaves a household, its link is replaced. The street's is replaced when a household is removed, or the organizer changes.
 - "Ready" is only a signal, and each look clears it. The organizer needn't wait for it.
 - A reveal is refused if a switch has moved since the organizer saw it, so that the one look isn't spent by surprise.
 - A street's time zone can't be changed, since that could buy a second look.
 - A plan is only a suggestion, and each household still sets its own switches. The newest one stands until its evening is revealed.
 - The planner offers the answer only once past evenings prove it, and only to someone who asks.
 - The street shows its 50 newest messages. A message's author or the organizer can remove it.
+- A sign-in lasts 30 days, which a large street's puzzle can outlast.

@@ -9,23 +9,35 @@ A cooperative holiday puzzle for up to twelve households. Each has a few switche
 Create an account, with the code that `stet run` prints in place of a mail. Then start a street, and send its link to the neighbors. To play at once and alone, open /practice. NOTES.md has the rules and the open questions.
 
 ## What's proved
-The server checks these on every change, and it's proved that no mutation breaks them (src/rules.stet):
-- Each target can be made with the switches dealt, and no switch reaches its own house.
-- Only someone who lives in a household can change its switches, and nobody is moved into one by someone else. That moving in takes the household's link is only tested.
-- A street gets at most one look for each evening's date, and only from its organizer. Working out that date from the clock and the time zone is only tested.
+The server checks these on every change, and it's proved that no mutation breaks them (src/rules.stet). They cover this code's changes, and rows that another release saved aren't checked again.
+- **The target can be made.** It's what some of the dealt switches light, and those are just the ones in the households' hands. Each house goes to a different household, which always has someone living in it while the puzzle runs. No switch reaches its own house.
+- Only someone who lives in a household can change its switches, and nobody is moved into one by someone else.
+- A street gets at most one look for each evening's date, in order, and only from its organizer. Working out that date from the clock and the time zone is only tested.
 - A look shows what the wiring makes of the switches as each household left them.
+- A street has one running puzzle at a time, and there's no look at one that's over. A puzzle is solved when a look shows its target, and in no other way.
 - A look, a wiring and a target never change, unless the street is deleted. A puzzle that's over stays over.
 
-These are proved too:
-- **The notebook predicts exactly when it can.** What it shows for a house is true of every wiring that fits past evenings (share/notebook.stet). When it has no prediction for the street, two wirings that fit disagree (share/doubt.stet). A wiring fits if it gives each evening's lights, and has no switch reach its own house. Passing it the right evenings and drawing its answer are only tested.
-- **Only three functions can read a saved wiring:** the rules, the one that saves a look, and one that gives out nothing until the puzzle is over.
-- **The check that lets someone see a street** passes for its organizer and residents, and nobody else. That every query makes that check is only tested.
+These are proved of the calls that exist today, so a new one needs claims of its own:
+- **A household can set every switch that it was dealt,** and doing so moves no other (src/switches.stet). That the page offers each one is only tested.
+- **The organizer gets each look that's due,** unless their screen is out of date (src/evenings.stet). Numbering the evenings for that check is only tested.
+- **Only a street's organizer and residents are shown it** by any query that takes its id, and nobody else has it in their list. That a stranger can't tell it from no street at all is only tested, and so is what an invitation shows.
+- **Joining a household takes its own link.** The list of neighbors only gives that to those who live there, and the street's link only starts new households. That a link can't be guessed, and is replaced when it should be, is only tested.
+- Nobody is left in a household that's removed, and no row is left of a street that's deleted.
 
-## What's only tested
-- The notebook's hints, knots and progress figure, and which evenings it cites.
-- That a deal has just one answer, which needs every household, and that a look at the target ends the puzzle.
-- That a household with switches keeps someone to set them, which is also checked on every change.
-- Invitations, messages, plans and accounts, and everything on the page. Scenes in src/scenes/ use it as several people, with stale screens and lost replies. Other tests race calls, crash the server and call it as a stranger.
+**The wiring stays secret.** Apart from the rules, only three exports can reach a saved one (src/main.stet), and src/secrecy.stet proves what each gives away.
+- While a puzzle runs, no reply or refusal of theirs changes if its wiring does, given the same target and saved looks. A reveal only consults the wiring for a look that's due, and doesn't refuse afterward.
+- A deal's wiring comes from 64 fresh random bits, and only its target is saved in the open. That the dealer makes good use of all 64 is only tested. Its generator isn't a cryptographic one, so nothing proves that there's no quicker attack than trying every seed.
+- The proofs don't cover timing, panics, or the server's logs and files. Nor would they notice a new `guard_rule` that depends on a wiring, a new export in puzzles.stet or evenings.stet that calls one of the three, or code that tests a guess at a whole wiring with `==`. A test tries every setting of a small street through the whole server.
+
+**The notebook predicts exactly when it can.** What it shows for a house is true of every wiring that fits past evenings (share/notebook.stet). When it has no prediction for the street, two wirings that fit disagree (share/doubt.stet). A wiring fits if it gives each evening's lights, and has no switch reach its own house. The server sends every look at that puzzle, and no other. Their order and any repeats are only tested, and so is the page's passing them on and drawing the answer.
+
+A claim says nothing about a call that panics or never ends, and takes Stet's store on trust.
+
+## What's only checked or tested
+- That only staff can set someone else's name is checked on every change, and not proved.
+- The notebook's hints, knots and progress figure, which evenings it cites, and that it shows each single house as soon as that's certain.
+- That a deal succeeds, and has just one answer, which needs every household.
+- Who counts as a household's first person, messages, plans and accounts, and everything on the page. Scenes in src/scenes/ use it as several people, with stale screens and lost replies, and play the largest street to its end. Other tests race calls, crash the server, put its clock back and call it as a stranger.
 
 ## Finding your way
 - share/ has the puzzle's arithmetic, which both sides use. The notebook runs in the page, from what everyone has seen.
