@@ -18,6 +18,8 @@ pub proof fn only_silent_if_in_doubt(notebook: Notebook, on: Switches, wiring: W
   rival = doubt.rewire(wiring)
   rival_is_fair(doubt, wiring)
   prove every look in notebook.looks { effect(rival, look.switches) == look.lit } by {
+    prove explains(doubt.page, house, look.switches)
+    prove doubt.change(look.switches) == 0
     rival_differs(doubt, wiring, look.switches)
   }
 
