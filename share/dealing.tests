@@ -1,3 +1,5 @@
+import ./lights { HouseCount }
+
 test "each dealt switch flips two or three bulbs, all on the street's other houses" (
   shape: Shape,
   seed: u64,
@@ -80,4 +82,10 @@ test "on a street of any size, no switch does what some others do together" (
     expect rest != 0
     earlier.push(rest)
   }
+}
+
+// With these, the first houses' wires leave too few choices for the last house's switches.
+test "a deal ends even if its first wires lead to a dead end" {
+  (houses, seed) = each((HouseCount(3), u64(13511)), (HouseCount(4), u64(359246)))
+  expect deal(Shape { houses, switches_each: 4 }, seed).target() != 0
 }
