@@ -13,6 +13,9 @@ pub fn deal(shape: Shape, seed: u64) -> Tangle {
   claim lights.only_reaches_neighbors(result.wiring)
   claim before random.new(start) { start == seed }
 
+  // Every street's saves wait for a deal.
+  claim terminates
+
   var rng = random.new(seed)
   Tangle { wiring: draw_wiring(shape, edit rng), answer: draw_answer(shape, edit rng) }
 }
