@@ -84,8 +84,19 @@ test "on a street of any size, no switch does what some others do together" (
   }
 }
 
-// With these, the first houses' wires leave too few choices for the last house's switches.
+// These once left too few choices for the last house's switches.
 test "a deal ends even if its first wires lead to a dead end" {
   (houses, seed) = each((HouseCount(3), u64(13511)), (HouseCount(4), u64(359246)))
   expect deal(Shape { houses, switches_each: 4 }, seed).target() != 0
+}
+
+// If fewer did, a deal could run out of tries. With 28%, that's once in a billion.
+test "on a street of any size, over 28% of wirings need every switch" {
+  shape = Shape { houses: each(2..=12), switches_each: each(2..=4) }
+  var rng = random.new(1), good = 0
+  for _ in 0..1000 {
+    if needs_every_switch(shape, draw_wiring(shape, edit rng)) { good += 1 }
+  }
+
+  expect good > 280
 }
