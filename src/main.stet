@@ -2,6 +2,7 @@
 // STET_BEHIND_PROXY, ADMIN_EMAIL, ADMIN_PASSWORD and those in mail_settings.stet.
 
 import cores
+import random
 import settings
 import system
 import server/backend
@@ -35,6 +36,9 @@ claim never uses evenings.record_look except [evenings.reveal_tonight]
 claim never uses puzzles.latest except [puzzles.add_routes]
 claim never uses puzzles.numbered except [puzzles.add_routes]
 claim never uses evenings.reveal_tonight except [evenings.add_routes]
+
+// This generator's guide says that its output can be used to predict what comes next.
+claim never uses random.new
 
 fn main() {
   system.private_file_modes()  // so that this machine's other users can't read what it saves
