@@ -15,7 +15,7 @@ The brief is silent on these. Each says what the app does today.
 3. The notebook predicts a pattern only when past evenings determine it exactly, and does so whenever they do.
 4. A street gets one look each evening, even if a new puzzle is dealt, and only its organizer can reveal it.
 5. A look shows just what the switches make, as they were set at that moment. It's never changed afterward, unless the whole street is deleted.
-6. Nobody sees the wiring until the puzzle is over, not even the organizer, and it never changes. Until then, nothing that anyone is sent depends on it, not even a refusal, except through the target and the saved looks. It can't be found by trying a few seeds.
+6. Nobody sees the wiring until the puzzle is over, not even the organizer, and it never changes. Until then, nothing that anyone is sent depends on it, not even a refusal, except through the target and the saved looks. It doesn't come from a seed that could be guessed or worked out.
 7. A switch only flips bulbs on other houses.
 8. Nobody is moved into a household by someone else, and nobody lives in two on one street.
 9. Only a street's organizer and the people who live on it can see anything of it. Someone with an invitation sees the names of the street, its organizer and the household that invited them.

@@ -26,7 +26,7 @@ These are proved of the calls that exist today, so a new one needs claims of its
 
 **The wiring stays secret.** Apart from the rules, only three exports can reach a saved one (src/main.stet), and src/secrecy.stet proves what each gives away.
 - While a puzzle runs, no reply or refusal of theirs changes if its wiring does, given the same target and saved looks. A reveal only consults the wiring for a look that's due, and doesn't refuse afterward.
-- A deal's wiring comes from 64 fresh random bits, and only its target is saved in the open. That the dealer makes good use of all 64 is only tested. Its generator isn't a cryptographic one, so nothing proves that there's no quicker attack than trying every seed.
+- A deal's wiring comes from the system's random bytes, with no seeded generator, and only its target is saved in the open. That each wire has bytes of its own, and none is favored, is only tested.
 - The proofs don't cover timing, panics, or the server's logs and files. Nor would they notice a new `guard_rule` that depends on a wiring, a new export in puzzles.stet or evenings.stet that calls one of the three, or code that tests a guess at a whole wiring with `==`. A test tries every setting of a small street through the whole server.
 
 **The notebook predicts exactly when it can.** What it shows for a house is true of every wiring that fits past evenings (share/notebook.stet). When it has no prediction for the street, two wirings that fit disagree (share/doubt.stet). A wiring fits if it gives each evening's lights, and has no switch reach its own house. The server sends every look at that puzzle, and no other. Their order and any repeats are only tested, and so is the page's passing them on and drawing the answer.
@@ -36,7 +36,7 @@ A claim says nothing about a call that panics or never ends, and takes Stet's st
 ## What's only checked or tested
 - That only staff can set someone else's name is checked on every change, and not proved.
 - The notebook's hints, knots and progress figure, which evenings it cites, and that it shows each single house as soon as that's certain.
-- That a deal succeeds, and has just one answer, which needs every household.
+- That a deal succeeds, and has just one answer, which needs every household. It's proved to end, but it gives up after 64 tries, which should happen less than once in a billion deals.
 - Who counts as a household's first person, messages, plans and accounts, and everything on the page. Scenes in src/scenes/ use it as several people, with stale screens and lost replies, and play the largest street to its end. Other tests race calls, crash the server, put its clock back and call it as a stranger.
 
 ## Finding your way

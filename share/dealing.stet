@@ -1,5 +1,5 @@
-// Makes up a puzzle. Anyone can read this file, so only the seed keeps a wiring secret.
-import random { Rng }
+// Makes up a puzzle. Anyone can read this file, so only the noise keeps a wiring secret.
+import random
 import ./elimination { Equation, System }
 import ./lights { Bulbs, House, Shape, Switches, Wiring }
 
@@ -12,20 +12,32 @@ pub fn Tangle.target(self) -> Bulbs { lights.lit_by(@wiring, @answer) }
 // once in a billion deals.
 const max_tries = 64
 
-pub fn deal(shape: Shape, seed: u64) -> Tangle {
+// A try has eight random bytes of its own for each wire, and then for each household's part of the
+// answer. So the wires that a street has seen give no way to work out the rest.
+const wire_count = lights.max_houses * lights.max_switches_each
+const bytes_per_try = 8 * (wire_count + lights.max_houses)
+
+pub const noise_size = max_tries * bytes_per_try
+pub type Noise = List<u8> where it.size == noise_size
+
+// The same seed gives the same puzzle. It's for practice and tests, and isn't secret.
+pub fn from_seed(shape: Shape, seed: u64) -> Tangle {
+  var rng = random.new(seed)
+  deal(shape, rng.bytes(noise_size))
+}
+
+pub fn deal(shape: Shape, noise: Noise) -> Tangle {
   claim (result.answer & ~shape.dealt()) == 0
   claim lights.only_reaches_neighbors(result.wiring)
-  claim before random.new(start) { start == seed }
 
   // Every street's saves wait for a deal.
   claim terminates
 
   // Each try starts afresh, since the first houses' wires can leave no choice for the last one's.
-  var rng = random.new(seed)
-  for _ in 0..max_tries {
-    wiring = draw_wiring(shape, edit rng)
+  for rolls in noise.chunks(bytes_per_try) {
+    wiring = draw_wiring(shape, rolls)
     if needs_every_switch(shape, wiring) {
-      return Tangle { wiring, answer: draw_answer(shape, edit rng) }
+      return Tangle { wiring, answer: draw_answer(shape, rolls) }
     }
   }
 
@@ -42,12 +54,12 @@ fn needs_every_switch(shape: Shape, wiring: Wiring) -> Bool {
   true
 }
 
-fn draw_wiring(shape: Shape, edit rng: Rng) -> Wiring {
+fn draw_wiring(shape: Shape, rolls: [u8]) -> Wiring {
   claim lights.only_reaches_neighbors(result)
 
-  var wiring: Wiring = List.filled(lights.max_houses * lights.max_switches_each, u64(0))
+  var wiring: Wiring = List.filled(wire_count, u64(0))
   for switch in shape.all_switches() {
-    wiring[switch] = draw_wire(shape, lights.house_of(switch), rng.next())
+    wiring[switch] = draw_wire(shape, lights.house_of(switch), rolls.load_le64(8 * switch))
   }
 
   wiring
@@ -86,13 +98,14 @@ fn nth_bulb(bulbs: Bulbs, place: Int) -> Bulbs {
 }
 
 // Every household has a switch on, so that the street needs them all.
-fn draw_answer(shape: Shape, edit rng: Rng) -> Switches {
+fn draw_answer(shape: Shape, rolls: [u8]) -> Switches {
   claim (result & ~shape.dealt()) == 0
 
   choices = lights.only(shape.switches_each) - 1
   var answer: Switches = 0
   for house in shape.all_houses() {
-    answer |= (1 + rng.next() % choices) << (house * lights.max_switches_each)
+    roll = rolls.load_le64(8 * (wire_count + house))
+    answer |= (1 + roll % choices) << (house * lights.max_switches_each)
   }
 
   answer

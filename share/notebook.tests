@@ -21,7 +21,7 @@ test "two evenings that differ by one switch prove what it flips" {
 }
 
 test "a finding names the two evenings that differ by it, and not an earlier one" {
-  wiring = dealing.deal(three_houses, 1).wiring
+  wiring = dealing.from_seed(three_houses, 1).wiring
   looks = [a1 | b1, a1 | a2 | b1, a1 | a2 | b1 | c1].map(on => Look {
     switches: on,
     lit: lights.lit_by(wiring, on),
@@ -87,7 +87,7 @@ test "a bulb is known just when every wiring that fits agrees on it" (
   count: FewEvenings,
 ) {
   shape = each(three_houses, Shape { houses: 2, switches_each: 3 })
-  looks = random_looks(shape, dealing.deal(shape, seed).wiring, count, ~seed)
+  looks = random_looks(shape, dealing.from_seed(shape, seed).wiring, count, ~seed)
   notebook = Notebook(shape, looks)
   by_bulb = List.filled_by(shape.houses * 5, bulb => suspects(shape, looks, bulb))
   for on in subsets(shape.all_switches()) {
@@ -105,7 +105,7 @@ test "a bulb is known just when every wiring that fits agrees on it" (
 }
 
 test "the evenings that a finding names are enough to prove it" (seed: u64, count: FewEvenings) {
-  looks = random_looks(three_houses, dealing.deal(three_houses, seed).wiring, count, ~seed)
+  looks = random_looks(three_houses, dealing.from_seed(three_houses, seed).wiring, count, ~seed)
   finding = Notebook(three_houses, looks).finding(a1 | b1)
   named = finding.evenings.map(evening => looks[evening - 1])
   expect Notebook(three_houses, named).finding(a1 | b1).known == finding.known
@@ -115,7 +115,7 @@ test "the notebook has a way to the target just when it can predict the answer" 
   seed: u64,
   count: FewEvenings,
 ) {
-  tangle = dealing.deal(three_houses, seed)
+  tangle = dealing.from_seed(three_houses, seed)
   notebook = Notebook(three_houses, random_looks(three_houses, tangle.wiring, count, ~seed))
   expect notebook.way_to(tangle.target()) == notebook.predict(tangle.answer).map(_ => tangle.answer)
   for knot in notebook.knots() {
@@ -128,7 +128,7 @@ test "the notebook has a way to the target just when it can predict the answer" 
 
 test "following its experiments untangles a street of any size, in an evening for each switch" {
   shape = Shape { houses: each(2, 5, 12), switches_each: each(2, 4) }
-  tangle = dealing.deal(shape, 7)
+  tangle = dealing.from_seed(shape, 7)
   var looks = List<Look>()
   while Notebook(shape, looks).experiment_near(looks.last()?.switches else 0) is some(switches) {
     looks.push(Look { switches, lit: lights.lit_by(tangle.wiring, switches) })
@@ -147,7 +147,7 @@ test "on a street of any size, the answer is offered just when the evenings prov
   shape: Shape,
   seed: u64,
 ) {
-  tangle = dealing.deal(shape, seed)
+  tangle = dealing.from_seed(shape, seed)
   switch_count = shape.all_switches().size
   for count in [1, switch_count / 2, switch_count - 2, switch_count + 2] {
     notebook = Notebook(shape, random_looks(shape, tangle.wiring, count, ~seed))

@@ -3,7 +3,7 @@ import calls { Seen }
 import time { Date }
 import server/backend { After, Now, Tx, User }
 import server/private_rows { Private }
-import ../share/dealing
+import ../share/dealing { Noise }
 import ../share/lights { Bulbs, HandSize, House, HouseCount, Look, Shape, Switches, Wiring }
 import ./access { Viewer }
 import ./nights
@@ -94,25 +94,22 @@ export mutation deal(
   households: Seen<List<Text>>,
   switches_each: HandSize,
 ) -> After<Deal, ()> {
-  // Anyone can try seeds against the target, so all 64 bits have to be fresh from the system.
-  claim succeeds
-    and any Random.bytes(count) returned bytes {
-      count == 8 and result.value.seed == bytes.load_le64(0)
-    }
+  // Anyone can test a guess against the target, so all of the noise is fresh from the system.
+  claim succeeds and any Random.bytes(_) returned bytes { result.value.noise == bytes }
 
-  After(Deal { street_id, households, switches_each, seed: Random.bytes(8).load_le64(0) })
+  After(Deal { street_id, households, switches_each, noise: Random.bytes(dealing.noise_size) })
 }
 
-data Deal { street_id: Text, households: Seen<List<Text>>, switches_each: HandSize, seed: u64 }
+data Deal { street_id: Text, households: Seen<List<Text>>, switches_each: HandSize, noise: Noise }
 
 Deal is backend.Change {
   fn save(self, user: User, edit db: State, edit _tx: Tx) {
     spec dealt = (@street_id, (old db).latest_puzzle(@street_id) + 1)
 
-    // The wiring is the one that the whole seed gives, and only its target is saved in the open.
+    // The wiring is the one that the noise gives, and only its target is saved in the open.
     claim if succeeds {
       db.puzzles.row(dealt) is some(puzzle)
-        and db.saved_tangle(dealt.0, dealt.1) == dealing.deal(puzzle.shape, @seed)
+        and db.saved_tangle(dealt.0, dealt.1) == dealing.deal(puzzle.shape, @noise)
         and puzzle.shape.switches_each == @switches_each
         and puzzle.lots == lots_on(old db, @street_id)
     }
@@ -131,7 +128,7 @@ Deal is backend.Change {
     )
     houses = HouseCount.of(lots.size) else fail calls.invalid("A puzzle needs two households.")
     shape = Shape { houses, switches_each: @switches_each }
-    tangle = dealing.deal(shape, @seed)
+    tangle = dealing.deal(shape, @noise)
     key = (@street_id, db.latest_puzzle(@street_id) + 1)
     db.puzzles.insert(key, state.Puzzle { shape, lots, target: tangle.target() })
     db.tangles.insert(key, Private(@street_id, tangle))

@@ -49,7 +49,7 @@ view PracticeScreen() at "/practice" in Porch {
 view PracticeStreet(seed: u64) {
   var switches: Switches = 0
   var looks: List<Look> = []
-  live tangle = dealing.deal(shape, seed)
+  live tangle = dealing.from_seed(shape, seed)
   live notebook = Notebook(shape, @looks)
   live is_solved = @looks.last()?.lit == @tangle.target()
   live puzzle = Puzzle {
