@@ -11,6 +11,7 @@ pub State is saved_state.Stored {
     // A new table won't compile until it's listed here.
     State {
       names: _,
+      tallies: _,
       streets: _,
       households: _,
       residents: _,
@@ -24,6 +25,7 @@ pub State is saved_state.Stored {
     people_rules(before, after, edit tx)
     puzzle_rules(before, after, edit tx)
     evening_rules(before, after, edit tx)
+    size_rules(before, after, edit tx)
 
     // These two read the secret wiring, which no helper may (main.stet).
     has_answer = puzzles.all_changes(before.puzzles, (key, previous, latest) => {
@@ -235,6 +237,21 @@ fn evening_rules(before: State, after: State, edit tx: saved_state.Tx) {
   kept_zone_is_fixed = tx.keeps_rule("a street's time zone never changes", zone_is_fixed)
   proved require kept_zone_is_fixed
 }
+
+fn size_rules(before: State, after: State, edit tx: saved_state.Tx) {
+  only_own_tally = after.tallies.all_changes(before.tallies, (id, _, _) => id == tx.user_id)
+  added = after.added_today(tx.user_id, tx.now)
+  counted = added - before.added_today(tx.user_id, tx.now)
+  is_allowed = counted == 0 or (counted > 0 and added <= max_daily_additions)
+  kept_allowance = tx.keeps_rule(
+    "one account adds only so many streets, puzzles and messages in a day",
+    only_own_tally and is_allowed and after.open_ended_rows() - before.open_ended_rows() <= counted,
+  )
+  proved require kept_allowance
+}
+
+// The other tables only grow with these, with the accounts, or by a look each evening.
+fn State.open_ended_rows(self) -> Int { Int(@streets.size()) + @puzzles.size() + @messages.size() }
 
 fn is_fair(puzzle: Puzzle, tangle: Tangle) -> Bool {
   (tangle.answer & ~puzzle.shape.dealt()) == 0

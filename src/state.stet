@@ -88,10 +88,18 @@ pub data Plan { puzzle: Int, evening: Int, switches: Switches }
 
 pub data Message { author_id: Text, text: MessageText, sent: Moment, plan: Plan? = none }
 
-// Apart from `names`, each table's key begins with a street's id.
+// How many streets, puzzles and messages someone added on the last day, in UTC, that they added
+// any.
+pub data Tally { day: Date, count: Size }
+
+// Anyone can join, and nothing is saved for any street once the server's memory is full.
+pub const max_daily_additions = 500
+
+// Apart from `names` and `tallies`, each table's key begins with a street's id.
 pub type State {
   // By user id. Show these to others, and not email addresses.
   pub names: store.Table<Text, UserName> = store.Table(),
+  pub tallies: store.Table<Text, Tally> = store.Table(),  // by user id
   pub streets: store.Table<Text, Street, store.InMemory, StreetIndexes> = store.Table(),
 
   // By household id, which is also the order that they moved in.
@@ -129,6 +137,11 @@ pub const store_options: saved_state.Options = saved_state.Options {
 }
 
 // ## Reading rows
+
+pub fn State.added_today(self, user_id: Str, now: Moment) -> Size {
+  tally = @tallies.get(user_id) else return 0
+  if tally.day == time.date(now) { tally.count } else { 0 }
+}
 
 pub fn State.household_of(self, street_id: Str, user_id: Str) -> Text? {
   @residents.get((street_id, user_id))?.household_id

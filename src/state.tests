@@ -224,6 +224,27 @@ test "nobody can put words in a neighbor's mouth" {
   expect not is_allowed("olive", db => db.messages.put(("elm", "1"), message))
 }
 
+test "one account adds only so many streets, puzzles and messages in a day" {
+  rule = "one account adds only so many streets, puzzles and messages in a day"
+  message = Message { author_id: "olive", text: "Hello", sent: Moment.epoch() }
+  oak = Street { ..elm("olive"), invitation: "" }
+  var before = between_puzzles()
+  before.tallies.put("olive", Tally { day: december(24), count: 499 })
+  expect broken_rule(before, "olive", db => db.messages.put(("elm", "1"), message)) == rule
+  expect broken_rule(before, "olive", db => db.streets.put("oak", oak)) == rule
+  expect broken_rule(
+    before,
+    "olive",
+    db => force_deal(edit db, 3, sample_puzzle(), sample_tangle()),
+  ) == rule
+  expect broken_rule(before, each("olive", "ann"), db => db.tallies.remove("olive")) == rule
+  count = each(500, 501)
+  expect broken_rule(before, "olive", db => {
+    db.tallies.put("olive", Tally { day: december(24), count })
+    db.messages.put(("elm", "1"), message)
+  }) == if count == 500 { "" } else { rule }
+}
+
 test "a household that holds switches has someone to set them" {
   expect broken_rule(sample_state(), "ann", db => {
     db.residents.remove(("elm", "ann"))

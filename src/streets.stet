@@ -83,8 +83,19 @@ export mutation hand_over(user: User, edit db: State, edit tx: Tx, id: Text, per
 
 // Whether any row is about this street. A new table won't compile until it's listed here.
 spec fn has_trace_of(db: State, id: Str) -> Bool {
-  State { names: _, streets, households, residents, puzzles, tangles, hands, evenings, messages } =
-    db
+  State {
+    names: _,
+    tallies: _,
+    streets,
+    households,
+    residents,
+    puzzles,
+    tangles,
+    hands,
+    evenings,
+    messages,
+  } = db
+
   streets.row(id) is not none
     or households.count_in(:under(id)) > 0
     or residents.count_in(:under(id)) > 0
