@@ -42,4 +42,5 @@ The brief is silent on these. Each says what the app does today.
 - A plan is only a suggestion, and each household still sets its own switches. The newest one stands until its evening is revealed.
 - The planner offers the answer only once past evenings prove it, and only to someone who asks.
 - The street shows its 50 newest messages. A message's author or the organizer can remove it.
+- One account can add 500 messages, plans, streets and puzzles in all each day, counted in UTC. Past that it can still set switches, reveal and remove things.
 - A sign-in lasts 30 days, which a large street's puzzle can outlast.

@@ -15,6 +15,7 @@ The server checks these on every change, and it's proved that no mutation breaks
 - A street gets at most one look for each evening's date, in order, and only from its organizer. Working out that date from the clock and the time zone is only tested.
 - A look shows what the wiring makes of the switches as each household left them.
 - A street has one running puzzle at a time, and there's no look at one that's over. A puzzle is solved when a look shows its target, and in no other way.
+- One account adds at most 500 streets, puzzles and messages in a day. That it can add so many is only tested, and nothing limits what many accounts add together.
 - A look, a wiring and a target never change, unless the street is deleted. A puzzle that's over stays over.
 
 These are proved of the calls that exist today, so a new one needs claims of its own:

@@ -1,10 +1,11 @@
 // Who may see and do what. Queries and mutations get their rows from these functions, and don't
 // test the user themselves.
 import calls
-import server/backend { User }
+import time
+import server/backend { Tx, User }
 import server/private_rows
 import ../share/lights { Switch, Wiring }
-import ./state { Household, Message, Puzzle, State, Street }
+import ./state { Household, Message, Puzzle, State, Street, Tally }
 
 // Someone who organizes a street or lives on it. Only this module can make one.
 pub check Viewer {
@@ -45,6 +46,16 @@ pub fn streets_of(db: State, user: User) -> List<Viewer> {
   organized = db.streets.all_with_key(it => it.organizer, user.id).keys()
   lived_on = db.residents.all_with_key(it => it.user, user.id).keys().map(key => copy key.0)
   Set.of(organized + lived_on).keys().sorted().map(street_id => viewer(db, user, street_id))
+}
+
+// Call this for each new street, puzzle or message.
+pub fn count_addition(edit db: State, tx: Tx) {
+  added = db.added_today(tx.user_id, tx.now)
+  if added >= state.max_daily_additions {
+    fail calls.invalid("That's as much as one account can add in a day. Please try again tomorrow.")
+  }
+
+  db.tallies.put(tx.user_id, Tally { day: time.date(tx.now), count: added + 1 })
 }
 
 // ## Households

@@ -58,6 +58,7 @@ fn current_plan(db: State, street_id: Str) -> CurrentPlan? {
 
 export mutation say(user: User, edit db: State, edit tx: Tx, street_id: Text, text: MessageText) {
   _ = access.viewer(db, user, street_id)
+  access.count_addition(edit db, tx)
   db.messages.insert((street_id, tx.new_id()), state.Message {
     author_id: user.id,
     text,
@@ -82,6 +83,7 @@ export mutation propose(
     fail calls.invalid("That plan uses a switch that wasn't dealt.")
   }
 
+  access.count_addition(edit db, tx)
   message = state.Message { author_id: user.id, text, sent: tx.now, plan }
   db.messages.insert((street_id, tx.new_id()), message)
 }

@@ -103,7 +103,7 @@ export mutation deal(
 data Deal { street_id: Text, households: Seen<List<Text>>, switches_each: HandSize, noise: Noise }
 
 Deal is backend.Change {
-  fn save(self, user: User, edit db: State, edit _tx: Tx) {
+  fn save(self, user: User, edit db: State, edit tx: Tx) {
     spec dealt = (@street_id, (old db).latest_puzzle(@street_id) + 1)
 
     // The wiring is the one that the noise gives, and only its target is saved in the open.
@@ -114,7 +114,18 @@ Deal is backend.Change {
         and puzzle.lots == lots_on(old db, @street_id)
     }
 
-    claim identical(db, State { ..old db, puzzles: db.puzzles, tangles: db.tangles })
+    claim identical(db, State {
+      ..old db,
+      puzzles: db.puzzles,
+      tangles: db.tangles,
+      tallies: db.tallies,
+    })
+
+    // Nor does the dealer's tally depend on it.
+    claim if succeeds {
+      db.added_today(old tx.user_id, old tx.now)
+        == (old db).added_today(old tx.user_id, old tx.now) + 1
+    }
 
     _ = access.organizer(db, user, @street_id)
     if db.running_puzzle(@street_id) is not none {
@@ -127,6 +138,7 @@ Deal is backend.Change {
       "Someone has just moved in or out. Check the households, and deal again.",
     )
     houses = HouseCount.of(lots.size) else fail calls.invalid("A puzzle needs two households.")
+    access.count_addition(edit db, tx)
     shape = Shape { houses, switches_each: @switches_each }
     tangle = dealing.deal(shape, @noise)
     key = (@street_id, db.latest_puzzle(@street_id) + 1)

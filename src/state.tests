@@ -31,6 +31,10 @@ fn force_deal(edit db: State, number: Int, puzzle: Puzzle, tangle: Tangle) {
   db.tangles.put(("elm", number), Private("elm", tangle))
 }
 
+fn count_first_addition(edit db: State, user_id: Str) {
+  db.tallies.put(user_id, Tally { day: december(24), count: 1 })
+}
+
 const true_look = Look { switches: 2, lit: 0b00010_00000 }
 
 fn december(day: Int) -> Date { Date.parse("2027-12-{day}") else panic("not a date") }
@@ -74,7 +78,10 @@ fn is_allowed(user_id: Str, role: Int = 0, make_edit: fn(edit State)) -> Bool {
 }
 
 fn broken_by_deal(puzzle: Puzzle, tangle: Tangle, number: Int = 3, dealer: Str = "olive") -> Text {
-  broken_rule(between_puzzles(), dealer, db => force_deal(edit db, number, puzzle, tangle))
+  broken_rule(between_puzzles(), dealer, db => {
+    count_first_addition(edit db, dealer)
+    force_deal(edit db, number, puzzle, tangle)
+  })
 }
 
 test "only staff can set someone else's name" {
@@ -87,7 +94,10 @@ test "only its organizer can start, change or delete a street" {
   expect is_allowed("olive", db => db.streets.put("elm", elm("ann")))
   expect not is_allowed("ann", db => db.streets.put("elm", elm("ann")))
   expect not is_allowed("ann", db => db.streets.remove("elm"))
-  expect not is_allowed("ann", db => db.streets.put("oak", Street { ..elm("bo"), invitation: "" }))
+  expect not is_allowed("ann", db => {
+    count_first_addition(edit db, "ann")
+    db.streets.put("oak", Street { ..elm("bo"), invitation: "" })
+  })
 }
 
 test "nobody is moved into a household by someone else" {
@@ -115,8 +125,11 @@ test "a hand can't reach another house's switches" {
 test "the target can be made with the switches dealt, which only reach other houses" {
   rule = "the target can be made with the switches dealt, which only reach other houses"
   expect broken_by_deal(sample_puzzle(), sample_tangle()) == ""
-  expect broken_rule(between_puzzles(), "olive", db => db.puzzles.put(("elm", 3), sample_puzzle()))
-    == rule
+  expect broken_rule(between_puzzles(), "olive", db => {
+    count_first_addition(edit db, "olive")
+    db.puzzles.put(("elm", 3), sample_puzzle())
+  }) == rule
+
   unfair = each(
     Tangle { ..sample_tangle(), answer: 2 },
     Tangle { wiring: wired([(2, 0b00001_00000)]), answer: 4 },
@@ -220,8 +233,11 @@ test "a puzzle is solved by a look at its target, and by nothing else" {
 
 test "nobody can put words in a neighbor's mouth" {
   message = Message { author_id: "ann", text: "Hello", sent: Moment.epoch() }
-  expect is_allowed("ann", db => db.messages.put(("elm", "1"), message))
-  expect not is_allowed("olive", db => db.messages.put(("elm", "1"), message))
+  writer = each("ann", "olive")
+  expect is_allowed(writer, db => {
+    count_first_addition(edit db, writer)
+    db.messages.put(("elm", "1"), message)
+  }) == (writer == "ann")
 }
 
 test "one account adds only so many streets, puzzles and messages in a day" {

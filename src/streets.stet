@@ -54,6 +54,7 @@ export mutation start(
     fail calls.invalid("Enter a time zone such as America/Chicago.", field: "zone")
   }
 
+  access.count_addition(edit db, tx)
   id = tx.new_id()
   db.streets.insert(id, state.Street { name, organizer_id: user.id, zone, invitation: tx.new_id() })
   id
