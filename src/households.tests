@@ -193,18 +193,3 @@ fn add_if_new(edit known: List<Text>, code: Str) {
   expect code.size == 32 and not known.any(earlier => earlier.contains(code[14..]))
   known.push(code)
 }
-
-// Whoever has a household's link can bring in any number of accounts.
-test "a street with a crowd in one house is still quick to list" {
-  var db = State {}
-  street = state.Street { name: "Elm", organizer_id: "olive", zone: "UTC", invitation: "street" }
-  db.streets.insert("elm", street)
-  db.households.insert(("elm", "hall"), state.Household { name: "The Hall", invitation: "hall" })
-  for number in 0..20_000 {
-    since = Moment.epoch() + 1s * number
-    db.residents.insert(("elm", "{number}"), Resident { household_id: "hall", since })
-  }
-
-  people = list(backend.fake_user("0"), db, "elm").households[0].people
-  expect people.size == 20_000 and people.count(person => person.may_remove) == 19_999
-}

@@ -1,0 +1,83 @@
+// Calls each export whose work depends on a street's size, on a street where every table that can
+// grow is long. A call whose work is the square of one runs out of time.
+import calls { Seen }
+import time
+import server/backend { Tx }
+import server/private_rows { Private }
+import server/saved_state
+import ../../share/dealing
+import ../../share/lights { Look, Shape }
+import ../evenings { Setup }
+import ../fence
+import ../households
+import ../puzzles
+import ../state { Evening, Household, Lot, Message, Puzzle, Resident, State, Street }
+import ../streets
+
+const many = 20_000
+const today = Moment.epoch() + 24h * (many + 1)
+
+// There's a crowd in each of three houses, and the puzzles were dealt to the first two. Person 0
+// organizes the street, and is the first in house 0.
+fn crowded_street() -> State {
+  var db = State {}
+  db.streets.insert("elm", Street { name: "Elm", organizer_id: "0", zone: "UTC", invitation: "in" })
+  for house in 0..3 {
+    db.households.insert(("elm", "{house}"), Household { name: "A hall", invitation: "{house}" })
+  }
+
+  shape = Shape { houses: 2, switches_each: 2 }
+  tangle = dealing.from_seed(shape, 1)
+  lots = List.filled_by(2, house => Lot { household_id: "{house}", name: "A hall" })
+  for number in 0..3 * many {
+    since = Moment.epoch() + 1s * number
+    db.residents.insert(("elm", "{number}"), Resident { household_id: "{number % 3}", since })
+  }
+
+  for number in 1..=many {
+    sent = Moment.epoch() + 24h * number
+    outcome: state.Outcome = if number == many { :running } else { :given_up }
+    db.puzzles.insert(("elm", number), Puzzle { shape, lots, target: tangle.target(), outcome })
+    db.tangles.insert(("elm", number), Private("elm", tangle))
+    db.messages.insert(("elm", "{number}"), Message { author_id: "0", text: "Hello", sent })
+    evening = Evening { puzzle: many, look: Look { switches: 0, lit: 0 } }
+    db.evenings.insert(("elm", time.date(sent)), evening)
+  }
+
+  db
+}
+
+test "a street with crowds and a long history is still quick to show" {
+  (db, user) = (crowded_street(), backend.fake_user("0"))
+  people = households.list(user, db, "elm").households[0].people
+  expect people.size == many and people.count(person => person.may_remove) == many - 1
+  expect puzzles.latest(user, db, today, "elm")?.looks.size == many
+  expect fence.recent(user, db, "elm").messages.size == 50
+  expect streets.mine(user, db).size == 1
+}
+
+fn expect_saved<E>(before: State, user_id: Str, change: fn(edit State, edit Tx) fails E) {
+  var after = copy before, tx = saved_state.fake_tx(user_id, today + 18h)
+  change(edit after, edit tx)
+  saved_state.run_rules(before, after, edit tx)
+  expect tx.broken_rule is none
+}
+
+test "a street with crowds and a long history is still quick to change" {
+  (street, first, newcomer) = (crowded_street(), backend.fake_user("0"), backend.fake_user("new"))
+  expect_saved(street, "new", (db, tx) => _ = households.join(newcomer, edit db, edit tx, "0"))
+  expect_saved(street, "0", (db, tx) => households.move_out(first, edit db, edit tx, "elm"))
+  expect_saved(
+    street,
+    "0",
+    (db, tx) => households.remove_person(first, edit db, edit tx, "elm", "3"),
+  )
+  expect_saved(street, "0", (db, tx) => households.remove(first, edit db, edit tx, "elm", "2"))
+  expect_saved(street, "0", (db, _) => streets.delete(first, edit db, "elm"))
+  seen = Seen.of(Setup { puzzle: many, evening: many + 1, switches: 0 })
+  expect_saved(
+    street,
+    "0",
+    (db, tx) => evenings.reveal_tonight(first, edit db, edit tx, "elm", seen),
+  )
+}
