@@ -66,21 +66,21 @@ pub fn Viewer.home(self) -> Text {
 }
 
 // Whoever has been in a household longest can remove the others, in case its link gets out.
-pub fn Viewer.may_remove(self, db: State, person_id: Str) -> Bool {
+pub fn Viewer.removable_people(self, db: State) -> List<Text> {
   // They only ever remove a housemate, so the house isn't left empty.
-  claim if result {
+  claim every person_id in result {
     person_id != @id
       and @household_id is some(home)
       and db.lives_in(@street_id, @id, home)
       and db.lives_in(@street_id, person_id, home)
   }
 
-  people = db.people_in(@street_id, @household_id else return false)
-  people.first() == @id and person_id != @id and people.has(person_id)
+  people = db.people_in(@street_id, @household_id else return [])
+  if people.first() == @id { people.filter(person_id => person_id != @id) } else { [] }
 }
 
 pub fn Viewer.check_may_remove(self, db: State, person_id: Str) {
-  if not @may_remove(db, person_id) {
+  if not @removable_people(db).has(person_id) {
     fail calls.forbidden("Only a household's first person can remove someone who lives there.")
   }
 }

@@ -52,11 +52,12 @@ export query list(user: User, db: State, street_id: Text) -> Neighborhood {
 }
 
 fn neighbors_in(db: State, viewer: Viewer, household_id: Str) -> List<Neighbor> {
+  removable = Set.of(viewer.removable_people(db))
   db.people_in(viewer.street_id, household_id).map(id => Neighbor {
     id,
     name: account.name_of(db, id),
     is_me: id == viewer.id,
-    may_remove: viewer.may_remove(db, id),
+    may_remove: removable.has(id),
   })
 }
 
