@@ -64,3 +64,14 @@ test "a house that isn't known doesn't match, even if its target is dark" {
     expect tab.texts(css(".sign small"))[0] == "Target"
   })
 }
+
+test "an experiment is still in the planner after a look at the notebook" {
+  play(() => {
+    tab = dealt_lane(2, 2).tab(1, screen: "/planner")
+    tab.click("Find an experiment")
+    tab.click("Switch B2")
+    tab.click("Notebook")
+    tab.click("Planner")
+    expect tab.is_checked("Switch A1") and tab.is_checked("Switch B2")
+  })
+}
