@@ -1,5 +1,5 @@
 // Making a plan and following it, through the page.
-import test_tabs { css }
+import test_tabs { BrowserTab, css }
 import server/scenarios { becomes_true }
 import ../main { play }
 import ./helpers { dealt_lane, drawn }
@@ -73,5 +73,33 @@ test "an experiment is still in the planner after a look at the notebook" {
     tab.click("Notebook")
     tab.click("Planner")
     expect tab.is_checked("Switch A1") and tab.is_checked("Switch B2")
+  })
+}
+
+fn sketched(tab: BrowserTab) -> List<Bool> {
+  ["A1", "A2", "B1", "B2"].map(name => tab.is_checked("Switch {name}"))
+}
+
+const planner_controls: [Str] = ["Switch A1", "Switch B2", "All off", "Find an experiment"]
+
+test "whatever is pressed in the planner is as it was left, however one leaves and comes back" {
+  presses = [each(0..planner_controls.size), each(0..planner_controls.size)]
+  play(() => {
+    lane = dealt_lane(2, 2)
+    lane.look_at([0x01])
+    tab = lane.tab(1, screen: "/planner")
+    for control in presses.map(place => Text(planner_controls[place])) {
+      if not tab.is_disabled(control) { tab.click(control) }
+    }
+
+    left = sketched(tab)
+    tab.click("Notebook")
+    tab.click("Planner")
+    expect sketched(tab) == left
+    tab.click("Tonight")
+    tab.back()
+    expect sketched(tab) == left
+    tab.reload()
+    expect sketched(tab) == left and lane.puzzle().switches == 0x01
   })
 }
