@@ -40,6 +40,7 @@ The brief is silent on these. Each says what the app does today.
 - A reveal is refused if a switch has moved since the organizer saw it, so that the one look isn't spent by surprise.
 - A street's time zone can't be changed, since that could buy a second look.
 - A plan is only a suggestion, and each household still sets its own switches. The newest one stands until its evening is revealed.
+- What someone sets in the planner stays in that tab, through a reload too, until the next look or deal.
 - The planner offers the answer only once past evenings prove it, and only to someone who asks.
 - The street shows its 50 newest messages. A message's author or the organizer can remove it.
 - One account can add 500 messages, plans, streets and puzzles in all each day, counted in UTC. Past that it can still set switches, reveal and remove things.

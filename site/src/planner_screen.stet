@@ -1,5 +1,7 @@
 // A scratch pad for the whole street's switches. Nothing here moves a real one.
+import json { Json }
 import router
+import storage
 import ../../share/lights { Switches }
 import ../../share/notebook { Notebook }
 import ../../src/fence { MessageText, Plan }
@@ -27,13 +29,30 @@ view PlannerScreen(id: Text) at "/streets/{id}/planner" in Shell {
   }
 }
 
+// What someone has set on paper. It lasts as long as their tab, until the next look or deal.
+data Sketch { puzzle: Int, evening: Int, switches: Switches }
+Sketch is Json
+
 view Planner(street_id: Text, puzzle: Puzzle) {
   var draft: Switches = puzzle.switches
+  live evening = puzzle.looks.size + 1
+  live kept = storage.slot<Sketch?>("sketch {street_id}", none, area: :session)
   live notebook = Notebook(puzzle.shape, puzzle.looks)
   live finding = @notebook.finding(@draft)
 
+  task bring_back_sketch {
+    if @kept.value is some(sketch) and sketch.puzzle == puzzle.number and sketch.evening == @evening {
+      @draft = sketch.switches
+    }
+  }
+
+  fn set_draft(switches: Switches) {
+    @draft = switches
+    @kept.set(Sketch { puzzle: puzzle.number, evening: @evening, switches })
+  }
+
   fn propose(text: MessageText) {
-    plan = Plan { puzzle: puzzle.number, evening: puzzle.looks.size + 1, switches: @draft }
+    plan = Plan { puzzle: puzzle.number, evening: @evening, switches: @draft }
     await Server.fence.propose(street_id, plan, text)
     router.push("/streets/{street_id}")
   }
@@ -50,7 +69,7 @@ view Planner(street_id: Text, puzzle: Puzzle) {
     <p>"A question mark means that past evenings don't say"</p>
   </Scene>
   <div class="card stack">
-    <Switchboard notebook={@notebook} target={puzzle.target} switches={edit @draft}/>
+    <Switchboard notebook={@notebook} target={puzzle.target} switches={@draft} on.set={set_draft(value)}/>
     <Verdict notebook={@notebook} on={@draft} target={puzzle.target}/>
   </div>
   <form class="card row inline-form" on.submit={await propose(form)}>
@@ -61,6 +80,6 @@ view Planner(street_id: Text, puzzle: Puzzle) {
       required
       autocomplete="off"
     />
-    <button class="primary">"Propose for evening {puzzle.looks.size + 1}"</button>
+    <button class="primary">"Propose for evening {@evening}"</button>
   </form>
 }

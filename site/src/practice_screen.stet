@@ -80,7 +80,12 @@ view PracticeStreet(seed: u64) {
       </div>
     } else {
       <div class="card stack">
-        <Switchboard notebook={@notebook} target={@puzzle.target} switches={edit @switches}/>
+        <Switchboard
+          notebook={@notebook}
+          target={@puzzle.target}
+          switches={@switches}
+          on.set={@switches = value}
+        />
         <Verdict notebook={@notebook} on={@switches} target={@puzzle.target}/>
         <button class="primary" on.click={look()}>
           <Icon name={icons.sparkles}/>"Reveal evening {@looks.size + 1}"

@@ -4,7 +4,7 @@ import ../../share/lights { Bulbs, Switches }
 import ../../share/notebook { Notebook }
 import ./switch_plates { SwitchPlate }
 
-pub view Switchboard(notebook: Notebook, target: Bulbs, edit switches: Switches) {
+pub view Switchboard(notebook: Notebook, target: Bulbs, switches: Switches, on.set: Switches) {
   live way = notebook.way_to(target)
 
   <div class="switchboard">
@@ -12,30 +12,30 @@ pub view Switchboard(notebook: Notebook, target: Bulbs, edit switches: Switches)
       <SwitchPlate
         shape={notebook.shape}
         house={house}
-        switches={@switches}
-        on.set={@switches = lights.with_switch(@switches, value.switch, value.is_on)}
+        switches={switches}
+        on.set={on.set(lights.with_switch(switches, value.switch, value.is_on))}
       />
     }
   </div>
   <div class="row">
-    <button class="small" disabled={@switches == 0} on.click={@switches = 0}>"All off"</button>
+    <button class="small" disabled={switches == 0} on.click={on.set(0)}>"All off"</button>
     if notebook.percent_untangled() < 100 {
       <button
         class="small"
-        on.click={@switches = notebook.experiment_near(@switches) else @switches}
+        on.click={on.set(notebook.experiment_near(switches) else switches)}
       >
         <Icon name={icons.flask_conical}/>
         "Find an experiment"
       </button>
     }
     if @way is some(answer) {
-      <button class="small" on.click={@switches = answer}>
+      <button class="small" on.click={on.set(answer)}>
         <Icon name={icons.wand_sparkles}/>
         "Show me the answer"
       </button>
     }
   </div>
-  if @way is some(answer) and answer != @switches {
+  if @way is some(answer) and answer != switches {
     <p class="alert success">
       "The notebook now has enough clues to make the target. Can you find how?"
     </p>

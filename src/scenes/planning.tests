@@ -84,6 +84,7 @@ const planner_controls: [Str] = ["Switch A1", "Switch B2", "All off", "Find an e
 
 test "whatever is pressed in the planner is as it was left, however one leaves and comes back" {
   presses = [each(0..planner_controls.size), each(0..planner_controls.size)]
+  has_typed = each(false, true)
   play(() => {
     lane = dealt_lane(2, 2)
     lane.look_at([0x01])
@@ -92,6 +93,8 @@ test "whatever is pressed in the planner is as it was left, however one leaves a
       if not tab.is_disabled(control) { tab.click(control) }
     }
 
+    // The page puts a form's text back by itself, and any switches with it.
+    if has_typed { tab.type("Like it? Tell the street why", "A hunch") }
     left = sketched(tab)
     tab.click("Notebook")
     tab.click("Planner")
@@ -101,5 +104,19 @@ test "whatever is pressed in the planner is as it was left, however one leaves a
     expect sketched(tab) == left
     tab.reload()
     expect sketched(tab) == left and lane.puzzle().switches == 0x01
+  })
+}
+
+test "the planner starts from the real switches again after a look or a deal" {
+  is_dealt_again = each(false, true)
+  play(() => {
+    lane = dealt_lane(2, 2)
+    tab = lane.tab(1, screen: "/planner")
+    tab.click("Switch B2")
+    tab.click("Notebook")
+    if is_dealt_again { lane.deal_again() } else { lane.look_at([0x00]) }
+    lane.set(0x02)
+    tab.click("Planner")
+    expect sketched(tab) == [false, true, false, false]
   })
 }
