@@ -41,7 +41,9 @@ view Planner(street_id: Text, puzzle: Puzzle) {
   live finding = @notebook.finding(@draft)
 
   task bring_back_sketch {
-    if @kept.value is some(sketch) and sketch.puzzle == puzzle.number and sketch.evening == @evening {
+    if @kept.value is some(sketch)
+        and sketch.puzzle == puzzle.number
+        and sketch.evening == @evening {
       @draft = sketch.switches
     }
   }
@@ -69,7 +71,12 @@ view Planner(street_id: Text, puzzle: Puzzle) {
     <p>"A question mark means that past evenings don't say"</p>
   </Scene>
   <div class="card stack">
-    <Switchboard notebook={@notebook} target={puzzle.target} switches={@draft} on.set={set_draft(value)}/>
+    <Switchboard
+      notebook={@notebook}
+      target={puzzle.target}
+      switches={@draft}
+      on.set={set_draft(value)}
+    />
     <Verdict notebook={@notebook} on={@draft} target={puzzle.target}/>
   </div>
   <form class="card row inline-form" on.submit={await propose(form)}>

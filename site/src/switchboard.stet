@@ -20,10 +20,7 @@ pub view Switchboard(notebook: Notebook, target: Bulbs, switches: Switches, on.s
   <div class="row">
     <button class="small" disabled={switches == 0} on.click={on.set(0)}>"All off"</button>
     if notebook.percent_untangled() < 100 {
-      <button
-        class="small"
-        on.click={on.set(notebook.experiment_near(switches) else switches)}
-      >
+      <button class="small" on.click={on.set(notebook.experiment_near(switches) else switches)}>
         <Icon name={icons.flask_conical}/>
         "Find an experiment"
       </button>
