@@ -20,7 +20,7 @@ The server checks these on every change, and it's proved that no mutation breaks
 
 These are proved of the calls that exist today, so a new one needs claims of its own:
 - **A household can set every switch that it was dealt,** and doing so moves no other (src/switches.stet). That the page offers each one is only tested.
-- **The organizer gets each look that's due,** unless their screen is out of date (src/evenings.stet). Numbering the evenings for that check is only tested.
+- **The organizer gets each look that's due,** unless their screen is out of date, and it's saved with the switches that they saw (src/evenings.stet). Numbering the evenings for that check is only tested.
 - **Only a street's organizer and residents are shown it** by any query that takes its id, and nobody else has it in their list. That a stranger can't tell it from no street at all is only tested, and so is what an invitation shows.
 - **Joining a household takes its own link.** The list of neighbors only gives that to those who live there, and the street's link only starts new households. That a link can't be guessed, and is replaced when it should be, is only tested.
 - Nobody is left in a household that's removed, and no row is left of a street that's deleted.
@@ -30,7 +30,7 @@ These are proved of the calls that exist today, so a new one needs claims of its
 - A deal's wiring comes from the system's random bytes, with no seeded generator, and only its target is saved in the open. That each wire has bytes of its own, and none is favored, is only tested.
 - The proofs don't cover timing, panics, or the server's logs and files. Nor would they notice a new `guard_rule` that depends on a wiring, a new export in puzzles.stet or evenings.stet that calls one of the three, or code that tests a guess at a whole wiring with `==`. A test tries every setting of a small street through the whole server.
 
-**The notebook predicts exactly when it can.** What it shows for a house is true of every wiring that fits past evenings (share/notebook.stet). When it has no prediction for the street, two wirings that fit disagree (share/doubt.stet). A wiring fits if it gives each evening's lights, and has no switch reach its own house. The server sends every look at that puzzle, and no other. Their order and any repeats are only tested, and so is the page's passing them on and drawing the answer.
+**The notebook predicts exactly when it can.** What it shows for a house is true of every wiring that fits past evenings (share/notebook.stet). When it has no prediction for the street, two wirings that fit disagree (share/doubt.stet). A wiring fits if it gives each evening's lights, and has no switch reach its own house. The server sends the switches as they're set, and every look at that puzzle and no other. The looks' order and any repeats are only tested, and so is the page's passing them on and drawing the answer.
 
 A claim says nothing about a call that panics or never ends, and takes Stet's store on trust.
 

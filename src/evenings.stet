@@ -32,7 +32,15 @@ export mutation reveal_tonight(
   // The organizer gets the look whenever the street is due one, unless their screen is out of date.
   claim succeeds == is_due(old db, user.id, old tx.now, street_id, seen.value)
 
-  // The wiring is only consulted for a look that's due, and that look is then saved.
+  // That look is saved, and is of the switches that they saw.
+  claim if succeeds {
+    (old db).streets.row(street_id) is some(street)
+      and db.evenings.row((street_id, nights.evening_at(old tx.now, street.zone))) is some(evening)
+      and evening.puzzle == seen.value.puzzle
+      and evening.look.switches == seen.value.switches
+  }
+
+  // The wiring is only consulted for a look that's due, and nothing is refused after that.
   claim before record_look(_, _, _, _, _) {
     is_due(old db, user.id, old tx.now, street_id, seen.value) and record_look never called
   }

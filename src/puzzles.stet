@@ -29,12 +29,14 @@ pub data Puzzle {
   wiring: Wiring?,
 }
 
-// The notebook works from this, so it needs every look at this puzzle, and none at another.
+// The notebook works from this, so it needs the switches as they're set, every look at this puzzle,
+// and none at another.
 spec fn is_as_saved(sent: Puzzle, db: State, street_id: Str) -> Bool {
   db.puzzles.row((street_id, sent.number)) is some(saved)
     and sent.shape == saved.shape
     and sent.target == saved.target
     and sent.outcome == saved.outcome
+    and sent.switches == db.switches(street_id, sent.number, saved)
     and every look: Look {
       sent.looks.has(look) == db.has_seen(street_id, sent.number, look)
     }
