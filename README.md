@@ -12,6 +12,7 @@ Create an account, with the code that `stet run` prints in place of a mail. Then
 The server checks these on every change, and it's proved that no mutation breaks them (src/rules.stet). They cover this code's changes, and rows that another release saved aren't checked again.
 - **The target can be made.** It's what some of the dealt switches light, and those are just the ones in the households' hands. Each house goes to a different household, which always has someone living in it while the puzzle runs. No switch reaches its own house.
 - Only someone who lives in a household can change its switches, and nobody is moved into one by someone else.
+- Only a household's own people can change its name or link, or remove one of them. The organizer can only remove it whole. Only its author or the organizer can remove a message.
 - A street gets at most one look for each evening's date, in order, and only from its organizer. Working out that date from the clock and the time zone is only tested.
 - A look shows what the wiring makes of the switches as each household left them.
 - A street has one running puzzle at a time, and there's no look at one that's over. A puzzle is solved when a look shows its target, and in no other way.

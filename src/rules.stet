@@ -79,6 +79,31 @@ fn people_rules(before: State, after: State, edit tx: saved_state.Tx) {
   kept_by_choice = tx.keeps_rule("nobody is moved into a household by someone else", by_choice)
   proved require kept_by_choice
 
+  // A housemate may remove someone, and the organizer only a whole household.
+  by_own_house = residents.all_changes(before.residents, ((street_id, _), previous, _) => {
+    resident = previous else return true
+    before.household_of(street_id, tx.user_id) == resident.household_id
+      or (before.is_organizer(street_id, tx.user_id)
+        and not households.has((street_id, resident.household_id)))
+  })
+
+  kept_by_own_house = tx.keeps_rule("nobody is turned out by another household", by_own_house)
+  proved require kept_by_own_house
+
+  // Whoever could choose a household's link could join it, and set its switches.
+  only_own_house = households.all_changes(
+    before.households,
+    ((street_id, id), previous, latest) => {
+      previous is none
+        or before.household_of(street_id, tx.user_id) == id
+        or (latest is none and before.is_organizer(street_id, tx.user_id))
+    },
+  )
+
+  kept_only_own_house =
+    tx.keeps_rule("only its own people can change a household's name or link", only_own_house)
+  proved require kept_only_own_house
+
   still_playable = residents.all_changes(before.residents, ((street_id, _), previous, _) => {
     resident = previous else return true
     not after.is_stranded(street_id, resident.household_id)
@@ -109,6 +134,19 @@ fn people_rules(before: State, after: State, edit tx: saved_state.Tx) {
 
   kept_in_own_name = tx.keeps_rule("nobody can put words in a neighbor's mouth", in_own_name)
   proved require kept_in_own_name
+
+  stays_said = messages.all_changes(before.messages, ((street_id, _), previous, _) => {
+    message = previous else return true
+    message.author_id == tx.user_id or before.is_organizer(street_id, tx.user_id)
+  })
+
+  kept_stays_said =
+    tx.keeps_rule("only its author or the organizer can remove a message", stays_said)
+  proved require kept_stays_said
+}
+
+fn State.is_organizer(self, street_id: Str, user_id: Str) -> Bool {
+  @streets.get(street_id)?.organizer_id == user_id
 }
 
 // Whether a household holds switches that nobody is left to set.

@@ -105,6 +105,26 @@ test "nobody is moved into a household by someone else" {
   expect not is_allowed("olive", db => db.residents.put(("elm", "cy"), living_at("ashes")))
 }
 
+test "nobody is turned out by another household" {
+  rule = "nobody is turned out by another household"
+  var before = between_puzzles()
+  before.residents.put(("elm", "amy"), living_at("ashes"))
+  expect broken_rule(before, each("ann", "amy"), db => db.residents.remove(("elm", "amy"))) == ""
+  expect broken_rule(before, each("bo", "olive"), db => db.residents.remove(("elm", "amy"))) == rule
+  remover = each("olive", "ann")
+  expect broken_rule(before, remover, db => {
+    db.residents.remove(("elm", "bo"))
+    db.households.remove(("elm", "birches"))
+  }) == if remover == "olive" { "" } else { rule }
+}
+
+test "only its own people can change a household's name or link" {
+  changed = Household { name: "A house", invitation: "open sesame" }
+  expect is_allowed("ann", db => db.households.put(("elm", "ashes"), changed))
+  expect not is_allowed(each("bo", "olive"), db => db.households.put(("elm", "ashes"), changed))
+  expect not is_allowed("bo", db => db.households.remove(("elm", "ashes")))
+}
+
 test "only a switch's household can set it" {
   key: HandKey = ("elm", 2, "ashes")
   expect is_allowed("ann", db => db.hands.put(key, Hand { on: 3 }))
@@ -238,6 +258,14 @@ test "nobody can put words in a neighbor's mouth" {
     count_first_addition(edit db, writer)
     db.messages.put(("elm", "1"), message)
   }) == (writer == "ann")
+}
+
+test "only its author or the organizer can remove a message" {
+  var before = sample_state()
+  before.messages.put(("elm", "1"), Message { author_id: "ann", text: "Hi", sent: Moment.epoch() })
+  expect broken_rule(before, each("ann", "olive"), db => db.messages.remove(("elm", "1"))) == ""
+  expect broken_rule(before, "bo", db => db.messages.remove(("elm", "1")))
+    == "only its author or the organizer can remove a message"
 }
 
 test "one account adds only so many streets, puzzles and messages in a day" {
