@@ -1,4 +1,5 @@
 import server/scenarios { TestClient }
+import ./account { joined, signed_in }
 import ./households { Elm, elm_street, housemate, moved_in }
 import ./main { play }
 
@@ -30,6 +31,22 @@ test "only the organizer deals, once, and every household gets its switches" {
     expect puzzle.switches == 0 and puzzle.target != 0
     expect elm.olive.send(deal_call(elm)) fails e
       and e.message == "A puzzle has already been dealt."
+  })
+}
+
+// The tests in access.tests can't make up these two calls.
+test "a stranger who tries to deal, or to remove someone, can't tell a street from none" {
+  play(() => {
+    elm = elm_street()
+    _ = housemate(elm.ann, elm.id, "amy")
+    homes = elm.households()
+    for outsider in [joined("mal"), signed_in("admin")] {
+      replies = [copy elm.id, "nowhere"].flat_map(id => [
+        outsider.post_call(Server.puzzles.deal(id, Seen.of(homes.map(it => copy it.id)), 2)),
+        outsider.post_call(Server.households.remove_person(id, homes[0].people[1].id)),
+      ])
+      expect replies.all(reply => reply.status() == 404 and reply.body == replies[0].body)
+    }
   })
 }
 
