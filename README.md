@@ -16,7 +16,7 @@ The server checks these on every change, and it's proved that no mutation breaks
 - A street gets at most one look for each evening's date, in order, and only from its organizer. Working out that date from the clock and the time zone is only tested.
 - A look shows what the wiring makes of the switches as each household left them.
 - A street has one running puzzle at a time, and there's no look at one that's over. A puzzle is solved when a look shows its target, and in no other way.
-- One account adds at most 500 streets, puzzles and messages in a day. That it can add so many is only tested, and nothing limits what many accounts add together.
+- One account's changes leave at most 500 more streets, puzzles and messages each day. That it can add that many is only tested, and nothing limits what many accounts add together.
 - A look, a wiring and a target never change, unless the street is deleted. A puzzle that's over stays over.
 
 These are proved of the calls that exist today, so a new one needs claims of its own:
@@ -39,7 +39,7 @@ A claim says nothing about a call that panics or never ends, and takes Stet's st
 - That only staff can set someone else's name is checked on every change, and not proved.
 - The notebook's hints, knots and progress figure, which evenings it cites, and that it shows each single house as soon as that's certain.
 - That a deal succeeds, and has just one answer, which needs every household. It's proved to end, but it gives up after 64 tries, which should happen less than once in a billion deals.
-- Who counts as a household's first person, messages, plans and accounts, and everything on the page. Scenes in src/scenes/ use it as several people, with stale screens and lost replies, and play the largest street to its end. Other tests race calls, crash the server, put its clock back and call it as a stranger.
+- Who counts as a household's first person, messages, plans and accounts, and everything on the page. Scenes in src/scenes/ use it as several people, with stale screens and lost replies, and play the largest street to its end. Other tests race calls, crash the server, put its clock back, flood it, crowd a street and call it as a stranger.
 
 ## Finding your way
 - share/ has the puzzle's arithmetic, which both sides use. The notebook runs in the page, from what everyone has seen.
@@ -53,6 +53,7 @@ Stet's pages are experimental, and `stet doc KNOWN.pages` lists their known bugs
 For a hosting service, run `stet release --verify --target x86_64-linux-gnu` and then `stet deploy docker`, which adds a Dockerfile and out/backup. Ship everything in out/, and give it these settings. `stet doc DEPLOY BACKUPS` has the rest.
 - HOST=0.0.0.0 serves other machines, and PORT is 8080 by default. HOSTS lists the names that people call it by, separated by commas, such as notes.example.com or a router's nas.lan or nas.fritz.box. The server refuses any other, apart from an address or a local name such as localhost.
 - STET_BEHIND_PROXY=https says that a proxy in front of it handles TLS. With no proxy, as on a local network, set it to `none`. Passwords and cookies then travel unencrypted.
+- An invitation's link has its code in the path. The server doesn't log that, so have any proxy leave /join/ out of its log too.
 - DATA is the folder that it saves in, which has to be on a disk that lasts. After the first start, set DATA_THERE=1, so that it won't start empty if that disk is missing. Back it up with `out/backup --from FOLDER --to NEW_FOLDER`, and never with cp.
 - ADMIN_EMAIL and ADMIN_PASSWORD add an admin. Use an address that's yours, since its mail can reset the password. If no admin can sign in, a new address adds another.
 - SMTP is the mail relay's HOST:PORT, and SMTP_LOGIN is user:password@HOST if it needs a login. MAIL_FROM is the sender's address, and SITE_URL is where a mail's links lead.
