@@ -55,6 +55,7 @@ fn needs_every_switch(shape: Shape, wiring: Wiring) -> Bool {
 }
 
 fn draw_wiring(shape: Shape, rolls: [u8]) -> Wiring {
+  require rolls.size == bytes_per_try
   claim lights.only_reaches_neighbors(result)
 
   var wiring: Wiring = List.filled(wire_count, u64(0))
@@ -99,6 +100,7 @@ fn nth_bulb(bulbs: Bulbs, place: Int) -> Bulbs {
 
 // Every household has a switch on, so that the street needs them all.
 fn draw_answer(shape: Shape, rolls: [u8]) -> Switches {
+  require rolls.size == bytes_per_try
   claim (result & ~shape.dealt()) == 0
 
   choices = lights.only(shape.switches_each) - 1
