@@ -5,7 +5,7 @@ import server/scenarios { TestClient, wait }
 import ../../share/lights { Bulbs, HandSize, Switches }
 import ../account { joined, signed_in }
 import ../evenings { Setup }
-import ../households { moved_in }
+import ../households { Household, moved_in }
 import ../puzzles { Puzzle }
 import ../streets
 import ../switches
@@ -20,7 +20,7 @@ const residents: [(Str, Str)] = [
   ("Jo", "Flat 2B"), ("Eli", "Holly Cottage"),
 ]
 
-pub fn dealt_lane(houses: Int, switches_each: HandSize) -> Lane {
+pub fn gathered_lane(houses: Int) -> Lane {
   maya = joined(residents[0].0)
   id = maya.send(Server.streets.start("Juniper Lane", "UTC"))
   _ = maya.send(Server.households.move_in(households.street_code(maya, id), "The Okafors"))
@@ -29,13 +29,21 @@ pub fn dealt_lane(houses: Int, switches_each: HandSize) -> Lane {
     people.push(moved_in(maya, id, name, households.PlaceName(Text(home))))
   }
 
-  lane = Lane { id, people }
+  Lane { id, people }
+}
+
+pub fn dealt_lane(houses: Int, switches_each: HandSize) -> Lane {
+  lane = gathered_lane(houses)
   lane.deal(switches_each)
   lane
 }
 
-fn Lane.deal(self, switches_each: HandSize) {
-  ids = @people[0].send(Server.households.list(@id)).households.map(it => copy it.id)
+pub fn Lane.households(self) -> List<Household> {
+  @people[0].send(Server.households.list(@id)).households
+}
+
+pub fn Lane.deal(self, switches_each: HandSize) {
+  ids = @households().map(it => copy it.id)
   @people[0].send(Server.puzzles.deal(@id, Seen.of(ids), switches_each))
 }
 
