@@ -210,6 +210,16 @@ fn puzzle_rules(before: State, after: State, edit tx: saved_state.Tx) {
   )
   proved require kept_has_own_houses
 
+  has_players = puzzles.all_changes(before.puzzles, ((street_id, _), previous, latest) => {
+    if previous is not none { return true }
+    puzzle = latest else return true
+    puzzle.lots.all(lot => not after.is_locked_out(tx.members, street_id, lot.household_id))
+  })
+
+  kept_has_players =
+    tx.keeps_rule("switches are only dealt to a household where someone can sign in", has_players)
+  proved require kept_has_players
+
   wiring_is_fixed = tangles.all_changes(before.tangles, ((street_id, _), previous, tangle) => {
     previous is none or (tangle is none and not streets.has(street_id))
   })

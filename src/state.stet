@@ -2,7 +2,7 @@
 part rules
 
 import time { Date }
-import server/members
+import server/members { Members }
 import server/private_rows { Private }
 import server/saved_state
 import server/store
@@ -177,6 +177,19 @@ pub fn State.people_in(self, street_id: Str, household_id: Str) -> List<Text> {
   }
 
   people.map(((key, _)) => copy key.1)
+}
+
+pub fn can_sign_in(accounts: Members, user_id: Str) -> Bool {
+  accounts.get(user_id) is some(account) and not account.disabled
+}
+
+// Whether nobody who lives in a household can sign in.
+pub fn State.is_locked_out(self, accounts: Members, street_id: Str, household_id: Str) -> Bool {
+  claim result != any user_id: Text {
+    @lives_in(street_id, user_id, household_id) and can_sign_in(accounts, user_id)
+  }
+
+  not @people_in(street_id, household_id).any(user_id => can_sign_in(accounts, user_id))
 }
 
 // This is 0 until a puzzle has been dealt.

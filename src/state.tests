@@ -1,6 +1,7 @@
 // These tests break each rule in `State.rules` on purpose. The mutations never do, so nothing else
 // would notice if a rule were weakened or removed.
 
+import server/saved_state { Tx }
 import ../share/lights { wired }
 
 fn elm(organizer_id: Str) -> Street {
@@ -64,10 +65,17 @@ fn between_puzzles() -> State {
   sample
 }
 
+fn evening_tx(user_id: Str, role: Int = 0) -> Tx {
+  saved_state.fake_tx(user_id, december(24).start_of_day() + 18h, role)
+}
+
 // Returns the name of the first rule that an edit breaks, or "" if it's allowed.
 fn broken_rule(before: State, user_id: Str, role: Int = 0, make_edit: fn(edit State)) -> Text {
+  broken_in(evening_tx(user_id, role), before, make_edit)
+}
+
+fn broken_in(take tx: Tx, before: State, make_edit: fn(edit State)) -> Text {
   var after = copy before
-  var tx = saved_state.fake_tx(user_id, december(24).start_of_day() + 18h, role)
   make_edit(edit after)
   saved_state.run_rules(before, after, edit tx)
   tx.broken_rule.map(rule => "{rule.text()}") else ""
@@ -77,8 +85,27 @@ fn is_allowed(user_id: Str, role: Int = 0, make_edit: fn(edit State)) -> Bool {
   broken_rule(sample_state(), user_id, role, make_edit) == ""
 }
 
+// A deal needs people who can sign in, so this gives Ann and Bo each a housemate with an account.
+fn broken_with_accounts(
+  sample: State,
+  user_id: Str,
+  disabled_at: Str = "",
+  make_edit: fn(edit State),
+) -> Text {
+  var before = copy sample, tx = evening_tx(user_id)
+  for home in ["ashes", "birches"] {
+    id = members.add_account(edit tx, "{home}@example.com", members.no_password(), database).id
+    before.residents.put(("elm", id), living_at(home))
+    if home == disabled_at {
+      members.disable(edit tx, id, members.allowed_by_app(), database)
+    }
+  }
+
+  broken_in(tx, before, make_edit)
+}
+
 fn broken_by_deal(puzzle: Puzzle, tangle: Tangle, number: Int = 3, dealer: Str = "olive") -> Text {
-  broken_rule(between_puzzles(), dealer, db => {
+  broken_with_accounts(between_puzzles(), dealer, db => {
     count_first_addition(edit db, dealer)
     force_deal(edit db, number, puzzle, tangle)
   })
@@ -145,7 +172,7 @@ test "a hand can't reach another house's switches" {
 test "the target can be made with the switches dealt, which only reach other houses" {
   rule = "the target can be made with the switches dealt, which only reach other houses"
   expect broken_by_deal(sample_puzzle(), sample_tangle()) == ""
-  expect broken_rule(between_puzzles(), "olive", db => {
+  expect broken_with_accounts(between_puzzles(), "olive", db => {
     count_first_addition(edit db, "olive")
     db.puzzles.put(("elm", 3), sample_puzzle())
   }) == rule
@@ -163,6 +190,13 @@ test "each house is dealt to a different one of the street's households" {
   puzzle.lots[1].household_id = each("ashes", "strangers")
   expect broken_by_deal(puzzle, sample_tangle())
     == "each house is dealt to a different one of the street's households"
+}
+
+test "switches are only dealt to a household where someone can sign in" {
+  expect broken_with_accounts(between_puzzles(), "olive", each("ashes", "birches"), db => {
+    count_first_addition(edit db, "olive")
+    force_deal(edit db, 3, sample_puzzle(), sample_tangle())
+  }) == "switches are only dealt to a household where someone can sign in"
 }
 
 test "a puzzle starts out running, once the last one is over" {
@@ -276,7 +310,7 @@ test "one account adds only so many streets, puzzles and messages in a day" {
   before.tallies.put("olive", Tally { day: december(24), count: 499 })
   expect broken_rule(before, "olive", db => db.messages.put(("elm", "1"), message)) == rule
   expect broken_rule(before, "olive", db => db.streets.put("oak", oak)) == rule
-  expect broken_rule(
+  expect broken_with_accounts(
     before,
     "olive",
     db => force_deal(edit db, 3, sample_puzzle(), sample_tangle()),
