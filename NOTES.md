@@ -6,9 +6,8 @@ The brief is silent on these. Each says what the app does today.
 - **When is "an evening"?** It's a calendar day in the street's time zone that turns over at 4 a.m., so a look at 11:59 p.m. and one at 12:01 a.m. are the same evening. The organizer chooses the hour, and isn't made to wait for dusk.
 - **What may the notebook take for granted?** Only two things: the street is dark when every switch is off, and no switch flips a bulb on its own house. It doesn't reason from how the app tends to deal, or from the fact that the target can be made.
 - **May it predict part of the street?** Yes, a house at a time. A house that the evenings don't determine exactly gets question marks, and there's a prediction for the street only when every house has one.
-- **What if the organizer stops playing?** They can hand the job over, but nobody can take it from them. The others would have to start a new street.
+- **What if the organizer stops playing?** They can hand the job over, but nobody can take it from them, even if their account is disabled. The others would have to start a new street.
 - **What if a household stops playing?** Nobody may set its switches for it, so the organizer gives the puzzle up, removes the household and deals again.
-- **What if staff disable an account?** It still lives where it did, and nobody is told. A household with nobody else is still dealt switches that it can't set, and a street that it organizes can't go on. The alternative is to let a neighbor take over.
 - **What if the server's clock is ahead at a reveal?** Once it's corrected, that street has no look until that date has passed, though the page says "tomorrow". Ignoring looks that are dated later would let a clock that's put back buy extra ones.
 - **May two people have the same name?** Yes, so a neighbor can join under another's name, and their messages look alike. The alternative is to show each author's household.
 - **May anyone join the site?** Yes, with a mailed code. Each account can only add so much in a day, but hundreds together could still fill the server. share/joining.stet can make it by invitation.
@@ -25,6 +24,7 @@ The brief is silent on these. Each says what the app does today.
 9. Only a street's organizer and the people who live on it can see anything of it. Someone with an invitation sees the names of the street, its organizer and the household that invited them.
 10. A puzzle is solved when a look shows the target, and in no other way, so a prediction isn't enough. There's no look at a puzzle that's over.
 11. One account can only add so much in a day, and every deal ends, since all streets share the server.
+12. A puzzle is only dealt when every household has someone who can sign in and set its switches. The refusal names each household that doesn't.
 
 ## Who may do what
 - **A visitor** can read how to play, and practice on a pretend street.

@@ -2,6 +2,7 @@
 import calls { Seen }
 import time { Date }
 import server/backend { After, Now, Tx, User }
+import server/members { Members }
 import server/private_rows { Private }
 import ../share/dealing { Noise }
 import ../share/lights { Bulbs, HandSize, House, HouseCount, Look, Shape, Switches, Wiring }
@@ -140,6 +141,7 @@ Deal is backend.Change {
       "Someone has just moved in or out. Check the households, and deal again.",
     )
     houses = HouseCount.of(lots.size) else fail calls.invalid("A puzzle needs two households.")
+    check_can_play(db, tx.members, @street_id, lots)
     access.count_addition(edit db, tx)
     shape = Shape { houses, switches_each: @switches_each }
     tangle = dealing.deal(shape, @noise)
@@ -156,6 +158,17 @@ fn lots_on(db: State, street_id: Str) -> List<Lot> {
 
   households = db.households.all().under(street_id).to_list()
   households.map(((key, household)) => Lot { household_id: key.1, name: household.name })
+}
+
+fn check_can_play(db: State, accounts: Members, street_id: Str, lots: [Lot]) {
+  claim fails == any lot in lots { db.is_locked_out(accounts, street_id, lot.household_id) }
+
+  locked_out = lots.filter(lot => db.is_locked_out(accounts, street_id, lot.household_id))
+  if locked_out.is_empty() { return }
+  names = locked_out.map(lot => Text(lot.name)).join(" or ")
+  fail calls.invalid(
+    "Nobody in {names} can sign in to set switches. Ask an admin to enable an account there, or remove the household."
+  )
 }
 
 // Ends a puzzle unsolved, which shows everyone its wiring.
