@@ -40,6 +40,8 @@ The brief is silent on these. Each says what the app does today.
 - The street's link starts a new household. Only a household's own link lets someone into it, and only the people who live there see that. Either can be replaced, which ends the old one.
 - A household that moves in during a puzzle watches until the next deal.
 - A household that holds switches in the running puzzle can't be removed, and its last person can't move out.
+- Neighbors marks someone whose account is disabled "Can't sign in", for that street alone. They still live where they did.
+- If a household that holds switches is left with nobody who can sign in, Tonight says that it can't set them. They stay as they were, the looks go on, and enabling an account there undoes it all.
 - A household's first person is whoever moved in before the others, even if the server's clock was put back, and they can remove the later ones. Whenever someone leaves a household, its link is replaced. The street's is replaced when a household is removed, or the organizer changes.
 - "Ready" is only a signal, and each look clears it. The organizer needn't wait for it.
 - A reveal is refused if a switch has moved since the organizer saw it, so that the one look isn't spent by surprise.

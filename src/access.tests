@@ -7,7 +7,7 @@ import ./evenings
 import ./fence
 import ./households { housemate, moved_in, street_code }
 import ./main { play }
-import ./people { invited }
+import ./people { disable, invited }
 import ./streets
 import ./puzzles { dealt_street }
 import ./switches { turn }
@@ -113,6 +113,7 @@ fn set_up_street(user: TestClient, name: Str) {
   plan = fence.Plan { puzzle: 2, evening: 2, switches: 2 }
   user.send(Server.fence.propose(id, plan, "{name}'s plan"))
   _ = moved_in(user, id, "late-{name}", "across from {name}")
+  disable("neighbor-{name}")
 }
 
 // This shows the search the calls that take someone's rights away.

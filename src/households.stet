@@ -1,10 +1,11 @@
 // Who lives on a street, and how they move in and out.
 import calls
-import server/backend { Tx, User }
+import server/backend { Request, Tx, User }
+import server/members { Members }
 import ../share/lights { max_houses }
 import ./access { Viewer }
 import ./account
-import ./state { Resident, State }
+import ./state { Resident, State, database }
 
 pub type PlaceName = state.PlaceName
 
@@ -59,6 +60,37 @@ fn neighbors_in(db: State, viewer: Viewer, household_id: Str) -> List<Neighbor> 
     is_me: id == viewer.id,
     may_remove: removable.has(id),
   })
+}
+
+// ## Accounts that are disabled
+
+// `people` has the ids of those who can't sign in. `households` has the names of those that hold
+// switches in the running puzzle, and have nobody who can set them.
+pub data Lockouts { people: List<Text>, households: List<Text> }
+
+// This is apart from `list` because a query that takes `db` can't read the accounts.
+export query lockouts(user: User, request: Request, street_id: Text) -> Lockouts {
+  accounts = database.members()
+  database.read(request, db => lockouts_on(db, accounts, user, street_id))
+}
+
+pub fn lockouts_on(db: State, accounts: Members, user: User, street_id: Str) -> Lockouts {
+  claim succeeds == access.is_on_street(db, user.id, street_id)
+
+  // A street isn't told about anyone else's account.
+  claim if succeeds {
+    every id in result.people { db.residents.row((street_id, id)) is not none }
+  }
+
+  _ = access.viewer(db, user, street_id)
+  residents = db.residents.all().under(street_id).keys().map(key => copy key.1)
+  lots = db.running_puzzle(street_id)?.lots else []
+  Lockouts {
+    people: residents.filter(id => not state.can_sign_in(accounts, id)),
+    households: lots
+      .filter(lot => db.is_locked_out(accounts, street_id, lot.household_id))
+      .map(lot => Text(db.households.get((street_id, lot.household_id))?.name else lot.name)),
+  }
 }
 
 // ## Moving in

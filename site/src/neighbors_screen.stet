@@ -13,8 +13,10 @@ import ./street_settings { HouseholdSettings, OrganizerSettings }
 view NeighborsScreen(id: Text) at "/streets/{id}/neighbors" in Shell {
   live street = await Server.streets.one(id)
   live neighborhood = await Server.households.list(id)
+  live lockouts = await Server.households.lockouts(id)
   live latest = await Server.puzzles.latest(id)
   live running_puzzle = if @latest?.outcome == :running { @latest?.number } else { none }
+  live locked_out = Set.of(@lockouts.people)
   live mine = @neighborhood.households.first_where(household => household.is_mine)
 
   <title>"Neighbors · {@street.name}"</title>
@@ -30,7 +32,12 @@ view NeighborsScreen(id: Text) at "/streets/{id}/neighbors" in Shell {
       if @neighborhood.households.is_empty() { <p class="muted">"Nobody has moved in yet."</p> }
       <ul class="list households">
         for household in @neighborhood.households {
-          <HouseholdRow street={@street} household={household} has_home={@mine is not none}/>
+          <HouseholdRow
+            street={@street}
+            household={household}
+            has_home={@mine is not none}
+            locked_out={@locked_out}
+          />
         }
       </ul>
     </div>
@@ -46,7 +53,7 @@ view NeighborsScreen(id: Text) at "/streets/{id}/neighbors" in Shell {
   </div>
 }
 
-view HouseholdRow(street: Street, household: Household, has_home: Bool) {
+view HouseholdRow(street: Street, household: Household, has_home: Bool, locked_out: Set<Text>) {
   fn hand_over(person: Neighbor) {
     detail = "They'll deal and reveal from now on, and the street gets a new link."
     if not await dialog.confirm(
@@ -88,7 +95,13 @@ view HouseholdRow(street: Street, household: Household, has_home: Bool) {
   <li>
     <div>
       <strong>{household.name}</strong>
-      <small>{household.people.map(person => copy person.name).join(", ")}</small>
+      <small>
+        for place, person in household.people {
+          if place > 0 { ", " }
+          {person.name}
+          if locked_out.has(person.id) { " " <span class="badge warning">"Can't sign in"</span> }
+        }
+      </small>
     </div>
     if household.is_mine { <span class="badge primary">"Yours"</span> }
     if street.is_organizer or household.people.any(person => person.may_remove) {

@@ -51,6 +51,8 @@ test "a street with crowds and a long history is still quick to show" {
   (db, user) = (crowded_street(), backend.fake_user("0"))
   people = households.list(user, db, "elm").households[0].people
   expect people.size == many and people.count(person => person.may_remove) == many - 1
+  no_accounts = saved_state.fake_tx("0", today).members
+  expect households.lockouts_on(db, no_accounts, user, "elm").people.size == 3 * many
   expect puzzles.latest(user, db, today, "elm")?.looks.size == many
   expect fence.recent(user, db, "elm").messages.size == 50
   expect streets.mine(user, db).size == 1

@@ -1,31 +1,24 @@
 // What a street sees and can do once an admin has disabled someone's account.
+import calls
 import test_tabs { css }
-import server/scenarios { becomes_true }
-import ../account { signed_in }
-import ../households { housemate }
+import server/scenarios { becomes_true, wait }
+import ../account { joined, signed_in }
+import ../households { housemate, moved_in }
 import ../main { play }
-import ../people
+import ../people { disable, enable }
 import ../puzzles
+import ../streets
 import ../switches
 import ./helpers { Lane, dealt_lane, gathered_lane }
 
 with scenarios, test_tabs
-
-fn set_disabled(name: Str, is_disabled: Bool) {
-  admin = signed_in("admin")
-  for person in admin.send(Server.people.list()) {
-    if person.name == name {
-      admin.send(Server.people.set_disabled(person.id, is_disabled))
-    }
-  }
-}
 
 test "a deal waits until Ruth is enabled, or her household is removed" {
   is_removed = each(false, true)
   play(() => {
     lane = gathered_lane(3)
     maya = lane.tab(0)
-    set_disabled("Ruth", true)
+    disable("Ruth")
     maya.click("Deal a puzzle")
     maya.click("Deal")
     expect lane.people[0].send(Server.puzzles.latest(lane.id)) is none
@@ -34,7 +27,7 @@ test "a deal waits until Ruth is enabled, or her household is removed" {
     if is_removed {
       lane.people[0].send(Server.households.remove(lane.id, lane.households()[2].id))
     } else {
-      set_disabled("Ruth", false)
+      enable("Ruth")
     }
 
     lane.deal(2)
@@ -48,7 +41,7 @@ test "a deal is refused just when a household has nobody who can sign in, and na
     lane = gathered_lane(3)
     _ = housemate(lane.people[2], lane.id, "Rob")
     for (name, is_out) in [("Tom", is_tom_out), ("Ruth", is_ruth_out), ("Rob", is_rob_out)] {
-      if is_out { set_disabled(name, true) }
+      if is_out { disable(name) }
     }
 
     named = match (is_tom_out, is_ruth_out and is_rob_out) {
@@ -59,5 +52,66 @@ test "a deal is refused just when a household has nobody who can sign in, and na
     }
 
     expect lane.deal(2) fails e and e.message.starts_with("Nobody in {named} can sign in")
+  })
+}
+
+test "Neighbors marks whoever can't sign in, to their street alone" {
+  play(() => {
+    lane = gathered_lane(3)
+    _ = housemate(lane.people[2], lane.id, "Rob")
+    (maya, tom) = (lane.tab(0, screen: "/neighbors"), lane.tab(1, screen: "/neighbors"))
+    disable("Ruth")
+    marked: List<Text> = ["Maya", "Tom", "Ruth Can't sign in, Rob"]
+    for tab in [maya, tom] {
+      expect becomes_true(15s, () => tab.texts(css(".households small")) == marked)
+    }
+
+    for outsider in [joined("mal"), signed_in("admin")] {
+      expect outsider.send(Server.households.lockouts(lane.id)) fails e and e.kind is :not_found
+      own_id = outsider.send(Server.streets.start("Oak Street", "UTC"))
+      expect outsider.send(Server.households.lockouts(own_id)).people.is_empty()
+    }
+
+    enable("Ruth")
+    expect becomes_true(15s, () => tom.texts(css(".households small"))[2] == "Ruth, Rob")
+  })
+}
+
+test "a street is told that Number 9 can't set its switches, which stay as Ruth left them" {
+  play(() => {
+    lane = dealt_lane(3, 2)
+    lane.set(0x100)
+    (maya, tom) = (lane.tab(0), lane.tab(1))
+    disable("Ruth")
+    expect becomes_true(15s, () => tom.count(css(".locked-out")) == 1)
+    expect tom.has_text(css(".locked-out"), "Number 9 can't set its switches")
+    turning_off = Server.switches.set(8, false, lane.id, 1)
+    expect lane.people[0].send(turning_off) fails e and e.kind is :forbidden
+    wait(5s)
+    maya.click("Reveal tonight's lights")
+    maya.click("Light it up")
+    expect lane.puzzle().looks.map(look => look.switches) == [0x100]
+
+    enable("Ruth")
+    expect becomes_true(15s, () => tom.count(css(".locked-out")) == 0)
+    signed_in("Ruth").open_tab("/streets/{lane.id}").click("Switch C1")
+    expect lane.puzzle().switches == 0
+  })
+}
+
+test "the notice is just for a household that holds switches, and has nobody left to set them" {
+  play(() => {
+    lane = dealt_lane(3, 2)
+    rob = housemate(lane.people[2], lane.id, "Rob")
+    _ = moved_in(lane.people[0], lane.id, "Cy", "The Cedars")
+    for name in ["Ruth", "Cy"] { disable(name) }
+    asking = Server.households.lockouts(lane.id)
+    expect lane.people[1].send(asking).households.is_empty()
+
+    _ = rob.send(Server.households.rename(lane.id, calls.Edit.of("Number 9", "Niner")))
+    rob.send(Server.households.move_out(lane.id))
+    expect lane.people[1].send(asking).households == ["Niner"]
+    lane.people[0].send(Server.puzzles.give_up(lane.id, 1))
+    expect lane.people[1].send(asking).households.is_empty()
   })
 }
