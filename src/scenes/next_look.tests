@@ -1,0 +1,64 @@
+// When the page and a refusal say that the next look is. A scene starts at 09:00 UTC on March 1.
+import test_tabs { css }
+import server/scenarios { move_clock, wait }
+import ../evenings { reveal_call }
+import ../households { Elm }
+import ../main { play }
+import ../puzzles { dealt_street }
+
+with scenarios, test_tabs
+
+fn expect_told(elm: Elm, opening: Str) {
+  tab = elm.ann.open_tab("/streets/{elm.id}")
+  expect tab.texts(css("main > header .status")) == ["The next look is on {opening}"]
+  tab.close()
+  expect elm.olive.send(reveal_call(elm)) fails e
+    and e.message == "The street has had its look. The next is on {opening}."
+}
+
+test "after a look at 1 a.m., the next is that same morning" {
+  play(() => {
+    elm = dealt_street()
+    wait(16h)
+    elm.olive.send(reveal_call(elm))
+    wait(2h + 59m)
+    expect_told(elm, "March 2 at 4 a.m., UTC time")
+    wait(1m)
+    elm.olive.send(reveal_call(elm))
+  })
+}
+
+test "the next look is by the street's clocks, on the night that they go forward" {
+  play(() => {
+    elm = dealt_street("America/Chicago")
+    wait(24h * 12 + 17h)  // until 8 p.m. there on March 13
+    elm.olive.send(reveal_call(elm))
+    wait(6h + 59m)  // until 08:59 UTC
+    expect_told(elm, "March 14 at 4 a.m., America/Chicago time")
+    wait(1m)
+    elm.olive.send(reveal_call(elm))
+  })
+}
+
+test "if the clock is put back, the next look still follows the last one" {
+  play(() => {
+    elm = dealt_street()
+    wait(24h * 10)
+    elm.olive.send(reveal_call(elm))
+    move_clock(-24h * 10)
+    expect_told(elm, "March 12 at 4 a.m., UTC time")
+    wait(24h * 10 + 11h)
+    expect_told(elm, "March 12 at 4 a.m., UTC time")
+    wait(8h)
+    elm.olive.send(reveal_call(elm))
+  })
+}
+
+test "the reveal's dialog doesn't say when the next look will be" {
+  play(() => {
+    elm = dealt_street()
+    olive = elm.olive.open_tab("/streets/{elm.id}")
+    olive.click("Reveal tonight's lights")
+    expect olive.texts(css("dialog hgroup p")) == ["It's the street's only look this evening."]
+  })
+}
