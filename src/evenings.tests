@@ -1,9 +1,15 @@
 import tasks
+import server/private_rows { Private }
+import server/saved_state
 import server/scenarios { kill, move_clock, start, wait }
+import ../share/dealing
+import ../share/lights { Shape }
 import ../share/notebook { Notebook }
 import ./households { Elm }
 import ./main { play }
+import ./nights { odd_zones }
 import ./puzzles { deal_call, dealt_street, seen_by }
+import ./state { Lot, Street }
 import ./switches { turn }
 
 with scenarios
@@ -101,6 +107,45 @@ test "putting the clock back doesn't give the street an evening that it missed" 
     move_clock(-24h)
     expect elm.olive.send(reveal_call(elm)) fails e and e.message == had_its_look
   })
+}
+
+// Olive's street, whose first puzzle is running.
+fn saved_street(zone: Str) -> State {
+  shape = Shape { houses: 2, switches_each: 2 }
+  tangle = dealing.from_seed(shape, 1)
+  lots = List.filled_by(2, house => Lot { household_id: "{house}", name: "A house" })
+  var db = State {}
+  db.streets.insert("elm", Street { name: "Elm", organizer_id: "olive", zone, invitation: "in" })
+  db.puzzles.insert(("elm", 1), Puzzle { shape, lots, target: tangle.target() })
+  db.tangles.insert(("elm", 1), Private("elm", tangle))
+  db
+}
+
+fn reveal_at(edit db: State, now: Moment) {
+  var tx = saved_state.fake_tx("olive", now)
+  setup = Setup { puzzle: 1, evening: db.next_evening("elm", 1), switches: 0 }
+  reveal_tonight(backend.fake_user("olive"), edit db, edit tx, "elm", Seen.of(setup))
+}
+
+test "the time that's given is the first moment that a look is allowed" {
+  (zone, put_back) = (odd_zones[each(0..odd_zones.size)], each(0h, 5h, 240h, 9600h))
+  var db = saved_street(zone), looked = time.parse("2027-01-01T00:00:00Z") else panic("not a time")
+
+  // The looks drift through every hour of the day, and go on for a year.
+  for _ in 0..340 {
+    reveal_at(edit db, looked)
+    now = looked - put_back
+    opening = puzzles.latest(backend.fake_user("olive"), db, now, "elm")?.next_look_at
+      else panic("it has just had a look")
+    for early in [now, looked, max(looked, opening - 1h), opening - 1ms] {
+      expect reveal_at(edit db, early) fails calls.CallError(e)
+        and e.message.contains("had its look")
+    }
+
+    var on_time = copy db
+    reveal_at(edit on_time, opening)
+    looked += 26h + 7m
+  }
 }
 
 test "three reveals at once make one look" {

@@ -20,7 +20,7 @@ test "it's still 4 a.m. on the days that the clocks change" {
 }
 
 // These change their clocks at midnight, by half an hour or by two, or are at odd offsets.
-const odd_zones: [Str] = [
+pub const odd_zones: [Str] = [
   "America/Havana", "America/Nuuk", "America/Santiago", "Antarctica/Troll", "Asia/Kathmandu",
   "Australia/Lord_Howe", "Europe/Helsinki", "Pacific/Chatham", "Pacific/Kiritimati",
 ]

@@ -43,12 +43,21 @@ spec fn is_as_saved(sent: Puzzle, db: State, street_id: Str) -> Bool {
     }
 }
 
+// A time is given just when the street has to wait, and it doesn't have to wait past that time.
+spec fn has_true_wait(sent: Puzzle, db: State, street_id: Str, now: Moment) -> Bool {
+  db.streets.row(street_id) is some(street)
+    and (sent.next_look_at is none) != db.has_looked(street_id, nights.evening_at(now, street.zone))
+    and not db.has_looked(street_id, nights.evening_at(sent.next_look_at else now, street.zone))
+}
+
 // Gives the puzzle that was dealt last, even if it's over.
 export query latest(user: User, db: State, now: Now, street_id: Text) -> Puzzle? {
   claim succeeds == access.is_on_street(db, user.id, street_id)
   claim if succeeds and result is some(sent) {
     sent.number == db.latest_puzzle(street_id) and is_as_saved(sent, db, street_id)
   }
+
+  claim if succeeds and result is some(sent) { has_true_wait(sent, db, street_id, now) }
 
   viewer = access.viewer(db, user, street_id)
   number = db.latest_puzzle(street_id)
