@@ -8,7 +8,6 @@ The brief is silent on these. Each says what the app does today.
 - **May it predict part of the street?** Yes, a house at a time. A house that the evenings don't determine exactly gets question marks, and there's a prediction for the street only when every house has one.
 - **What if the organizer stops playing?** They can hand the job over, but nobody can take it from them, even if their account is disabled. The others would have to start a new street.
 - **What if a household stops playing?** Nobody may set its switches for it, so the organizer gives the puzzle up, removes the household and deals again.
-- **What if the server's clock is ahead at a reveal?** Once it's corrected, that street has no look until that date has passed, though the page says "tomorrow". Ignoring looks that are dated later would let a clock that's put back buy extra ones.
 - **May two people have the same name?** Yes, so a neighbor can join under another's name, and their messages look alike. The alternative is to show each author's household.
 - **May anyone join the site?** Yes, with a mailed code. Each account can only add so much in a day, but hundreds together could still fill the server. share/joining.stet can make it by invitation.
 
@@ -25,6 +24,7 @@ The brief is silent on these. Each says what the app does today.
 10. A puzzle is solved when a look shows the target, and in no other way, so a prediction isn't enough. There's no look at a puzzle that's over.
 11. One account can only add so much in a day, and every deal ends, since all streets share the server.
 12. A puzzle is only dealt when every household has someone who can sign in and set its switches. The refusal names each household that doesn't.
+13. The time that's given for the next look is the first moment that a look is allowed.
 
 ## Who may do what
 - **A visitor** can read how to play, and practice on a pretend street.
@@ -45,6 +45,8 @@ The brief is silent on these. Each says what the app does today.
 - A household's first person is whoever moved in before the others, even if the server's clock was put back, and they can remove the later ones. Whenever someone leaves a household, its link is replaced. The street's is replaced when a household is removed, or the organizer changes.
 - "Ready" is only a signal, and each look clears it. The organizer needn't wait for it.
 - A reveal is refused if a switch has moved since the organizer saw it, so that the one look isn't spent by surprise.
+- The page and a refused reveal give the next look's date and hour on the street's clocks, and its year unless that's this one.
+- If the server's clock is put back after a look, the next still waits until that look's evening is over, or a clock could buy extra ones.
 - A street's time zone can't be changed, since that could buy a second look.
 - A plan is only a suggestion, and each household still sets its own switches. The newest one stands until its evening is revealed.
 - What someone sets in the planner stays in that tab, through a reload too, until the next look or deal.

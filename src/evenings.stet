@@ -54,9 +54,10 @@ export mutation reveal_tonight(
   viewer = access.organizer(db, user, street_id)
   number = seen.value.puzzle
   puzzle = puzzles.still_running(db, street_id, number)
-  tonight = nights.evening_at(tx.now, viewer.street.zone)
-  if db.has_looked(street_id, tonight) {
-    fail calls.invalid("The street has had its look this evening. The next is tomorrow.")
+  zone = viewer.street.zone
+  if db.next_look_at(street_id, zone, tx.now) is some(opening) {
+    when = nights.describe_turnover(opening, tx.now, zone)
+    fail calls.invalid("The street has had its look. The next is on {when}.")
   }
 
   seen.check_unchanged(
@@ -67,7 +68,7 @@ export mutation reveal_tonight(
     },
     "The street has changed since you looked. Check the switches, and press again.",
   )
-  record_look(edit db, street_id, number, puzzle, tonight)
+  record_look(edit db, street_id, number, puzzle, nights.evening_at(tx.now, zone))
 }
 
 // This reads the secret wiring, and returns nothing. So the lights only get out as a saved evening,

@@ -14,7 +14,9 @@ import ./switches { turn }
 
 with scenarios
 
-const had_its_look = "The street has had its look this evening. The next is tomorrow."
+fn wait_for(day: Str, zone: Str = "UTC") -> Text {
+  "The street has had its look. The next is on {day} at 4 a.m., {zone} time."
+}
 
 pub fn reveal_call(elm: Elm) -> calls.ExportCall<()> {
   puzzle = seen_by(elm.olive, elm)
@@ -76,11 +78,12 @@ test "there's no second look after a restart, a new deal or midnight, until 4 a.
     elm.olive.send(reveal_call(elm))
     kill()
     start([])
-    expect elm.olive.send(reveal_call(elm)) fails e and e.message == had_its_look
+    too_soon = wait_for("March 2", "Asia/Tokyo")
+    expect elm.olive.send(reveal_call(elm)) fails e and e.message == too_soon
     elm.olive.send(Server.puzzles.give_up(elm.id, 1))
     elm.olive.send(deal_call(elm))
     wait(9h + 50m)
-    expect elm.olive.send(reveal_call(elm)) fails e and e.message == had_its_look
+    expect elm.olive.send(reveal_call(elm)) fails e and e.message == too_soon
     wait(10m)
     elm.olive.send(reveal_call(elm))
     expect seen_by(elm.ann, elm).dates.map(date => "{date}") == ["2027-03-02"]
@@ -95,7 +98,7 @@ test "missed evenings aren't saved up, and an old screen can't spend a new one" 
     wait(72h)
     expect elm.olive.send(first) fails e and e.code == "changed_elsewhere"
     elm.olive.send(reveal_call(elm))
-    expect elm.olive.send(reveal_call(elm)) fails e and e.message == had_its_look
+    expect elm.olive.send(reveal_call(elm)) fails e and e.message == wait_for("March 5")
   })
 }
 
@@ -105,7 +108,7 @@ test "putting the clock back doesn't give the street an evening that it missed" 
     wait(48h)
     elm.olive.send(reveal_call(elm))
     move_clock(-24h)
-    expect elm.olive.send(reveal_call(elm)) fails e and e.message == had_its_look
+    expect elm.olive.send(reveal_call(elm)) fails e and e.message == wait_for("March 4")
   })
 }
 

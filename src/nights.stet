@@ -20,11 +20,21 @@ fn evening_in(place: Zone, now: Moment) -> Date {
   local.date.plus_days(-1) else panic("the clock is past the first day of year 0")
 }
 
-// This steps by quarter hours, since a night when the clocks change is longer or shorter.
-pub fn next_turnover(now: Moment, zone_name: Str) -> Moment {
+// Returns the first moment of the evening after this one. It steps by quarter hours, since a night
+// when the clocks change is longer or shorter.
+pub fn turnover_after(evening: Date, zone_name: Str) -> Moment {
+  claim evening_at(result, zone_name) > evening
+
   place = zone_named(zone_name)
-  tonight = evening_in(place, now)
-  var moment = place.start_of_day(tonight) + 24h
-  while evening_in(place, moment) <= tonight { moment += 15m }
+  var moment = place.start_of_day(evening) + 24h
+  while evening_in(place, moment) <= evening { moment += 15m }
   moment
+}
+
+// Gives "March 2 at 4 a.m., UTC time", with the year unless it's this one.
+pub fn describe_turnover(turnover: Moment, now: Moment, zone_name: Str) -> Text {
+  place = zone_named(zone_name)
+  is_this_year = place.to_local(turnover).date.year == place.to_local(now).date.year
+  day = place.format(if is_this_year { "%B %-d" } else { "%B %-d, %Y" }, turnover)
+  "{day} at {turnover_hour} a.m., {zone_name} time"
 }

@@ -34,6 +34,7 @@ test "all year, each evening follows the last, and is about a day long" {
     if evening_in(place, now) == tonight { continue }
     expect evening_in(place, now) == tonight.plus_days(1)
     if turnovers.last() is some(last) { expect 22h <= now - last <= 26h }
+    expect place.format("%H:%M", now) == "04:00"
     tonight = evening_in(place, now)
     turnovers.push(now)
   }
@@ -48,6 +49,14 @@ test "the next turnover is the coming 4 a.m., even if the clocks change first" {
     ("2027-03-13T18:00:00-06:00", "2027-03-14T04:00:00-05:00"),
     ("2027-11-06T18:00:00-05:00", "2027-11-07T04:00:00-06:00"),
   )
-  expect time.parse(now).map(moment => next_turnover(moment, "America/Chicago"))
-    == time.parse(expected)
+  tonight = evening_at(time.parse(now) else panic("not a time"), "America/Chicago")
+  expect turnover_after(tonight, "America/Chicago") == time.parse(expected)
+}
+
+test "a turnover is given on the street's clocks, with its year unless that's this one" {
+  turnover = time.parse("2028-01-01T04:00:00+13:00") else panic("not a time")
+  expect describe_turnover(turnover, turnover - 3h, "Pacific/Auckland")
+    == "January 1 at 4 a.m., Pacific/Auckland time"
+  expect describe_turnover(turnover, turnover - 5h, "Pacific/Auckland")
+    == "January 1, 2028 at 4 a.m., Pacific/Auckland time"
 }

@@ -14,8 +14,8 @@ pub type Outcome = state.Outcome
 
 pub data ShownHouse { name: Text, is_ready: Bool }
 
-// `dates` has one for each look. `next_look_at` is none if tonight's is still to come, and `wiring`
-// is none until the puzzle is over.
+// `dates` has one for each look. `next_look_at` is none if tonight's is still to come, and
+// `next_look_text` gives it on the street's clocks. `wiring` is none until the puzzle is over.
 pub data Puzzle {
   number: Int,
   outcome: Outcome,
@@ -27,6 +27,7 @@ pub data Puzzle {
   looks: List<Look>,
   dates: List<Date>,
   next_look_at: Moment?,
+  next_look_text: Text?,
   wiring: Wiring?,
 }
 
@@ -80,7 +81,7 @@ export query numbered(user: User, db: State, now: Now, street_id: Text, number: 
 fn shown(db: State, viewer: Viewer, now: Moment, number: Int, puzzle: state.Puzzle) -> Puzzle {
   street_id = viewer.street_id
   evenings = db.evenings_of(street_id, number)
-  has_looked = db.has_looked(street_id, nights.evening_at(now, viewer.street.zone))
+  next_look_at = db.next_look_at(street_id, viewer.street.zone, now)
   Puzzle {
     number,
     outcome: puzzle.outcome,
@@ -94,7 +95,8 @@ fn shown(db: State, viewer: Viewer, now: Moment, number: Int, puzzle: state.Puzz
     switches: db.switches(street_id, number, puzzle),
     looks: evenings.map(((_, look)) => look),
     dates: evenings.map(((date, _)) => date),
-    next_look_at: if has_looked { nights.next_turnover(now, viewer.street.zone) } else { none },
+    next_look_at,
+    next_look_text: next_look_at.map(at => nights.describe_turnover(at, now, viewer.street.zone)),
     wiring: viewer.finished_wiring(db, number),
   }
 }

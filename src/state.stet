@@ -257,12 +257,30 @@ pub fn State.next_evening(self, street_id: Str, number: Int) -> Int {
   @evenings_of(street_id, number).size + 1
 }
 
+// Returns the latest date that has a look, at any puzzle.
+fn State.last_evening(self, street_id: Str) -> Date? {
+  claim if result is some(last) { @evenings.row((street_id, last)) is not none }
+  claim every date: Date {
+    if @evenings.row((street_id, date)) is not none { result is some(last) and date <= last }
+  }
+
+  @evenings.all().under(street_id).reversed().limit(1).keys().first().map(key => key.1)
+}
+
 // A later date counts too, in case the server's clock is put back.
 pub fn State.has_looked(self, street_id: Str, tonight: Date) -> Bool {
   claim result == any date: Date {
     date >= tonight and @evenings.row((street_id, date)) is not none
   }
 
-  @evenings.has((street_id, tonight))
-    or @evenings.all().under(street_id).reversed().limit(1).keys().any(key => key.1 > tonight)
+  @last_evening(street_id) is some(last) and last >= tonight
+}
+
+// Returns when the street's next look opens, or none if it already has.
+pub fn State.next_look_at(self, street_id: Str, zone: Str, now: Moment) -> Moment? {
+  claim (result is not none) == @has_looked(street_id, nights.evening_at(now, zone))
+  claim if result is some(opening) { not @has_looked(street_id, nights.evening_at(opening, zone)) }
+
+  last = try @last_evening(street_id)
+  if last >= nights.evening_at(now, zone) { nights.turnover_after(last, zone) } else { none }
 }

@@ -63,6 +63,7 @@ view PracticeStreet(seed: u64) {
     looks: @looks,
     dates: [],
     next_look_at: none,
+    next_look_text: none,
     wiring: if @is_solved { @tangle.wiring } else { none },
   }
 

@@ -36,7 +36,7 @@ view RevealDialog(street_id: Text, puzzle: Puzzle, on.close) {
     >
       <hgroup>
         <h2>"Reveal evening {@evening}?"</h2>
-        <p>"It's the street's only look until tomorrow."</p>
+        <p>"It's the street's only look this evening."</p>
       </hgroup>
       <SwitchChips shape={puzzle.shape} on={puzzle.switches}/>
       <Verdict

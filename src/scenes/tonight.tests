@@ -69,7 +69,7 @@ test "a page that's left open overnight offers the next look at 4 a.m." {
     wait(18h + 50m)
     olive = elm.olive.open_tab("/streets/{elm.id}")
     wait(9m)
-    expect olive.is_visible("The next look is tomorrow")
+    expect olive.is_visible("The next look is on March 2 at 4 a.m., UTC time")
     wait(2m)
     expect olive.is_visible("Reveal tonight's lights")
   })
