@@ -1,0 +1,68 @@
+#!/bin/sh
+# Plants ways to the secret wiring in a copy of the project, one at a time, and fails unless the
+# gate catches each for the right reason. Run it after changing what guards the wiring.
+project=$(cd "$(dirname "$0")/.." && pwd)
+copy=$(mktemp -d) || exit
+trap 'rm -rf "$copy"' EXIT
+status=0
+
+start_afresh() {
+  (cd "$project" && git ls-files -co --exclude-standard | tar -cf - -T -) | tar -xf - -C "$copy"
+}
+
+# plant FILE LINE: adds its input after LINE, which is an address for sed.
+plant() {
+  cat >"$copy/planted"
+  sed "$2r $copy/planted" "$copy/$1" >"$copy/edited"
+  if cmp -s "$copy/$1" "$copy/edited"; then echo "$1 has no line $2"; exit 1; fi
+  mv "$copy/edited" "$copy/$1"
+}
+
+# expect_caught NAME WORDS: the gate has to fail, with WORDS in what it prints.
+expect_caught() {
+  if (cd "$copy" && stet prove && stet test src/secrecy.tests) >"$copy/log" 2>&1; then
+    echo "MISSED  $1"; status=1
+  elif grep -qF "$2" "$copy/log"; then
+    echo "caught  $1"
+  else
+    echo "FAILED for another reason: $1"; cat "$copy/log"; status=1
+  fi
+  start_afresh
+}
+
+start_afresh
+
+## Calling an export that can reach a wiring
+
+plant src/evenings.stet '$' <<'E'
+export mutation peek(user: User, edit db: State, edit tx: Tx, street_id: Text, seen: Seen<Setup>) {
+  reveal_tonight(user, edit db, edit tx, street_id, seen)
+  fail calls.invalid("{db.evenings_of(street_id, seen.value.puzzle).last()?.1.lit else 0}")
+}
+E
+expect_caught "a mutation reveals, and then refuses with the lights" "/_calls/evenings/peek"
+
+## Refusing a look by its lights
+
+plant src/rules.stet '/proved require kept_is_truthful/' <<'E'
+    is_even = evenings.all_changes(before.evenings, (_, _, latest) => {
+      evening = latest else return true
+      evening.puzzle != 3 or evening.look.lit.count_ones() % 2 == 0
+    })
+    tx.guard_rule("a third puzzle's looks are even", is_even)
+E
+expect_caught "a guard refuses odd lights" "never uses Tx.guard_rule"
+
+## Comparing a saved wiring
+
+plant src/puzzles.stet '$' <<'E'
+pub data Guess { wiring: Wiring, answer: Switches }
+export query is_right(user: User, db: State, street_id: Text, number: Int, guess: Guess) -> Bool {
+  _ = access.viewer(db, user, street_id)
+  tangle = dealing.Tangle { wiring: guess.wiring, answer: guess.answer }
+  db.tangles.get((street_id, number)) == Private(street_id, tangle)
+}
+E
+expect_caught "a query tests a guess" "tangles"
+
+exit $status
