@@ -42,6 +42,22 @@ export mutation peek(user: User, edit db: State, edit tx: Tx, street_id: Text, s
 E
 expect_caught "a mutation reveals, and then refuses with the lights" "/_calls/evenings/peek"
 
+plant src/puzzles.stet '$' <<'E'
+export query pretend(user: User, db: State, now: Now, street_id: Text, number: Int) -> Wiring? {
+  var scratch = copy db
+  _ = scratch.puzzles.update((street_id, number), puzzle => { puzzle.outcome = :given_up })
+  numbered(user, scratch, now, street_id, number).wiring
+}
+E
+expect_caught "a query gives up on a copy, and returns the wiring" "/_calls/puzzles/pretend"
+
+plant src/puzzles.stet '/db.puzzles.put((street_id, number), puzzle)/' <<'E'
+  if number == 3 {
+    fail calls.invalid("{numbered(user, db, Moment.epoch(), street_id, number).wiring else []}")
+  }
+E
+expect_caught "giving up refuses with the wiring" "never uses Viewer.finished_wiring"
+
 ## Refusing a look by its lights
 
 plant src/rules.stet '/proved require kept_is_truthful/' <<'E'

@@ -32,7 +32,8 @@ claim never uses private_rows.read_as except [
 claim never uses access.Viewer.finished_wiring except [puzzles.latest, puzzles.numbered]
 claim never uses evenings.record_look except [evenings.reveal_tonight]
 
-// Nor can another file's export call one of them, and then refuse with what it has learned.
+// Nor can another file's export call one of them, and then refuse with what it has learned. In
+// their own files, secrecy.tests allows no new export, and the others claim not to reach a wiring.
 claim never uses puzzles.latest except [puzzles.add_routes]
 claim never uses puzzles.numbered except [puzzles.add_routes]
 claim never uses evenings.reveal_tonight except [evenings.add_routes]

@@ -110,6 +110,7 @@ export mutation deal(
 ) -> After<Deal, ()> {
   // Anyone can test a guess against the target, so all of the noise is fresh from the system.
   claim succeeds and any Random.bytes(_) returned bytes { result.value.noise == bytes }
+  claim never uses Viewer.finished_wiring
 
   After(Deal { street_id, households, switches_each, noise: Random.bytes(dealing.noise_size) })
 }
@@ -140,6 +141,8 @@ Deal is backend.Change {
       db.added_today(old tx.user_id, old tx.now)
         == (old db).added_today(old tx.user_id, old tx.now) + 1
     }
+
+    claim never uses Viewer.finished_wiring
 
     _ = access.organizer(db, user, @street_id)
     if db.running_puzzle(@street_id) is not none {
@@ -184,6 +187,9 @@ fn check_can_play(db: State, accounts: Members, street_id: Str, lots: [Lot]) {
 
 // Ends a puzzle unsolved, which shows everyone its wiring.
 export mutation give_up(user: User, edit db: State, street_id: Text, number: Int) {
+  // It could otherwise read the wiring and then refuse, which would leave the puzzle running.
+  claim never uses Viewer.finished_wiring
+
   _ = access.organizer(db, user, street_id)
   var puzzle = still_running(db, street_id, number)
   puzzle.outcome = :given_up

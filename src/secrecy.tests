@@ -9,6 +9,20 @@ import ./puzzles { dealt_street, seen_by }
 
 with scenarios
 
+// main.stet has to let off all that these two files export. Another export there could call one
+// that reaches a wiring, on a copy of the street or just before it refuses, and say what it saw. So
+// put a new one in another file, where the compiler keeps it from them.
+test "the two files that can reach a wiring export nothing new" {
+  play(() => {
+    paths = scenarios.served_routes().map(((_, path)) => copy path)
+    trusted = paths.filter(path => path.contains("/evenings/") or path.contains("/puzzles/"))
+    expect trusted.sorted() == [
+      "/_calls/evenings/reveal_tonight", "/_calls/puzzles/deal", "/_calls/puzzles/give_up",
+      "/_calls/puzzles/latest", "/_calls/puzzles/numbered",
+    ]
+  })
+}
+
 // One of these makes the target, so anything that depends on the lights differs among them.
 const every_setting: List<Switches> = List.filled_by(16, n => u64(n % 4 + n / 4 * 16))
 
