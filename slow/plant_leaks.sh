@@ -69,6 +69,44 @@ plant src/rules.stet '/proved require kept_is_truthful/' <<'E'
 E
 expect_caught "a guard refuses odd lights" "never uses Tx.guard_rule"
 
+plant src/rules.stet '/proved require kept_in_order/' <<'E'
+  is_lit = evenings.all_changes(before.evenings, (_, _, latest) => latest?.look.lit != 0b111)
+  kept_lit = tx.keeps_rule("some lights are unlucky", is_lit)
+  proved require kept_lit
+E
+expect_caught "a rule that's meant to be proved refuses some lights" "proved require kept_lit"
+
+plant src/rules.stet '/keeps_jobs = true/' <<'E'
+  fn invariants(before: State, after: State, edit checks: saved_state.Checks) {
+    is_lit = after.evenings.all_new_values(before.evenings, row => row.look.lit, lit => lit != 7)
+    checks.guard_rule("some lights are unlucky", is_lit)
+  }
+E
+expect_caught "an invariant refuses some lights" "never uses Checks.guard_rule"
+
+plant src/rules.stet '/proved require kept_is_truthful/' <<'E'
+    if not evenings.all_changes(before.evenings, (_, _, latest) => latest?.look.lit != 0b111) {
+      tx.rollback()
+    }
+E
+expect_caught "the rules roll back some lights" "is_refused_or_untouched"
+
+plant src/rules.stet '/claim identical(after, old after)/' <<'E'
+    for (key, evening) in after.evenings.all().to_list() {
+      if evening.look.lit == 0b111 { after.evenings.remove(key) }
+    }
+E
+expect_caught "some lights are dropped just before the rules" "identical(after, old after)"
+
+plant src/rules.stet '/proved require kept_is_truthful/' <<'E'
+    is_even = evenings.all_changes(before.evenings, (_, _, latest) => {
+      evening = latest else return true
+      evening.puzzle != 7 or evening.look.lit.count_ones() % 2 == 0
+    })
+    if not is_even { panic("a seventh puzzle's looks are even") }
+E
+expect_caught "the rules panic at odd lights" "no look that's due is refused or panics"
+
 ## Comparing a saved wiring
 
 plant src/puzzles.stet '$' <<'E'

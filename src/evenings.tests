@@ -112,15 +112,23 @@ test "putting the clock back doesn't give the street an evening that it missed" 
   })
 }
 
-// Olive's street, whose first puzzle is running.
-fn saved_street(zone: Str) -> State {
-  shape = Shape { houses: 2, switches_each: 2 }
-  tangle = dealing.from_seed(shape, 1)
-  lots = List.filled_by(2, house => Lot { household_id: "{house}", name: "A house" })
+// Olive's street, whose puzzle of this number is running. Each household's id is its house.
+pub fn saved_street(
+  zone: Str = "UTC",
+  shape: Shape = Shape { houses: 2, switches_each: 2 },
+  seed: u64 = 1,
+  number: Int = 1,
+) -> State {
+  tangle = dealing.from_seed(shape, seed)
+  lots = List.filled_by(shape.houses, house => Lot { household_id: "{house}", name: "A house" })
   var db = State {}
   db.streets.insert("elm", Street { name: "Elm", organizer_id: "olive", zone, invitation: "in" })
-  db.puzzles.insert(("elm", 1), Puzzle { shape, lots, target: tangle.target() })
-  db.tangles.insert(("elm", 1), Private("elm", tangle))
+  for dealt in 1..=number {
+    outcome: state.Outcome = if dealt == number { :running } else { :given_up }
+    db.puzzles.insert(("elm", dealt), Puzzle { shape, lots, target: tangle.target(), outcome })
+    db.tangles.insert(("elm", dealt), Private("elm", tangle))
+  }
+
   db
 }
 
@@ -132,7 +140,8 @@ fn reveal_at(edit db: State, now: Moment) {
 
 test "the time that's given is the first moment that a look is allowed" {
   (zone, put_back) = (odd_zones[each(0..odd_zones.size)], each(0h, 5h, 240h, 9600h))
-  var db = saved_street(zone), looked = time.parse("2027-01-01T00:00:00Z") else panic("not a time")
+  var db = saved_street(zone: zone)
+  var looked = time.parse("2027-01-01T00:00:00Z") else panic("not a time")
 
   // The looks drift through every hour of the day, and go on for a year.
   for _ in 0..340 {

@@ -38,6 +38,12 @@ claim never uses puzzles.latest except [puzzles.add_routes]
 claim never uses puzzles.numbered except [puzzles.add_routes]
 claim never uses evenings.reveal_tonight except [evenings.add_routes]
 
+// A rule that refused a change by its wiring or its lights would give them away. So each rule that
+// can see those is proved, which means that it never refuses anything.
+claim never uses saved_state.Tx.guard_rule except [saved_state.Tx.keeps_rule, state.name_rule]
+claim never uses saved_state.Checks.guard_rule except [saved_state.Checks.keeps_rule]
+claim never uses saved_state.Tx.skip_proof
+
 // This generator's guide says that its output can be used to predict what comes next.
 claim never uses random.new
 

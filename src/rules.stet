@@ -7,7 +7,15 @@ pub State is saved_state.Stored {
   keeps_jobs = true
   staff_role = Role.staff.rank()  // The lowest rank for an export that takes `Staff`.
 
+  // This is here for its claim. It sees a new look before that's saved, so dropping one by its
+  // lights would give the street a free look.
+  fn add_to_change(_before: State, edit after: State, edit tx: saved_state.Tx) {
+    claim identical(after, old after) and identical(tx, old tx)
+  }
+
   fn rules(before: State, after: State, edit tx: saved_state.Tx) {
+    claim is_refused_or_untouched(old tx, tx)
+
     // A new table won't compile until it's listed here.
     State {
       names: _,
@@ -22,6 +30,7 @@ pub State is saved_state.Stored {
       messages: _,
     } = after
 
+    name_rule(before.names, after.names, edit tx)
     people_rules(before, after, edit tx)
     puzzle_rules(before, after, edit tx)
     evening_rules(before, after, edit tx)
@@ -55,14 +64,30 @@ pub State is saved_state.Stored {
   }
 }
 
-fn people_rules(before: State, after: State, edit tx: saved_state.Tx) {
-  State { names, streets, households, residents, messages, .. } = after
+// A rule can do nothing else to a change, such as have it rolled back.
+spec fn is_refused_or_untouched(before: saved_state.Tx, after: saved_state.Tx) -> Bool {
+  after.broken_rule is not none or identical(after, before)
+}
 
-  only_own_name = names.all_changes(before.names, (member_id, _, _) => member_id == tx.user_id)
+// This is the one rule that's guarded and not proved, so it's given nothing but the names.
+pub fn name_rule(
+  before: store.Table<Text, UserName>,
+  after: store.Table<Text, UserName>,
+  edit tx: saved_state.Tx,
+) {
+  claim is_refused_or_untouched(old tx, tx)
+
+  only_own_name = after.all_changes(before, (member_id, _, _) => member_id == tx.user_id)
   tx.guard_rule(
     "only staff can set someone else's name",
     only_own_name or tx.role >= Role.staff.rank(),
   )
+}
+
+fn people_rules(before: State, after: State, edit tx: saved_state.Tx) {
+  claim is_refused_or_untouched(old tx, tx)
+
+  State { streets, households, residents, messages, .. } = after
 
   only_organizer = streets.all_changes(before.streets, (_, previous, street) => {
     (previous else street)?.organizer_id == tx.user_id
@@ -156,6 +181,8 @@ fn State.is_stranded(self, street_id: Str, household_id: Str) -> Bool {
 }
 
 fn puzzle_rules(before: State, after: State, edit tx: saved_state.Tx) {
+  claim is_refused_or_untouched(old tx, tx)
+
   State { streets, households, puzzles, tangles, hands, .. } = after
 
   only_own_switches = hands.all_changes(before.hands, ((street_id, _, household_id), _, hand) => {
@@ -229,6 +256,8 @@ fn puzzle_rules(before: State, after: State, edit tx: saved_state.Tx) {
 }
 
 fn evening_rules(before: State, after: State, edit tx: saved_state.Tx) {
+  claim is_refused_or_untouched(old tx, tx)
+
   State { streets, puzzles, evenings, .. } = after
 
   only_tonight = evenings.all_changes(before.evenings, ((street_id, date), previous, latest) => {
@@ -287,6 +316,8 @@ fn evening_rules(before: State, after: State, edit tx: saved_state.Tx) {
 }
 
 fn size_rules(before: State, after: State, edit tx: saved_state.Tx) {
+  claim is_refused_or_untouched(old tx, tx)
+
   only_own_tally = after.tallies.all_changes(before.tallies, (id, _, _) => id == tx.user_id)
   added = after.added_today(tx.user_id, tx.now)
   counted = added - before.added_today(tx.user_id, tx.now)

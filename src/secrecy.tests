@@ -1,11 +1,14 @@
 // The proofs stop at the exports, and say nothing of a panic. These go through the whole server.
+import server/saved_state
 import server/scenarios { TestClient }
-import ../share/lights { Switches }
-import ./evenings { reveal_call, set_street }
+import ../share/lights { Shape, Switches }
+import ./evenings { reveal_call, saved_street, set_street }
 import ./fence
 import ./households { Elm }
 import ./main { play }
 import ./puzzles { dealt_street, seen_by }
+import ./scenes/helpers { dealt_lane }
+import ./state { Hand }
 
 with scenarios
 
@@ -55,4 +58,49 @@ test "no setting of the switches changes what's sent, until a look at it is save
       elm.ann.send(Server.fence.propose(elm.id, plan, "Is it this one?"))
     }
   })
+}
+
+test "each of a street's puzzles saves a due look, whether it lights an odd or an even number" {
+  play(() => {
+    var lane = dealt_lane(3, 4)
+    for _ in 1..=4 {
+      // One switch flips two or three bulbs, and can't solve the puzzle by itself.
+      lane.look_at([0])
+      for tried, switch in lane.puzzle().shape.all_switches() {
+        lane.look_at([lights.only(switch)])
+        looks = lane.puzzle().looks
+        expect looks.size == tried + 2
+        if looks[tried + 1].lit.count_ones() == 3 { break }
+      }
+
+      expect lane.puzzle().looks.any(look => look.lit.count_ones() % 2 == 1)
+      lane.deal_again()
+      lane.sign_in_again()
+    }
+  })
+}
+
+type PuzzleNumber = Int where 1 <= it <= 12
+
+test "no look that's due is refused or panics" (
+  shape: Shape,
+  seed: u64,
+  number: PuzzleNumber,
+  settings: List<Switches>,
+) {
+  var db = saved_street(shape: shape, seed: seed, number: number)
+  for index, setting in settings {
+    if db.running_puzzle("elm") is none { return }
+    switches = setting & shape.dealt()
+    for house in shape.all_houses() {
+      db.hands.put(("elm", number, "{house}"), Hand { on: switches & lights.switches_at(house) })
+    }
+
+    before = copy db
+    var tx = saved_state.fake_tx("olive", Moment.epoch() + 24h * (index + 1))
+    seen = Seen.of(Setup { puzzle: number, evening: index + 1, switches })
+    evenings.reveal_tonight(backend.fake_user("olive"), edit db, edit tx, "elm", seen)
+    saved_state.run_rules(before, db, edit tx)
+    expect tx.broken_rule is none
+  }
 }
