@@ -7,7 +7,8 @@ trap 'rm -rf "$copy"' EXIT
 status=0
 
 start_afresh() {
-  (cd "$project" && git ls-files -co --exclude-standard | tar -cf - -T -) | tar -xf - -C "$copy"
+  rm -rf "${copy:?}"/*
+  for part in package.stet proofs saved share site src; do cp -R "$project/$part" "$copy"; done
 }
 
 # plant FILE LINE: adds its input after LINE, which is an address for sed.
@@ -117,6 +118,41 @@ export query is_right(user: User, db: State, street_id: Text, number: Int, guess
   db.tangles.get((street_id, number)) == Private(street_id, tangle)
 }
 E
-expect_caught "a query tests a guess" "tangles"
+expect_caught "a query tests a guess at a row" "has no \`get\`"
+
+plant src/streets.stet '$' <<'E'
+export query is_repeat(user: User, db: State, id: Text) -> Bool {
+  _ = access.viewer(db, user, id)
+  db.tangles.rows.get((id, 1)) == db.tangles.rows.get((id, 2))
+}
+E
+expect_caught "a query compares two rows" "private-field"
+
+plant src/streets.stet '$' <<'E'
+export query is_same_answer(user: User, db: State, id: Text, answer: u64) -> Bool {
+  _ = access.viewer(db, user, id)
+  db.tangles.read(id, 1)?.answer == answer
+}
+E
+expect_caught "a query tests a guess at an answer" "never uses private_rows.read_as"
+
+plant src/tangles.stet '$' <<'E'
+pub fn Tangles.is_guessed(self, street_id: Str, wiring: List<u64>, answer: u64) -> Bool {
+  @rows.get((street_id, 1)) == Private(street_id, Tangle { wiring, answer })
+}
+E
+plant src/streets.stet '$' <<'E'
+export query is_right(_user: User, db: State, id: Text, wiring: List<u64>, answer: u64) -> Bool {
+  db.tangles.is_guessed(id, wiring, answer)
+}
+E
+expect_caught "a helper beside the rows tests a guess" "never uses Private.new"
+
+plant src/streets.stet '$' <<'E'
+export query has_none(_user: User, db: State) -> Bool {
+  State {}.tangles.keeps_all(db.tangles, _ => false)
+}
+E
+expect_caught "a query borrows the rules' comparison" "never uses Tangles.keeps_all"
 
 exit $status

@@ -3,7 +3,6 @@
 import calls
 import time
 import server/backend { Tx, User }
-import server/private_rows
 import ../share/lights { Switch, Wiring }
 import ./state { Household, Message, Puzzle, State, Street, Tally }
 
@@ -103,13 +102,12 @@ pub fn Viewer.finished_wiring(self, db: State, number: Int) -> Wiring? {
     db.puzzles.row((@street_id, number)) is some(ended) and ended.outcome is not :running
   claim if result is not none { is_over }
   claim if is_over {
-    identical(result, db.saved_tangle(@street_id, number)?.wiring)
+    identical(result, db.tangles.saved(@street_id, number)?.wiring)
   }
 
   puzzle = try db.puzzles.get((@street_id, number))
   if puzzle.outcome is :running { return none }
-  stored = try db.tangles.get((@street_id, number))
-  stored.read(private_rows.read_as(@street_id))?.wiring
+  db.tangles.read(@street_id, number)?.wiring
 }
 
 // ## Messages

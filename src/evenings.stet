@@ -2,7 +2,6 @@
 import calls { Seen }
 import time
 import server/backend { Tx, User }
-import server/private_rows
 import ../share/lights { Look, Switches }
 import ./access
 import ./nights
@@ -74,8 +73,7 @@ export mutation reveal_tonight(
 // This reads the secret wiring, and returns nothing. So the lights only get out as a saved evening,
 // which the rules allow once a day.
 pub fn record_look(edit db: State, street_id: Str, number: Int, puzzle: Puzzle, date: time.Date) {
-  stored = db.tangles.get((street_id, number)) else panic("each puzzle has a wiring")
-  tangle = stored.read(private_rows.read_as(street_id)) else panic("a wiring is its street's")
+  tangle = db.tangles.read(street_id, number) else panic("each puzzle has a wiring")
   switches = db.switches(street_id, number, puzzle)
   look = Look { switches, lit: lights.lit_by(tangle.wiring, switches) }
   db.evenings.insert((street_id, date), Evening { puzzle: number, look })

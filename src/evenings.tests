@@ -1,5 +1,4 @@
 import tasks
-import server/private_rows { Private }
 import server/saved_state
 import server/scenarios { kill, move_clock, start, wait }
 import ../share/dealing
@@ -126,7 +125,7 @@ pub fn saved_street(
   for dealt in 1..=number {
     outcome: state.Outcome = if dealt == number { :running } else { :given_up }
     db.puzzles.insert(("elm", dealt), Puzzle { shape, lots, target: tangle.target(), outcome })
-    db.tangles.insert(("elm", dealt), Private("elm", tangle))
+    db.tangles.add("elm", dealt, tangle)
   }
 
   db

@@ -20,6 +20,7 @@ import ./puzzles
 import ./routes
 import ./secrecy
 import ./state { database }
+import ./tangles { Tangles }
 
 // Nothing else can look at a saved wiring.
 claim never uses private_rows.read_as except [
@@ -27,6 +28,12 @@ claim never uses private_rows.read_as except [
   evenings.record_look,
   state.State.rules,
 ]
+
+claim never uses private_rows.Private.read_for_index
+
+// Nor can anything else compare one, or make a row to compare it with.
+claim never uses Tangles.keeps_all except [state.State.rules]
+claim never uses private_rows.Private.new except [puzzles.Deal.save]
 
 // So a wiring can only affect these three exports, and secrecy.stet proves what each gives away.
 claim never uses access.Viewer.finished_wiring except [puzzles.latest, puzzles.numbered]

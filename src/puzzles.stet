@@ -3,7 +3,6 @@ import calls { Seen }
 import time { Date }
 import server/backend { After, Now, Tx, User }
 import server/members { Members }
-import server/private_rows { Private }
 import ../share/dealing { Noise }
 import ../share/lights { Bulbs, HandSize, House, HouseCount, Look, Shape, Switches, Wiring }
 import ./access { Viewer }
@@ -124,7 +123,7 @@ Deal is backend.Change {
     // The wiring is the one that the noise gives, and only its target is saved in the open.
     claim if succeeds {
       db.puzzles.row(dealt) is some(puzzle)
-        and db.saved_tangle(dealt.0, dealt.1) == dealing.deal(puzzle.shape, @noise)
+        and db.tangles.saved(dealt.0, dealt.1) == dealing.deal(puzzle.shape, @noise)
         and puzzle.shape.switches_each == @switches_each
         and puzzle.lots == lots_on(old db, @street_id)
     }
@@ -161,7 +160,7 @@ Deal is backend.Change {
     tangle = dealing.deal(shape, @noise)
     key = (@street_id, db.latest_puzzle(@street_id) + 1)
     db.puzzles.insert(key, state.Puzzle { shape, lots, target: tangle.target() })
-    db.tangles.insert(key, Private(@street_id, tangle))
+    db.tangles.add(key.0, key.1, tangle)
   }
 }
 

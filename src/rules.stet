@@ -24,7 +24,7 @@ pub State is saved_state.Stored {
       households: _,
       residents: _,
       puzzles,
-      tangles,
+      tangles: _,
       hands: _,
       evenings,
       messages: _,
@@ -36,12 +36,15 @@ pub State is saved_state.Stored {
     evening_rules(before, after, edit tx)
     size_rules(before, after, edit tx)
 
-    // These two read the secret wiring, which no helper may (main.stet).
+    // These three reach the secret wiring, which no helper may (main.stet).
+    wiring_is_fixed = after.tangles.keeps_all(before.tangles, id => not after.streets.has(id))
+    kept_wiring_is_fixed = tx.keeps_rule("the wiring never changes", wiring_is_fixed)
+    proved require kept_wiring_is_fixed
+
     has_answer = puzzles.all_changes(before.puzzles, (key, previous, latest) => {
       if previous is not none { return true }
       puzzle = latest else return true
-      stored = tangles.get(key) else return false
-      stored.read(private_rows.read_as(key.0)) is some(tangle) and is_fair(puzzle, tangle)
+      after.tangles.read(key.0, key.1) is some(tangle) and is_fair(puzzle, tangle)
     })
 
     kept_has_answer = tx.keeps_rule(
@@ -53,8 +56,7 @@ pub State is saved_state.Stored {
     is_truthful = evenings.all_changes(before.evenings, ((street_id, _), _, latest) => {
       evening = latest else return true
       puzzle = before.puzzles.get((street_id, evening.puzzle)) else return false
-      stored = before.tangles.get((street_id, evening.puzzle)) else return false
-      tangle = stored.read(private_rows.read_as(street_id)) else return false
+      tangle = before.tangles.read(street_id, evening.puzzle) else return false
       evening.look.switches == before.switches(street_id, evening.puzzle, puzzle)
         and evening.look.lit == lights.lit_by(tangle.wiring, evening.look.switches)
     })
@@ -183,7 +185,7 @@ fn State.is_stranded(self, street_id: Str, household_id: Str) -> Bool {
 fn puzzle_rules(before: State, after: State, edit tx: saved_state.Tx) {
   claim is_refused_or_untouched(old tx, tx)
 
-  State { streets, households, puzzles, tangles, hands, .. } = after
+  State { streets, households, puzzles, hands, .. } = after
 
   only_own_switches = hands.all_changes(before.hands, ((street_id, _, household_id), _, hand) => {
     (hand is none and not streets.has(street_id))
@@ -246,13 +248,6 @@ fn puzzle_rules(before: State, after: State, edit tx: saved_state.Tx) {
   kept_has_players =
     tx.keeps_rule("switches are only dealt to a household where someone can sign in", has_players)
   proved require kept_has_players
-
-  wiring_is_fixed = tangles.all_changes(before.tangles, ((street_id, _), previous, tangle) => {
-    previous is none or (tangle is none and not streets.has(street_id))
-  })
-
-  kept_wiring_is_fixed = tx.keeps_rule("the wiring never changes", wiring_is_fixed)
-  proved require kept_wiring_is_fixed
 }
 
 fn evening_rules(before: State, after: State, edit tx: saved_state.Tx) {

@@ -3,7 +3,6 @@
 // happens. None of this is ever run. Any export that main.stet lets reach a wiring needs one here.
 import calls { Seen }
 import server/backend { Now, Tx, User }
-import server/private_rows { Private }
 import ../share/dealing { Tangle }
 import ./evenings { Setup }
 import ./puzzles
@@ -24,7 +23,7 @@ fn Rewiring.is_of_running_puzzle(self, db: State) -> Bool {
 
 fn Rewiring.applied_to(self, db: State) -> State {
   var rewired = copy db
-  rewired.tangles.put((@street_id, @number), Private(@street_id, @tangle))
+  rewired.tangles.replace(@street_id, @number, @tangle)
   rewired
 }
 

@@ -3,13 +3,13 @@ part rules
 
 import time { Date }
 import server/members { Members }
-import server/private_rows { Private }
 import server/saved_state
 import server/store
 import ../share/dealing { Tangle }
 import ../share/lights { Bulbs, House, Look, Shape, Switch, Switches }
 import ./nights
 import ./roles { Role }
+import ./tangles { Tangles }
 
 // A form shows the message that follows each `where`.
 pub type UserName = Text
@@ -112,7 +112,7 @@ pub type State {
 
   // By number, from 1.
   pub puzzles: store.Table<(Text, Int), Puzzle> = store.Table(),
-  pub tangles: store.Table<(Text, Int), Private<Tangle>> = store.Table(),
+  pub tangles: Tangles = tangles.empty(),
 
   // A household that has no row has left its switches off.
   pub hands: store.Table<HandKey, Hand> = store.Table(),
@@ -123,7 +123,7 @@ pub type State {
   pub messages: store.Table<(Text, Text), Message> = store.Table(),  // by id, oldest first
 }
 
-pub State is store.Tables
+pub State is store.Tables { tangles as store.flat }
 
 pub const database = saved_state.Database<State>.new()
 
@@ -198,12 +198,6 @@ pub fn State.latest_puzzle(self, street_id: Str) -> Int { @puzzles.count_under(s
 pub fn State.running_puzzle(self, street_id: Str) -> Puzzle? {
   puzzle = try @puzzles.get((street_id, @latest_puzzle(street_id)))
   if puzzle.outcome is :running { puzzle } else { none }
-}
-
-// This is only for claims, so it isn't a way to the secret.
-pub spec fn State.saved_tangle(self, street_id: Str, number: Int) -> Tangle? {
-  stored = try @tangles.row((street_id, number))
-  stored.read(private_rows.read_as(street_id))
 }
 
 pub fn State.hand(self, key: HandKey) -> Hand { @hands.get(key) else Hand {} }

@@ -29,7 +29,7 @@ fn sample_puzzle() -> Puzzle {
 
 fn force_deal(edit db: State, number: Int, puzzle: Puzzle, tangle: Tangle) {
   db.puzzles.put(("elm", number), puzzle)
-  db.tangles.put(("elm", number), Private("elm", tangle))
+  db.tangles.replace("elm", number, tangle)
 }
 
 fn count_first_addition(edit db: State, user_id: Str) {
@@ -223,9 +223,9 @@ test "only the organizer can deal a puzzle or end it, and nobody can change it o
 }
 
 test "the wiring never changes" {
-  rewired = Private("elm", Tangle { wiring: wired([]), answer: 1 })
-  expect not is_allowed("olive", db => db.tangles.put(("elm", 2), rewired))
-  expect not is_allowed("olive", db => db.tangles.remove(("elm", 2)))
+  rewired = Tangle { wiring: wired([]), answer: 1 }
+  expect not is_allowed("olive", db => db.tangles.replace("elm", 2, rewired))
+  expect not is_allowed("olive", db => db.tangles.remove_street("elm"))
 }
 
 fn may_look(user_id: Str, day: Int, look: Look = true_look) -> Bool {

@@ -101,7 +101,7 @@ spec fn has_trace_of(db: State, id: Str) -> Bool {
     or households.count_in(:under(id)) > 0
     or residents.count_in(:under(id)) > 0
     or puzzles.count_in(:under(id)) > 0
-    or tangles.count_in(:under(id)) > 0
+    or tangles.has_street(id)
     or hands.count_in(:under(id)) > 0
     or evenings.count_in(:under(id)) > 0
     or messages.count_in(:under(id)) > 0
@@ -115,7 +115,7 @@ export mutation delete(user: User, edit db: State, id: Text) {
   _ = db.households.remove_range(:under(id))
   _ = db.residents.remove_range(:under(id))
   _ = db.puzzles.remove_range(:under(id))
-  _ = db.tangles.remove_range(:under(id))
+  db.tangles.remove_street(id)
   _ = db.hands.remove_range(:under(id))
   _ = db.evenings.remove_range(:under(id))
   _ = db.messages.remove_range(:under(id))

@@ -3,7 +3,6 @@
 import calls { Seen }
 import time
 import server/backend { Tx }
-import server/private_rows { Private }
 import server/saved_state
 import ../../share/dealing
 import ../../share/lights { Look, Shape }
@@ -38,7 +37,7 @@ fn crowded_street() -> State {
     sent = Moment.epoch() + 24h * number
     outcome: state.Outcome = if number == many { :running } else { :given_up }
     db.puzzles.insert(("elm", number), Puzzle { shape, lots, target: tangle.target(), outcome })
-    db.tangles.insert(("elm", number), Private("elm", tangle))
+    db.tangles.add("elm", number, tangle)
     db.messages.insert(("elm", "{number}"), Message { author_id: "0", text: "Hello", sent })
     evening = Evening { puzzle: many, look: Look { switches: 0, lit: 0 } }
     db.evenings.insert(("elm", time.date(sent)), evening)
