@@ -8,7 +8,6 @@ The brief is silent on these. Each says what the app does today.
 - **May it predict part of the street?** Yes, a house at a time. A house that the evenings don't determine exactly gets question marks, and there's a prediction for the street only when every house has one.
 - **What if the organizer stops playing?** They can hand the job over, but nobody can take it from them, even if their account is disabled. The others would have to start a new street.
 - **What if a household stops playing?** Nobody may set its switches for it, so the organizer gives the puzzle up, removes the household and deals again.
-- **May two people have the same name?** Yes, so a neighbor can join under another's name, and their messages look alike. The alternative is to show each author's household.
 - **May anyone join the site?** Yes, with a mailed code. Each account can only add so much in a day, but hundreds together could still fill the server. share/joining.stet can make it by invitation.
 
 ## Rules that always hold
@@ -51,6 +50,7 @@ The brief is silent on these. Each says what the app does today.
 - A plan is only a suggestion, and each household still sets its own switches. The newest one stands until its evening is revealed.
 - What someone sets in the planner stays in that tab, through a reload too, until the next look or deal.
 - The planner offers the answer only once past evenings prove it, and only to someone who asks.
+- Names may repeat. So each message, and the standing plan, shows its author's present household beside their name, and marks today's organizer "Organizer". An author who has left the street is marked "Moved out". An organizer who has no household hasn't left it.
 - The street shows its 50 newest messages. A message's author or the organizer can remove it.
 - One account can add 500 messages, plans, streets and puzzles in all each day, counted in UTC. Past that it can still set switches, reveal and remove things.
 - A sign-in lasts 30 days, which a large street's puzzle can outlast.

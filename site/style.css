@@ -44,6 +44,8 @@ header a.row { color: inherit; text-decoration: none }
 .own-switches [aria-pressed=true] { border-color: var(--success); color: var(--success) }
 .off-plan { color: var(--primary-text) }
 .plan { padding-top: 1rem; border-top: 1px solid var(--border) }
+.plan-author { flex-basis: 100%; margin: 0; font-size: 0.875rem }
+.byline { overflow-wrap: anywhere }
 .switchboard { display: flex; flex-wrap: wrap; justify-content: space-around; gap: 1rem 2rem }
 .fence form > div { flex: 1 }
 .fence ul { max-height: 24rem; overflow-y: auto }

@@ -2,23 +2,27 @@
 import calls
 import server/backend { Tx, User }
 import ../share/lights { Switches }
-import ./access
+import ./access { Viewer }
 import ./account
 import ./puzzles
 import ./state { State }
 
 pub type MessageText = state.MessageText
 
+// Who wrote something, as they stand on the street today. Someone who has no household and isn't
+// the organizer has moved out.
+pub data Author { name: Text, household: Text?, is_organizer: Bool }
+
 pub data Message {
   key id: Text,
-  author: Text,
+  author: Author,
   text: Text,
   sent: Moment,
   is_plan: Bool,
   may_remove: Bool,
 }
 
-pub data CurrentPlan { author: Text, switches: Switches }
+pub data CurrentPlan { author: Author, switches: Switches }
 
 // `messages` has the newest first.
 pub data Fence { messages: List<Message>, plan: CurrentPlan? }
@@ -33,24 +37,38 @@ export query recent(user: User, db: State, street_id: Text) -> Fence {
   Fence {
     messages: newest.map(((key, message)) => Message {
       id: key.1,
-      author: account.name_of(db, message.author_id),
+      author: author_of(db, viewer, message),
       text: message.text,
       sent: message.sent,
       is_plan: message.plan is not none,
       may_remove: viewer.may_remove_message(message),
     }),
-    plan: current_plan(db, street_id),
+    plan: current_plan(db, viewer),
+  }
+}
+
+fn author_of(db: State, viewer: Viewer, message: state.Message) -> Author {
+  home = db.household_of(viewer.street_id, message.author_id)
+  Author {
+    name: account.name_of(db, message.author_id),
+    household: if home is some(id) {
+      db.households.get((viewer.street_id, id))?.name
+    } else {
+      none
+    },
+    is_organizer: message.author_id == viewer.street.organizer_id,
   }
 }
 
 // The newest plan stands until the evening that it was made for has been revealed.
-fn current_plan(db: State, street_id: Str) -> CurrentPlan? {
+fn current_plan(db: State, viewer: Viewer) -> CurrentPlan? {
+  street_id = viewer.street_id
   number = db.latest_puzzle(street_id)
   for row in db.messages.all().under(street_id).reversed() {
     message = row.value()
     plan = message.plan else continue
     if plan.puzzle != number or plan.evening != db.next_evening(street_id, number) { return none }
-    return CurrentPlan { author: account.name_of(db, message.author_id), switches: plan.switches }
+    return CurrentPlan { author: author_of(db, viewer, message), switches: plan.switches }
   }
 
   none

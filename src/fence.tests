@@ -35,7 +35,8 @@ test "the newest plan stands, however much is said after it, and moves no switch
     elm.bo.send(proposal(elm, 0x12))
     for number in 1..=51 { elm.ann.send(Server.fence.say(elm.id, "Message {number}")) }
     fence = elm.olive.send(Server.fence.recent(elm.id))
-    expect fence.plan == CurrentPlan { author: "bo", switches: 0x12 }
+    bo = Author { name: "bo", household: "The Birches", is_organizer: false }
+    expect fence.plan == CurrentPlan { author: bo, switches: 0x12 }
     expect fence.messages.size == 50 and fence.messages[0].text == "Message 51"
     expect seen_by(elm.ann, elm).switches == 0
   })

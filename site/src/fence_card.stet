@@ -3,6 +3,7 @@ import avatar { Avatar }
 import icons { Icon }
 import widgets/relative_time { RelativeTime }
 import ../../src/fence { Message }
+import ./byline { Byline }
 
 pub view FenceCard(street_id: Text, messages: List<Message>) {
   <div class="card stack fence">
@@ -37,11 +38,12 @@ pub view FenceCard(street_id: Text, messages: List<Message>) {
 
 view MessageRow(street_id: Text, message: Message) {
   <li>
-    <Avatar name={message.author}/>
+    <Avatar name={message.author.name}/>
     <div>
       <p class="said">{message.text}</p>
       <small>
-        "{message.author} · "
+        <Byline author={message.author}/>
+        " · "
         if message.is_plan { "proposed a plan · " }
         <RelativeTime at={message.sent} is_past={true}/>
       </small>

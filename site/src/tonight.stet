@@ -8,6 +8,7 @@ import ../../src/puzzles { Puzzle }
 import ../../src/streets { Street }
 import ../../src/switches
 import ./bulbs { SwitchChips }
+import ./byline { Byline }
 import ./forecast { Forecast }
 import ./switch_plates { SwitchPlate }
 import ./words
@@ -23,6 +24,9 @@ pub view Tonight(street: Street, puzzle: Puzzle, plan: CurrentPlan?) {
       <p class="alert">
         "You moved in after this puzzle was dealt. You'll get switches in the next one, and can help with the thinking now."
       </p>
+    }
+    if puzzle.my_house is none and plan is some(proposed) {
+      <div class="card"><PlanAuthor plan={proposed}/></div>
     }
     <Forecast notebook={@notebook} on={@on} target={puzzle.target}/>
   </div>
@@ -88,14 +92,19 @@ view OwnPartOfPlan(street_id: Text, puzzle: Puzzle, house: House, on: Switches, 
   }
 
   <div class="row plan" role="status">
+    <PlanAuthor plan={plan}/>
     if @to_move.is_empty() {
-      <p class="success">"Your switches follow {plan.author}'s plan."</p>
+      <p class="success">"Your switches follow {plan.author.name}'s plan."</p>
     } else {
       moves = @to_move.map(switch => words.switch_position(switch, plan.switches))
-      <p>"{plan.author}'s plan has {locale.list(moves)}."</p>
+      <p>"{plan.author.name}'s plan has {locale.list(moves)}."</p>
       <button class="end" on.click={follow()}>"Follow the plan"</button>
     }
   </div>
+}
+
+view PlanAuthor(plan: CurrentPlan) {
+  <p class="plan-author muted">"The plan is by " <Byline author={plan.author}/></p>
 }
 
 pub view EveryonesSwitches(puzzle: Puzzle, plan: CurrentPlan?) {

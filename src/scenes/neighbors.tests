@@ -110,7 +110,7 @@ test "neighbors see each other's messages, newest first, and can take back their
     }
 
     expect becomes_true(15s, () => ann.texts(css(".said")) == ["We'll be there", "Cocoa at six?"])
-    expect ann.texts(css(".fence small")) == ["bo · now", "ann · now"]
+    expect ann.texts(css(".fence small")) == ["bo · The Birches · now", "ann · The Ashes · now"]
     expect not ann.is_visible("Remove “We'll be there”")
     ann.click("Remove “Cocoa at six?”")
     expect ann.texts(css(".said")) == ["We'll be there"]

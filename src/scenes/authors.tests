@@ -1,0 +1,55 @@
+// Telling who wrote a message or a plan, through the page.
+import calls { Edit }
+import test_tabs { css }
+import server/scenarios { becomes_true }
+import ../account { joined_as }
+import ../fence { Plan }
+import ../households { elm_street, street_code }
+import ../main { play }
+import ../streets
+import ./helpers { dealt_lane }
+
+with scenarios, test_tabs
+
+test "two neighbors who are both called Maya can be told apart, until one moves out" {
+  play(() => {
+    lane = dealt_lane(3, 2)
+    (first, second) = (copy lane.people[0], joined_as("Maya", "other-maya"))
+    _ = second.send(Server.households.move_in(street_code(first, lane.id), "Corner House"))
+    first.send(Server.fence.say(lane.id, "Reveal at six"))
+    second.send(Server.fence.say(lane.id, "Reveal at seven"))
+    tom = lane.tab(1)
+    expect tom.texts(css(".fence .byline"))
+      == ["Maya · Corner House", "Maya · The Okafors Organizer"]
+
+    // She has no switches, and still sees whose plan stands.
+    second.send(Server.fence.propose(lane.id, Plan { puzzle: 1, evening: 1, switches: 1 }, "A1"))
+    for tab in [tom, second.open_tab("/streets/{lane.id}")] {
+      expect becomes_true(
+        15s,
+        () => tab.texts(css(".plan-author .byline")) == ["Maya · Corner House"],
+      )
+    }
+
+    second.send(Server.households.move_out(lane.id))
+    expect becomes_true(15s, () => tom.texts(css(".plan-author .byline")) == ["Maya Moved out"])
+    expect tom.texts(css(".fence .byline"))
+      == ["Maya Moved out", "Maya Moved out", "Maya · The Okafors Organizer"]
+  })
+}
+
+test "an old message has today's organizer, and its author's household as it's now called" {
+  play(() => {
+    elm = elm_street()
+    for person in [elm.ann, elm.olive] { person.send(Server.fence.say(elm.id, "Hello")) }
+    bo = elm.bo.open_tab("/streets/{elm.id}")
+    expect bo.texts(css(".byline")) == ["olive Organizer", "ann · The Ashes"]
+
+    _ = elm.ann.send(Server.households.rename(elm.id, Edit.of("The Ashes", "Ash Cottage")))
+    elm.olive.send(Server.streets.hand_over(elm.id, elm.households()[0].people[0].id))
+    expect becomes_true(
+      15s,
+      () => bo.texts(css(".byline")) == ["olive Moved out", "ann · Ash Cottage Organizer"],
+    )
+  })
+}
