@@ -55,16 +55,18 @@ header a.row { color: inherit; text-decoration: none }
 .ending.solved { border-color: var(--primary); background: linear-gradient(100deg, #f5b94233, #f5b94200) var(--card) }
 
 /* The notebook */
-.evenings .strip, .wires .strip, .target-line .strip { --bulb: 0.7rem }
+.evenings .strip, .wires .strip { --bulb: 0.7rem }
 
 @media (width >= 900px) {
   :is(.evenings, .wires) td { padding-block: 0.55rem }
   :is(.evenings, .wires) td:has(.strip) { width: 38rem }
+  .target-line { --row-background: var(--card) }
 }
 
 /* A strip of bulbs gets a line of its own on a phone's card. */
 @media (width < 900px) {
   :is(.evenings, .wires) td:has(.strip) { flex-basis: 100%; order: 9 }
+  .target-line td::before { content: none }
   .stats { grid-template-columns: repeat(3, 1fr); gap: 0.75rem }
 }
 

@@ -14,6 +14,12 @@ const page_size = 50
 data EveningRow { number: Int, title: Text, matches: Int }
 EveningRow is fields.Fields
 
+const target_row = data_table.Row {
+  id: "Target",
+  label: "Target",
+  record: EveningRow { number: 0, title: "Target", matches: 0 },
+}
+
 view EveningsTable(puzzle: Puzzle) {
   var query = data_table.Query { page_size }
   live columns = [
@@ -36,28 +42,46 @@ view EveningsTable(puzzle: Puzzle) {
     on.query: @query = value,
   )
 
-  <data_table.Table
-    table={@table}
-    label="Past evenings"
-    empty="Nothing has been revealed yet."
-    class="evenings"
-  >
-    view cell(row, field) {
-      look = puzzle.looks.get(row.number - 1) else return
-      match field {
-        "title" => {
-          <strong>{row.title}</strong>
-          if puzzle.dates.get(row.number - 1) is some(date) {
-            <small class="muted">" {locale.date(date, :month_and_day)}"</small>
+  <data_table.Table table={@table} label="Past evenings" class="evenings">
+    view body() {
+      // This is a row of the table, so that its bulbs line up with theirs however it's sorted.
+      <data_table.TableRow table={@table} index={0} row={target_row} class="target-line">
+        view cell(_target, field) {
+          if field == "title" { <strong>"Target"</strong> }
+          if field == "lights" {
+            <Strip shape={puzzle.shape} lit={puzzle.target} label="Target"/>
           }
         }
-        "switches" => <SwitchChips shape={puzzle.shape} on={look.switches}/>
-        "lights" => <Strip shape={puzzle.shape} lit={look.lit} label={row.title}/>
-        else => <span class="score">"{row.matches}"</span>
+      </data_table.TableRow>
+      if @rows.is_empty() {
+        <data_table.NoRows table={@table} empty="Nothing has been revealed yet."/>
+      }
+      for index, row in @table.page key row.id {
+        <data_table.TableRow table={@table} index={index} row={row}>
+          view cell(evening, field) {
+            <EveningCell puzzle={puzzle} row={evening} field={field}/>
+          }
+        </data_table.TableRow>
       }
     }
   </data_table.Table>
   if @rows.size > page_size { <data_table.Footer table={@table}/> }
+}
+
+view EveningCell(puzzle: Puzzle, row: EveningRow, field: Str) {
+  look = puzzle.looks.get(row.number - 1) else return
+
+  match field {
+    "title" => {
+      <strong>{row.title}</strong>
+      if puzzle.dates.get(row.number - 1) is some(date) {
+        <small class="muted">" {locale.date(date, :month_and_day)}"</small>
+      }
+    }
+    "switches" => <SwitchChips shape={puzzle.shape} on={look.switches}/>
+    "lights" => <Strip shape={puzzle.shape} lit={look.lit} label={row.title}/>
+    else => <span class="score">"{row.matches}"</span>
+  }
 }
 
 // One switch, or several that have only been seen to act together.
@@ -124,16 +148,7 @@ pub view NotebookPages(puzzle: Puzzle) {
     <div><dt>"Wiring untangled"</dt><dd>"{@notebook.percent_untangled()}%"</dd></div>
   </dl>
   <section>
-    <header>
-      <h2>"Past evenings"</h2>
-      <p class="row target-line">
-        <span class="muted">"Target"</span> <Strip
-          shape={puzzle.shape}
-          lit={puzzle.target}
-          label="Target"
-        />
-      </p>
-    </header>
+    <h2>"Past evenings"</h2>
     <EveningsTable puzzle={puzzle}/>
   </section>
   <section class="singles">
