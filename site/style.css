@@ -54,6 +54,26 @@ header a.row { color: inherit; text-decoration: none }
 .ending h2 { font: 700 1.4rem var(--font-heading) }
 .ending.solved { border-color: var(--primary); background: linear-gradient(100deg, #f5b94233, #f5b94200) var(--card) }
 
+/* On a phone, the planner's forecast and verdict stay in view below the switches, where a longer
+   verdict can't move one. They sit on the nav, which is all of the bars but the one on top. */
+.outlook .strip { display: none }
+
+@media screen and (width < 900px), screen and (height < 500px) {
+  .outlook {
+    position: sticky;
+    bottom: calc(var(--look-bars) - 3.25rem);
+    display: grid;
+    gap: 0.5rem;
+    padding-block: 0.6rem;
+    border-top: 1px solid var(--border);
+    background: var(--card);
+    font-size: 0.875rem;
+  }
+
+  .outlook .strip { display: grid; grid-template-columns: repeat(auto-fill, minmax(4.6rem, 1fr)); gap: 0.25rem }
+  .planner :is(input, button) { scroll-margin-bottom: min(16rem, 50dvh) }
+}
+
 /* The notebook */
 .evenings .strip, .wires .strip { --bulb: 0.7rem }
 

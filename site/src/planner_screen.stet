@@ -6,6 +6,7 @@ import ../../share/lights { Switches }
 import ../../share/notebook { Notebook }
 import ../../src/fence { MessageText, Plan }
 import ../../src/puzzles { Puzzle }
+import ./bulbs { Strip }
 import ./forecast { Verdict }
 import ./layout { Field, Shell }
 import ./scene { Scene }
@@ -70,14 +71,17 @@ view Planner(street_id: Text, puzzle: Puzzle) {
     <h2>"The notebook's forecast"</h2>
     <p>"A question mark means that past evenings don't say"</p>
   </Scene>
-  <div class="card stack">
+  <div class="card stack planner">
     <Switchboard
       notebook={@notebook}
       target={puzzle.target}
       switches={@draft}
       on.set={set_draft(value)}
     />
-    <Verdict notebook={@notebook} on={@draft} target={puzzle.target}/>
+    <div class="outlook">
+      <Strip shape={puzzle.shape} lit={@finding.lit} known={@finding.known} label="Forecast"/>
+      <Verdict notebook={@notebook} on={@draft} target={puzzle.target}/>
+    </div>
   </div>
   <form class="card row inline-form" on.submit={await propose(form)}>
     <Field

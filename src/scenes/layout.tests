@@ -2,7 +2,7 @@
 import test_tabs { BrowserTab, css }
 import server/scenarios
 import ../main { play }
-import ./helpers { dealt_lane }
+import ./helpers { dealt_lane, drawn }
 
 with scenarios, test_tabs
 
@@ -25,5 +25,30 @@ test "the target's bulbs are right above each evening's, at any width and in any
       expect bulb_columns(tab, "Evening 1") == target and bulb_columns(tab, "Evening 2") == target
       expect tab.texts(css(".evenings strong"))[0] == "Target"
     }
+  })
+}
+
+test "on a phone, the verdict and the forecast are in view while any switch is pressed" {
+  set_time_limit(2m)
+  (width, height) = each((390, 844), (320, 568), (844, 390))
+  play(() => {
+    lane = dealt_lane(12, 4)
+    lane.look_at([0x1])
+    tab = lane.tab(1, screen: "/planner")
+    tab.resize(width, height)
+    expect drawn(tab, ".outlook .bulbs") == lane.puzzle().looks[0].lit
+    for place, letter in "ABCDEFGHIJKL".chars.list() {
+      switch = "Switch {letter}{place % 4 + 1}"
+      tab.click(switch)
+      outlook = tab.bounding_box(css(".outlook"))
+      expect outlook.y >= 0.0 and outlook.y + outlook.height <= F64(height) + 0.5
+      expect outlook.height < F64(height) * 0.4
+      for other in [css(".brand"), css("nav a", text: "Tonight"), switch] {
+        expect not outlook.overlaps(tab.bounding_box(other))
+      }
+    }
+
+    expect tab.has_text(css(".outlook .verdict"), "No prediction yet.")
+    expect drawn(tab, ".outlook .bulbs", state: "unknown") == (u64(1) << 60) - 1
   })
 }
