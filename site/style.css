@@ -24,6 +24,9 @@
 .columns.top { align-items: start }
 header a.row { color: inherit; text-decoration: none }
 
+/* The look pushes a header's last item to the end, and a visitor's has only the logo. */
+.shell > header > .brand { margin-inline-start: 0 }
+
 /* Streets and households */
 .street-card { display: grid; gap: 0.75rem; color: inherit; text-decoration: none }
 .street-card > * { margin: 0 }

@@ -1,5 +1,5 @@
 // Where things are on the screen. These run in Chromium.
-import test_tabs { BrowserTab, css }
+import test_tabs { BrowserTab, css, open_tab }
 import server/scenarios
 import ../main { play }
 import ./helpers { dealt_lane, drawn }
@@ -50,5 +50,15 @@ test "on a phone, the verdict and the forecast are in view while any switch is p
 
     expect tab.has_text(css(".outlook .verdict"), "No prediction yet.")
     expect drawn(tab, ".outlook .bulbs", state: "unknown") == (u64(1) << 60) - 1
+  })
+}
+
+test "a visitor's logo is where a neighbor's is" {
+  play(() => {
+    tabs = [open_tab("/practice", browser: "visitor"), dealt_lane(2, 2).tab(0)]
+    for width in [1280, 390] {
+      for tab in tabs { tab.resize(width, 800) }
+      expect tabs[0].bounding_box(css(".brand")).x == tabs[1].bounding_box(css(".brand")).x
+    }
   })
 }
