@@ -42,7 +42,7 @@ view EveningsTable(puzzle: Puzzle) {
     on.query: @query = value,
   )
 
-  <data_table.Table table={@table} label="Past evenings" class="evenings">
+  <data_table.Table table={@table} label="Past evenings" empty="Nothing has been revealed yet." class="evenings">
     view body() {
       // This is a row of the table, so that its bulbs line up with theirs however it's sorted.
       <data_table.TableRow table={@table} index={0} row={target_row} class="target-line">
@@ -53,9 +53,6 @@ view EveningsTable(puzzle: Puzzle) {
           }
         }
       </data_table.TableRow>
-      if @rows.is_empty() {
-        <data_table.NoRows table={@table} empty="Nothing has been revealed yet."/>
-      }
       for index, row in @table.page key row.id {
         <data_table.TableRow table={@table} index={index} row={row}>
           view cell(evening, field) {

@@ -57,6 +57,7 @@ test "a new puzzle's notebook is empty, and the last one's has its true wiring" 
 
     maya.click("Notebook")
     expect maya.is_visible("Nothing has been revealed yet.")
+    expect not maya.is_visible("Nothing here yet")
     expect maya.texts(css(".stats dd")) == ["0", "0 of 4", "0%"]
     maya.click("Puzzle 1")
     expect ["A1", "A2", "B1", "B2"].map(name => strip(maya, name))
