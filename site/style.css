@@ -48,7 +48,6 @@ header a.row { color: inherit; text-decoration: none }
 .off-plan { color: var(--primary-text) }
 .plan { padding-top: 1rem; border-top: 1px solid var(--border) }
 .plan-author { flex-basis: 100%; margin: 0; font-size: 0.875rem }
-.byline { overflow-wrap: anywhere }
 .switchboard { display: flex; flex-wrap: wrap; justify-content: space-around; gap: 1rem 2rem }
 .fence form > div { flex: 1 }
 .fence ul { max-height: 24rem; overflow-y: auto }
@@ -56,6 +55,9 @@ header a.row { color: inherit; text-decoration: none }
 .said { overflow-wrap: anywhere }
 .ending h2 { font: 700 1.4rem var(--font-heading) }
 .ending.solved { border-color: var(--primary); background: linear-gradient(100deg, #f5b94233, #f5b94200) var(--card) }
+
+/* The look keeps these to one line, where a long name would hide what follows it. */
+:is(.fence, .households) small, .next-look, .plan-author { white-space: normal; overflow-wrap: anywhere }
 
 /* On a phone, the planner's forecast and verdict stay in view below the switches, where a longer
    verdict can't move one. They sit on the nav, which is all of the bars but the one on top. */

@@ -72,7 +72,7 @@ view NextLook(street: Street, puzzle: Puzzle) {
   }
 
   if puzzle.next_look_text is some(when) {
-    <p class="status">"The next look is on {when}"</p>
+    <p class="status next-look">"The next look is on {when}"</p>
   } else if street.is_organizer {
     <RevealButton street_id={street.id} puzzle={puzzle}/>
   } else {

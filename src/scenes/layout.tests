@@ -1,7 +1,13 @@
 // Where things are on the screen. These run in Chromium.
 import test_tabs { BrowserTab, css, open_tab }
 import server/scenarios
+import ../account { joined_as }
+import ../evenings { reveal_call }
+import ../fence
+import ../households { house_code }
 import ../main { play }
+import ../people { disable }
+import ../puzzles { dealt_street }
 import ./helpers { dealt_lane, drawn }
 
 with scenarios, test_tabs
@@ -61,4 +67,26 @@ test "a visitor's logo is where a neighbor's is" {
       expect tabs[0].bounding_box(css(".brand")).x == tabs[1].bounding_box(css(".brand")).x
     }
   })
+}
+
+test "on a phone, a long name doesn't push a household, a mark or the next look out of view" {
+  play(() => {
+    elm = dealt_street("America/Argentina/Buenos_Aires")
+    elm.olive.send(reveal_call(elm))
+    wordy = joined_as("W".repeat(100), "wordy")
+    _ = wordy.send(Server.households.join(house_code(elm.ann, elm.id)))
+    wordy.send(Server.fence.say(elm.id, "Hello"))
+    disable("wordy")
+    tab = elm.bo.open_tab("/streets/{elm.id}")
+    tab.resize(390, 844)
+    expect_in_width(tab, css("main > header .status"))
+    expect_in_width(tab, css(".byline bdi", text: "The Ashes"))
+    tab.click("Neighbors")
+    expect_in_width(tab, css(".households .warning"))
+  })
+}
+
+fn expect_in_width(tab: BrowserTab, target: Str) {
+  box = tab.bounding_box(target)
+  expect box.x + box.width <= 390.0
 }
