@@ -1,5 +1,6 @@
 // What a street sees and can do once an admin has disabled someone's account.
-import calls
+import calls { Edit, Seen }
+import tasks
 import test_tabs { css }
 import server/scenarios { becomes_true, wait }
 import ../account { joined, signed_in }
@@ -52,6 +53,24 @@ test "a deal is refused just when a household has nobody who can sign in, and na
     }
 
     expect lane.deal(2) fails e and e.message.starts_with("Nobody in {named} can sign in")
+  })
+}
+
+test "a deal that races a disabling is either refused whole, or the street is told" {
+  play(() => {
+    (lane, admin) = (gathered_lane(3), signed_in("admin"))
+    (maya, homes) = (copy lane.people[0], lane.households())
+    dealing = Server.puzzles.deal(lane.id, Seen.of(homes.map(it => copy it.id)), 2)
+    disabling = Server.people.set_disabled(homes[2].people[0].id, true)
+    simulate(only: [], () => {
+      replies = tasks.map_index(2, turn => {
+        if turn == 0 { maya.post_call(dealing) } else { admin.post_call(disabling) }
+      })
+
+      is_dealt = maya.send(Server.puzzles.latest(lane.id)) is not none
+      expect replies.map(reply => Int(reply.status())) == [if is_dealt { 200 } else { 400 }, 200]
+      expect maya.send(Server.households.lockouts(lane.id)).households.has("Number 9") == is_dealt
+    })
   })
 }
 
@@ -108,7 +127,7 @@ test "the notice is just for a household that holds switches, and has nobody lef
     asking = Server.households.lockouts(lane.id)
     expect lane.people[1].send(asking).households.is_empty()
 
-    _ = rob.send(Server.households.rename(lane.id, calls.Edit.of("Number 9", "Niner")))
+    _ = rob.send(Server.households.rename(lane.id, Edit.of("Number 9", "Niner")))
     rob.send(Server.households.move_out(lane.id))
     expect lane.people[1].send(asking).households == ["Niner"]
     lane.people[0].send(Server.puzzles.give_up(lane.id, 1))
