@@ -3,12 +3,8 @@
 ## Open questions
 The brief is silent on these. Each says what the app does today.
 
-- **When is "an evening"?** It's a calendar day in the street's time zone that turns over at 4 a.m., so a look at 11:59 p.m. and one at 12:01 a.m. are the same evening. The organizer chooses the hour, and isn't made to wait for dusk.
-- **What may the notebook take for granted?** Only two things: the street is dark when every switch is off, and no switch flips a bulb on its own house. It doesn't reason from how the app tends to deal, or from the fact that the target can be made.
-- **May it predict part of the street?** Yes, a house at a time. A house that the evenings don't determine exactly gets question marks, and there's a prediction for the street only when every house has one.
-- **What if the organizer stops playing?** They can hand the job over, but nobody can take it from them, even if their account is disabled. The others would have to start a new street.
+- **What if the organizer stops playing?** They can hand the job over, but nobody can take it from them. The others would have to start a new street. That's also so if the organizer's account is disabled, or they hand over to someone whose account is. An organizer with no household isn't listed in Neighbors, so has no mark there.
 - **What if a household stops playing?** Nobody may set its switches for it, so the organizer gives the puzzle up, removes the household and deals again.
-- **May anyone join the site?** Yes, with a mailed code. Each account can only add so much in a day, but hundreds together could still fill the server. share/joining.stet can make it by invitation.
 
 ## Rules that always hold
 1. The target can always be made with the switches that were dealt. Each house is a different household's, and they can set every switch of it.
@@ -34,6 +30,10 @@ The brief is silent on these. Each says what the app does today.
 - **The site's admins and staff** manage accounts, and have no rights on any street.
 
 ## Other rules
+- An evening is a calendar day in the street's time zone that turns over at 4 a.m., so a look at 11:59 p.m. and one at 12:01 a.m. are the same evening. The organizer chooses the hour, and isn't made to wait for dusk.
+- The notebook takes only two things for granted: the street is dark when every switch is off, and no switch flips a bulb on its own house. It doesn't reason from how the app tends to deal, or from the fact that the target can be made.
+- It forecasts a house at a time. A house that the evenings don't determine exactly gets question marks, and there's a prediction for the street only when every house has one.
+- Anyone may join the site, with a mailed code. Nothing limits what many accounts add together.
 - A street has up to 12 households, and needs two for a puzzle. Each house has five bulbs, and every household gets the same number of switches, from two to four.
 - Each switch flips two or three bulbs. Just one setting makes the target, and it has a switch on in every household.
 - The street's link starts a new household. Only a household's own link lets someone into it, and only the people who live there see that. Either can be replaced, which ends the old one.
@@ -49,6 +49,8 @@ The brief is silent on these. Each says what the app does today.
 - A street's time zone can't be changed, since that could buy a second look.
 - A plan is only a suggestion, and each household still sets its own switches. The newest one stands until its evening is revealed.
 - What someone sets in the planner stays in that tab, through a reload too, until the next look or deal.
+- On a phone, the planner keeps its verdict and a compact forecast in view below the switches.
+- Past evenings has the target as its first row, however it's sorted.
 - The planner offers the answer only once past evenings prove it, and only to someone who asks.
 - Names may repeat. So each message, and the standing plan, shows its author's present household beside their name, and marks today's organizer "Organizer". An author who has left the street is marked "Moved out". An organizer who has no household hasn't left it.
 - The street shows its 50 newest messages. A message's author or the organizer can remove it.
