@@ -11,6 +11,7 @@ Create an account, with the code that `stet run` prints in place of a mail. Then
 ## What's proved
 The server checks these on every change, and it's proved that no mutation breaks them (src/rules.stet). They cover this code's changes, and rows that another release saved aren't checked again.
 - **The target can be made.** It's what some of the dealt switches light, and those are just the ones in the households' hands. Each house goes to a different household, which always has someone living in it while the puzzle runs. No switch reaches its own house.
+- **A puzzle is only dealt to households where someone can sign in,** which means that their account exists and isn't disabled. That a deal includes every household is proved of today's deal.
 - Only someone who lives in a household can change its switches, and nobody is moved into one by someone else.
 - Only a household's own people can change its name or link, or remove one of them. The organizer can only remove it whole. Only its author or the organizer can remove a message.
 - A street gets at most one look for each evening's date, in order, and only from its organizer. Working out that date from the clock and the time zone is only tested.
@@ -22,14 +23,19 @@ The server checks these on every change, and it's proved that no mutation breaks
 These are proved of the calls that exist today, so a new one needs claims of its own:
 - **A household can set every switch that it was dealt,** and doing so moves no other (src/switches.stet). That the page offers each one is only tested.
 - **The organizer gets each look that's due,** unless their screen is out of date, and it's saved with the switches that they saw (src/evenings.stet). Numbering the evenings for that check is only tested.
-- **Only a street's organizer and residents are shown it** by any query that takes its id, and nobody else has it in their list. That a stranger can't tell it from no street at all is only tested, and so is what an invitation shows.
+- **A look is allowed at the time that Tonight is sent for the next one,** and it's sent one just when the street has to wait (src/puzzles.stet). That no earlier moment will do is only tested, and so are the words for that time, on the page and in a refusal.
+- **Only a street's organizer and residents are shown it** by any query that takes its id, and nobody else has it in their list. They're only told of a disabled account that lives there. For that query, the proof is of the function that it calls. That a stranger can't tell it from no street at all is only tested, and so is what an invitation shows.
 - **Joining a household takes its own link.** The list of neighbors only gives that to those who live there, and the street's link only starts new households. That a link can't be guessed, and is replaced when it should be, is only tested.
 - Nobody is left in a household that's removed, and no row is left of a street that's deleted.
 
 **The wiring stays secret.** Apart from the rules, only three exports can reach a saved one (src/main.stet), and src/secrecy.stet proves what each gives away.
 - While a puzzle runs, no reply or refusal of theirs changes if its wiring does, given the same target and saved looks. A reveal only consults the wiring for a look that's due, and doesn't refuse afterward.
 - A deal's wiring comes from the system's random bytes, with no seeded generator, and only its target is saved in the open. That each wire has bytes of its own, and none is favored, is only tested.
-- The proofs don't cover timing, panics, or the server's logs and files. Nor would they notice a new `guard_rule` that depends on a wiring, a new export in puzzles.stet or evenings.stet that calls one of the three, or code that tests a guess at a whole wiring with `==`. A test tries every setting of a small street through the whole server.
+- No rule refuses or alters a change because of a wiring or a look's lights. Each rule that can see those is proved never to be broken, and the compiler refuses a new one that's only guarded.
+- No saved wiring leaves src/tangles.stet as a row that `==` could test, and only the deal can make a row to compare it with.
+- No other file's export can call one of the three. A claim can't say that of their own two files, so a test fails if puzzles.stet or evenings.stet exports anything new.
+- The proofs don't cover timing, panics, or the server's logs and files. Tests try drawn streets and settings for a reveal that panics, and every setting of a small street through the whole server. slow/plant_leaks.sh plants fourteen leaks, and checks that the gate catches each.
+- Two things are left to review. One is a new function inside src/tangles.stet that compares two saved rows, since a claim can't rule out `==`, and giving a wiring an `equals` of its own made all code that holds the State count as calling it. The other is an edit to these checks themselves, or one that shows a look to `name_rule`, the only rule that may still be guarded.
 
 **The notebook predicts exactly when it can.** What it shows for a house is true of every wiring that fits past evenings (share/notebook.stet). When it has no prediction for the street, two wirings that fit disagree (share/doubt.stet). A wiring fits if it gives each evening's lights, and has no switch reach its own house. The server sends the switches as they're set, and every look at that puzzle and no other. The looks' order and any repeats are only tested, and so is the page's passing them on and drawing the answer.
 
@@ -39,7 +45,8 @@ A claim says nothing about a call that panics or never ends, and takes Stet's st
 - That only staff can set someone else's name is checked on every change, and not proved.
 - The notebook's hints, knots and progress figure, which evenings it cites, and that it shows each single house as soon as that's certain.
 - That a deal succeeds, and has just one answer, which needs every household. It's proved to end, but it gives up after 64 tries, which should happen less than once in a billion deals.
-- Who counts as a household's first person, messages, plans and accounts, and everything on the page. Scenes in src/scenes/ use it as several people, with stale screens and lost replies, and play the largest street to its end. Other tests race calls, crash the server, put its clock back, flood it, crowd a street and call it as a stranger.
+- Who is marked "Can't sign in", which households Tonight and a refused deal name, and how an author is shown.
+- Who counts as a household's first person, messages, plans and accounts, and everything on the page. Scenes in src/scenes/ use it as several people, with stale screens and lost replies, and play the largest street to its end. Those in layout.tests measure the page, and need Chromium. Other tests race calls, crash the server, put its clock back, flood it, crowd a street and call it as a stranger.
 
 ## Finding your way
 - share/ has the puzzle's arithmetic, which both sides use. The notebook runs in the page, from what everyone has seen.

@@ -29,9 +29,10 @@ claim never uses private_rows.read_as except [
   state.State.rules,
 ]
 
+// An index would be another way in, and any code can search one.
 claim never uses private_rows.Private.read_for_index
 
-// Nor can anything else compare one, or make a row to compare it with.
+// Only the rules can compare a saved wiring, and only the deal can make a row to compare it with.
 claim never uses Tangles.keeps_all except [state.State.rules]
 claim never uses private_rows.Private.new except [puzzles.Deal.save]
 

@@ -42,7 +42,12 @@ view EveningsTable(puzzle: Puzzle) {
     on.query: @query = value,
   )
 
-  <data_table.Table table={@table} label="Past evenings" empty="Nothing has been revealed yet." class="evenings">
+  <data_table.Table
+    table={@table}
+    label="Past evenings"
+    empty="Nothing has been revealed yet."
+    class="evenings"
+  >
     view body() {
       // This is a row of the table, so that its bulbs line up with theirs however it's sorted.
       <data_table.TableRow table={@table} index={0} row={target_row} class="target-line">
