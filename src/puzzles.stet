@@ -78,6 +78,9 @@ export query numbered(user: User, db: State, now: Now, street_id: Text, number: 
 }
 
 fn shown(db: State, viewer: Viewer, now: Moment, number: Int, puzzle: state.Puzzle) -> Puzzle {
+  proved require db.puzzles.row((viewer.street_id, number)) == puzzle
+  claim result.number == number and is_as_saved(result, db, viewer.street_id)
+
   street_id = viewer.street_id
   evenings = db.evenings_of(street_id, number)
   next_look_at = db.next_look_at(street_id, viewer.street.zone, now)
