@@ -139,6 +139,13 @@ pub view NotebookPages(puzzle: Puzzle) {
   live singles = puzzle.shape.all_switches().map(switch => lights.only(switch))
   live knots = @notebook.knots()
 
+  // Once the puzzle is over, every switch has its true wiring to show.
+  live with_rows = @singles.filter(switch => {
+    puzzle.wiring is not none or not @notebook.finding(switch).evenings.is_empty()
+  })
+
+  live gathered = puzzle.shape.dealt() & ~@with_rows.sum()
+
   <dl class="stats">
     <div><dt>"Evenings seen"</dt><dd>"{puzzle.looks.size}"</dd></div>
     <div>
@@ -165,7 +172,19 @@ pub view NotebookPages(puzzle: Puzzle) {
         <p>"The puzzle is over, so here's what every switch did."</p>
       }
     </hgroup>
-    <WiringTable notebook={@notebook} groups={@singles} label="Each switch" wiring={puzzle.wiring}/>
+    if not @with_rows.is_empty() {
+      <WiringTable
+        notebook={@notebook}
+        groups={@with_rows}
+        label="Each switch"
+        wiring={puzzle.wiring}
+      />
+    }
+    if @gathered != 0 {
+      <p class="not-worked-out muted">
+        "Not worked out: {locale.list(words.switch_names(puzzle.shape, @gathered))}."
+      </p>
+    }
   </section>
   if puzzle.wiring is none and not @knots.is_empty() {
     <section class="knots">

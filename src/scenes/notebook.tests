@@ -32,12 +32,21 @@ test "the notebook lists the evenings, and shows just what they prove" {
     expect strip(tab, "A2") == first ^ second and strip(tab, "A2", state: "unknown") == 0
     expect strip(tab, "A1") == first & 0b00000_11111_00000
     expect strip(tab, "A1", state: "unknown") == 0b11111_00000_00000
-    expect strip(tab, "C1", state: "unknown") == 0b00000_11111_11111
-    expect tab.texts(css(".singles .proof")) == [
-      "Partly proved by evening 1", "Proved by evenings 1 and 2", "Partly proved by evening 1",
-      "Not worked out", "Not worked out", "Not worked out",
-    ]
+    expect tab.texts(css(".singles .proof"))
+      == ["Partly proved by evening 1", "Proved by evenings 1 and 2", "Partly proved by evening 1"]
+    expect tab.texts(css(".not-worked-out")) == ["Not worked out: B2, C1, and C2."]
     expect tab.texts(css(".knots .switch-chip")) == ["A1", "B1"] and strip(tab, "A1 + B1") == first
+  })
+}
+
+test "the switches that aren't worked out share one line" {
+  play(() => {
+    lane = dealt_lane(5, 3)
+    lane.look_at([0x011, 0x113])
+    tab = lane.tab(4, screen: "/notebook")
+    expect tab.texts(css(".singles .switch-chip")) == ["A1", "A2", "B1", "C1"]
+    expect tab.texts(css(".not-worked-out"))
+      == ["Not worked out: A3, B2, B3, C2, C3, D1, D2, D3, E1, E2, and E3."]
   })
 }
 
@@ -59,7 +68,9 @@ test "a new puzzle's notebook is empty, and the last one's has its true wiring" 
     expect maya.is_visible("Nothing has been revealed yet.")
     expect not maya.is_visible("Nothing here yet")
     expect maya.texts(css(".stats dd")) == ["0", "0 of 4", "0%"]
+    expect maya.is_visible("Not worked out: A1, A2, B1, and B2.")
     maya.click("Puzzle 1")
+    expect maya.count(css(".not-worked-out")) == 0
     expect ["A1", "A2", "B1", "B2"].map(name => strip(maya, name))
       == [0, 1, 4, 5].map(switch => wiring[switch])
   })
@@ -114,6 +125,7 @@ test "the largest street plays for seven weeks, and every screen still has every
     maya.click("Not yet")
     maya.click("Notebook")
     expect maya.texts(css(".stats dd")) == ["48", "48 of 48", "100%"]
+    expect maya.count(css(".not-worked-out")) == 0
     maya.click("Planner")
     expect drawn(maya, ".on-house") == all_on
     maya.close()
