@@ -99,6 +99,14 @@ fn people_rules(before: State, after: State, edit tx: saved_state.Tx) {
     tx.keeps_rule("only its organizer can start, change or delete a street", only_organizer)
   proved require kept_only_organizer
 
+  has_heir = streets.all_changes(before.streets, (_, previous, latest) => {
+    (some(handed), some(street)) = (previous, latest) else return true
+    street.organizer_id == handed.organizer_id or can_sign_in(tx.members, street.organizer_id)
+  })
+
+  kept_has_heir = tx.keeps_rule("a street is only handed to someone who can sign in", has_heir)
+  proved require kept_has_heir
+
   by_choice = residents.all_changes(before.residents, ((_, user_id), _, resident) => {
     resident is none or user_id == tx.user_id
   })

@@ -118,13 +118,21 @@ test "only staff can set someone else's name" {
 }
 
 test "only its organizer can start, change or delete a street" {
-  expect is_allowed("olive", db => db.streets.put("elm", elm("ann")))
+  expect is_allowed("olive", db => db.streets.put("elm", Street { ..elm("olive"), name: "Elm" }))
   expect not is_allowed("ann", db => db.streets.put("elm", elm("ann")))
   expect not is_allowed("ann", db => db.streets.remove("elm"))
   expect not is_allowed("ann", db => {
     count_first_addition(edit db, "ann")
     db.streets.put("oak", Street { ..elm("bo"), invitation: "" })
   })
+}
+
+test "a street is only handed to someone who can sign in" {
+  home = each("ashes", "birches")
+  expect broken_with_accounts(sample_state(), "olive", "birches", db => {
+    heir = db.people_in("elm", home).first_where(id => id != "ann" and id != "bo") else ""
+    db.streets.put("elm", elm(heir))
+  }) == if home == "ashes" { "" } else { "a street is only handed to someone who can sign in" }
 }
 
 test "nobody is moved into a household by someone else" {

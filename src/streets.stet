@@ -79,6 +79,10 @@ export mutation hand_over(user: User, edit db: State, edit tx: Tx, id: Text, per
     fail calls.invalid("Only someone who lives on the street can take over.")
   }
 
+  if not state.can_sign_in(tx.members, person_id) {
+    fail calls.invalid("They can't sign in, so they couldn't deal or reveal.")
+  }
+
   db.streets.put(id, state.Street { ..street, organizer_id: person_id, invitation: tx.new_id() })
 }
 

@@ -108,7 +108,7 @@ view HouseholdRow(street: Street, household: Household, has_home: Bool, locked_o
       <menus.Menu class="ghost icon" aria-label="Manage {household.name}">
         view label() { <Icon name={icons.ellipsis}/> }
         for person in household.people {
-          if street.is_organizer and not person.is_me {
+          if street.is_organizer and not person.is_me and not locked_out.has(person.id) {
             <menus.MenuItem on.click={await hand_over(person)}>
               "Make {person.name} the organizer"
             </menus.MenuItem>

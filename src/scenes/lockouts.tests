@@ -134,3 +134,20 @@ test "the notice is just for a household that holds switches, and has nobody lef
     expect lane.people[1].send(asking).households.is_empty()
   })
 }
+
+test "the job can't be handed to Ruth while she's disabled" {
+  play(() => {
+    lane = gathered_lane(3)
+    handing_over = Server.streets.hand_over(lane.id, lane.households()[2].people[0].id)
+    disable("Ruth")
+    expect lane.people[0].send(handing_over) fails e and e.message.starts_with("They can't sign in")
+    maya = lane.tab(0, screen: "/neighbors")
+    maya.click("Manage Number 9")
+    expect maya.is_visible("Remove the household")
+      and not maya.is_visible("Make Ruth the organizer")
+
+    enable("Ruth")
+    lane.people[0].send(handing_over)
+    expect lane.people[1].send(Server.streets.one(lane.id)).organizer == "Ruth"
+  })
+}
