@@ -55,6 +55,15 @@ pub fn with_hand(on: Switches, house: House, hand: Switches) -> Switches {
   (on & ~switches_at(house)) | (hand & switches_at(house))
 }
 
+// Puts the `fixed` switches back as they were `left`.
+pub fn with_fixed(on: Switches, fixed: Switches, left: Switches) -> Switches {
+  claim every place: Bit {
+    has(result, place) == has(if has(fixed, place) { left } else { on }, place)
+  }
+
+  (on & ~fixed) | (left & fixed)
+}
+
 pub fn bulbs_at(house: House) -> Bulbs {
   claim every place: Bit { has(result, place) == (place / bulbs_per_house == house) }
 

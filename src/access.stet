@@ -96,6 +96,12 @@ pub fn Viewer.check_holds(self, puzzle: Puzzle, switch: Switch) {
   fail calls.forbidden("Only a switch's own household can set it.")
 }
 
+pub fn Viewer.check_may_sit_out(self, household_id: Str) {
+  if @household_id != household_id {
+    fail calls.forbidden("Only its own people can sit a household out.")
+  }
+}
+
 // This is the only way that a wiring reaches anyone.
 pub fn Viewer.finished_wiring(self, db: State, number: Int) -> Wiring? {
   spec is_over =

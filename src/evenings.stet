@@ -8,8 +8,9 @@ import ./nights
 import ./puzzles
 import ./state { Evening, Puzzle, State }
 
-// What the organizer was shown when they chose to spend the look. `evening` counts from 1.
-pub data Setup { puzzle: Int, evening: Int, switches: Switches }
+// What the organizer was shown when they chose to spend the look. `evening` counts from 1, and
+// `fixed` has the switches of those who sit out, since that may not change the target.
+pub data Setup { puzzle: Int, evening: Int, switches: Switches, fixed: Switches = 0 }
 
 spec fn is_due(db: State, user_id: Str, now: Moment, street_id: Str, seen: Setup) -> Bool {
   db.streets.row(street_id) is some(street)
@@ -19,6 +20,7 @@ spec fn is_due(db: State, user_id: Str, now: Moment, street_id: Str, seen: Setup
     and not db.has_looked(street_id, nights.evening_at(now, street.zone))
     and seen.evening == db.next_evening(street_id, seen.puzzle)
     and seen.switches == db.switches(street_id, seen.puzzle, puzzle)
+    and seen.fixed == puzzle.fixed()
 }
 
 export mutation reveal_tonight(
@@ -64,6 +66,7 @@ export mutation reveal_tonight(
       puzzle: number,
       evening: db.next_evening(street_id, number),
       switches: db.switches(street_id, number, puzzle),
+      fixed: puzzle.fixed(),
     },
     "The street has changed since you looked. Check the switches, and press again.",
   )

@@ -19,6 +19,7 @@ import ./people
 import ./puzzles
 import ./routes
 import ./secrecy
+import ./sitting_out
 import ./state { database }
 import ./tangles { Tangles }
 
@@ -26,6 +27,7 @@ import ./tangles { Tangles }
 claim never uses private_rows.read_as except [
   access.Viewer.finished_wiring,
   evenings.record_look,
+  sitting_out.move_target,
   state.State.rules,
 ]
 
@@ -36,15 +38,17 @@ claim never uses private_rows.Private.read_for_index
 claim never uses Tangles.keeps_all except [state.State.rules]
 claim never uses private_rows.Private.new except [puzzles.Deal.save]
 
-// So a wiring can only affect these three exports, and secrecy.stet proves what each gives away.
+// So a wiring can only affect these four exports, and secrecy.stet proves what each gives away.
 claim never uses access.Viewer.finished_wiring except [puzzles.latest, puzzles.numbered]
 claim never uses evenings.record_look except [evenings.reveal_tonight]
+claim never uses sitting_out.move_target except [sitting_out.sit_out]
 
 // Nor can another file's export call one of them, and then refuse with what it has learned. In
 // their own files, secrecy.tests allows no new export, and the others claim not to reach a wiring.
 claim never uses puzzles.latest except [puzzles.add_routes]
 claim never uses puzzles.numbered except [puzzles.add_routes]
 claim never uses evenings.reveal_tonight except [evenings.add_routes]
+claim never uses sitting_out.sit_out except [sitting_out.add_routes]
 
 // A rule that refused a change by its wiring or its lights would give them away. So each rule that
 // can see those is proved, which means that it never refuses anything.

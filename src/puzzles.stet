@@ -11,10 +11,11 @@ import ./state { Lot, State }
 
 pub type Outcome = state.Outcome
 
-pub data ShownHouse { name: Text, is_ready: Bool }
+pub data ShownHouse { name: Text, is_ready: Bool, is_sitting_out: Bool = false }
 
-// `dates` has one for each look. `next_look_at` is none if tonight's is still to come, and
-// `next_look_text` gives it on the street's clocks. `wiring` is none until the puzzle is over.
+// `fixed` has the switches of the households that sit out. `dates` has one for each look.
+// `next_look_at` is none if tonight's is still to come, and `next_look_text` gives it on the
+// street's clocks. `wiring` is none until the puzzle is over.
 pub data Puzzle {
   number: Int,
   outcome: Outcome,
@@ -23,6 +24,7 @@ pub data Puzzle {
   my_house: House?,
   target: Bulbs,
   switches: Switches,
+  fixed: Switches = 0,
   looks: List<Look>,
   dates: List<Date>,
   next_look_at: Moment?,
@@ -38,6 +40,7 @@ spec fn is_as_saved(sent: Puzzle, db: State, street_id: Str) -> Bool {
     and sent.target == saved.target
     and sent.outcome == saved.outcome
     and sent.switches == db.switches(street_id, sent.number, saved)
+    and sent.fixed == saved.fixed()
     and every look: Look {
       sent.looks.has(look) == db.has_seen(street_id, sent.number, look)
     }
@@ -90,11 +93,14 @@ fn shown(db: State, viewer: Viewer, now: Moment, number: Int, puzzle: state.Puzz
     shape: puzzle.shape,
     houses: puzzle.lots.map(lot => ShownHouse {
       name: db.households.get((street_id, lot.household_id))?.name else lot.name,
-      is_ready: db.hand((street_id, number, lot.household_id)).ready_for == evenings.size + 1,
+      is_ready: not lot.is_sitting_out
+        and db.hand((street_id, number, lot.household_id)).ready_for == evenings.size + 1,
+      is_sitting_out: lot.is_sitting_out,
     }),
     my_house: puzzle.house_of(viewer.household_id else ""),
     target: puzzle.target,
     switches: db.switches(street_id, number, puzzle),
+    fixed: puzzle.fixed(),
     looks: evenings.map(((_, look)) => look),
     dates: evenings.map(((date, _)) => date),
     next_look_at,
@@ -171,6 +177,7 @@ Deal is backend.Change {
 fn lots_on(db: State, street_id: Str) -> List<Lot> {
   claim state.are_different_households(result)
   claim every lot in result { db.households.row((street_id, lot.household_id)) is not none }
+  claim every lot in result { not lot.is_sitting_out }
 
   households = db.households.all().under(street_id).to_list()
   households.map(((key, household)) => Lot { household_id: key.1, name: household.name })

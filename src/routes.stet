@@ -9,6 +9,7 @@ import ./households
 import ./people
 import ./puzzles
 import ./reset
+import ./sitting_out
 import ./state { database }
 import ./streets
 import ./switches
@@ -29,6 +30,7 @@ pub fn add(edit router: backend.Router) {
   people.add_routes(edit router)
   puzzles.add_routes(edit router)
   reset.add_routes(edit router)
+  sitting_out.add_routes(edit router)
   streets.add_routes(edit router)
   switches.add_routes(edit router)
   backend.add_sign_out(edit router, database)

@@ -33,10 +33,11 @@ pub State is saved_state.Stored {
     name_rule(before.names, after.names, edit tx)
     people_rules(before, after, edit tx)
     puzzle_rules(before, after, edit tx)
+    sitting_out_rules(before, after, edit tx)
     evening_rules(before, after, edit tx)
     size_rules(before, after, edit tx)
 
-    // These three reach the secret wiring, which no helper may (main.stet).
+    // These four reach the secret wiring, which no helper may (main.stet).
     wiring_is_fixed = after.tangles.keeps_all(before.tangles, id => not after.streets.has(id))
     kept_wiring_is_fixed = tx.keeps_rule("the wiring never changes", wiring_is_fixed)
     proved require kept_wiring_is_fixed
@@ -52,6 +53,24 @@ pub State is saved_state.Stored {
       has_answer,
     )
     proved require kept_has_answer
+
+    allows_for_fixed = puzzles.all_changes(
+      before.puzzles,
+      ((street_id, number), previous, latest) => {
+        (some(earlier), some(puzzle)) = (previous, latest) else return true
+        if not has_new_sitter(earlier, puzzle) { return puzzle.target == earlier.target }
+        tangle = before.tangles.read(street_id, number) else return false
+        left = before.switches(street_id, number, puzzle)
+        puzzle.target
+          == lights.lit_by(tangle.wiring, lights.with_fixed(tangle.answer, puzzle.fixed(), left))
+      },
+    )
+
+    kept_allows_for_fixed = tx.keeps_rule(
+      "a target only changes when a household sits out, to one that the rest can make",
+      allows_for_fixed,
+    )
+    proved require kept_allows_for_fixed
 
     is_truthful = evenings.all_changes(before.evenings, ((street_id, _), _, latest) => {
       evening = latest else return true
@@ -203,8 +222,8 @@ fn puzzle_rules(before: State, after: State, edit tx: saved_state.Tx) {
   kept_only_own_switches = tx.keeps_rule("only a switch's household can set it", only_own_switches)
   proved require kept_only_own_switches
 
-  only_organizer = puzzles.all_changes(before.puzzles, ((street_id, _), _, _) => {
-    before.streets.get(street_id)?.organizer_id == tx.user_id
+  only_organizer = puzzles.all_changes(before.puzzles, ((street_id, _), previous, latest) => {
+    previous?.outcome == latest?.outcome or before.is_organizer(street_id, tx.user_id)
   })
 
   kept_dealer = tx.keeps_rule("only the organizer can deal a puzzle or end it", only_organizer)
@@ -213,13 +232,13 @@ fn puzzle_rules(before: State, after: State, edit tx: saved_state.Tx) {
   only_ends = puzzles.all_changes(before.puzzles, ((street_id, _), previous, latest) => {
     dealt = previous else return true
     puzzle = latest else return not streets.has(street_id)
-    dealt.outcome is :running and puzzle == Puzzle { ..dealt, outcome: puzzle.outcome }
+    dealt.outcome is :running and puzzle.shape == dealt.shape and every house, lot in dealt.lots {
+      puzzle.lots[house] == Lot { ..lot, is_sitting_out: puzzle.lots[house].is_sitting_out }
+    }
   })
 
-  kept_only_ends = tx.keeps_rule(
-    "a puzzle keeps its houses and its target, and stays over once it ends",
-    only_ends,
-  )
+  kept_only_ends =
+    tx.keeps_rule("a puzzle keeps its houses, and stays over once it ends", only_ends)
   proved require kept_only_ends
 
   starts_fresh = puzzles.all_changes(before.puzzles, ((street_id, number), previous, latest) => {
@@ -256,6 +275,47 @@ fn puzzle_rules(before: State, after: State, edit tx: saved_state.Tx) {
   kept_has_players =
     tx.keeps_rule("switches are only dealt to a household where someone can sign in", has_players)
   proved require kept_has_players
+}
+
+fn sitting_out_rules(before: State, after: State, edit tx: saved_state.Tx) {
+  claim is_refused_or_untouched(old tx, tx)
+
+  State { puzzles, hands, .. } = after
+
+  by_choice = puzzles.all_changes(before.puzzles, ((street_id, _), previous, latest) => {
+    puzzle = latest else return true
+    earlier = previous else return puzzle.lots.all(lot => not lot.is_sitting_out)
+    every house, lot in puzzle.lots {
+      lot.is_sitting_out == earlier.lots.get(house)?.is_sitting_out
+        or (lot.is_sitting_out and before.household_of(street_id, tx.user_id) == lot.household_id)
+    }
+  })
+
+  kept_by_choice =
+    tx.keeps_rule("a household only sits out by its own choice, and for good", by_choice)
+  proved require kept_by_choice
+
+  leaves_two = puzzles.all_changes(before.puzzles, (_, previous, latest) => {
+    (some(earlier), some(puzzle)) = (previous, latest) else return true
+    not has_new_sitter(earlier, puzzle) or puzzle.count_in_play() >= 2
+  })
+
+  kept_leaves_two = tx.keeps_rule("two households are left in play", leaves_two)
+  proved require kept_leaves_two
+
+  stay_as_left = hands.all_changes(before.hands, ((street_id, number, household_id), _, _) => {
+    puzzles.get((street_id, number))?.sits_out(household_id) != true
+  })
+
+  kept_stay_as_left =
+    tx.keeps_rule("nobody can set the switches of a household that sits out", stay_as_left)
+  proved require kept_stay_as_left
+}
+
+fn has_new_sitter(earlier: Puzzle, puzzle: Puzzle) -> Bool {
+  any house, lot in puzzle.lots {
+    lot.is_sitting_out and earlier.lots.get(house)?.is_sitting_out != true
+  }
 }
 
 fn evening_rules(before: State, after: State, edit tx: saved_state.Tx) {
@@ -303,11 +363,14 @@ fn evening_rules(before: State, after: State, edit tx: saved_state.Tx) {
     puzzle = latest else return true
     if puzzle.outcome is not :solved { return true }
     street = before.streets.get(street_id) else return false
-    evening = evenings.get((street_id, nights.evening_at(tx.now, street.zone))) else return false
-    evening.puzzle == number and evening.look.lit == puzzle.target
+    tonight = (street_id, nights.evening_at(tx.now, street.zone))
+    evening = evenings.get(tonight) else return false
+    not before.evenings.has(tonight)
+      and evening.puzzle == number
+      and evening.look.lit == puzzle.target
   })
 
-  kept_was_seen = tx.keeps_rule("only a look at the target solves a puzzle", was_seen)
+  kept_was_seen = tx.keeps_rule("only a new look at the target solves a puzzle", was_seen)
   proved require kept_was_seen
 
   zone_is_fixed = streets.all_changes(before.streets, (_, previous, street) => {

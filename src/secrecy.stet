@@ -1,11 +1,13 @@
-// Proves that the wiring of a running puzzle only gets out through the looks that are saved. Each
-// function makes one call twice, on streets that differ only in a wiring, and compares what
+// Proves that the wiring of a running puzzle only gets out through its saved targets and looks.
+// Each function makes one call twice, on streets that differ only in a wiring, and compares what
 // happens. None of this is ever run. Any export that main.stet lets reach a wiring needs one here.
 import calls { Seen }
 import server/backend { Now, Tx, User }
 import ../share/dealing { Tangle }
+import ../share/lights { House }
 import ./evenings { Setup }
 import ./puzzles
+import ./sitting_out
 import ./state { State }
 
 type Reply<T, E> = sent(T) | refused(E)
@@ -83,5 +85,28 @@ pub fn reveal_hides_wiring(
   spec saved_the_same = identical(db.puzzles.contents(), rewired.puzzles.contents())
   proof_only(
     identical(first, second) and identical(tx, other_tx) and (saved_the_same or not saw_the_same)
+  )
+}
+
+// Here a refusal that depended on the wiring would be a free look at the new target. If the two
+// streets get the same target, they save the same puzzle. Its own claims rule out other rows.
+pub fn sitting_out_hides_wiring(
+  user: User,
+  edit db: State,
+  street_id: Text,
+  number: Int,
+  house: House,
+  rewiring: Rewiring,
+) -> ProofOnly<Bool> fails nothing {
+  claim result
+
+  var rewired = rewiring.applied_to(db)
+  first = reply(() => sitting_out.sit_out(user, edit db, street_id, number, house))
+
+  // allow(lost-edit): the second street is only for comparing.
+  second = reply(() => sitting_out.sit_out(user, edit rewired, street_id, number, house))
+  (saved, other) = (db.puzzles.get((street_id, number)), rewired.puzzles.get((street_id, number)))
+  proof_only(
+    identical(first, second) and (identical(saved, other) or saved?.target != other?.target)
   )
 }

@@ -12,16 +12,18 @@ import ./state { Hand }
 
 with scenarios
 
-// main.stet has to let off all that these two files export. Another export there could call one
+// main.stet has to let off all that these three files export. Another export there could call one
 // that reaches a wiring, on a copy of the street or just before it refuses, and say what it saw. So
 // put a new one in another file, where the compiler keeps it from them.
-test "the two files that can reach a wiring export nothing new" {
+test "the three files that can reach a wiring export nothing new" {
   play(() => {
     paths = scenarios.served_routes().map(((_, path)) => copy path)
-    trusted = paths.filter(path => path.contains("/evenings/") or path.contains("/puzzles/"))
+    trusted = paths.filter(
+      path => ["/evenings/", "/puzzles/", "/sitting_out/"].any(file => path.contains(file))
+    )
     expect trusted.sorted() == [
       "/_calls/evenings/reveal_tonight", "/_calls/puzzles/deal", "/_calls/puzzles/give_up",
-      "/_calls/puzzles/latest", "/_calls/puzzles/numbered",
+      "/_calls/puzzles/latest", "/_calls/puzzles/numbered", "/_calls/sitting_out/sit_out",
     ]
   })
 }

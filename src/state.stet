@@ -54,7 +54,7 @@ pub ResidentIndexes is store.Indexes<(Text, Text), Resident> {
 }
 
 // A house in a puzzle. It keeps the household's name, in case they move out afterward.
-pub data Lot { household_id: Text, name: PlaceName }
+pub data Lot { household_id: Text, name: PlaceName, is_sitting_out: Bool = false }
 
 pub type Outcome = running | solved | given_up
 
@@ -73,6 +73,37 @@ pub fn Puzzle.house_of(self, household_id: Str) -> House? {
   claim if result is some(house) { @lots.get(house)?.household_id == household_id }
 
   @lots.find_where(lot => lot.household_id == household_id).map(place => House(place))
+}
+
+pub fn Puzzle.sits_out(self, household_id: Str) -> Bool {
+  @lots.any(lot => lot.household_id == household_id and lot.is_sitting_out)
+}
+
+pub fn Puzzle.is_in_play(self, household_id: Str) -> Bool {
+  @house_of(household_id) is not none and not @sits_out(household_id)
+}
+
+pub const min_in_play = 2
+
+pub fn Puzzle.count_in_play(self) -> Size { @lots.count(lot => not lot.is_sitting_out) }
+
+// The switches of the households that sit out.
+pub fn Puzzle.fixed(self) -> Switches {
+  claim every switch: Switch {
+    lights.has(result, switch) == (@lots.get(lights.house_of(switch))?.is_sitting_out == true)
+  }
+
+  var fixed: Switches = 0
+  for house, lot in @lots {
+    invariant every switch: Switch {
+      lights.has(fixed, switch)
+        == (lights.house_of(switch) < house and @lots[lights.house_of(switch)].is_sitting_out)
+    }
+
+    if lot.is_sitting_out { fixed = lights.with_hand(fixed, house, u64.max_value()) }
+  }
+
+  fixed
 }
 
 // How a household has set its switches, and the number of the evening that it's ready for.

@@ -285,7 +285,7 @@ test "a puzzle is solved by a look at its target, and by nothing else" {
   expect broken_rule(lit_up, "olive", db => db.evenings.put(("elm", december(24)), hit))
     == "a look at the target solves the puzzle"
 
-  rule = "only a look at the target solves a puzzle"
+  rule = "only a new look at the target solves a puzzle"
   expect broken_rule(lit_up, "olive", db => db.puzzles.put(("elm", 2), solved)) == rule
   expect broken_rule(sample_state(), "olive", db => {
     db.evenings.put(("elm", december(24)), Evening { puzzle: 2, look: true_look })
@@ -354,4 +354,78 @@ test "someone lives in every household" {
     db.households.put(("elm", "cedars"), cedars)
     db.residents.put(("elm", "cy"), living_at("cedars"))
   })
+}
+
+// ## Sitting out
+
+// The Cedars, where Cy lives, have a third house in puzzle 2.
+fn three_in_play() -> State {
+  var sample = sample_state()
+  sample.households.insert(("elm", "cedars"), Household { name: "A house", invitation: "cedars" })
+  sample.residents.insert(("elm", "cy"), living_at("cedars"))
+  lots = sample_puzzle().lots + [Lot { household_id: "cedars", name: "Cedars" }]
+  sample.puzzles.put(("elm", 2), Puzzle {
+    ..sample_puzzle(),
+    shape: Shape { houses: 3, switches_each: 2 },
+    lots,
+  })
+
+  sample
+}
+
+// The Ashes left their second switch on, so the target becomes what that lights.
+fn set_ashes(edit db: State, is_sitting_out: Bool = true, target: Bulbs = true_look.lit) {
+  _ = db.puzzles.update(("elm", 2), puzzle => {
+    puzzle.lots[0].is_sitting_out = is_sitting_out
+    puzzle.target = target
+  })
+}
+
+fn without_ashes() -> State {
+  var sample = three_in_play()
+  set_ashes(edit sample)
+  sample
+}
+
+test "a household only sits out by its own choice, and for good" {
+  rule = "a household only sits out by its own choice, and for good"
+  expect broken_rule(three_in_play(), "ann", db => set_ashes(edit db)) == ""
+  expect broken_rule(three_in_play(), each("bo", "mal"), db => set_ashes(edit db)) == rule
+  expect broken_with_accounts(three_in_play(), "olive", db => set_ashes(edit db)) == rule
+  expect broken_rule(without_ashes(), "ann", db => set_ashes(edit db, is_sitting_out: false))
+    == rule
+  var dealt = sample_puzzle()
+  dealt.lots[0].is_sitting_out = true
+  expect broken_by_deal(dealt, sample_tangle()) == rule
+}
+
+test "two households are left in play" {
+  expect broken_rule(sample_state(), "ann", db => set_ashes(edit db))
+    == "two households are left in play"
+}
+
+test "a target only changes when a household sits out, to one that the rest can make" {
+  rule = "a target only changes when a household sits out, to one that the rest can make"
+  expect broken_rule(
+    three_in_play(),
+    "ann",
+    db => set_ashes(edit db, target: sample_puzzle().target),
+  ) == rule
+  expect broken_rule(three_in_play(), "ann", db => set_ashes(edit db, is_sitting_out: false))
+    == rule
+  expect broken_rule(without_ashes(), "olive", db => set_ashes(edit db, target: 0)) == rule
+}
+
+test "nobody can set the switches of a household that sits out" {
+  expect broken_rule(without_ashes(), "ann", db => db.hands.put(("elm", 2, "ashes"), Hand {
+    on: 3,
+  })) == "nobody can set the switches of a household that sits out"
+}
+
+test "tonight's look can't solve a puzzle whose target has changed since" {
+  var before = without_ashes()
+  before.evenings.put(("elm", december(24)), Evening { puzzle: 2, look: true_look })
+  expect broken_rule(before, "olive", db => {
+    _ = db.puzzles.update(("elm", 2), puzzle => { puzzle.outcome = :solved })
+  }) == "only a new look at the target solves a puzzle"
 }

@@ -4,9 +4,9 @@ import server/backend { User }
 import ../share/lights { Switch }
 import ./access
 import ./puzzles
-import ./state { State }
+import ./state { Puzzle, State }
 
-// Whether this person lives in the household that was dealt this switch, in a running puzzle.
+// Whether this person lives in the household that was dealt this switch, and is still in play.
 spec fn holds(db: State, user_id: Str, street_id: Str, number: Int, switch: Switch) -> Bool {
   house = lights.house_of(switch)
   db.streets.row(street_id) is not none
@@ -14,9 +14,10 @@ spec fn holds(db: State, user_id: Str, street_id: Str, number: Int, switch: Swit
     and puzzle.outcome is :running
     and lights.has(puzzle.shape.dealt(), switch)
     and db.residents.row((street_id, user_id))?.household_id == puzzle.lots[house].household_id
+    and not puzzle.sits_out(puzzle.lots[house].household_id)
 }
 
-// The rules make sure of this at each deal, and that the lots never change.
+// The rules make sure of this at each deal, and that each house keeps its household.
 spec fn has_own_houses(db: State, street_id: Str, number: Int) -> Bool {
   db.puzzles.row((street_id, number)) is some(puzzle)
     and state.are_different_households(puzzle.lots)
@@ -37,7 +38,7 @@ export mutation set(
   street_id: Text,
   puzzle_number: Int,
 ) {
-  // A household can set every switch that it was dealt, and nobody else can.
+  // A household can set every switch that it was dealt until it sits out, and nobody else can.
   spec is_theirs = holds(old db, user.id, street_id, puzzle_number, switch)
   spec is_well_dealt = has_own_houses(old db, street_id, puzzle_number)
   claim if succeeds { is_theirs }
@@ -52,7 +53,9 @@ export mutation set(
   }
 
   viewer = access.viewer(db, user, street_id)
-  viewer.check_holds(puzzles.still_running(db, street_id, puzzle_number), switch)
+  puzzle = puzzles.still_running(db, street_id, puzzle_number)
+  viewer.check_holds(puzzle, switch)
+  check_not_sitting_out(puzzle, viewer.home())
   key = (street_id, puzzle_number, viewer.home())
   var hand = db.hand(key)
   hand.on = lights.with_switch(hand.on, switch, is_on)
@@ -69,11 +72,19 @@ export mutation set_ready(
   is_ready: Bool,
 ) {
   household_id = access.viewer(db, user, street_id).home()
-  if puzzles.still_running(db, street_id, puzzle_number).house_of(household_id) is none {
+  puzzle = puzzles.still_running(db, street_id, puzzle_number)
+  if puzzle.house_of(household_id) is none {
     fail calls.forbidden("Your household has no switches in this puzzle.")
   }
 
+  check_not_sitting_out(puzzle, household_id)
   puzzles.check_is_next(db, street_id, puzzle_number, evening)
   key = (street_id, puzzle_number, household_id)
   db.hands.put(key, state.Hand { ..db.hand(key), ready_for: if is_ready { evening } else { none } })
+}
+
+fn check_not_sitting_out(puzzle: Puzzle, household_id: Str) {
+  if puzzle.sits_out(household_id) {
+    fail calls.forbidden("Your household is sitting out, so its switches stay as they are.")
+  }
 }

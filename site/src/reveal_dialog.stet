@@ -23,8 +23,13 @@ pub view RevealButton(street_id: Text, puzzle: Puzzle) {
 
 view RevealDialog(street_id: Text, puzzle: Puzzle, on.close) {
   live evening = puzzle.looks.size + 1
-  live decision =
-    calls.deciding_on(Setup { puzzle: puzzle.number, evening: @evening, switches: puzzle.switches })
+  live decision = calls.deciding_on(Setup {
+    puzzle: puzzle.number,
+    evening: @evening,
+    switches: puzzle.switches,
+    fixed: puzzle.fixed,
+  })
+
   live waiting = puzzle.houses.filter(house => not house.is_ready).map(house => copy house.name)
 
   <dialog.Dialog aria-label="Reveal tonight's lights" on.close={on.close()}>

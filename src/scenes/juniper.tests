@@ -1,0 +1,129 @@
+// Plays on a street whose wiring is known, with no server. Each change still has to pass the rules.
+import calls { CallError, Seen }
+import error
+import time
+import server/backend { Tx, User }
+import server/members { Members }
+import server/saved_state
+import ../../share/dealing { Tangle }
+import ../../share/lights { Bulbs, House, Shape, Switches, wired }
+import ../evenings { Setup }
+import ../puzzles { Puzzle }
+import ../sitting_out
+import ../state { Household, Lot, Resident, State, Street, database }
+import ../switches
+
+// Reads names such as "A1 B2".
+pub fn on(names: Str) -> Switches {
+  names.words().list().sum(name => lights.only(Int(name[0] - 'A') * 4 + Int(name[1] - '1')))
+}
+
+// Reads names such as "a1 b3".
+pub fn bulbs(names: Str) -> Bulbs {
+  names.words().list().sum(name => lights.only(Int(name[0] - 'a') * 5 + Int(name[1] - '1')))
+}
+
+pub const dealt_target = "a2 a3 a4 b4 c1 c4"
+
+fn known_tangle() -> Tangle {
+  wiring = wired([
+    (0, bulbs("b1 c1")), (1, bulbs("b2 c2 c3")), (4, bulbs("a1 c1")), (5, bulbs("a2 a3 c4")),
+    (8, bulbs("a1 b3")), (9, bulbs("a4 b1 b4")),
+  ])
+
+  Tangle { wiring, answer: on("A1 B2 C2") }
+}
+
+pub fn march(day: Int, clock: Str) -> Moment {
+  time.parse("2027-03-{day.zero_pad(2)}T{clock}:00Z") else panic("not a time")
+}
+
+// Each lives alone, in this order. Maya organizes the street.
+pub const people: [Str] = ["maya", "tom", "ruth", "luis"]
+const homes: [Str] = ["The Okafors", "Tom & Priya", "Number 9", "Casa Herrera"]
+
+// The street's id is "lane", and each household's is its house.
+pub data Juniper { db: State, accounts: Members, now: Moment }
+
+pub fn dealt_juniper(houses: Int = 3, tangle: Tangle = known_tangle()) -> Juniper {
+  var db = State {}, tx = saved_state.fake_tx("", march(1, "09:00")), lots = List<Lot>()
+  for house, person in people[..houses] {
+    id = members.add_account(edit tx, "{person}@example.com", members.no_password(), database).id
+    name = state.PlaceName(Text(homes[house]))
+    if house == 0 {
+      db.streets.insert("lane", Street {
+        name: "Juniper Lane",
+        organizer_id: id,
+        zone: "UTC",
+        invitation: "in",
+      })
+    }
+
+    db.households.insert(("lane", "{house}"), Household { name, invitation: "{house}" })
+    db.residents.insert(("lane", id), Resident { household_id: "{house}", since: tx.now })
+    lots.push(Lot { household_id: "{house}", name })
+  }
+
+  shape = Shape { houses, switches_each: 2 }
+  db.puzzles.insert(("lane", 1), state.Puzzle { shape, lots, target: tangle.target() })
+  db.tangles.add("lane", 1, tangle)
+  Juniper { db, accounts: tx.members, now: tx.now }
+}
+
+pub fn Juniper.user(self, person: Str) -> User {
+  backend.fake_user(@accounts.by_name("{person}@example.com")?.id else panic("no account"))
+}
+
+// Saves a change and returns "", or else returns its refusal.
+pub fn Juniper.attempt(
+  edit self,
+  person: Str,
+  change: fn(User, edit State, edit Tx) fails CallError | error.Error,
+) -> Text {
+  user = @user(person)
+  var after = copy @db, tx = saved_state.fake_tx(user.id, @now)
+  tx.members = copy @accounts
+  change(user, edit after, edit tx) catch CallError(refusal) { return refusal.message }
+  saved_state.run_rules(@db, after, edit tx)
+  expect tx.broken_rule is none
+  @db = after
+  ""
+}
+
+pub fn Juniper.puzzle(self) -> Puzzle {
+  puzzles.latest(@user("tom"), @db, @now, "lane") else panic("nothing has been dealt")
+}
+
+pub fn Juniper.turn(edit self, person: Str, switch: Int, is_on: Bool) -> Text {
+  number = @puzzle().number
+  @attempt(person, (user, db, _) => switches.set(user, edit db, switch, is_on, "lane", number))
+}
+
+// Each household moves just those of its switches that differ.
+pub fn Juniper.set(edit self, setting: Switches) {
+  puzzle = @puzzle()
+  for switch in puzzle.shape.all_switches() {
+    if not lights.has(setting ^ puzzle.switches, switch) { continue }
+    expect @turn(people[switch / 4], switch, lights.has(setting, switch)) == ""
+  }
+}
+
+pub fn Juniper.setup(self) -> Setup {
+  Puzzle { number, looks, switches: setting, fixed, .. } = @puzzle()
+  Setup { puzzle: number, evening: looks.size + 1, switches: setting, fixed }
+}
+
+pub fn Juniper.reveal_as(edit self, person: Str, setup: Setup? = none) -> Text {
+  seen = Seen.of(setup else @setup())
+  @attempt(person, (user, db, tx) => evenings.reveal_tonight(user, edit db, edit tx, "lane", seen))
+}
+
+pub fn Juniper.look_at(edit self, setting: Switches) {
+  @set(setting)
+  expect @reveal_as("maya") == ""
+}
+
+pub fn Juniper.sit_out(edit self, person: Str, house: House) -> Text {
+  number = @puzzle().number
+  @attempt(person, (user, db, _) => sitting_out.sit_out(user, edit db, "lane", number, house))
+}

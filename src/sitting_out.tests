@@ -1,0 +1,92 @@
+import ../share/dealing
+import ../share/lights { Shape }
+import ./scenes/juniper { bulbs, dealt_juniper, dealt_target, march, on }
+import ./switches
+
+const too_few = "A puzzle needs two households in play, so nobody else can sit out."
+
+test "the target allows for the switches as Ruth left them" {
+  (left, target) = each(
+    ("C1", "a1 a2 a3 b1 b3 c1 c4"),
+    ("C2", dealt_target),
+    ("", "a2 a3 b1 c1 c4"),
+    ("A2 B1 C1 C2", "a1 a2 a3 a4 b3 b4 c1 c4"),
+  )
+  var lane = dealt_juniper()
+  lane.set(on(left))
+  expect lane.puzzle().target == bulbs(dealt_target)
+  expect lane.sit_out("ruth", 2) == ""
+  expect lane.puzzle().target == bulbs(target) and lane.puzzle().switches == on(left)
+  expect lane.puzzle().wiring is none
+}
+
+test "nobody can set a household's switches once it sits out, or say that it's ready" {
+  var lane = dealt_juniper()
+  lane.set(on("C1"))
+  expect lane.sit_out("ruth", 2) == ""
+  refusal = "Your household is sitting out, so its switches stay as they are."
+  expect lane.turn("ruth", 8, false) == refusal and lane.turn("ruth", 9, true) == refusal
+  expect lane.turn("maya", 8, false) == "Only a switch's own household can set it."
+  expect lane.attempt(
+    "ruth",
+    (user, db, _) => switches.set_ready(user, edit db, "lane", 1, 1, true),
+  ) == refusal
+  expect lane.sit_out("ruth", 2) == "That household is already sitting out."
+}
+
+test "a past look that matches the new target doesn't solve it, and there's no extra look" {
+  var lane = dealt_juniper()
+  lane.look_at(on("A1 B2 C1"))
+  before = lane.puzzle()
+  expect before.shape.matching(before.looks[0].lit, before.target) == 10
+
+  lane.now = march(1, "21:00")
+  expect lane.sit_out("ruth", 2) == ""
+  after = lane.puzzle()
+  expect after.looks == before.looks
+    and after.shape.matching(after.looks[0].lit, after.target) == 15
+  expect after.outcome is :running
+  expect lane.reveal_as("maya").starts_with("The street has had its look.")
+
+  lane.now = march(2, "18:00")
+  lane.look_at(on("A1 B2 C1"))
+  expect lane.puzzle().outcome is :solved
+}
+
+test "a reveal that hasn't seen someone sit out spends nothing, even if the target is the same" {
+  var lane = dealt_juniper()
+  lane.set(on(each("C1", "C2")))
+  stale = lane.setup()
+  expect lane.sit_out("ruth", 2) == ""
+  expect lane.reveal_as("maya", setup: stale)
+    .starts_with("The street has changed since you looked.")
+  expect lane.puzzle().looks.is_empty() and lane.reveal_as("maya") == ""
+}
+
+test "a neighbor can't sit a household out, and nobody can once the puzzle is over" {
+  var lane = dealt_juniper()
+  expect lane.sit_out("tom", 2) == "Only its own people can sit a household out."
+  expect lane.sit_out("tom", 3) == "There's no such house."
+  lane.look_at(on("A1 B2 C2"))
+  expect lane.sit_out("ruth", 2) == "That puzzle is over."
+}
+
+test "on a street of four, two can sit out, and one setting of the rest makes the target" (
+  seed: u64,
+  left: u64,
+) {
+  shape = Shape { houses: 4, switches_each: 2 }
+  tangle = dealing.from_seed(shape, seed)
+  var lane = dealt_juniper(houses: 4, tangle: tangle)
+  lane.set(left & shape.dealt())
+  expect lane.sit_out("ruth", 2) == "" and lane.sit_out("maya", 0) == ""
+  expect lane.sit_out("tom", 1) == too_few and lane.sit_out("luis", 3) == too_few
+
+  target = lane.puzzle().target
+  ways = List
+    .filled_by(16, n => u64(n % 4 * 0x10 + n / 4 * 0x1000) | (left & on("A1 A2 C1 C2")))
+    .filter(setting => lights.lit_by(tangle.wiring, setting) == target)
+  expect ways.size == 1
+  lane.look_at(ways[0])
+  expect lane.puzzle().outcome is :solved
+}
