@@ -42,7 +42,7 @@ header a.row { color: inherit; text-decoration: none }
 /* Playing */
 .letter { width: 0.75rem; color: var(--muted-foreground) }
 .forecast .strip { --bulb: 0.85rem }
-.everyone .status { width: 5rem }
+.everyone .status { width: 5.5rem }
 .everyone li > div { flex-basis: 5rem }
 .own-switches [aria-pressed=true] { border-color: var(--success); color: var(--success) }
 .off-plan { color: var(--primary-text) }

@@ -8,6 +8,7 @@ import ./fence
 import ./households { housemate, moved_in, street_code }
 import ./main { play }
 import ./people { disable, invited }
+import ./sitting_out
 import ./streets
 import ./puzzles { dealt_street }
 import ./switches { turn }
@@ -87,6 +88,7 @@ fn set_up_users(name: Str) -> Customer {
     (invited("clerk-{name}", :staff), invited("left-{name}", :staff))
   set_up_street(user, name)
   pass_a_street_on(user, name)
+  play_on_without(user, name)
   Customer {
     people: [user],
     staff: [copy admin, copy clerk],  // They may see every user's data.
@@ -127,4 +129,17 @@ fn pass_a_street_on(user: TestClient, name: Str) {
   user.send(Server.households.remove_person(id, households[0].people[1].id))
   user.send(Server.households.remove(id, households[2].id))
   user.send(Server.streets.hand_over(id, households[1].people[0].id))
+}
+
+// The user's own household sits out.
+fn play_on_without(user: TestClient, name: Str) {
+  id = user.send(Server.streets.start("{name} row", "UTC"))
+  _ = user.send(Server.households.move_in(street_code(user, id), "{name} end"))
+  for place in 1..4 {
+    _ = moved_in(user, id, "row{place}-{name}", "{place} {name} row")
+  }
+
+  households = user.send(Server.households.list(id)).households.map(it => copy it.id)
+  user.send(Server.puzzles.deal(id, calls.Seen.of(households), 2))
+  user.send(Server.sitting_out.sit_out(id, 1, 0))
 }

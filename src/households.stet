@@ -64,8 +64,8 @@ fn neighbors_in(db: State, viewer: Viewer, household_id: Str) -> List<Neighbor> 
 
 // ## Accounts that are disabled
 
-// `people` has the ids of those who can't sign in. `households` has the names of those that hold
-// switches in the running puzzle, and have nobody who can set them.
+// `people` has the ids of those who can't sign in. `households` has the names of those that are
+// in play, and have nobody who can set their switches.
 pub data Lockouts { people: List<Text>, households: List<Text> }
 
 // This is apart from `list` because a query that takes `db` can't read the accounts.
@@ -88,7 +88,9 @@ pub fn lockouts_on(db: State, accounts: Members, user: User, street_id: Str) -> 
   Lockouts {
     people: residents.filter(id => not state.can_sign_in(accounts, id)),
     households: lots
-      .filter(lot => db.is_locked_out(accounts, street_id, lot.household_id))
+      .filter(
+        lot => not lot.is_sitting_out and db.is_locked_out(accounts, street_id, lot.household_id)
+      )
       .map(lot => Text(db.households.get((street_id, lot.household_id))?.name else lot.name)),
   }
 }
@@ -244,11 +246,20 @@ export mutation remove(user: User, edit db: State, edit tx: Tx, street_id: Text,
 
 // Nobody could set an empty house's switches, and the target would be out of reach.
 fn close_house(edit db: State, street_id: Str, id: Str) {
-  if db.running_puzzle(street_id)?.house_of(id) is not none {
+  if db.running_puzzle(street_id)?.is_in_play(id) == true {
     fail calls.invalid(
-      "The puzzle needs this household's switches, so it has to be solved or given up first."
+      "The puzzle needs this household's switches until it sits out, or the puzzle is over."
     )
   }
 
+  keep_name(edit db, street_id, id)
   db.households.remove((street_id, id))
+}
+
+// A house that sits out stays in the puzzle, and may have been renamed since the deal.
+fn keep_name(edit db: State, street_id: Str, id: Str) {
+  var puzzle = db.running_puzzle(street_id) else return
+  house = puzzle.house_of(id) else return
+  puzzle.lots[house].name = db.households.get((street_id, id))?.name else return
+  db.puzzles.put((street_id, db.latest_puzzle(street_id)), puzzle)
 }

@@ -164,7 +164,7 @@ fn people_rules(before: State, after: State, edit tx: saved_state.Tx) {
   })
 
   kept_playable =
-    tx.keeps_rule("a household that holds switches has someone to set them", still_playable)
+    tx.keeps_rule("a household that's in play has someone to set its switches", still_playable)
   proved require kept_playable
 
   // So a deal, which goes to the street's households, never goes to an empty house.
@@ -203,9 +203,9 @@ fn State.is_organizer(self, street_id: Str, user_id: Str) -> Bool {
   @streets.get(street_id)?.organizer_id == user_id
 }
 
-// Whether a household holds switches that nobody is left to set.
+// Whether a household is in play, and nobody is left to set its switches.
 fn State.is_stranded(self, street_id: Str, household_id: Str) -> Bool {
-  @running_puzzle(street_id)?.house_of(household_id) is not none
+  @running_puzzle(street_id)?.is_in_play(household_id) == true
     and @people_in(street_id, household_id).is_empty()
 }
 
@@ -233,7 +233,9 @@ fn puzzle_rules(before: State, after: State, edit tx: saved_state.Tx) {
     dealt = previous else return true
     puzzle = latest else return not streets.has(street_id)
     dealt.outcome is :running and puzzle.shape == dealt.shape and every house, lot in dealt.lots {
-      puzzle.lots[house] == Lot { ..lot, is_sitting_out: puzzle.lots[house].is_sitting_out }
+      Lot { household_id, name, .. } = puzzle.lots[house]
+      household_id == lot.household_id
+        and (name == lot.name or name == before.households.get((street_id, household_id))?.name)
     }
   })
 

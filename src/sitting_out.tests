@@ -1,5 +1,7 @@
+import calls { Edit }
 import ../share/dealing
 import ../share/lights { Shape }
+import ./households
 import ./scenes/juniper { bulbs, dealt_juniper, dealt_target, march, on }
 import ./switches
 
@@ -89,4 +91,28 @@ test "on a street of four, two can sit out, and one setting of the rest makes th
   expect ways.size == 1
   lane.look_at(ways[0])
   expect lane.puzzle().outcome is :solved
+}
+
+test "Ruth can leave once she sits out, and the house keeps its last name and its bulbs" {
+  var lane = dealt_juniper()
+  lane.set(on("C1"))
+  moving_out = each(true, false)
+  expect lane.sit_out("ruth", 2) == ""
+  expect lane.attempt("ruth", (user, db, _) => {
+    _ = households.rename(user, edit db, "lane", Edit.of("Number 9", "Niner"))
+  }) == ""
+
+  before = lane.puzzle()
+  refusal = if moving_out {
+    lane.attempt("ruth", (user, db, tx) => households.move_out(user, edit db, edit tx, "lane"))
+  } else {
+    lane.attempt("maya", (user, db, tx) => households.remove(user, edit db, edit tx, "lane", "2"))
+  }
+
+  expect refusal == ""
+    and lane.db.households.size() == 2
+    and lane.puzzle() == before
+    and before.houses[2].name == "Niner"
+  lane.look_at(on("A1 B2 C1"))
+  expect lane.puzzle().outcome is :solved and lane.puzzle().houses[2].name == "Niner"
 }

@@ -331,11 +331,11 @@ test "one account adds only so many streets, puzzles and messages in a day" {
   }) == if count == 500 { "" } else { rule }
 }
 
-test "a household that holds switches has someone to set them" {
+test "a household that's in play has someone to set its switches" {
   expect broken_rule(sample_state(), "ann", db => {
     db.residents.remove(("elm", "ann"))
     db.households.remove(("elm", "ashes"))
-  }) == "a household that holds switches has someone to set them"
+  }) == "a household that's in play has someone to set its switches"
 
   expect is_allowed("olive", db => {
     db.puzzles.put(("elm", 2), Puzzle { ..sample_puzzle(), outcome: :given_up })
@@ -428,4 +428,14 @@ test "tonight's look can't solve a puzzle whose target has changed since" {
   expect broken_rule(before, "olive", db => {
     _ = db.puzzles.update(("elm", 2), puzzle => { puzzle.outcome = :solved })
   }) == "only a new look at the target solves a puzzle"
+}
+
+test "a household that sits out can leave, and its house can only take the household's own name" {
+  name: PlaceName = each("A house", "Deserters")
+  expect broken_rule(without_ashes(), "ann", db => {
+    db.residents.remove(("elm", "ann"))
+    db.households.remove(("elm", "ashes"))
+    _ = db.puzzles.update(("elm", 2), puzzle => { puzzle.lots[0].name = name })
+  })
+    == if name == "A house" { "" } else { "a puzzle keeps its houses, and stays over once it ends" }
 }

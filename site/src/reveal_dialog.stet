@@ -30,7 +30,9 @@ view RevealDialog(street_id: Text, puzzle: Puzzle, on.close) {
     fixed: puzzle.fixed,
   })
 
-  live waiting = puzzle.houses.filter(house => not house.is_ready).map(house => copy house.name)
+  live waiting = puzzle.houses
+    .filter(house => not house.is_ready and not house.is_sitting_out)
+    .map(house => copy house.name)
 
   <dialog.Dialog aria-label="Reveal tonight's lights" on.close={on.close()}>
     <form

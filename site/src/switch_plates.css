@@ -17,6 +17,10 @@ input {
   cursor: pointer;
 }
 
+label:has(:disabled), input:disabled { cursor: not-allowed }
+input:disabled { border-style: dashed; opacity: 0.6 }
+.badge { align-self: center }
+
 input::before { content: none }
 
 input::after {

@@ -10,22 +10,26 @@ import ../../src/switches
 import ./bulbs { SwitchChips }
 import ./byline { Byline }
 import ./forecast { Forecast }
+import ./sit_out_button { SitOutButton }
 import ./switch_plates { SwitchPlate }
 import ./words
 
 pub view Tonight(street: Street, puzzle: Puzzle, plan: CurrentPlan?) {
   live notebook = Notebook(puzzle.shape, puzzle.looks)
-  live on = with_unsaved(street.id, puzzle)
+  live on = lights.with_fixed(with_unsaved(street.id, puzzle), puzzle.fixed, puzzle.switches)
+  live is_playing = puzzle.my_house is some(house) and not puzzle.houses[house].is_sitting_out
 
   <div class="stack">
-    if puzzle.my_house is some(house) {
+    if puzzle.my_house is some(house) and puzzle.houses[house].is_sitting_out {
+      <FixedSwitches puzzle={puzzle} house={house}/>
+    } else if puzzle.my_house is some(house) {
       <OwnSwitches street_id={street.id} puzzle={puzzle} house={house} on={@on} plan={plan}/>
     } else if not street.is_organizer {
       <p class="alert">
         "You moved in after this puzzle was dealt. You'll get switches in the next one, and can help with the thinking now."
       </p>
     }
-    if puzzle.my_house is none and plan is some(proposed) {
+    if not @is_playing and plan is some(proposed) {
       <div class="card"><PlanAuthor plan={proposed}/></div>
     }
     <Forecast notebook={@notebook} on={@on} target={puzzle.target}/>
@@ -42,6 +46,22 @@ fn with_unsaved(street_id: Str, puzzle: Puzzle) -> Switches {
   }
 
   on
+}
+
+view FixedSwitches(puzzle: Puzzle, house: House) {
+  <div class="card stack own-switches">
+    <hgroup>
+      <h2>"You're sitting this one out"</h2>
+      <p>"You can still help with the thinking, and you'll get new switches in the next puzzle."</p>
+    </hgroup>
+    <SwitchPlate
+      class="large"
+      shape={puzzle.shape}
+      house={house}
+      switches={puzzle.switches}
+      fixed={puzzle.fixed}
+    />
+  </div>
 }
 
 view OwnSwitches(street_id: Text, puzzle: Puzzle, house: House, on: Switches, plan: CurrentPlan?) {
@@ -79,6 +99,11 @@ view OwnSwitches(street_id: Text, puzzle: Puzzle, house: House, on: Switches, pl
     if plan is some(proposed) {
       <OwnPartOfPlan street_id={street_id} puzzle={puzzle} house={house} on={on} plan={proposed}/>
     }
+    <div class="row">
+      <SitOutButton class="small ghost end" street_id={street_id} puzzle={puzzle} house={house}>
+        "Sit this puzzle out"
+      </SitOutButton>
+    </div>
   </div>
 }
 
@@ -108,12 +133,14 @@ view PlanAuthor(plan: CurrentPlan) {
 }
 
 pub view EveryonesSwitches(puzzle: Puzzle, plan: CurrentPlan?) {
+  live sitting_out =
+    puzzle.houses.filter(house => house.is_sitting_out).map(house => copy house.name)
+  live in_play = puzzle.houses.count(house => not house.is_sitting_out)
+
   <div class="card stack everyone">
     <hgroup>
       <h2>"Up and down the street"</h2>
-      <p>
-        "{puzzle.houses.count(house => house.is_ready)} of {puzzle.houses.size} households ready"
-      </p>
+      <p>"{puzzle.houses.count(house => house.is_ready)} of {@in_play} households ready"</p>
     </hgroup>
     <ul class="list">
       for house, shown in puzzle.houses key house {
@@ -128,10 +155,21 @@ pub view EveryonesSwitches(puzzle: Puzzle, plan: CurrentPlan?) {
           </div>
           <SwitchChips shape={puzzle.shape} on={puzzle.switches & lights.switches_at(house)}/>
           <span class="status" class.success={shown.is_ready}>
-            if shown.is_ready { "Ready" } else { "Deciding" }
+            if shown.is_sitting_out {
+              "Sitting out"
+            } else if shown.is_ready {
+              "Ready"
+            } else {
+              "Deciding"
+            }
           </span>
         </li>
       }
     </ul>
+    if not @sitting_out.is_empty() {
+      <p class="muted allowance" role="status">
+        "The target allows for {locale.list(@sitting_out)} sitting out. It takes a new look to solve the puzzle, even if a past one matches."
+      </p>
+    }
   </div>
 }

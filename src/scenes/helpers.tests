@@ -2,11 +2,12 @@
 import calls { Seen }
 import test_tabs { BrowserTab, css }
 import server/scenarios { TestClient, wait }
-import ../../share/lights { Bulbs, HandSize, Switches }
+import ../../share/lights { Bulbs, HandSize, House, Switches }
 import ../account { joined, signed_in }
 import ../evenings { Setup }
 import ../households { Household, moved_in }
 import ../puzzles { Puzzle }
+import ../sitting_out
 import ../streets
 import ../switches
 
@@ -77,10 +78,20 @@ pub fn Lane.look_at(self, settings: [Switches]) {
   for on in settings {
     @set(on)
     puzzle = @puzzle()
-    setup = Setup { puzzle: puzzle.number, evening: puzzle.looks.size + 1, switches: on }
+    setup = Setup {
+      puzzle: puzzle.number,
+      evening: puzzle.looks.size + 1,
+      switches: on,
+      fixed: puzzle.fixed,
+    }
+
     @people[0].send(Server.evenings.reveal_tonight(@id, Seen.of(setup)))
     wait(24h)
   }
+}
+
+pub fn Lane.sit_out(self, house: House) {
+  @people[house].send(Server.sitting_out.sit_out(@id, @puzzle().number, house))
 }
 
 pub fn Lane.tab(self, house: Int, screen: Str = "") -> BrowserTab {

@@ -1,0 +1,113 @@
+// A household that sits out, through the page.
+import tasks
+import test_tabs { css }
+import server/scenarios { becomes_true, kill, start, wait }
+import ../../share/lights
+import ../households
+import ../main { play }
+import ../people { disable }
+import ../puzzles
+import ../sitting_out
+import ../switches
+import ./helpers { dealt_lane, drawn }
+
+with scenarios, test_tabs
+
+test "Ruth confirms that she's sitting out, and everyone sees the mark and the new target" {
+  play(() => {
+    lane = dealt_lane(3, 2)
+    (maya, ruth) = (lane.tab(0), lane.tab(2))
+    ruth.click("Switch C1")
+    ruth.click("We're ready")
+    ruth.click("Sit this puzzle out")
+    expect ruth.has_text(css("dialog"), "This can't be undone.")
+    ruth.click("Cancel")
+    expect lane.puzzle().fixed == 0
+
+    ruth.click("Sit this puzzle out")
+    ruth.click("Yes, sit out")
+    expect ruth.is_disabled("Switch C1") and ruth.is_checked("Switch C1")
+    expect not ruth.is_visible("We're ready")
+    expect becomes_true(15s, () => maya.is_visible("0 of 2 households ready"))
+    expect maya.texts(css(".everyone .status")) == ["Deciding", "Deciding", "Sitting out"]
+    expect maya.has_text(css(".allowance"), "The target allows for Number 9 sitting out.")
+    expect drawn(maya, ".wanted") == lane.puzzle().target
+    maya.click("Reveal tonight's lights")
+    expect maya.is_visible("Not ready yet: The Okafors and Tom & Priya.")
+
+    ruth.type("Message", "Good luck!")
+    ruth.click("Send")
+    expect ruth.texts(css(".said")) == ["Good luck!"]
+  })
+}
+
+test "past evenings are scored against the new target" {
+  play(() => {
+    lane = dealt_lane(3, 2)
+    lane.look_at([0x001])
+    dealt = lane.puzzle().target
+    tom = lane.tab(1, screen: "/notebook")
+    lane.sit_out(2)
+    puzzle = lane.puzzle()
+    expect puzzle.target != dealt
+    expect becomes_true(15s, () => drawn(tom, ".target-line .bulbs") == puzzle.target)
+    expect tom.texts(css(".score")) == ["{15 - (puzzle.looks[0].lit ^ puzzle.target).count_ones()}"]
+  })
+}
+
+test "a reveal whose dialog was open when Ruth sat out is stopped once" {
+  has_heard = each(true, false)
+  play(() => {
+    lane = dealt_lane(3, 2)
+    maya = lane.tab(0)
+    maya.click("Reveal tonight's lights")
+    if not has_heard { maya.set_network(:offline) }
+    lane.sit_out(2)
+    wait(5s)
+    maya.set_network(:ok)
+    maya.click("Light it up")
+    expect lane.puzzle().looks.is_empty()
+    wait(10s)
+    maya.click("Light it up")
+    expect lane.puzzle().looks.size == 1
+  })
+}
+
+test "sitting out lasts through a restart, ends the notice about signing in, and ends with the puzzle" {
+  play(() => {
+    lane = dealt_lane(4, 2)
+    lane.sit_out(2)
+    kill()
+    start([])
+    expect lane.puzzle().houses.map(it => it.is_sitting_out) == [false, false, true, false]
+    lane.deal_again()
+    expect lane.puzzle().shape.houses == 4 and lane.puzzle().fixed == 0
+    lane.set(0x100)
+
+    lane.sit_out(2)
+    for name in ["Ruth", "Luis"] { disable(name) }
+    expect lane.people[1].send(Server.households.lockouts(lane.id)).households == ["Casa Herrera"]
+  })
+}
+
+test "when two of three sit out at once while a switch is set, one does, and the target fits" {
+  play(() => {
+    lane = dealt_lane(3, 2)
+    moves = [
+      (1, Server.sitting_out.sit_out(lane.id, 1, 1)),
+      (2, Server.sitting_out.sit_out(lane.id, 1, 2)),
+      (2, Server.switches.set(8, true, lane.id, 1)),
+    ]
+    simulate(only: [], () => {
+      saved = tasks.map_index(3, i => lane.people[moves[i].0].post_call(moves[i].1).status() == 200)
+      lane.people[0].send(Server.puzzles.give_up(lane.id, 1))
+      puzzle = lane.puzzle()
+      expect saved[0] != saved[1] and puzzle.fixed == if saved[0] { 0x0f0 } else { 0xf00 }
+      expect puzzle.switches == if saved[2] { 0x100 } else { 0 }
+      wiring = puzzle.wiring else panic("it's still hidden")
+      expect List.filled_by(0x334, on => u64(on) & puzzle.shape.dealt()).any(on => {
+        ((on ^ puzzle.switches) & puzzle.fixed) == 0 and lights.lit_by(wiring, on) == puzzle.target
+      })
+    })
+  })
+}
