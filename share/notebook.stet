@@ -198,9 +198,11 @@ pub fn Notebook.way_to(self, target: Bulbs) -> Switches? {
 }
 
 // Returns a setting, at most one flip from `on`, that would teach something about the most houses.
-// It's none when there's nothing left to learn.
-pub fn Notebook.experiment_near(self, on: Switches) -> Switches? {
-  nearby = [on] + @shape.all_switches().map(switch => on ^ lights.only(switch))
+// It's none when there's nothing left to learn without moving a `fixed` switch.
+pub fn Notebook.experiment_near(self, on: Switches, fixed: Switches = 0) -> Switches? {
+  claim if result is some(setting) { ((setting ^ on) & fixed) == 0 }
+
+  nearby = [on] + @shape.all_switches().map(switch => on ^ (lights.only(switch) & ~fixed))
   best = try nearby.min_by(setting => -@unknown_houses(setting))
   if @unknown_houses(best) > 0 { best } else { none }
 }

@@ -143,6 +143,28 @@ test "following its experiments untangles a street of any size, in an evening fo
   }
 }
 
+test "with some houses fixed, the hints never move them, and still lead to the target" (
+  seed: u64,
+  left: Switches,
+  out: u8,
+) {
+  shape = Shape { houses: each(3, 6), switches_each: each(2, 3) }
+  tangle = dealing.from_seed(shape, seed)
+  fixed = shape.all_houses()[2..].filter(house => lights.has(out, house)).sum(lights.switches_at)
+  var on = left & shape.dealt(), looks = List<Look>()
+  answer = (tangle.answer & ~fixed) | (on & fixed)
+  target = lights.lit_by(tangle.wiring, answer)
+  while Notebook(shape, looks).experiment_near(on, fixed: fixed) is some(switches) {
+    expect (switches & fixed) == (on & fixed)
+    on = switches
+    looks.push(Look { switches, lit: lights.lit_by(tangle.wiring, switches) })
+    expect looks.size <= (shape.dealt() & ~fixed).count_ones() + 1
+    expect (Notebook(shape, looks).way_to(target) else answer) == answer
+  }
+
+  expect Notebook(shape, looks).way_to(target) == answer
+}
+
 test "on a street of any size, the answer is offered just when the evenings prove it" (
   shape: Shape,
   seed: u64,

@@ -60,7 +60,14 @@ fn author_of(db: State, viewer: Viewer, message: state.Message) -> Author {
   }
 }
 
-// The newest plan stands until the evening that it was made for has been revealed.
+// Whether a plan has a switch of a household that sits out other than as it was left.
+fn moves_fixed(db: State, street_id: Str, plan: Plan) -> Bool {
+  puzzle = db.puzzles.get((street_id, plan.puzzle)) else return false
+  ((plan.switches ^ db.switches(street_id, plan.puzzle, puzzle)) & puzzle.fixed()) != 0
+}
+
+// The newest plan stands until the evening that it was made for has been revealed, or it can no
+// longer be followed.
 fn current_plan(db: State, viewer: Viewer) -> CurrentPlan? {
   street_id = viewer.street_id
   number = db.latest_puzzle(street_id)
@@ -68,6 +75,7 @@ fn current_plan(db: State, viewer: Viewer) -> CurrentPlan? {
     message = row.value()
     plan = message.plan else continue
     if plan.puzzle != number or plan.evening != db.next_evening(street_id, number) { return none }
+    if moves_fixed(db, street_id, plan) { return none }
     return CurrentPlan { author: author_of(db, viewer, message), switches: plan.switches }
   }
 
@@ -99,6 +107,10 @@ export mutation propose(
   puzzles.check_is_next(db, street_id, plan.puzzle, plan.evening)
   if (plan.switches & ~puzzle.shape.dealt()) != 0 {
     fail calls.invalid("That plan uses a switch that wasn't dealt.")
+  }
+
+  if moves_fixed(db, street_id, plan) {
+    fail calls.invalid("That plan moves a switch of a household that's sitting out.")
   }
 
   access.count_addition(edit db, tx)

@@ -4,6 +4,7 @@ import ./evenings { spend_evening }
 import ./households { Elm, elm_street }
 import ./main { play }
 import ./puzzles { deal_call, dealt_street, seen_by }
+import ./scenes/juniper { Juniper, dealt_juniper, on }
 
 with scenarios
 
@@ -58,3 +59,30 @@ test "a plan ends with its evening or its puzzle, and can't be made for another"
     expect elm.ann.send(proposal(elm, 0x01)) fails e and e.kind is :invalid
   })
 }
+
+test "a plan that would move a fixed switch lapses, and a new one is refused" {
+  var lane = dealt_juniper()
+  lane.set(on("C1"))
+  expect propose_as(edit lane, "maya", "B1 C1") == ""
+    and propose_as(edit lane, "tom", "A1 C2") == ""
+  expect standing(lane) == on("A1 C2")
+  expect lane.sit_out("ruth", 2) == "" and standing(lane) is none
+  expect propose_as(edit lane, "tom", each("A1", "A1 C1 C2"))
+    == "That plan moves a switch of a household that's sitting out."
+  expect propose_as(edit lane, "ruth", "A1 C1") == "" and standing(lane) == on("A1 C1")
+}
+
+test "a plan that fits how a household left its switches still stands" {
+  var lane = dealt_juniper()
+  lane.set(on("C1"))
+  expect propose_as(edit lane, "tom", "B2 C1") == "" and lane.sit_out("ruth", 2) == ""
+  expect standing(lane) == on("B2 C1")
+}
+
+fn propose_as(edit lane: Juniper, person: Str, names: Str) -> Text {
+  plan = Plan { puzzle: 1, evening: 1, switches: on(names) }
+  lane.now += 1m
+  lane.attempt(person, (user, db, tx) => propose(user, edit db, edit tx, "lane", plan, "Try this"))
+}
+
+fn standing(lane: Juniper) -> Switches? { recent(lane.user("tom"), lane.db, "lane").plan?.switches }

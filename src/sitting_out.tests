@@ -1,6 +1,7 @@
 import calls { Edit }
 import ../share/dealing
 import ../share/lights { Shape }
+import ../share/notebook { Notebook }
 import ./households
 import ./scenes/juniper { bulbs, dealt_juniper, dealt_target, march, on }
 import ./switches
@@ -115,4 +116,21 @@ test "Ruth can leave once she sits out, and the house keeps its last name and it
     and before.houses[2].name == "Niner"
   lane.look_at(on("A1 B2 C1"))
   expect lane.puzzle().outcome is :solved and lane.puzzle().houses[2].name == "Niner"
+}
+
+test "following the planner's hints solves it within six looks" {
+  var lane = dealt_juniper()
+  lane.set(on("C1"))
+  expect lane.sit_out("ruth", 2) == ""
+  while lane.puzzle().outcome is :running {
+    puzzle = lane.puzzle()
+    notebook = Notebook(puzzle.shape, puzzle.looks)
+    hint = notebook.way_to(puzzle.target)
+      else notebook.experiment_near(puzzle.switches, fixed: puzzle.fixed)
+    lane.look_at(hint else panic("there's no hint"))
+    lane.now += 24h
+    expect lane.puzzle().looks.size <= 6
+  }
+
+  expect lane.puzzle().switches == on("A1 B2 C1")
 }

@@ -35,7 +35,10 @@ data Sketch { puzzle: Int, evening: Int, switches: Switches }
 Sketch is Json
 
 view Planner(street_id: Text, puzzle: Puzzle) {
-  var draft: Switches = puzzle.switches
+  var sketched: Switches = puzzle.switches
+
+  // A household may have sat out since this was sketched.
+  live draft = lights.with_fixed(@sketched, puzzle.fixed, puzzle.switches)
   live evening = puzzle.looks.size + 1
   live kept = storage.slot<Sketch?>("sketch {street_id}", none, area: :session)
   live notebook = Notebook(puzzle.shape, puzzle.looks)
@@ -45,12 +48,12 @@ view Planner(street_id: Text, puzzle: Puzzle) {
     if @kept.value is some(sketch)
         and sketch.puzzle == puzzle.number
         and sketch.evening == @evening {
-      @draft = sketch.switches
+      @sketched = sketch.switches
     }
   }
 
   fn set_draft(switches: Switches) {
-    @draft = switches
+    @sketched = switches
     @kept.set(Sketch { puzzle: puzzle.number, evening: @evening, switches })
   }
 
@@ -76,6 +79,7 @@ view Planner(street_id: Text, puzzle: Puzzle) {
       notebook={@notebook}
       target={puzzle.target}
       switches={@draft}
+      fixed={puzzle.fixed}
       on.set={set_draft(value)}
     />
     <div class="outlook">

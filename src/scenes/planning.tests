@@ -120,3 +120,51 @@ test "the planner starts from the real switches again after a look or a deal" {
     expect sketched(tab) == [false, true, false, false]
   })
 }
+
+test "a sketch can't move the switches of a household that sits out, however it was kept" {
+  comes_back = each(false, true)
+  play(() => {
+    lane = dealt_lane(3, 2)
+    lane.set(0x100)
+    tab = lane.tab(1, screen: "/planner")
+    for name in ["A1", "C1", "C2"] { tab.click("Switch {name}") }
+    tab.type("Like it? Tell the street why", "A hunch")
+    if comes_back { tab.click("Notebook") }
+    lane.sit_out(2)
+    if comes_back { tab.click("Planner") }
+    expect becomes_true(15s, () => tab.is_disabled("Switch C1") and tab.is_disabled("Switch C2"))
+    expect tab.texts(css(".switch-plate .badge")) == ["Fixed"] and tab.is_checked("Switch A1")
+    expect tab.is_checked("Switch C1") and not tab.is_checked("Switch C2")
+    tab.reload()
+    expect tab.is_checked("Switch C1") and not tab.is_checked("Switch C2")
+
+    tab.click("All off")
+    expect tab.is_checked("Switch C1")
+      and not tab.is_checked("Switch A1")
+      and tab.is_disabled("All off")
+    tab.type("Like it? Tell the street why", "Just Ruth's")
+    tab.click("Propose for evening 1")
+    expect tab.is_visible("Your switches follow Tom's plan.")
+  })
+}
+
+test "the planner's hints work around a household that sits out, and stop when they teach nothing" {
+  play(() => {
+    lane = dealt_lane(3, 2)
+    lane.set(0x100)
+    lane.sit_out(2)
+    lane.look_at([0x100, 0x101, 0x102])
+    tab = lane.tab(2, screen: "/planner")
+    tab.click("Find an experiment")
+    expect sketched(tab) == [false, true, true, false]
+    expect tab.is_checked("Switch C1") and not tab.is_checked("Switch C2")
+    tab.close()
+
+    lane.look_at([0x110, 0x120])
+    late = lane.tab(2, screen: "/planner")
+    expect not late.is_visible("Find an experiment")
+    late.click("Show me the answer")
+    expect late.has_text(css(".verdict"), "These switches make the target!")
+    expect late.is_checked("Switch C1") and not late.is_checked("Switch C2")
+  })
+}
