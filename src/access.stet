@@ -41,6 +41,13 @@ pub fn organizer(db: State, user: User, street_id: Str) -> Viewer {
   found
 }
 
+// Anyone on the street but its organizer.
+pub fn other_resident(db: State, user: User, street_id: Str) -> Viewer {
+  found = viewer(db, user, street_id)
+  if found.is_organizer() { fail calls.forbidden("You're the organizer yourself.") }
+  found
+}
+
 pub fn streets_of(db: State, user: User) -> List<Viewer> {
   organized = db.streets.all_with_key(it => it.organizer, user.id).keys()
   lived_on = db.residents.all_with_key(it => it.user, user.id).keys().map(key => copy key.0)
@@ -114,6 +121,23 @@ pub fn Viewer.finished_wiring(self, db: State, number: Int) -> Wiring? {
   puzzle = try db.puzzles.get((@street_id, number))
   if puzzle.outcome is :running { return none }
   db.tangles.read(@street_id, number)?.wiring
+}
+
+// ## Knocks
+
+pub fn Viewer.may_knock_for(self, household_id: Str) -> Bool {
+  @is_organizer() and @household_id != household_id
+}
+
+pub fn Viewer.check_may_knock_for(self, household_id: Str) {
+  if not @may_knock_for(household_id) {
+    fail calls.forbidden("You can't knock for your own household.")
+  }
+}
+
+pub fn Viewer.is_knocked_for(self, db: State) -> Bool {
+  (@is_organizer() and db.open_organizer_knock(@street_id) is not none)
+    or (@household_id is some(id) and db.open_household_knock(@street_id, id) is not none)
 }
 
 // ## Messages

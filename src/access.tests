@@ -6,6 +6,7 @@ import ./account { joined, signed_in }
 import ./evenings
 import ./fence
 import ./households { housemate, moved_in, street_code }
+import ./knocks
 import ./main { play }
 import ./people { disable, invited }
 import ./sitting_out
@@ -129,9 +130,10 @@ fn pass_a_street_on(user: TestClient, name: Str) {
   user.send(Server.households.remove_person(id, households[0].people[1].id))
   user.send(Server.households.remove(id, households[2].id))
   user.send(Server.streets.hand_over(id, households[1].people[0].id))
+  user.send(Server.knocks.knock_for_organizer(id))
 }
 
-// The user's own household sits out.
+// The user's own household sits out, and they knock and are knocked for.
 fn play_on_without(user: TestClient, name: Str) {
   id = user.send(Server.streets.start("{name} row", "UTC"))
   _ = user.send(Server.households.move_in(street_code(user, id), "{name} end"))
@@ -142,4 +144,7 @@ fn play_on_without(user: TestClient, name: Str) {
   households = user.send(Server.households.list(id)).households.map(it => copy it.id)
   user.send(Server.puzzles.deal(id, calls.Seen.of(households), 2))
   user.send(Server.sitting_out.sit_out(id, 1, 0))
+  user.send(Server.knocks.knock_for_household(id, 1, 1))
+  housemate(user, id, "knocker-{name}").send(Server.knocks.knock_for_organizer(id))
+  user.send(Server.knocks.still_here(id))
 }

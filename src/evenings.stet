@@ -49,15 +49,24 @@ export mutation reveal_tonight(
   claim if fails { record_look never called }
 
   // What it shows goes nowhere but the look, and the puzzle's outcome.
-  claim identical(db, State { ..old db, evenings: db.evenings, puzzles: db.puzzles })
+  claim identical(db, State {
+    ..old db,
+    evenings: db.evenings,
+    puzzles: db.puzzles,
+    organizer_knocks: db.organizer_knocks,
+  })
+
   claim db.puzzles.differs_only_at(old db.puzzles, (street_id, seen.value.puzzle))
+
+  // It answers a knock for the organizer, whatever it shows.
+  claim if succeeds { db.has_ended_organizer_knock(old db, street_id) }
 
   viewer = access.organizer(db, user, street_id)
   number = seen.value.puzzle
   puzzle = puzzles.still_running(db, street_id, number)
   zone = viewer.street.zone
   if db.next_look_at(street_id, zone, tx.now) is some(opening) {
-    when = nights.describe_turnover(opening, tx.now, zone)
+    when = nights.describe(opening, tx.now, zone)
     fail calls.invalid("The street has had its look. The next is on {when}.")
   }
 
@@ -70,6 +79,7 @@ export mutation reveal_tonight(
     },
     "The street has changed since you looked. Check the switches, and press again.",
   )
+  db.end_organizer_knock(street_id)
   record_look(edit db, street_id, number, puzzle, nights.evening_at(tx.now, zone))
 }
 

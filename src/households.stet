@@ -254,6 +254,7 @@ fn close_house(edit db: State, street_id: Str, id: Str) {
 
   keep_name(edit db, street_id, id)
   db.households.remove((street_id, id))
+  db.household_knocks.remove((street_id, id))
 }
 
 // A house that sits out stays in the puzzle, and may have been renamed since the deal.

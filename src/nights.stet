@@ -31,10 +31,13 @@ pub fn turnover_after(evening: Date, zone_name: Str) -> Moment {
   moment
 }
 
-// Gives "March 2 at 4 a.m., UTC time", with the year unless it's this one.
-pub fn describe_turnover(turnover: Moment, now: Moment, zone_name: Str) -> Text {
+// Gives "March 2 at 4 a.m., UTC time", with the year unless it's this one, and any minutes.
+pub fn describe(moment: Moment, now: Moment, zone_name: Str) -> Text {
   place = zone_named(zone_name)
-  is_this_year = place.to_local(turnover).date.year == place.to_local(now).date.year
-  day = place.format(if is_this_year { "%B %-d" } else { "%B %-d, %Y" }, turnover)
-  "{day} at {turnover_hour} a.m., {zone_name} time"
+  local = place.to_local(moment)
+  is_this_year = local.date.year == place.to_local(now).date.year
+  day = place.format(if is_this_year { "%B %-d" } else { "%B %-d, %Y" }, moment)
+  clock = place.format(if local.time.minute == 0 { "%-I" } else { "%-I:%M" }, moment)
+  half = if local.time.hour < 12 { "a.m." } else { "p.m." }
+  "{day} at {clock} {half}, {zone_name} time"
 }

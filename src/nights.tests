@@ -55,8 +55,19 @@ test "the next turnover is the coming 4 a.m., even if the clocks change first" {
 
 test "a turnover is given on the street's clocks, with its year unless that's this one" {
   turnover = time.parse("2028-01-01T04:00:00+13:00") else panic("not a time")
-  expect describe_turnover(turnover, turnover - 3h, "Pacific/Auckland")
+  expect describe(turnover, turnover - 3h, "Pacific/Auckland")
     == "January 1 at 4 a.m., Pacific/Auckland time"
-  expect describe_turnover(turnover, turnover - 5h, "Pacific/Auckland")
+  expect describe(turnover, turnover - 5h, "Pacific/Auckland")
     == "January 1, 2028 at 4 a.m., Pacific/Auckland time"
+}
+
+test "any other time is given to the minute, and never later than it is" {
+  (moment, expected) = each(
+    ("2027-03-03T06:00:00Z", "March 3 at 12 a.m."),
+    ("2027-03-03T15:05:59Z", "March 3 at 9:05 a.m."),
+    ("2027-03-03T18:00:30Z", "March 3 at 12 p.m."),
+    ("2027-03-15T04:59:00Z", "March 14 at 11:59 p.m."),
+  )
+  at = time.parse(moment) else panic("not a time")
+  expect describe(at, at, "America/Chicago") == "{expected}, America/Chicago time"
 }

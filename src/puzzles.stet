@@ -104,7 +104,7 @@ fn shown(db: State, viewer: Viewer, now: Moment, number: Int, puzzle: state.Puzz
     looks: evenings.map(((_, look)) => look),
     dates: evenings.map(((date, _)) => date),
     next_look_at,
-    next_look_text: next_look_at.map(at => nights.describe_turnover(at, now, viewer.street.zone)),
+    next_look_text: next_look_at.map(at => nights.describe(at, now, viewer.street.zone)),
     wiring: viewer.finished_wiring(db, number),
   }
 }
@@ -142,9 +142,11 @@ Deal is backend.Change {
       puzzles: db.puzzles,
       tangles: db.tangles,
       tallies: db.tallies,
+      organizer_knocks: db.organizer_knocks,
     })
 
-    // Nor does the dealer's tally depend on it.
+    // Nor does the dealer's tally depend on it, or their knock, which dealing answers.
+    claim if succeeds { db.has_ended_organizer_knock(old db, @street_id) }
     claim if succeeds {
       db.added_today(old tx.user_id, old tx.now)
         == (old db).added_today(old tx.user_id, old tx.now) + 1
@@ -165,6 +167,7 @@ Deal is backend.Change {
     houses = HouseCount.of(lots.size) else fail calls.invalid("A puzzle needs two households.")
     check_can_play(db, tx.members, @street_id, lots)
     access.count_addition(edit db, tx)
+    db.end_organizer_knock(@street_id)
     shape = Shape { houses, switches_each: @switches_each }
     tangle = dealing.deal(shape, @noise)
     key = (@street_id, db.latest_puzzle(@street_id) + 1)
@@ -210,6 +213,10 @@ pub fn still_running(db: State, street_id: Str, number: Int) -> state.Puzzle {
   puzzle = db.puzzles.get((street_id, number)) else fail calls.not_found("There's no such puzzle.")
   if puzzle.outcome is not :running { fail calls.invalid("That puzzle is over.") }
   puzzle
+}
+
+pub fn lot_at(puzzle: state.Puzzle, house: House) -> Lot {
+  puzzle.lots.get(house) else fail calls.not_found("There's no such house.")
 }
 
 pub fn check_is_next(db: State, street_id: Str, number: Int, evening: Int) {

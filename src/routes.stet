@@ -6,6 +6,7 @@ import ./account_mail
 import ./evenings
 import ./fence
 import ./households
+import ./knocks
 import ./people
 import ./puzzles
 import ./reset
@@ -27,6 +28,7 @@ pub fn add(edit router: backend.Router) {
   evenings.add_routes(edit router)
   fence.add_routes(edit router)
   households.add_routes(edit router)
+  knocks.add_routes(edit router)
   people.add_routes(edit router)
   puzzles.add_routes(edit router)
   reset.add_routes(edit router)

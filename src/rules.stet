@@ -28,12 +28,15 @@ pub State is saved_state.Stored {
       hands: _,
       evenings,
       messages: _,
+      organizer_knocks: _,
+      household_knocks: _,
     } = after
 
     name_rule(before.names, after.names, edit tx)
     people_rules(before, after, edit tx)
     puzzle_rules(before, after, edit tx)
     sitting_out_rules(before, after, edit tx)
+    knock_rules(before, after, edit tx)
     evening_rules(before, after, edit tx)
     size_rules(before, after, edit tx)
 
@@ -318,6 +321,68 @@ fn has_new_sitter(earlier: Puzzle, puzzle: Puzzle) -> Bool {
   any house, lot in puzzle.lots {
     lot.is_sitting_out and earlier.lots.get(house)?.is_sitting_out != true
   }
+}
+
+// An old knock makes someone missing, so these keep one from being backdated, reopened or dropped.
+fn knock_rules(before: State, after: State, edit tx: saved_state.Tx) {
+  claim is_refused_or_untouched(old tx, tx)
+
+  State { streets, households, organizer_knocks, household_knocks, .. } = after
+
+  for_organizer = organizer_knocks.all_changes(
+    before.organizer_knocks,
+    (street_id, previous, latest) => {
+      knock = latest else return not streets.has(street_id)
+      if knock.is_answered {
+        return previous?.at == knock.at
+          and (before.is_organizer(street_id, tx.user_id)
+            or after.is_organizer(street_id, tx.user_id))
+      }
+
+      before.residents.has((street_id, tx.user_id))
+        and not before.is_organizer(street_id, tx.user_id)
+        and before.open_organizer_knock(street_id) is none
+        and is_on_time(knock, previous, tx.now)
+    },
+  )
+
+  kept_for_organizer = tx.keeps_rule(
+    "a resident knocks for the organizer in good time, and only the organizer answers",
+    for_organizer,
+  )
+  proved require kept_for_organizer
+
+  for_household = household_knocks.all_changes(
+    before.household_knocks,
+    ((street_id, id), previous, latest) => {
+      last = latest else return not households.has((street_id, id))
+      is_own = before.household_of(street_id, tx.user_id) == id
+      if last.knock.is_answered { return is_own and previous?.knock.at == last.knock.at }
+      before.is_organizer(street_id, tx.user_id)
+        and not is_own
+        and before.open_household_knock(street_id, id) is none
+        and after.open_household_knock(street_id, id) is not none
+        and is_on_time(last.knock, previous?.knock, tx.now)
+    },
+  )
+
+  kept_for_household = tx.keeps_rule(
+    "the organizer knocks for another household in good time, and only it answers",
+    for_household,
+  )
+  proved require kept_for_household
+
+  starts_afresh = streets.all_changes(before.streets, (street_id, previous, latest) => {
+    (some(handed), some(street)) = (previous, latest) else return true
+    street.organizer_id == handed.organizer_id or after.open_organizer_knock(street_id) is none
+  })
+
+  kept_starts_afresh = tx.keeps_rule("a new organizer doesn't inherit a knock", starts_afresh)
+  proved require kept_starts_afresh
+}
+
+fn is_on_time(knock: Knock, last: Knock?, now: Moment) -> Bool {
+  knock.at == now and (last is none or (last is some(earlier) and earlier.at + 48h <= now))
 }
 
 fn evening_rules(before: State, after: State, edit tx: saved_state.Tx) {

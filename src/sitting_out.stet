@@ -24,7 +24,7 @@ export mutation sit_out(
 
   viewer = access.viewer(db, user, street_id)
   var puzzle = puzzles.still_running(db, street_id, puzzle_number)
-  lot = puzzle.lots.get(house) else fail calls.not_found("There's no such house.")
+  lot = puzzles.lot_at(puzzle, house)
   viewer.check_may_sit_out(lot.household_id)
   if lot.is_sitting_out { fail calls.invalid("That household is already sitting out.") }
   puzzle.lots[house].is_sitting_out = true

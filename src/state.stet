@@ -119,6 +119,18 @@ pub data Plan { puzzle: Int, evening: Int, switches: Switches }
 
 pub data Message { author_id: Text, text: MessageText, sent: Moment, plan: Plan? = none }
 
+// How long someone has to answer a knock, which is also the least time between two.
+pub const knock_wait = 48h
+
+// The last knock is kept after it ends, since the next has to wait for it. The organizer's also
+// counts as answered once the job changes hands.
+pub data Knock { at: Moment, is_answered: Bool = false }
+
+pub fn Knock.runs_out(self) -> Moment { @at + knock_wait }
+
+// This ends by itself when that puzzle does, or the household sits out.
+pub data HouseholdKnock { puzzle: Int, knock: Knock }
+
 // How many streets, puzzles and messages someone added on the last day, in UTC, that they added
 // any.
 pub data Tally { day: Date, count: Size }
@@ -152,6 +164,9 @@ pub type State {
   pub evenings: store.Table<(Text, Date), Evening> = store.Table(),
 
   pub messages: store.Table<(Text, Text), Message> = store.Table(),  // by id, oldest first
+
+  pub organizer_knocks: store.Table<Text, Knock> = store.Table(),
+  pub household_knocks: store.Table<(Text, Text), HouseholdKnock> = store.Table(),
 }
 
 pub State is store.Tables { tangles as store.flat }
@@ -308,4 +323,37 @@ pub fn State.next_look_at(self, street_id: Str, zone: Str, now: Moment) -> Momen
 
   last = try @last_evening(street_id)
   if last >= nights.evening_at(now, zone) { nights.turnover_after(last, zone) } else { none }
+}
+
+// ## Knocks
+
+pub fn State.open_organizer_knock(self, street_id: Str) -> Knock? {
+  knock = try @organizer_knocks.get(street_id)
+  if knock.is_answered { none } else { knock }
+}
+
+pub fn State.open_household_knock(self, street_id: Str, household_id: Str) -> Knock? {
+  last = try @household_knocks.get((street_id, household_id))
+  puzzle = try @puzzles.get((street_id, last.puzzle))
+  is_open =
+    not last.knock.is_answered and puzzle.outcome is :running and puzzle.is_in_play(household_id)
+  if is_open { last.knock } else { none }
+}
+
+pub fn State.end_organizer_knock(edit self, street_id: Str) {
+  knock = @open_organizer_knock(street_id) else return
+  @organizer_knocks.put(street_id, Knock { ..knock, is_answered: true })
+}
+
+// Whether any open knock for this street's organizer has ended, and that's all that the table
+// shows.
+pub spec fn State.has_ended_organizer_knock(self, before: State, street_id: Str) -> Bool {
+  @organizer_knocks.differs_only_at(before.organizer_knocks, street_id)
+    and @organizer_knocks.row(street_id)?.at == before.organizer_knocks.row(street_id)?.at
+    and @organizer_knocks.row(street_id)?.is_answered != false
+}
+
+pub fn State.answer_household_knock(edit self, street_id: Str, household_id: Str) {
+  if @open_household_knock(street_id, household_id) is none { return }
+  _ = @household_knocks.update((street_id, household_id), last => { last.knock.is_answered = true })
 }

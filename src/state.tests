@@ -439,3 +439,50 @@ test "a household that sits out can leave, and its house can only take the house
   })
     == if name == "A house" { "" } else { "a puzzle keeps its houses, and stays over once it ends" }
 }
+
+// ## Knocks
+
+fn knocked(ago: Duration, is_answered: Bool = false) -> Knock {
+  Knock { at: evening_tx("").now - ago, is_answered }
+}
+
+// Whether someone may turn the last knock, for the organizer or for the Ashes, into `next`.
+fn may_knock(user_id: Str, is_for_organizer: Bool, last: Knock?, next: Knock?) -> Bool {
+  var before = sample_state()
+  set_knock(edit before, is_for_organizer, last)
+  broken_rule(before, user_id, db => set_knock(edit db, is_for_organizer, next)) == ""
+}
+
+fn set_knock(edit db: State, is_for_organizer: Bool, latest: Knock?) {
+  match (is_for_organizer, latest) {
+    (true, some(knock)) => db.organizer_knocks.put("elm", knock)
+    (true, none) => db.organizer_knocks.remove("elm")
+    (false, some(knock)) =>
+      db.household_knocks.put(("elm", "ashes"), HouseholdKnock { puzzle: 2, knock })
+    (false, none) => db.household_knocks.remove(("elm", "ashes"))
+  }
+}
+
+test "a knock is made in good time, and only answered by someone it's for" {
+  (is_for_organizer, knocker, answerer) = each((true, "ann", "olive"), (false, "olive", "ann"))
+  (fresh, old_one, answered) = (knocked(0h), knocked(48h), knocked(48h, is_answered: true))
+  expect may_knock(knocker, is_for_organizer, none, fresh)
+  expect may_knock(knocker, is_for_organizer, answered, fresh)
+  expect may_knock(answerer, is_for_organizer, old_one, answered)
+  expect not may_knock(each(answerer, "mal"), is_for_organizer, none, fresh)
+  expect not may_knock("bo", false, none, fresh)
+  expect not may_knock(knocker, is_for_organizer, none, old_one)
+  expect not may_knock(knocker, is_for_organizer, knocked(47h, is_answered: true), fresh)
+  expect not may_knock(knocker, is_for_organizer, old_one, fresh)
+  expect not may_knock(knocker, is_for_organizer, old_one, answered)
+  expect not may_knock(knocker, is_for_organizer, answered, old_one)
+  expect not may_knock(knocker, is_for_organizer, answered, none)
+}
+
+test "a new organizer doesn't inherit a knock" {
+  var before = sample_state()
+  set_knock(edit before, true, knocked(1h))
+  expect broken_with_accounts(before, "olive", db => {
+    db.streets.put("elm", elm(db.people_in("elm", "ashes").first_where(id => id != "ann") else ""))
+  }) == "a new organizer doesn't inherit a knock"
+}

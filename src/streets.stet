@@ -84,6 +84,7 @@ export mutation hand_over(user: User, edit db: State, edit tx: Tx, id: Text, per
   }
 
   db.streets.put(id, state.Street { ..street, organizer_id: person_id, invitation: tx.new_id() })
+  if person_id != street.organizer_id { db.end_organizer_knock(id) }
 }
 
 // Whether any row is about this street. A new table won't compile until it's listed here.
@@ -99,6 +100,8 @@ spec fn has_trace_of(db: State, id: Str) -> Bool {
     hands,
     evenings,
     messages,
+    organizer_knocks,
+    household_knocks,
   } = db
 
   streets.row(id) is not none
@@ -109,6 +112,8 @@ spec fn has_trace_of(db: State, id: Str) -> Bool {
     or hands.count_in(:under(id)) > 0
     or evenings.count_in(:under(id)) > 0
     or messages.count_in(:under(id)) > 0
+    or organizer_knocks.row(id) is not none
+    or household_knocks.count_in(:under(id)) > 0
 }
 
 export mutation delete(user: User, edit db: State, id: Text) {
@@ -123,4 +128,6 @@ export mutation delete(user: User, edit db: State, id: Text) {
   _ = db.hands.remove_range(:under(id))
   _ = db.evenings.remove_range(:under(id))
   _ = db.messages.remove_range(:under(id))
+  db.organizer_knocks.remove(id)
+  _ = db.household_knocks.remove_range(:under(id))
 }

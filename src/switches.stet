@@ -60,6 +60,7 @@ export mutation set(
   var hand = db.hand(key)
   hand.on = lights.with_switch(hand.on, switch, is_on)
   db.hands.put(key, hand)
+  db.answer_household_knock(street_id, viewer.home())
 }
 
 // Tells the organizer whether this household has finished with its switches for an evening.
@@ -81,6 +82,7 @@ export mutation set_ready(
   puzzles.check_is_next(db, street_id, puzzle_number, evening)
   key = (street_id, puzzle_number, household_id)
   db.hands.put(key, state.Hand { ..db.hand(key), ready_for: if is_ready { evening } else { none } })
+  db.answer_household_knock(street_id, household_id)
 }
 
 fn check_not_sitting_out(puzzle: Puzzle, household_id: Str) {

@@ -8,9 +8,11 @@ import server/saved_state
 import ../../share/dealing { Tangle }
 import ../../share/lights { Bulbs, House, Shape, Switches, wired }
 import ../evenings { Setup }
+import ../knocks
 import ../puzzles { Puzzle }
 import ../sitting_out
 import ../state { Household, Lot, Resident, State, Street, database }
+import ../streets
 import ../switches
 
 // Reads names such as "A1 B2".
@@ -126,4 +128,22 @@ pub fn Juniper.look_at(edit self, setting: Switches) {
 pub fn Juniper.sit_out(edit self, person: Str, house: House) -> Text {
   number = @puzzle().number
   @attempt(person, (user, db, _) => sitting_out.sit_out(user, edit db, "lane", number, house))
+}
+
+// With no house, this is for the organizer.
+pub fn Juniper.knock(edit self, person: Str, house: House? = none) -> Text {
+  number = @puzzle().number
+  @attempt(person, (user, db, tx) => match house {
+    some(door) => knocks.knock_for_household(user, edit db, edit tx, "lane", number, door)
+    none => knocks.knock_for_organizer(user, edit db, edit tx, "lane")
+  })
+}
+
+pub fn Juniper.still_here(edit self, person: Str) -> Text {
+  @attempt(person, (user, db, _) => knocks.still_here(user, edit db, "lane"))
+}
+
+pub fn Juniper.hand_over(edit self, person: Str, heir: Str) -> Text {
+  heir_id = copy @user(heir).id
+  @attempt(person, (user, db, tx) => streets.hand_over(user, edit db, edit tx, "lane", heir_id))
 }
