@@ -103,9 +103,14 @@ pub fn Viewer.check_holds(self, puzzle: Puzzle, switch: Switch) {
   fail calls.forbidden("Only a switch's own household can set it.")
 }
 
-pub fn Viewer.check_may_sit_out(self, household_id: Str) {
-  if @household_id != household_id {
-    fail calls.forbidden("Only its own people can sit a household out.")
+pub fn Viewer.check_may_sit_out(self, db: State, tx: Tx, household_id: Str) {
+  if @household_id == household_id { return }
+  if not @is_organizer() {
+    fail calls.forbidden("Only its own people or the organizer can sit a household out.")
+  }
+
+  if not db.is_household_missing(tx.members, @street_id, household_id, tx.now) {
+    fail calls.forbidden("That household isn't missing. It has 48 hours to answer a knock.")
   }
 }
 

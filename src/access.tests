@@ -131,6 +131,8 @@ fn pass_a_street_on(user: TestClient, name: Str) {
   user.send(Server.households.remove(id, households[2].id))
   user.send(Server.streets.hand_over(id, households[1].people[0].id))
   user.send(Server.knocks.knock_for_organizer(id))
+  disable("heir-{name}")
+  user.send(Server.streets.take_over(id))
 }
 
 // The user's own household sits out, and they knock and are knocked for.

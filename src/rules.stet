@@ -113,17 +113,25 @@ fn people_rules(before: State, after: State, edit tx: saved_state.Tx) {
 
   State { streets, households, residents, messages, .. } = after
 
-  only_organizer = streets.all_changes(before.streets, (_, previous, street) => {
-    (previous else street)?.organizer_id == tx.user_id
+  only_organizer = streets.all_changes(before.streets, (street_id, previous, street) => {
+    if (previous else street)?.organizer_id == tx.user_id { return true }
+    (some(earlier), some(taken)) = (previous, street) else return false
+    taken == Street { ..earlier, organizer_id: tx.user_id, invitation: taken.invitation }
+      and before.residents.has((street_id, tx.user_id))
+      and before.is_organizer_missing(tx.members, street_id, tx.now)
   })
 
-  kept_only_organizer =
-    tx.keeps_rule("only its organizer can start, change or delete a street", only_organizer)
+  kept_only_organizer = tx.keeps_rule(
+    "only its organizer can start, change or delete a street, but a resident can replace a missing one",
+    only_organizer,
+  )
   proved require kept_only_organizer
 
   has_heir = streets.all_changes(before.streets, (_, previous, latest) => {
     (some(handed), some(street)) = (previous, latest) else return true
-    street.organizer_id == handed.organizer_id or can_sign_in(tx.members, street.organizer_id)
+    street.organizer_id == handed.organizer_id
+      or street.organizer_id == tx.user_id
+      or can_sign_in(tx.members, street.organizer_id)
   })
 
   kept_has_heir = tx.keeps_rule("a street is only handed to someone who can sign in", has_heir)
@@ -293,11 +301,16 @@ fn sitting_out_rules(before: State, after: State, edit tx: saved_state.Tx) {
     every house, lot in puzzle.lots {
       lot.is_sitting_out == earlier.lots.get(house)?.is_sitting_out
         or (lot.is_sitting_out and before.household_of(street_id, tx.user_id) == lot.household_id)
+        or (lot.is_sitting_out
+          and before.is_organizer(street_id, tx.user_id)
+          and before.is_household_missing(tx.members, street_id, lot.household_id, tx.now))
     }
   })
 
-  kept_by_choice =
-    tx.keeps_rule("a household only sits out by its own choice, and for good", by_choice)
+  kept_by_choice = tx.keeps_rule(
+    "a household only sits out by its own choice or while it's missing, and for good",
+    by_choice,
+  )
   proved require kept_by_choice
 
   leaves_two = puzzles.all_changes(before.puzzles, (_, previous, latest) => {

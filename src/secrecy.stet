@@ -93,6 +93,7 @@ pub fn reveal_hides_wiring(
 pub fn sitting_out_hides_wiring(
   user: User,
   edit db: State,
+  edit tx: Tx,
   street_id: Text,
   number: Int,
   house: House,
@@ -101,12 +102,16 @@ pub fn sitting_out_hides_wiring(
   claim result
 
   var rewired = rewiring.applied_to(db)
-  first = reply(() => sitting_out.sit_out(user, edit db, street_id, number, house))
+  var other_tx = copy tx
+  first = reply(() => sitting_out.sit_out(user, edit db, edit tx, street_id, number, house))
 
   // allow(lost-edit): the second street is only for comparing.
-  second = reply(() => sitting_out.sit_out(user, edit rewired, street_id, number, house))
+  second =
+    reply(() => sitting_out.sit_out(user, edit rewired, edit other_tx, street_id, number, house))
   (saved, other) = (db.puzzles.get((street_id, number)), rewired.puzzles.get((street_id, number)))
   proof_only(
-    identical(first, second) and (identical(saved, other) or saved?.target != other?.target)
+    identical(first, second)
+      and identical(tx, other_tx)
+      and (identical(saved, other) or saved?.target != other?.target)
   )
 }

@@ -1,20 +1,53 @@
 // Taking a household out of the running puzzle, so that the rest of the street can play on.
 import calls
-import server/backend { User }
+import server/backend { Tx, User }
 import ../share/lights { House }
 import ./access
 import ./puzzles
 import ./state { Puzzle, State }
 
+spec fn may_sit_out(
+  db: State,
+  tx: Tx,
+  user_id: Str,
+  street_id: Str,
+  number: Int,
+  house: House,
+) -> Bool {
+  db.streets.row(street_id) is some(street)
+    and db.puzzles.row((street_id, number)) is some(puzzle)
+    and puzzle.outcome is :running
+    and puzzle.lots.get(house) is some(lot)
+    and not lot.is_sitting_out
+    and puzzle.count_in_play() > 2
+    and (db.lives_in(street_id, user_id, lot.household_id)
+      or (street.organizer_id == user_id
+        and db.is_household_missing(tx.members, street_id, lot.household_id, tx.now)))
+}
+
 export mutation sit_out(
   user: User,
   edit db: State,
+  edit tx: Tx,
   street_id: Text,
   puzzle_number: Int,
   house: House,
 ) {
-  // The wiring is consulted once, and nothing is refused after that.
-  claim before move_target(_, _, _, _) { move_target never called }
+  spec is_allowed = may_sit_out(old db, old tx, user.id, street_id, puzzle_number, house)
+  claim succeeds == is_allowed
+
+  // That house then sits out, and the others are as they were.
+  claim if succeeds {
+    (old db).puzzles.row((street_id, puzzle_number)) is some(earlier)
+      and db.puzzles.row((street_id, puzzle_number)) is some(saved)
+      and saved.outcome is :running
+      and every place, lot in saved.lots {
+        lot.is_sitting_out == (place == house or earlier.lots[place].is_sitting_out)
+      }
+  }
+
+  // The wiring is only consulted once that's settled, and nothing is refused afterward.
+  claim before move_target(_, _, _, _) { is_allowed and move_target never called }
   claim if fails { move_target never called }
 
   // What it gives goes nowhere but this puzzle's target. So no switch moves, and no look is changed
@@ -25,7 +58,7 @@ export mutation sit_out(
   viewer = access.viewer(db, user, street_id)
   var puzzle = puzzles.still_running(db, street_id, puzzle_number)
   lot = puzzles.lot_at(puzzle, house)
-  viewer.check_may_sit_out(lot.household_id)
+  viewer.check_may_sit_out(db, tx, lot.household_id)
   if lot.is_sitting_out { fail calls.invalid("That household is already sitting out.") }
   puzzle.lots[house].is_sitting_out = true
   if puzzle.count_in_play() < state.min_in_play {

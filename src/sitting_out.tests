@@ -7,6 +7,8 @@ import ./scenes/juniper { bulbs, dealt_juniper, dealt_target, march, on }
 import ./switches
 
 const too_few = "A puzzle needs two households in play, so nobody else can sit out."
+const not_theirs = "Only its own people or the organizer can sit a household out."
+const not_missing = "That household isn't missing. It has 48 hours to answer a knock."
 
 test "the target allows for the switches as Ruth left them" {
   (left, target) = each(
@@ -68,7 +70,7 @@ test "a reveal that hasn't seen someone sit out spends nothing, even if the targ
 
 test "a neighbor can't sit a household out, and nobody can once the puzzle is over" {
   var lane = dealt_juniper()
-  expect lane.sit_out("tom", 2) == "Only its own people can sit a household out."
+  expect lane.sit_out("tom", 2) == not_theirs
   expect lane.sit_out("tom", 3) == "There's no such house."
   lane.look_at(on("A1 B2 C2"))
   expect lane.sit_out("ruth", 2) == "That puzzle is over."
@@ -133,4 +135,45 @@ test "following the planner's hints solves it within six looks" {
   }
 
   expect lane.puzzle().switches == on("A1 B2 C1")
+}
+
+// ## Households that are missing
+
+test "Maya sits Number 9 out once her knock is 48 hours old" {
+  var lane = dealt_juniper()
+  lane.set(on("C1"))
+  expect lane.sit_out("maya", 2) == not_missing and lane.knock("maya", house: 2) == ""
+  lane.now = each(march(3, "08:59"), march(3, "09:00") - 1ms, march(1, "09:00") - 100h)
+  expect lane.sit_out("maya", 2) == not_missing
+  lane.now = march(3, "09:00")
+  expect lane.sit_out("tom", 2) == not_theirs and lane.sit_out("maya", 1) == not_missing
+  expect lane.sit_out("maya", 2) == "" and lane.puzzle().target == bulbs("a1 a2 a3 b1 b3 c1 c4")
+  expect lane.still_here("ruth") == "There's no knock for you to answer now."
+  lane.look_at(on("A1 B2 C1"))
+  expect lane.puzzle().outcome is :solved
+}
+
+test "a late answer counts until Maya has acted" {
+  var lane = dealt_juniper()
+  lane.set(on("C1"))
+  expect lane.knock("maya", house: 2) == ""
+  lane.now = march(3, "10:00")
+  lane.set(on("C1 C2"))
+  expect lane.sit_out("maya", 2) == not_missing and lane.puzzle().target == bulbs(dealt_target)
+}
+
+test "a household where nobody can sign in is sat out at once, and can then be removed" {
+  var lane = dealt_juniper()
+  lane.set(on("C1"))
+  lane.set_disabled("ruth")
+  expect lane.sit_out("maya", 2) == ""
+  expect households.lockouts_on(lane.db, lane.accounts, lane.user("tom"), "lane").households
+    .is_empty()
+  expect lane.attempt(
+    "maya",
+    (user, db, tx) => households.remove(user, edit db, edit tx, "lane", "2"),
+  ) == ""
+  expect lane.puzzle().houses[2].name == "Number 9" and lane.sit_out("tom", 1) == too_few
+  lane.look_at(on("A1 B2 C1"))
+  expect lane.puzzle().outcome is :solved
 }

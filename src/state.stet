@@ -345,8 +345,7 @@ pub fn State.end_organizer_knock(edit self, street_id: Str) {
   @organizer_knocks.put(street_id, Knock { ..knock, is_answered: true })
 }
 
-// Whether any open knock for this street's organizer has ended, and that's all that the table
-// shows.
+// Whether this street's organizer has no open knock, and nothing else about a knock has changed.
 pub spec fn State.has_ended_organizer_knock(self, before: State, street_id: Str) -> Bool {
   @organizer_knocks.differs_only_at(before.organizer_knocks, street_id)
     and @organizer_knocks.row(street_id)?.at == before.organizer_knocks.row(street_id)?.at
@@ -356,4 +355,40 @@ pub spec fn State.has_ended_organizer_knock(self, before: State, street_id: Str)
 pub fn State.answer_household_knock(edit self, street_id: Str, household_id: Str) {
   if @open_household_knock(street_id, household_id) is none { return }
   _ = @household_knocks.update((street_id, household_id), last => { last.knock.is_answered = true })
+}
+
+pub fn State.is_organizer_missing(self, accounts: Members, street_id: Str, now: Moment) -> Bool {
+  claim result
+    == (@streets.row(street_id) is some(street)
+      and (not can_sign_in(accounts, street.organizer_id)
+        or (@organizer_knocks.row(street_id) is some(knock)
+          and not knock.is_answered
+          and now >= knock.at + 48h)))
+
+  street = @streets.get(street_id) else return false
+  has_run_out(@open_organizer_knock(street_id), now)
+    or not can_sign_in(accounts, street.organizer_id)
+}
+
+pub fn State.is_household_missing(
+  self,
+  accounts: Members,
+  street_id: Str,
+  household_id: Str,
+  now: Moment,
+) -> Bool {
+  // Nobody who can sign in is missing until they've left a knock unanswered for 48 hours.
+  claim if result and not @is_locked_out(accounts, street_id, household_id) {
+    @household_knocks.row((street_id, household_id)) is some(last)
+      and not last.knock.is_answered
+      and now >= last.knock.at + 48h
+      and @puzzles.row((street_id, last.puzzle))?.outcome is some(:running)
+  }
+
+  has_run_out(@open_household_knock(street_id, household_id), now)
+    or @is_locked_out(accounts, street_id, household_id)
+}
+
+fn has_run_out(open: Knock?, now: Moment) -> Bool {
+  open is some(knock) and now >= knock.runs_out()
 }

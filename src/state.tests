@@ -119,7 +119,7 @@ test "only staff can set someone else's name" {
 
 test "only its organizer can start, change or delete a street" {
   expect is_allowed("olive", db => db.streets.put("elm", Street { ..elm("olive"), name: "Elm" }))
-  expect not is_allowed("ann", db => db.streets.put("elm", elm("ann")))
+  expect not is_allowed("ann", db => db.streets.put("elm", Street { ..elm("olive"), name: "Elm" }))
   expect not is_allowed("ann", db => db.streets.remove("elm"))
   expect not is_allowed("ann", db => {
     count_first_addition(edit db, "ann")
@@ -387,11 +387,18 @@ fn without_ashes() -> State {
   sample
 }
 
-test "a household only sits out by its own choice, and for good" {
-  rule = "a household only sits out by its own choice, and for good"
+test "a household only sits out by its own choice or while it's missing, and for good" {
+  rule = "a household only sits out by its own choice or while it's missing, and for good"
   expect broken_rule(three_in_play(), "ann", db => set_ashes(edit db)) == ""
   expect broken_rule(three_in_play(), each("bo", "mal"), db => set_ashes(edit db)) == rule
   expect broken_with_accounts(three_in_play(), "olive", db => set_ashes(edit db)) == rule
+  expect broken_with_accounts(three_in_play(), "olive", "ashes", db => set_ashes(edit db)) == ""
+  for (ago, broken) in [(48h - 1ms, rule), (48h, "")] {
+    var waiting = three_in_play()
+    set_knock(edit waiting, false, knocked(ago))
+    expect broken_with_accounts(waiting, "olive", db => set_ashes(edit db)) == broken
+  }
+
   expect broken_rule(without_ashes(), "ann", db => set_ashes(edit db, is_sitting_out: false))
     == rule
   var dealt = sample_puzzle()
@@ -485,4 +492,24 @@ test "a new organizer doesn't inherit a knock" {
   expect broken_with_accounts(before, "olive", db => {
     db.streets.put("elm", elm(db.people_in("elm", "ashes").first_where(id => id != "ann") else ""))
   }) == "a new organizer doesn't inherit a knock"
+}
+
+// Whether someone may save this street, whose organizer can sign in and was knocked for.
+fn may_take(user_id: Str, knock: Knock?, street: Street) -> Bool {
+  var before = sample_state(), tx = evening_tx(user_id)
+  id = members.add_account(edit tx, "olive@example.com", members.no_password(), database).id
+  before.streets.put("elm", elm(id))
+  set_knock(edit before, true, knock)
+  broken_in(tx, before, db => {
+    db.streets.put("elm", street)
+    db.end_organizer_knock("elm")
+  }) == ""
+}
+
+test "a resident can only replace an organizer who's missing, and only with themself" {
+  expect may_take("ann", knocked(48h), elm("ann"))
+  expect not may_take("ann", none, elm("ann"))
+  expect not may_take("ann", each(knocked(48h - 1ms), knocked(48h, is_answered: true)), elm("ann"))
+  expect not may_take("mal", knocked(48h), elm("mal"))
+  expect not may_take("ann", knocked(48h), each(elm("bo"), Street { ..elm("ann"), name: "Mine" }))
 }

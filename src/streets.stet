@@ -72,7 +72,6 @@ export mutation replace_link(user: User, edit db: State, edit tx: Tx, id: Text) 
   db.streets.put(id, state.Street { ..street, invitation: tx.new_id() })
 }
 
-// The link is replaced, so that the old organizer can no longer invite anyone.
 export mutation hand_over(user: User, edit db: State, edit tx: Tx, id: Text, person_id: Text) {
   street = access.organizer(db, user, id).street
   if db.household_of(id, person_id) is none {
@@ -83,6 +82,28 @@ export mutation hand_over(user: User, edit db: State, edit tx: Tx, id: Text, per
     fail calls.invalid("They can't sign in, so they couldn't deal or reveal.")
   }
 
+  give_job(edit db, edit tx, id, street, person_id)
+}
+
+export mutation take_over(user: User, edit db: State, edit tx: Tx, id: Text) {
+  // Any other resident gets the job while the organizer is missing, and at no other time.
+  claim succeeds
+    == ((old db).residents.row((id, user.id)) is not none
+      and (old db).streets.row(id)?.organizer_id != user.id
+      and (old db).is_organizer_missing((old tx).members, id, old tx.now))
+  claim if succeeds { db.streets.row(id)?.organizer_id == user.id }
+
+  street = access.other_resident(db, user, id).street
+  if not db.is_organizer_missing(tx.members, id, tx.now) {
+    organizer = account.name_of(db, street.organizer_id)
+    fail calls.forbidden("{organizer} organizes the street, and isn't missing.")
+  }
+
+  give_job(edit db, edit tx, id, street, user.id)
+}
+
+// The link is replaced, so that the old organizer can no longer invite anyone.
+fn give_job(edit db: State, edit tx: Tx, id: Str, street: state.Street, person_id: Str) {
   db.streets.put(id, state.Street { ..street, organizer_id: person_id, invitation: tx.new_id() })
   if person_id != street.organizer_id { db.end_organizer_knock(id) }
 }

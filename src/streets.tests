@@ -5,6 +5,7 @@ import ./evenings { spend_evening }
 import ./households { elm_street, street_code }
 import ./main { play }
 import ./puzzles { dealt_street, seen_by }
+import ./scenes/juniper { dealt_juniper, march }
 
 with scenarios
 
@@ -69,4 +70,43 @@ test "deleting a street takes it from everyone, and leaves their other streets" 
     expect elm.ann.send(Server.streets.mine()).map(it => copy it.name) == ["Oak Street"]
     expect seen_by(elm.bo, elm) fails e and e.kind is :not_found
   })
+}
+
+// ## Taking over
+
+test "the first resident takes over once a knock is 48 hours old, and Maya keeps her switches" {
+  var lane = dealt_juniper()
+  lane.look_at(0)
+  lane.now = march(1, "10:00")
+  expect lane.knock("tom") == ""
+  lane.now = march(3, "09:59")
+  expect lane.take_over("tom") == "maya organizes the street, and isn't missing."
+
+  lane.now = march(3, "10:00")
+  expect lane.take_over("maya") == "You're the organizer yourself."
+  expect lane.take_over("ruth") == ""
+  expect lane.take_over(each("tom", "maya")) == "ruth organizes the street, and isn't missing."
+  expect lane.db.streets.get("lane")?.invitation != "in"
+  expect lane.turn("maya", 0, true) == "" and lane.turn("maya", 1, true) == ""
+  expect lane.reveal_as("maya") == "Only the organizer can do that."
+    and lane.reveal_as("ruth") == ""
+}
+
+test "nobody takes over from an organizer who has revealed since the knock, even late" {
+  var lane = dealt_juniper()
+  lane.look_at(0)
+  lane.now = march(1, "10:00")
+  expect lane.knock("tom") == ""
+  lane.now = each(march(2, "18:00"), march(3, "11:00"))
+  lane.look_at(0)
+  lane.now = march(3, "12:00")
+  expect lane.take_over("tom") == "maya organizes the street, and isn't missing."
+}
+
+test "Tom takes over at once from a disabled organizer, and gets no second look" {
+  var lane = dealt_juniper()
+  lane.look_at(0)
+  lane.set_disabled("maya")
+  expect lane.take_over("tom") == ""
+  expect lane.reveal_as("tom").starts_with("The street has had its look.")
 }

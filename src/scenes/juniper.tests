@@ -52,6 +52,7 @@ pub fn dealt_juniper(houses: Int = 3, tangle: Tangle = known_tangle()) -> Junipe
   for house, person in people[..houses] {
     id = members.add_account(edit tx, "{person}@example.com", members.no_password(), database).id
     name = state.PlaceName(Text(homes[house]))
+    db.names.insert(id, state.UserName(Text(person)))
     if house == 0 {
       db.streets.insert("lane", Street {
         name: "Juniper Lane",
@@ -127,7 +128,10 @@ pub fn Juniper.look_at(edit self, setting: Switches) {
 
 pub fn Juniper.sit_out(edit self, person: Str, house: House) -> Text {
   number = @puzzle().number
-  @attempt(person, (user, db, _) => sitting_out.sit_out(user, edit db, "lane", number, house))
+  @attempt(
+    person,
+    (user, db, tx) => sitting_out.sit_out(user, edit db, edit tx, "lane", number, house),
+  )
 }
 
 // With no house, this is for the organizer.
@@ -146,4 +150,20 @@ pub fn Juniper.still_here(edit self, person: Str) -> Text {
 pub fn Juniper.hand_over(edit self, person: Str, heir: Str) -> Text {
   heir_id = copy @user(heir).id
   @attempt(person, (user, db, tx) => streets.hand_over(user, edit db, edit tx, "lane", heir_id))
+}
+
+pub fn Juniper.take_over(edit self, person: Str) -> Text {
+  @attempt(person, (user, db, tx) => streets.take_over(user, edit db, edit tx, "lane"))
+}
+
+pub fn Juniper.set_disabled(edit self, person: Str, is_disabled: Bool = true) {
+  var tx = saved_state.fake_tx("", @now)
+  tx.members = copy @accounts
+  if is_disabled {
+    members.disable(edit tx, @user(person).id, members.allowed_by_app(), database)
+  } else {
+    members.enable(edit tx, @user(person).id, members.allowed_by_app(), database)
+  }
+
+  @accounts = copy tx.members
 }
