@@ -6,6 +6,7 @@ import ./account_mail
 import ./evenings
 import ./fence
 import ./households
+import ./knock_mail
 import ./knocks
 import ./people
 import ./puzzles
@@ -38,6 +39,7 @@ pub fn add(edit router: backend.Router) {
   backend.add_sign_out(edit router, database)
   router.background(() => account_mail.send_codes(database))
   router.background(() => account_mail.send_links(database))
+  router.background(() => knock_mail.send_queued())
 }
 
 // Says who sent each request.
