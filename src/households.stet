@@ -91,7 +91,7 @@ pub fn lockouts_on(db: State, accounts: Members, user: User, street_id: Str) -> 
       .filter(
         lot => not lot.is_sitting_out and db.is_locked_out(accounts, street_id, lot.household_id)
       )
-      .map(lot => Text(db.households.get((street_id, lot.household_id))?.name else lot.name)),
+      .map(lot => db.house_name(street_id, lot)),
   }
 }
 

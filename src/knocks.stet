@@ -1,12 +1,82 @@
 // Asking whether a household or the organizer is still playing, and answering.
 import calls
-import server/backend { Tx, User }
+import server/backend { Now, Request, Tx, User }
+import server/members { Members }
 import ../share/lights { House }
 import ./access { Viewer }
 import ./knock_mail
 import ./nights
 import ./puzzles
-import ./state { HouseholdKnock, Knock, State }
+import ./state { HouseholdKnock, Knock, State, database }
+
+// `runs_out` gives the end of its 48 hours on the street's clocks.
+pub data OpenKnock { runs_out: Text, has_run_out: Bool }
+
+// A household that's in play.
+pub data Door {
+  key house: House,
+  name: Text,
+  knock: OpenKnock?,
+  is_mine: Bool,
+  may_knock: Bool,
+  may_sit_out: Bool,
+}
+
+// `doors` are those of the puzzle that has this number.
+pub data RollCall {
+  organizer_knock: OpenKnock?,
+  is_organizer_missing: Bool,
+  puzzle_number: Int,
+  doors: List<Door>,
+}
+
+// This reads the accounts, so it can't take `db`. The page therefore asks every few seconds, which
+// is also how it learns that a knock has run out.
+export query roll_call(user: User, request: Request, now: Now, street_id: Text) -> RollCall {
+  accounts = database.members()
+  database.read(request, db => roll_call_on(db, accounts, user, now, street_id))
+}
+
+pub fn roll_call_on(
+  db: State,
+  accounts: Members,
+  user: User,
+  now: Moment,
+  street_id: Str,
+) -> RollCall {
+  claim succeeds == access.is_on_street(db, user.id, street_id)
+
+  viewer = access.viewer(db, user, street_id)
+  var doors = List<Door>()
+  for house, lot in db.running_puzzle(street_id)?.lots else [] {
+    if lot.is_sitting_out { continue }
+    id = lot.household_id
+    open = db.open_household_knock(street_id, id)
+    doors.push(Door {
+      house,
+      name: db.house_name(street_id, lot),
+      knock: open.map(knock => shown(knock, viewer, now)),
+      is_mine: viewer.household_id == id,
+      may_knock: viewer.may_knock_for(id) and open is none,
+      may_sit_out: viewer.may_knock_for(id)
+        and db.is_household_missing(accounts, street_id, id, now),
+    })
+  }
+
+  RollCall {
+    organizer_knock: db.open_organizer_knock(street_id).map(knock => shown(knock, viewer, now)),
+    is_organizer_missing: db.is_organizer_missing(accounts, street_id, now),
+    puzzle_number: db.latest_puzzle(street_id),
+    doors,
+  }
+}
+
+fn shown(knock: Knock, viewer: Viewer, now: Moment) -> OpenKnock {
+  OpenKnock {
+    runs_out: nights.describe(knock.runs_out(), now, viewer.street.zone),
+    has_run_out: now >= knock.runs_out(),
+  }
+}
 
 export mutation knock_for_household(
   user: User,

@@ -92,7 +92,7 @@ fn shown(db: State, viewer: Viewer, now: Moment, number: Int, puzzle: state.Puzz
     outcome: puzzle.outcome,
     shape: puzzle.shape,
     houses: puzzle.lots.map(lot => ShownHouse {
-      name: db.households.get((street_id, lot.household_id))?.name else lot.name,
+      name: db.house_name(street_id, lot),
       is_ready: not lot.is_sitting_out
         and db.hand((street_id, number, lot.household_id)).ready_for == evenings.size + 1,
       is_sitting_out: lot.is_sitting_out,

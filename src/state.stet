@@ -238,6 +238,10 @@ pub fn State.is_locked_out(self, accounts: Members, street_id: Str, household_id
   not @people_in(street_id, household_id).any(user_id => can_sign_in(accounts, user_id))
 }
 
+pub fn State.house_name(self, street_id: Str, lot: Lot) -> Text {
+  @households.get((street_id, lot.household_id))?.name else lot.name
+}
+
 // This is 0 until a puzzle has been dealt.
 pub fn State.latest_puzzle(self, street_id: Str) -> Int { @puzzles.count_under(street_id) }
 

@@ -2,11 +2,13 @@
 import ../../share/lights
 import ../../src/fence
 import ../../src/households { Neighborhood }
+import ../../src/knocks
 import ../../src/puzzles { Puzzle }
 import ../../src/streets { Street }
 import ./deal_dialog { DealButton }
 import ./fence_card { FenceCard }
 import ./join_screen { OwnHouseOffer }
+import ./knocking { KnockCard, KnockNotices }
 import ./layout { Shell }
 import ./reveal_dialog { RevealButton }
 import ./scene { LastLook, Scene }
@@ -18,6 +20,7 @@ view StreetScreen(id: Text) at "/streets/{id}" in Shell {
   live street = await Server.streets.one(id)
   live neighborhood = await Server.households.list(id)
   live lockouts = await Server.households.lockouts(id)
+  live roll = await Server.knocks.roll_call(id)
   live latest = await Server.puzzles.latest(id)
   live talk = await Server.fence.recent(id)
 
@@ -38,6 +41,7 @@ view StreetScreen(id: Text) at "/streets/{id}" in Shell {
       "{name} can't set its switches, because nobody there can sign in. They stay as they are until an admin enables an account there."
     </p>
   }
+  <KnockNotices street={@street} roll={@roll}/>
   if @latest is some(puzzle) {
     if puzzle.outcome is not :running { <Ending street={@street} puzzle={puzzle}/> }
     <LastLook puzzle={puzzle}/>
@@ -53,6 +57,7 @@ view StreetScreen(id: Text) at "/streets/{id}" in Shell {
         <EveryonesSwitches puzzle={puzzle} plan={@talk.plan}/>
       }
       <FenceCard street_id={id} messages={@talk.messages}/>
+      <KnockCard street={@street} roll={@roll}/>
     </div>
   </div>
 }
