@@ -53,7 +53,8 @@ header a.row { color: inherit; text-decoration: none }
 .fence ul { max-height: 24rem; overflow-y: auto }
 .fence li { flex-wrap: nowrap; align-items: start }
 .said { overflow-wrap: anywhere }
-.notice { display: flex; flex-wrap: wrap; align-items: center; gap: 0.5rem 1rem }
+.locked-out { max-width: none }
+.notice { display: flex; flex-wrap: wrap; align-items: center; justify-content: space-between; gap: 0.5rem 1rem }
 .notice > p { flex: 1 1 14rem; margin: 0 }
 .notice > p, .knocking p, .allowance { min-width: 0; overflow-wrap: anywhere }
 .ending h2 { font: 700 1.4rem var(--font-heading) }

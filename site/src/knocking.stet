@@ -37,7 +37,7 @@ pub view KnockNotices(street: Street, roll: RollCall) {
     }
     if door.may_sit_out {
       <div class="alert warning notice missing" role="status">
-        <p>"{door.name} is missing."</p>
+        <p>"A household is missing: {door.name}."</p>
         <SitOutButton
           class="small"
           aria-label="Sit {door.name} out"

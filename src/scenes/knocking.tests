@@ -49,7 +49,7 @@ test "a page that's left open offers to sit Number 9 out when the 48 hours end" 
     expect shows_knocks(maya, [for_ruth]) and not maya.is_visible("Sit Number 9 out")
     wait(1m)
     expect shows_knocks(tom, [for_ruth.replace("end on", "ended on")])
-    expect becomes_true(15s, () => maya.is_visible("Number 9 is missing."))
+    expect becomes_true(15s, () => maya.is_visible("A household is missing: Number 9."))
     expect not tom.is_visible("Sit Number 9 out")
 
     maya.click("Sit Number 9 out")

@@ -1,6 +1,6 @@
 // Where things are on the screen. These run in Chromium.
 import test_tabs { BrowserTab, css, open_tab }
-import server/scenarios
+import server/scenarios { becomes_true }
 import ../account { joined_as }
 import ../evenings { reveal_call }
 import ../fence
@@ -8,6 +8,7 @@ import ../households { house_code }
 import ../main { play }
 import ../people { disable }
 import ../puzzles { dealt_street }
+import ../streets
 import ./helpers { dealt_lane, drawn }
 
 with scenarios, test_tabs
@@ -83,6 +84,22 @@ test "on a phone, a long name doesn't push a household, a mark or the next look 
     expect_in_width(tab, css(".byline bdi", text: "The Ashes"))
     tab.click("Neighbors")
     expect_in_width(tab, css(".households .warning"))
+  })
+}
+
+test "on a phone, a knock for someone with a long name keeps its words and buttons in view" {
+  play(() => {
+    elm = dealt_street("America/Argentina/Buenos_Aires")
+    wordy = joined_as("W".repeat(100), "wordy")
+    _ = wordy.send(Server.households.join(house_code(elm.ann, elm.id)))
+    elm.olive.send(Server.streets.hand_over(elm.id, elm.households()[0].people[1].id))
+    tab = elm.bo.open_tab("/streets/{elm.id}")
+    tab.resize(390, 844)
+    expect_in_width(tab, css(".knocking p"))
+    tab.click("Knock for the organizer")
+    disable("wordy")
+    expect becomes_true(15s, () => tab.is_visible("Take over"))
+    for target in [css(".knock p"), css(".missing p"), "Take over"] { expect_in_width(tab, target) }
   })
 }
 
