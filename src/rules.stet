@@ -298,13 +298,7 @@ fn sitting_out_rules(before: State, after: State, edit tx: saved_state.Tx) {
   by_choice = puzzles.all_changes(before.puzzles, ((street_id, _), previous, latest) => {
     puzzle = latest else return true
     earlier = previous else return puzzle.lots.all(lot => not lot.is_sitting_out)
-    every house, lot in puzzle.lots {
-      lot.is_sitting_out == earlier.lots.get(house)?.is_sitting_out
-        or (lot.is_sitting_out and before.household_of(street_id, tx.user_id) == lot.household_id)
-        or (lot.is_sitting_out
-          and before.is_organizer(street_id, tx.user_id)
-          and before.is_household_missing(tx.members, street_id, lot.household_id, tx.now))
-    }
+    before.allows_sitters(tx, street_id, earlier, puzzle)
   })
 
   kept_by_choice = tx.keeps_rule(
@@ -328,6 +322,25 @@ fn sitting_out_rules(before: State, after: State, edit tx: saved_state.Tx) {
   kept_stay_as_left =
     tx.keeps_rule("nobody can set the switches of a household that sits out", stay_as_left)
   proved require kept_stay_as_left
+}
+
+// Whether each house is as it was, or has been sat out by someone who may do that.
+fn State.allows_sitters(
+  self,
+  tx: saved_state.Tx,
+  street_id: Str,
+  earlier: Puzzle,
+  puzzle: Puzzle,
+) -> Bool {
+  for house, lot in puzzle.lots {
+    if lot.is_sitting_out == earlier.lots.get(house)?.is_sitting_out { continue }
+    is_own = @household_of(street_id, tx.user_id) == lot.household_id
+    is_missing = @is_organizer(street_id, tx.user_id)
+      and @is_household_missing(tx.members, street_id, lot.household_id, tx.now)
+    if not (lot.is_sitting_out and (is_own or is_missing)) { return false }
+  }
+
+  true
 }
 
 fn has_new_sitter(earlier: Puzzle, puzzle: Puzzle) -> Bool {
