@@ -117,6 +117,14 @@ fn check_not_too_soon(viewer: Viewer, now: Moment, last: Knock?, open: Knock?) {
 
 // An organizer who has a household may be knocked for in both ways, and this answers both.
 export mutation still_here(user: User, edit db: State, street_id: Text) {
+  // However late it is, and even if it's refused, no knock is left open for them.
+  claim if db.streets.row(street_id) is some(street) {
+    (street.organizer_id != user.id or db.open_organizer_knock(street_id) is none)
+      and if db.household_of(street_id, user.id) is some(home) {
+        db.open_household_knock(street_id, home) is none
+      }
+  }
+
   viewer = access.viewer(db, user, street_id)
   if not viewer.is_knocked_for(db) {
     fail calls.invalid("There's no knock for you to answer now.")

@@ -1,7 +1,7 @@
 // Taking a household out of the running puzzle, so that the rest of the street can play on.
 import calls
 import server/backend { Tx, User }
-import ../share/lights { House }
+import ../share/lights { House, Switch, Switches }
 import ./access
 import ./puzzles
 import ./state { Puzzle, State }
@@ -25,6 +25,29 @@ spec fn may_sit_out(
         and db.is_household_missing(tx.members, street_id, lot.household_id, tx.now)))
 }
 
+// Whether the households in play could set the street like this, given how the others left it.
+spec fn can_be_set(db: State, street_id: Str, number: Int, puzzle: Puzzle, on: Switches) -> Bool {
+  every switch: Switch {
+    if puzzle.lots.get(lights.house_of(switch))?.is_sitting_out == true {
+      lights.has(on, switch) == db.is_on(street_id, number, puzzle, switch)
+    } else {
+      lights.has(puzzle.shape.dealt(), switch) or not lights.has(on, switch)
+    }
+  }
+}
+
+// The rules make sure at each deal that its answer only has switches that were dealt.
+spec fn is_winnable(db: State, street_id: Str, number: Int) -> Bool {
+  db.puzzles.row((street_id, number)) is some(puzzle)
+    and db.tangles.saved(street_id, number) is some(tangle)
+    and if (tangle.answer & ~puzzle.shape.dealt()) == 0 {
+      any on: Switches {
+        can_be_set(db, street_id, number, puzzle, on)
+          and lights.effect(tangle.wiring, on) == puzzle.target
+      }
+    }
+}
+
 export mutation sit_out(
   user: User,
   edit db: State,
@@ -45,6 +68,9 @@ export mutation sit_out(
         lot.is_sitting_out == (place == house or earlier.lots[place].is_sitting_out)
       }
   }
+
+  // It never leaves the rest of the street with a target that they can't make.
+  claim if succeeds { is_winnable(db, street_id, puzzle_number) }
 
   // The wiring is only consulted once that's settled, and nothing is refused afterward.
   claim before move_target(_, _, _, _) { is_allowed and move_target never called }
@@ -71,10 +97,14 @@ export mutation sit_out(
 // This reads the secret wiring, and returns nothing. So the new target only gets out once it's
 // saved.
 pub fn move_target(edit db: State, street_id: Str, number: Int, puzzle: Puzzle) {
+  claim is_winnable(db, street_id, number)
+
   tangle = db.tangles.read(street_id, number) else panic("each puzzle has a wiring")
   answer = lights.with_fixed(tangle.answer, puzzle.fixed(), db.switches(street_id, number, puzzle))
-  db.puzzles.put((street_id, number), Puzzle {
-    ..puzzle,
-    target: lights.lit_by(tangle.wiring, answer),
-  })
+  moved = Puzzle { ..puzzle, target: lights.lit_by(tangle.wiring, answer) }
+  spec saved = moved
+  db.puzzles.put((street_id, number), moved)
+  prove if (tangle.answer & ~saved.shape.dealt()) == 0 {
+    can_be_set(db, street_id, number, saved, answer)
+  }
 }

@@ -52,6 +52,11 @@ export mutation set(
     }
   }
 
+  // Someone who is playing is never taken for missing by an earlier knock.
+  claim if succeeds and db.household_of(street_id, user.id) is some(home) {
+    db.open_household_knock(street_id, home) is none
+  }
+
   viewer = access.viewer(db, user, street_id)
   puzzle = puzzles.still_running(db, street_id, puzzle_number)
   viewer.check_holds(puzzle, switch)
@@ -72,6 +77,10 @@ export mutation set_ready(
   evening: Int,
   is_ready: Bool,
 ) {
+  claim if succeeds and db.household_of(street_id, user.id) is some(home) {
+    db.open_household_knock(street_id, home) is none
+  }
+
   household_id = access.viewer(db, user, street_id).home()
   puzzle = puzzles.still_running(db, street_id, puzzle_number)
   if puzzle.house_of(household_id) is none {
