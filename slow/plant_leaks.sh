@@ -59,6 +59,35 @@ plant src/puzzles.stet '/db.puzzles.put((street_id, number), puzzle)/' <<'E'
 E
 expect_caught "giving up refuses with the wiring" "never uses Viewer.finished_wiring"
 
+## Seeing a new target before it's saved
+
+plant src/sitting_out.stet '$' <<'E'
+export mutation preview(user: User, edit db: State, edit tx: Tx, street_id: Text, house: House) {
+  sit_out(user, edit db, edit tx, street_id, 1, house)
+  fail calls.invalid("{db.puzzles.get((street_id, 1))?.target else 0}")
+}
+E
+expect_caught "a mutation sits out, and then refuses with the target" "/_calls/sitting_out/preview"
+
+plant src/sitting_out.stet '/^  move_target(edit db/' <<'E'
+  if db.puzzles.get((street_id, puzzle_number))?.target == 0b111 { fail calls.invalid("Too easy.") }
+E
+expect_caught "sitting out refuses some targets" "move_target never called"
+
+plant src/knocks.stet '/^import ..puzzles/' <<'E'
+import ./sitting_out
+E
+plant src/knocks.stet '$' <<'E'
+export query what_if(user: User, db: State, street_id: Text) -> u64 {
+  _ = access.viewer(db, user, street_id)
+  var scratch = copy db, puzzle = puzzles.still_running(db, street_id, 1)
+  puzzle.lots[0].is_sitting_out = true
+  sitting_out.move_target(edit scratch, street_id, 1, puzzle)
+  scratch.puzzles.get((street_id, 1))?.target else 0
+}
+E
+expect_caught "a query moves the target on a copy" "never uses move_target"
+
 ## Refusing a look by its lights
 
 plant src/rules.stet '/proved require kept_is_truthful/' <<'E'

@@ -8,7 +8,7 @@ import ./households { Elm }
 import ./main { play }
 import ./puzzles { dealt_street, seen_by }
 import ./scenes/helpers { dealt_lane }
-import ./state { Hand }
+import ./state { Hand, Resident }
 
 with scenarios
 
@@ -102,6 +102,31 @@ test "no look that's due is refused or panics" (
     var tx = saved_state.fake_tx("olive", Moment.epoch() + 24h * (index + 1))
     seen = Seen.of(Setup { puzzle: number, evening: index + 1, switches })
     evenings.reveal_tonight(backend.fake_user("olive"), edit db, edit tx, "elm", seen)
+    saved_state.run_rules(before, db, edit tx)
+    expect tx.broken_rule is none
+  }
+}
+
+test "no sitting out that's allowed is refused or panics, down to the last two households" (
+  shape: Shape,
+  seed: u64,
+  number: PuzzleNumber,
+  left: Switches,
+) {
+  var db = saved_street(shape: shape, seed: seed, number: number)
+  for house in shape.all_houses()[2..] {
+    db.residents.put(("elm", "{house}"), Resident {
+      household_id: "{house}",
+      since: Moment.epoch(),
+    })
+
+    db.hands.put(("elm", number, "{house}"), Hand {
+      on: left & shape.dealt() & lights.switches_at(house),
+    })
+
+    before = copy db
+    var tx = saved_state.fake_tx("{house}", Moment.epoch())
+    sitting_out.sit_out(backend.fake_user("{house}"), edit db, edit tx, "elm", number, house)
     saved_state.run_rules(before, db, edit tx)
     expect tx.broken_rule is none
   }

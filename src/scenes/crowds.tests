@@ -9,7 +9,9 @@ import ../../share/lights { Look, Shape }
 import ../evenings { Setup }
 import ../fence
 import ../households
+import ../knocks
 import ../puzzles
+import ../sitting_out
 import ../state { Evening, Household, Lot, Message, Puzzle, Resident, State, Street }
 import ../streets
 
@@ -52,6 +54,7 @@ test "a street with crowds and a long history is still quick to show" {
   expect people.size == many and people.count(person => person.may_remove) == many - 1
   no_accounts = saved_state.fake_tx("0", today).members
   expect households.lockouts_on(db, no_accounts, user, "elm").people.size == 3 * many
+  expect knocks.roll_call_on(db, no_accounts, user, today, "elm").doors[1].may_sit_out
   expect puzzles.latest(user, db, today, "elm")?.looks.size == many
   expect fence.recent(user, db, "elm").messages.size == 50
   expect streets.mine(user, db).size == 1
@@ -81,4 +84,31 @@ test "a street with crowds and a long history is still quick to change" {
     "0",
     (db, tx) => evenings.reveal_tonight(first, edit db, edit tx, "elm", seen),
   )
+}
+
+// Nobody here has an account, so everyone is missing.
+test "a street with crowds and a long history is still quick to play on without someone" {
+  var street = crowded_street()
+  (first, neighbor) = (backend.fake_user("0"), backend.fake_user("1"))
+  expect_saved(
+    street,
+    "0",
+    (db, tx) => knocks.knock_for_household(first, edit db, edit tx, "elm", many, 1),
+  )
+  expect_saved(
+    street,
+    "1",
+    (db, tx) => knocks.knock_for_organizer(neighbor, edit db, edit tx, "elm"),
+  )
+  expect_saved(street, "1", (db, tx) => streets.take_over(neighbor, edit db, edit tx, "elm"))
+
+  shape = Shape { houses: 3, switches_each: 2 }
+  tangle = dealing.from_seed(shape, 1)
+  lots = List.filled_by(3, house => Lot { household_id: "{house}", name: "A hall" })
+  street.puzzles.put(("elm", many), Puzzle { shape, lots, target: tangle.target() })
+  street.tangles.replace("elm", many, tangle)
+  expect_saved(street, "0", (db, tx) => {
+    sitting_out.sit_out(first, edit db, edit tx, "elm", many, 2)
+    households.remove(first, edit db, edit tx, "elm", "2")
+  })
 }
