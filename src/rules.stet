@@ -245,8 +245,9 @@ fn puzzle_rules(before: State, after: State, edit tx: saved_state.Tx) {
     puzzle = latest else return not streets.has(street_id)
     dealt.outcome is :running and puzzle.shape == dealt.shape and every house, lot in dealt.lots {
       Lot { household_id, name, .. } = puzzle.lots[house]
-      household_id == lot.household_id
-        and (name == lot.name or name == before.households.get((street_id, household_id))?.name)
+      home = (street_id, household_id)
+      is_parting_name = not households.has(home) and name == before.households.get(home)?.name
+      household_id == lot.household_id and (name == lot.name or is_parting_name)
     }
   })
 

@@ -437,8 +437,12 @@ test "tonight's look can't solve a puzzle whose target has changed since" {
   }) == "only a new look at the target solves a puzzle"
 }
 
-test "a household that sits out can leave, and its house can only take the household's own name" {
+test "a household that sits out can leave, and only then does its house take its last name" {
   name: PlaceName = each("A house", "Deserters")
+  expect not is_allowed("bo", db => {
+    _ = db.puzzles.update(("elm", 2), puzzle => { puzzle.lots[0].name = name })
+  })
+
   expect broken_rule(without_ashes(), "ann", db => {
     db.residents.remove(("elm", "ann"))
     db.households.remove(("elm", "ashes"))
