@@ -64,9 +64,8 @@ fn neighbors_in(db: State, viewer: Viewer, household_id: Str) -> List<Neighbor> 
 
 // ## Accounts that are disabled
 
-// `people` has the ids of those who can't sign in. `households` has the names of those that are
-// in play, and have nobody who can set their switches.
-pub data Lockouts { people: List<Text>, households: List<Text> }
+// `people` has the ids of those who can't sign in.
+pub data Lockouts { people: List<Text> }
 
 // This is apart from `list` because a query that takes `db` can't read the accounts.
 export query lockouts(user: User, request: Request, street_id: Text) -> Lockouts {
@@ -84,15 +83,7 @@ pub fn lockouts_on(db: State, accounts: Members, user: User, street_id: Str) -> 
 
   _ = access.viewer(db, user, street_id)
   residents = db.residents.all().under(street_id).keys().map(key => copy key.1)
-  lots = db.running_puzzle(street_id)?.lots else []
-  Lockouts {
-    people: residents.filter(id => not state.can_sign_in(accounts, id)),
-    households: lots
-      .filter(
-        lot => not lot.is_sitting_out and db.is_locked_out(accounts, street_id, lot.household_id)
-      )
-      .map(lot => db.house_name(street_id, lot)),
-  }
+  Lockouts { people: residents.filter(id => not state.can_sign_in(accounts, id)) }
 }
 
 // ## Moving in

@@ -18,6 +18,7 @@ pub data Door {
   name: Text,
   knock: OpenKnock?,
   is_mine: Bool,
+  is_locked_out: Bool,
   may_knock: Bool,
   may_sit_out: Bool,
 }
@@ -57,6 +58,7 @@ pub fn roll_call_on(
       name: db.house_name(street_id, lot),
       knock: open.map(knock => shown(knock, viewer, now)),
       is_mine: viewer.household_id == id,
+      is_locked_out: db.is_locked_out(accounts, street_id, id),
       may_knock: viewer.may_knock_for(id) and open is none,
       may_sit_out: viewer.may_knock_for(id)
         and db.is_household_missing(accounts, street_id, id, now),

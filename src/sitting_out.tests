@@ -3,6 +3,7 @@ import ../share/dealing
 import ../share/lights { Shape }
 import ../share/notebook { Notebook }
 import ./households
+import ./knocks
 import ./scenes/juniper { bulbs, dealt_juniper, dealt_target, march, on }
 import ./switches
 
@@ -167,8 +168,8 @@ test "a household where nobody can sign in is sat out at once, and can then be r
   lane.set(on("C1"))
   lane.set_disabled("ruth")
   expect lane.sit_out("maya", 2) == ""
-  expect households.lockouts_on(lane.db, lane.accounts, lane.user("tom"), "lane").households
-    .is_empty()
+  roll = knocks.roll_call_on(lane.db, lane.accounts, lane.user("tom"), lane.now, "lane")
+  expect not roll.doors.any(door => door.is_locked_out)
   expect lane.attempt(
     "maya",
     (user, db, tx) => households.remove(user, edit db, edit tx, "lane", "2"),

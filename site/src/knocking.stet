@@ -32,6 +32,11 @@ pub view KnockNotices(street: Street, roll: RollCall) {
     </div>
   }
   for door in roll.doors {
+    if door.is_locked_out {
+      <p class="alert warning locked-out" role="status">
+        "{door.name} can't set its switches, because nobody there can sign in. They stay as they are until an admin enables an account there."
+      </p>
+    }
     if door.knock is some(knock) {
       <KnockNotice street_id={street.id} name={door.name} knock={knock} is_mine={door.is_mine}/>
     }

@@ -19,7 +19,6 @@ import ./words
 view StreetScreen(id: Text) at "/streets/{id}" in Shell {
   live street = await Server.streets.one(id)
   live neighborhood = await Server.households.list(id)
-  live lockouts = await Server.households.lockouts(id)
   live roll = await Server.knocks.roll_call(id)
   live latest = await Server.puzzles.latest(id)
   live talk = await Server.fence.recent(id)
@@ -36,11 +35,6 @@ view StreetScreen(id: Text) at "/streets/{id}" in Shell {
       <DealButton street_id={id} households={@neighborhood.households}/>
     }
   </header>
-  for place, name in @lockouts.households key place {
-    <p class="alert warning locked-out" role="status">
-      "{name} can't set its switches, because nobody there can sign in. They stay as they are until an admin enables an account there."
-    </p>
-  }
   <KnockNotices street={@street} roll={@roll}/>
   if @latest is some(puzzle) {
     if puzzle.outcome is not :running { <Ending street={@street} puzzle={puzzle}/> }

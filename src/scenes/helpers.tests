@@ -6,6 +6,7 @@ import ../../share/lights { Bulbs, HandSize, House, Switches }
 import ../account { joined, signed_in }
 import ../evenings { Setup }
 import ../households { Household, moved_in }
+import ../knocks
 import ../puzzles { Puzzle }
 import ../sitting_out
 import ../streets
@@ -92,6 +93,12 @@ pub fn Lane.look_at(self, settings: [Switches]) {
 
 pub fn Lane.sit_out(self, house: House) {
   @people[house].send(Server.sitting_out.sit_out(@id, @puzzle().number, house))
+}
+
+// Returns the households that Tonight's notice about signing in names.
+pub fn Lane.locked_out(self) -> List<Text> {
+  doors = @people[1].send(Server.knocks.roll_call(@id)).doors
+  doors.filter(door => door.is_locked_out).map(door => copy door.name)
 }
 
 pub fn Lane.tab(self, house: Int, screen: Str = "") -> BrowserTab {

@@ -69,7 +69,7 @@ test "a deal that races a disabling is either refused whole, or the street is to
 
       is_dealt = maya.send(Server.puzzles.latest(lane.id)) is not none
       expect replies.map(reply => Int(reply.status())) == [if is_dealt { 200 } else { 400 }, 200]
-      expect maya.send(Server.households.lockouts(lane.id)).households.has("Number 9") == is_dealt
+      expect lane.locked_out().has("Number 9") == is_dealt
     })
   })
 }
@@ -124,14 +124,13 @@ test "the notice is just for a household that holds switches, and has nobody lef
     rob = housemate(lane.people[2], lane.id, "Rob")
     _ = moved_in(lane.people[0], lane.id, "Cy", "The Cedars")
     for name in ["Ruth", "Cy"] { disable(name) }
-    asking = Server.households.lockouts(lane.id)
-    expect lane.people[1].send(asking).households.is_empty()
+    expect lane.locked_out().is_empty()
 
     _ = rob.send(Server.households.rename(lane.id, Edit.of("Number 9", "Niner")))
     rob.send(Server.households.move_out(lane.id))
-    expect lane.people[1].send(asking).households == ["Niner"]
+    expect lane.locked_out() == ["Niner"]
     lane.people[0].send(Server.puzzles.give_up(lane.id, 1))
-    expect lane.people[1].send(asking).households.is_empty()
+    expect lane.locked_out().is_empty()
   })
 }
 

@@ -86,7 +86,7 @@ test "sitting out lasts through a restart, ends the notice about signing in, and
 
     lane.sit_out(2)
     for name in ["Ruth", "Luis"] { disable(name) }
-    expect lane.people[1].send(Server.households.lockouts(lane.id)).households == ["Casa Herrera"]
+    expect lane.locked_out() == ["Casa Herrera"]
   })
 }
 
