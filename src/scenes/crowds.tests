@@ -3,6 +3,7 @@
 import calls { Seen }
 import time
 import server/backend { Tx }
+import server/members
 import server/saved_state
 import ../../share/dealing
 import ../../share/lights { Look, Shape }
@@ -12,7 +13,7 @@ import ../households
 import ../knocks
 import ../puzzles
 import ../sitting_out
-import ../state { Evening, Household, Lot, Message, Puzzle, Resident, State, Street }
+import ../state { Evening, Household, Lot, Message, Puzzle, Resident, State, Street, database }
 import ../streets
 
 const many = 20_000
@@ -111,4 +112,16 @@ test "a street with crowds and a long history is still quick to play on without 
     sitting_out.sit_out(first, edit db, edit tx, "elm", many, 2)
     households.remove(first, edit db, edit tx, "elm", "2")
   })
+}
+
+test "a knock is still quick when there's a crowd to mail" {
+  set_time_limit(2m)
+  var db = crowded_street(), tx = saved_state.fake_tx("0", today)
+  for number in 0..many {
+    id = members.add_account(edit tx, "{number}@example.com", members.no_password(), database).id
+    db.residents.insert(("elm", id), Resident { household_id: "1", since: today })
+  }
+
+  knocks.knock_for_household(backend.fake_user("0"), edit db, edit tx, "elm", many, 1)
+  expect db.open_household_knock("elm", "1") is not none
 }

@@ -3,6 +3,7 @@ import tasks
 import test_tabs { css }
 import server/scenarios { becomes_true, kill, start, wait }
 import ../../share/lights
+import ../fence
 import ../households
 import ../main { play }
 import ../people { disable }
@@ -109,5 +110,27 @@ test "when two of three sit out at once while a switch is set, one does, and the
         ((on ^ puzzle.switches) & puzzle.fixed) == 0 and lights.lit_by(wiring, on) == puzzle.target
       })
     })
+  })
+}
+
+test "ten of the largest street sit out, and the last two solve it by the planner" {
+  set_time_limit(2m)
+  play(() => {
+    lane = dealt_lane(12, 4)
+    left: u64 = 0x8421_f0a5_3c00
+    lane.set(left)
+    for house in 2..12 { lane.sit_out(house) }
+    lane.look_at([left] + List.filled_by(8, switch => left | lights.only(switch)))
+
+    tab = lane.tab(11, screen: "/planner")
+    expect tab.count(css("[role=switch]:disabled")) == 40
+    tab.click("Show me the answer")
+    tab.type("Like it? Tell the street why", "This is it")
+    tab.click("Propose for evening 10")
+    expect tab.is_visible("0 of 2 households ready") and tab.is_checked("Switch L4")
+    tab.close()
+    lane.set(lane.people[0].send(Server.fence.recent(lane.id)).plan?.switches else panic("no plan"))
+    lane.look_at([lane.puzzle().switches])
+    expect lane.puzzle().outcome is :solved
   })
 }
