@@ -1,6 +1,6 @@
 # The Street's Tangled Lights
 
-A cooperative holiday puzzle for up to twelve households. Each has a few switches, which are secretly wired to bulbs on the other houses. Once an evening the organizer reveals what they make together, beside a target. A shared notebook shows what the evenings prove, and predicts the lights when it can. Neighbors try settings in a planner, and propose them to the street.
+A cooperative holiday puzzle for up to twelve households. Each has a few switches, which are secretly wired to bulbs on the other houses. Once an evening the organizer reveals what they make together, beside a target. A shared notebook shows what the evenings prove, and predicts the lights when it can. Neighbors try settings in a planner, and propose them to the street. If someone stops playing, the street knocks, and can then play on without them.
 
     stet run --watch    # serves it at http://127.0.0.1:8081, with Node 22.15 or later
     stet test           # runs the tests
@@ -10,31 +10,35 @@ Create an account, with the code that `stet run` prints in place of a mail. Then
 
 ## What's proved
 The server checks these on every change, and it's proved that no mutation breaks them (src/rules.stet). They cover this code's changes, and rows that another release saved aren't checked again.
-- **The target can be made.** It's what some of the dealt switches light, and those are just the ones in the households' hands. Each house goes to a different household, which always has someone living in it while the puzzle runs. No switch reaches its own house.
+- **The target can be made.** At the deal it's what some of the dealt switches light, and those are just the ones in the households' hands. It only changes when a household sits out, to what the dealt answer lights with those that sit out as they were left. Nobody can set their switches after that. Each house goes to a different household, which always has someone living in it while it's in play. No switch reaches its own house.
+- **A household only sits out, and an organizer is only replaced, by their own choice or while they're missing.** Only the organizer sits out a missing household, and only a resident takes the job. Sitting out isn't undone, and leaves two households in play. A street is only handed to someone who can sign in.
+- **Unless they can't sign in, a household or an organizer isn't missing until a knock has gone unanswered for 48 hours.** A knock can't be backdated, or repeated while the last is open or under 48 hours old. Only the organizer knocks for a household, and only another resident for the organizer. Only someone it's for can answer it, and a new organizer doesn't inherit one.
 - **A puzzle is only dealt to households where someone can sign in,** which means that their account exists and isn't disabled. That a deal includes every household is proved of today's deal.
 - Only someone who lives in a household can change its switches, and nobody is moved into one by someone else.
 - Only a household's own people can change its name or link, or remove one of them. The organizer can only remove it whole. Only its author or the organizer can remove a message.
 - A street gets at most one look for each evening's date, in order, and only from its organizer. Working out that date from the clock and the time zone is only tested.
 - A look shows what the wiring makes of the switches as each household left them.
-- A street has one running puzzle at a time, and there's no look at one that's over. A puzzle is solved when a look shows its target, and in no other way.
+- A street has one running puzzle at a time, and there's no look at one that's over. A puzzle is solved when a new look shows its target, and in no other way.
 - One account's changes leave at most 500 more streets, puzzles and messages each day. That it can add that many is only tested, and nothing limits what many accounts add together.
-- A look, a wiring and a target never change, unless the street is deleted. A puzzle that's over stays over.
+- A look and a wiring never change, unless the street is deleted. A puzzle that's over stays over.
 
 These are proved of the calls that exist today, so a new one needs claims of its own:
-- **A household can set every switch that it was dealt,** and doing so moves no other (src/switches.stet). That the page offers each one is only tested.
-- **The organizer gets each look that's due,** unless their screen is out of date, and it's saved with the switches that they saw (src/evenings.stet). Numbering the evenings for that check is only tested.
+- **A household can set every switch that it was dealt,** until it sits out, and doing so moves no other (src/switches.stet). That the page offers each one is only tested.
+- **The street can play on.** Sitting out succeeds whenever the rules above allow it, and the rest can then make the target (src/sitting_out.stet). No switch moves, and no look is changed or given back. Any other resident gets a missing organizer's job (src/streets.stet). That a knock can be made, and makes a household missing on time, is only tested.
+- **An answer counts, however late.** "Still here" leaves no knock open for that person. Nor does setting a switch or "ready" for their household, or dealing or revealing for the organizer.
+- **The organizer gets each look that's due,** unless their screen has missed a switch, a look or someone's sitting out, and it's saved with the switches that they saw (src/evenings.stet). Numbering the evenings for that check is only tested.
 - **A look is allowed at the time that Tonight is sent for the next one,** and it's sent one just when the street has to wait (src/puzzles.stet). That no earlier moment will do is only tested, and so are the words for that time, on the page and in a refusal.
-- **Only a street's organizer and residents are shown it** by any query that takes its id, and nobody else has it in their list. They're only told of a disabled account that lives there. For that query, the proof is of the function that it calls. That a stranger can't tell it from no street at all is only tested, and so is what an invitation shows.
+- **Only a street's organizer and residents are shown it** by any query that takes its id, and nobody else has it in their list. The list of those who can't sign in only has people who live there. For that query and the one about knocks, the proof is of the function that it calls. That a stranger can't tell it from no street at all is only tested, and so is what an invitation shows.
 - **Joining a household takes its own link.** The list of neighbors only gives that to those who live there, and the street's link only starts new households. That a link can't be guessed, and is replaced when it should be, is only tested.
 - Nobody is left in a household that's removed, and no row is left of a street that's deleted.
 
-**The wiring stays secret.** Apart from the rules, only three exports can reach a saved one (src/main.stet), and src/secrecy.stet proves what each gives away.
-- While a puzzle runs, no reply or refusal of theirs changes if its wiring does, given the same target and saved looks. A reveal only consults the wiring for a look that's due, and doesn't refuse afterward.
+**The wiring stays secret.** Apart from the rules, only four exports can reach a saved one (src/main.stet), and src/secrecy.stet proves what each gives away.
+- While a puzzle runs, no reply or refusal of theirs changes if its wiring does, given the same saved targets and looks. A reveal only consults the wiring for a look that's due, and sitting out only once it's allowed. Neither refuses afterward.
 - A deal's wiring comes from the system's random bytes, with no seeded generator, and only its target is saved in the open. That each wire has bytes of its own, and none is favored, is only tested.
 - No rule refuses or alters a change because of a wiring or a look's lights. Each rule that can see those is proved never to be broken, and the compiler refuses a new one that's only guarded.
 - No saved wiring leaves src/tangles.stet as a row that `==` could test, and only the deal can make a row to compare it with.
-- No other file's export can call one of the three. A claim can't say that of their own two files, so a test fails if puzzles.stet or evenings.stet exports anything new.
-- The proofs don't cover timing, panics, or the server's logs and files. Tests try drawn streets and settings for a reveal that panics, and every setting of a small street through the whole server. slow/plant_leaks.sh plants fourteen leaks, and checks that the gate catches each.
+- No other file's export can call one of the four. A claim can't say that of their own three files, so a test fails if puzzles.stet, evenings.stet or sitting_out.stet exports anything new.
+- The proofs don't cover timing, panics, or the server's logs and files. Tests try drawn streets and settings for a reveal or a sitting out that panics, and every setting of a small street through the whole server. slow/plant_leaks.sh plants seventeen leaks, and checks that the gate catches each.
 - Two things are left to review. One is a new function inside src/tangles.stet that compares two saved rows, since a claim can't rule out `==`, and giving a wiring an `equals` of its own made all code that holds the State count as calling it. The other is an edit to these checks themselves, or one that shows a look to `name_rule`, the only rule that may still be guarded.
 
 **The notebook predicts exactly when it can.** What it shows for a house is true of every wiring that fits past evenings (share/notebook.stet). When it has no prediction for the street, two wirings that fit disagree (share/doubt.stet). A wiring fits if it gives each evening's lights, and has no switch reach its own house. The server sends the switches as they're set, and every look at that puzzle and no other. The looks' order and any repeats are only tested, and so is the page's passing them on and drawing the answer.
@@ -43,10 +47,12 @@ A claim says nothing about a call that panics or never ends, and takes Stet's st
 
 ## What's only checked or tested
 - That only staff can set someone else's name is checked on every change, and not proved.
-- The notebook's hints, knots and progress figure, which evenings it cites, and that it shows each single house as soon as that's certain.
+- Knocks as Tonight shows them, their mail, and the words for their times. A plain model in src/scenes/absence_model.tests follows drawn knocks, answers, takeovers and sittings out.
+- That plans, kept sketches and the planner's buttons leave fixed switches alone. It's proved of the experiment that the notebook suggests.
+- The notebook's hints, knots and progress figure, which evenings it cites, which switches it gathers into one line, and that it shows each single house as soon as that's certain.
 - That a deal succeeds, and has just one answer, which needs every household. It's proved to end, but it gives up after 64 tries, which should happen less than once in a billion deals.
 - Who is marked "Can't sign in", which households Tonight and a refused deal name, and how an author is shown.
-- Who counts as a household's first person, messages, plans and accounts, and everything on the page. Scenes in src/scenes/ use it as several people, with stale screens and lost replies, and play the largest street to its end. Those in layout.tests measure the page, and need Chromium. Other tests race calls, crash the server, put its clock back, flood it, crowd a street and call it as a stranger.
+- Who counts as a household's first person, messages, plans and accounts, and everything on the page. Scenes in src/scenes/ use it as several people, with stale screens and lost replies, and play the largest street to its end. Those in layout.tests measure the page, and need Chromium. Other tests play a street whose wiring is known, race calls, crash the server, put its clock back, flood it, crowd a street and call it as a stranger.
 
 ## Finding your way
 - share/ has the puzzle's arithmetic, which both sides use. The notebook runs in the page, from what everyone has seen.
@@ -64,3 +70,4 @@ For a hosting service, run `stet release --verify --target x86_64-linux-gnu` and
 - DATA is the folder that it saves in, which has to be on a disk that lasts. After the first start, set DATA_THERE=1, so that it won't start empty if that disk is missing. Back it up with `out/backup --from FOLDER --to NEW_FOLDER`, and never with cp.
 - ADMIN_EMAIL and ADMIN_PASSWORD add an admin. Use an address that's yours, since its mail can reset the password. If no admin can sign in, a new address adds another.
 - SMTP is the mail relay's HOST:PORT, and SMTP_LOGIN is user:password@HOST if it needs a login. MAIL_FROM is the sender's address, and SITE_URL is where a mail's links lead.
+- A release from before knocking and sitting out refuses this one's data, so make a backup before you upgrade.
