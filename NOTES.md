@@ -3,14 +3,14 @@
 ## Open questions
 Each says what the app does today.
 
-- **Does the wait between knocks outlast a new puzzle or a new organizer?** It does. A household, or whoever has the organizer's job, is knocked for at most once in 48 hours, so dealing again can't be used to pester someone. A new organizer may therefore have up to two days before anyone can knock.
-- **What if one of the last two households in play stops playing?** It can't sit out, so the organizer gives the puzzle up, removes the household and deals again.
+- **Should the next look be at the new zone's 4 a.m., even if the last look's evening isn't over?** It isn't, since that would be a second look (rule 4). The zone is saved at once, but the next look also waits for 4 a.m. on the clocks that the last one was made by. So a UTC street that looks on March 1 at 6 p.m., and then changes to Asia/Tokyo, gets its next on March 2 at 1 p.m. there. After that it's 4 a.m. as usual.
+- **Should a street get an evening back if a look was dated a day late?** It doesn't, since past evenings keep their dates, and a date has one look. A Chicago street in UTC that reveals on March 1 at 11 p.m. has used March 2. If it's then corrected, its next look is on March 3.
 
 ## Rules that always hold
 1. The households in play can always make the target with the switches that they were dealt, and the others' as they were left. Each house is a different household's, and while it's in play they can set every switch of it.
 2. Only someone who lives in a household can set its switches. The organizer and the site's admins can't, and nobody can once it sits out.
 3. The notebook predicts a pattern only when past evenings determine it exactly, and does so whenever they do.
-4. A street gets one look each evening, even if a new puzzle is dealt, and only its organizer can reveal it.
+4. A street gets one look each evening, even if a new puzzle is dealt or its time zone is changed, and only its organizer can reveal it.
 5. A look shows just what the switches make, as they were set at that moment. It's never changed afterward, unless the whole street is deleted.
 6. Nobody sees the wiring until the puzzle is over, not even the organizer, and it never changes. Until then, nothing that anyone is sent depends on it, not even a refusal, except through the saved targets and looks. It doesn't come from a seed that could be guessed or worked out.
 7. A switch only flips bulbs on other houses.
@@ -23,11 +23,12 @@ Each says what the app does today.
 14. A household only sits out, and an organizer is only replaced, by their own choice or while they're missing. They're **missing** while their open knock is at least 48 hours old, or while none of them can sign in.
 15. Sitting out lasts for the rest of the puzzle, and leaves at least two households in play.
 16. Only sitting out changes a target. It becomes what the street would show with each household that sits out as it was left, and each other at its part of the dealt answer. Nobody learns anything of the new one until it's saved.
+17. Only a street's organizer can change its time zone. Past evenings keep their dates, switches and lights, and a knock still runs out just 48 hours after it was made.
 
 ## Who may do what
 - **A visitor** can read how to play, and practice on a pretend street.
 - **Anyone with an account** can start a street, and is then its organizer.
-- **The organizer** invites households, removes them, deals a puzzle, reveals each evening, gives a puzzle up, knocks for another household that's in play, sits out one that's missing, hands the job to a neighbor who can sign in, and deletes the street. They may have a household too.
+- **The organizer** invites households, removes them, deals a puzzle, reveals each evening, gives a puzzle up, knocks for another household that's in play, sits out one that's missing, hands the job to a neighbor who can sign in, corrects the street's time zone, and deletes the street. They may have a household too.
 - **A neighbor** sets their household's switches, says that it's ready, sits it out, renames it, invites housemates, and moves out. They can knock for the organizer, with or without a puzzle, and take the job while the organizer is missing.
 - **Both** see everyone's switches and the notebook, and write messages and plans to the street.
 - **The site's admins and staff** manage accounts, and have no rights on any street.
@@ -35,15 +36,23 @@ Each says what the app does today.
 ## When someone stops playing
 - Tonight shows everyone each open knock, and when its 48 hours end on the street's clocks. That's given to the minute, rounded down.
 - Each person that a knock is for is mailed the street's name, that time and a link, if they can sign in. The knock stands even if mail fails. Mail is tried again for three days, unless the knock ends or they leave first.
-- Knocking again is refused while the last knock is open, or under 48 hours old.
+- Knocking again is refused while the last knock is open, or under 48 hours old. That wait outlasts a new puzzle or a new organizer, so dealing again can't be used to pester someone.
 - "Still here" answers every open knock that's for that person, and is refused if there's none. Setting a switch or "ready", either way, answers only their household's. Dealing or revealing answers only the organizer's. A late answer counts until the street has acted.
 - A household's knock also ends when it sits out or the puzzle ends, and the organizer's when the job changes hands.
 - Tonight tells everyone that the organizer is missing, and tells the organizer of a household that is. The first to take the job wins, and it's otherwise like being handed it.
+- Tonight has at most one notice for each household, and one for the organizer, with all that's said of them and the buttons that apply.
+- With just two households in play, neither can sit out, so no button offers it, and the knocking card and the mail don't speak of it. If one is missing, the organizer is told that they can wait for it, or give the puzzle up on Neighbors. Mail goes by how many are in play when it's sent.
 - Sitting out is confirmed first. The switches stay as they are when it's saved, and count in every look.
 - It keeps the wiring, the looks and the forecasts, and gives no extra look. Past evenings are scored against the new target.
 - The planner shows those switches as fixed, and no hint, button or kept sketch moves them. A plan that would is refused, and a standing one that would lapses. "Find an experiment" goes once the other switches have nothing left to teach, which may be before the wiring is 100% untangled.
 - Tonight marks the household "Sitting out", and says that the target allows for it. It can't say that it's ready, and is left out of the ready count and the notice about signing in.
 - Its people can still watch, write and plan. If they leave, the house keeps its bulbs and the name that they last gave it. If they stay, the next deal includes them.
+
+## Changing the time zone
+- The organizer can change it at any time and as often as they like, to any name that a street can be started with.
+- From then on Neighbors names it, the street's times are given on its clocks, and evenings turn over at 4 a.m. there. The puzzle, switches, ready marks, plan and links stay as they were. It doesn't answer a knock, and nobody is mailed.
+- The next look waits until 4 a.m. has come since the last one, both on the clocks that it was made by and on today's, and until the evening has a later date. So changing back restores the wait as it was.
+- A look from before zones could be changed has no saved time. The next waits for its evening to end in the zone that the street was started in, and for a later date.
 
 ## Other rules
 - An evening is a calendar day in the street's time zone that turns over at 4 a.m., so a look at 11:59 p.m. and one at 12:01 a.m. are the same evening. The organizer chooses the hour, and isn't made to wait for dusk.
@@ -63,7 +72,6 @@ Each says what the app does today.
 - A reveal is refused if a switch has moved or a household has sat out since the organizer saw it, so that the one look isn't spent by surprise.
 - The page and a refused reveal give the next look's date and hour on the street's clocks, and its year unless that's this one.
 - If the server's clock is put back after a look, the next still waits until that look's evening is over, or a clock could buy extra ones.
-- A street's time zone can't be changed, since that could buy a second look.
 - A plan is only a suggestion, and each household still sets its own switches. The newest one stands until its evening is revealed.
 - What someone sets in the planner stays in that tab, through a reload too, until the next look or deal.
 - On a phone, the planner keeps its verdict and a compact forecast in view below the switches.
