@@ -1,12 +1,11 @@
 // The street's one look each evening.
 import calls { Seen }
-import time
 import server/backend { Tx, User }
 import ../share/lights { Look, Switches }
 import ./access
 import ./nights
 import ./puzzles
-import ./state { Evening, Puzzle, State }
+import ./state { Evening, Puzzle, State, Timing }
 
 // What the organizer was shown when they chose to spend the look. `evening` counts from 1, and
 // `fixed` has the switches of those who sit out, since that may not change the target.
@@ -17,7 +16,7 @@ spec fn is_due(db: State, user_id: Str, now: Moment, street_id: Str, seen: Setup
     and street.organizer_id == user_id
     and db.puzzles.row((street_id, seen.puzzle)) is some(puzzle)
     and puzzle.outcome is :running
-    and not db.has_looked(street_id, nights.evening_at(now, street.zone))
+    and not db.must_wait(street_id, street, now)
     and seen.evening == db.next_evening(street_id, seen.puzzle)
     and seen.switches == db.switches(street_id, seen.puzzle, puzzle)
     and seen.fixed == puzzle.fixed()
@@ -65,7 +64,7 @@ export mutation reveal_tonight(
   number = seen.value.puzzle
   puzzle = puzzles.still_running(db, street_id, number)
   zone = viewer.street.zone
-  if db.next_look_at(street_id, zone, tx.now) is some(opening) {
+  if db.next_look_at(street_id, viewer.street, tx.now) is some(opening) {
     when = nights.describe(opening, tx.now, zone)
     fail calls.invalid("The street has had its look. The next is on {when}.")
   }
@@ -80,16 +79,17 @@ export mutation reveal_tonight(
     "The street has changed since you looked. Check the switches, and press again.",
   )
   db.end_organizer_knock(street_id)
-  record_look(edit db, street_id, number, puzzle, nights.evening_at(tx.now, zone))
+  record_look(edit db, street_id, number, puzzle, Timing { at: tx.now, zone })
 }
 
 // This reads the secret wiring, and returns nothing. So the lights only get out as a saved evening,
 // which the rules allow once a day.
-pub fn record_look(edit db: State, street_id: Str, number: Int, puzzle: Puzzle, date: time.Date) {
+pub fn record_look(edit db: State, street_id: Str, number: Int, puzzle: Puzzle, timing: Timing) {
   tangle = db.tangles.read(street_id, number) else panic("each puzzle has a wiring")
   switches = db.switches(street_id, number, puzzle)
   look = Look { switches, lit: lights.lit_by(tangle.wiring, switches) }
-  db.evenings.insert((street_id, date), Evening { puzzle: number, look })
+  date = nights.evening_at(timing.at, timing.zone)
+  db.evenings.insert((street_id, date), Evening { puzzle: number, look, timing })
   if look.lit == puzzle.target {
     db.puzzles.put((street_id, number), Puzzle { ..puzzle, outcome: :solved })
   }

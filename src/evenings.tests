@@ -1,4 +1,5 @@
 import tasks
+import time
 import server/saved_state
 import server/scenarios { kill, move_clock, start, wait }
 import ../share/dealing

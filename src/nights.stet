@@ -20,14 +20,22 @@ fn evening_in(place: Zone, now: Moment) -> Date {
   local.date.plus_days(-1) else panic("the clock is past the first day of year 0")
 }
 
-// Returns the first moment of the evening after this one. It steps by quarter hours, since a night
-// when the clocks change is longer or shorter.
-pub fn turnover_after(evening: Date, zone_name: Str) -> Moment {
-  claim evening_at(result, zone_name) > evening
+// An evening on one zone's clocks.
+pub data Night { date: Date, zone: Text }
 
-  place = zone_named(zone_name)
-  var moment = place.start_of_day(evening) + 24h
-  while evening_in(place, moment) <= evening { moment += 15m }
+pub fn Night.is_over(self, now: Moment) -> Bool { evening_at(now, @zone) > @date }
+
+// Returns the first moment that both are over. It steps by quarter hours, since a night when the
+// clocks change is longer or shorter.
+pub fn end_of_both(first: Night, second: Night) -> Moment {
+  claim first.is_over(result) and second.is_over(result)
+
+  (here, there) = (zone_named(first.zone), zone_named(second.zone))
+  var moment = here.start_of_day(first.date) + 24h
+  while evening_in(here, moment) <= first.date or evening_in(there, moment) <= second.date {
+    moment += 15m
+  }
+
   moment
 }
 

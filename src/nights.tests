@@ -50,7 +50,15 @@ test "the next turnover is the coming 4 a.m., even if the clocks change first" {
     ("2027-11-06T18:00:00-05:00", "2027-11-07T04:00:00-06:00"),
   )
   tonight = evening_at(time.parse(now) else panic("not a time"), "America/Chicago")
-  expect turnover_after(tonight, "America/Chicago") == time.parse(expected)
+  night = Night { date: tonight, zone: "America/Chicago" }
+  expect end_of_both(night, night) == time.parse(expected)
+}
+
+test "two zones' evenings are both over at the later 4 a.m." {
+  date = Date.parse("2027-03-01") else panic("not a date")
+  (east, west) = (Night { date, zone: "Asia/Kathmandu" }, Night { date, zone: "America/Chicago" })
+  expect each(end_of_both(east, west), end_of_both(west, east))
+    == time.parse("2027-03-02T04:00:00-06:00")
 }
 
 test "a turnover is given on the street's clocks, with its year unless that's this one" {

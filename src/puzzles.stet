@@ -49,8 +49,8 @@ spec fn is_as_saved(sent: Puzzle, db: State, street_id: Str) -> Bool {
 // A time is given just when the street has to wait, and it doesn't have to wait past that time.
 spec fn has_true_wait(sent: Puzzle, db: State, street_id: Str, now: Moment) -> Bool {
   db.streets.row(street_id) is some(street)
-    and (sent.next_look_at is none) != db.has_looked(street_id, nights.evening_at(now, street.zone))
-    and not db.has_looked(street_id, nights.evening_at(sent.next_look_at else now, street.zone))
+    and (sent.next_look_at is none) != db.must_wait(street_id, street, now)
+    and not db.must_wait(street_id, street, sent.next_look_at else now)
 }
 
 // Gives the puzzle that was dealt last, even if it's over.
@@ -86,7 +86,7 @@ fn shown(db: State, viewer: Viewer, now: Moment, number: Int, puzzle: state.Puzz
 
   street_id = viewer.street_id
   evenings = db.evenings_of(street_id, number)
-  next_look_at = db.next_look_at(street_id, viewer.street.zone, now)
+  next_look_at = db.next_look_at(street_id, viewer.street, now)
   Puzzle {
     number,
     outcome: puzzle.outcome,

@@ -436,6 +436,19 @@ fn evening_rules(before: State, after: State, edit tx: saved_state.Tx) {
   kept_in_order = tx.keeps_rule("a look is later than all of the street's others", in_order)
   proved require kept_in_order
 
+  has_waited = evenings.all_changes(before.evenings, ((street_id, _), _, latest) => {
+    evening = latest else return true
+    street = before.streets.get(street_id) else return false
+    evening.timing == Timing { at: tx.now, zone: street.zone }
+      and not before.must_wait(street_id, street, tx.now)
+  })
+
+  kept_has_waited = tx.keeps_rule(
+    "a look saves its time, and waits for the last one's evening to end on old clocks and new",
+    has_waited,
+  )
+  proved require kept_has_waited
+
   while_running = evenings.all_changes(before.evenings, ((street_id, _), _, latest) => {
     evening = latest else return true
     before.puzzles.get((street_id, evening.puzzle))?.outcome is some(:running)

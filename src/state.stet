@@ -7,7 +7,7 @@ import server/saved_state
 import server/store
 import ../share/dealing { Tangle }
 import ../share/lights { Bulbs, House, Look, Shape, Switch, Switches }
-import ./nights
+import ./nights { Night }
 import ./roles { Role }
 import ./tangles { Tangles }
 
@@ -22,8 +22,17 @@ pub type MessageText = Text
   where not it.is_blank() and it.char_count() <= 500, "Write a message of up to 500 characters."
 
 // `zone` names the time zone that the street's evenings are counted in. Whoever has `invitation`
-// can move in as a new household.
-pub data Street { name: PlaceName, organizer_id: Text, zone: Text, invitation: Text }
+// can move in as a new household. `first_zone` is none until the zone is changed.
+pub data Street {
+  name: PlaceName,
+  organizer_id: Text,
+  zone: Text,
+  invitation: Text,
+  first_zone: Text? = none,
+}
+
+// A look that has no `timing` was made in this zone.
+pub fn Street.starting_zone(self) -> Text { @first_zone else @zone }
 
 pub data StreetIndexes { organizer: store.Index<Text>, invitation: store.Index<Text> }
 
@@ -112,7 +121,11 @@ pub data Hand { on: Switches = 0, ready_for: Int? = none }
 // A street's id, a puzzle's number and a household's id.
 pub type HandKey = (Text, Int, Text)
 
-pub data Evening { puzzle: Int, look: Look }
+// When a look was revealed, and the street's time zone then.
+pub data Timing { at: Moment, zone: Text }
+
+// `timing` is none if the look is from before a street's zone could be changed.
+pub data Evening { puzzle: Int, look: Look, timing: Timing? = none }
 
 // How someone suggests that the whole street sets its switches for one evening.
 pub data Plan { puzzle: Int, evening: Int, switches: Switches }
@@ -279,7 +292,9 @@ pub fn State.switches(self, street_id: Str, number: Int, puzzle: Puzzle) -> Swit
 
 pub spec fn State.has_seen(self, street_id: Str, number: Int, look: Look) -> Bool {
   any date: Date {
-    @evenings.row((street_id, date)) == Evening { puzzle: number, look }
+    @evenings.row((street_id, date)) is some(evening)
+      and evening.puzzle == number
+      and evening.look == look
   }
 }
 
@@ -287,7 +302,9 @@ pub spec fn State.has_seen(self, street_id: Str, number: Int, look: Look) -> Boo
 pub fn State.evenings_of(self, street_id: Str, number: Int) -> List<(Date, Look)> {
   claim every date: Date, look: Look {
     result.has((date, look))
-      == (@evenings.row((street_id, date)) == Evening { puzzle: number, look })
+      == (@evenings.row((street_id, date)) is some(evening)
+        and evening.puzzle == number
+        and evening.look == look)
   }
 
   saved = @evenings.all().under(street_id).to_list()
@@ -320,13 +337,38 @@ pub fn State.has_looked(self, street_id: Str, tonight: Date) -> Bool {
   @last_evening(street_id) is some(last) and last >= tonight
 }
 
+// Whether a look now would be the second in one evening. If the zone has changed since the last,
+// that goes by the old clocks and by the new, or changing it would buy a look.
+pub fn State.must_wait(self, street_id: Str, street: Street, now: Moment) -> Bool {
+  claim if @has_looked(street_id, nights.evening_at(now, street.zone)) { result }
+
+  last = @last_evening(street_id) else return false
+  timing = @evenings.get((street_id, last))?.timing
+  tonight = nights.evening_at(now, street.zone)
+  tonight <= last
+    or nights.evening_at(now, timing?.zone else street.starting_zone()) <= last
+    or (timing is some(made) and tonight <= nights.evening_at(made.at, street.zone))
+}
+
 // Returns when the street's next look opens, or none if it already has.
-pub fn State.next_look_at(self, street_id: Str, zone: Str, now: Moment) -> Moment? {
-  claim (result is not none) == @has_looked(street_id, nights.evening_at(now, zone))
-  claim if result is some(opening) { not @has_looked(street_id, nights.evening_at(opening, zone)) }
+pub fn State.next_look_at(self, street_id: Str, street: Street, now: Moment) -> Moment? {
+  claim (result is not none) == @must_wait(street_id, street, now)
+  claim if result is some(opening) { not @must_wait(street_id, street, opening) }
 
   last = try @last_evening(street_id)
-  if last >= nights.evening_at(now, zone) { nights.turnover_after(last, zone) } else { none }
+  timing = @evenings.get((street_id, last))?.timing
+  on_old_clocks = Night { date: last, zone: timing?.zone else street.starting_zone() }
+  on_new_clocks = Night {
+    date: if timing is some(made) {
+      max(last, nights.evening_at(made.at, street.zone))
+    } else {
+      last
+    },
+    zone: street.zone,
+  }
+
+  if on_old_clocks.is_over(now) and on_new_clocks.is_over(now) { return none }
+  nights.end_of_both(on_old_clocks, on_new_clocks)
 }
 
 // ## Knocks

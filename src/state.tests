@@ -236,8 +236,12 @@ test "the wiring never changes" {
   expect not is_allowed("olive", db => db.tangles.remove_street("elm"))
 }
 
+fn seen_now(look: Look = true_look, zone: Str = "UTC") -> Evening {
+  Evening { puzzle: 2, look, timing: Timing { at: evening_tx("").now, zone } }
+}
+
 fn may_look(user_id: Str, day: Int, look: Look = true_look) -> Bool {
-  is_allowed(user_id, db => db.evenings.put(("elm", december(day)), Evening { puzzle: 2, look }))
+  is_allowed(user_id, db => db.evenings.put(("elm", december(day)), seen_now(look)))
 }
 
 test "a street gets one look each evening, from its organizer, and it's never changed" {
@@ -257,14 +261,44 @@ test "a look shows what the households' switches make" {
 
 test "a look is later than all of the street's others" {
   var before = sample_state()
-  evening = Evening { puzzle: 2, look: true_look }
+  evening = seen_now()
   before.evenings.put(("elm", december(25)), evening)
   expect broken_rule(before, "olive", db => db.evenings.put(("elm", december(24)), evening))
     == "a look is later than all of the street's others"
 }
 
+const waiting_rule =
+  "a look saves its time, and waits for the last one's evening to end on old clocks and new"
+
+test "a look saves when it was made, and in which zone" {
+  timing: Timing? = each(
+    none,
+    some(Timing { at: evening_tx("").now - 1h, zone: "UTC" }),
+    some(Timing { at: evening_tx("").now, zone: "Europe/Paris" }),
+  )
+  expect broken_rule(sample_state(), "olive", db => {
+    db.evenings.put(("elm", december(24)), Evening { ..seen_now(), timing })
+  }) == waiting_rule
+}
+
+// It's 6 p.m. on the 24th in UTC, which is 7 a.m. on the 25th in Auckland.
+test "a look waits for the last one's evening to end on old clocks and new" {
+  var before = sample_state()
+  (street, tonight) = (Street { ..elm("olive"), zone: "Pacific/Auckland" }, december(25))
+  before.streets.put("elm", Street { ..street, first_zone: "UTC" })
+  (ago, zone, broken) = each(
+    (4h, "Asia/Tokyo", waiting_rule),
+    (4h, "Pacific/Fiji", ""),
+    (2h + 30m, "Pacific/Fiji", waiting_rule),
+  )
+  timing = Timing { at: evening_tx("").now - ago, zone }
+  before.evenings.put(("elm", december(24)), Evening { ..seen_now(), timing })
+  evening = seen_now(zone: street.zone)
+  expect broken_rule(before, "olive", db => db.evenings.put(("elm", tonight), evening)) == broken
+}
+
 test "there's no look at a puzzle that's over" {
-  evening = Evening { puzzle: 2, look: true_look }
+  evening = seen_now()
   expect broken_rule(
     between_puzzles(),
     "olive",
@@ -276,7 +310,7 @@ test "a puzzle is solved by a look at its target, and by nothing else" {
   solved = Puzzle { ..sample_puzzle(), outcome: :solved }
   var lit_up = sample_state()
   lit_up.hands.put(("elm", 2, "ashes"), Hand { on: 1 })
-  hit = Evening { puzzle: 2, look: Look { switches: 1, lit: solved.target } }
+  hit = seen_now(Look { switches: 1, lit: solved.target })
   expect broken_rule(lit_up, "olive", db => {
     db.evenings.put(("elm", december(24)), hit)
     db.puzzles.put(("elm", 2), solved)
@@ -288,7 +322,7 @@ test "a puzzle is solved by a look at its target, and by nothing else" {
   rule = "only a new look at the target solves a puzzle"
   expect broken_rule(lit_up, "olive", db => db.puzzles.put(("elm", 2), solved)) == rule
   expect broken_rule(sample_state(), "olive", db => {
-    db.evenings.put(("elm", december(24)), Evening { puzzle: 2, look: true_look })
+    db.evenings.put(("elm", december(24)), seen_now())
     db.puzzles.put(("elm", 2), solved)
   }) == rule
 }
