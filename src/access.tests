@@ -115,6 +115,7 @@ fn set_up_street(user: TestClient, name: Str) {
   user.send(Server.evenings.reveal_tonight(id, calls.Seen.of(setup)))
   plan = fence.Plan { puzzle: 2, evening: 2, switches: 2 }
   user.send(Server.fence.propose(id, plan, "{name}'s plan"))
+  _ = user.send(Server.streets.change_zone(id, calls.Edit.of("UTC", "America/Chicago")))
   _ = moved_in(user, id, "late-{name}", "across from {name}")
   disable("neighbor-{name}")
 }

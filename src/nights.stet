@@ -9,7 +9,7 @@ const turnover_hour = 4
 pub fn is_zone(name: Str) -> Bool { tzdata.load(name) is not none }
 
 fn zone_named(name: Str) -> Zone {
-  tzdata.load(name) else panic("a street's zone is checked when it's started")
+  tzdata.load(name) else panic("a street's zone is checked before it's saved")
 }
 
 pub fn evening_at(now: Moment, zone_name: Str) -> Date { evening_in(zone_named(zone_name), now) }

@@ -480,12 +480,17 @@ fn evening_rules(before: State, after: State, edit tx: saved_state.Tx) {
   kept_was_seen = tx.keeps_rule("only a new look at the target solves a puzzle", was_seen)
   proved require kept_was_seen
 
-  zone_is_fixed = streets.all_changes(before.streets, (_, previous, street) => {
-    previous is none or street is none or previous?.zone == street?.zone
+  remembers_zone = streets.all_changes(before.streets, (_, previous, latest) => {
+    (some(earlier), some(street)) = (previous, latest) else return true
+    street.starting_zone() == earlier.starting_zone()
+      and (street.zone == earlier.zone or nights.is_zone(street.zone))
   })
 
-  kept_zone_is_fixed = tx.keeps_rule("a street's time zone never changes", zone_is_fixed)
-  proved require kept_zone_is_fixed
+  kept_remembers_zone = tx.keeps_rule(
+    "a street only changes to a real time zone, and remembers the one that it was started in",
+    remembers_zone,
+  )
+  proved require kept_remembers_zone
 }
 
 fn size_rules(before: State, after: State, edit tx: saved_state.Tx) {

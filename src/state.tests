@@ -248,10 +248,16 @@ test "a street gets one look each evening, from its organizer, and it's never ch
   expect may_look("olive", 24)
   expect not may_look("ann", 24) and not may_look("olive", each(22, 25))
   expect not is_allowed("olive", db => db.evenings.remove(("elm", december(23))))
-  expect not is_allowed("olive", db => db.streets.put("elm", Street {
-    ..elm("olive"),
-    zone: "Asia/Tokyo",
-  }))
+}
+
+test "only its organizer changes a street's zone, to a real one, and the first is remembered" {
+  moved = Street { ..elm("olive"), zone: "Asia/Tokyo", first_zone: "UTC" }
+  expect is_allowed("olive", db => db.streets.put("elm", moved))
+  expect not is_allowed(each("ann", "mal"), Role.admin.rank(), db => db.streets.put("elm", moved))
+  expect not may_take("ann", knocked(48h), Street { ..moved, organizer_id: "ann" })
+  wrong = each(Street { ..moved, first_zone: none }, Street { ..moved, zone: "Tokyo" })
+  expect broken_rule(sample_state(), "olive", db => db.streets.put("elm", wrong))
+    == "a street only changes to a real time zone, and remembers the one that it was started in"
 }
 
 test "a look shows what the households' switches make" {

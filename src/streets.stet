@@ -50,14 +50,17 @@ export mutation start(
   name: PlaceName,
   zone: Text,
 ) -> Text {
-  if not nights.is_zone(zone) {
-    fail calls.invalid("Enter a time zone such as America/Chicago.", field: "zone")
-  }
-
+  check_zone(zone)
   access.count_addition(edit db, tx)
   id = tx.new_id()
   db.streets.insert(id, state.Street { name, organizer_id: user.id, zone, invitation: tx.new_id() })
   id
+}
+
+fn check_zone(zone: Str) {
+  if not nights.is_zone(zone) {
+    fail calls.invalid("Enter a time zone such as America/Chicago.", field: "zone")
+  }
 }
 
 export mutation rename(user: User, edit db: State, id: Text, name: Edit<PlaceName>) -> PlaceName {
@@ -65,6 +68,25 @@ export mutation rename(user: User, edit db: State, id: Text, name: Edit<PlaceNam
   new_name = name.over(street.name)
   db.streets.put(id, state.Street { ..street, name: new_name })
   new_name
+}
+
+export mutation change_zone(user: User, edit db: State, id: Text, zone: Edit<Text>) -> Text {
+  claim if succeeds {
+    (old db).streets.row(id) is some(earlier)
+      and earlier.organizer_id == user.id
+      and db.streets.row(id)
+        == state.Street { ..earlier, zone: result, first_zone: earlier.starting_zone() }
+  }
+
+  // So past evenings, the puzzle, its switches, ready marks, plans and knocks are as they were.
+  claim identical(db, State { ..old db, streets: db.streets })
+  claim db.streets.differs_only_at(old db.streets, id)
+
+  street = access.organizer(db, user, id).street
+  new_zone = zone.over(street.zone)
+  check_zone(new_zone)
+  db.streets.put(id, state.Street { ..street, zone: new_zone, first_zone: street.starting_zone() })
+  new_zone
 }
 
 export mutation replace_link(user: User, edit db: State, edit tx: Tx, id: Text) {

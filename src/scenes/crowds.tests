@@ -1,6 +1,6 @@
 // Calls each export whose work depends on a street's size, on a street where every table that can
 // grow is long. A call whose work is the square of one runs out of time.
-import calls { Seen }
+import calls { Edit, Seen }
 import time
 import server/backend { Tx }
 import server/members
@@ -79,6 +79,8 @@ test "a street with crowds and a long history is still quick to change" {
   )
   expect_saved(street, "0", (db, tx) => households.remove(first, edit db, edit tx, "elm", "2"))
   expect_saved(street, "0", (db, _) => streets.delete(first, edit db, "elm"))
+  zone: Edit<Text> = Edit.of("UTC", "Asia/Tokyo")
+  expect_saved(street, "0", (db, _) => _ = streets.change_zone(first, edit db, "elm", zone))
   seen = Seen.of(Setup { puzzle: many, evening: many + 1, switches: 0 })
   expect_saved(
     street,

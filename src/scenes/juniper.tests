@@ -1,5 +1,5 @@
 // Plays on a street whose wiring is known, with no server. Each change still has to pass the rules.
-import calls { CallError, Seen }
+import calls { CallError, Edit, Seen }
 import error
 import time
 import server/backend { Tx, User }
@@ -150,6 +150,11 @@ pub fn Juniper.still_here(edit self, person: Str) -> Text {
 pub fn Juniper.hand_over(edit self, person: Str, heir: Str) -> Text {
   heir_id = copy @user(heir).id
   @attempt(person, (user, db, tx) => streets.hand_over(user, edit db, edit tx, "lane", heir_id))
+}
+
+pub fn Juniper.change_zone(edit self, person: Str, zone: Str) -> Text {
+  change = Edit.of(streets.one(@user(person), @db, "lane").zone, Text(zone))
+  @attempt(person, (user, db, _) => _ = streets.change_zone(user, edit db, "lane", change))
 }
 
 pub fn Juniper.take_over(edit self, person: Str) -> Text {

@@ -1,0 +1,117 @@
+// A change of time zone never buys a second look. The street starts in UTC.
+import time
+import tzdata
+import ../nights
+import ./juniper { Juniper, dealt_juniper, march }
+
+fn looked_at(moment: Moment) -> Juniper {
+  var lane = dealt_juniper()
+  lane.now = moment
+  lane.look_at(0)
+  lane
+}
+
+// Checks what Tonight and a refusal say, and that it's the first moment that a look is allowed.
+fn expect_next_look(edit lane: Juniper, opening: Moment, words: Str) {
+  expect lane.puzzle().next_look_at == opening and lane.puzzle().next_look_text == words
+  for early in [lane.now, opening - 1ms] {
+    lane.now = early
+    expect lane.reveal_as("maya") == "The street has had its look. The next is on {words}."
+  }
+
+  lane.now = opening
+  expect lane.reveal_as("maya") == ""
+}
+
+fn dates(lane: Juniper) -> List<Text> { lane.puzzle().dates.map(date => "{date}") }
+
+test "a look at 6 p.m. in UTC was already on March 2 in Auckland, so the next is on March 3" {
+  var lane = looked_at(march(1, "18:00"))
+  expect lane.change_zone("maya", "Pacific/Auckland") == ""
+  expect_next_look(edit lane, march(2, "15:00"), "March 3 at 4 a.m., Pacific/Auckland time")
+  expect dates(lane) == ["2027-03-01", "2027-03-03"]
+}
+
+test "a zone where it's nearly 4 a.m. doesn't end the evening early" {
+  var lane = looked_at(march(1, "18:59"))
+  expect lane.change_zone("maya", "Asia/Tokyo") == ""
+  expect_next_look(edit lane, march(2, "04:00"), "March 2 at 1 p.m., Asia/Tokyo time")
+  expect_next_look(edit lane, march(2, "19:00"), "March 3 at 4 a.m., Asia/Tokyo time")
+}
+
+test "further west, the evening lasts until 4 a.m. there" {
+  var lane = looked_at(march(2, "02:00"))
+  expect lane.change_zone("maya", "America/Chicago") == ""
+  expect_next_look(edit lane, march(2, "10:00"), "March 2 at 4 a.m., America/Chicago time")
+}
+
+test "a look at 11 p.m. in Chicago keeps its date in UTC, and that date has no other" {
+  var lane = looked_at(march(2, "05:00"))
+  expect lane.change_zone("maya", "America/Chicago") == ""
+  expect_next_look(edit lane, march(3, "10:00"), "March 3 at 4 a.m., America/Chicago time")
+  expect dates(lane) == ["2027-03-02", "2027-03-03"]
+}
+
+test "changing back restores the wait, whatever was tried in between" {
+  var lane = looked_at(march(1, "18:00"))
+  for zone in ["Pacific/Kiritimati", "Pacific/Pago_Pago", "UTC"] {
+    expect lane.change_zone("maya", zone) == ""
+  }
+
+  expect_next_look(edit lane, march(2, "04:00"), "March 2 at 4 a.m., UTC time")
+}
+
+test "a look that was saved with no time still waits for its evening in the street's first zone" {
+  var lane = looked_at(march(1, "18:00"))
+  _ = lane.db.evenings.update(("lane", time.date(lane.now)), evening => { evening.timing = none })
+  for zone in ["Asia/Tokyo", "Pacific/Auckland"] { expect lane.change_zone("maya", zone) == "" }
+  expect_next_look(edit lane, march(2, "04:00"), "March 2 at 5 p.m., Pacific/Auckland time")
+}
+
+// ## A plain model
+
+const zones: [Str] = [
+  "UTC", "America/Chicago", "Asia/Kathmandu", "Asia/Tokyo", "Australia/Lord_Howe", "Etc/GMT+12",
+  "Europe/Helsinki", "Pacific/Kiritimati",
+]
+
+type ZoneNumber = Int where 0 <= it < 8
+type Quarters = Int where 0 <= it <= 100
+
+// Whether these clocks have struck 4 a.m. since then. Both times are on a quarter hour.
+fn has_struck_four(zone: Str, since: Moment, now: Moment) -> Bool {
+  place = tzdata.load(zone) else panic("not a zone")
+  var moment = since
+  while moment < now {
+    moment += 15m
+    if place.format("%H:%M", moment) == "04:00" { return true }
+  }
+
+  false
+}
+
+// It starts just before Chicago's clocks go forward.
+test "an organizer who keeps changing the zone and trying gets just the looks that are due" (
+  steps: List<(ZoneNumber, Quarters)>,
+) {
+  var lane = looked_at(march(12, "18:00"))
+  var looked = lane.now, looked_in = "UTC", last_date = time.date(lane.now)
+  for (number, quarters) in steps {
+    (zone, earlier) = (zones[number], lane.puzzle())
+    expect lane.change_zone("maya", zone) == ""
+    expect lane.puzzle().dates == earlier.dates and lane.puzzle().looks == earlier.looks
+    opening = lane.puzzle().next_look_at else lane.now
+
+    lane.now += 15m * quarters
+    tonight = nights.evening_at(lane.now, zone)
+    is_due = has_struck_four(looked_in, looked, lane.now)
+      and has_struck_four(zone, looked, lane.now)
+      and tonight > last_date
+    expect is_due == (lane.now >= opening) and is_due == (lane.reveal_as("maya") == "")
+    if is_due {
+      looked = lane.now
+      looked_in = zone
+      last_date = tonight
+    }
+  }
+}
