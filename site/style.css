@@ -37,7 +37,7 @@ header a.row { color: inherit; text-decoration: none }
 .inline-form, .invitation-link { align-items: end; row-gap: 0.3rem }
 .inline-form > button { align-self: end; margin-top: 0.3rem }
 .inline-form > .field, .invitation-link > label { flex: 1 1 10rem }
-.invitation-link > small { flex-basis: 100% }
+.inline-form > small, .invitation-link > small { flex-basis: 100% }
 
 /* Playing */
 .letter { width: 0.75rem; color: var(--muted-foreground) }

@@ -62,7 +62,7 @@ view NewStreetForm() {
     <Field label="Street name" name="name" placeholder="Juniper Lane" required autocomplete="off"/>
     <Field
       label="Time zone"
-      hint="It says when one evening ends, and can't be changed."
+      hint="It says when one evening ends. You can correct it later."
       name="zone"
       value={@zone}
       required

@@ -104,6 +104,7 @@ pub view OrganizerSettings(street: Street, code: Text, running_puzzle: Int?) {
       <Field label="Street name" value={edit @draft} required/>
       <button aria-label="Rename the street">"Rename"</button>
     </form>
+    <ZoneForm street={street}/>
     <StreetLink code={code}/>
     <div class="row">
       <button
@@ -121,6 +122,21 @@ pub view OrganizerSettings(street: Street, code: Text, running_puzzle: Int?) {
       <button class="small ghost danger end" on.click={await delete()}>"Delete the street"</button>
     </div>
   </div>
+}
+
+view ZoneForm(street: Street) {
+  var draft = Draft.of(street.zone)
+
+  <form
+    class="row inline-form"
+    edits={edit @draft}
+    key={street.id}
+    on.submit={await Server.streets.change_zone(street.id, form)}
+  >
+    <Field label="Time zone" name="zone" value={edit @draft} required/>
+    <button aria-label="Change the time zone">"Change"</button>
+    <small class="muted">"Evenings end at 4 a.m. there. A change never gives a second look."</small>
+  </form>
 }
 
 pub view StreetLink(code: Text) {
