@@ -66,7 +66,11 @@ fn text_of(db: State, letter: Letter, site_url: Href) -> Text? {
     some(id) => (
       db.open_household_knock(street_id, id),
       db.household_of(street_id, person_id) == id,
-      "the organizer can sit your household out of this puzzle",
+      if db.running_puzzle(street_id)?.can_spare_one() == true {
+        "the organizer can sit your household out of this puzzle"
+      } else {
+        "the organizer will be told that your household is missing"
+      },
     )
     none => (
       db.open_organizer_knock(street_id),

@@ -12,23 +12,25 @@ import ./state { HouseholdKnock, Knock, State, database }
 // `runs_out` gives the end of its 48 hours on the street's clocks.
 pub data OpenKnock { runs_out: Text, has_run_out: Bool }
 
-// A household that's in play.
+// A household that's in play. `is_missing` is only set for the organizer, of another household.
 pub data Door {
   key house: House,
   name: Text,
   knock: OpenKnock?,
   is_mine: Bool,
   is_locked_out: Bool,
+  is_missing: Bool,
   may_knock: Bool,
-  may_sit_out: Bool,
 }
 
-// `doors` are those of the puzzle that has this number.
+// `doors` are those of the puzzle that has this number, and `can_spare_one` says whether one of
+// them could sit out.
 pub data RollCall {
   organizer_knock: OpenKnock?,
   is_organizer_missing: Bool,
   puzzle_number: Int,
   doors: List<Door>,
+  can_spare_one: Bool,
 }
 
 // This reads the accounts, so it can't take `db`. The page therefore asks every few seconds, which
@@ -48,8 +50,9 @@ pub fn roll_call_on(
   claim succeeds == access.is_on_street(db, user.id, street_id)
 
   viewer = access.viewer(db, user, street_id)
+  running = db.running_puzzle(street_id)
   var doors = List<Door>()
-  for house, lot in db.running_puzzle(street_id)?.lots else [] {
+  for house, lot in running?.lots else [] {
     if lot.is_sitting_out { continue }
     id = lot.household_id
     open = db.open_household_knock(street_id, id)
@@ -59,9 +62,9 @@ pub fn roll_call_on(
       knock: open.map(knock => shown(knock, viewer, now)),
       is_mine: viewer.household_id == id,
       is_locked_out: db.is_locked_out(accounts, street_id, id),
-      may_knock: viewer.may_knock_for(id) and open is none,
-      may_sit_out: viewer.may_knock_for(id)
+      is_missing: viewer.may_knock_for(id)
         and db.is_household_missing(accounts, street_id, id, now),
+      may_knock: viewer.may_knock_for(id) and open is none,
     })
   }
 
@@ -70,6 +73,7 @@ pub fn roll_call_on(
     is_organizer_missing: db.is_organizer_missing(accounts, street_id, now),
     puzzle_number: db.latest_puzzle(street_id),
     doors,
+    can_spare_one: running?.can_spare_one() == true,
   }
 }
 

@@ -13,9 +13,9 @@ pub type Outcome = state.Outcome
 
 pub data ShownHouse { name: Text, is_ready: Bool, is_sitting_out: Bool = false }
 
-// `fixed` has the switches of the households that sit out. `dates` has one for each look.
-// `next_look_at` is none if tonight's is still to come, and `next_look_text` gives it on the
-// street's clocks. `wiring` is none until the puzzle is over.
+// `fixed` has the switches of the households that sit out, and `can_spare_one` says whether another
+// could. `dates` has one for each look. `next_look_at` is none if tonight's is still to come, and
+// `next_look_text` gives it on the street's clocks. `wiring` is none until the puzzle is over.
 pub data Puzzle {
   number: Int,
   outcome: Outcome,
@@ -25,6 +25,7 @@ pub data Puzzle {
   target: Bulbs,
   switches: Switches,
   fixed: Switches = 0,
+  can_spare_one: Bool = false,
   looks: List<Look>,
   dates: List<Date>,
   next_look_at: Moment?,
@@ -101,6 +102,7 @@ fn shown(db: State, viewer: Viewer, now: Moment, number: Int, puzzle: state.Puzz
     target: puzzle.target,
     switches: db.switches(street_id, number, puzzle),
     fixed: puzzle.fixed(),
+    can_spare_one: puzzle.can_spare_one(),
     looks: evenings.map(((_, look)) => look),
     dates: evenings.map(((date, _)) => date),
     next_look_at,

@@ -96,6 +96,9 @@ pub const min_in_play = 2
 
 pub fn Puzzle.count_in_play(self) -> Size { @lots.count(lot => not lot.is_sitting_out) }
 
+// Whether enough households would be left if one more sat out.
+pub fn Puzzle.can_spare_one(self) -> Bool { @count_in_play() > min_in_play }
+
 // The switches of the households that sit out.
 pub fn Puzzle.fixed(self) -> Switches {
   claim every switch: Switch {

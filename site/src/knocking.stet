@@ -40,19 +40,27 @@ pub view KnockNotices(street: Street, roll: RollCall) {
     if door.knock is some(knock) {
       <KnockNotice street_id={street.id} name={door.name} knock={knock} is_mine={door.is_mine}/>
     }
-    if door.may_sit_out {
+    if door.is_missing {
       <div class="alert warning notice missing" role="status">
-        <p>"A household is missing: {door.name}."</p>
-        <SitOutButton
-          class="small"
-          aria-label="Sit {door.name} out"
-          street_id={street.id}
-          puzzle_number={roll.puzzle_number}
-          house={door.house}
-          name={door.name}
-        >
-          "Sit it out"
-        </SitOutButton>
+        if roll.can_spare_one {
+          <p>"A household is missing: {door.name}."</p>
+          <SitOutButton
+            class="small"
+            aria-label="Sit {door.name} out"
+            street_id={street.id}
+            puzzle_number={roll.puzzle_number}
+            house={door.house}
+            name={door.name}
+          >
+            "Sit it out"
+          </SitOutButton>
+        } else {
+          <p>
+            "A household is missing: {door.name}. You can wait for it, or give the puzzle up on "
+            <a href="/streets/{street.id}/neighbors">"Neighbors"</a>
+            "."
+          </p>
+        }
       </div>
     }
   }
@@ -93,7 +101,11 @@ pub view KnockCard(street: Street, roll: RollCall) {
       <hgroup>
         <h2>"Has a household gone quiet?"</h2>
         <p>
-          "A knock mails everyone there. If there's no answer in 48 hours, you can sit it out of this puzzle."
+          if roll.can_spare_one {
+            "A knock mails everyone there. If there's no answer in 48 hours, you can sit it out of this puzzle."
+          } else {
+            "A knock mails everyone there, and gives them 48 hours to answer."
+          }
         </p>
       </hgroup>
       <div class="row">

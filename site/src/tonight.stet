@@ -99,17 +99,19 @@ view OwnSwitches(street_id: Text, puzzle: Puzzle, house: House, on: Switches, pl
     if plan is some(proposed) {
       <OwnPartOfPlan street_id={street_id} puzzle={puzzle} house={house} on={on} plan={proposed}/>
     }
-    <div class="row">
-      <SitOutButton
-        class="small ghost end"
-        street_id={street_id}
-        puzzle_number={puzzle.number}
-        name={puzzle.houses[house].name}
-        house={house}
-      >
-        "Sit this puzzle out"
-      </SitOutButton>
-    </div>
+    if puzzle.can_spare_one {
+      <div class="row">
+        <SitOutButton
+          class="small ghost end"
+          street_id={street_id}
+          puzzle_number={puzzle.number}
+          name={puzzle.houses[house].name}
+          house={house}
+        >
+          "Sit this puzzle out"
+        </SitOutButton>
+      </div>
+    }
   </div>
 }
 

@@ -160,10 +160,12 @@ test "knocking, taking over and sitting out agree with a plain model" (
     expect roll.is_organizer_missing == model.is_missing(office)
     expect (roll.organizer_knock is not none) == model.doors[office].is_open
     expect roll.doors.size == model.out.count(is_out => not is_out)
+    expect roll.can_spare_one == (roll.doors.size > 2)
+      and puzzle.can_spare_one == roll.can_spare_one
     for door in roll.doors {
       expect not model.out[door.house]
         and (door.knock is not none) == model.doors[door.house].is_open
-      expect door.may_sit_out == (door.house != model.organizer and model.is_missing(door.house))
+      expect door.is_missing == (door.house != model.organizer and model.is_missing(door.house))
     }
   }
 }

@@ -55,7 +55,7 @@ test "a street with crowds and a long history is still quick to show" {
   expect people.size == many and people.count(person => person.may_remove) == many - 1
   no_accounts = saved_state.fake_tx("0", today).members
   expect households.lockouts_on(db, no_accounts, user, "elm").people.size == 3 * many
-  expect knocks.roll_call_on(db, no_accounts, user, today, "elm").doors[1].may_sit_out
+  expect knocks.roll_call_on(db, no_accounts, user, today, "elm").doors[1].is_missing
   expect puzzles.latest(user, db, today, "elm")?.looks.size == many
   expect fence.recent(user, db, "elm").messages.size == 50
   expect streets.mine(user, db).size == 1

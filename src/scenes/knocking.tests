@@ -2,7 +2,7 @@
 // on March 1.
 import tasks
 import test_tabs { BrowserTab, css }
-import server/scenarios { becomes_true, wait }
+import server/scenarios { becomes_true, checkpoint, last_as_reply, wait }
 import ../account { joined, signed_in }
 import ../households { elm_street, street_code }
 import ../knocks
@@ -70,6 +70,45 @@ test "Maya sits a disabled Ruth out with no knock, and the notice about signing 
     maya.click("Sit Number 9 out")
     maya.click("Yes, sit out")
     expect maya.count(css(".locked-out")) == 0
+  })
+}
+
+fn speaks_of_sitting_out(text: Str) -> Bool {
+  text.lower_ascii().words().list().any(word => word == "sit" or word == "sitting")
+}
+
+test "with two households in play, nothing offers to sit one out, and Maya can wait or give up" {
+  houses = each(2, 3)
+  play(() => {
+    lane = dealt_lane(houses, 2)
+    (maya, tom) = (lane.tab(0), lane.tab(1))
+    if houses == 3 {
+      expect tom.is_visible("Sit this puzzle out")
+      expect speaks_of_sitting_out(maya.texts(css(".knocking p"))[0])
+      lane.sit_out(2)
+    }
+
+    for tab in [maya, tom] {
+      expect becomes_true(15s, () => not tab.is_visible("Sit this puzzle out"))
+    }
+
+    card = "A knock mails everyone there, and gives them 48 hours to answer."
+    expect becomes_true(15s, () => maya.texts(css(".knocking p")) == [card])
+    since = checkpoint()
+    maya.click("Knock for a household")
+    maya.click("Knock for Tom & Priya")
+    for tab in [maya, tom] { tab.close() }
+    wait(48h)
+    mail = last_as_reply(since.outgoing_calls("MAIL Tom@example.com")).body.utf8_lossy()
+    expect mail.contains("March 3 at 9 a.m., UTC time") and not speaks_of_sitting_out(mail)
+
+    later = lane.tab(0)
+    expect later.texts(css(".missing")) == [
+      "A household is missing: Tom & Priya. You can wait for it, or give the puzzle up on Neighbors.",
+    ]
+    expect later.count(css(".notice button")) == 0 and lane.tab(1).count(css(".missing")) == 0
+    later.click(css(".missing a"))
+    expect later.is_visible("Give up this puzzle")
   })
 }
 
