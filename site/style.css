@@ -53,9 +53,9 @@ header a.row { color: inherit; text-decoration: none }
 .fence ul { max-height: 24rem; overflow-y: auto }
 .fence li { flex-wrap: nowrap; align-items: start }
 .said { overflow-wrap: anywhere }
-.locked-out { max-width: none }
 .notice { display: flex; flex-wrap: wrap; align-items: center; justify-content: space-between; gap: 0.5rem 1rem }
-.notice > p { flex: 1 1 14rem; margin: 0 }
+.notice > p { flex: 1 1 14rem; max-width: none; margin: 0 }
+.notice .missing { font-weight: 600 }
 .notice > p, .knocking p, .allowance { min-width: 0; overflow-wrap: anywhere }
 .ending h2 { font: 700 1.4rem var(--font-heading) }
 .ending.solved { border-color: var(--primary); background: linear-gradient(100deg, #f5b94233, #f5b94200) var(--card) }

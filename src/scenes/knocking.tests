@@ -15,10 +15,14 @@ import ./helpers { dealt_lane, gathered_lane }
 with scenarios, test_tabs
 
 fn shows_knocks(tab: BrowserTab, texts: List<Text>) -> Bool {
-  becomes_true(15s, () => tab.texts(css(".knock p")) == texts)
+  becomes_true(15s, () => tab.texts(css(".knock")) == texts)
 }
 
 const for_ruth = "There's a knock for Number 9. Its 48 hours end on March 3 at 9 a.m., UTC time."
+
+fn ran_out(name: Str) -> Text {
+  "There's a knock for {name}. Its 48 hours ended on March 3 at 9 a.m., UTC time."
+}
 
 test "everyone sees Maya's knock for Number 9, and only Ruth can answer it" {
   play(() => {
@@ -103,12 +107,59 @@ test "with two households in play, nothing offers to sit one out, and Maya can w
     expect mail.contains("March 3 at 9 a.m., UTC time") and not speaks_of_sitting_out(mail)
 
     later = lane.tab(0)
-    expect later.texts(css(".missing")) == [
-      "A household is missing: Tom & Priya. You can wait for it, or give the puzzle up on Neighbors.",
+    expect later.texts(css(".notice p")) == [
+      "A household is missing: Tom & Priya. {ran_out("Tom & Priya")} You can wait for it, or give the puzzle up on Neighbors.",
     ]
     expect later.count(css(".notice button")) == 0 and lane.tab(1).count(css(".missing")) == 0
-    later.click(css(".missing a"))
+    later.click(css(".notice a"))
     expect later.is_visible("Give up this puzzle")
+  })
+}
+
+// Returns the labels of each notice's buttons.
+fn buttons_by_notice(tab: BrowserTab) -> List<Text> {
+  List.filled_by(
+    tab.count(css(".notice")),
+    place => tab.texts(css("main > .notice:nth-of-type({place + 1}) button")).join(", "),
+  )
+}
+
+test "three missing households get a notice each, and a missing organizer gets one" {
+  (is_luis_knocked_for, is_maya_knocked_for) = (each(false, true), each(false, true))
+  play(() => {
+    lane = dealt_lane(5, 2)
+    for house in 2..5 {
+      if house == 3 and not is_luis_knocked_for { continue }
+      lane.people[0].send(Server.knocks.knock_for_household(lane.id, 1, house))
+    }
+
+    if is_maya_knocked_for {
+      lane.people[1].send(Server.knocks.knock_for_organizer(lane.id))
+    }
+
+    disable("Luis")
+    wait(48h)
+
+    var luis = "Casa Herrera can't set its switches, because nobody there can sign in. They stay as they are until an admin enables an account there."
+    if is_luis_knocked_for { luis += " {ran_out("Casa Herrera")}" }
+    reasons = [
+      ("Number 9", ran_out("Number 9")),
+      ("Casa Herrera", luis),
+      ("The Lindqvist-Abernathys", ran_out("The Lindqvist-Abernathys")),
+    ]
+    about_maya = "The organizer, Maya, is missing. Anyone who lives here can take the job. {ran_out("Maya, the organizer")}"
+    first = if is_maya_knocked_for { 1 } else { 0 }
+
+    (maya, tom, ruth) = (lane.tab(0), lane.tab(1), lane.tab(2))
+    expect maya.texts(css(".notice p"))
+      == List.filled(first, about_maya)
+        + reasons.map(((name, why)) => "A household is missing: {name}. {why}")
+    expect tom.texts(css(".notice p"))
+      == List.filled(first, about_maya) + reasons.map(((_, why)) => copy why)
+    expect buttons_by_notice(maya)
+      == List<Text>.filled(first, "Still here") + List<Text>.filled(3, "Sit it out")
+    expect buttons_by_notice(tom) == List<Text>.filled(first, "Take over") + ["", "", ""]
+    expect buttons_by_notice(ruth) == List<Text>.filled(first, "Take over") + ["Still here", "", ""]
   })
 }
 

@@ -99,7 +99,7 @@ test "on a phone, a knock for someone with a long name keeps its words and butto
     tab.click("Knock for the organizer")
     disable("wordy")
     expect becomes_true(15s, () => tab.is_visible("Take over"))
-    for target in [css(".knock p"), css(".missing p"), "Take over"] { expect_in_width(tab, target) }
+    for target in [css(".knock"), css(".missing"), "Take over"] { expect_in_width(tab, target) }
   })
 }
 

@@ -96,7 +96,7 @@ test "open knocks stay open, with no more mail, and run out when they would have
     change_on_page(lane, "Asia/Kathmandu")
     tom = lane.tab(1)
     ending = "Its 48 hours end on March 3 at 2:45 p.m., Asia/Kathmandu time."
-    expect tom.texts(css(".knock p")) == [
+    expect tom.texts(css(".knock")) == [
       "There's a knock for Maya, the organizer. {ending}",
       "There's a knock for Number 9. {ending}",
     ]
