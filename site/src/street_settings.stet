@@ -133,9 +133,9 @@ view ZoneForm(street: Street) {
     key={street.id}
     on.submit={await Server.streets.change_zone(street.id, form)}
   >
-    <Field label="Time zone" name="zone" value={edit @draft} required/>
+    <Field label="Time zone" value={edit @draft} required/>
     <button aria-label="Change the time zone">"Change"</button>
-    <small class="muted">"Evenings end at 4 a.m. there. A change never gives a second look."</small>
+    <small class="muted">"Evenings end at 4 a.m. there. A change after a look can delay the next."</small>
   </form>
 }
 
