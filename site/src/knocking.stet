@@ -49,7 +49,9 @@ view HouseholdNotice(street_id: Text, roll: RollCall, door: Door) {
 
   <Notice is_warning={door.is_missing or door.is_locked_out} may_answer={@may_answer}>
     <p>
-      if door.is_missing { <span class="missing">"A household is missing: {door.name}."</span> " " }
+      if door.is_missing {
+        <span class="missing">"A household is missing: {door.name}."</span> " "
+      }
       if door.is_locked_out {
         <span class="locked-out">
           "{door.name} can't set its switches, because nobody there can sign in. They stay as they are until an admin enables an account there."

@@ -135,7 +135,9 @@ view ZoneForm(street: Street) {
   >
     <Field label="Time zone" value={edit @draft} required/>
     <button aria-label="Change the time zone">"Change"</button>
-    <small class="muted">"Evenings end at 4 a.m. there. A change after a look can delay the next."</small>
+    <small class="muted">
+      "Evenings end at 4 a.m. there. A change after a look can delay the next."
+    </small>
   </form>
 }
 
