@@ -340,10 +340,21 @@ pub fn State.has_looked(self, street_id: Str, tonight: Date) -> Bool {
   @last_evening(street_id) is some(last) and last >= tonight
 }
 
+// Whether the street's last look, if any, was made and dated in the zone that it's in today.
+spec fn State.is_in_last_look_zone(self, street_id: Str, street: Street) -> Bool {
+  last = @last_evening(street_id) else return true
+  match @evenings.row((street_id, last))?.timing {
+    some(made) => made.zone == street.zone and nights.evening_at(made.at, street.zone) == last
+    none => street.starting_zone() == street.zone
+  }
+}
+
 // Whether a look now would be the second in one evening. If the zone has changed since the last,
 // that goes by the old clocks and by the new, or changing it would buy a look.
 pub fn State.must_wait(self, street_id: Str, street: Street, now: Moment) -> Bool {
-  claim if @has_looked(street_id, nights.evening_at(now, street.zone)) { result }
+  spec has_used_date = @has_looked(street_id, nights.evening_at(now, street.zone))
+  claim if has_used_date { result }
+  claim if @is_in_last_look_zone(street_id, street) { result == has_used_date }
 
   last = @last_evening(street_id) else return false
   timing = @evenings.get((street_id, last))?.timing
@@ -358,6 +369,7 @@ pub fn State.next_look_at(self, street_id: Str, street: Street, now: Moment) -> 
   claim (result is not none) == @must_wait(street_id, street, now)
   claim if result is some(opening) { not @must_wait(street_id, street, opening) }
 
+  if not @must_wait(street_id, street, now) { return none }
   last = try @last_evening(street_id)
   timing = @evenings.get((street_id, last))?.timing
   on_old_clocks = Night { date: last, zone: timing?.zone else street.starting_zone() }
@@ -370,7 +382,6 @@ pub fn State.next_look_at(self, street_id: Str, street: Street, now: Moment) -> 
     zone: street.zone,
   }
 
-  if on_old_clocks.is_over(now) and on_new_clocks.is_over(now) { return none }
   nights.end_of_both(on_old_clocks, on_new_clocks)
 }
 

@@ -1,5 +1,6 @@
 // Starting a street, and what its organizer does to the street as a whole.
 import calls { Edit }
+import time { Date }
 import server/backend { Tx, User }
 import ./access { Viewer }
 import ./account
@@ -70,6 +71,15 @@ export mutation rename(user: User, edit db: State, id: Text, name: Edit<PlaceNam
   new_name
 }
 
+// Whether the evening of the street's last look isn't over, on the clocks that it was made by.
+spec fn is_still_last_evening(db: State, id: Str, street: state.Street, now: Moment) -> Bool {
+  any date: Date {
+    db.evenings.row((id, date)) is some(last)
+      and every later: Date { later <= date or db.evenings.row((id, later)) is none }
+      and nights.evening_at(now, last.timing?.zone else street.starting_zone()) <= date
+  }
+}
+
 export mutation change_zone(user: User, edit db: State, id: Text, zone: Edit<Text>) -> Text {
   claim if succeeds {
     (old db).streets.row(id) is some(earlier)
@@ -81,6 +91,15 @@ export mutation change_zone(user: User, edit db: State, id: Text, zone: Edit<Tex
   // So past evenings, the puzzle, its switches, ready marks, plans and knocks are as they were.
   claim identical(db, State { ..old db, streets: db.streets })
   claim db.streets.differs_only_at(old db.streets, id)
+
+  // No zone buys a second look while the last one's evening lasts where it was made.
+  claim if (old db).streets.row(id) is some(earlier) and db.streets.row(id) is some(street) {
+    every now: Moment {
+      if db.must_wait(id, street, now) returns has_to_wait {
+        has_to_wait or not is_still_last_evening(old db, id, earlier, now)
+      }
+    }
+  }
 
   street = access.organizer(db, user, id).street
   new_zone = zone.over(street.zone)
