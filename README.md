@@ -1,6 +1,6 @@
 # The Street's Tangled Lights
 
-A cooperative holiday puzzle for up to twelve households. Each has a few switches, which are secretly wired to bulbs on the other houses. Once an evening the organizer reveals what they make together, beside a target. A shared notebook shows what the evenings prove, and predicts the lights when it can. Neighbors try settings in a planner, and propose them to the street. If someone stops playing, the street knocks, and can then play on without them.
+A cooperative holiday puzzle for up to twelve households. Each has a few switches, which are secretly wired to bulbs on the other houses. Once an evening the organizer reveals what they make together, beside a target. A shared notebook shows what the evenings prove, and predicts the lights when it can. Neighbors try settings in a planner, and propose them to the street. If someone stops playing, the street knocks, and can then play on without them. The organizer can correct the street's time zone at any time.
 
     stet run --watch    # serves it at http://127.0.0.1:8081, with Node 22.15 or later
     stet test           # runs the tests
@@ -16,7 +16,8 @@ The server checks these on every change, and it's proved that no mutation breaks
 - **A puzzle is only dealt to households where someone can sign in,** which means that their account exists and isn't disabled. That a deal includes every household is proved of today's deal.
 - Only someone who lives in a household can change its switches, and nobody is moved into one by someone else.
 - Only a household's own people can change its name or link, or remove one of them. The organizer can only remove it whole. Only its author or the organizer can remove a message.
-- A street gets at most one look for each evening's date, in order, and only from its organizer. Working out that date from the clock and the time zone is only tested.
+- A street gets at most one look for each evening's date, in order, and only from its organizer. It also waits for the last look's evening to end, both on the clocks that it was made by and on today's, so changing the time zone can't buy a second. A look from before this release has no saved time, and only its date counts on today's clocks. Working out an evening's date from the clock and the time zone is only tested.
+- Only a street's organizer can change its time zone, and only to a real one.
 - A look shows what the wiring makes of the switches as each household left them.
 - A street has one running puzzle at a time, and there's no look at one that's over. A puzzle is solved when a new look shows its target, and in no other way.
 - One account's changes leave at most 500 more streets, puzzles and messages each day. That it can add that many is only tested, and nothing limits what many accounts add together.
@@ -26,6 +27,7 @@ These are proved of the calls that exist today, so a new one needs claims of its
 - **A household can set every switch that it was dealt,** until it sits out, and doing so moves no other (src/switches.stet). That the page offers each one is only tested.
 - **The street can play on.** Sitting out succeeds whenever the rules above allow it, and the rest can then make the target (src/sitting_out.stet). No switch moves, and no look is changed or given back. Any other resident gets a missing organizer's job (src/streets.stet). That a knock can be made, and makes a household missing on time, is only tested.
 - **An answer counts, however late.** "Still here" leaves no knock open for that person. Nor does setting a switch or "ready" for their household, or dealing or revealing for the organizer.
+- **Changing the time zone changes nothing else** (src/streets.stet). Past evenings, the puzzle, switches, ready marks, plans, links and knocks stay as they were, and when a knock runs out doesn't depend on the zone. That the change succeeds, saves the name that was typed and mails nobody is only tested.
 - **The organizer gets each look that's due,** unless their screen has missed a switch, a look or someone's sitting out, and it's saved with the switches that they saw (src/evenings.stet). Numbering the evenings for that check is only tested.
 - **A look is allowed at the time that Tonight is sent for the next one,** and it's sent one just when the street has to wait (src/puzzles.stet). That no earlier moment will do is only tested, and so are the words for that time, on the page and in a refusal.
 - **Only a street's organizer and residents are shown it** by any query that takes its id, and nobody else has it in their list. The list of those who can't sign in only has people who live there. For that query and the one about knocks, the proof is of the function that it calls. That a stranger can't tell it from no street at all is only tested, and so is what an invitation shows.
@@ -47,7 +49,7 @@ A claim says nothing about a call that panics or never ends, and takes Stet's st
 
 ## What's only checked or tested
 - That only staff can set someone else's name is checked on every change, and not proved.
-- Knocks as Tonight shows them, their mail, and the words for their times. A plain model in src/scenes/absence_model.tests follows drawn knocks, answers, takeovers and sittings out.
+- Knocks as Tonight shows them, which notices and buttons it has, their mail, and the words for their times. A plain model in src/scenes/absence_model.tests follows drawn knocks, answers, takeovers and sittings out. Another, in zone_and_looks.tests, follows an organizer who keeps changing the zone and trying for a look.
 - That plans, kept sketches and the planner's buttons leave fixed switches alone. It's proved of the experiment that the notebook suggests.
 - The notebook's hints, knots and progress figure, which evenings it cites, which switches it gathers into one line, and that it shows each single house as soon as that's certain.
 - That a deal succeeds, and has just one answer, which needs every household. It's proved to end, but it gives up after 64 tries, which should happen less than once in a billion deals.
@@ -70,4 +72,4 @@ For a hosting service, run `stet release --verify --target x86_64-linux-gnu` and
 - DATA is the folder that it saves in, which has to be on a disk that lasts. After the first start, set DATA_THERE=1, so that it won't start empty if that disk is missing. Back it up with `out/backup --from FOLDER --to NEW_FOLDER`, and never with cp.
 - ADMIN_EMAIL and ADMIN_PASSWORD add an admin. Use an address that's yours, since its mail can reset the password. If no admin can sign in, a new address adds another.
 - SMTP is the mail relay's HOST:PORT, and SMTP_LOGIN is user:password@HOST if it needs a login. MAIL_FROM is the sender's address, and SITE_URL is where a mail's links lead.
-- A release from before knocking and sitting out refuses this one's data, so make a backup before you upgrade.
+- A release from before the time zone could be changed refuses this one's data, so make a backup before you upgrade.
