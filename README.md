@@ -10,13 +10,13 @@ Create an account, with the code that `stet run` prints in place of a mail. Then
 
 ## What's proved
 The server checks these on every change, and it's proved that no mutation breaks them (src/rules.stet). They cover this code's changes, and rows that another release saved aren't checked again.
-- **The target can be made.** At the deal it's what some of the dealt switches light, and those are just the ones in the households' hands. It only changes when a household sits out, to what the dealt answer lights with those that sit out as they were left. Nobody can set their switches after that. Each house goes to a different household, which always has someone living in it while it's in play. No switch reaches its own house.
-- **A household only sits out, and an organizer is only replaced, by their own choice or while they're missing.** Only the organizer sits out a missing household, and only a resident takes the job. Sitting out isn't undone, and leaves two households in play. A street is only handed to someone who can sign in.
+- **The target can be made.** At the deal, some setting of the households' switches lights it. It only changes when a household sits out. That household's switches then stay as they were left, and the new target is one that the rest can make. Each house goes to a different household, which always has someone living in it while it's in play. No switch reaches its own house.
+- **A household only sits out, and an organizer is only replaced, by their own choice or while they're missing.** Only the organizer sits out a missing household, and only a resident takes a missing organizer's job. Sitting out isn't undone, and leaves at least two households in play. A street is only handed to someone who can sign in. That they also live on it is only tested.
 - **Unless they can't sign in, a household or an organizer isn't missing until a knock has gone unanswered for 48 hours.** A knock can't be backdated, or repeated while the last is open or under 48 hours old. Only the organizer knocks for a household, and only another resident for the organizer. Only someone it's for can answer it, and a new organizer doesn't inherit one.
-- **A puzzle is only dealt to households where someone can sign in,** which means that their account exists and isn't disabled. That a deal includes every household is proved of today's deal.
+- **A puzzle is only dealt to households where someone can sign in,** which means that their account exists and isn't disabled. That a deal leaves no household out is only tested.
 - Only someone who lives in a household can change its switches, and nobody is moved into one by someone else.
 - Only a household's own people can change its name or link, or remove one of them. The organizer can only remove it whole. Only its author or the organizer can remove a message.
-- A street gets at most one look for each evening's date, in order, and only from its organizer. It also waits for the last look's evening to end, both on the clocks that it was made by and on today's, so changing the time zone can't buy a second. A look from before this release has no saved time, and only its date counts on today's clocks. Working out an evening's date from the clock and the time zone is only tested.
+- **A street gets at most one look for each date,** in order, and only from its organizer. After a look, the next waits for that evening to end in the zone where it was made, even if the zone is changed. That it also waits for 4 a.m. in the new zone is only tested, and so is working out an evening's date from the clock. This falls short of one look each evening: an organizer who first moves the street to a zone where it's nearly 4 a.m. gets two looks minutes apart (REVIEWS.md).
 - Only a street's organizer can change its time zone, and only to a real one.
 - A look shows what the wiring makes of the switches as each household left them.
 - A street has one running puzzle at a time, and there's no look at one that's over. A puzzle is solved when a new look shows its target, and in no other way.
@@ -25,23 +25,23 @@ The server checks these on every change, and it's proved that no mutation breaks
 
 These are proved of the calls that exist today, so a new one needs claims of its own:
 - **A household can set every switch that it was dealt,** until it sits out, and doing so moves no other (src/switches.stet). That the page offers each one is only tested.
-- **The street can play on.** Sitting out succeeds whenever the rules above allow it, and the rest can then make the target (src/sitting_out.stet). No switch moves, and no look is changed or given back. Any other resident gets a missing organizer's job (src/streets.stet). That a knock can be made, and makes a household missing on time, is only tested.
-- **An answer counts, however late.** "Still here" leaves no knock open for that person. Nor does setting a switch or "ready" for their household, or dealing or revealing for the organizer.
-- **Changing the time zone changes nothing else** (src/streets.stet). Past evenings, the puzzle, switches, ready marks, plans, links and knocks stay as they were, and when a knock runs out doesn't depend on the zone. That the change succeeds, saves the name that was typed and mails nobody is only tested.
-- **The organizer gets each look that's due,** unless their screen has missed a switch, a look or someone's sitting out, and it's saved with the switches that they saw (src/evenings.stet). Numbering the evenings for that check is only tested.
-- **A look is allowed at the time that Tonight is sent for the next one,** and it's sent one just when the street has to wait (src/puzzles.stet). That no earlier moment will do is only tested, and so are the words for that time, on the page and in a refusal.
-- **Only a street's organizer and residents are shown it** by any query that takes its id, and nobody else has it in their list. The list of those who can't sign in only has people who live there. For that query and the one about knocks, the proof is of the function that it calls. That a stranger can't tell it from no street at all is only tested, and so is what an invitation shows.
+- **The street can play on.** Sitting out succeeds whenever the rules above allow it, and the rest can then make the target (src/sitting_out.stet). No switch moves, and no look is changed or given back. Any other resident gets a missing organizer's job (src/streets.stet). That a knock can be made, and that a household is missing as soon as its 48 hours are up, is only tested.
+- **An answer counts, however late.** "Still here" answers every knock for that person. Setting a switch or "ready" answers their household's, and dealing or revealing answers the organizer's.
+- **Changing the time zone changes nothing else** (src/streets.stet). Past evenings, the puzzle, switches, ready marks, plans, links and knocks stay as they were, and no zone makes a knock run out early. That the change succeeds, saves the name that was typed and mails nobody is only tested.
+- **The organizer gets each look that's due,** with the switches that they saw (src/evenings.stet). It's refused if a switch has moved, a look has been made or a household has sat out since they saw it. Counting the looks for that check is only tested. If the zone has changed since the last look, it's also only tested that the wait is no longer than NOTES.md says.
+- **The next look is allowed at the time that Tonight gives for it.** The server sends that time whenever the street has to wait, and only then (src/puzzles.stet). That no earlier moment will do is only tested, and so are the words for that time, on the page and in a refusal.
+- **Only a street's organizer and residents can see it,** through any query that takes its id, and nobody else has it in their list. The list of those who can't sign in only has people who live there. For that query and the one about knocks, the proof is of the function that it calls. That a stranger can't tell it from no street at all is only tested, and so is what an invitation shows.
 - **Joining a household takes its own link.** The list of neighbors only gives that to those who live there, and the street's link only starts new households. That a link can't be guessed, and is replaced when it should be, is only tested.
 - Nobody is left in a household that's removed, and no row is left of a street that's deleted.
 
 **The wiring stays secret.** Apart from the rules, only four exports can reach a saved one (src/main.stet), and src/secrecy.stet proves what each gives away.
-- While a puzzle runs, no reply or refusal of theirs changes if its wiring does, given the same saved targets and looks. A reveal only consults the wiring for a look that's due, and sitting out only once it's allowed. Neither refuses afterward.
+- While a puzzle runs, their replies and refusals give away nothing of its wiring but the targets and the looks. A target is a clue too: when a household sits out, it changes by the bulbs that some of that household's switches flip. A reveal only consults the wiring for a look that's due, and sitting out only once it's allowed. Neither refuses afterward.
 - A deal's wiring comes from the system's random bytes, with no seeded generator, and only its target is saved in the open. That each wire has bytes of its own, and none is favored, is only tested.
 - No rule refuses or alters a change because of a wiring or a look's lights. Each rule that can see those is proved never to be broken, and the compiler refuses a new one that's only guarded.
 - No saved wiring leaves src/tangles.stet as a row that `==` could test, and only the deal can make a row to compare it with.
 - No other file's export can call one of the four. A claim can't say that of their own three files, so a test fails if puzzles.stet, evenings.stet or sitting_out.stet exports anything new.
 - The proofs don't cover timing, panics, or the server's logs and files. Tests try drawn streets and settings for a reveal or a sitting out that panics, and every setting of a small street through the whole server. slow/plant_leaks.sh plants seventeen leaks, and checks that the gate catches each.
-- Two things are left to review. One is a new function inside src/tangles.stet that compares two saved rows, since a claim can't rule out `==`, and giving a wiring an `equals` of its own made all code that holds the State count as calling it. The other is an edit to these checks themselves, or one that shows a look to `name_rule`, the only rule that may still be guarded.
+- Some edits could leak a wiring and still pass, so review them by hand: a new function in src/tangles.stet that compares two saved rows, a change to these checks, or showing a look to `name_rule`, which is the only rule that may still be guarded.
 
 **The notebook predicts exactly when it can.** What it shows for a house is true of every wiring that fits past evenings (share/notebook.stet). When it has no prediction for the street, two wirings that fit disagree (share/doubt.stet). A wiring fits if it gives each evening's lights, and has no switch reach its own house. The server sends the switches as they're set, and every look at that puzzle and no other. The looks' order and any repeats are only tested, and so is the page's passing them on and drawing the answer.
 
