@@ -40,3 +40,36 @@ Each was seen, and NOTES.md allows it.
 - **Correcting the zone can cost an evening,** as the second open question says. West of Chicago that takes no late reveal: a Los Angeles street in UTC looked on March 1 at 8:30 p.m., was corrected, and had no look until March 3.
 - **Two households with one name can't be told apart when knocking.** The menu had "Knock for The Smiths" twice, and the notice has no house letter either.
 - **With two households in play, one refusal still speaks of sitting out.** Tom's moving out is refused "until it sits out, or the puzzle is over", though it can't sit out.
+
+## 2027-01-09, second review, at 4fe82f5
+The code is the same as above, so those four bugs are still open. This looked where that review didn't.
+
+### What was tried
+- **Upgrades.** Data from 9ac10d9, 509b248 and 5a93f0e kept its puzzles, wirings, looks, plans, ready marks and sign-ins, and a page left open could still set a switch. Each of those releases then refused the new data. A store that was cut short was refused, and a second server on one folder waited.
+- **Size and odd input.** Home with 240 streets, /people with 5,000 accounts, and 706 calls with empty, huge or out-of-range arguments, none of which got a 500.
+- **A relay that refuses some addresses.** A bounce and 200 deferred mails didn't hold up another knock's.
+- **The hints.** In 90 games of 3 to 12 households, with households sitting out, following the experiments always led to a right answer that moved no fixed switch. The evenings that the notebook cited were enough for each finding.
+- **The page.** Slow and lost calls between two presses, signing out on a shared device, Back during a confirmation, being removed with a page open, a tab that slept overnight, 1,350 random steps, small screens, other languages and high contrast.
+- Not tried: out/backup and the Dockerfile, since the tool that writes them wasn't installed, a real phone, and filling the server's memory.
+
+### Bugs, worst first
+No lost data, panic or wrong prediction was found.
+
+1. **In high-contrast mode every bulb looks dark, and no switch shows its position.**
+   - Input: open a street that has had a look, with forced colors on, as in a Windows contrast theme. It was seen in Chromium's emulation of `forced-colors: active`, both light and dark.
+   - Right answer: lit bulbs differ from dark ones, and a switch that's on from one that's off. SPEC.md has the result revealed "beside a target pattern", and the game can't be played without seeing them.
+   - What it did: on Tonight, the notebook and the planner, every bulb of the lights, the target and the forecast was the same empty outline. So an evening looked just like the target, beside "16 of 30 bulbs match". A2 was on, and was the same empty box as A1, A3 and A4.
+2. **A plan by someone with a very long name stretches Tonight for the other households.** This one is small.
+   - Input: someone whose name is 100 W's, which is allowed, proposes a plan. Maya opens Tonight on a screen that's 390 pixels wide.
+   - Right answer: the name wraps, as it does in "The plan is by" just above.
+   - What it did: "WWW…'s plan has A1 on and A2 off" ran out of its card, and made the page 1,364 pixels wide. It overflowed at 1,200 too. A name of 51 ordinary characters with no spaces fitted.
+
+### For the owner to decide
+Each was seen, and may be meant.
+- **Staff who live on a street can take it at once.** Sam disabled Maya's account, took over, enabled her again, and deleted the street with its running puzzle. Nobody was mailed. Rule 14 allows it, though NOTES.md says that staff "have no rights on any street".
+- **A knock outlasts the person who made it.** Tom knocked for Maya, and she removed his household, which didn't answer it. Ten days later Ruth moved in and took over straight away. Maya had no household, so she lost the street, with no mail about that, and was told "That street has been deleted, or you aren't on it."
+- **An invitation that expires keeps someone from joining.** Eight days after staff invited Ann, "Create an account" refused her correct code, and "Forgot your password?" sent nothing. Only staff can free her address, though NOTES.md says that anyone may join.
+- **A reveal can spend the next evening's look unawares.** Maya opened the dialog at 3:55 a.m. on March 2, and pressed at 4:05. The look was dated March 2, and the next was on March 3. The dialog names no date.
+- **A look made while the server's clock is ahead stops the street.** With the clock 20 days fast on March 1, and then put right, the next look was on March 22, even after a new deal.
+- **A plan still stands once 50 newer messages hide it.** Its reason is no longer shown, and the page has no way to remove it.
+- **The list of neighbors is compressed with a household's link in it, beside names that others choose.** Tom's reply was 512 bytes when another household was named for his link, and 529 when the name was reversed. Using that takes watching his traffic, and 6,000 renames didn't recover a link.
