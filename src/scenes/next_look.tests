@@ -1,10 +1,11 @@
 // When the page and a refusal say that the next look is. A scene starts at 09:00 UTC on March 1.
 import test_tabs { css }
-import server/scenarios { move_clock, wait }
+import server/scenarios { kill, move_clock, start, wait }
 import ../evenings { reveal_call }
 import ../households { Elm }
 import ../main { play }
-import ../puzzles { dealt_street }
+import ../puzzles { deal_call, dealt_street }
+import ./juniper { march }
 
 with scenarios, test_tabs
 
@@ -16,6 +17,8 @@ fn expect_told(elm: Elm, opening: Str) {
     and e.message == "The street has had its look. The next is on {opening}."
 }
 
+fn wait_until(moment: Moment) { wait(moment - Clock.now()) }
+
 test "after a look at 1 a.m., the next is that same morning" {
   play(() => {
     elm = dealt_street()
@@ -24,6 +27,28 @@ test "after a look at 1 a.m., the next is that same morning" {
     wait(2h + 59m)
     expect_told(elm, "March 2 at 4 a.m., UTC time")
     wait(1m)
+    elm.olive.send(reveal_call(elm))
+  })
+}
+
+test "after a look at 8:30:20 p.m., the next is at 8:31 a.m., through a new deal and a restart" {
+  play(() => {
+    elm = dealt_street()
+    elm.olive.send(reveal_call(elm))
+    expect_told(elm, "March 2 at 4 a.m., UTC time")
+    wait_until(march(2, "20:30") + 20s)
+    elm.olive.send(reveal_call(elm))
+    expect_told(elm, "March 3 at 8:31 a.m., UTC time")
+
+    elm.olive.send(Server.puzzles.give_up(elm.id, 1))
+    elm.olive.send(deal_call(elm))
+    kill()
+    start([])
+    wait_until(march(3, "04:00"))
+    expect_told(elm, "March 3 at 8:31 a.m., UTC time")
+    wait_until(march(3, "08:30") + 59s)
+    expect elm.olive.send(reveal_call(elm)) fails e and e.message.contains("March 3 at 8:31 a.m.")
+    wait_until(march(3, "08:31"))
     elm.olive.send(reveal_call(elm))
   })
 }

@@ -68,6 +68,25 @@ test "a look that was saved with no time still waits for its evening in the stre
   expect_next_look(edit lane, march(2, "04:00"), "March 2 at 5 p.m., Pacific/Auckland time")
 }
 
+test "a Sydney street that looks at 3:55 a.m. in New York has no second look six minutes later" {
+  var lane = dealt_juniper()
+  expect lane.change_zone("maya", "Australia/Sydney") == ""
+  lane.look_at(0)  // at 8 p.m. there
+  lane.now = march(3, "08:55")
+  expect lane.change_zone("maya", "America/New_York") == "" and lane.reveal_as("maya") == ""
+  expect dates(lane) == ["2027-03-01", "2027-03-02"]
+
+  lane.now += 6m
+  var still_away = copy lane
+  expect_next_look(
+    edit still_away,
+    march(3, "20:55"),
+    "March 3 at 3:55 p.m., America/New_York time",
+  )
+  expect lane.change_zone("maya", "Australia/Sydney") == ""
+  expect_next_look(edit lane, march(3, "20:55"), "March 4 at 7:55 a.m., Australia/Sydney time")
+}
+
 // ## A plain model
 
 const zones: [Str] = [
