@@ -436,6 +436,23 @@ fn evening_rules(before: State, after: State, edit tx: saved_state.Tx) {
   kept_in_order = tx.keeps_rule("a look is later than all of the street's others", in_order)
   proved require kept_in_order
 
+  is_spaced = evenings.all_changes(before.evenings, ((street_id, _), _, latest) => {
+    if latest is none { return true }
+    last = before.last_evening(street_id) else return true
+    made = before.evenings.get((street_id, last))?.timing else return true
+    made.at + 12h <= tx.now
+  })
+
+  kept_is_spaced = tx.keeps_rule("a look is at least 12 hours after the last", is_spaced)
+  proved require kept_is_spaced
+
+  // So no two are closer than that, unless an earlier release saved them.
+  if not tx.skips_proof {
+    proved require every street_id: Text {
+      if before.has_spaced_looks(street_id) { after.has_spaced_looks(street_id) }
+    }
+  }
+
   has_waited = evenings.all_changes(before.evenings, ((street_id, _), _, latest) => {
     evening = latest else return true
     street = before.streets.get(street_id) else return false
@@ -491,6 +508,17 @@ fn evening_rules(before: State, after: State, edit tx: saved_state.Tx) {
     remembers_zone,
   )
   proved require kept_remembers_zone
+}
+
+// Whether every look that has a saved time is at least 12 hours before all of the later ones.
+spec fn State.has_spaced_looks(self, street_id: Str) -> Bool {
+  every date: Date, later_date: Date {
+    if date < later_date
+        and @evenings.row((street_id, date))?.timing is some(first)
+        and @evenings.row((street_id, later_date)) is some(later) {
+      later.timing is some(second) and first.at + 12h <= second.at
+    }
+  }
 }
 
 fn size_rules(before: State, after: State, edit tx: saved_state.Tx) {

@@ -289,18 +289,32 @@ test "a look saves when it was made, and in which zone" {
 
 // It's 6 p.m. on the 24th in UTC, which is 7 a.m. on the 25th in Auckland.
 test "a look waits for the last one's evening to end on old clocks and new" {
-  var before = sample_state()
-  (street, tonight) = (Street { ..elm("olive"), zone: "Pacific/Auckland" }, december(25))
-  before.streets.put("elm", Street { ..street, first_zone: "UTC" })
-  (ago, zone, broken) = each(
-    (4h, "Asia/Tokyo", waiting_rule),
-    (4h, "Pacific/Fiji", ""),
-    (2h + 30m, "Pacific/Fiji", waiting_rule),
+  (ago, old_zone, zone, day, broken) = each(
+    (13h, "UTC", "Pacific/Auckland", 25, waiting_rule),
+    (13h, "Pacific/Fiji", "Pacific/Auckland", 25, ""),
+    (13h, "America/Chicago", "UTC", 24, waiting_rule),
+    (15h, "America/Chicago", "UTC", 24, ""),
   )
+  var before = sample_state()
+  before.streets.put("elm", Street { ..elm("olive"), zone, first_zone: "UTC" })
+  timing = Timing { at: evening_tx("").now - ago, zone: old_zone }
+  before.evenings.put(("elm", december(day - 1)), Evening { ..seen_now(), timing })
+  evening = seen_now(zone: zone)
+  expect broken_rule(before, "olive", db => db.evenings.put(("elm", december(day)), evening))
+    == broken
+}
+
+// It's 3 p.m. there, so the last look was at about 3 a.m., and its evening is over.
+test "a look is at least 12 hours after the last" {
+  (ago, broken) = each((12h, ""), (12h - 1ms, "a look is at least 12 hours after the last"))
+  var before = sample_state()
+  zone = "America/Sao_Paulo"
+  before.streets.put("elm", Street { ..elm("olive"), zone })
   timing = Timing { at: evening_tx("").now - ago, zone }
-  before.evenings.put(("elm", december(24)), Evening { ..seen_now(), timing })
-  evening = seen_now(zone: street.zone)
-  expect broken_rule(before, "olive", db => db.evenings.put(("elm", tonight), evening)) == broken
+  before.evenings.put(("elm", december(23)), Evening { ..seen_now(), timing })
+  evening = seen_now(zone: zone)
+  expect broken_rule(before, "olive", db => db.evenings.put(("elm", december(24)), evening))
+    == broken
 }
 
 test "there's no look at a puzzle that's over" {

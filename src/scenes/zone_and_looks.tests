@@ -96,12 +96,13 @@ const zones: [Str] = [
 
 type ZoneNumber = Int where 0 <= it < 8
 type Quarters = Int where 0 <= it <= 100
+type Seconds = Int where 0 <= it < 900
 
-// Whether these clocks have struck 4 a.m. since then. Both times are on a quarter hour.
+// Whether these clocks have struck 4 a.m. since then, which is always on a quarter hour.
 fn has_struck_four(zone: Str, since: Moment, now: Moment) -> Bool {
   place = tzdata.load(zone) else panic("not a zone")
-  var moment = since
-  while moment < now {
+  var moment = since.round_down(15m)
+  while moment + 15m <= now {
     moment += 15m
     if place.format("%H:%M", moment) == "04:00" { return true }
   }
@@ -109,28 +110,32 @@ fn has_struck_four(zone: Str, since: Moment, now: Moment) -> Bool {
   false
 }
 
+data LastLook { at: Moment, zone: Text }
+
+fn LastLook.allows_another(self, zone: Str, now: Moment) -> Bool {
+  has_struck_four(@zone, @at, now)
+    and has_struck_four(zone, @at, now)
+    and nights.evening_at(now, zone) > nights.evening_at(@at, @zone)
+    and now.round_down(1m) - @at >= 12h
+}
+
 // It starts just before Chicago's clocks go forward.
 test "an organizer who keeps changing the zone and trying gets just the looks that are due" (
-  steps: List<(ZoneNumber, Quarters)>,
+  steps: List<(ZoneNumber, Quarters, Seconds)>,
 ) {
   var lane = looked_at(march(12, "18:00"))
-  var looked = lane.now, looked_in = "UTC", last_date = time.date(lane.now)
-  for (number, quarters) in steps {
+  var last = LastLook { at: lane.now, zone: "UTC" }
+  for (number, quarters, seconds) in steps {
     (zone, earlier) = (zones[number], lane.puzzle())
     expect lane.change_zone("maya", zone) == ""
     expect lane.puzzle().dates == earlier.dates and lane.puzzle().looks == earlier.looks
     opening = lane.puzzle().next_look_at else lane.now
 
-    lane.now += 15m * quarters
-    tonight = nights.evening_at(lane.now, zone)
-    is_due = has_struck_four(looked_in, looked, lane.now)
-      and has_struck_four(zone, looked, lane.now)
-      and tonight > last_date
+    lane.now += 15m * quarters + 1s * seconds
+    is_due = last.allows_another(zone, lane.now)
     expect is_due == (lane.now >= opening) and is_due == (lane.reveal_as("maya") == "")
-    if is_due {
-      looked = lane.now
-      looked_in = zone
-      last_date = tonight
-    }
+    if is_due { last = LastLook { at: lane.now, zone } }
+    next = lane.puzzle().next_look_at else panic("a look was just made or refused")
+    expect last.allows_another(zone, next) and not last.allows_another(zone, next - 1ms)
   }
 }
