@@ -1,16 +1,13 @@
 # Notes
 
 ## Open questions
-Each says what the app does today.
-
-- **Should the next look be at the new zone's 4 a.m., even if the last look's evening isn't over?** It isn't, since that would be a second look (rule 4). The zone is saved at once, but the next look also waits for 4 a.m. on the clocks that the last one was made by. So a UTC street that looks on March 1 at 6 p.m., and then changes to Asia/Tokyo, gets its next on March 2 at 1 p.m. there. After that it's 4 a.m. as usual.
-- **Should a street get an evening back if a look was dated a day late?** It doesn't, since past evenings keep their dates, and a date has one look. A Chicago street in UTC that reveals on March 1 at 11 p.m. has used March 2. If it's then corrected, its next look is on March 3.
+There are none.
 
 ## Rules that always hold
 1. The households in play can always make the target with the switches that they were dealt, and the others' as they were left. Each house is a different household's, and while it's in play they can set every switch of it.
 2. Only someone who lives in a household can set its switches. The organizer and the site's admins can't, and nobody can once it sits out.
 3. The notebook predicts a pattern only when past evenings determine it exactly, and does so whenever they do.
-4. A street gets one look each evening, even if a new puzzle is dealt or its time zone is changed, and only its organizer can reveal it.
+4. A street gets one look each evening, and its looks are at least 12 hours apart, even if a new puzzle is dealt or its time zone is changed. Only its organizer can reveal one.
 5. A look shows just what the switches make, as they were set at that moment. It's never changed afterward, unless the whole street is deleted.
 6. Nobody sees the wiring until the puzzle is over, not even the organizer, and it never changes. Until then, nothing that anyone is sent depends on it, not even a refusal, except through the saved targets and looks. It doesn't come from a seed that could be guessed or worked out.
 7. A switch only flips bulbs on other houses.
@@ -19,7 +16,7 @@ Each says what the app does today.
 10. A puzzle is solved when a new look shows the target, and in no other way. A prediction isn't enough, and nor is a past look that matches a new target. There's no look at a puzzle that's over.
 11. One account can only add so much in a day, and every deal ends, since all streets share the server.
 12. A puzzle is only dealt when every household has someone who can sign in and set its switches. The refusal names each household that doesn't.
-13. The time that's given for the next look is the first moment that a look is allowed.
+13. The time that's given for the next look is the first moment that a look is allowed, when all of its waits are over.
 14. A household only sits out, and an organizer is only replaced, by their own choice or while they're missing. They're **missing** while their open knock is at least 48 hours old, or while none of them can sign in.
 15. Sitting out lasts for the rest of the puzzle, and leaves at least two households in play.
 16. Only sitting out changes a target. It becomes what the street would show with each household that sits out as it was left, and each other at its part of the dealt answer. Nobody learns anything of the new one until it's saved.
@@ -51,11 +48,13 @@ Each says what the app does today.
 ## Changing the time zone
 - The organizer can change it at any time and as often as they like, to any name that a street can be started with.
 - From then on Neighbors names it, the street's times are given on its clocks, and evenings turn over at 4 a.m. there. The puzzle, switches, ready marks, plan and links stay as they were. It doesn't answer a knock, and nobody is mailed.
-- The next look waits until 4 a.m. has come since the last one, both on the clocks that it was made by and on today's, and until the evening has a later date. So changing back restores the wait as it was.
-- A look from before zones could be changed has no saved time. The next waits for its evening to end in the zone that the street was started in, and for a later date.
+- The next look waits until 4 a.m. has come since the last one, both on the clocks that it was made by and on today's, and until the evening has a later date. The 12 hours apply as well. So a UTC street that looks on March 1 at 3 p.m., and then changes to Asia/Tokyo, gets its next on March 2 at 1 p.m. there. Changing back restores the wait as it was.
+- A look that was dated a day late doesn't give an evening back. A Chicago street in UTC that reveals on March 1 at 11 p.m. has used March 2, so once it's corrected, its next look is on March 3.
+- A look from before zones could be changed has no saved time. The next waits for its evening to end in the zone that the street was started in, and for a later date, but not for 12 hours.
 
 ## Other rules
 - An evening is a calendar day in the street's time zone that turns over at 4 a.m., so a look at 11:59 p.m. and one at 12:01 a.m. are the same evening. The organizer chooses the hour, and isn't made to wait for dusk.
+- The 12 hours between looks are rounded up to a whole minute, so after a look at 8:30:20 p.m. the next is at 8:31 a.m. Neighbors mentions the 12 hours.
 - The notebook takes only two things for granted: the street is dark when every switch is off, and no switch flips a bulb on its own house. It doesn't reason from how the app tends to deal, from the fact that the target can be made, or from how a target has changed.
 - While a puzzle runs, the notebook names the switches that it knows nothing about on one line. Once it's over, each has a row with its true wiring.
 - It forecasts a house at a time. A house that the evenings don't determine exactly gets question marks, and there's a prediction for the street only when every house has one.

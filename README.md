@@ -6,7 +6,7 @@ A cooperative holiday puzzle for up to twelve households. Each has a few switche
     stet test           # runs the tests
     stet prove          # proves the claims
 
-Create an account, with the code that `stet run` prints in place of a mail. Then start a street, and send its link to the neighbors. To play at once and alone, open /practice. NOTES.md has the rules and the open questions.
+Create an account, with the code that `stet run` prints in place of a mail. Then start a street, and send its link to the neighbors. To play at once and alone, open /practice. NOTES.md has the rules.
 
 ## What's proved
 The server checks these on every change, and it's proved that no mutation breaks them (src/rules.stet). They cover this code's changes, and rows that another release saved aren't checked again.
@@ -16,7 +16,8 @@ The server checks these on every change, and it's proved that no mutation breaks
 - **A puzzle is only dealt to households where someone can sign in,** which means that their account exists and isn't disabled. That a deal leaves no household out is only tested.
 - Only someone who lives in a household can change its switches, and nobody is moved into one by someone else.
 - Only a household's own people can change its name or link, or remove one of them. The organizer can only remove it whole. Only its author or the organizer can remove a message.
-- **A street gets at most one look for each date,** in order, and only from its organizer. After a look, the next waits for that evening to end in the zone where it was made, even if the zone is changed. That it also waits for 4 a.m. in the new zone is only tested, and so is working out an evening's date from the clock. This falls short of one look each evening: an organizer who first moves the street to a zone where it's nearly 4 a.m. gets two looks minutes apart (REVIEWS.md).
+- **A street gets at most one look for each date,** in order, and only from its organizer. After a look, the next waits for that evening to end in the zone where it was made, even if the zone is changed. That it also waits for 4 a.m. in the new zone is only tested, and so is working out an evening's date from the clock.
+- **No two looks on a street are under 12 hours apart** by the server's clock, whatever its zone or puzzle. That leaves out an old look that has no saved time. If an earlier release saved two that were closer, it's proved that each new look is 12 hours after the last. The app can't know where a street really is, so a wrong zone can still put two looks in one local day, 12 hours apart.
 - Only a street's organizer can change its time zone, and only to a real one.
 - A look shows what the wiring makes of the switches as each household left them.
 - A street has one running puzzle at a time, and there's no look at one that's over. A puzzle is solved when a new look shows its target, and in no other way.

@@ -71,18 +71,18 @@ test "only the organizer reveals, and not after a switch has moved unseen" {
   })
 }
 
-// A scene starts at 09:00 UTC, which is 6 p.m. in Tokyo.
+// A scene starts at 09:00 UTC, which is 3 p.m. in Dhaka.
 test "there's no second look after a restart, a new deal or midnight, until 4 a.m." {
   play(() => {
-    elm = dealt_street("Asia/Tokyo")
+    elm = dealt_street("Asia/Dhaka")
     elm.olive.send(reveal_call(elm))
     kill()
     start([])
-    too_soon = wait_for("March 2", "Asia/Tokyo")
+    too_soon = wait_for("March 2", "Asia/Dhaka")
     expect elm.olive.send(reveal_call(elm)) fails e and e.message == too_soon
     elm.olive.send(Server.puzzles.give_up(elm.id, 1))
     elm.olive.send(deal_call(elm))
-    wait(9h + 50m)
+    wait(12h + 50m)
     expect elm.olive.send(reveal_call(elm)) fails e and e.message == too_soon
     wait(10m)
     elm.olive.send(reveal_call(elm))

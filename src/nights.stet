@@ -25,15 +25,17 @@ pub data Night { date: Date, zone: Text }
 
 pub fn Night.is_over(self, now: Moment) -> Bool { evening_at(now, @zone) > @date }
 
-// Returns the first moment that both are over. It steps by quarter hours, since a night when the
-// clocks change is longer or shorter.
-pub fn end_of_both(first: Night, second: Night) -> Moment {
-  claim first.is_over(result) and second.is_over(result)
+// Returns the first moment from `earliest` on that both are over. It steps from one quarter hour to
+// the next, since a night when the clocks change is longer or shorter.
+pub fn end_of_both(first: Night, second: Night, earliest: Moment) -> Moment {
+  claim first.is_over(result) and second.is_over(result) and result >= earliest
 
   (here, there) = (zone_named(first.zone), zone_named(second.zone))
-  var moment = here.start_of_day(first.date) + 24h
+  var moment = max(here.start_of_day(first.date) + 24h, earliest)
   while evening_in(here, moment) <= first.date or evening_in(there, moment) <= second.date {
-    moment += 15m
+    invariant moment >= earliest
+
+    moment = moment.round_down(15m) + 15m
   }
 
   moment

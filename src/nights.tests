@@ -51,14 +51,16 @@ test "the next turnover is the coming 4 a.m., even if the clocks change first" {
   )
   tonight = evening_at(time.parse(now) else panic("not a time"), "America/Chicago")
   night = Night { date: tonight, zone: "America/Chicago" }
-  expect end_of_both(night, night) == time.parse(expected)
+  expect end_of_both(night, night, Moment.epoch()) == time.parse(expected)
 }
 
 test "two zones' evenings are both over at the later 4 a.m." {
   date = Date.parse("2027-03-01") else panic("not a date")
   (east, west) = (Night { date, zone: "Asia/Kathmandu" }, Night { date, zone: "America/Chicago" })
-  expect each(end_of_both(east, west), end_of_both(west, east))
-    == time.parse("2027-03-02T04:00:00-06:00")
+  (first, second) = each((east, west), (west, east))
+  ending = time.parse("2027-03-02T04:00:00-06:00") else panic("not a time")
+  expect end_of_both(first, second, each(Moment.epoch(), ending - 7m, ending)) == ending
+  expect end_of_both(first, second, ending + 7m) == ending + 7m
 }
 
 test "a turnover is given on the street's clocks, with its year unless that's this one" {

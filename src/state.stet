@@ -127,6 +127,12 @@ pub type HandKey = (Text, Int, Text)
 // When a look was revealed, and the street's time zone then.
 pub data Timing { at: Moment, zone: Text }
 
+// The app can't know where a street really is, so its looks are this far apart in any zone.
+const look_wait = 12h
+
+// This is a whole minute, so that the time that the street is told is exact.
+fn Timing.wait_ends(self) -> Moment { (@at + look_wait).round_up(1m) }
+
 // `timing` is none if the look is from before a street's zone could be changed.
 pub data Evening { puzzle: Int, look: Look, timing: Timing? = none }
 
@@ -349,19 +355,27 @@ spec fn State.is_in_last_look_zone(self, street_id: Str, street: Street) -> Bool
   }
 }
 
-// Whether a look now would be the second in one evening. If the zone has changed since the last,
-// that goes by the old clocks and by the new, or changing it would buy a look.
+// Whether the street's last look has a saved time, and its 12 hours aren't over.
+spec fn State.has_just_looked(self, street_id: Str, now: Moment) -> Bool {
+  last = @last_evening(street_id) else return false
+  @evenings.row((street_id, last))?.timing is some(made) and now < (made.at + 12h).round_up(1m)
+}
+
+// Whether a look now would be within 12 hours of the last, or in the same evening. If the zone has
+// changed since, that goes by the old clocks and by the new, or changing it would buy a look.
 pub fn State.must_wait(self, street_id: Str, street: Street, now: Moment) -> Bool {
   spec has_used_date = @has_looked(street_id, nights.evening_at(now, street.zone))
-  claim if has_used_date { result }
-  claim if @is_in_last_look_zone(street_id, street) { result == has_used_date }
+  spec is_early = has_used_date or @has_just_looked(street_id, now)
+  claim if is_early { result }
+  claim if @is_in_last_look_zone(street_id, street) { result == is_early }
 
   last = @last_evening(street_id) else return false
   timing = @evenings.get((street_id, last))?.timing
   tonight = nights.evening_at(now, street.zone)
   tonight <= last
     or nights.evening_at(now, timing?.zone else street.starting_zone()) <= last
-    or (timing is some(made) and tonight <= nights.evening_at(made.at, street.zone))
+    or (timing is some(made)
+      and (now < made.wait_ends() or tonight <= nights.evening_at(made.at, street.zone)))
 }
 
 // Returns when the street's next look opens, or none if it already has.
@@ -382,7 +396,7 @@ pub fn State.next_look_at(self, street_id: Str, street: Street, now: Moment) -> 
     zone: street.zone,
   }
 
-  nights.end_of_both(on_old_clocks, on_new_clocks)
+  nights.end_of_both(on_old_clocks, on_new_clocks, timing?.wait_ends() else now)
 }
 
 // ## Knocks

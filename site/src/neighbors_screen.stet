@@ -25,6 +25,7 @@ view NeighborsScreen(id: Text) at "/streets/{id}/neighbors" in Shell {
     <p>
       "{@street.organizer} organizes {@street.name}. Each evening lasts until 4 a.m., {@street.zone} time."
     </p>
+    <p>"Looks are always at least 12 hours apart."</p>
   </hgroup>
   <div class="columns top">
     <div class="card stack">

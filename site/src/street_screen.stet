@@ -57,7 +57,7 @@ view StreetScreen(id: Text) at "/streets/{id}" in Shell {
 }
 
 view NextLook(street: Street, puzzle: Puzzle) {
-  // Nothing is saved when an evening turns over, so the server has no change to announce.
+  // Nothing is saved when the wait for a look ends, so the server has no change to announce.
   task watch_for_morning {
     restart on puzzle.next_look_at
 

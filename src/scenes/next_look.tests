@@ -19,13 +19,13 @@ fn expect_told(elm: Elm, opening: Str) {
 
 fn wait_until(moment: Moment) { wait(moment - Clock.now()) }
 
-test "after a look at 1 a.m., the next is that same morning" {
+test "after a look at 1 a.m., the next is that same day" {
   play(() => {
     elm = dealt_street()
     wait(16h)
     elm.olive.send(reveal_call(elm))
-    wait(2h + 59m)
-    expect_told(elm, "March 2 at 4 a.m., UTC time")
+    wait(12h)
+    expect_told(elm, "March 2 at 1:01 p.m., UTC time")
     wait(1m)
     elm.olive.send(reveal_call(elm))
   })
@@ -54,12 +54,16 @@ test "after a look at 8:30:20 p.m., the next is at 8:31 a.m., through a new deal
 }
 
 test "the next look is by the street's clocks, on the night that they go forward" {
+  (looked, opening, words) = each(
+    (march(13, "20:00"), "09:00", "4 a.m."),     // 2 p.m. there
+    (march(14, "02:00"), "14:01", "9:01 a.m."),  // 8 p.m. there
+  )
   play(() => {
     elm = dealt_street("America/Chicago")
-    wait(24h * 12 + 17h)  // until 8 p.m. there on March 13
+    wait_until(looked + 1s)
     elm.olive.send(reveal_call(elm))
-    wait(6h + 59m)  // until 08:59 UTC
-    expect_told(elm, "March 14 at 4 a.m., America/Chicago time")
+    wait_until(march(14, opening) - 1m)
+    expect_told(elm, "March 14 at {words}, America/Chicago time")
     wait(1m)
     elm.olive.send(reveal_call(elm))
   })

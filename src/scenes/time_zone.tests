@@ -42,7 +42,7 @@ test "Tom's open Neighbors names the new zone, which lasts through a restart, as
     kill()
     start([])
     tom.reload()
-    expect tom.is_visible(said)
+    expect tom.is_visible(said) and tom.is_visible("Looks are always at least 12 hours apart.")
     expect joined("Luis").send(Server.households.move_in(link, "Casa Herrera")) == lane.id
   })
 }
@@ -57,7 +57,7 @@ test "the first reveal after a change is dated by the new clocks, and so is the 
     maya.click("Reveal tonight's lights")
     maya.click("Light it up")
     expect dates(lane) == ["2027-03-01"]
-    expect maya.is_visible("The next look is on March 2 at 4 a.m., America/Chicago time")
+    expect maya.is_visible("The next look is on March 2 at 8:01 a.m., America/Chicago time")
   })
 }
 

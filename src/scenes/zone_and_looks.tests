@@ -33,16 +33,19 @@ test "a look at 6 p.m. in UTC was already on March 2 in Auckland, so the next is
 }
 
 test "a zone where it's nearly 4 a.m. doesn't end the evening early" {
-  var lane = looked_at(march(1, "18:59"))
+  (clock, opening, words) = each(("15:59", "04:00", "1 p.m."), ("18:59", "06:59", "3:59 p.m."))
+  var lane = looked_at(march(1, clock))
   expect lane.change_zone("maya", "Asia/Tokyo") == ""
-  expect_next_look(edit lane, march(2, "04:00"), "March 2 at 1 p.m., Asia/Tokyo time")
+  expect_next_look(edit lane, march(2, opening), "March 2 at {words}, Asia/Tokyo time")
   expect_next_look(edit lane, march(2, "19:00"), "March 3 at 4 a.m., Asia/Tokyo time")
 }
 
 test "further west, the evening lasts until 4 a.m. there" {
-  var lane = looked_at(march(2, "02:00"))
+  (looked, opening, words) =
+    each((march(1, "20:00"), "10:00", "4 a.m."), (march(2, "02:00"), "14:00", "8 a.m."))
+  var lane = looked_at(looked)
   expect lane.change_zone("maya", "America/Chicago") == ""
-  expect_next_look(edit lane, march(2, "10:00"), "March 2 at 4 a.m., America/Chicago time")
+  expect_next_look(edit lane, march(2, opening), "March 2 at {words}, America/Chicago time")
 }
 
 test "a look at 11 p.m. in Chicago keeps its date in UTC, and that date has no other" {
@@ -58,7 +61,7 @@ test "changing back restores the wait, whatever was tried in between" {
     expect lane.change_zone("maya", zone) == ""
   }
 
-  expect_next_look(edit lane, march(2, "04:00"), "March 2 at 4 a.m., UTC time")
+  expect_next_look(edit lane, march(2, "06:00"), "March 2 at 6 a.m., UTC time")
 }
 
 test "a look that was saved with no time still waits for its evening in the street's first zone" {
