@@ -33,7 +33,7 @@ async function until(find) {
   }
 }
 
-// ## The street
+// ## The streets
 
 let log = "";
 const server = start(PROGRAM, [], { env: { ...process.env, SMTP: "log" } });
@@ -66,7 +66,7 @@ async function joined(name) {
   return person;
 }
 
-// The street has had one look, with A1 and B1 on. Now A2 and B1 are on, and so is C1, which is
+// Juniper Lane has had one look, with A1 and B1 on. Now A2 and B1 are on, and so is C1, which is
 // fixed because Ruth sits out.
 const people = await Promise.all(["Maya", "Tom", "Ruth"].map(joined));
 const [maya, , ruth] = people;
@@ -85,6 +85,10 @@ const seen = { puzzle: 1, evening: 1, switches, fixed };
 await call(maya, "evenings/reveal_tonight", { street_id, seen });
 for (const [at, is_on] of [[0, false], [1, true], [8, true]]) await set(at, is_on);
 await call(ruth, "sitting_out/sit_out", { ...puzzle, house: 2 });
+
+const undealt = await call(ruth, "streets/start", { name: "Elm Street", zone: "UTC" });
+const { street_invitation } = await call(ruth, "households/list", { street_id: undealt });
+await call(ruth, "households/move_in", { code: street_invitation, name: "A house" });
 
 // ## The browser
 
@@ -202,9 +206,26 @@ async function check(name, hasSwitches) {
   }
 }
 
-for (const theme of ["light", "dark"]) {
-  await open(maya, `/streets/${street_id}`, theme, 1200);
-  await check(`Tonight, ${theme}`, true);
+const street = `/streets/${street_id}`;
+const screens = [
+  ["Welcome", null, "/", false],
+  ["Practice", null, "/practice", true],
+  ["Home", maya, "/", false],
+  ["Gathering", ruth, `/streets/${undealt}`, false],
+  ["Tonight", maya, street, true],
+  ["Sitting out", ruth, street, true],
+  ["Notebook", maya, `${street}/notebook`, false],
+  ["Earlier notebook", maya, `${street}/notebook/1`, false],
+  ["Planner", maya, `${street}/planner`, true],
+];
+
+for (const [name, person, path, hasSwitches] of screens) {
+  for (const theme of ["light", "dark"]) {
+    for (const width of [1200, 390]) {
+      await open(person, path, theme, width);
+      await check(`${name}, ${theme}, ${width}`, hasSwitches);
+    }
+  }
 }
 
 process.exit();
