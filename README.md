@@ -55,6 +55,7 @@ A claim says nothing about a call that panics or never ends, and takes Stet's st
 - The notebook's hints, knots and progress figure, which evenings it cites, which switches it gathers into one line, and that it shows each single house as soon as that's certain.
 - That a deal succeeds, and has just one answer, which needs every household. It's proved to end, but it gives up after 64 tries, which should happen less than once in a billion deals.
 - Who is marked "Can't sign in", which households Tonight and a refused deal name, and how an author is shown.
+- That bulbs and switches show their states in high contrast. test/high_contrast.mjs compares their pixels on each screen, in Chromium's emulation of forced colors. It hasn't been seen on Windows itself.
 - Who counts as a household's first person, messages, plans and accounts, and everything on the page. Scenes in src/scenes/ use it as several people, with stale screens and lost replies, and play the largest street to its end. Those in layout.tests measure the page, and need Chromium. Other tests play a street whose wiring is known, race calls, crash the server, put its clock back, flood it, crowd a street and call it as a stranger.
 
 ## Finding your way

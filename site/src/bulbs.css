@@ -52,3 +52,13 @@
 @media (prefers-reduced-motion: reduce) {
   .bulb { transition: none }
 }
+
+/* Forced colors would remove a bulb's fill. A light theme's own colors would make the dark bulbs
+   the bright ones, so each string keeps a black backing in any theme. */
+@media (forced-colors: active) {
+  .bulbs { forced-color-adjust: none; border-radius: 0.25rem; background: #000; box-shadow: 0 0 0 2px #000 }
+  .bulb { border-color: #fff; background: #000 }
+  .bulb.lit { box-shadow: none }
+  .bulb.unknown { border-color: #000; background: #000 }
+  .bulb.unknown::after { color: #fff; font-size: calc(var(--bulb, 0.6rem) * 1.4) }
+}

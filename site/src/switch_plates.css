@@ -42,3 +42,10 @@ input:checked::after {
   background: linear-gradient(#ffe6a8, #f5b942);
   box-shadow: 0 0 calc(var(--size) * 0.4) #f5b94299;
 }
+
+/* Forced colors would remove the lever's gradient. It's hollow when it's off, and solid when on. */
+@media (forced-colors: active) {
+  input:disabled { opacity: 1 }
+  input::after { forced-color-adjust: none; border: 1px solid CanvasText; background: Canvas }
+  input:checked::after { background: CanvasText; box-shadow: none }
+}
