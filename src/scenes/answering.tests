@@ -1,0 +1,126 @@
+// Answering a knock by doing something else. A scene starts at 9 a.m. on March 1.
+import calls
+import test_tabs { css }
+import server/scenarios { becomes_true, wait }
+import ../account { joined }
+import ../fence { Plan }
+import ../households { moved_in }
+import ../knocks
+import ../main { play }
+import ../sitting_out
+import ../streets
+import ./helpers { Lane, dealt_lane }
+
+with scenarios, test_tabs
+
+// Maya has just knocked for Number 9, where Ruth lives.
+fn knocked_lane() -> Lane {
+  lane = dealt_lane(3, 2)
+  lane.people[0].send(Server.knocks.knock_for_household(lane.id, 1, 2))
+  lane
+}
+
+fn door_of_ruth(lane: Lane) -> knocks.Door {
+  lane.people[0].send(Server.knocks.roll_call(lane.id)).doors[2]
+}
+
+fn proposal(lane: Lane, evening: Int = 1) -> calls.ExportCall<()> {
+  Server.fence.propose(lane.id, Plan { puzzle: 1, evening, switches: 0x001 }, "Try this")
+}
+
+fn expect_not_sat_out(lane: Lane) {
+  expect lane.people[0].send(Server.sitting_out.sit_out(lane.id, 1, 2)) fails e
+    and e.message.starts_with("That household isn't missing.")
+}
+
+test "Ruth's message or plan answers the knock for Number 9, even if she removes it" {
+  (is_plan, is_removed) = (each(false, true), each(false, true))
+  play(() => {
+    lane = knocked_lane()
+    lane.people[1].send(Server.fence.say(lane.id, "Is Ruth away?"))
+    lane.people[1].send(proposal(lane))
+    wait(1h)
+    (maya, ruth) = (lane.tab(0), lane.tab(2))
+    expect maya.count(css(".knock")) == 1 and ruth.is_visible("Still here")
+    words = "I'm here, leave ours as they are"
+    if is_plan {
+      ruth.click("Planner")
+      ruth.type("Like it? Tell the street why", words)
+      ruth.click("Propose for evening 1")
+    } else {
+      ruth.type("Message", words)
+      ruth.click("Send")
+    }
+
+    if is_removed { ruth.click("Remove “{words}”") }
+    for tab in [maya, ruth] {
+      expect becomes_true(15s, () => tab.count(css(".notice")) == 0)
+      tab.close()
+    }
+
+    knocking = Server.knocks.knock_for_household(lane.id, 1, 2)
+    wait(46h + 58m)
+    expect lane.people[0].send(knocking) fails e
+      and e.message.ends_with("The next can be on March 3 at 9 a.m., UTC time.")
+    wait(2m)
+    expect_not_sat_out(lane)
+    lane.people[0].send(knocking)
+    wait(1h)
+    expect_not_sat_out(lane)
+  })
+}
+
+test "Ruth is no longer missing once she writes, 49 hours after the knock" {
+  play(() => {
+    lane = knocked_lane()
+    wait(49h)
+    expect door_of_ruth(lane).is_missing
+    lane.people[2].send(Server.fence.say(lane.id, "Sorry, I was away"))
+    expect not door_of_ruth(lane).is_missing
+    expect_not_sat_out(lane)
+  })
+}
+
+test "a plan or a removal that's refused answers nothing" {
+  play(() => {
+    lane = knocked_lane()
+    lane.people[1].send(Server.knocks.knock_for_organizer(lane.id))
+    for person in [0, 2] {
+      expect lane.people[person].send(proposal(lane, evening: 2)) fails e and e.kind is :invalid
+    }
+
+    expect lane.people[0].send(Server.households.remove(lane.id, lane.households()[1].id)) fails e
+      and e.kind is :invalid
+    expect lane.tab(1).count(css(".knock")) == 2
+  })
+}
+
+test "Tom can't take over from Maya, who wrote an hour after his knock" {
+  play(() => {
+    lane = dealt_lane(3, 2)
+    lane.people[1].send(Server.knocks.knock_for_organizer(lane.id))
+    wait(1h)
+    lane.people[0].send(Server.fence.say(lane.id, "Cocoa at six"))
+    wait(48h)
+    expect lane.people[1].send(Server.streets.take_over(lane.id)) fails e
+      and e.message == "Maya organizes the street, and isn't missing."
+  })
+}
+
+test "removing Tom's household answers his knock, so a newcomer can't take the street" {
+  play(() => {
+    maya = joined("Maya")
+    id = maya.send(Server.streets.start("Juniper Lane", "UTC"))
+    moved_in(maya, id, "Tom", "Tom & Priya").send(Server.knocks.knock_for_organizer(id))
+    wait(1h)
+    maya.send(Server.households.remove(id, maya.send(Server.households.list(id)).households[0].id))
+    wait(24h * 10)
+    ruth = moved_in(maya, id, "Ruth", "Number 9")
+    tab = ruth.open_tab("/streets/{id}")
+    expect tab.count(css(".notice")) == 0
+    expect ruth.send(Server.streets.take_over(id)) fails e
+      and e.message == "Maya organizes the street, and isn't missing."
+    tab.click("Knock for the organizer")
+    expect tab.has_text(css(".knock"), "Its 48 hours end on March 13 at 10 a.m., UTC time.")
+  })
+}
