@@ -63,26 +63,19 @@ test "a plan ends with its evening or its puzzle, and can't be made for another"
 test "a plan that would move a fixed switch lapses, and a new one is refused" {
   var lane = dealt_juniper()
   lane.set(on("C1"))
-  expect propose_as(edit lane, "maya", "B1 C1") == ""
-    and propose_as(edit lane, "tom", "A1 C2") == ""
+  expect lane.propose("maya", on("B1 C1")) == "" and lane.propose("tom", on("A1 C2")) == ""
   expect standing(lane) == on("A1 C2")
   expect lane.sit_out("ruth", 2) == "" and standing(lane) is none
-  expect propose_as(edit lane, "tom", each("A1", "A1 C1 C2"))
+  expect lane.propose("tom", on(each("A1", "A1 C1 C2")))
     == "That plan moves a switch of a household that's sitting out."
-  expect propose_as(edit lane, "ruth", "A1 C1") == "" and standing(lane) == on("A1 C1")
+  expect lane.propose("ruth", on("A1 C1")) == "" and standing(lane) == on("A1 C1")
 }
 
 test "a plan that fits how a household left its switches still stands" {
   var lane = dealt_juniper()
   lane.set(on("C1"))
-  expect propose_as(edit lane, "tom", "B2 C1") == "" and lane.sit_out("ruth", 2) == ""
+  expect lane.propose("tom", on("B2 C1")) == "" and lane.sit_out("ruth", 2) == ""
   expect standing(lane) == on("B2 C1")
-}
-
-fn propose_as(edit lane: Juniper, person: Str, names: Str) -> Text {
-  plan = Plan { puzzle: 1, evening: 1, switches: on(names) }
-  lane.now += 1m
-  lane.attempt(person, (user, db, tx) => propose(user, edit db, edit tx, "lane", plan, "Try this"))
 }
 
 fn standing(lane: Juniper) -> Switches? { recent(lane.user("tom"), lane.db, "lane").plan?.switches }

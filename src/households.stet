@@ -215,6 +215,9 @@ export mutation remove(user: User, edit db: State, edit tx: Tx, street_id: Text,
     every person_id: Text { not db.lives_in(street_id, person_id, id) }
   }
 
+  // It answers a knock for the organizer, even if the household is their own.
+  claim if succeeds { db.has_ended_organizer_knock(old db, street_id) }
+
   viewer = access.organizer(db, user, street_id)
   if not db.households.has((street_id, id)) {
     fail calls.not_found("That household has already left.")

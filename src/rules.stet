@@ -354,7 +354,7 @@ fn has_new_sitter(earlier: Puzzle, puzzle: Puzzle) -> Bool {
 fn knock_rules(before: State, after: State, edit tx: saved_state.Tx) {
   claim is_refused_or_untouched(old tx, tx)
 
-  State { streets, households, organizer_knocks, household_knocks, .. } = after
+  State { streets, households, messages, organizer_knocks, household_knocks, .. } = after
 
   for_organizer = organizer_knocks.all_changes(
     before.organizer_knocks,
@@ -406,6 +406,32 @@ fn knock_rules(before: State, after: State, edit tx: saved_state.Tx) {
 
   kept_starts_afresh = tx.keeps_rule("a new organizer doesn't inherit a knock", starts_afresh)
   proved require kept_starts_afresh
+
+  writing_answers = messages.all_changes(before.messages, ((street_id, _), _, latest) => {
+    message = latest else return true
+    not after.has_knock_for(street_id, message.author_id)
+  })
+
+  kept_writing_answers =
+    tx.keeps_rule("writing to the street answers every knock for the author", writing_answers)
+  proved require kept_writing_answers
+
+  // Someone who was the last in their own household may only have moved out.
+  removal_answers = households.all_changes(before.households, ((street_id, id), _, latest) => {
+    latest is not none
+      or before.household_of(street_id, tx.user_id) == id
+      or after.open_organizer_knock(street_id) is none
+  })
+
+  kept_removal_answers =
+    tx.keeps_rule("removing a household answers the knock for the organizer", removal_answers)
+  proved require kept_removal_answers
+}
+
+fn State.has_knock_for(self, street_id: Str, user_id: Str) -> Bool {
+  (@is_organizer(street_id, user_id) and @open_organizer_knock(street_id) is not none)
+    or (@household_of(street_id, user_id) is some(id)
+      and @open_household_knock(street_id, id) is not none)
 }
 
 fn is_on_time(knock: Knock, last: Knock?, now: Moment) -> Bool {

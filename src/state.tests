@@ -552,6 +552,36 @@ test "a new organizer doesn't inherit a knock" {
   }) == "a new organizer doesn't inherit a knock"
 }
 
+test "writing to the street answers every knock for the author" {
+  (is_for_organizer, author_id) = each((true, "olive"), (false, "ann"))
+  (writer, is_answered) = each((author_id, false), (author_id, true), ("bo", false))
+  var before = sample_state()
+  set_knock(edit before, is_for_organizer, knocked(1h))
+  broken = broken_rule(before, writer, db => {
+    count_first_addition(edit db, writer)
+    db.messages.put(("elm", "1"), Message { author_id: writer, text: "Hi", sent: Moment.epoch() })
+    set_knock(edit db, is_for_organizer, knocked(1h, is_answered: is_answered))
+  })
+
+  rule = "writing to the street answers every knock for the author"
+  expect broken == if writer == author_id and not is_answered { rule } else { "" }
+}
+
+test "removing a household answers the knock for the organizer" {
+  (remover, is_answered, broken) = each(
+    ("olive", false, "removing a household answers the knock for the organizer"),
+    ("olive", true, ""),
+    ("bo", false, ""),
+  )
+  var before = between_puzzles()
+  set_knock(edit before, true, knocked(1h))
+  expect broken_rule(before, remover, db => {
+    db.residents.remove(("elm", "bo"))
+    db.households.remove(("elm", "birches"))
+    set_knock(edit db, true, knocked(1h, is_answered: is_answered))
+  }) == broken
+}
+
 // Whether someone may save this street, whose organizer can sign in and was knocked for.
 fn may_take(user_id: Str, knock: Knock?, street: Street) -> Bool {
   var before = sample_state(), tx = evening_tx(user_id)

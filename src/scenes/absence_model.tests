@@ -13,6 +13,8 @@ type Step =
   | knock_for(house: Person, by: Person?)
   | knock_for_organizer(by: Person)
   | still_here(by: Person)
+  | say(by: Person)
+  | propose(by: Person, is_undealt: Bool)
   | flip(by: Person, is_second: Bool)
   | sit_out(house: Person, by: Person?)
   | take_over(by: Person)
@@ -59,6 +61,7 @@ fn Model.actor(self, step: Step) -> Person {
   match step {
     :knock_for(_, by) | :sit_out(_, by) => by else @organizer
     :knock_for_organizer(by) | :still_here(by) | :flip(by, _) | :take_over(by) => by
+    :say(by) | :propose(by, _) => by
     else => @organizer
   }
 }
@@ -74,6 +77,11 @@ fn Model.apply(edit self, step: Step) -> Bool {
     :still_here(_) => {
       at_home = @close(actor)
       return (is_organizer and @close(office)) or at_home
+    }
+    :propose(_, true) => return false
+    :say(_) | :propose(_, false) => {
+      _ = @close(actor)
+      if is_organizer { _ = @close(office) }
     }
     :flip(_, is_second) => {
       if @out[actor] { return false }
@@ -113,6 +121,9 @@ fn refusal_of(edit lane: Juniper, model: Model, step: Step) -> Text {
     :knock_for(house, _) => return lane.knock(actor, house: house)
     :knock_for_organizer(_) => return lane.knock(actor)
     :still_here(_) => return lane.still_here(actor)
+    :say(_) => return lane.say(actor)
+    :propose(_, is_undealt) =>
+      return lane.propose(actor, if is_undealt { lights.only(3) } else { model.on })
     :flip(by, is_second) => {
       switch = 4 * by + if is_second { 1 } else { 0 }
       return lane.turn(actor, switch, not lights.has(model.on, switch))

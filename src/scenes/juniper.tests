@@ -8,6 +8,7 @@ import server/saved_state
 import ../../share/dealing { Tangle }
 import ../../share/lights { Bulbs, House, Shape, Switches, wired }
 import ../evenings { Setup }
+import ../fence { Plan }
 import ../knocks
 import ../puzzles { Puzzle }
 import ../sitting_out
@@ -145,6 +146,19 @@ pub fn Juniper.knock(edit self, person: Str, house: House? = none) -> Text {
 
 pub fn Juniper.still_here(edit self, person: Str) -> Text {
   @attempt(person, (user, db, _) => knocks.still_here(user, edit db, "lane"))
+}
+
+// Each message moves the clock a little, since its id comes from the time.
+pub fn Juniper.say(edit self, person: Str) -> Text {
+  @now += 1ms
+  @attempt(person, (user, db, tx) => fence.say(user, edit db, edit tx, "lane", "Hello"))
+}
+
+pub fn Juniper.propose(edit self, person: Str, setting: Switches) -> Text {
+  Setup { puzzle, evening, .. } = @setup()
+  plan = Plan { puzzle, evening, switches: setting }
+  @now += 1ms
+  @attempt(person, (user, db, tx) => fence.propose(user, edit db, edit tx, "lane", plan, "Try it"))
 }
 
 pub fn Juniper.hand_over(edit self, person: Str, heir: Str) -> Text {
