@@ -21,6 +21,7 @@ There are none.
 15. Sitting out lasts for the rest of the puzzle, and leaves at least two households in play.
 16. Only sitting out changes a target. It becomes what the street would show with each household that sits out as it was left, and each other at its part of the dealt answer. Nobody learns anything of the new one until it's saved.
 17. Only a street's organizer can change its time zone. Past evenings keep their dates, switches and lights, and a knock still runs out just 48 hours after it was made.
+18. A knock never makes anyone missing once they've written to the street after it. Only someone that it's for can answer it.
 
 ## Who may do what
 - **A visitor** can read how to play, and practice on a pretend street.
@@ -34,7 +35,7 @@ There are none.
 - Tonight shows everyone each open knock, and when its 48 hours end on the street's clocks. That's given to the minute, rounded down.
 - Each person that a knock is for is mailed the street's name, that time and a link, if they can sign in. The knock stands even if mail fails. Mail is tried again for three days, unless the knock ends or they leave first.
 - Knocking again is refused while the last knock is open, or under 48 hours old. That wait outlasts a new puzzle or a new organizer, so dealing again can't be used to pester someone.
-- "Still here" answers every open knock that's for that person, and is refused if there's none. Setting a switch or "ready", either way, answers only their household's. Dealing or revealing answers only the organizer's. A late answer counts until the street has acted.
+- "Still here" answers every open knock that's for that person, and is refused if there's none. A message or a plan answers them all too, even if it's later removed. Setting a switch or "ready", either way, answers only their household's. Dealing, revealing or removing a household answers only the organizer's. Nothing that's refused is an answer, and a late answer counts until the street has acted.
 - A household's knock also ends when it sits out or the puzzle ends, and the organizer's when the job changes hands.
 - Tonight tells everyone that the organizer is missing, and tells the organizer of a household that is. The first to take the job wins, and it's otherwise like being handed it.
 - Tonight has at most one notice for each household, and one for the organizer, with all that's said of them and the buttons that apply.

@@ -13,6 +13,7 @@ The server checks these on every change, and it's proved that no mutation breaks
 - **The target can be made.** At the deal, some setting of the households' switches lights it. It only changes when a household sits out. That household's switches then stay as they were left, and the new target is one that the rest can make. Each house goes to a different household, which always has someone living in it while it's in play. No switch reaches its own house.
 - **A household only sits out, and an organizer is only replaced, by their own choice or while they're missing.** Only the organizer sits out a missing household, and only a resident takes a missing organizer's job. Sitting out isn't undone, and leaves at least two households in play. A street is only handed to someone who can sign in. That they also live on it is only tested.
 - **Unless they can't sign in, a household or an organizer isn't missing until a knock has gone unanswered for 48 hours.** A knock can't be backdated, or repeated while the last is open or under 48 hours old. Only the organizer knocks for a household, and only another resident for the organizer. Only someone it's for can answer it, and a new organizer doesn't inherit one.
+- **A message or a plan answers every open knock for its author,** and an answered knock is never reopened. Removing another household answers the knock for the organizer.
 - **A puzzle is only dealt to households where someone can sign in,** which means that their account exists and isn't disabled. That a deal leaves no household out is only tested.
 - Only someone who lives in a household can change its switches, and nobody is moved into one by someone else.
 - Only a household's own people can change its name or link, or remove one of them. The organizer can only remove it whole. Only its author or the organizer can remove a message.
@@ -27,7 +28,7 @@ The server checks these on every change, and it's proved that no mutation breaks
 These are proved of the calls that exist today, so a new one needs claims of its own:
 - **A household can set every switch that it was dealt,** until it sits out, and doing so moves no other (src/switches.stet). That the page offers each one is only tested.
 - **The street can play on.** Sitting out succeeds whenever the rules above allow it, and the rest can then make the target (src/sitting_out.stet). No switch moves, and no look is changed or given back. Any other resident gets a missing organizer's job (src/streets.stet). That a knock can be made, and that a household is missing as soon as its 48 hours are up, is only tested.
-- **An answer counts, however late.** "Still here" answers every knock for that person. Setting a switch or "ready" answers their household's, and dealing or revealing answers the organizer's.
+- **An answer counts, however late.** "Still here" answers every knock for that person. Setting a switch or "ready" answers their household's, and dealing, revealing or removing any household answers the organizer's.
 - **Changing the time zone changes nothing else** (src/streets.stet). Past evenings, the puzzle, switches, ready marks, plans, links and knocks stay as they were, and no zone makes a knock run out early. That the change succeeds, saves the name that was typed and mails nobody is only tested.
 - **The organizer gets each look that's due,** with the switches that they saw (src/evenings.stet). It's refused if a switch has moved, a look has been made or a household has sat out since they saw it. Counting the looks for that check is only tested. If the zone has changed since the last look, it's also only tested that the wait is no longer than NOTES.md says.
 - **The next look is allowed at the time that Tonight gives for it.** The server sends that time whenever the street has to wait, and only then (src/puzzles.stet). That no earlier moment will do is only tested, and so are the words for that time, on the page and in a refusal.

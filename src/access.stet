@@ -145,6 +145,12 @@ pub fn Viewer.is_knocked_for(self, db: State) -> Bool {
     or (@household_id is some(id) and db.open_household_knock(@street_id, id) is not none)
 }
 
+// An organizer who has a household may be knocked for in both ways, and this answers both.
+pub fn Viewer.answer_knocks(self, edit db: State) {
+  if @is_organizer() { db.end_organizer_knock(@street_id) }
+  if @household_id is some(id) { db.answer_household_knock(@street_id, id) }
+}
+
 // ## Messages
 
 pub fn Viewer.may_remove_message(self, message: Message) -> Bool {

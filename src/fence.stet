@@ -83,13 +83,14 @@ fn current_plan(db: State, viewer: Viewer) -> CurrentPlan? {
 }
 
 export mutation say(user: User, edit db: State, edit tx: Tx, street_id: Text, text: MessageText) {
-  _ = access.viewer(db, user, street_id)
+  post(edit db, edit tx, access.viewer(db, user, street_id), text)
+}
+
+fn post(edit db: State, edit tx: Tx, author: Viewer, text: MessageText, plan: Plan? = none) {
   access.count_addition(edit db, tx)
-  db.messages.insert((street_id, tx.new_id()), state.Message {
-    author_id: user.id,
-    text,
-    sent: tx.now,
-  })
+  message = state.Message { author_id: author.id, text, sent: tx.now, plan }
+  db.messages.insert((author.street_id, tx.new_id()), message)
+  author.answer_knocks(edit db)
 }
 
 pub type Plan = state.Plan
@@ -102,7 +103,7 @@ export mutation propose(
   plan: Plan,
   text: MessageText,
 ) {
-  _ = access.viewer(db, user, street_id)
+  viewer = access.viewer(db, user, street_id)
   puzzle = puzzles.still_running(db, street_id, plan.puzzle)
   puzzles.check_is_next(db, street_id, plan.puzzle, plan.evening)
   if (plan.switches & ~puzzle.shape.dealt()) != 0 {
@@ -113,9 +114,7 @@ export mutation propose(
     fail calls.invalid("That plan moves a switch of a household that's sitting out.")
   }
 
-  access.count_addition(edit db, tx)
-  message = state.Message { author_id: user.id, text, sent: tx.now, plan }
-  db.messages.insert((street_id, tx.new_id()), message)
+  post(edit db, edit tx, viewer, text, plan: plan)
 }
 
 export mutation remove(user: User, edit db: State, street_id: Text, id: Text) {

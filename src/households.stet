@@ -236,6 +236,7 @@ export mutation remove(user: User, edit db: State, edit tx: Tx, street_id: Text,
 
   close_house(edit db, street_id, id)
   db.streets.put(street_id, state.Street { ..viewer.street, invitation: tx.new_id() })
+  db.end_organizer_knock(street_id)
 }
 
 // Nobody could set an empty house's switches, and the target would be out of reach.

@@ -121,7 +121,6 @@ fn check_not_too_soon(viewer: Viewer, now: Moment, last: Knock?, open: Knock?) {
   }
 }
 
-// An organizer who has a household may be knocked for in both ways, and this answers both.
 export mutation still_here(user: User, edit db: State, street_id: Text) {
   // However late it is, and even if it's refused, no knock is left open for them.
   claim if db.streets.row(street_id) is some(street) {
@@ -136,6 +135,5 @@ export mutation still_here(user: User, edit db: State, street_id: Text) {
     fail calls.invalid("There's no knock for you to answer now.")
   }
 
-  if viewer.is_organizer() { db.end_organizer_knock(street_id) }
-  if viewer.household_id is some(id) { db.answer_household_knock(street_id, id) }
+  viewer.answer_knocks(edit db)
 }

@@ -1,5 +1,6 @@
 // Answering a knock by doing something else. A scene starts at 9 a.m. on March 1.
 import calls
+import tasks
 import test_tabs { css }
 import server/scenarios { becomes_true, wait }
 import ../account { joined }
@@ -78,6 +79,21 @@ test "Ruth is no longer missing once she writes, 49 hours after the knock" {
     lane.people[2].send(Server.fence.say(lane.id, "Sorry, I was away"))
     expect not door_of_ruth(lane).is_missing
     expect_not_sat_out(lane)
+  })
+}
+
+test "when Maya writes as Tom takes over, her message is saved, and nobody is left missing" {
+  play(() => {
+    lane = dealt_lane(3, 2)
+    lane.people[1].send(Server.knocks.knock_for_organizer(lane.id))
+    wait(48h)
+    moves = [Server.fence.say(lane.id, "I'm back"), Server.streets.take_over(lane.id)]
+    simulate(only: [], () => {
+      saved = tasks.map_index(2, i => lane.people[i].post_call(moves[i]).status() == 200)
+      expect saved[0] and lane.people[1].send(Server.streets.one(lane.id)).is_organizer == saved[1]
+      roll = lane.people[2].send(Server.knocks.roll_call(lane.id))
+      expect roll.organizer_knock is none and not roll.is_organizer_missing
+    })
   })
 }
 
