@@ -36,6 +36,7 @@ There are none.
 - Each person that a knock is for is mailed the street's name, that time and a link, if they can sign in. The knock stands even if mail fails. Mail is tried again for three days, unless the knock ends or they leave first.
 - Knocking again is refused while the last knock is open, or under 48 hours old. That wait outlasts a new puzzle or a new organizer, so dealing again can't be used to pester someone.
 - "Still here" answers every open knock that's for that person, and is refused if there's none. A message or a plan answers them all too, even if it's later removed. Setting a switch or "ready", either way, answers only their household's. Dealing, revealing or removing a household answers only the organizer's. Nothing that's refused is an answer, and a late answer counts until the street has acted.
+- A knock that an earlier release left open is answered when the server starts, if someone it's for has a message that's dated after it. That release kept no trace of a removed message or household, so those don't count.
 - A household's knock also ends when it sits out or the puzzle ends, and the organizer's when the job changes hands.
 - Tonight tells everyone that the organizer is missing, and tells the organizer of a household that is. The first to take the job wins, and it's otherwise like being handed it.
 - Tonight has at most one notice for each household, and one for the organizer, with all that's said of them and the buttons that apply.

@@ -13,7 +13,7 @@ The server checks these on every change, and it's proved that no mutation breaks
 - **The target can be made.** At the deal, some setting of the households' switches lights it. It only changes when a household sits out. That household's switches then stay as they were left, and the new target is one that the rest can make. Each house goes to a different household, which always has someone living in it while it's in play. No switch reaches its own house.
 - **A household only sits out, and an organizer is only replaced, by their own choice or while they're missing.** Only the organizer sits out a missing household, and only a resident takes a missing organizer's job. Sitting out isn't undone, and leaves at least two households in play. A street is only handed to someone who can sign in. That they also live on it is only tested.
 - **Unless they can't sign in, a household or an organizer isn't missing until a knock has gone unanswered for 48 hours.** A knock can't be backdated, or repeated while the last is open or under 48 hours old. Only the organizer knocks for a household, and only another resident for the organizer. Only someone it's for can answer it, and a new organizer doesn't inherit one.
-- **A message or a plan answers every open knock for its author,** and an answered knock is never reopened. Removing another household answers the knock for the organizer.
+- **A message or a plan answers every open knock for its author,** and an answered knock is never reopened. Removing another household answers the knock for the organizer. A message that an earlier release saved answers when the server starts, and finding those is only tested.
 - **A puzzle is only dealt to households where someone can sign in,** which means that their account exists and isn't disabled. That a deal leaves no household out is only tested.
 - Only someone who lives in a household can change its switches, and nobody is moved into one by someone else.
 - Only a household's own people can change its name or link, or remove one of them. The organizer can only remove it whole. Only its author or the organizer can remove a message.

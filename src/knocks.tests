@@ -84,3 +84,37 @@ test "one answer does for an organizer whose household was knocked for too" {
     and not is_open_for_ruth(lane)
     and not is_open_for_organizer(lane)
 }
+
+// Saves a message as a release did when that answered nothing.
+fn add_old_message(edit lane: Juniper, person: Str, sent: Moment) {
+  message = state.Message { author_id: lane.user(person).id, text: "Hello", sent }
+  lane.db.messages.insert(("lane", "{person} {sent}"), message)
+}
+
+// Tom makes the change, to show that the rules need nothing of whoever does.
+fn start_server(edit lane: Juniper) {
+  expect lane.attempt("tom", (_, db, _) => db.answer_knocks_by_saved_messages()) == ""
+}
+
+test "a start answers a knock if an earlier release saved a later message by someone it's for" {
+  (writer, clock) = (each("maya", "tom", "ruth"), each("09:30", "10:00", "10:30"))
+  var lane = dealt_juniper()
+  lane.now = march(1, "10:00")
+  expect lane.knock("maya", house: 2) == "" and lane.knock("tom") == ""
+  add_old_message(edit lane, writer, march(1, clock))
+  lane.now = march(9, "09:00")
+  start_server(edit lane)
+  expect is_open_for_ruth(lane) != (writer == "ruth" and clock == "10:30")
+  expect is_open_for_organizer(lane) != (writer == "maya" and clock == "10:30")
+}
+
+test "a start doesn't count what someone wrote before they joined the household" {
+  var lane = dealt_juniper()
+  expect lane.knock("maya", house: 2) == ""
+  lane.now = march(1, "10:00")
+  expect lane.say("maya") == ""
+  joiner = state.Resident { household_id: "2", since: march(1, "11:00") }
+  lane.db.residents.put(("lane", lane.user("maya").id), joiner)
+  start_server(edit lane)
+  expect is_open_for_ruth(lane)
+}

@@ -363,7 +363,8 @@ fn knock_rules(before: State, after: State, edit tx: saved_state.Tx) {
       if knock.is_answered {
         return previous?.at == knock.at
           and (before.is_organizer(street_id, tx.user_id)
-            or after.is_organizer(street_id, tx.user_id))
+            or after.is_organizer(street_id, tx.user_id)
+            or before.has_organizer_written_back(street_id))
       }
 
       before.residents.has((street_id, tx.user_id))
@@ -384,7 +385,11 @@ fn knock_rules(before: State, after: State, edit tx: saved_state.Tx) {
     ((street_id, id), previous, latest) => {
       last = latest else return not households.has((street_id, id))
       is_own = before.household_of(street_id, tx.user_id) == id
-      if last.knock.is_answered { return is_own and previous?.knock.at == last.knock.at }
+      if last.knock.is_answered {
+        return previous?.knock.at == last.knock.at
+          and (is_own or before.has_household_written_back(street_id, id))
+      }
+
       before.is_organizer(street_id, tx.user_id)
         and not is_own
         and before.open_household_knock(street_id, id) is none

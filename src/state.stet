@@ -431,6 +431,32 @@ pub fn State.answer_household_knock(edit self, street_id: Str, household_id: Str
   _ = @household_knocks.update((street_id, household_id), last => { last.knock.is_answered = true })
 }
 
+// An earlier release left a knock open when someone that it was for wrote to the street.
+pub fn State.answer_knocks_by_saved_messages(edit self) {
+  streets = @organizer_knocks.all().keys().filter(id => @has_organizer_written_back(id))
+  homes = @household_knocks.all().keys().filter(key => @has_household_written_back(key.0, key.1))
+  for street_id in streets { @end_organizer_knock(street_id) }
+  for (street_id, id) in homes { @answer_household_knock(street_id, id) }
+}
+
+fn State.has_organizer_written_back(self, street_id: Str) -> Bool {
+  knock = @open_organizer_knock(street_id) else return false
+  street = @streets.get(street_id) else return false
+  @messages_after(street_id, knock.at).any(message => message.author_id == street.organizer_id)
+}
+
+fn State.has_household_written_back(self, street_id: Str, household_id: Str) -> Bool {
+  knock = @open_household_knock(street_id, household_id) else return false
+  @messages_after(street_id, knock.at).any(message => {
+    author = @residents.get((street_id, message.author_id)) else return false
+    author.household_id == household_id and author.since <= message.sent
+  })
+}
+
+fn State.messages_after(self, street_id: Str, moment: Moment) -> List<Message> {
+  @messages.all().under(street_id).values().filter(message => message.sent > moment)
+}
+
 pub fn State.is_organizer_missing(self, accounts: Members, street_id: Str, now: Moment) -> Bool {
   claim result
     == (@streets.row(street_id) is some(street)

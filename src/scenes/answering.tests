@@ -2,7 +2,7 @@
 import calls
 import tasks
 import test_tabs { css }
-import server/scenarios { becomes_true, wait }
+import server/scenarios { becomes_true, kill, set_disk_fault, start, wait }
 import ../account { joined }
 import ../fence { Plan }
 import ../households { moved_in }
@@ -138,5 +138,18 @@ test "removing Tom's household answers his knock, so a newcomer can't take the s
       and e.message == "Maya organizes the street, and isn't missing."
     tab.click("Knock for the organizer")
     expect tab.has_text(css(".knock"), "Its 48 hours end on March 13 at 10 a.m., UTC time.")
+  })
+}
+
+test "a start leaves an unanswered knock open, and needs no room on the disk to check" {
+  play(() => {
+    lane = dealt_lane(3, 2)
+    lane.people[2].send(Server.fence.say(lane.id, "Off to my sister's"))
+    lane.people[0].send(Server.knocks.knock_for_household(lane.id, 1, 2))
+    wait(49h)
+    kill()
+    set_disk_fault(:full)
+    start([])
+    expect door_of_ruth(lane).is_missing
   })
 }
