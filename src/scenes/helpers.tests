@@ -74,19 +74,17 @@ pub fn Lane.set(self, on: Switches) {
   }
 }
 
+pub fn Lane.reveal_tonight(self) {
+  Puzzle { number, looks, switches: on, fixed, .. } = @puzzle()
+  setup = Setup { puzzle: number, evening: looks.size + 1, switches: on, fixed }
+  @people[0].send(Server.evenings.reveal_tonight(@id, Seen.of(setup)))
+}
+
 // Spends an evening on each setting.
 pub fn Lane.look_at(self, settings: [Switches]) {
   for on in settings {
     @set(on)
-    puzzle = @puzzle()
-    setup = Setup {
-      puzzle: puzzle.number,
-      evening: puzzle.looks.size + 1,
-      switches: on,
-      fixed: puzzle.fixed,
-    }
-
-    @people[0].send(Server.evenings.reveal_tonight(@id, Seen.of(setup)))
+    @reveal_tonight()
     wait(24h)
   }
 }

@@ -1,6 +1,7 @@
 // Making a plan and following it, through the page.
 import test_tabs { BrowserTab, css }
-import server/scenarios { becomes_true }
+import server/scenarios { becomes_true, wait }
+import ../fence
 import ../main { play }
 import ./helpers { dealt_lane, drawn }
 
@@ -118,6 +119,32 @@ test "the planner starts from the real switches again after a look or a deal" {
     lane.set(0x02)
     tab.click("Planner")
     expect sketched(tab) == [false, true, false, false]
+  })
+}
+
+fn switched_on(tab: BrowserTab) -> Text {
+  ["A1", "A2", "B1", "B2", "C1", "C2"].filter(name => tab.is_checked("Switch {name}")).join(" ")
+}
+
+test "a planner that's left open starts again after a look or a deal, and after nothing else" {
+  play(() => {
+    lane = dealt_lane(3, 2)
+    lane.set(0x010)
+    tom = lane.tab(1, screen: "/planner")
+    tom.click("Switch A1")
+    lane.reveal_tonight()
+    expect becomes_true(15s, () => tom.is_visible("Propose for evening 2"))
+    expect switched_on(tom) == "B1"
+
+    tom.click("Switch A2")
+    lane.set(0x110)
+    lane.people[2].send(Server.fence.say(lane.id, "C1 is on"))
+    wait(15s)
+    expect switched_on(tom) == "A2 B1"
+
+    lane.deal_again()
+    expect becomes_true(15s, () => tom.is_visible("Propose for evening 1"))
+    expect switched_on(tom) == ""
   })
 }
 
