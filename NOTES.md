@@ -74,7 +74,7 @@ There are none.
 - The page and a refused reveal give the next look's date and hour on the street's clocks, and its year unless that's this one.
 - If the server's clock is put back after a look, the next still waits until that look's evening is over, or a clock could buy extra ones.
 - A plan is only a suggestion, and each household still sets its own switches. The newest one stands until its evening is revealed.
-- What someone sets in the planner stays in that tab, through a reload too, until the next look or deal.
+- What someone sets in the planner stays in that tab, through a reload too, until the next look or deal. The planner then starts again from the real switches, even if it's open.
 - In a high-contrast theme, light or dark, bulbs are on black. A lit one has its color, a dark one is an outline, and an unknown one is a question mark. A switch's lever is up and solid when it's on, and down and hollow when it's off, even if it's fixed.
 - On a phone, the planner keeps its verdict and a compact forecast in view below the switches.
 - Past evenings has the target as its first row, however it's sorted.

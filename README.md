@@ -52,6 +52,7 @@ A claim says nothing about a call that panics or never ends, and takes Stet's st
 ## What's only checked or tested
 - That only staff can set someone else's name is checked on every change, and not proved.
 - Knocks as Tonight shows them, which notices and buttons it has, their mail, and the words for their times. A plain model in src/scenes/absence_model.tests follows drawn knocks, answers, takeovers and sittings out. Another, in zone_and_looks.tests, follows an organizer who keeps changing the zone and trying for a look.
+- That the planner keeps a sketch until the next look or deal, and then starts again. A plain model in sketch_model.tests follows it.
 - That plans, kept sketches and the planner's buttons leave fixed switches alone. It's proved of the experiment that the notebook suggests.
 - The notebook's hints, knots and progress figure, which evenings it cites, which switches it gathers into one line, and that it shows each single house as soon as that's certain.
 - That a deal succeeds, and has just one answer, which needs every household. It's proved to end, but it gives up after 64 tries, which should happen less than once in a billion deals.

@@ -44,11 +44,12 @@ view Planner(street_id: Text, puzzle: Puzzle) {
   live notebook = Notebook(puzzle.shape, puzzle.looks)
   live finding = @notebook.finding(@draft)
 
-  task bring_back_sketch {
-    if @kept.value is some(sketch)
-        and sketch.puzzle == puzzle.number
-        and sketch.evening == @evening {
-      @sketched = sketch.switches
+  task start_evening {
+    restart on @evening
+
+    @sketched = match @kept.value {
+      some(sketch) if sketch.puzzle == puzzle.number and sketch.evening == @evening => sketch.switches
+      else => puzzle.switches
     }
   }
 

@@ -75,5 +75,9 @@ test "the planner only ever shows this evening's sketch, or else real switches" 
 
 test "no way of coming back restores a sketch from before a look or a deal" {
   (ending, way) = (each(Step.look, Step.deal), each(Return.reload, Return.link, Return.back))
-  expect_as_modeled([:set_real(:b1), :sketch(:a1), :give_reason, ending, :come_back(way)])
+  (early, late) = (
+    each(Step.give_reason, Step.set_real(:b1)),
+    each(Step.give_reason, Step.sketch(:a2), Step.set_real(:b2)),
+  )
+  expect_as_modeled([:sketch(:a1), early, ending, late, :come_back(way)])
 }
