@@ -10,7 +10,7 @@ import ../people { disable }
 import ../puzzles
 import ../sitting_out
 import ../switches
-import ./helpers { dealt_lane, drawn }
+import ./helpers { Lane, dealt_lane, drawn }
 
 with scenarios, test_tabs
 
@@ -132,5 +132,30 @@ test "ten of the largest street sit out, and the last two solve it by the planne
     lane.set(lane.people[0].send(Server.fence.recent(lane.id)).plan?.switches else panic("no plan"))
     lane.look_at([lane.puzzle().switches])
     expect lane.puzzle().outcome is :solved
+  })
+}
+
+// Returns why a house's only person can't move out, and why the organizer can't remove it.
+fn refusals_to_leave(lane: Lane, house: Int) -> List<Text> {
+  removal = Server.households.remove(lane.id, lane.households()[house].id)
+  [(house, Server.households.move_out(lane.id)), (0, removal)].map(((caller, call)) => {
+    lane.people[caller].send(call) catch refusal { return copy refusal.message }
+    ""
+  })
+}
+
+test "with two households in play, a refusal to let one leave doesn't speak of sitting out" {
+  houses = each(2, 3)
+  play(() => {
+    lane = dealt_lane(houses, 2)
+    if houses == 3 {
+      with_three =
+        "The puzzle needs this household's switches until it sits out, or the puzzle is over."
+      expect refusals_to_leave(lane, 1) == [with_three, with_three]
+      lane.sit_out(2)
+    }
+
+    with_two = "The puzzle needs this household's switches until the puzzle is over."
+    expect refusals_to_leave(lane, 1) == [with_two, with_two]
   })
 }
