@@ -159,3 +159,19 @@ test "with two households in play, a refusal to let one leave doesn't speak of s
     expect refusals_to_leave(lane, 1) == [with_two, with_two]
   })
 }
+
+test "a refusal speaks of sitting out just when that would let the household leave" {
+  (houses, do_sitters_stay) = (each(2, 3, 4, 12), each(false, true))
+  play(() => {
+    lane = dealt_lane(houses, 2)
+    for house in reverse 1..houses {
+      refusals = refusals_to_leave(lane, house)
+      sitting = Server.sitting_out.sit_out(lane.id, 1, house)
+      has_sat_out = lane.people[house].post_call(sitting).status() == 200
+      expect refusals.all(words => not words.is_empty() and words.contains("sit") == has_sat_out)
+      if has_sat_out and not do_sitters_stay {
+        lane.people[house].send(Server.households.move_out(lane.id))
+      }
+    }
+  })
+}
