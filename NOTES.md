@@ -40,7 +40,7 @@ There are none.
 - A household's knock also ends when it sits out or the puzzle ends, and the organizer's when the job changes hands.
 - Tonight tells everyone that the organizer is missing, and tells the organizer of a household that is. The first to take the job wins, and it's otherwise like being handed it.
 - Tonight has at most one notice for each household, and one for the organizer, with all that's said of them and the buttons that apply.
-- With just two households in play, neither can sit out, so no button offers it, and the knocking card and the mail don't speak of it. If one is missing, the organizer is told that they can wait for it, or give the puzzle up on Neighbors. Mail goes by how many are in play when it's sent.
+- With just two households in play, neither can sit out, so no button offers it, and the knocking card, the mail and a refusal to let one leave don't speak of it. If one is missing, the organizer is told that they can wait for it, or give the puzzle up on Neighbors. Mail goes by how many are in play when it's sent.
 - Sitting out is confirmed first. The switches stay as they are when it's saved, and count in every look.
 - It keeps the wiring, the looks and the forecasts, and gives no extra look. Past evenings are scored against the new target.
 - The planner shows those switches as fixed, and no hint, button or kept sketch moves them. A plan that would is refused, and a standing one that would lapses. "Find an experiment" goes once the other switches have nothing left to teach, which may be before the wiring is 100% untangled.
