@@ -116,6 +116,22 @@ test "a street with crowds and a long history is still quick to play on without 
   })
 }
 
+test "a street with crowds and a long history is still quick to answer a knock" {
+  var street = crowded_street()
+  knock = state.Knock { at: Moment.epoch() }
+  street.organizer_knocks.put("elm", knock)
+  for id in ["0", "1"] {
+    street.household_knocks.put(("elm", id), state.HouseholdKnock { puzzle: many, knock })
+  }
+
+  (first, plan) =
+    (backend.fake_user("0"), fence.Plan { puzzle: many, evening: many + 1, switches: 0 })
+  expect_saved(street, "0", (db, tx) => fence.say(first, edit db, edit tx, "elm", "Here"))
+  expect_saved(street, "0", (db, tx) => fence.propose(first, edit db, edit tx, "elm", plan, "Here"))
+  expect_saved(street, "0", (db, tx) => households.remove(first, edit db, edit tx, "elm", "2"))
+  expect_saved(street, "", (db, _) => db.answer_knocks_by_saved_messages())
+}
+
 test "a knock is still quick when there's a crowd to mail" {
   set_time_limit(2m)
   var db = crowded_street(), tx = saved_state.fake_tx("0", today)
