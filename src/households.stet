@@ -243,7 +243,9 @@ export mutation remove(user: User, edit db: State, edit tx: Tx, street_id: Text,
 fn close_house(edit db: State, street_id: Str, id: Str) {
   if db.running_puzzle(street_id) is some(puzzle) and puzzle.is_in_play(id) {
     way_out = if puzzle.can_spare_one() { "it sits out, or " } else { "" }
-    fail calls.invalid("The puzzle needs this household's switches until {way_out}the puzzle is over.")
+    fail calls.invalid(
+      "The puzzle needs this household's switches until {way_out}the puzzle is over."
+    )
   }
 
   keep_name(edit db, street_id, id)

@@ -351,6 +351,7 @@ fn has_new_sitter(earlier: Puzzle, puzzle: Puzzle) -> Bool {
 }
 
 // An old knock makes someone missing, so these keep one from being backdated, reopened or dropped.
+// Nobody is signed in when the server starts, so a saved message can stand for its author's answer.
 fn knock_rules(before: State, after: State, edit tx: saved_state.Tx) {
   claim is_refused_or_untouched(old tx, tx)
 
@@ -421,7 +422,7 @@ fn knock_rules(before: State, after: State, edit tx: saved_state.Tx) {
     tx.keeps_rule("writing to the street answers every knock for the author", writing_answers)
   proved require kept_writing_answers
 
-  // Someone who was the last in their own household may only have moved out.
+  // A household also goes when its last person moves out, which isn't an answer.
   removal_answers = households.all_changes(before.households, ((street_id, id), _, latest) => {
     latest is not none
       or before.household_of(street_id, tx.user_id) == id

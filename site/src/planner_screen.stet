@@ -48,7 +48,8 @@ view Planner(street_id: Text, puzzle: Puzzle) {
     restart on @evening
 
     @sketched = match @kept.value {
-      some(sketch) if sketch.puzzle == puzzle.number and sketch.evening == @evening => sketch.switches
+      some(sketch) if sketch.puzzle == puzzle.number and sketch.evening == @evening =>
+        sketch.switches
       else => puzzle.switches
     }
   }
