@@ -21,7 +21,7 @@ plant() {
 
 # expect_caught NAME WORDS: the gate has to fail, with WORDS in what it prints.
 expect_caught() {
-  if (cd "$copy" && stet prove && stet test src/secrecy.tests) >"$copy/log" 2>&1; then
+  if (cd "$copy" && stet prove && stet test --thorough src/secrecy.tests) >"$copy/log" 2>&1; then
     echo "MISSED  $1"; status=1
   elif grep -qF "$2" "$copy/log"; then
     echo "caught  $1"
