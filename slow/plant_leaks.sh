@@ -19,9 +19,9 @@ plant() {
   mv "$copy/edited" "$copy/$1"
 }
 
-# expect_caught NAME WORDS: the gate has to fail, with WORDS in what it prints.
+# expect_caught NAME WORDS: the gate has to fail, with a line of WORDS in what it prints.
 expect_caught() {
-  if (cd "$copy" && stet prove && stet test --thorough src/secrecy.tests) >"$copy/log" 2>&1; then
+  if (cd "$copy" && stet prove --thorough && stet test --thorough src/secrecy.tests) >"$copy/log" 2>&1; then
     echo "MISSED  $1"; status=1
   elif grep -qF "$2" "$copy/log"; then
     echo "caught  $1"
@@ -72,7 +72,9 @@ expect_caught "a mutation sits out, and then refuses with the target" "/_calls/s
 plant src/sitting_out.stet '/^  move_target(edit db/' <<'E'
   if db.puzzles.get((street_id, puzzle_number))?.target == 0b111 { fail calls.invalid("Too easy.") }
 E
-expect_caught "sitting out refuses some targets" "move_target never called"
+# This breaks two claims, and the prover may name either.
+expect_caught "sitting out refuses some targets" 'move_target never called
+`not is_allowed` when `not succeeds`'
 
 plant src/knocks.stet '/^import ..puzzles/' <<'E'
 import ./sitting_out
@@ -126,7 +128,8 @@ plant src/rules.stet '/claim identical(after, old after)/' <<'E'
       if evening.look.lit == 0b111 { after.evenings.remove(key) }
     }
 E
-expect_caught "some lights are dropped just before the rules" "identical(after, old after)"
+line=$(sed -n '/claim identical(after, old after)/=' "$copy/src/rules.stet")
+expect_caught "some lights are dropped just before the rules" "src/rules.stet:$line: this claim is false"
 
 plant src/rules.stet '/proved require kept_is_truthful/' <<'E'
     is_even = evenings.all_changes(before.evenings, (_, _, latest) => {
