@@ -1,21 +1,21 @@
 import random
 import ./dealing
 import ./lights { Wiring }
+import ./notation { bulbs, on }
 
 const three_houses = Shape { houses: 3, switches_each: 2 }
-const a1: Switches = 0x001
-const a2: Switches = 0x002
-const b1: Switches = 0x010
-const c1: Switches = 0x100
+const a1 = on("A1")
+const a2 = on("A2")
+const b1 = on("B1")
+const c1 = on("C1")
 
-// Bulbs are written in fives, for houses C, B and A.
 test "two evenings that differ by one switch prove what it flips" {
   notebook = Notebook(three_houses, [
-    Look { switches: a1 | b1 | c1, lit: 0b00011_00100_10000 },
-    Look { switches: b1 | c1, lit: 0b00001_00101_10000 },
+    Look { switches: a1 | b1 | c1, lit: bulbs("a5 b3 c1 c2") },
+    Look { switches: b1 | c1, lit: bulbs("a5 b1 b3 c1") },
   ])
 
-  expect notebook.predict(a1) == 0b00010_00001_00000
+  expect notebook.predict(a1) == bulbs("b1 c2")
   expect notebook.finding(a1).evenings == [1, 2]
   expect notebook.predict(a2) is none and notebook.predict(a1 | a2) is none
 }
@@ -31,11 +31,11 @@ test "a finding names the two evenings that differ by it, and not an earlier one
 }
 
 test "a house can be known before the street is" {
-  notebook = Notebook(three_houses, [Look { switches: a1 | b1, lit: 0b00011_00100_10000 }])
+  notebook = Notebook(three_houses, [Look { switches: a1 | b1, lit: bulbs("a5 b3 c1 c2") }])
 
   // Only A1 can have lit house B, and it can't reach house A. Either switch may have lit C.
   expect notebook.finding(a1)
-    == Finding { lit: 0b00000_00100_00000, known: 0b00000_11111_11111, evenings: [1] }
+    == Finding { lit: bulbs("b3"), known: bulbs("a1 a2 a3 a4 a5 b1 b2 b3 b4 b5"), evenings: [1] }
   expect notebook.predict(a1) is none and notebook.unknown_houses(a1) == 1
   expect notebook.knots() == [a1 | b1]
   expect notebook.percent_untangled() == 25
@@ -49,7 +49,7 @@ test "an empty notebook knows only that the street starts dark" {
 }
 
 test "an evening that repeats another, or has every switch off, teaches nothing" {
-  look = Look { switches: a1 | b1, lit: 0b00011_00100_10000 }
+  look = Look { switches: a1 | b1, lit: bulbs("a5 b3 c1 c2") }
   again = Notebook(three_houses, [look, Look { switches: 0, lit: 0 }, look])
   expect again.percent_untangled() == 25 and again.finding(a1 | b1).evenings == [1]
 }

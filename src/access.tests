@@ -2,6 +2,7 @@ import server/access_test { Customer }
 import server/request_search
 import server/scenarios { TestClient, anonymous }
 import server/two_worlds
+import ../share/notation { on, switch_named }
 import ./account { joined, signed_in }
 import ./evenings
 import ./fence
@@ -109,11 +110,11 @@ fn set_up_street(user: TestClient, name: Str) {
   user.send(Server.puzzles.deal(id, calls.Seen.of(households), 2))
   user.send(Server.puzzles.give_up(id, 1))
   user.send(Server.puzzles.deal(id, calls.Seen.of(households), 2))
-  user.send(Server.switches.set(0, true, id, 2))
+  user.send(Server.switches.set(switch_named("A1"), true, id, 2))
   user.send(Server.switches.set_ready(id, 2, 1, true))
-  setup = evenings.Setup { puzzle: 2, evening: 1, switches: 1 }
+  setup = evenings.Setup { puzzle: 2, evening: 1, switches: on("A1") }
   user.send(Server.evenings.reveal_tonight(id, calls.Seen.of(setup)))
-  plan = fence.Plan { puzzle: 2, evening: 2, switches: 2 }
+  plan = fence.Plan { puzzle: 2, evening: 2, switches: on("A2") }
   user.send(Server.fence.propose(id, plan, "{name}'s plan"))
   _ = user.send(Server.streets.change_zone(id, calls.Edit.of("UTC", "America/Chicago")))
   _ = moved_in(user, id, "late-{name}", "across from {name}")

@@ -1,10 +1,11 @@
 import server/scenarios
+import ../share/notation { on }
 import ./account { joined }
 import ./evenings { spend_evening }
 import ./households { Elm, elm_street }
 import ./main { play }
 import ./puzzles { deal_call, dealt_street, seen_by }
-import ./scenes/juniper { Juniper, dealt_juniper, on }
+import ./scenes/juniper { Juniper, dealt_juniper }
 
 with scenarios
 
@@ -32,12 +33,12 @@ test "only its author or the organizer removes a message, and a stranger can't r
 test "the newest plan stands, however much is said after it, and moves no switch" {
   play(() => {
     elm = dealt_street()
-    elm.ann.send(proposal(elm, 0x01))
-    elm.bo.send(proposal(elm, 0x12))
+    elm.ann.send(proposal(elm, on("A1")))
+    elm.bo.send(proposal(elm, on("A2 B1")))
     for number in 1..=51 { elm.ann.send(Server.fence.say(elm.id, "Message {number}")) }
     fence = elm.olive.send(Server.fence.recent(elm.id))
     bo = Author { name: "bo", household: "The Birches", is_organizer: false }
-    expect fence.plan == CurrentPlan { author: bo, switches: 0x12 }
+    expect fence.plan == CurrentPlan { author: bo, switches: on("A2 B1") }
     expect fence.messages.size == 50 and fence.messages[0].text == "Message 51"
     expect seen_by(elm.ann, elm).switches == 0
   })
@@ -46,17 +47,17 @@ test "the newest plan stands, however much is said after it, and moves no switch
 test "a plan ends with its evening or its puzzle, and can't be made for another" {
   play(() => {
     elm = dealt_street()
-    expect elm.ann.send(proposal(elm, 0x04)) fails e and e.message.contains("wasn't dealt")
-    elm.ann.send(proposal(elm, 0x01))
+    expect elm.ann.send(proposal(elm, on("A3"))) fails e and e.message.contains("wasn't dealt")
+    elm.ann.send(proposal(elm, on("A1")))
     if each(true, false) {
-      spend_evening(elm, 0x01)
+      spend_evening(elm, on("A1"))
     } else {
       elm.olive.send(Server.puzzles.give_up(elm.id, 1))
       elm.olive.send(deal_call(elm))
     }
 
     expect elm.bo.send(Server.fence.recent(elm.id)).plan is none
-    expect elm.ann.send(proposal(elm, 0x01)) fails e and e.kind is :invalid
+    expect elm.ann.send(proposal(elm, on("A1"))) fails e and e.kind is :invalid
   })
 }
 

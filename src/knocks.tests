@@ -1,4 +1,5 @@
-import ./scenes/juniper { Juniper, dealt_juniper, march, on }
+import ../share/notation { on }
+import ./scenes/juniper { Juniper, dealt_juniper, march }
 import ./switches
 
 const nobody_knocked = "There's no knock for you to answer now."

@@ -2,6 +2,7 @@
 import server/saved_state
 import server/scenarios { TestClient }
 import ../share/lights { Shape, Switches }
+import ../share/notation { on, settings_of }
 import ./evenings { reveal_call, saved_street, set_street }
 import ./fence
 import ./households { Elm }
@@ -28,9 +29,6 @@ test "the three files that can reach a wiring export nothing new" {
   })
 }
 
-// One of these makes the target, so anything that depends on the lights differs among them.
-const every_setting: List<Switches> = List.filled_by(16, n => u64(n % 4 + n / 4 * 16))
-
 fn sent<T: Owned>(person: TestClient, call: calls.ExportCall<T>) -> Text {
   reply = person.post_call(call)
   "{reply.status()} {reply.body.utf8_lossy()}"
@@ -52,11 +50,13 @@ test "no setting of the switches changes what's sent, until a look at it is save
     // Before tonight's look, evening 2 is refused as out of date, and afterward as too early.
     refused = refusals(elm, Setup { puzzle: 1, evening: 2, switches: 0 })
     expect refused[0].contains(if has_looked { "had its look" } else { "has changed" })
-    for on in every_setting {
-      set_street(elm, on)
-      expect refusals(elm, Setup { puzzle: 1, evening: 2, switches: on }) == refused
-      expect seen_by(elm.olive, elm) == puzzles.Puzzle { ..dark, switches: on }
-      plan = fence.Plan { puzzle: 1, evening: dark.looks.size + 1, switches: on }
+
+    // One of these makes the target, so anything that depends on the lights differs among them.
+    for setting in settings_of(on("A1 A2 B1 B2")) {
+      set_street(elm, setting)
+      expect refusals(elm, Setup { puzzle: 1, evening: 2, switches: setting }) == refused
+      expect seen_by(elm.olive, elm) == puzzles.Puzzle { ..dark, switches: setting }
+      plan = fence.Plan { puzzle: 1, evening: dark.looks.size + 1, switches: setting }
       elm.ann.send(Server.fence.propose(elm.id, plan, "Is it this one?"))
     }
   })

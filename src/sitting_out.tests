@@ -2,9 +2,10 @@ import calls { Edit }
 import ../share/dealing
 import ../share/lights { Shape }
 import ../share/notebook { Notebook }
+import ../share/notation { bulbs, on, settings_of }
 import ./households
 import ./knocks
-import ./scenes/juniper { bulbs, dealt_juniper, dealt_target, march, on }
+import ./scenes/juniper { dealt_juniper, dealt_target, march }
 import ./switches
 
 const too_few = "A puzzle needs two households in play, so nobody else can sit out."
@@ -89,8 +90,8 @@ test "on a street of four, two can sit out, and one setting of the rest makes th
   expect lane.sit_out("tom", 1) == too_few and lane.sit_out("luis", 3) == too_few
 
   target = lane.puzzle().target
-  ways = List
-    .filled_by(16, n => u64(n % 4 * 0x10 + n / 4 * 0x1000) | (left & on("A1 A2 C1 C2")))
+  ways = settings_of(on("B1 B2 D1 D2"))
+    .map(setting => setting | (left & on("A1 A2 C1 C2")))
     .filter(setting => lights.lit_by(tangle.wiring, setting) == target)
   expect ways.size == 1
   lane.look_at(ways[0])

@@ -3,6 +3,7 @@
 
 import server/saved_state { Tx }
 import ../share/lights { wired }
+import ../share/notation { bulbs, on, switch_named }
 
 fn elm(organizer_id: Str) -> Street {
   Street { name: "Elm Street", organizer_id, zone: "UTC", invitation: "come-in" }
@@ -13,7 +14,10 @@ fn living_at(household_id: Str) -> Resident { Resident { household_id, since: Mo
 // The Ashes' first switch lights the Birches' first bulb, which is the target. Their second lights
 // the next bulb.
 fn sample_tangle() -> Tangle {
-  Tangle { wiring: wired([(0, 0b00001_00000), (1, 0b00010_00000)]), answer: 1 }
+  Tangle {
+    wiring: wired([(switch_named("A1"), bulbs("b1")), (switch_named("A2"), bulbs("b2"))]),
+    answer: on("A1"),
+  }
 }
 
 fn sample_puzzle() -> Puzzle {
@@ -23,7 +27,7 @@ fn sample_puzzle() -> Puzzle {
       Lot { household_id: "ashes", name: "Ashes" },
       Lot { household_id: "birches", name: "Birches" },
     ],
-    target: 0b00001_00000,
+    target: bulbs("b1"),
   }
 }
 
@@ -36,7 +40,7 @@ fn count_first_addition(edit db: State, user_id: Str) {
   db.tallies.put(user_id, Tally { day: december(24), count: 1 })
 }
 
-const true_look = Look { switches: 2, lit: 0b00010_00000 }
+const true_look = Look { switches: on("A2"), lit: bulbs("b2") }
 
 fn december(day: Int) -> Date { Date.parse("2027-12-{day}") else panic("not a date") }
 
@@ -53,7 +57,7 @@ fn sample_state() -> State {
   sample.residents.insert(("elm", "bo"), living_at("birches"))
   force_deal(edit sample, 1, Puzzle { ..sample_puzzle(), outcome: :given_up }, sample_tangle())
   force_deal(edit sample, 2, sample_puzzle(), sample_tangle())
-  sample.hands.insert(("elm", 2, "ashes"), Hand { on: 2 })
+  sample.hands.insert(("elm", 2, "ashes"), Hand { on: on("A2") })
   sample.evenings.insert(("elm", december(23)), Evening { puzzle: 2, look: true_look })
   sample
 }
@@ -162,19 +166,19 @@ test "only its own people can change a household's name or link" {
 
 test "only a switch's household can set it" {
   key: HandKey = ("elm", 2, "ashes")
-  expect is_allowed("ann", db => db.hands.put(key, Hand { on: 3 }))
+  expect is_allowed("ann", db => db.hands.put(key, Hand { on: on("A1 A2") }))
   expect not is_allowed(
     each("bo", "olive", "mal"),
     Role.admin.rank(),
-    db => db.hands.put(key, Hand { on: 3 }),
+    db => db.hands.put(key, Hand { on: on("A1 A2") }),
   )
   expect not is_allowed("olive", db => db.hands.remove(key))
 }
 
 test "a hand can't reach another house's switches" {
   var db = sample_state()
-  db.hands.put(("elm", 2, "birches"), Hand { on: 0b0001_0001 })
-  expect db.switches("elm", 2, sample_puzzle()) == 0b0001_0010
+  db.hands.put(("elm", 2, "birches"), Hand { on: on("A1 B1") })
+  expect db.switches("elm", 2, sample_puzzle()) == on("A2 B1")
 }
 
 test "the target can be made with the switches dealt, which only reach other houses" {
@@ -186,9 +190,9 @@ test "the target can be made with the switches dealt, which only reach other hou
   }) == rule
 
   unfair = each(
-    Tangle { ..sample_tangle(), answer: 2 },
-    Tangle { wiring: wired([(2, 0b00001_00000)]), answer: 4 },
-    Tangle { wiring: wired([(4, 0b00001_00000)]), answer: 16 },
+    Tangle { ..sample_tangle(), answer: on("A2") },
+    Tangle { wiring: wired([(switch_named("A3"), bulbs("b1"))]), answer: on("A3") },
+    Tangle { wiring: wired([(switch_named("B1"), bulbs("b1"))]), answer: on("B1") },
   )
   expect broken_by_deal(sample_puzzle(), unfair) == rule
 }
@@ -225,13 +229,17 @@ test "only the organizer can deal a puzzle or end it, and nobody can change it o
   expect not is_allowed("ann", db => db.puzzles.put(("elm", 2), ended))
   expect broken_by_deal(sample_puzzle(), sample_tangle(), dealer: "ann")
     == "only the organizer can deal a puzzle or end it"
-  expect not is_allowed("olive", db => db.puzzles.put(("elm", 2), Puzzle { ..ended, target: 1 }))
+  expect not is_allowed("olive", db => db.puzzles.put(("elm", 2), Puzzle {
+    ..ended,
+    target: bulbs("a1"),
+  }))
+
   expect not is_allowed("olive", db => db.puzzles.put(("elm", 1), sample_puzzle()))
   expect not is_allowed("olive", db => db.puzzles.remove(("elm", 2)))
 }
 
 test "the wiring never changes" {
-  rewired = Tangle { wiring: wired([]), answer: 1 }
+  rewired = Tangle { wiring: wired([]), answer: on("A1") }
   expect not is_allowed("olive", db => db.tangles.replace("elm", 2, rewired))
   expect not is_allowed("olive", db => db.tangles.remove_street("elm"))
 }
@@ -261,7 +269,7 @@ test "only its organizer changes a street's zone, to a real one, and the first i
 }
 
 test "a look shows what the households' switches make" {
-  expect not may_look("olive", 24, look: Look { switches: 2, lit: 0 })
+  expect not may_look("olive", 24, look: Look { switches: on("A2"), lit: 0 })
   expect not may_look("olive", 24, look: Look { switches: 0, lit: 0 })
 }
 
@@ -329,8 +337,8 @@ test "there's no look at a puzzle that's over" {
 test "a puzzle is solved by a look at its target, and by nothing else" {
   solved = Puzzle { ..sample_puzzle(), outcome: :solved }
   var lit_up = sample_state()
-  lit_up.hands.put(("elm", 2, "ashes"), Hand { on: 1 })
-  hit = seen_now(Look { switches: 1, lit: solved.target })
+  lit_up.hands.put(("elm", 2, "ashes"), Hand { on: on("A1") })
+  hit = seen_now(Look { switches: on("A1"), lit: solved.target })
   expect broken_rule(lit_up, "olive", db => {
     db.evenings.put(("elm", december(24)), hit)
     db.puzzles.put(("elm", 2), solved)
@@ -479,7 +487,7 @@ test "a target only changes when a household sits out, to one that the rest can 
 
 test "nobody can set the switches of a household that sits out" {
   expect broken_rule(without_ashes(), "ann", db => db.hands.put(("elm", 2, "ashes"), Hand {
-    on: 3,
+    on: on("A1 A2"),
   })) == "nobody can set the switches of a household that sits out"
 }
 

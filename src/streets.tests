@@ -1,5 +1,6 @@
 import test_tabs { css, open_tab }
 import server/scenarios
+import ../share/notation { on }
 import ./account { join_by_form, joined }
 import ./evenings { spend_evening }
 import ./households { elm_street, street_code }
@@ -64,7 +65,7 @@ test "an organizer who hands over keeps no rights, and their link ends" {
 test "deleting a street takes it from everyone, and leaves their other streets" {
   play(() => {
     elm = dealt_street()
-    spend_evening(elm, 1)
+    spend_evening(elm, on("A1"))
     _ = elm.ann.send(Server.streets.start("Oak Street", "UTC"))
     elm.olive.send(Server.streets.delete(elm.id))
     expect elm.ann.send(Server.streets.mine()).map(it => copy it.name) == ["Oak Street"]

@@ -1,5 +1,6 @@
 import tasks
 import server/scenarios { anonymous, kill, start }
+import ../share/notation { on }
 import ./account { joined, signed_in }
 import ./households { Elm, housemate, moved_in }
 import ./main { play }
@@ -20,7 +21,7 @@ test "anyone in a household sets its switches, which last through a restart" {
     elm.bo.send(turn(elm, 5))
     kill()
     start([])
-    expect seen_by(elm.olive, elm).switches == 0b0010_0010
+    expect seen_by(elm.olive, elm).switches == on("A2 B2")
   })
 }
 
@@ -64,7 +65,7 @@ test "when housemates and neighbors all act at once, no switch is lost" {
     moves = [(copy elm.ann, 0), (copy amy, 0), (amy, 1), (copy elm.bo, 4)]
     simulate(only: [], () => {
       _ = tasks.map_index(moves.size, i => moves[i].0.post_call(turn(elm, moves[i].1)))
-      expect seen_by(elm.olive, elm).switches == 0b0001_0011
+      expect seen_by(elm.olive, elm).switches == on("A1 A2 B1")
     })
   })
 }

@@ -2,6 +2,7 @@
 // alone, in the house that has their number.
 import ../../share/dealing
 import ../../share/lights { Shape }
+import ../../share/notation { on }
 import ../knocks
 import ./juniper { Juniper, dealt_juniper, people }
 
@@ -123,7 +124,7 @@ fn refusal_of(edit lane: Juniper, model: Model, step: Step) -> Text {
     :still_here(_) => return lane.still_here(actor)
     :say(_) => return lane.say(actor)
     :propose(_, is_undealt) =>
-      return lane.propose(actor, if is_undealt { lights.only(3) } else { model.on })
+      return lane.propose(actor, if is_undealt { on("A4") } else { model.on })
     :flip(by, is_second) => {
       switch = 4 * by + if is_second { 1 } else { 0 }
       return lane.turn(actor, switch, not lights.has(model.on, switch))

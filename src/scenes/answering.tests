@@ -3,6 +3,7 @@ import calls
 import tasks
 import test_tabs { css }
 import server/scenarios { becomes_true, kill, set_disk_fault, start, wait }
+import ../../share/notation { on }
 import ../account { joined }
 import ../fence { Plan }
 import ../households { moved_in }
@@ -26,7 +27,7 @@ fn door_of_ruth(lane: Lane) -> knocks.Door {
 }
 
 fn proposal(lane: Lane, evening: Int = 1) -> calls.ExportCall<()> {
-  Server.fence.propose(lane.id, Plan { puzzle: 1, evening, switches: 0x001 }, "Try this")
+  Server.fence.propose(lane.id, Plan { puzzle: 1, evening, switches: on("A1") }, "Try this")
 }
 
 fn expect_not_sat_out(lane: Lane) {

@@ -2,6 +2,7 @@
 import calls { Edit }
 import test_tabs { css }
 import server/scenarios { becomes_true }
+import ../../share/notation { on }
 import ../account { joined_as }
 import ../fence { Plan }
 import ../households { elm_street, street_code }
@@ -23,7 +24,9 @@ test "two neighbors who are both called Maya can be told apart, until one moves 
       == ["Maya · Corner House", "Maya · The Okafors Organizer"]
 
     // She has no switches, and still sees whose plan stands.
-    second.send(Server.fence.propose(lane.id, Plan { puzzle: 1, evening: 1, switches: 1 }, "A1"))
+    second.send(
+      Server.fence.propose(lane.id, Plan { puzzle: 1, evening: 1, switches: on("A1") }, "A1")
+    )
     for tab in [tom, second.open_tab("/streets/{lane.id}")] {
       expect becomes_true(
         15s,

@@ -1,5 +1,6 @@
 // The server keeps every street in memory, and saves nothing for anyone once that's full.
 import server/scenarios { kill, start, wait }
+import ../../share/notation { on }
 import ../evenings { reveal_call }
 import ../fence { Plan }
 import ../households { Elm }
@@ -16,7 +17,7 @@ fn add(elm: Elm, addition: Addition) {
   match addition {
     :message => elm.olive.send(Server.fence.say(elm.id, "Again"))
     :plan => {
-      plan = Plan { puzzle: 1, evening: 1, switches: 1 }
+      plan = Plan { puzzle: 1, evening: 1, switches: on("A1") }
       elm.olive.send(Server.fence.propose(elm.id, plan, "Again"))
     }
     :street => _ = elm.olive.send(Server.streets.start("Oak Street", "UTC"))

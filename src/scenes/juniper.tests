@@ -6,7 +6,8 @@ import server/backend { Tx, User }
 import server/members { Members }
 import server/saved_state
 import ../../share/dealing { Tangle }
-import ../../share/lights { Bulbs, House, Shape, Switches, wired }
+import ../../share/lights { House, Shape, Switches, wired }
+import ../../share/notation { bulbs, on, switch_named }
 import ../evenings { Setup }
 import ../fence { Plan }
 import ../knocks
@@ -16,22 +17,13 @@ import ../state { Household, Lot, Resident, State, Street, database }
 import ../streets
 import ../switches
 
-// Reads names such as "A1 B2".
-pub fn on(names: Str) -> Switches {
-  names.words().list().sum(name => lights.only(Int(name[0] - 'A') * 4 + Int(name[1] - '1')))
-}
-
-// Reads names such as "a1 b3".
-pub fn bulbs(names: Str) -> Bulbs {
-  names.words().list().sum(name => lights.only(Int(name[0] - 'a') * 5 + Int(name[1] - '1')))
-}
-
 pub const dealt_target = "a2 a3 a4 b4 c1 c4"
 
 fn known_tangle() -> Tangle {
   wiring = wired([
-    (0, bulbs("b1 c1")), (1, bulbs("b2 c2 c3")), (4, bulbs("a1 c1")), (5, bulbs("a2 a3 c4")),
-    (8, bulbs("a1 b3")), (9, bulbs("a4 b1 b4")),
+    (switch_named("A1"), bulbs("b1 c1")), (switch_named("A2"), bulbs("b2 c2 c3")),
+    (switch_named("B1"), bulbs("a1 c1")), (switch_named("B2"), bulbs("a2 a3 c4")),
+    (switch_named("C1"), bulbs("a1 b3")), (switch_named("C2"), bulbs("a4 b1 b4")),
   ])
 
   Tangle { wiring, answer: on("A1 B2 C2") }

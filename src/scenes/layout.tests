@@ -1,6 +1,7 @@
 // Where things are on the screen. These run in Chromium.
 import test_tabs { BrowserTab, css, open_tab }
 import server/scenarios { becomes_true }
+import ../../share/notation { on }
 import ../account { joined_as }
 import ../evenings { reveal_call }
 import ../fence
@@ -22,7 +23,7 @@ test "the target's bulbs are right above each evening's, at any width and in any
   houses = each(3, 12)
   play(() => {
     lane = dealt_lane(houses, 4)
-    lane.look_at([0x001, 0x0ff])
+    lane.look_at([on("A1"), on("A1 A2 A3 A4 B1 B2 B3 B4")])
     tab = lane.tab(1, screen: "/notebook")
     tab.click("Bulbs right")
     for width in [1280, 920, 700, 390] {
@@ -40,7 +41,7 @@ test "on a phone, the verdict and the forecast are in view while any switch is p
   (width, height) = each((390, 844), (320, 568), (844, 390))
   play(() => {
     lane = dealt_lane(12, 4)
-    lane.look_at([0x1])
+    lane.look_at([on("A1")])
     tab = lane.tab(1, screen: "/planner")
     tab.resize(width, height)
     expect drawn(tab, ".outlook .bulbs") == lane.puzzle().looks[0].lit

@@ -3,6 +3,7 @@ import calls { Edit, Seen }
 import tasks
 import test_tabs { css }
 import server/scenarios { becomes_true, wait }
+import ../../share/notation { on, switch_named }
 import ../account { joined, signed_in }
 import ../households { housemate, moved_in }
 import ../main { play }
@@ -99,17 +100,17 @@ test "Neighbors marks whoever can't sign in, to their street alone" {
 test "a street is told that Number 9 can't set its switches, which stay as Ruth left them" {
   play(() => {
     lane = dealt_lane(3, 2)
-    lane.set(0x100)
+    lane.set(on("C1"))
     (maya, tom) = (lane.tab(0), lane.tab(1))
     disable("Ruth")
     expect becomes_true(15s, () => tom.count(css(".locked-out")) == 1)
     expect tom.has_text(css(".locked-out"), "Number 9 can't set its switches")
-    turning_off = Server.switches.set(8, false, lane.id, 1)
+    turning_off = Server.switches.set(switch_named("C1"), false, lane.id, 1)
     expect lane.people[0].send(turning_off) fails e and e.kind is :forbidden
     wait(5s)
     maya.click("Reveal tonight's lights")
     maya.click("Light it up")
-    expect lane.puzzle().looks.map(look => look.switches) == [0x100]
+    expect lane.puzzle().looks.map(look => look.switches) == [on("C1")]
 
     enable("Ruth")
     expect becomes_true(15s, () => tom.count(css(".locked-out")) == 0)

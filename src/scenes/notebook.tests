@@ -3,6 +3,7 @@ import test_tabs { BrowserTab, css }
 import server/scenarios { becomes_true }
 import ../../share/lights { Bulbs }
 import ../../share/notebook { Notebook }
+import ../../share/notation { bulbs, on }
 import ../main { play }
 import ./helpers { dealt_lane, drawn }
 
@@ -16,7 +17,7 @@ fn strip(tab: BrowserTab, label: Str, state: Str = "lit") -> Bulbs {
 test "the notebook lists the evenings, and shows just what they prove" {
   play(() => {
     lane = dealt_lane(3, 2)
-    lane.look_at([0x011, 0x013])
+    lane.look_at([on("A1 B1"), on("A1 A2 B1")])
     puzzle = lane.puzzle()
     (first, second) = (puzzle.looks[0].lit, puzzle.looks[1].lit)
     tab = lane.tab(2, screen: "/notebook")
@@ -30,8 +31,8 @@ test "the notebook lists the evenings, and shows just what they prove" {
 
     // A2 is the difference. A1 alone can have lit house B on the first evening, and B1 house A.
     expect strip(tab, "A2") == first ^ second and strip(tab, "A2", state: "unknown") == 0
-    expect strip(tab, "A1") == first & 0b00000_11111_00000
-    expect strip(tab, "A1", state: "unknown") == 0b11111_00000_00000
+    expect strip(tab, "A1") == first & bulbs("b1 b2 b3 b4 b5")
+    expect strip(tab, "A1", state: "unknown") == bulbs("c1 c2 c3 c4 c5")
     expect tab.texts(css(".singles .proof"))
       == ["Partly proved by evening 1", "Proved by evenings 1 and 2", "Partly proved by evening 1"]
     expect tab.texts(css(".not-worked-out")) == ["Not worked out: B2, C1, and C2."]
@@ -42,7 +43,7 @@ test "the notebook lists the evenings, and shows just what they prove" {
 test "the switches that aren't worked out share one line" {
   play(() => {
     lane = dealt_lane(5, 3)
-    lane.look_at([0x011, 0x113])
+    lane.look_at([on("A1 B1"), on("A1 A2 B1 C1")])
     tab = lane.tab(4, screen: "/notebook")
     expect tab.texts(css(".singles .switch-chip")) == ["A1", "A2", "B1", "C1"]
     expect tab.texts(css(".not-worked-out"))
@@ -53,7 +54,7 @@ test "the switches that aren't worked out share one line" {
 test "a new puzzle's notebook is empty, and the last one's has its true wiring" {
   play(() => {
     lane = dealt_lane(2, 2)
-    lane.look_at([0x01])
+    lane.look_at([on("A1")])
     maya = lane.tab(0, screen: "/neighbors")
     expect not lane.tab(1, screen: "/neighbors").is_visible("Give up this puzzle")
     maya.click("Give up this puzzle")
@@ -79,7 +80,7 @@ test "a new puzzle's notebook is empty, and the last one's has its true wiring" 
 test "the last bulb of the largest street is drawn as it was sent" {
   play(() => {
     lane = dealt_lane(12, 4)
-    lane.look_at([0x8000_0000_0001])
+    lane.look_at([on("A1 L4")])
     tab = lane.tab(11)
     expect drawn(tab, ".on-house") == lane.puzzle().looks[0].lit
     expect drawn(tab, ".wanted") == lane.puzzle().target and tab.is_checked("Switch L4")
@@ -89,7 +90,7 @@ test "the last bulb of the largest street is drawn as it was sent" {
 test "everyone is told when the target lights up" {
   play(() => {
     lane = dealt_lane(2, 2)
-    lane.look_at([0x01, 0x02, 0x10, 0x20])
+    lane.look_at([on("A1"), on("A2"), on("B1"), on("B2")])
     learned = lane.puzzle()
     lane.set(Notebook(learned.shape, learned.looks).way_to(learned.target) else panic("no way"))
     (maya, tom) = (lane.tab(0), lane.tab(1))

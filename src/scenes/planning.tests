@@ -1,6 +1,7 @@
 // Making a plan and following it, through the page.
 import test_tabs { BrowserTab, css }
 import server/scenarios { becomes_true, wait }
+import ../../share/notation { bulbs, on }
 import ../fence
 import ../main { play }
 import ./helpers { dealt_lane, drawn }
@@ -10,32 +11,32 @@ with scenarios, test_tabs
 test "one neighbor proposes a plan, and each household follows its own part" {
   play(() => {
     lane = dealt_lane(2, 2)
-    lane.set(0x01)
+    lane.set(on("A1"))
     (maya, tom) = (lane.tab(0), lane.tab(1, screen: "/planner"))
     expect tom.is_checked("Switch A1")
     for name in ["A1", "A2", "B2"] { tom.click("Switch {name}") }
     tom.type("Like it? Tell the street why", "Both twos")
     tom.click("Propose for evening 1")
-    expect lane.puzzle().switches == 0x01
+    expect lane.puzzle().switches == on("A1")
 
     expect becomes_true(15s, () => maya.is_visible("Tom's plan has A1 off and A2 on."))
     expect maya.texts(css(".off-plan")) == ["Off the plan", "Off the plan"]
     maya.click("Follow the plan")
-    expect lane.puzzle().switches == 0x02
+    expect lane.puzzle().switches == on("A2")
     expect maya.is_visible("Your switches follow Tom's plan.") and maya.count(css(".off-plan")) == 1
     tom.click("Follow the plan")
-    expect lane.puzzle().switches == 0x22
+    expect lane.puzzle().switches == on("A2 B2")
   })
 }
 
 test "the planner draws what's proved, and its hints lead to the target" {
   play(() => {
     lane = dealt_lane(3, 2)
-    lane.look_at([0x011])
+    lane.look_at([on("A1 B1")])
     early = lane.tab(1, screen: "/planner")
     expect drawn(early, ".on-house") == lane.puzzle().looks[0].lit
     early.click("Switch B1")
-    expect drawn(early, ".on-house", state: "unknown") == 0b11111_00000_00000
+    expect drawn(early, ".on-house", state: "unknown") == bulbs("c1 c2 c3 c4 c5")
     early.click("All off")
     dark_in_target = 15 - lane.puzzle().target.count_ones()
     expect early.has_text(css(".verdict"), "Certain: {dark_in_target} of 15 bulbs would match.")
@@ -44,7 +45,7 @@ test "the planner draws what's proved, and its hints lead to the target" {
     expect not early.is_visible("Show me the answer")
     early.close()
 
-    lane.look_at([0x001, 0x002, 0x020, 0x100, 0x200])
+    lane.look_at([on("A1"), on("A2"), on("B2"), on("C1"), on("C2")])
     late = lane.tab(1, screen: "/planner")
     expect not late.is_visible("Find an experiment")
     expect late.has_text(css(".alert"), "enough clues to make the target")
@@ -58,7 +59,7 @@ test "the planner draws what's proved, and its hints lead to the target" {
 test "a house that isn't known doesn't match, even if its target is dark" {
   play(() => {
     lane = dealt_lane(3, 2)
-    while (lane.puzzle().target & 0b11111) != 0 { lane.deal_again() }
+    while (lane.puzzle().target & bulbs("a1 a2 a3 a4 a5")) != 0 { lane.deal_again() }
     tab = lane.tab(1, screen: "/planner")
     expect tab.texts(css(".sign small"))[0] == "Matches"
     tab.click("Switch B1")
@@ -88,7 +89,7 @@ test "whatever is pressed in the planner is as it was left, however one leaves a
   has_typed = each(false, true)
   play(() => {
     lane = dealt_lane(2, 2)
-    lane.look_at([0x01])
+    lane.look_at([on("A1")])
     tab = lane.tab(1, screen: "/planner")
     for control in presses.map(place => Text(planner_controls[place])) {
       if not tab.is_disabled(control) { tab.click(control) }
@@ -104,7 +105,7 @@ test "whatever is pressed in the planner is as it was left, however one leaves a
     tab.back()
     expect sketched(tab) == left
     tab.reload()
-    expect sketched(tab) == left and lane.puzzle().switches == 0x01
+    expect sketched(tab) == left and lane.puzzle().switches == on("A1")
   })
 }
 
@@ -115,8 +116,8 @@ test "the planner starts from the real switches again after a look or a deal" {
     tab = lane.tab(1, screen: "/planner")
     tab.click("Switch B2")
     tab.click("Notebook")
-    if is_dealt_again { lane.deal_again() } else { lane.look_at([0x00]) }
-    lane.set(0x02)
+    if is_dealt_again { lane.deal_again() } else { lane.look_at([0]) }
+    lane.set(on("A2"))
     tab.click("Planner")
     expect sketched(tab) == [false, true, false, false]
   })
@@ -129,7 +130,7 @@ fn switched_on(tab: BrowserTab) -> Text {
 test "a planner that's left open starts again after a look or a deal, and after nothing else" {
   play(() => {
     lane = dealt_lane(3, 2)
-    lane.set(0x010)
+    lane.set(on("B1"))
     tom = lane.tab(1, screen: "/planner")
     tom.click("Switch A1")
     lane.reveal_tonight()
@@ -137,7 +138,7 @@ test "a planner that's left open starts again after a look or a deal, and after 
     expect switched_on(tom) == "B1"
 
     tom.click("Switch A2")
-    lane.set(0x110)
+    lane.set(on("B1 C1"))
     lane.people[2].send(Server.fence.say(lane.id, "C1 is on"))
     wait(15s)
     expect switched_on(tom) == "A2 B1"
@@ -152,7 +153,7 @@ test "a sketch can't move the switches of a household that sits out, however it 
   comes_back = each(false, true)
   play(() => {
     lane = dealt_lane(3, 2)
-    lane.set(0x100)
+    lane.set(on("C1"))
     tab = lane.tab(1, screen: "/planner")
     for name in ["A1", "C1", "C2"] { tab.click("Switch {name}") }
     tab.type("Like it? Tell the street why", "A hunch")
@@ -178,16 +179,16 @@ test "a sketch can't move the switches of a household that sits out, however it 
 test "the planner's hints work around a household that sits out, and stop when they teach nothing" {
   play(() => {
     lane = dealt_lane(3, 2)
-    lane.set(0x100)
+    lane.set(on("C1"))
     lane.sit_out(2)
-    lane.look_at([0x100, 0x101, 0x102])
+    lane.look_at([on("C1"), on("A1 C1"), on("A2 C1")])
     tab = lane.tab(2, screen: "/planner")
     tab.click("Find an experiment")
     expect sketched(tab) == [false, true, true, false]
     expect tab.is_checked("Switch C1") and not tab.is_checked("Switch C2")
     tab.close()
 
-    lane.look_at([0x110, 0x120])
+    lane.look_at([on("B1 C1"), on("B2 C1")])
     late = lane.tab(2, screen: "/planner")
     expect not late.is_visible("Find an experiment")
     late.click("Show me the answer")

@@ -3,6 +3,7 @@ import tasks
 import test_tabs { css }
 import server/scenarios { becomes_true, kill, start, wait }
 import ../../share/lights
+import ../../share/notation { on, settings_of, switch_named }
 import ../fence
 import ../households
 import ../main { play }
@@ -45,7 +46,7 @@ test "Ruth confirms that she's sitting out, and everyone sees the mark and the n
 test "past evenings are scored against the new target" {
   play(() => {
     lane = dealt_lane(3, 2)
-    lane.look_at([0x001])
+    lane.look_at([on("A1")])
     dealt = lane.puzzle().target
     tom = lane.tab(1, screen: "/notebook")
     lane.sit_out(2)
@@ -83,7 +84,7 @@ test "sitting out lasts through a restart, ends the notice about signing in, and
     expect lane.puzzle().houses.map(it => it.is_sitting_out) == [false, false, true, false]
     lane.deal_again()
     expect lane.puzzle().shape.houses == 4 and lane.puzzle().fixed == 0
-    lane.set(0x100)
+    lane.set(on("C1"))
 
     lane.sit_out(2)
     for name in ["Ruth", "Luis"] { disable(name) }
@@ -97,17 +98,19 @@ test "when two of three sit out at once while a switch is set, one does, and the
     moves = [
       (1, Server.sitting_out.sit_out(lane.id, 1, 1)),
       (2, Server.sitting_out.sit_out(lane.id, 1, 2)),
-      (2, Server.switches.set(8, true, lane.id, 1)),
+      (2, Server.switches.set(switch_named("C1"), true, lane.id, 1)),
     ]
     simulate(only: [], () => {
       saved = tasks.map_index(3, i => lane.people[moves[i].0].post_call(moves[i].1).status() == 200)
       lane.people[0].send(Server.puzzles.give_up(lane.id, 1))
       puzzle = lane.puzzle()
-      expect saved[0] != saved[1] and puzzle.fixed == if saved[0] { 0x0f0 } else { 0xf00 }
-      expect puzzle.switches == if saved[2] { 0x100 } else { 0 }
+      expect saved[0] != saved[1]
+        and puzzle.fixed == if saved[0] { on("B1 B2 B3 B4") } else { on("C1 C2 C3 C4") }
+      expect puzzle.switches == if saved[2] { on("C1") } else { 0 }
       wiring = puzzle.wiring else panic("it's still hidden")
-      expect List.filled_by(0x334, on => u64(on) & puzzle.shape.dealt()).any(on => {
-        ((on ^ puzzle.switches) & puzzle.fixed) == 0 and lights.lit_by(wiring, on) == puzzle.target
+      expect settings_of(puzzle.shape.dealt()).any(setting => {
+        ((setting ^ puzzle.switches) & puzzle.fixed) == 0
+          and lights.lit_by(wiring, setting) == puzzle.target
       })
     })
   })
@@ -117,7 +120,7 @@ test "ten of the largest street sit out, and the last two solve it by the planne
   set_time_limit(2m)
   play(() => {
     lane = dealt_lane(12, 4)
-    left: u64 = 0x8421_f0a5_3c00
+    left = on("C3 C4 D1 D2 E1 E3 F2 F4 H1 H2 H3 H4 I1 J2 K3 L4")
     lane.set(left)
     for house in 2..12 { lane.sit_out(house) }
     lane.look_at([left] + List.filled_by(8, switch => left | lights.only(switch)))

@@ -2,6 +2,7 @@
 import test_tabs { BrowserTab }
 import server/scenarios { move_clock, wait }
 import ../../share/lights { Switches }
+import ../../share/notation { on }
 import ../main { play }
 import ./helpers { Lane, dealt_lane }
 
@@ -9,10 +10,10 @@ with scenarios, test_tabs
 
 // House C's switches stay off, so that no look solves the puzzle.
 table Lever | label: Str  | bit: Switches {
-  a1        | "Switch A1" | 0x01
-  a2        | "Switch A2" | 0x02
-  b1        | "Switch B1" | 0x10
-  b2        | "Switch B2" | 0x20
+  a1        | "Switch A1" | on("A1")
+  a2        | "Switch A2" | on("A2")
+  b1        | "Switch B1" | on("B1")
+  b2        | "Switch B2" | on("B2")
 }
 
 type Return = reload | link | back

@@ -3,6 +3,7 @@ import calls { Edit, Seen }
 import tasks
 import test_tabs { css }
 import server/scenarios { becomes_true, checkpoint, kill, set_peer, start, wait }
+import ../../share/notation { on }
 import ../account { joined, signed_in }
 import ../evenings { Setup }
 import ../fence
@@ -64,11 +65,11 @@ test "the first reveal after a change is dated by the new clocks, and so is the 
 test "past evenings, the target, the switches, the forecast, a mark and a plan are as they were" {
   play(() => {
     lane = dealt_lane(3, 2)
-    lane.look_at([0x001, 0x010])
-    lane.set(0x011)
+    lane.look_at([on("A1"), on("B1")])
+    lane.set(on("A1 B1"))
     wait(51h)  // until noon on March 5
     lane.people[2].send(Server.switches.set_ready(lane.id, 1, 3, true))
-    plan = fence.Plan { puzzle: 1, evening: 3, switches: 0x100 }
+    plan = fence.Plan { puzzle: 1, evening: 3, switches: on("C1") }
     lane.people[1].send(Server.fence.propose(lane.id, plan, "Try this"))
     (puzzle, tom) = (lane.puzzle(), lane.tab(1))
     (tonight, links) = (tom.screen(), lane.people[0].send(Server.households.list(lane.id)))
@@ -81,7 +82,7 @@ test "past evenings, the target, the switches, the forecast, a mark and a plan a
     tom.close()
 
     wait(17h)  // until 11 p.m. there
-    lane.look_at([0x011])
+    lane.look_at([on("A1 B1")])
     expect dates(lane) == ["2027-03-01", "2027-03-02", "2027-03-05"]
   })
 }

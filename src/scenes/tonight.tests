@@ -1,6 +1,7 @@
 // An evening's play, through the page.
 import test_tabs { css }
 import server/scenarios { becomes_true, wait }
+import ../../share/notation { bulbs, on }
 import ../evenings { reveal_call, set_street, spend_evening }
 import ../households { moved_in }
 import ../main { play }
@@ -28,7 +29,7 @@ test "neighbors set their switches, the organizer reveals, and everyone sees the
     olive.click("Light it up")
     expect becomes_true(15s, () => ann.is_visible("Evening 1 · Mar 1"))
     puzzle = seen_by(elm.ann, elm)
-    expect puzzle.looks[0].switches == 0b10 and drawn(ann, ".on-house") == puzzle.looks[0].lit
+    expect puzzle.looks[0].switches == on("A2") and drawn(ann, ".on-house") == puzzle.looks[0].lit
 
     misses = (puzzle.looks[0].lit ^ puzzle.target).count_ones()
     expect ann.is_visible("{10 - misses} of 10 bulbs match the target")
@@ -42,8 +43,8 @@ test "neighbors set their switches, the organizer reveals, and everyone sees the
 test "the home screen has each street's latest look" {
   play(() => {
     elm = dealt_street()
-    spend_evening(elm, 0b01)
-    spend_evening(elm, 0b10)
+    spend_evening(elm, on("A1"))
+    spend_evening(elm, on("A2"))
     ann = elm.ann.open_tab("/")
     expect ann.is_visible("Puzzle 1 · Setting up for evening 3")
     expect drawn(ann, ".street-card .bulbs") == seen_by(elm.ann, elm).looks[1].lit
@@ -78,8 +79,8 @@ test "a page that's left open overnight offers the next look at 4 a.m." {
 test "the forecast follows the switches, and only shows what's certain" {
   play(() => {
     elm = dealt_street()
-    spend_evening(elm, 0b01)
-    spend_evening(elm, 0b11)
+    spend_evening(elm, on("A1"))
+    spend_evening(elm, on("A1 A2"))
     looks = seen_by(elm.ann, elm).looks
     ann = elm.ann.open_tab("/streets/{elm.id}")
     ann.click("Switch A1")
@@ -97,7 +98,7 @@ test "the forecast follows the switches, and only shows what's certain" {
         "No prediction yet. Past evenings leave 1 of 2 houses open",
       ),
     )
-    expect drawn(ann, ".predicted .bulbs", state: "unknown") == 0b00000_11111
+    expect drawn(ann, ".predicted .bulbs", state: "unknown") == bulbs("a1 a2 a3 a4 a5")
     expect drawn(ann, ".predicted .bulbs") == looks[0].lit ^ looks[1].lit
   })
 }
@@ -107,7 +108,7 @@ test "a switch that moves under the organizer's finger stops the reveal once" {
     elm = dealt_street()
     olive = elm.olive.open_tab("/streets/{elm.id}")
     olive.click("Reveal tonight's lights")
-    set_street(elm, 0b01)
+    set_street(elm, on("A1"))
     expect becomes_true(15s, () => olive.texts(css("dialog .chips")) == ["A1"])
     olive.click("Light it up")
     expect seen_by(elm.ann, elm).looks.is_empty()
