@@ -6,7 +6,8 @@ import ../share/notation { on, switch_named }
 import ./account { joined, signed_in }
 import ./evenings
 import ./fence
-import ./households { housemate, moved_in, street_code }
+import ./helpers/invitations { housemate, moved_in, street_code }
+import ./households
 import ./knocks
 import ./main { play }
 import ./people { disable, invited }

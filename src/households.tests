@@ -2,6 +2,7 @@ import calls { Edit }
 import tasks
 import server/scenarios { TestClient, anonymous, move_clock }
 import ./account { joined, signed_in }
+import ./helpers/invitations { house_code, housemate, moved_in, street_code }
 import ./households
 import ./main { play }
 import ./streets
@@ -16,26 +17,6 @@ pub fn elm_street(zone: Str = "UTC") -> Elm {
   id = olive.send(Server.streets.start("Elm Street", zone))
   ann = moved_in(olive, id, "ann", "The Ashes")
   Elm { id, olive, ann, bo: moved_in(olive, id, "bo", "The Birches") }
-}
-
-pub fn street_code(organizer: TestClient, id: Str) -> Text {
-  organizer.send(Server.households.list(id)).street_invitation else panic("not the organizer")
-}
-
-pub fn house_code(resident: TestClient, id: Str) -> Text {
-  resident.send(Server.households.list(id)).household_invitation else panic("not a resident")
-}
-
-pub fn moved_in(organizer: TestClient, id: Str, name: Str, household: PlaceName) -> TestClient {
-  newcomer = joined(name)
-  _ = newcomer.send(Server.households.move_in(street_code(organizer, id), household))
-  newcomer
-}
-
-pub fn housemate(resident: TestClient, id: Str, name: Str) -> TestClient {
-  newcomer = joined(name)
-  _ = newcomer.send(Server.households.join(house_code(resident, id)))
-  newcomer
 }
 
 pub fn Elm.households(self) -> List<Household> {

@@ -1,10 +1,11 @@
 import calls { Edit }
 import server/scenarios { Checkpoint, checkpoint, kill, last_as_reply, set_peer, start, wait }
-import ./households { housemate }
+import ./helpers/invitations { housemate }
+import ./helpers/lane { dealt_lane, gathered_lane }
+import ./households
 import ./knocks
 import ./main { play }
 import ./people { disable }
-import ./scenes/helpers { dealt_lane, gathered_lane }
 import ./streets
 
 with scenarios
@@ -20,10 +21,10 @@ fn last_mail(since: Checkpoint) -> Text {
 test "each person in the household who can sign in is mailed the street, the time and a link" {
   play(() => {
     lane = dealt_lane(3, 2)
-    for name in ["Rob", "Rae"] { _ = housemate(lane.people[2], lane.id, name) }
+    for name in ["Rob", "Rae"] { _ = housemate(lane.ruth(), lane.id, name) }
     disable("Rae")
     since = checkpoint()
-    lane.people[0].send(Server.knocks.knock_for_household(lane.id, 1, 2))
+    lane.maya().send(Server.knocks.knock_for_household(lane.id, 1, 2))
     wait(1h)
     expect counts(since, ["Ruth", "Rob", "Rae", "Maya", "Tom"]) == [1, 1, 0, 0, 0]
     for part in [
@@ -42,9 +43,9 @@ test "the organizer is mailed, with no puzzle, whatever the street is called" {
     each("Elm Street", "Elm\r\n.\r\nBcc: mal@example.com", "Åsgatan 🎄", "Elm\u{0}\r")
   play(() => {
     lane = gathered_lane(2)
-    _ = lane.people[0].send(Server.streets.rename(lane.id, Edit.of("Juniper Lane", name)))
+    _ = lane.maya().send(Server.streets.rename(lane.id, Edit.of("Juniper Lane", name)))
     since = checkpoint()
-    lane.people[1].send(Server.knocks.knock_for_organizer(lane.id))
+    lane.tom().send(Server.knocks.knock_for_organizer(lane.id))
     wait(1m)
     expect counts(since, ["Maya", "Tom", "mal"]) == [1, 0, 0]
     expect last_mail(since).contains("a neighbor can take over")
@@ -57,17 +58,17 @@ test "a knock stands while mail is down, and its mail comes later unless it's no
   meanwhile = Meanwhile.all[each(0..Meanwhile.all.size)]
   play(() => {
     lane = dealt_lane(3, 2)
-    _ = housemate(lane.people[2], lane.id, "Rob")
+    _ = housemate(lane.ruth(), lane.id, "Rob")
     knocking = Server.knocks.knock_for_household(lane.id, 1, 2)
     set_peer("smtp", :down)
-    lane.people[0].send(knocking)
+    lane.maya().send(knocking)
     kill()
     start([])
-    expect lane.people[0].send(knocking) fails e and e.message == "The last knock is still open."
+    expect lane.maya().send(knocking) fails e and e.message == "The last knock is still open."
     match meanwhile {
       :waits => {}
-      :answers => lane.people[2].send(Server.knocks.still_here(lane.id))
-      :moves_out => lane.people[2].send(Server.households.move_out(lane.id))
+      :answers => lane.ruth().send(Server.knocks.still_here(lane.id))
+      :moves_out => lane.ruth().send(Server.households.move_out(lane.id))
       :is_disabled => disable("Ruth")
     }
 

@@ -1,6 +1,7 @@
 import server/scenarios { TestClient }
 import ./account { joined, signed_in }
-import ./households { Elm, elm_street, housemate, moved_in }
+import ./helpers/invitations { housemate, moved_in }
+import ./households { Elm, elm_street }
 import ./main { play }
 
 with scenarios

@@ -5,10 +5,10 @@ import ../share/lights { Shape, Switches }
 import ../share/notation { on, settings_of }
 import ./evenings { reveal_call, saved_street, set_street }
 import ./fence
+import ./helpers/lane { dealt_lane }
 import ./households { Elm }
 import ./main { play }
 import ./puzzles { dealt_street, seen_by }
-import ./scenes/helpers { dealt_lane }
 import ./state { Hand, Resident }
 
 with scenarios

@@ -3,7 +3,8 @@ import server/scenarios
 import ../share/notation { on }
 import ./account { join_by_form, joined }
 import ./evenings { spend_evening }
-import ./households { elm_street, street_code }
+import ./helpers/invitations { street_code }
+import ./households { elm_street }
 import ./main { play }
 import ./puzzles { dealt_street, seen_by }
 import ./scenes/juniper { dealt_juniper, march }

@@ -2,7 +2,8 @@ import tasks
 import server/scenarios { anonymous, kill, start }
 import ../share/notation { on }
 import ./account { joined, signed_in }
-import ./households { Elm, housemate, moved_in }
+import ./helpers/invitations { housemate, moved_in }
+import ./households { Elm }
 import ./main { play }
 import ./puzzles { deal_call, dealt_street, seen_by }
 

@@ -6,24 +6,25 @@ import server/scenarios { becomes_true, kill, set_disk_fault, start, wait }
 import ../../share/notation { on }
 import ../account { joined }
 import ../fence { Plan }
-import ../households { moved_in }
+import ../helpers/invitations { moved_in }
+import ../helpers/lane { Lane, dealt_lane }
+import ../households
 import ../knocks
 import ../main { play }
 import ../sitting_out
 import ../streets
-import ./helpers { Lane, dealt_lane }
 
 with scenarios, test_tabs
 
 // Maya has just knocked for Number 9, where Ruth lives.
 fn knocked_lane() -> Lane {
   lane = dealt_lane(3, 2)
-  lane.people[0].send(Server.knocks.knock_for_household(lane.id, 1, 2))
+  lane.maya().send(Server.knocks.knock_for_household(lane.id, 1, 2))
   lane
 }
 
 fn door_of_ruth(lane: Lane) -> knocks.Door {
-  lane.people[0].send(Server.knocks.roll_call(lane.id)).doors[2]
+  lane.maya().send(Server.knocks.roll_call(lane.id)).doors[2]
 }
 
 fn proposal(lane: Lane, evening: Int = 1) -> calls.ExportCall<()> {
@@ -31,7 +32,7 @@ fn proposal(lane: Lane, evening: Int = 1) -> calls.ExportCall<()> {
 }
 
 fn expect_not_sat_out(lane: Lane) {
-  expect lane.people[0].send(Server.sitting_out.sit_out(lane.id, 1, 2)) fails e
+  expect lane.maya().send(Server.sitting_out.sit_out(lane.id, 1, 2)) fails e
     and e.message.starts_with("That household isn't missing.")
 }
 
@@ -39,8 +40,8 @@ test "Ruth's message or plan answers the knock for Number 9, even if she removes
   (is_plan, is_removed) = (each(false, true), each(false, true))
   play(() => {
     lane = knocked_lane()
-    lane.people[1].send(Server.fence.say(lane.id, "Is Ruth away?"))
-    lane.people[1].send(proposal(lane))
+    lane.tom().send(Server.fence.say(lane.id, "Is Ruth away?"))
+    lane.tom().send(proposal(lane))
     wait(1h)
     (maya, ruth) = (lane.tab(0), lane.tab(2))
     expect maya.count(css(".knock")) == 1 and ruth.is_visible("Still here")
@@ -62,11 +63,11 @@ test "Ruth's message or plan answers the knock for Number 9, even if she removes
 
     knocking = Server.knocks.knock_for_household(lane.id, 1, 2)
     wait(46h + 58m)
-    expect lane.people[0].send(knocking) fails e
+    expect lane.maya().send(knocking) fails e
       and e.message.ends_with("The next can be on March 3 at 9 a.m., UTC time.")
     wait(2m)
     expect_not_sat_out(lane)
-    lane.people[0].send(knocking)
+    lane.maya().send(knocking)
     wait(1h)
     expect_not_sat_out(lane)
   })
@@ -77,7 +78,7 @@ test "Ruth is no longer missing once she writes, 49 hours after the knock" {
     lane = knocked_lane()
     wait(49h)
     expect door_of_ruth(lane).is_missing
-    lane.people[2].send(Server.fence.say(lane.id, "Sorry, I was away"))
+    lane.ruth().send(Server.fence.say(lane.id, "Sorry, I was away"))
     expect not door_of_ruth(lane).is_missing
     expect_not_sat_out(lane)
   })
@@ -86,13 +87,13 @@ test "Ruth is no longer missing once she writes, 49 hours after the knock" {
 test "when Maya writes as Tom takes over, her message is saved, and nobody is left missing" {
   play(() => {
     lane = dealt_lane(3, 2)
-    lane.people[1].send(Server.knocks.knock_for_organizer(lane.id))
+    lane.tom().send(Server.knocks.knock_for_organizer(lane.id))
     wait(48h)
     moves = [Server.fence.say(lane.id, "I'm back"), Server.streets.take_over(lane.id)]
     simulate(only: [], () => {
       saved = tasks.map_index(2, i => lane.people[i].post_call(moves[i]).status() == 200)
-      expect saved[0] and lane.people[1].send(Server.streets.one(lane.id)).is_organizer == saved[1]
-      roll = lane.people[2].send(Server.knocks.roll_call(lane.id))
+      expect saved[0] and lane.tom().send(Server.streets.one(lane.id)).is_organizer == saved[1]
+      roll = lane.ruth().send(Server.knocks.roll_call(lane.id))
       expect roll.organizer_knock is none and not roll.is_organizer_missing
     })
   })
@@ -101,12 +102,12 @@ test "when Maya writes as Tom takes over, her message is saved, and nobody is le
 test "a plan or a removal that's refused answers nothing" {
   play(() => {
     lane = knocked_lane()
-    lane.people[1].send(Server.knocks.knock_for_organizer(lane.id))
+    lane.tom().send(Server.knocks.knock_for_organizer(lane.id))
     for person in [0, 2] {
       expect lane.people[person].send(proposal(lane, evening: 2)) fails e and e.kind is :invalid
     }
 
-    expect lane.people[0].send(Server.households.remove(lane.id, lane.households()[1].id)) fails e
+    expect lane.maya().send(Server.households.remove(lane.id, lane.households()[1].id)) fails e
       and e.kind is :invalid
     expect lane.tab(1).count(css(".knock")) == 2
   })
@@ -115,11 +116,11 @@ test "a plan or a removal that's refused answers nothing" {
 test "Tom can't take over from Maya, who wrote an hour after his knock" {
   play(() => {
     lane = dealt_lane(3, 2)
-    lane.people[1].send(Server.knocks.knock_for_organizer(lane.id))
+    lane.tom().send(Server.knocks.knock_for_organizer(lane.id))
     wait(1h)
-    lane.people[0].send(Server.fence.say(lane.id, "Cocoa at six"))
+    lane.maya().send(Server.fence.say(lane.id, "Cocoa at six"))
     wait(48h)
-    expect lane.people[1].send(Server.streets.take_over(lane.id)) fails e
+    expect lane.tom().send(Server.streets.take_over(lane.id)) fails e
       and e.message == "Maya organizes the street, and isn't missing."
   })
 }
@@ -145,8 +146,8 @@ test "removing Tom's household answers his knock, so a newcomer can't take the s
 test "a start leaves an unanswered knock open, and needs no room on the disk to check" {
   play(() => {
     lane = dealt_lane(3, 2)
-    lane.people[2].send(Server.fence.say(lane.id, "Off to my sister's"))
-    lane.people[0].send(Server.knocks.knock_for_household(lane.id, 1, 2))
+    lane.ruth().send(Server.fence.say(lane.id, "Off to my sister's"))
+    lane.maya().send(Server.knocks.knock_for_household(lane.id, 1, 2))
     wait(49h)
     kill()
     set_disk_fault(:full)

@@ -5,17 +5,18 @@ import server/scenarios { becomes_true }
 import ../../share/notation { on }
 import ../account { joined_as }
 import ../fence { Plan }
-import ../households { elm_street, street_code }
+import ../helpers/invitations { street_code }
+import ../helpers/lane { dealt_lane }
+import ../households { elm_street }
 import ../main { play }
 import ../streets
-import ./helpers { dealt_lane }
 
 with scenarios, test_tabs
 
 test "two neighbors who are both called Maya can be told apart, until one moves out" {
   play(() => {
     lane = dealt_lane(3, 2)
-    (first, second) = (copy lane.people[0], joined_as("Maya", "other-maya"))
+    (first, second) = (copy lane.maya(), joined_as("Maya", "other-maya"))
     _ = second.send(Server.households.move_in(street_code(first, lane.id), "Corner House"))
     first.send(Server.fence.say(lane.id, "Reveal at six"))
     second.send(Server.fence.say(lane.id, "Reveal at seven"))

@@ -1,10 +1,11 @@
 // Dealing a puzzle, through the page.
 import test_tabs { css }
 import server/scenarios { becomes_true }
-import ../households { elm_street, moved_in }
+import ../helpers/drawing { drawn }
+import ../helpers/invitations { moved_in }
+import ../households { elm_street }
 import ../main { play }
 import ../puzzles { seen_by }
-import ./helpers { drawn }
 
 with scenarios, test_tabs
 

@@ -4,13 +4,14 @@ import tasks
 import test_tabs { BrowserTab, css }
 import server/scenarios { becomes_true, checkpoint, last_as_reply, wait }
 import ../account { joined, signed_in }
-import ../households { elm_street, street_code }
+import ../helpers/invitations { street_code }
+import ../helpers/lane { dealt_lane, gathered_lane }
+import ../households { elm_street }
 import ../knocks
 import ../main { play }
 import ../people { disable }
 import ../sitting_out
 import ../streets
-import ./helpers { dealt_lane, gathered_lane }
 
 with scenarios, test_tabs
 
@@ -47,7 +48,7 @@ test "everyone sees Maya's knock for Number 9, and only Ruth can answer it" {
 test "a page that's left open offers to sit Number 9 out when the 48 hours end" {
   play(() => {
     lane = dealt_lane(3, 2)
-    lane.people[0].send(Server.knocks.knock_for_household(lane.id, 1, 2))
+    lane.maya().send(Server.knocks.knock_for_household(lane.id, 1, 2))
     wait(47h + 59m)
     (maya, tom) = (lane.tab(0), lane.tab(1))
     expect shows_knocks(maya, [for_ruth]) and not maya.is_visible("Sit Number 9 out")
@@ -130,12 +131,10 @@ test "three missing households get a notice each, and a missing organizer gets o
     lane = dealt_lane(5, 2)
     for house in 2..5 {
       if house == 3 and not is_luis_knocked_for { continue }
-      lane.people[0].send(Server.knocks.knock_for_household(lane.id, 1, house))
+      lane.maya().send(Server.knocks.knock_for_household(lane.id, 1, house))
     }
 
-    if is_maya_knocked_for {
-      lane.people[1].send(Server.knocks.knock_for_organizer(lane.id))
-    }
+    if is_maya_knocked_for { lane.tom().send(Server.knocks.knock_for_organizer(lane.id)) }
 
     disable("Luis")
     wait(48h)
@@ -198,14 +197,14 @@ test "Tonight says that a disabled organizer with no household is missing" {
 test "dealing answers the organizer's knock, and a household's doesn't come back with a new puzzle" {
   play(() => {
     lane = dealt_lane(3, 2)
-    lane.people[0].send(Server.knocks.knock_for_household(lane.id, 1, 2))
-    lane.people[1].send(Server.knocks.knock_for_organizer(lane.id))
+    lane.maya().send(Server.knocks.knock_for_household(lane.id, 1, 2))
+    lane.tom().send(Server.knocks.knock_for_organizer(lane.id))
     wait(48h)
     lane.deal_again()
     expect lane.tab(0).count(css(".notice")) == 0
-    expect lane.people[0].send(Server.sitting_out.sit_out(lane.id, 2, 2)) fails e
+    expect lane.maya().send(Server.sitting_out.sit_out(lane.id, 2, 2)) fails e
       and e.kind is :forbidden
-    lane.people[0].send(Server.knocks.knock_for_household(lane.id, 2, 2))
+    lane.maya().send(Server.knocks.knock_for_household(lane.id, 2, 2))
   })
 }
 
@@ -213,8 +212,8 @@ test "when Tom and Ruth both take over as Maya answers, just one of the three ha
   is_answered = each(false, true)
   play(() => {
     lane = gathered_lane(3)
-    link = street_code(lane.people[0], lane.id)
-    lane.people[1].send(Server.knocks.knock_for_organizer(lane.id))
+    link = street_code(lane.maya(), lane.id)
+    lane.tom().send(Server.knocks.knock_for_organizer(lane.id))
     wait(48h)
     moves = [
       Server.knocks.still_here(lane.id),
@@ -236,7 +235,7 @@ test "when Tom and Ruth both take over as Maya answers, just one of the three ha
 test "when Ruth answers as Maya sits her out, just one of them is saved" {
   play(() => {
     lane = dealt_lane(3, 2)
-    lane.people[0].send(Server.knocks.knock_for_household(lane.id, 1, 2))
+    lane.maya().send(Server.knocks.knock_for_household(lane.id, 1, 2))
     wait(48h)
     moves = [Server.sitting_out.sit_out(lane.id, 1, 2), Server.knocks.still_here(lane.id)]
     simulate(only: [], () => {
@@ -249,7 +248,7 @@ test "when Ruth answers as Maya sits her out, just one of them is saved" {
 test "an admin or a stranger can do none of it, and can't tell the street from none" {
   play(() => {
     lane = dealt_lane(3, 2)
-    lane.people[0].send(Server.knocks.knock_for_household(lane.id, 1, 2))
+    lane.maya().send(Server.knocks.knock_for_household(lane.id, 1, 2))
     disable("Maya")
     wait(48h)
     for outsider in [joined("mal"), signed_in("admin")] {

@@ -5,12 +5,14 @@ import ../../share/notation { on }
 import ../account { joined_as }
 import ../evenings { reveal_call }
 import ../fence
-import ../households { house_code }
+import ../helpers/drawing { drawn }
+import ../helpers/invitations { house_code }
+import ../helpers/lane { dealt_lane }
+import ../households
 import ../main { play }
 import ../people { disable }
 import ../puzzles { dealt_street }
 import ../streets
-import ./helpers { dealt_lane, drawn }
 
 with scenarios, test_tabs
 

@@ -5,13 +5,14 @@ import test_tabs { css }
 import server/scenarios { becomes_true, wait }
 import ../../share/notation { on, switch_named }
 import ../account { joined, signed_in }
-import ../households { housemate, moved_in }
+import ../helpers/invitations { housemate, moved_in }
+import ../helpers/lane { dealt_lane, gathered_lane }
+import ../households
 import ../main { play }
 import ../people { disable, enable }
 import ../puzzles
 import ../streets
 import ../switches
-import ./helpers { Lane, dealt_lane, gathered_lane }
 
 with scenarios, test_tabs
 
@@ -23,11 +24,11 @@ test "a deal waits until Ruth is enabled, or her household is removed" {
     disable("Ruth")
     maya.click("Deal a puzzle")
     maya.click("Deal")
-    expect lane.people[0].send(Server.puzzles.latest(lane.id)) is none
+    expect lane.maya().send(Server.puzzles.latest(lane.id)) is none
     expect maya.has_text(css("dialog"), "Nobody in Number 9 can sign in")
 
     if is_removed {
-      lane.people[0].send(Server.households.remove(lane.id, lane.households()[2].id))
+      lane.maya().send(Server.households.remove(lane.id, lane.households()[2].id))
     } else {
       enable("Ruth")
     }
@@ -41,7 +42,7 @@ test "a deal is refused just when a household has nobody who can sign in, and na
   (is_tom_out, is_ruth_out, is_rob_out) = (each(false, true), each(false, true), each(false, true))
   play(() => {
     lane = gathered_lane(3)
-    _ = housemate(lane.people[2], lane.id, "Rob")
+    _ = housemate(lane.ruth(), lane.id, "Rob")
     for (name, is_out) in [("Tom", is_tom_out), ("Ruth", is_ruth_out), ("Rob", is_rob_out)] {
       if is_out { disable(name) }
     }
@@ -60,7 +61,7 @@ test "a deal is refused just when a household has nobody who can sign in, and na
 test "a deal that races a disabling is either refused whole, or the street is told" {
   play(() => {
     (lane, admin) = (gathered_lane(3), signed_in("admin"))
-    (maya, homes) = (copy lane.people[0], lane.households())
+    (maya, homes) = (copy lane.maya(), lane.households())
     dealing = Server.puzzles.deal(lane.id, Seen.of(homes.map(it => copy it.id)), 2)
     disabling = Server.people.set_disabled(homes[2].people[0].id, true)
     simulate(only: [], () => {
@@ -78,7 +79,7 @@ test "a deal that races a disabling is either refused whole, or the street is to
 test "Neighbors marks whoever can't sign in, to their street alone" {
   play(() => {
     lane = gathered_lane(3)
-    _ = housemate(lane.people[2], lane.id, "Rob")
+    _ = housemate(lane.ruth(), lane.id, "Rob")
     (maya, tom) = (lane.tab(0, screen: "/neighbors"), lane.tab(1, screen: "/neighbors"))
     disable("Ruth")
     marked: List<Text> = ["Maya", "Tom", "Ruth Can't sign in, Rob"]
@@ -106,7 +107,7 @@ test "a street is told that Number 9 can't set its switches, which stay as Ruth 
     expect becomes_true(15s, () => tom.count(css(".locked-out")) == 1)
     expect tom.has_text(css(".locked-out"), "Number 9 can't set its switches")
     turning_off = Server.switches.set(switch_named("C1"), false, lane.id, 1)
-    expect lane.people[0].send(turning_off) fails e and e.kind is :forbidden
+    expect lane.maya().send(turning_off) fails e and e.kind is :forbidden
     wait(5s)
     maya.click("Reveal tonight's lights")
     maya.click("Light it up")
@@ -122,15 +123,15 @@ test "a street is told that Number 9 can't set its switches, which stay as Ruth 
 test "the notice is just for a household that holds switches, and has nobody left to set them" {
   play(() => {
     lane = dealt_lane(3, 2)
-    rob = housemate(lane.people[2], lane.id, "Rob")
-    _ = moved_in(lane.people[0], lane.id, "Cy", "The Cedars")
+    rob = housemate(lane.ruth(), lane.id, "Rob")
+    _ = moved_in(lane.maya(), lane.id, "Cy", "The Cedars")
     for name in ["Ruth", "Cy"] { disable(name) }
     expect lane.locked_out().is_empty()
 
     _ = rob.send(Server.households.rename(lane.id, Edit.of("Number 9", "Niner")))
     rob.send(Server.households.move_out(lane.id))
     expect lane.locked_out() == ["Niner"]
-    lane.people[0].send(Server.puzzles.give_up(lane.id, 1))
+    lane.maya().send(Server.puzzles.give_up(lane.id, 1))
     expect lane.locked_out().is_empty()
   })
 }
@@ -140,14 +141,14 @@ test "the job can't be handed to Ruth while she's disabled" {
     lane = gathered_lane(3)
     handing_over = Server.streets.hand_over(lane.id, lane.households()[2].people[0].id)
     disable("Ruth")
-    expect lane.people[0].send(handing_over) fails e and e.message.starts_with("They can't sign in")
+    expect lane.maya().send(handing_over) fails e and e.message.starts_with("They can't sign in")
     maya = lane.tab(0, screen: "/neighbors")
     maya.click("Manage Number 9")
     expect maya.is_visible("Remove the household")
       and not maya.is_visible("Make Ruth the organizer")
 
     enable("Ruth")
-    lane.people[0].send(handing_over)
-    expect lane.people[1].send(Server.streets.one(lane.id)).organizer == "Ruth"
+    lane.maya().send(handing_over)
+    expect lane.tom().send(Server.streets.one(lane.id)).organizer == "Ruth"
   })
 }

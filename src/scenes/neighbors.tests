@@ -2,7 +2,8 @@
 import test_tabs { css, open_tab }
 import server/scenarios { becomes_true }
 import ../account { join_by_form, joined }
-import ../households { elm_street, house_code, housemate, street_code }
+import ../helpers/invitations { house_code, housemate, street_code }
+import ../households { elm_street }
 import ../main { play }
 import ../puzzles { dealt_street }
 

@@ -4,8 +4,9 @@ import server/scenarios { becomes_true }
 import ../../share/lights { Bulbs }
 import ../../share/notebook { Notebook }
 import ../../share/notation { bulbs, on }
+import ../helpers/drawing { drawn }
+import ../helpers/lane { dealt_lane }
 import ../main { play }
-import ./helpers { dealt_lane, drawn }
 
 with scenarios, test_tabs
 

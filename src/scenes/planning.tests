@@ -3,8 +3,9 @@ import test_tabs { BrowserTab, css }
 import server/scenarios { becomes_true, wait }
 import ../../share/notation { bulbs, on }
 import ../fence
+import ../helpers/drawing { drawn }
+import ../helpers/lane { dealt_lane }
 import ../main { play }
-import ./helpers { dealt_lane, drawn }
 
 with scenarios, test_tabs
 
@@ -139,7 +140,7 @@ test "a planner that's left open starts again after a look or a deal, and after 
 
     tom.click("Switch A2")
     lane.set(on("B1 C1"))
-    lane.people[2].send(Server.fence.say(lane.id, "C1 is on"))
+    lane.ruth().send(Server.fence.say(lane.id, "C1 is on"))
     wait(15s)
     expect switched_on(tom) == "A2 B1"
 

@@ -5,13 +5,14 @@ import server/scenarios { becomes_true, kill, start, wait }
 import ../../share/lights
 import ../../share/notation { on, settings_of, switch_named }
 import ../fence
+import ../helpers/drawing { drawn }
+import ../helpers/lane { Lane, dealt_lane }
 import ../households
 import ../main { play }
 import ../people { disable }
 import ../puzzles
 import ../sitting_out
 import ../switches
-import ./helpers { Lane, dealt_lane, drawn }
 
 with scenarios, test_tabs
 
@@ -102,7 +103,7 @@ test "when two of three sit out at once while a switch is set, one does, and the
     ]
     simulate(only: [], () => {
       saved = tasks.map_index(3, i => lane.people[moves[i].0].post_call(moves[i].1).status() == 200)
-      lane.people[0].send(Server.puzzles.give_up(lane.id, 1))
+      lane.maya().send(Server.puzzles.give_up(lane.id, 1))
       puzzle = lane.puzzle()
       expect saved[0] != saved[1]
         and puzzle.fixed == if saved[0] { on("B1 B2 B3 B4") } else { on("C1 C2 C3 C4") }
@@ -132,7 +133,7 @@ test "ten of the largest street sit out, and the last two solve it by the planne
     tab.click("Propose for evening 10")
     expect tab.is_visible("0 of 2 households ready") and tab.is_checked("Switch L4")
     tab.close()
-    lane.set(lane.people[0].send(Server.fence.recent(lane.id)).plan?.switches else panic("no plan"))
+    lane.set(lane.maya().send(Server.fence.recent(lane.id)).plan?.switches else panic("no plan"))
     lane.look_at([lane.puzzle().switches])
     expect lane.puzzle().outcome is :solved
   })

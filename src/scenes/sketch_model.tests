@@ -3,8 +3,8 @@ import test_tabs { BrowserTab }
 import server/scenarios { move_clock, wait }
 import ../../share/lights { Switches }
 import ../../share/notation { on }
+import ../helpers/lane { Lane, dealt_lane }
 import ../main { play }
-import ./helpers { Lane, dealt_lane }
 
 with scenarios, test_tabs
 

@@ -7,13 +7,14 @@ import ../../share/notation { on }
 import ../account { joined, signed_in }
 import ../evenings { Setup }
 import ../fence
-import ../households { street_code }
+import ../helpers/invitations { street_code }
+import ../helpers/lane { Lane, dealt_lane, gathered_lane }
+import ../households
 import ../knocks
 import ../main { play }
 import ../sitting_out
 import ../streets
 import ../switches
-import ./helpers { Lane, dealt_lane, gathered_lane }
 
 with scenarios, test_tabs
 
@@ -21,7 +22,7 @@ fn from_utc(id: Str, zone: Str) -> calls.ExportCall<Text> {
   Server.streets.change_zone(id, Edit.of("UTC", Text(zone)))
 }
 
-fn zone_of(lane: Lane) -> Text { lane.people[1].send(Server.streets.one(lane.id)).zone }
+fn zone_of(lane: Lane) -> Text { lane.tom().send(Server.streets.one(lane.id)).zone }
 
 fn change_on_page(lane: Lane, zone: Str, house: Int = 0) {
   tab = lane.tab(house, screen: "/neighbors")
@@ -36,7 +37,7 @@ fn dates(lane: Lane) -> List<Text> { lane.puzzle().dates.map(date => "{date}") }
 test "Tom's open Neighbors names the new zone, which lasts through a restart, as the link does" {
   play(() => {
     lane = gathered_lane(3)
-    (tom, link) = (lane.tab(1, screen: "/neighbors"), street_code(lane.people[0], lane.id))
+    (tom, link) = (lane.tab(1, screen: "/neighbors"), street_code(lane.maya(), lane.id))
     change_on_page(lane, "America/Chicago")
     said = "Maya organizes Juniper Lane. Each evening lasts until 4 a.m., America/Chicago time."
     expect becomes_true(15s, () => tom.is_visible(said))
@@ -68,17 +69,17 @@ test "past evenings, the target, the switches, the forecast, a mark and a plan a
     lane.look_at([on("A1"), on("B1")])
     lane.set(on("A1 B1"))
     wait(51h)  // until noon on March 5
-    lane.people[2].send(Server.switches.set_ready(lane.id, 1, 3, true))
+    lane.ruth().send(Server.switches.set_ready(lane.id, 1, 3, true))
     plan = fence.Plan { puzzle: 1, evening: 3, switches: on("C1") }
-    lane.people[1].send(Server.fence.propose(lane.id, plan, "Try this"))
+    lane.tom().send(Server.fence.propose(lane.id, plan, "Try this"))
     (puzzle, tom) = (lane.puzzle(), lane.tab(1))
-    (tonight, links) = (tom.screen(), lane.people[0].send(Server.households.list(lane.id)))
+    (tonight, links) = (tom.screen(), lane.maya().send(Server.households.list(lane.id)))
     expect tom.is_visible("1 of 3 households ready") and tom.is_visible("Follow the plan")
 
     change_on_page(lane, "America/Chicago")
     tom.reload()
     expect lane.puzzle() == puzzle and tom.screen() == tonight
-    expect lane.people[0].send(Server.households.list(lane.id)) == links
+    expect lane.maya().send(Server.households.list(lane.id)) == links
     tom.close()
 
     wait(17h)  // until 11 p.m. there
@@ -90,8 +91,8 @@ test "past evenings, the target, the switches, the forecast, a mark and a plan a
 test "open knocks stay open, with no more mail, and run out when they would have" {
   play(() => {
     lane = dealt_lane(3, 2)
-    lane.people[0].send(Server.knocks.knock_for_household(lane.id, 1, 2))
-    lane.people[1].send(Server.knocks.knock_for_organizer(lane.id))
+    lane.maya().send(Server.knocks.knock_for_household(lane.id, 1, 2))
+    lane.tom().send(Server.knocks.knock_for_organizer(lane.id))
     wait(1h)
     since = checkpoint()
     change_on_page(lane, "Asia/Kathmandu")
@@ -105,9 +106,9 @@ test "open knocks stay open, with no more mail, and run out when they would have
 
     wait(46h + 59m)
     sitting = Server.sitting_out.sit_out(lane.id, 1, 2)
-    expect lane.people[0].send(sitting) fails e and e.kind is :forbidden
+    expect lane.maya().send(sitting) fails e and e.kind is :forbidden
     wait(1m)
-    lane.people[0].send(sitting)
+    lane.maya().send(sitting)
     expect since.outgoing_calls("MAIL").is_empty()
   })
 }
@@ -116,8 +117,8 @@ test "a knock's mail that was delayed gives its time on the new clocks" {
   play(() => {
     lane = gathered_lane(2)
     set_peer("smtp", :down)
-    lane.people[1].send(Server.knocks.knock_for_organizer(lane.id))
-    _ = lane.people[0].send(from_utc(lane.id, "Asia/Kathmandu"))
+    lane.tom().send(Server.knocks.knock_for_organizer(lane.id))
+    _ = lane.maya().send(from_utc(lane.id, "Asia/Kathmandu"))
     since = checkpoint()
     set_peer("smtp", :ok)
     wait(1h)
@@ -132,7 +133,7 @@ test "a name that isn't a zone is refused as it is for a new street, and can be 
     (maya, refusal) =
       (lane.tab(0, screen: "/neighbors"), "Enter a time zone such as America/Chicago.")
     for zone in ["", "Chicago", "America/Nowhere", "America/".repeat(5000)] {
-      expect lane.people[0].send(from_utc(lane.id, zone)) fails e and e.message == refusal
+      expect lane.maya().send(from_utc(lane.id, zone)) fails e and e.message == refusal
     }
 
     for zone in ["", "Chicago", "America/Nowhere"] {
@@ -154,7 +155,7 @@ test "only the organizer of the day can change it, and an outsider can't tell th
     lane = gathered_lane(2)
     changing = from_utc(lane.id, "America/Chicago")
     expect not lane.tab(1, screen: "/neighbors").is_visible("Change the time zone")
-    expect lane.people[1].send(changing) fails e and e.message == "Only the organizer can do that."
+    expect lane.tom().send(changing) fails e and e.message == "Only the organizer can do that."
     for outsider in [joined("mal"), signed_in("admin")] {
       replies = [copy lane.id, "nowhere"].flat_map(id => [
         outsider.post_call(from_utc(id, "America/Chicago")),
@@ -163,8 +164,8 @@ test "only the organizer of the day can change it, and an outsider can't tell th
       expect replies.all(reply => reply.status() == 404 and reply.body == replies[0].body)
     }
 
-    lane.people[0].send(Server.streets.hand_over(lane.id, lane.households()[1].people[0].id))
-    expect lane.people[0].send(changing) fails e and e.kind is :forbidden
+    lane.maya().send(Server.streets.hand_over(lane.id, lane.households()[1].people[0].id))
+    expect lane.maya().send(changing) fails e and e.kind is :forbidden
     expect zone_of(lane) == "UTC"
     change_on_page(lane, "America/Chicago", house: 1)
   })
@@ -178,10 +179,10 @@ test "when two changes race two reveals, there's one zone and one look" {
     simulate(only: [], () => {
       saved = tasks.map_index(4, i => {
         reply = if i < 2 {
-          lane.people[0].post_call(from_utc(lane.id, zones[i]))
+          lane.maya().post_call(from_utc(lane.id, zones[i]))
         } else {
           setup = Setup { puzzle: 1, evening: lane.puzzle().looks.size + 1, switches: 0 }
-          lane.people[0].post_call(Server.evenings.reveal_tonight(lane.id, Seen.of(setup)))
+          lane.maya().post_call(Server.evenings.reveal_tonight(lane.id, Seen.of(setup)))
         }
 
         reply.status() == 200

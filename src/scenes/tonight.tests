@@ -3,11 +3,12 @@ import test_tabs { css }
 import server/scenarios { becomes_true, wait }
 import ../../share/notation { bulbs, on }
 import ../evenings { reveal_call, set_street, spend_evening }
-import ../households { moved_in }
+import ../helpers/drawing { drawn }
+import ../helpers/invitations { moved_in }
+import ../helpers/lane { dealt_lane }
 import ../main { play }
 import ../puzzles { dealt_street, seen_by }
 import ../switches { turn }
-import ./helpers { dealt_lane, drawn }
 
 with scenarios, test_tabs
 
