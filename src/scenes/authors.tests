@@ -6,8 +6,8 @@ import ../../share/notation { on }
 import ../account { joined_as }
 import ../fence { Plan }
 import ../helpers/invitations { street_code }
-import ../helpers/lane { dealt_lane }
-import ../households { elm_street }
+import ../helpers/lane { dealt_lane, gathered_lane }
+import ../households
 import ../main { play }
 import ../streets
 
@@ -44,16 +44,16 @@ test "two neighbors who are both called Maya can be told apart, until one moves 
 
 test "an old message has today's organizer, and its author's household as it's now called" {
   play(() => {
-    elm = elm_street()
-    for person in [elm.ann, elm.olive] { person.send(Server.fence.say(elm.id, "Hello")) }
-    bo = elm.bo.open_tab("/streets/{elm.id}")
-    expect bo.texts(css(".byline")) == ["olive Organizer", "ann · The Ashes"]
+    lane = gathered_lane(2, organizer: "Olive")
+    for person in [lane.maya(), lane.organizer] { person.send(Server.fence.say(lane.id, "Hello")) }
+    tom = lane.tab(1)
+    expect tom.texts(css(".byline")) == ["Olive Organizer", "Maya · The Okafors"]
 
-    _ = elm.ann.send(Server.households.rename(elm.id, Edit.of("The Ashes", "Ash Cottage")))
-    elm.olive.send(Server.streets.hand_over(elm.id, elm.households()[0].people[0].id))
+    _ = lane.maya().send(Server.households.rename(lane.id, Edit.of("The Okafors", "Okafor Lodge")))
+    lane.organizer.send(Server.streets.hand_over(lane.id, lane.households()[0].people[0].id))
     expect becomes_true(
       15s,
-      () => bo.texts(css(".byline")) == ["olive Moved out", "ann · Ash Cottage Organizer"],
+      () => tom.texts(css(".byline")) == ["Olive Moved out", "Maya · Okafor Lodge Organizer"],
     )
   })
 }

@@ -6,7 +6,6 @@ import server/scenarios { becomes_true, checkpoint, last_as_reply, wait }
 import ../account { joined, signed_in }
 import ../helpers/invitations { street_code }
 import ../helpers/lane { dealt_lane, gathered_lane }
-import ../households { elm_street }
 import ../knocks
 import ../main { play }
 import ../people { disable }
@@ -186,11 +185,11 @@ test "with no puzzle, Tom knocks for Maya, and takes over when she doesn't answe
 
 test "Tonight says that a disabled organizer with no household is missing" {
   play(() => {
-    elm = elm_street()
-    ann = elm.ann.open_tab("/streets/{elm.id}")
-    disable("olive")
-    expect becomes_true(15s, () => ann.is_visible("Take over"))
-    expect ann.has_text(css(".missing"), "The organizer, olive, is missing.")
+    lane = gathered_lane(2, organizer: "Olive")
+    maya = lane.tab(0)
+    disable("Olive")
+    expect becomes_true(15s, () => maya.is_visible("Take over"))
+    expect maya.has_text(css(".missing"), "The organizer, Olive, is missing.")
   })
 }
 

@@ -3,7 +3,6 @@ import test_tabs { BrowserTab, css, open_tab }
 import server/scenarios { becomes_true }
 import ../../share/notation { on }
 import ../account { joined_as }
-import ../evenings { reveal_call }
 import ../fence
 import ../helpers/drawing { drawn }
 import ../helpers/invitations { house_code }
@@ -11,7 +10,6 @@ import ../helpers/lane { dealt_lane }
 import ../households
 import ../main { play }
 import ../people { disable }
-import ../puzzles { dealt_street }
 import ../streets
 
 with scenarios, test_tabs
@@ -75,16 +73,16 @@ test "a visitor's logo is where a neighbor's is" {
 
 test "on a phone, a long name doesn't push a household, a mark or the next look out of view" {
   play(() => {
-    elm = dealt_street("America/Argentina/Buenos_Aires")
-    elm.olive.send(reveal_call(elm))
+    lane = dealt_lane(2, 2, organizer: "Olive", zone: "America/Argentina/Buenos_Aires")
+    lane.reveal_tonight()
     wordy = joined_as("W".repeat(100), "wordy")
-    _ = wordy.send(Server.households.join(house_code(elm.ann, elm.id)))
-    wordy.send(Server.fence.say(elm.id, "Hello"))
+    _ = wordy.send(Server.households.join(house_code(lane.maya(), lane.id)))
+    wordy.send(Server.fence.say(lane.id, "Hello"))
     disable("wordy")
-    tab = elm.bo.open_tab("/streets/{elm.id}")
+    tab = lane.tab(1)
     tab.resize(390, 844)
     expect_in_width(tab, css("main > header .status"))
-    expect_in_width(tab, css(".byline bdi", text: "The Ashes"))
+    expect_in_width(tab, css(".byline bdi", text: "The Okafors"))
     tab.click("Neighbors")
     expect_in_width(tab, css(".households .warning"))
   })
@@ -92,11 +90,11 @@ test "on a phone, a long name doesn't push a household, a mark or the next look 
 
 test "on a phone, a knock for someone with a long name keeps its words and buttons in view" {
   play(() => {
-    elm = dealt_street("America/Argentina/Buenos_Aires")
+    lane = dealt_lane(2, 2, organizer: "Olive", zone: "America/Argentina/Buenos_Aires")
     wordy = joined_as("W".repeat(100), "wordy")
-    _ = wordy.send(Server.households.join(house_code(elm.ann, elm.id)))
-    elm.olive.send(Server.streets.hand_over(elm.id, elm.households()[0].people[1].id))
-    tab = elm.bo.open_tab("/streets/{elm.id}")
+    _ = wordy.send(Server.households.join(house_code(lane.maya(), lane.id)))
+    lane.organizer.send(Server.streets.hand_over(lane.id, lane.households()[0].people[1].id))
+    tab = lane.tab(1)
     tab.resize(390, 844)
     expect_in_width(tab, css(".knocking p"))
     tab.click("Knock for the organizer")

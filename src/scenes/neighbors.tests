@@ -3,9 +3,8 @@ import test_tabs { css, open_tab }
 import server/scenarios { becomes_true }
 import ../account { join_by_form, joined }
 import ../helpers/invitations { house_code, housemate, street_code }
-import ../households { elm_street }
+import ../helpers/lane { dealt_lane, gathered_lane }
 import ../main { play }
-import ../puzzles { dealt_street }
 
 with scenarios, test_tabs
 
@@ -35,14 +34,14 @@ test "a newcomer opens the organizer's link, makes an account and moves in" {
 
 test "a housemate joins by the household's link, renames it and moves out" {
   play(() => {
-    elm = elm_street()
-    amy = joined("amy").open_tab("/join/{house_code(elm.ann, elm.id)}")
+    lane = gathered_lane(2, organizer: "Olive")
+    amy = joined("Amy").open_tab("/join/{house_code(lane.maya(), lane.id)}")
     amy.click("Join the household")
     amy.click("Neighbors")
-    amy.type("Household name", "Ash Cottage")
+    amy.type("Household name", "Okafor Lodge")
     amy.click("Rename the household")
-    expect amy.texts(css(".households strong")) == ["Ash Cottage", "The Birches"]
-    expect amy.texts(css(".households small")) == ["ann, amy", "bo"]
+    expect amy.texts(css(".households strong")) == ["Okafor Lodge", "Tom & Priya"]
+    expect amy.texts(css(".households small")) == ["Maya, Amy", "Tom"]
     amy.click("Move out")
     amy.click("Yes, move out")
     expect amy.is_visible("You aren't on a street yet")
@@ -51,30 +50,30 @@ test "a housemate joins by the household's link, renames it and moves out" {
 
 test "a link that's been replaced or already used says so" {
   play(() => {
-    elm = elm_street()
-    old_code = street_code(elm.olive, elm.id)
-    expect elm.ann.open_tab("/join/{old_code}").is_visible("You already live here.")
-    elm.olive.open_tab("/streets/{elm.id}/neighbors").click("Replace the street's link")
-    expect joined("cy")
+    lane = gathered_lane(2, organizer: "Olive")
+    old_code = street_code(lane.organizer, lane.id)
+    expect lane.maya().open_tab("/join/{old_code}").is_visible("You already live here.")
+    lane.organizer_tab(screen: "/neighbors").click("Replace the street's link")
+    expect joined("Cy")
       .open_tab("/join/{old_code}")
       .is_visible("That invitation no longer works. Ask for a new link.")
 
-    old_house_code = house_code(elm.ann, elm.id)
-    elm.ann.open_tab("/streets/{elm.id}/neighbors").click("Replace the household's link")
-    expect house_code(elm.ann, elm.id) != old_house_code
+    old_house_code = house_code(lane.maya(), lane.id)
+    lane.tab(0, screen: "/neighbors").click("Replace the household's link")
+    expect house_code(lane.maya(), lane.id) != old_house_code
   })
 }
 
 test "the organizer is told why a household can't go, and hands the street over" {
   play(() => {
-    elm = dealt_street()
-    tab = elm.olive.open_tab("/streets/{elm.id}/neighbors")
-    tab.click("Manage The Ashes")
+    lane = dealt_lane(2, 2, organizer: "Olive")
+    tab = lane.organizer_tab(screen: "/neighbors")
+    tab.click("Manage The Okafors")
     tab.click("Remove the household")
     tab.click("Remove")
     expect tab.has_text(css("body"), "The puzzle needs this household's switches")
-    tab.click("Manage The Ashes")
-    tab.click("Make ann the organizer")
+    tab.click("Manage The Okafors")
+    tab.click("Make Maya the organizer")
     tab.click("Hand over")
     expect tab.is_visible("You aren't on a street yet")
   })
@@ -82,38 +81,39 @@ test "the organizer is told why a household can't go, and hands the street over"
 
 test "a household's first person removes a housemate, and the organizer deletes the street" {
   play(() => {
-    elm = elm_street()
-    _ = housemate(elm.ann, elm.id, "amy")
-    ann = elm.ann.open_tab("/streets/{elm.id}/neighbors")
-    ann.click("Manage The Ashes")
-    ann.click("Remove amy")
-    ann.click("Remove")
-    expect ann.texts(css(".households small")) == ["ann", "bo"]
+    lane = gathered_lane(2, organizer: "Olive")
+    _ = housemate(lane.maya(), lane.id, "Amy")
+    maya = lane.tab(0, screen: "/neighbors")
+    maya.click("Manage The Okafors")
+    maya.click("Remove Amy")
+    maya.click("Remove")
+    expect maya.texts(css(".households small")) == ["Maya", "Tom"]
 
-    olive = elm.olive.open_tab("/streets/{elm.id}/neighbors")
+    olive = lane.organizer_tab(screen: "/neighbors")
     olive.click("Delete the street")
     olive.click("Yes, delete it")
     expect becomes_true(
       15s,
-      () => ann.is_visible("That street has been deleted, or you aren't on it."),
+      () => maya.is_visible("That street has been deleted, or you aren't on it."),
     )
-    expect ann.count(css(".brand")) == 1
+    expect maya.count(css(".brand")) == 1
   })
 }
 
 test "neighbors see each other's messages, newest first, and can take back their own" {
   play(() => {
-    elm = elm_street()
-    (ann, bo) = (elm.ann.open_tab("/streets/{elm.id}"), elm.bo.open_tab("/streets/{elm.id}"))
-    for (tab, text) in [(ann, "Cocoa at six?"), (bo, "We'll be there")] {
+    lane = gathered_lane(2, organizer: "Olive")
+    (maya, tom) = (lane.tab(0), lane.tab(1))
+    for (tab, text) in [(maya, "Cocoa at six?"), (tom, "We'll be there")] {
       tab.type("Message", text)
       tab.click("Send")
     }
 
-    expect becomes_true(15s, () => ann.texts(css(".said")) == ["We'll be there", "Cocoa at six?"])
-    expect ann.texts(css(".fence small")) == ["bo · The Birches · now", "ann · The Ashes · now"]
-    expect not ann.is_visible("Remove “We'll be there”")
-    ann.click("Remove “Cocoa at six?”")
-    expect ann.texts(css(".said")) == ["We'll be there"]
+    expect becomes_true(15s, () => maya.texts(css(".said")) == ["We'll be there", "Cocoa at six?"])
+    expect maya.texts(css(".fence small"))
+      == ["Tom · Tom & Priya · now", "Maya · The Okafors · now"]
+    expect not maya.is_visible("Remove “We'll be there”")
+    maya.click("Remove “Cocoa at six?”")
+    expect maya.texts(css(".said")) == ["We'll be there"]
   })
 }
