@@ -7,14 +7,15 @@ import ./account { joined, signed_in }
 import ./evenings
 import ./fence
 import ./helpers/invitations { housemate, moved_in, street_code }
+import ./helpers/lane { dealt_lane }
 import ./households
 import ./knocks
 import ./main { play }
 import ./people { disable, invited }
 import ./sitting_out
 import ./streets
-import ./puzzles { dealt_street }
-import ./switches { turn }
+import ./puzzles
+import ./switches
 
 // This fails if a user can see or change what's another's, or use what's only for staff. It finds
 // each export by itself. An invitation's code is meant to work for whoever has it.
@@ -49,12 +50,12 @@ test "only staff can tell what a member's email address is" with scenarios {
 test "nothing tells a stranger or an admin what's happening on a street" with scenarios {
   set_time_limit(5m)
   two_worlds.run(play, worlds => {
-    (elm, mal) = (dealt_street(), joined("mal"))
+    (lane, mal) = (dealt_lane(2, 2, organizer: "Olive"), joined("mal"))
     _ = worlds.secretly_either(
-      owner: elm.ann,
+      owner: lane.maya(),
       outsiders: [mal, signed_in("admin"), anonymous()],
-      () => elm.ann.post_call(turn(elm, 0)),
-      () => elm.ann.post_call(turn(elm, 1)),
+      () => lane.maya().post_call(lane.turn_call("A1")),
+      () => lane.maya().post_call(lane.turn_call("A2")),
     )
 
     try_own_street(mal)

@@ -4,13 +4,14 @@ import server/saved_state
 import server/scenarios { kill, move_clock, start, wait }
 import ../share/dealing
 import ../share/lights { Shape }
+import ../share/notation { on, switch_named }
 import ../share/notebook { Notebook }
-import ./households { Elm }
+import ./helpers/lane { dealt_lane }
 import ./main { play }
 import ./nights { odd_zones }
-import ./puzzles { deal_call, dealt_street, seen_by }
+import ./puzzles
 import ./state { Lot, Street }
-import ./switches { turn }
+import ./switches
 
 with scenarios
 
@@ -18,97 +19,77 @@ fn wait_for(day: Str, zone: Str = "UTC") -> Text {
   "The street has had its look. The next is on {day} at 4 a.m., {zone} time."
 }
 
-pub fn reveal_call(elm: Elm) -> calls.ExportCall<()> {
-  puzzle = seen_by(elm.olive, elm)
-  setup = Setup { puzzle: puzzle.number, evening: puzzle.looks.size + 1, switches: puzzle.switches }
-  Server.evenings.reveal_tonight(elm.id, Seen.of(setup))
-}
-
-pub fn set_street(elm: Elm, on: Switches) {
-  for switch in [0, 1] {
-    elm.ann.send(turn(elm, switch, is_on: lights.has(on, switch)))
-  }
-
-  for switch in [4, 5] {
-    elm.bo.send(turn(elm, switch, is_on: lights.has(on, switch)))
-  }
-}
-
-// Sets the switches, reveals them, and waits for the next evening.
-pub fn spend_evening(elm: Elm, on: Switches) {
-  set_street(elm, on)
-  elm.olive.send(reveal_call(elm))
-  wait(24h)
-}
-
 test "a street learns its wiring, and solves the puzzle by the notebook" {
   play(() => {
-    elm = dealt_street()
-    for switch in [0, 1, 4, 5] { spend_evening(elm, lights.only(switch)) }
-    learned = seen_by(elm.bo, elm)
+    lane = dealt_lane(2, 2, organizer: "Olive")
+    switches = ["A1", "A2", "B1", "B2"]
+    lane.look_at(switches.map(name => on(name)))
+    learned = lane.puzzle(viewer: lane.tom())
     way = Notebook(learned.shape, learned.looks).way_to(learned.target) else panic("no way")
-    set_street(elm, way)
-    expect seen_by(elm.bo, elm).outcome is :running and seen_by(elm.bo, elm).wiring is none
+    lane.set(way)
+    expect lane.puzzle(viewer: lane.tom()).outcome is :running
+      and lane.puzzle(viewer: lane.tom()).wiring is none
 
-    elm.olive.send(reveal_call(elm))
-    solved = seen_by(elm.bo, elm)
+    lane.reveal_tonight()
+    solved = lane.puzzle(viewer: lane.tom())
     expect solved.outcome is :solved and solved.looks[4].lit == solved.target
     wiring = solved.wiring else panic("it's still hidden")
-    expect solved.looks[..4].map(look => look.lit) == [0, 1, 4, 5].map(switch => wiring[switch])
+    expect solved.looks[..4].map(look => look.lit)
+      == switches.map(name => wiring[switch_named(name)])
     wait(24h)
-    expect elm.olive.send(reveal_call(elm)) fails e and e.message == "That puzzle is over."
+    expect lane.reveal_tonight() fails e and e.message == "That puzzle is over."
   })
 }
 
 test "only the organizer reveals, and not after a switch has moved unseen" {
   play(() => {
-    elm = dealt_street()
-    stale = reveal_call(elm)
-    expect elm.ann.send(stale) fails e and e.message == "Only the organizer can do that."
-    elm.ann.send(turn(elm, 0))
-    expect elm.olive.send(stale) fails e and e.message.contains("Check the switches")
-    expect seen_by(elm.ann, elm).looks.is_empty()
+    lane = dealt_lane(2, 2, organizer: "Olive")
+    stale = lane.reveal_call()
+    expect lane.maya().send(stale) fails e and e.message == "Only the organizer can do that."
+    lane.maya().send(lane.turn_call("A1"))
+    expect lane.organizer.send(stale) fails e and e.message.contains("Check the switches")
+    expect lane.puzzle(viewer: lane.maya()).looks.is_empty()
   })
 }
 
 // A scene starts at 09:00 UTC, which is 3 p.m. in Dhaka.
 test "there's no second look after a restart, a new deal or midnight, until 4 a.m." {
   play(() => {
-    elm = dealt_street("Asia/Dhaka")
-    elm.olive.send(reveal_call(elm))
+    lane = dealt_lane(2, 2, organizer: "Olive", zone: "Asia/Dhaka")
+    lane.reveal_tonight()
     kill()
     start([])
     too_soon = wait_for("March 2", "Asia/Dhaka")
-    expect elm.olive.send(reveal_call(elm)) fails e and e.message == too_soon
-    elm.olive.send(Server.puzzles.give_up(elm.id, 1))
-    elm.olive.send(deal_call(elm))
+    expect lane.reveal_tonight() fails e and e.message == too_soon
+    lane.organizer.send(Server.puzzles.give_up(lane.id, 1))
+    lane.deal(2)
     wait(12h + 50m)
-    expect elm.olive.send(reveal_call(elm)) fails e and e.message == too_soon
+    expect lane.reveal_tonight() fails e and e.message == too_soon
     wait(10m)
-    elm.olive.send(reveal_call(elm))
-    expect seen_by(elm.ann, elm).dates.map(date => "{date}") == ["2027-03-02"]
+    lane.reveal_tonight()
+    expect lane.puzzle(viewer: lane.maya()).dates.map(date => "{date}") == ["2027-03-02"]
   })
 }
 
 test "missed evenings aren't saved up, and an old screen can't spend a new one" {
   play(() => {
-    elm = dealt_street()
-    first = reveal_call(elm)
-    elm.olive.send(first)
+    lane = dealt_lane(2, 2, organizer: "Olive")
+    first = lane.reveal_call()
+    lane.organizer.send(first)
     wait(72h)
-    expect elm.olive.send(first) fails e and e.code == "changed_elsewhere"
-    elm.olive.send(reveal_call(elm))
-    expect elm.olive.send(reveal_call(elm)) fails e and e.message == wait_for("March 5")
+    expect lane.organizer.send(first) fails e and e.code == "changed_elsewhere"
+    lane.reveal_tonight()
+    expect lane.reveal_tonight() fails e and e.message == wait_for("March 5")
   })
 }
 
 test "putting the clock back doesn't give the street an evening that it missed" {
   play(() => {
-    elm = dealt_street()
+    lane = dealt_lane(2, 2, organizer: "Olive")
     wait(48h)
-    elm.olive.send(reveal_call(elm))
+    lane.reveal_tonight()
     move_clock(-24h)
-    expect elm.olive.send(reveal_call(elm)) fails e and e.message == wait_for("March 4")
+    expect lane.reveal_tonight() fails e and e.message == wait_for("March 4")
   })
 }
 
@@ -162,35 +143,37 @@ test "the time that's given is the first moment that a look is allowed" {
 
 test "three reveals at once make one look" {
   play(() => {
-    elm = dealt_street()
-    revealing = reveal_call(elm)
+    lane = dealt_lane(2, 2, organizer: "Olive")
+    revealing = lane.reveal_call()
     simulate(only: [], () => {
-      replies = tasks.map_index(3, _ => elm.olive.post_call(revealing))
+      replies = tasks.map_index(3, _ => lane.organizer.post_call(revealing))
       expect replies.count(reply => reply.status() == 200) == 1
-      expect seen_by(elm.ann, elm).looks.size == 1
+      expect lane.puzzle(viewer: lane.maya()).looks.size == 1
     })
   })
 }
 
 test "a look is saved once, even if the server crashes or its disk fails" {
   play(() => {
-    elm = dealt_street()
-    (same_call, revealing) = (elm.olive.with_header("idempotency-key", "k1"), reveal_call(elm))
+    lane = dealt_lane(2, 2, organizer: "Olive")
+    (same_call, revealing) =
+      (lane.organizer.with_header("idempotency-key", "k1"), lane.reveal_call())
     _ = simulate(() => same_call.post_call(revealing))
     same_call.send(revealing)
-    expect seen_by(elm.ann, elm).looks.size == 1
+    expect lane.puzzle(viewer: lane.maya()).looks.size == 1
   })
 }
 
 test "a look clears who was ready, and a late signal doesn't count for the next" {
   play(() => {
-    elm = dealt_street()
-    signal = Server.switches.set_ready(elm.id, 1, 1, true)
-    elm.bo.send(signal)
-    expect elm.olive.send(signal) fails e and e.kind is :forbidden
-    expect seen_by(elm.ann, elm).houses.map(it => it.is_ready) == [false, true]
-    elm.olive.send(reveal_call(elm))
-    expect elm.ann.send(signal) fails e and e.message == "That evening has already been revealed."
-    expect seen_by(elm.ann, elm).houses.map(it => it.is_ready) == [false, false]
+    lane = dealt_lane(2, 2, organizer: "Olive")
+    signal = Server.switches.set_ready(lane.id, 1, 1, true)
+    lane.tom().send(signal)
+    expect lane.organizer.send(signal) fails e and e.kind is :forbidden
+    expect lane.puzzle(viewer: lane.maya()).houses.map(it => it.is_ready) == [false, true]
+    lane.reveal_tonight()
+    expect lane.maya().send(signal) fails e
+      and e.message == "That evening has already been revealed."
+    expect lane.puzzle(viewer: lane.maya()).houses.map(it => it.is_ready) == [false, false]
   })
 }

@@ -1,63 +1,66 @@
 import server/scenarios
 import ../share/notation { on }
 import ./account { joined }
-import ./evenings { spend_evening }
-import ./households { Elm, elm_street }
+import ./helpers/lane { Lane, dealt_lane, gathered_lane }
 import ./main { play }
-import ./puzzles { deal_call, dealt_street, seen_by }
+import ./puzzles
 import ./scenes/juniper { Juniper, dealt_juniper }
 
 with scenarios
 
-fn proposal(elm: Elm, switches: Switches, evening: Int = 1) -> calls.ExportCall<()> {
-  Server.fence.propose(elm.id, Plan { puzzle: 1, evening, switches }, "Try this")
+fn proposal(lane: Lane, switches: Switches, evening: Int = 1) -> calls.ExportCall<()> {
+  Server.fence.propose(lane.id, Plan { puzzle: 1, evening, switches }, "Try this")
 }
 
 test "only its author or the organizer removes a message, and a stranger can't read or write one" {
   play(() => {
-    elm = elm_street()
-    (reading, mal) = (Server.fence.recent(elm.id), joined("mal"))
-    elm.ann.send(Server.fence.say(elm.id, "Cocoa at six"))
+    lane = gathered_lane(2, organizer: "Olive")
+    (reading, mal) = (Server.fence.recent(lane.id), joined("mal"))
+    lane.maya().send(Server.fence.say(lane.id, "Cocoa at six"))
     expect mal.send(reading) fails e and e.kind is :not_found
-    expect mal.send(Server.fence.say(elm.id, "Boo")) fails e and e.kind is :not_found
-    expect [elm.ann, elm.bo, elm.olive].map(it => it.send(reading).messages[0].may_remove)
-      == [true, false, true]
+    expect mal.send(Server.fence.say(lane.id, "Boo")) fails e and e.kind is :not_found
+    expect [lane.maya(), lane.tom(), lane.organizer].map(
+      it => it.send(reading).messages[0].may_remove
+    ) == [true, false, true]
 
-    removal = Server.fence.remove(elm.id, elm.bo.send(reading).messages[0].id)
-    expect elm.bo.send(removal) fails e and e.kind is :forbidden
-    elm.olive.send(removal)
-    expect elm.ann.send(removal) fails e and e.message == "That message has already gone."
+    removal = Server.fence.remove(lane.id, lane.tom().send(reading).messages[0].id)
+    expect lane.tom().send(removal) fails e and e.kind is :forbidden
+    lane.organizer.send(removal)
+    expect lane.maya().send(removal) fails e and e.message == "That message has already gone."
   })
 }
 
 test "the newest plan stands, however much is said after it, and moves no switch" {
   play(() => {
-    elm = dealt_street()
-    elm.ann.send(proposal(elm, on("A1")))
-    elm.bo.send(proposal(elm, on("A2 B1")))
-    for number in 1..=51 { elm.ann.send(Server.fence.say(elm.id, "Message {number}")) }
-    fence = elm.olive.send(Server.fence.recent(elm.id))
-    bo = Author { name: "bo", household: "The Birches", is_organizer: false }
-    expect fence.plan == CurrentPlan { author: bo, switches: on("A2 B1") }
+    lane = dealt_lane(2, 2, organizer: "Olive")
+    lane.maya().send(proposal(lane, on("A1")))
+    lane.tom().send(proposal(lane, on("A2 B1")))
+    for number in 1..=51 {
+      lane.maya().send(Server.fence.say(lane.id, "Message {number}"))
+    }
+
+    fence = lane.organizer.send(Server.fence.recent(lane.id))
+    tom = Author { name: "Tom", household: "Tom & Priya", is_organizer: false }
+    expect fence.plan == CurrentPlan { author: tom, switches: on("A2 B1") }
     expect fence.messages.size == 50 and fence.messages[0].text == "Message 51"
-    expect seen_by(elm.ann, elm).switches == 0
+    expect lane.puzzle(viewer: lane.maya()).switches == 0
   })
 }
 
 test "a plan ends with its evening or its puzzle, and can't be made for another" {
   play(() => {
-    elm = dealt_street()
-    expect elm.ann.send(proposal(elm, on("A3"))) fails e and e.message.contains("wasn't dealt")
-    elm.ann.send(proposal(elm, on("A1")))
+    lane = dealt_lane(2, 2, organizer: "Olive")
+    expect lane.maya().send(proposal(lane, on("A3"))) fails e and e.message.contains("wasn't dealt")
+    lane.maya().send(proposal(lane, on("A1")))
     if each(true, false) {
-      spend_evening(elm, on("A1"))
+      lane.look_at([on("A1")])
     } else {
-      elm.olive.send(Server.puzzles.give_up(elm.id, 1))
-      elm.olive.send(deal_call(elm))
+      lane.organizer.send(Server.puzzles.give_up(lane.id, 1))
+      lane.deal(2)
     }
 
-    expect elm.bo.send(Server.fence.recent(elm.id)).plan is none
-    expect elm.ann.send(proposal(elm, on("A1"))) fails e and e.kind is :invalid
+    expect lane.tom().send(Server.fence.recent(lane.id)).plan is none
+    expect lane.maya().send(proposal(lane, on("A1"))) fails e and e.kind is :invalid
   })
 }
 

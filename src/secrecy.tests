@@ -3,12 +3,11 @@ import server/saved_state
 import server/scenarios { TestClient }
 import ../share/lights { Shape, Switches }
 import ../share/notation { on, settings_of }
-import ./evenings { reveal_call, saved_street, set_street }
+import ./evenings { saved_street }
 import ./fence
-import ./helpers/lane { dealt_lane }
-import ./households { Elm }
+import ./helpers/lane { Lane, dealt_lane }
 import ./main { play }
-import ./puzzles { dealt_street, seen_by }
+import ./puzzles
 import ./state { Hand, Resident }
 
 with scenarios
@@ -35,29 +34,29 @@ fn sent<T: Owned>(person: TestClient, call: calls.ExportCall<T>) -> Text {
 }
 
 // Tries for a look that isn't due, by the organizer and by a neighbor.
-fn refusals(elm: Elm, setup: Setup) -> List<Text> {
-  revealing = Server.evenings.reveal_tonight(elm.id, Seen.of(setup))
-  [sent(elm.olive, revealing), sent(elm.ann, revealing)]
+fn refusals(lane: Lane, setup: Setup) -> List<Text> {
+  revealing = Server.evenings.reveal_tonight(lane.id, Seen.of(setup))
+  [sent(lane.organizer, revealing), sent(lane.maya(), revealing)]
 }
 
 test "no setting of the switches changes what's sent, until a look at it is saved" {
   has_looked = each(false, true)
   play(() => {
-    elm = dealt_street()
-    if has_looked { elm.olive.send(reveal_call(elm)) }
-    dark = seen_by(elm.olive, elm)
+    lane = dealt_lane(2, 2, organizer: "Olive")
+    if has_looked { lane.reveal_tonight() }
+    dark = lane.puzzle()
 
     // Before tonight's look, evening 2 is refused as out of date, and afterward as too early.
-    refused = refusals(elm, Setup { puzzle: 1, evening: 2, switches: 0 })
+    refused = refusals(lane, Setup { puzzle: 1, evening: 2, switches: 0 })
     expect refused[0].contains(if has_looked { "had its look" } else { "has changed" })
 
     // One of these makes the target, so anything that depends on the lights differs among them.
     for setting in settings_of(on("A1 A2 B1 B2")) {
-      set_street(elm, setting)
-      expect refusals(elm, Setup { puzzle: 1, evening: 2, switches: setting }) == refused
-      expect seen_by(elm.olive, elm) == puzzles.Puzzle { ..dark, switches: setting }
+      lane.set(setting)
+      expect refusals(lane, Setup { puzzle: 1, evening: 2, switches: setting }) == refused
+      expect lane.puzzle() == puzzles.Puzzle { ..dark, switches: setting }
       plan = fence.Plan { puzzle: 1, evening: dark.looks.size + 1, switches: setting }
-      elm.ann.send(Server.fence.propose(elm.id, plan, "Is it this one?"))
+      lane.maya().send(Server.fence.propose(lane.id, plan, "Is it this one?"))
     }
   })
 }

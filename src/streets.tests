@@ -2,11 +2,10 @@ import test_tabs { css, open_tab }
 import server/scenarios
 import ../share/notation { on }
 import ./account { join_by_form, joined }
-import ./evenings { spend_evening }
 import ./helpers/invitations { street_code }
-import ./households { elm_street }
+import ./helpers/lane { dealt_lane, gathered_lane }
+import ./households
 import ./main { play }
-import ./puzzles { dealt_street, seen_by }
 import ./scenes/juniper { dealt_juniper, march }
 
 with scenarios
@@ -39,38 +38,39 @@ test "a street needs a name and a real time zone" with test_tabs {
 
 test "only the organizer can rename a street, replace its link, hand it over or delete it" {
   play(() => {
-    elm = elm_street()
-    ann_id = elm.households()[0].people[0].id
-    renaming = Server.streets.rename(elm.id, Edit.of("Elm Street", "Ann Street"))
-    expect elm.ann.send(renaming) fails e and e.kind is :forbidden
-    expect elm.ann.send(Server.streets.replace_link(elm.id)) fails e and e.kind is :forbidden
-    expect elm.ann.send(Server.streets.hand_over(elm.id, ann_id)) fails e and e.kind is :forbidden
-    expect elm.ann.send(Server.streets.delete(elm.id)) fails e and e.kind is :forbidden
+    lane = gathered_lane(2, organizer: "Olive")
+    maya_id = lane.households()[0].people[0].id
+    renaming = Server.streets.rename(lane.id, Edit.of("Juniper Lane", "Maya Street"))
+    expect lane.maya().send(renaming) fails e and e.kind is :forbidden
+    expect lane.maya().send(Server.streets.replace_link(lane.id)) fails e and e.kind is :forbidden
+    expect lane.maya().send(Server.streets.hand_over(lane.id, maya_id)) fails e
+      and e.kind is :forbidden
+    expect lane.maya().send(Server.streets.delete(lane.id)) fails e and e.kind is :forbidden
   })
 }
 
 test "an organizer who hands over keeps no rights, and their link ends" {
   play(() => {
-    elm = elm_street()
-    old_code = street_code(elm.olive, elm.id)
-    expect elm.olive.send(Server.streets.hand_over(elm.id, "nobody")) fails e
+    lane = gathered_lane(2, organizer: "Olive")
+    old_code = street_code(lane.organizer, lane.id)
+    expect lane.organizer.send(Server.streets.hand_over(lane.id, "nobody")) fails e
       and e.message == "Only someone who lives on the street can take over."
-    elm.olive.send(Server.streets.hand_over(elm.id, elm.households()[0].people[0].id))
-    expect elm.bo.send(Server.streets.one(elm.id)).organizer == "ann"
-    expect elm.olive.send(Server.streets.one(elm.id)) fails e and e.kind is :not_found
-    expect elm.olive.send(Server.households.move_in(old_code, "Back")) fails e
+    lane.organizer.send(Server.streets.hand_over(lane.id, lane.households()[0].people[0].id))
+    expect lane.tom().send(Server.streets.one(lane.id)).organizer == "Maya"
+    expect lane.organizer.send(Server.streets.one(lane.id)) fails e and e.kind is :not_found
+    expect lane.organizer.send(Server.households.move_in(old_code, "Back")) fails e
       and e.kind is :not_found
   })
 }
 
 test "deleting a street takes it from everyone, and leaves their other streets" {
   play(() => {
-    elm = dealt_street()
-    spend_evening(elm, on("A1"))
-    _ = elm.ann.send(Server.streets.start("Oak Street", "UTC"))
-    elm.olive.send(Server.streets.delete(elm.id))
-    expect elm.ann.send(Server.streets.mine()).map(it => copy it.name) == ["Oak Street"]
-    expect seen_by(elm.bo, elm) fails e and e.kind is :not_found
+    lane = dealt_lane(2, 2, organizer: "Olive")
+    lane.look_at([on("A1")])
+    _ = lane.maya().send(Server.streets.start("Oak Street", "UTC"))
+    lane.organizer.send(Server.streets.delete(lane.id))
+    expect lane.maya().send(Server.streets.mine()).map(it => copy it.name) == ["Oak Street"]
+    expect lane.puzzle(viewer: lane.tom()) fails e and e.kind is :not_found
   })
 }
 
