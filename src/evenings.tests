@@ -1,16 +1,13 @@
 import tasks
 import time
-import server/saved_state
 import server/scenarios { kill, move_clock, start, wait }
-import ../share/dealing
-import ../share/lights { Shape }
 import ../share/notation { on, switch_named }
 import ../share/notebook { Notebook }
 import ./helpers/lane { dealt_lane }
+import ./helpers/rig { Rig, dealt_rig }
 import ./main { play }
 import ./nights { odd_zones }
 import ./puzzles
-import ./state { Lot, Street }
 import ./switches
 
 with scenarios
@@ -93,50 +90,25 @@ test "putting the clock back doesn't give the street an evening that it missed" 
   })
 }
 
-// Olive's street, whose puzzle of this number is running. Each household's id is its house.
-pub fn saved_street(
-  zone: Str = "UTC",
-  shape: Shape = Shape { houses: 2, switches_each: 2 },
-  seed: u64 = 1,
-  number: Int = 1,
-) -> State {
-  tangle = dealing.from_seed(shape, seed)
-  lots = List.filled_by(shape.houses, house => Lot { household_id: "{house}", name: "A house" })
-  var db = State {}
-  db.streets.insert("elm", Street { name: "Elm", organizer_id: "olive", zone, invitation: "in" })
-  for dealt in 1..=number {
-    outcome: state.Outcome = if dealt == number { :running } else { :given_up }
-    db.puzzles.insert(("elm", dealt), Puzzle { shape, lots, target: tangle.target(), outcome })
-    db.tangles.add("elm", dealt, tangle)
-  }
-
-  db
-}
-
-fn reveal_at(edit db: State, now: Moment) {
-  var tx = saved_state.fake_tx("olive", now)
-  setup = Setup { puzzle: 1, evening: db.next_evening("elm", 1), switches: 0 }
-  reveal_tonight(backend.fake_user("olive"), edit db, edit tx, "elm", Seen.of(setup))
-}
-
 test "the time that's given is the first moment that a look is allowed" {
   (zone, put_back) = (odd_zones[each(0..odd_zones.size)], each(0h, 5h, 240h, 9600h))
-  var db = saved_street(zone: zone)
+  var rig = dealt_rig(zone: zone)
   var looked = time.parse("2027-01-01T00:00:00Z") else panic("not a time")
 
   // The looks drift through every hour of the day, and go on for a year.
   for _ in 0..340 {
-    reveal_at(edit db, looked)
-    now = looked - put_back
-    opening = puzzles.latest(backend.fake_user("olive"), db, now, "elm")?.next_look_at
-      else panic("it has just had a look")
-    for early in [now, looked, max(looked, opening - 1h), opening - 1ms] {
-      expect reveal_at(edit db, early) fails calls.CallError(e)
-        and e.message.contains("had its look")
+    rig.now = looked
+    expect rig.reveal_as("Maya") == ""
+    rig.now = looked - put_back
+    (opening, setup) = (rig.puzzle().next_look_at else panic("it has just had a look"), rig.setup())
+    for early in [rig.now, looked, max(looked, opening - 1h), opening - 1ms] {
+      rig.now = early
+      expect rig.reveal_as("Maya", setup: setup).contains("had its look")
     }
 
-    var on_time = copy db
-    reveal_at(edit on_time, opening)
+    var on_time = copy rig
+    on_time.now = opening
+    expect on_time.reveal_as("Maya", setup: setup) == ""
     looked += 26h + 7m
   }
 }

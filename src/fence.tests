@@ -2,9 +2,9 @@ import server/scenarios
 import ../share/notation { on }
 import ./account { joined }
 import ./helpers/lane { Lane, dealt_lane, gathered_lane }
+import ./helpers/rig { Rig, dealt_rig }
 import ./main { play }
 import ./puzzles
-import ./scenes/juniper { Juniper, dealt_juniper }
 
 with scenarios
 
@@ -65,21 +65,21 @@ test "a plan ends with its evening or its puzzle, and can't be made for another"
 }
 
 test "a plan that would move a fixed switch lapses, and a new one is refused" {
-  var lane = dealt_juniper()
-  lane.set(on("C1"))
-  expect lane.propose("maya", on("B1 C1")) == "" and lane.propose("tom", on("A1 C2")) == ""
-  expect standing(lane) == on("A1 C2")
-  expect lane.sit_out("ruth", 2) == "" and standing(lane) is none
-  expect lane.propose("tom", on(each("A1", "A1 C1 C2")))
+  var rig = dealt_rig()
+  rig.set(on("C1"))
+  expect rig.propose("Maya", on("B1 C1")) == "" and rig.propose("Tom", on("A1 C2")) == ""
+  expect standing(rig) == on("A1 C2")
+  expect rig.sit_out("Ruth", 2) == "" and standing(rig) is none
+  expect rig.propose("Tom", on(each("A1", "A1 C1 C2")))
     == "That plan moves a switch of a household that's sitting out."
-  expect lane.propose("ruth", on("A1 C1")) == "" and standing(lane) == on("A1 C1")
+  expect rig.propose("Ruth", on("A1 C1")) == "" and standing(rig) == on("A1 C1")
 }
 
 test "a plan that fits how a household left its switches still stands" {
-  var lane = dealt_juniper()
-  lane.set(on("C1"))
-  expect lane.propose("tom", on("B2 C1")) == "" and lane.sit_out("ruth", 2) == ""
-  expect standing(lane) == on("B2 C1")
+  var rig = dealt_rig()
+  rig.set(on("C1"))
+  expect rig.propose("Tom", on("B2 C1")) == "" and rig.sit_out("Ruth", 2) == ""
+  expect standing(rig) == on("B2 C1")
 }
 
-fn standing(lane: Juniper) -> Switches? { recent(lane.user("tom"), lane.db, "lane").plan?.switches }
+fn standing(rig: Rig) -> Switches? { recent(rig.user("Tom"), rig.db, "street").plan?.switches }

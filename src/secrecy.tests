@@ -1,14 +1,15 @@
 // The proofs stop at the exports, and say nothing of a panic. These go through the whole server.
-import server/saved_state
 import server/scenarios { TestClient }
+import ../share/dealing
 import ../share/lights { Shape, Switches }
 import ../share/notation { on, settings_of }
-import ./evenings { saved_street }
+import ./evenings { Setup }
 import ./fence
+import ./helpers/cast { resident_of }
 import ./helpers/lane { Lane, dealt_lane }
+import ./helpers/rig { dealt_rig }
 import ./main { play }
 import ./puzzles
-import ./state { Hand, Resident }
 
 with scenarios
 
@@ -89,20 +90,14 @@ test "no look that's due is refused or panics" (
   number: PuzzleNumber,
   settings: List<Switches>,
 ) {
-  var db = saved_street(shape: shape, seed: seed, number: number)
+  var rig = dealt_rig(shape: shape, tangle: dealing.from_seed(shape, seed), number: number)
   for index, setting in settings {
-    if db.running_puzzle("elm") is none { return }
+    if rig.db.running_puzzle("street") is none { return }
     switches = setting & shape.dealt()
-    for house in shape.all_houses() {
-      db.hands.put(("elm", number, "{house}"), Hand { on: switches & lights.switches_at(house) })
-    }
-
-    before = copy db
-    var tx = saved_state.fake_tx("olive", Moment.epoch() + 24h * (index + 1))
-    seen = Seen.of(Setup { puzzle: number, evening: index + 1, switches })
-    evenings.reveal_tonight(backend.fake_user("olive"), edit db, edit tx, "elm", seen)
-    saved_state.run_rules(before, db, edit tx)
-    expect tx.broken_rule is none
+    rig.put_switches(switches)
+    expect rig.reveal_as("Maya", setup: Setup { puzzle: number, evening: index + 1, switches })
+      == ""
+    rig.now += 24h
   }
 }
 
@@ -112,21 +107,7 @@ test "no sitting out that's allowed is refused or panics, down to the last two h
   number: PuzzleNumber,
   left: Switches,
 ) {
-  var db = saved_street(shape: shape, seed: seed, number: number)
-  for house in shape.all_houses()[2..] {
-    db.residents.put(("elm", "{house}"), Resident {
-      household_id: "{house}",
-      since: Moment.epoch(),
-    })
-
-    db.hands.put(("elm", number, "{house}"), Hand {
-      on: left & shape.dealt() & lights.switches_at(house),
-    })
-
-    before = copy db
-    var tx = saved_state.fake_tx("{house}", Moment.epoch())
-    sitting_out.sit_out(backend.fake_user("{house}"), edit db, edit tx, "elm", number, house)
-    saved_state.run_rules(before, db, edit tx)
-    expect tx.broken_rule is none
-  }
+  var rig = dealt_rig(shape: shape, tangle: dealing.from_seed(shape, seed), number: number)
+  rig.put_switches(left & shape.dealt())
+  for house in shape.all_houses()[2..] { expect rig.sit_out(resident_of(house), house) == "" }
 }

@@ -1,12 +1,13 @@
 import test_tabs { css, open_tab }
 import server/scenarios
-import ../share/notation { on }
+import ../share/notation { on, switch_named }
 import ./account { join_by_form, joined }
+import ./helpers/clock { march }
 import ./helpers/invitations { street_code }
 import ./helpers/lane { dealt_lane, gathered_lane }
+import ./helpers/rig { dealt_rig }
 import ./households
 import ./main { play }
-import ./scenes/juniper { dealt_juniper, march }
 
 with scenarios
 
@@ -77,38 +78,38 @@ test "deleting a street takes it from everyone, and leaves their other streets" 
 // ## Taking over
 
 test "the first resident takes over once a knock is 48 hours old, and Maya keeps her switches" {
-  var lane = dealt_juniper()
-  lane.look_at(0)
-  lane.now = march(1, "10:00")
-  expect lane.knock("tom") == ""
-  lane.now = march(3, "09:59")
-  expect lane.take_over("tom") == "maya organizes the street, and isn't missing."
+  var rig = dealt_rig()
+  rig.look_at(0)
+  rig.now = march(1, "10:00")
+  expect rig.knock("Tom") == ""
+  rig.now = march(3, "09:59")
+  expect rig.take_over("Tom") == "Maya organizes the street, and isn't missing."
 
-  lane.now = march(3, "10:00")
-  expect lane.take_over("maya") == "You're the organizer yourself."
-  expect lane.take_over("ruth") == ""
-  expect lane.take_over(each("tom", "maya")) == "ruth organizes the street, and isn't missing."
-  expect lane.db.streets.get("lane")?.invitation != "in"
-  expect lane.turn("maya", 0, true) == "" and lane.turn("maya", 1, true) == ""
-  expect lane.reveal_as("maya") == "Only the organizer can do that."
-    and lane.reveal_as("ruth") == ""
+  rig.now = march(3, "10:00")
+  expect rig.take_over("Maya") == "You're the organizer yourself."
+  expect rig.take_over("Ruth") == ""
+  expect rig.take_over(each("Tom", "Maya")) == "Ruth organizes the street, and isn't missing."
+  expect rig.db.streets.get("street")?.invitation != "in"
+  expect rig.turn("Maya", switch_named("A1"), true) == ""
+    and rig.turn("Maya", switch_named("A2"), true) == ""
+  expect rig.reveal_as("Maya") == "Only the organizer can do that." and rig.reveal_as("Ruth") == ""
 }
 
 test "nobody takes over from an organizer who has revealed since the knock, even late" {
-  var lane = dealt_juniper()
-  lane.look_at(0)
-  lane.now = march(1, "10:00")
-  expect lane.knock("tom") == ""
-  lane.now = each(march(2, "18:00"), march(3, "11:00"))
-  lane.look_at(0)
-  lane.now = march(3, "12:00")
-  expect lane.take_over("tom") == "maya organizes the street, and isn't missing."
+  var rig = dealt_rig()
+  rig.look_at(0)
+  rig.now = march(1, "10:00")
+  expect rig.knock("Tom") == ""
+  rig.now = each(march(2, "18:00"), march(3, "11:00"))
+  rig.look_at(0)
+  rig.now = march(3, "12:00")
+  expect rig.take_over("Tom") == "Maya organizes the street, and isn't missing."
 }
 
 test "Tom takes over at once from a disabled organizer, and gets no second look" {
-  var lane = dealt_juniper()
-  lane.look_at(0)
-  lane.set_disabled("maya")
-  expect lane.take_over("tom") == ""
-  expect lane.reveal_as("tom").starts_with("The street has had its look.")
+  var rig = dealt_rig()
+  rig.look_at(0)
+  rig.set_disabled("Maya")
+  expect rig.take_over("Tom") == ""
+  expect rig.reveal_as("Tom").starts_with("The street has had its look.")
 }

@@ -5,3 +5,5 @@ pub const residents: [(Str, Str)] = [
   ("Noor", "Noor and the twins"), ("Pat", "The Old Bakery"), ("Kofi", "The Mensahs"),
   ("Jo", "Flat 2B"), ("Eli", "Holly Cottage"),
 ]
+
+pub fn resident_of(house: Int) -> Text { residents[house].0 }

@@ -3,8 +3,9 @@
 import ../../share/dealing
 import ../../share/lights { Shape }
 import ../../share/notation { on }
+import ../helpers/cast { resident_of }
+import ../helpers/rig { Rig, dealt_rig }
 import ../knocks
-import ./juniper { Juniper, dealt_juniper, people }
 
 type Person = Int where 0 <= it < 4
 type Days = Int where 1 <= it <= 2
@@ -116,26 +117,26 @@ fn Model.apply(edit self, step: Step) -> Bool {
 }
 
 // Takes the same step on the real street, and returns its refusal.
-fn refusal_of(edit lane: Juniper, model: Model, step: Step) -> Text {
-  actor = people[model.actor(step)]
+fn refusal_of(edit rig: Rig, model: Model, step: Step) -> Text {
+  actor = resident_of(model.actor(step))
   match step {
-    :knock_for(house, _) => return lane.knock(actor, house: house)
-    :knock_for_organizer(_) => return lane.knock(actor)
-    :still_here(_) => return lane.still_here(actor)
-    :say(_) => return lane.say(actor)
+    :knock_for(house, _) => return rig.knock(actor, house: house)
+    :knock_for_organizer(_) => return rig.knock(actor)
+    :still_here(_) => return rig.still_here(actor)
+    :say(_) => return rig.say(actor)
     :propose(_, is_undealt) =>
-      return lane.propose(actor, if is_undealt { on("A4") } else { model.on })
+      return rig.propose(actor, if is_undealt { on("A4") } else { model.on })
     :flip(by, is_second) => {
       switch = 4 * by + if is_second { 1 } else { 0 }
-      return lane.turn(actor, switch, not lights.has(model.on, switch))
+      return rig.turn(actor, switch, not lights.has(model.on, switch))
     }
-    :sit_out(house, _) => return lane.sit_out(actor, house)
-    :take_over(_) => return lane.take_over(actor)
-    :hand_over(heir) => return lane.hand_over(actor, people[heir])
-    :reveal_tonight => return lane.reveal_as(actor)
+    :sit_out(house, _) => return rig.sit_out(actor, house)
+    :take_over(_) => return rig.take_over(actor)
+    :hand_over(heir) => return rig.hand_over(actor, resident_of(heir))
+    :reveal_tonight => return rig.reveal_as(actor)
     :disable_or_enable(person) =>
-      lane.set_disabled(people[person], is_disabled: not model.disabled[person])
-    :wait(days) => lane.now += 24h * days
+      rig.set_disabled(resident_of(person), is_disabled: not model.disabled[person])
+    :wait(days) => rig.now += 24h * days
   }
 
   ""
@@ -145,14 +146,15 @@ test "knocking, taking over and sitting out agree with a plain model" (
   seed: u64,
   rounds: List<(Step, Step, Step)>,
 ) {
-  tangle = dealing.from_seed(Shape { houses: 4, switches_each: 2 }, seed)
-  var lane = dealt_juniper(houses: 4, tangle: tangle), model = Model {}
+  shape = Shape { houses: 4, switches_each: 2 }
+  tangle = dealing.from_seed(shape, seed)
+  var rig = dealt_rig(shape: shape, tangle: tangle), model = Model {}
   for step in rounds.flat_map(((first, second, third)) => [first, second, third]) {
     if model.disabled[model.actor(step)] and step is not (:disable_or_enable(_) | :wait(_)) {
       continue
     }
 
-    refusal = refusal_of(edit lane, model, step)
+    refusal = refusal_of(edit rig, model, step)
     expect refusal.is_empty() == model.apply(step)
 
     var target: u64 = 0
@@ -162,13 +164,13 @@ test "knocking, taking over and sitting out agree with a plain model" (
       }
     }
 
-    puzzle = lane.puzzle()
+    puzzle = rig.puzzle()
     expect puzzle.target == target and puzzle.switches == model.on
     if puzzle.outcome is :solved { return }
 
-    organizer = lane.user(people[model.organizer])
-    expect lane.db.streets.get("lane")?.organizer_id == organizer.id
-    roll = knocks.roll_call_on(lane.db, lane.accounts, organizer, lane.now, "lane")
+    organizer = rig.user(resident_of(model.organizer))
+    expect rig.db.streets.get("street")?.organizer_id == organizer.id
+    roll = knocks.roll_call_on(rig.db, rig.accounts, organizer, rig.now, "street")
     expect roll.is_organizer_missing == model.is_missing(office)
     expect (roll.organizer_knock is not none) == model.doors[office].is_open
     expect roll.doors.size == model.out.count(is_out => not is_out)

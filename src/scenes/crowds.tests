@@ -1,14 +1,16 @@
 // Calls each export whose work depends on a street's size, on a street where every table that can
 // grow is long. A call whose work is the square of one runs out of time.
-import calls { Edit, Seen }
+import calls { CallError, Edit, Seen }
+import error
 import time
-import server/backend { Tx }
-import server/members
+import server/backend { Tx, User }
+import server/members { Members }
 import server/saved_state
 import ../../share/dealing
 import ../../share/lights { Look, Shape }
 import ../evenings { Setup }
 import ../fence
+import ../helpers/rig { Rig }
 import ../households
 import ../knocks
 import ../puzzles
@@ -49,70 +51,68 @@ fn crowded_street() -> State {
   db
 }
 
+fn no_accounts() -> Members { saved_state.fake_tx("", today).members }
+
 test "a street with crowds and a long history is still quick to show" {
   (db, user) = (crowded_street(), backend.fake_user("0"))
   people = households.list(user, db, "elm").households[0].people
   expect people.size == many and people.count(person => person.may_remove) == many - 1
-  no_accounts = saved_state.fake_tx("0", today).members
-  expect households.lockouts_on(db, no_accounts, user, "elm").people.size == 3 * many
-  expect knocks.roll_call_on(db, no_accounts, user, today, "elm").doors[1].is_missing
+  expect households.lockouts_on(db, no_accounts(), user, "elm").people.size == 3 * many
+  expect knocks.roll_call_on(db, no_accounts(), user, today, "elm").doors[1].is_missing
   expect puzzles.latest(user, db, today, "elm")?.looks.size == many
   expect fence.recent(user, db, "elm").messages.size == 50
   expect streets.mine(user, db).size == 1
 }
 
-fn expect_saved<E>(before: State, user_id: Str, change: fn(edit State, edit Tx) fails E) {
-  var after = copy before, tx = saved_state.fake_tx(user_id, today + 18h)
-  change(edit after, edit tx)
-  saved_state.run_rules(before, after, edit tx)
-  expect tx.broken_rule is none
+// Each change starts from the same street. Nobody there has an account.
+fn expect_saved(
+  db: State,
+  user_id: Str,
+  change: fn(User, edit State, edit Tx) fails CallError | error.Error,
+) {
+  var rig = Rig { db: copy db, accounts: no_accounts(), now: today + 18h }
+  expect rig.attempt_as(backend.fake_user(user_id), change) == ""
 }
 
 test "a street with crowds and a long history is still quick to change" {
-  (street, first, newcomer) = (crowded_street(), backend.fake_user("0"), backend.fake_user("new"))
-  expect_saved(street, "new", (db, tx) => _ = households.join(newcomer, edit db, edit tx, "0"))
-  expect_saved(street, "0", (db, tx) => households.move_out(first, edit db, edit tx, "elm"))
-  expect_saved(
-    street,
-    "0",
-    (db, tx) => households.remove_person(first, edit db, edit tx, "elm", "3"),
-  )
-  expect_saved(street, "0", (db, tx) => households.remove(first, edit db, edit tx, "elm", "2"))
-  expect_saved(street, "0", (db, _) => streets.delete(first, edit db, "elm"))
+  street = crowded_street()
+  expect_saved(street, "new", (user, db, tx) => _ = households.join(user, edit db, edit tx, "0"))
+  expect_saved(street, "0", (user, db, tx) => households.move_out(user, edit db, edit tx, "elm"))
+  expect_saved(street, "0", (user, db, tx) => {
+    households.remove_person(user, edit db, edit tx, "elm", "3")
+  })
+
+  expect_saved(street, "0", (user, db, tx) => households.remove(user, edit db, edit tx, "elm", "2"))
+  expect_saved(street, "0", (user, db, _) => streets.delete(user, edit db, "elm"))
   zone: Edit<Text> = Edit.of("UTC", "Asia/Tokyo")
-  expect_saved(street, "0", (db, _) => _ = streets.change_zone(first, edit db, "elm", zone))
+  expect_saved(street, "0", (user, db, _) => _ = streets.change_zone(user, edit db, "elm", zone))
   seen = Seen.of(Setup { puzzle: many, evening: many + 1, switches: 0 })
-  expect_saved(
-    street,
-    "0",
-    (db, tx) => evenings.reveal_tonight(first, edit db, edit tx, "elm", seen),
-  )
+  expect_saved(street, "0", (user, db, tx) => {
+    evenings.reveal_tonight(user, edit db, edit tx, "elm", seen)
+  })
 }
 
-// Nobody here has an account, so everyone is missing.
+// With no accounts, everyone is missing.
 test "a street with crowds and a long history is still quick to play on without someone" {
   var street = crowded_street()
-  (first, neighbor) = (backend.fake_user("0"), backend.fake_user("1"))
-  expect_saved(
-    street,
-    "0",
-    (db, tx) => knocks.knock_for_household(first, edit db, edit tx, "elm", many, 1),
-  )
-  expect_saved(
-    street,
-    "1",
-    (db, tx) => knocks.knock_for_organizer(neighbor, edit db, edit tx, "elm"),
-  )
-  expect_saved(street, "1", (db, tx) => streets.take_over(neighbor, edit db, edit tx, "elm"))
+  expect_saved(street, "0", (user, db, tx) => {
+    knocks.knock_for_household(user, edit db, edit tx, "elm", many, 1)
+  })
+
+  expect_saved(street, "1", (user, db, tx) => {
+    knocks.knock_for_organizer(user, edit db, edit tx, "elm")
+  })
+
+  expect_saved(street, "1", (user, db, tx) => streets.take_over(user, edit db, edit tx, "elm"))
 
   shape = Shape { houses: 3, switches_each: 2 }
   tangle = dealing.from_seed(shape, 1)
   lots = List.filled_by(3, house => Lot { household_id: "{house}", name: "A hall" })
   street.puzzles.put(("elm", many), Puzzle { shape, lots, target: tangle.target() })
   street.tangles.replace("elm", many, tangle)
-  expect_saved(street, "0", (db, tx) => {
-    sitting_out.sit_out(first, edit db, edit tx, "elm", many, 2)
-    households.remove(first, edit db, edit tx, "elm", "2")
+  expect_saved(street, "0", (user, db, tx) => {
+    sitting_out.sit_out(user, edit db, edit tx, "elm", many, 2)
+    households.remove(user, edit db, edit tx, "elm", "2")
   })
 }
 
@@ -124,12 +124,14 @@ test "a street with crowds and a long history is still quick to answer a knock" 
     street.household_knocks.put(("elm", id), state.HouseholdKnock { puzzle: many, knock })
   }
 
-  (first, plan) =
-    (backend.fake_user("0"), fence.Plan { puzzle: many, evening: many + 1, switches: 0 })
-  expect_saved(street, "0", (db, tx) => fence.say(first, edit db, edit tx, "elm", "Here"))
-  expect_saved(street, "0", (db, tx) => fence.propose(first, edit db, edit tx, "elm", plan, "Here"))
-  expect_saved(street, "0", (db, tx) => households.remove(first, edit db, edit tx, "elm", "2"))
-  expect_saved(street, "", (db, _) => db.answer_knocks_by_saved_messages())
+  plan = fence.Plan { puzzle: many, evening: many + 1, switches: 0 }
+  expect_saved(street, "0", (user, db, tx) => fence.say(user, edit db, edit tx, "elm", "Here"))
+  expect_saved(street, "0", (user, db, tx) => {
+    fence.propose(user, edit db, edit tx, "elm", plan, "Here")
+  })
+
+  expect_saved(street, "0", (user, db, tx) => households.remove(user, edit db, edit tx, "elm", "2"))
+  expect_saved(street, "", (_, db, _) => db.answer_knocks_by_saved_messages())
 }
 
 test "a knock is still quick when there's a crowd to mail" {

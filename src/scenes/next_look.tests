@@ -1,10 +1,10 @@
 // When the page and a refusal say that the next look is. A scene starts at 09:00 UTC on March 1.
 import test_tabs { css }
 import server/scenarios { kill, move_clock, start, wait }
+import ../helpers/clock { march }
 import ../helpers/lane { Lane, dealt_lane }
 import ../main { play }
 import ../puzzles
-import ./juniper { march }
 
 with scenarios, test_tabs
 

@@ -1,93 +1,94 @@
 // A change of time zone never buys a second look. The street starts in UTC.
 import time
 import tzdata
+import ../helpers/clock { march }
+import ../helpers/rig { Rig, dealt_rig }
 import ../nights
-import ./juniper { Juniper, dealt_juniper, march }
 
-fn looked_at(moment: Moment) -> Juniper {
-  var lane = dealt_juniper()
-  lane.now = moment
-  lane.look_at(0)
-  lane
+fn looked_at(moment: Moment) -> Rig {
+  var rig = dealt_rig()
+  rig.now = moment
+  rig.look_at(0)
+  rig
 }
 
 // Checks what Tonight and a refusal say, and that it's the first moment that a look is allowed.
-fn expect_next_look(edit lane: Juniper, opening: Moment, words: Str) {
-  expect lane.puzzle().next_look_at == opening and lane.puzzle().next_look_text == words
-  for early in [lane.now, opening - 1ms] {
-    lane.now = early
-    expect lane.reveal_as("maya") == "The street has had its look. The next is on {words}."
+fn expect_next_look(edit rig: Rig, opening: Moment, words: Str) {
+  expect rig.puzzle().next_look_at == opening and rig.puzzle().next_look_text == words
+  for early in [rig.now, opening - 1ms] {
+    rig.now = early
+    expect rig.reveal_as("Maya") == "The street has had its look. The next is on {words}."
   }
 
-  lane.now = opening
-  expect lane.reveal_as("maya") == ""
+  rig.now = opening
+  expect rig.reveal_as("Maya") == ""
 }
 
-fn dates(lane: Juniper) -> List<Text> { lane.puzzle().dates.map(date => "{date}") }
+fn dates(rig: Rig) -> List<Text> { rig.puzzle().dates.map(date => "{date}") }
 
 test "a look at 6 p.m. in UTC was already on March 2 in Auckland, so the next is on March 3" {
-  var lane = looked_at(march(1, "18:00"))
-  expect lane.change_zone("maya", "Pacific/Auckland") == ""
-  expect_next_look(edit lane, march(2, "15:00"), "March 3 at 4 a.m., Pacific/Auckland time")
-  expect dates(lane) == ["2027-03-01", "2027-03-03"]
+  var rig = looked_at(march(1, "18:00"))
+  expect rig.change_zone("Maya", "Pacific/Auckland") == ""
+  expect_next_look(edit rig, march(2, "15:00"), "March 3 at 4 a.m., Pacific/Auckland time")
+  expect dates(rig) == ["2027-03-01", "2027-03-03"]
 }
 
 test "a zone where it's nearly 4 a.m. doesn't end the evening early" {
   (clock, opening, words) = each(("15:59", "04:00", "1 p.m."), ("18:59", "06:59", "3:59 p.m."))
-  var lane = looked_at(march(1, clock))
-  expect lane.change_zone("maya", "Asia/Tokyo") == ""
-  expect_next_look(edit lane, march(2, opening), "March 2 at {words}, Asia/Tokyo time")
-  expect_next_look(edit lane, march(2, "19:00"), "March 3 at 4 a.m., Asia/Tokyo time")
+  var rig = looked_at(march(1, clock))
+  expect rig.change_zone("Maya", "Asia/Tokyo") == ""
+  expect_next_look(edit rig, march(2, opening), "March 2 at {words}, Asia/Tokyo time")
+  expect_next_look(edit rig, march(2, "19:00"), "March 3 at 4 a.m., Asia/Tokyo time")
 }
 
 test "further west, the evening lasts until 4 a.m. there" {
   (looked, opening, words) =
     each((march(1, "20:00"), "10:00", "4 a.m."), (march(2, "02:00"), "14:00", "8 a.m."))
-  var lane = looked_at(looked)
-  expect lane.change_zone("maya", "America/Chicago") == ""
-  expect_next_look(edit lane, march(2, opening), "March 2 at {words}, America/Chicago time")
+  var rig = looked_at(looked)
+  expect rig.change_zone("Maya", "America/Chicago") == ""
+  expect_next_look(edit rig, march(2, opening), "March 2 at {words}, America/Chicago time")
 }
 
 test "a look at 11 p.m. in Chicago keeps its date in UTC, and that date has no other" {
-  var lane = looked_at(march(2, "05:00"))
-  expect lane.change_zone("maya", "America/Chicago") == ""
-  expect_next_look(edit lane, march(3, "10:00"), "March 3 at 4 a.m., America/Chicago time")
-  expect dates(lane) == ["2027-03-02", "2027-03-03"]
+  var rig = looked_at(march(2, "05:00"))
+  expect rig.change_zone("Maya", "America/Chicago") == ""
+  expect_next_look(edit rig, march(3, "10:00"), "March 3 at 4 a.m., America/Chicago time")
+  expect dates(rig) == ["2027-03-02", "2027-03-03"]
 }
 
 test "changing back restores the wait, whatever was tried in between" {
-  var lane = looked_at(march(1, "18:00"))
+  var rig = looked_at(march(1, "18:00"))
   for zone in ["Pacific/Kiritimati", "Pacific/Pago_Pago", "UTC"] {
-    expect lane.change_zone("maya", zone) == ""
+    expect rig.change_zone("Maya", zone) == ""
   }
 
-  expect_next_look(edit lane, march(2, "06:00"), "March 2 at 6 a.m., UTC time")
+  expect_next_look(edit rig, march(2, "06:00"), "March 2 at 6 a.m., UTC time")
 }
 
 test "a look that was saved with no time still waits for its evening in the street's first zone" {
-  var lane = looked_at(march(1, "18:00"))
-  _ = lane.db.evenings.update(("lane", time.date(lane.now)), evening => { evening.timing = none })
-  for zone in ["Asia/Tokyo", "Pacific/Auckland"] { expect lane.change_zone("maya", zone) == "" }
-  expect_next_look(edit lane, march(2, "04:00"), "March 2 at 5 p.m., Pacific/Auckland time")
+  var rig = looked_at(march(1, "18:00"))
+  _ = rig.db.evenings.update(("street", time.date(rig.now)), evening => { evening.timing = none })
+  for zone in ["Asia/Tokyo", "Pacific/Auckland"] { expect rig.change_zone("Maya", zone) == "" }
+  expect_next_look(edit rig, march(2, "04:00"), "March 2 at 5 p.m., Pacific/Auckland time")
 }
 
 test "a Sydney street that looks at 3:55 a.m. in New York has no second look six minutes later" {
-  var lane = dealt_juniper()
-  expect lane.change_zone("maya", "Australia/Sydney") == ""
-  lane.look_at(0)  // at 8 p.m. there
-  lane.now = march(3, "08:55")
-  expect lane.change_zone("maya", "America/New_York") == "" and lane.reveal_as("maya") == ""
-  expect dates(lane) == ["2027-03-01", "2027-03-02"]
+  var rig = dealt_rig()
+  expect rig.change_zone("Maya", "Australia/Sydney") == ""
+  rig.look_at(0)  // at 8 p.m. there
+  rig.now = march(3, "08:55")
+  expect rig.change_zone("Maya", "America/New_York") == "" and rig.reveal_as("Maya") == ""
+  expect dates(rig) == ["2027-03-01", "2027-03-02"]
 
-  lane.now += 6m
-  var still_away = copy lane
+  rig.now += 6m
+  var still_away = copy rig
   expect_next_look(
     edit still_away,
     march(3, "20:55"),
     "March 3 at 3:55 p.m., America/New_York time",
   )
-  expect lane.change_zone("maya", "Australia/Sydney") == ""
-  expect_next_look(edit lane, march(3, "20:55"), "March 4 at 7:55 a.m., Australia/Sydney time")
+  expect rig.change_zone("Maya", "Australia/Sydney") == ""
+  expect_next_look(edit rig, march(3, "20:55"), "March 4 at 7:55 a.m., Australia/Sydney time")
 }
 
 // ## A plain model
@@ -126,19 +127,19 @@ fn LastLook.allows_another(self, zone: Str, now: Moment) -> Bool {
 test "an organizer who keeps changing the zone and trying gets just the looks that are due" (
   steps: List<(ZoneNumber, Quarters, Seconds)>,
 ) {
-  var lane = looked_at(march(12, "18:00"))
-  var last = LastLook { at: lane.now, zone: "UTC" }
+  var rig = looked_at(march(12, "18:00"))
+  var last = LastLook { at: rig.now, zone: "UTC" }
   for (number, quarters, seconds) in steps {
-    (zone, earlier) = (zones[number], lane.puzzle())
-    expect lane.change_zone("maya", zone) == ""
-    expect lane.puzzle().dates == earlier.dates and lane.puzzle().looks == earlier.looks
-    opening = lane.puzzle().next_look_at else lane.now
+    (zone, earlier) = (zones[number], rig.puzzle())
+    expect rig.change_zone("Maya", zone) == ""
+    expect rig.puzzle().dates == earlier.dates and rig.puzzle().looks == earlier.looks
+    opening = rig.puzzle().next_look_at else rig.now
 
-    lane.now += 15m * quarters + 1s * seconds
-    is_due = last.allows_another(zone, lane.now)
-    expect is_due == (lane.now >= opening) and is_due == (lane.reveal_as("maya") == "")
-    if is_due { last = LastLook { at: lane.now, zone } }
-    next = lane.puzzle().next_look_at else panic("a look was just made or refused")
+    rig.now += 15m * quarters + 1s * seconds
+    is_due = last.allows_another(zone, rig.now)
+    expect is_due == (rig.now >= opening) and is_due == (rig.reveal_as("Maya") == "")
+    if is_due { last = LastLook { at: rig.now, zone } }
+    next = rig.puzzle().next_look_at else panic("a look was just made or refused")
     expect last.allows_another(zone, next) and not last.allows_another(zone, next - 1ms)
   }
 }
