@@ -1,20 +1,12 @@
 import tasks
-import time
-import server/scenarios { kill, move_clock, start, wait }
+import server/scenarios { wait }
 import ../share/notation { on, switch_named }
 import ../share/notebook { Notebook }
 import ./helpers/lane { dealt_lane }
-import ./helpers/rig { Rig, dealt_rig }
 import ./main { play }
-import ./nights { odd_zones }
-import ./puzzles
 import ./switches
 
 with scenarios
-
-fn wait_for(day: Str, zone: Str = "UTC") -> Text {
-  "The street has had its look. The next is on {day} at 4 a.m., {zone} time."
-}
 
 test "a street learns its wiring, and solves the puzzle by the notebook" {
   play(() => {
@@ -47,70 +39,6 @@ test "only the organizer reveals, and not after a switch has moved unseen" {
     expect lane.organizer.send(stale) fails e and e.message.contains("Check the switches")
     expect lane.puzzle(viewer: lane.maya()).looks.is_empty()
   })
-}
-
-// A scene starts at 09:00 UTC, which is 3 p.m. in Dhaka.
-test "there's no second look after a restart, a new deal or midnight, until 4 a.m." {
-  play(() => {
-    lane = dealt_lane(2, 2, organizer: "Olive", zone: "Asia/Dhaka")
-    lane.reveal_tonight()
-    kill()
-    start([])
-    too_soon = wait_for("March 2", "Asia/Dhaka")
-    expect lane.reveal_tonight() fails e and e.message == too_soon
-    lane.organizer.send(Server.puzzles.give_up(lane.id, 1))
-    lane.deal(2)
-    wait(12h + 50m)
-    expect lane.reveal_tonight() fails e and e.message == too_soon
-    wait(10m)
-    lane.reveal_tonight()
-    expect lane.puzzle(viewer: lane.maya()).dates.map(date => "{date}") == ["2027-03-02"]
-  })
-}
-
-test "missed evenings aren't saved up, and an old screen can't spend a new one" {
-  play(() => {
-    lane = dealt_lane(2, 2, organizer: "Olive")
-    first = lane.reveal_call()
-    lane.organizer.send(first)
-    wait(72h)
-    expect lane.organizer.send(first) fails e and e.code == "changed_elsewhere"
-    lane.reveal_tonight()
-    expect lane.reveal_tonight() fails e and e.message == wait_for("March 5")
-  })
-}
-
-test "putting the clock back doesn't give the street an evening that it missed" {
-  play(() => {
-    lane = dealt_lane(2, 2, organizer: "Olive")
-    wait(48h)
-    lane.reveal_tonight()
-    move_clock(-24h)
-    expect lane.reveal_tonight() fails e and e.message == wait_for("March 4")
-  })
-}
-
-test "the time that's given is the first moment that a look is allowed" {
-  (zone, put_back) = (odd_zones[each(0..odd_zones.size)], each(0h, 5h, 240h, 9600h))
-  var rig = dealt_rig(zone: zone)
-  var looked = time.parse("2027-01-01T00:00:00Z") else panic("not a time")
-
-  // The looks drift through every hour of the day, and go on for a year.
-  for _ in 0..340 {
-    rig.now = looked
-    expect rig.reveal_as("Maya") == ""
-    rig.now = looked - put_back
-    (opening, setup) = (rig.puzzle().next_look_at else panic("it has just had a look"), rig.setup())
-    for early in [rig.now, looked, max(looked, opening - 1h), opening - 1ms] {
-      rig.now = early
-      expect rig.reveal_as("Maya", setup: setup).contains("had its look")
-    }
-
-    var on_time = copy rig
-    on_time.now = opening
-    expect on_time.reveal_as("Maya", setup: setup) == ""
-    looked += 26h + 7m
-  }
 }
 
 test "three reveals at once make one look" {

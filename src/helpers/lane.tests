@@ -1,5 +1,5 @@
 // A street on a running server, which a test plays by calls and through the page.
-import calls { ExportCall, Seen }
+import calls { Edit, ExportCall, Seen }
 import test_tabs { BrowserTab }
 import server/scenarios { TestClient, wait }
 import ../../share/lights { HandSize, House, Switches }
@@ -74,6 +74,10 @@ pub fn Lane.puzzle(self, viewer: TestClient? = none) -> Puzzle {
   (viewer else @organizer).send(Server.puzzles.latest(@id)) else panic("nothing has been dealt")
 }
 
+pub fn Lane.zone(self) -> Text { @tom().send(Server.streets.one(@id)).zone }
+
+pub fn Lane.dates(self) -> List<Text> { @puzzle().dates.map(date => "{date}") }
+
 // Returns the households that Tonight's notice about signing in names.
 pub fn Lane.locked_out(self) -> List<Text> {
   doors = @tom().send(Server.knocks.roll_call(@id)).doors
@@ -95,6 +99,11 @@ pub fn Lane.reveal_call(self) -> ExportCall<()> {
   Puzzle { number, looks, switches: setting, fixed, .. } = @puzzle()
   setup = Setup { puzzle: number, evening: looks.size + 1, switches: setting, fixed }
   Server.evenings.reveal_tonight(@id, Seen.of(setup))
+}
+
+// This is always a change from UTC.
+pub fn Lane.zone_call(self, zone: Str) -> ExportCall<Text> {
+  Server.streets.change_zone(@id, Edit.of("UTC", Text(zone)))
 }
 
 // ## Playing

@@ -60,20 +60,6 @@ test "a household can take back being ready" {
   })
 }
 
-// A scene starts at 9 a.m.
-test "a page that's left open overnight offers the next look at 4 a.m." {
-  play(() => {
-    lane = dealt_lane(2, 2, organizer: "Olive")
-    lane.reveal_tonight()
-    wait(18h + 50m)
-    olive = lane.organizer_tab()
-    wait(9m)
-    expect olive.is_visible("The next look is on March 2 at 4 a.m., UTC time")
-    wait(2m)
-    expect olive.is_visible("Reveal tonight's lights")
-  })
-}
-
 test "the forecast follows the switches, and only shows what's certain" {
   play(() => {
     lane = dealt_lane(2, 2, organizer: "Olive")

@@ -1,9 +1,10 @@
-// A change of time zone never buys a second look. The street starts in UTC.
+// Just when the next look is allowed, on a street with no server. Each starts in UTC unless it says
+// otherwise. scenes/look_wait.tests has what the server and the page make of that.
 import time
 import tzdata
-import ../helpers/clock { march }
-import ../helpers/rig { Rig, dealt_rig }
-import ../nights
+import ./helpers/clock { march }
+import ./helpers/rig { Rig, dealt_rig }
+import ./nights { odd_zones }
 
 fn looked_at(moment: Moment) -> Rig {
   var rig = dealt_rig()
@@ -25,6 +26,33 @@ fn expect_next_look(edit rig: Rig, opening: Moment, words: Str) {
 }
 
 fn dates(rig: Rig) -> List<Text> { rig.puzzle().dates.map(date => "{date}") }
+
+// ## In one zone
+
+test "the time that's given is the first moment that a look is allowed" {
+  (zone, put_back) = (odd_zones[each(0..odd_zones.size)], each(0h, 5h, 240h, 9600h))
+  var rig = dealt_rig(zone: zone)
+  var looked = time.parse("2027-01-01T00:00:00Z") else panic("not a time")
+
+  // The looks drift through every hour of the day, and go on for a year.
+  for _ in 0..340 {
+    rig.now = looked
+    expect rig.reveal_as("Maya") == ""
+    rig.now = looked - put_back
+    (opening, setup) = (rig.puzzle().next_look_at else panic("it has just had a look"), rig.setup())
+    for early in [rig.now, looked, max(looked, opening - 1h), opening - 1ms] {
+      rig.now = early
+      expect rig.reveal_as("Maya", setup: setup).contains("had its look")
+    }
+
+    var on_time = copy rig
+    on_time.now = opening
+    expect on_time.reveal_as("Maya", setup: setup) == ""
+    looked += 26h + 7m
+  }
+}
+
+// ## After a change of zone
 
 test "a look at 6 p.m. in UTC was already on March 2 in Auckland, so the next is on March 3" {
   var rig = looked_at(march(1, "18:00"))

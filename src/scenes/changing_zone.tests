@@ -1,11 +1,10 @@
 // Correcting a street's time zone. Each starts in UTC, and a scene at 9 a.m. on March 1.
-import calls { Edit, Seen }
-import tasks
+// look_wait.tests has what a change does to the next look.
+import calls { Edit }
 import test_tabs { css }
 import server/scenarios { becomes_true, checkpoint, kill, set_peer, start, wait }
 import ../../share/notation { on }
 import ../account { joined, signed_in }
-import ../evenings { Setup }
 import ../fence
 import ../helpers/invitations { street_code }
 import ../helpers/lane { Lane, dealt_lane, gathered_lane }
@@ -18,12 +17,6 @@ import ../switches
 
 with scenarios, test_tabs
 
-fn from_utc(id: Str, zone: Str) -> calls.ExportCall<Text> {
-  Server.streets.change_zone(id, Edit.of("UTC", Text(zone)))
-}
-
-fn zone_of(lane: Lane) -> Text { lane.tom().send(Server.streets.one(lane.id)).zone }
-
 fn change_on_page(lane: Lane, zone: Str, house: Int = 0) {
   tab = lane.tab(house, screen: "/neighbors")
   tab.type("Time zone", zone)
@@ -31,8 +24,6 @@ fn change_on_page(lane: Lane, zone: Str, house: Int = 0) {
   expect tab.has_text(css("main > hgroup"), "Each evening lasts until 4 a.m., {zone} time.")
   tab.close()
 }
-
-fn dates(lane: Lane) -> List<Text> { lane.puzzle().dates.map(date => "{date}") }
 
 test "Tom's open Neighbors names the new zone, which lasts through a restart, as the link does" {
   play(() => {
@@ -46,20 +37,6 @@ test "Tom's open Neighbors names the new zone, which lasts through a restart, as
     tom.reload()
     expect tom.is_visible(said) and tom.is_visible("Looks are always at least 12 hours apart.")
     expect joined("Luis").send(Server.households.move_in(link, "Casa Herrera")) == lane.id
-  })
-}
-
-test "the first reveal after a change is dated by the new clocks, and so is the next look" {
-  play(() => {
-    lane = dealt_lane(3, 2)
-    wait(3h)
-    change_on_page(lane, "America/Chicago")
-    wait(14h)  // until 8 p.m. there
-    maya = lane.tab(0)
-    maya.click("Reveal tonight's lights")
-    maya.click("Light it up")
-    expect dates(lane) == ["2027-03-01"]
-    expect maya.is_visible("The next look is on March 2 at 8:01 a.m., America/Chicago time")
   })
 }
 
@@ -84,7 +61,7 @@ test "past evenings, the target, the switches, the forecast, a mark and a plan a
 
     wait(17h)  // until 11 p.m. there
     lane.look_at([on("A1 B1")])
-    expect dates(lane) == ["2027-03-01", "2027-03-02", "2027-03-05"]
+    expect lane.dates() == ["2027-03-01", "2027-03-02", "2027-03-05"]
   })
 }
 
@@ -118,7 +95,7 @@ test "a knock's mail that was delayed gives its time on the new clocks" {
     lane = gathered_lane(2)
     set_peer("smtp", :down)
     lane.tom().send(Server.knocks.knock_for_organizer(lane.id))
-    _ = lane.maya().send(from_utc(lane.id, "Asia/Kathmandu"))
+    _ = lane.maya().send(lane.zone_call("Asia/Kathmandu"))
     since = checkpoint()
     set_peer("smtp", :ok)
     wait(1h)
@@ -133,19 +110,19 @@ test "a name that isn't a zone is refused as it is for a new street, and can be 
     (maya, refusal) =
       (lane.tab(0, screen: "/neighbors"), "Enter a time zone such as America/Chicago.")
     for zone in ["", "Chicago", "America/Nowhere", "America/".repeat(5000)] {
-      expect lane.maya().send(from_utc(lane.id, zone)) fails e and e.message == refusal
+      expect lane.maya().send(lane.zone_call(zone)) fails e and e.message == refusal
     }
 
     for zone in ["", "Chicago", "America/Nowhere"] {
       maya.type("Time zone", zone)
       maya.click("Change the time zone")
-      expect zone_of(lane) == "UTC" and (zone.is_empty() or maya.is_visible(refusal))
+      expect lane.zone() == "UTC" and (zone.is_empty() or maya.is_visible(refusal))
     }
 
     for zone in ["America/Denver", "America/Chicago"] {
       maya.type("Time zone", zone)
       maya.click("Change the time zone")
-      expect zone_of(lane) == zone and not maya.is_visible(refusal)
+      expect lane.zone() == zone and not maya.is_visible(refusal)
     }
   })
 }
@@ -153,43 +130,20 @@ test "a name that isn't a zone is refused as it is for a new street, and can be 
 test "only the organizer of the day can change it, and an outsider can't tell the street from none" {
   play(() => {
     lane = gathered_lane(2)
-    changing = from_utc(lane.id, "America/Chicago")
+    changing = lane.zone_call("America/Chicago")
     expect not lane.tab(1, screen: "/neighbors").is_visible("Change the time zone")
     expect lane.tom().send(changing) fails e and e.message == "Only the organizer can do that."
     for outsider in [joined("mal"), signed_in("admin")] {
       replies = [copy lane.id, "nowhere"].flat_map(id => [
-        outsider.post_call(from_utc(id, "America/Chicago")),
-        outsider.post_call(from_utc(id, "Chicago")),
+        outsider.post_call(Server.streets.change_zone(id, Edit.of("UTC", "America/Chicago"))),
+        outsider.post_call(Server.streets.change_zone(id, Edit.of("UTC", "Chicago"))),
       ])
       expect replies.all(reply => reply.status() == 404 and reply.body == replies[0].body)
     }
 
     lane.maya().send(Server.streets.hand_over(lane.id, lane.households()[1].people[0].id))
     expect lane.maya().send(changing) fails e and e.kind is :forbidden
-    expect zone_of(lane) == "UTC"
+    expect lane.zone() == "UTC"
     change_on_page(lane, "America/Chicago", house: 1)
-  })
-}
-
-test "when two changes race two reveals, there's one zone and one look" {
-  play(() => {
-    lane = dealt_lane(2, 2)
-    wait(11h)  // until it's March 2 in both zones
-    zones = ["Asia/Tokyo", "Pacific/Auckland"]
-    simulate(only: [], () => {
-      saved = tasks.map_index(4, i => {
-        reply = if i < 2 {
-          lane.maya().post_call(from_utc(lane.id, zones[i]))
-        } else {
-          setup = Setup { puzzle: 1, evening: lane.puzzle().looks.size + 1, switches: 0 }
-          lane.maya().post_call(Server.evenings.reveal_tonight(lane.id, Seen.of(setup)))
-        }
-
-        reply.status() == 200
-      })
-
-      expect saved[0] != saved[1] and zone_of(lane) == zones[if saved[0] { 0 } else { 1 }]
-      expect lane.puzzle().looks.size == 1 and lane.puzzle().next_look_at is not none
-    })
   })
 }
