@@ -52,6 +52,43 @@ test "the organizer is mailed, with no puzzle, whatever the street is called" {
   })
 }
 
+test "each kind of letter says what will happen if there's no answer" {
+  (houses, is_for_organizer, otherwise) = each(
+    (3, false, "the organizer can sit your household out of this puzzle"),
+    (2, false, "the organizer will be told that your household is missing"),
+    (3, true, "a neighbor can take over as organizer"),
+  )
+  play(() => {
+    lane = dealt_lane(houses, 2)
+    since = checkpoint()
+    if is_for_organizer {
+      lane.tom().send(Server.knocks.knock_for_organizer(lane.id))
+    } else {
+      lane.maya().send(Server.knocks.knock_for_household(lane.id, 1, 1))
+    }
+
+    wait(1m)
+    expect last_mail(since).lines().filter(line => not line.is_blank()) == [
+      "Your neighbors on Juniper Lane are knocking, to ask if you're still playing.",
+      "If you are, open this link and press \"Still here\" by March 3 at 9 a.m., UTC time. After that, {otherwise}.",
+      "https://app.example/streets/{lane.id}",
+    ]
+  })
+}
+
+test "a letter to the organizer that's delayed isn't sent once they've handed the job over" {
+  play(() => {
+    lane = gathered_lane(2)
+    set_peer("smtp", :down)
+    lane.tom().send(Server.knocks.knock_for_organizer(lane.id))
+    lane.maya().send(Server.streets.hand_over(lane.id, lane.households()[1].people[0].id))
+    since = checkpoint()
+    set_peer("smtp", :ok)
+    wait(1h)
+    expect counts(since, ["Maya", "Tom"]) == [0, 0]
+  })
+}
+
 type Meanwhile = waits | answers | moves_out | is_disabled
 
 test "a knock stands while mail is down, and its mail comes later unless it's no longer wanted" {

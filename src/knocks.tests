@@ -87,6 +87,15 @@ test "one answer does for an organizer whose household was knocked for too" {
     and not is_open_for_organizer(rig)
 }
 
+test "a message past the day's 500 additions answers nothing, and Still here does" {
+  var rig = dealt_rig()
+  for _ in 0..500 { expect rig.say("Ruth") == "" }
+  expect rig.knock("Maya", house: 2) == ""
+  expect rig.say("Ruth").starts_with("That's as much as one account can add in a day.")
+  expect is_open_for_ruth(rig)
+  expect rig.still_here("Ruth") == "" and not is_open_for_ruth(rig)
+}
+
 // Saves a message as a release did when that answered nothing.
 fn add_old_message(edit rig: Rig, person: Str, sent: Moment) {
   message = state.Message { author_id: rig.user(person).id, text: "Hello", sent }

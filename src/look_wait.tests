@@ -13,6 +13,13 @@ fn looked_at(moment: Moment) -> Rig {
   rig
 }
 
+// Saves a look as a release did before zones could be changed.
+fn looked_without_timing(moment: Moment) -> Rig {
+  var rig = looked_at(moment)
+  _ = rig.db.evenings.update(("street", time.date(moment)), evening => { evening.timing = none })
+  rig
+}
+
 // Checks what Tonight and a refusal say, and that it's the first moment that a look is allowed.
 fn expect_next_look(edit rig: Rig, opening: Moment, words: Str) {
   expect rig.puzzle().next_look_at == opening and rig.puzzle().next_look_text == words
@@ -28,6 +35,17 @@ fn expect_next_look(edit rig: Rig, opening: Moment, words: Str) {
 fn dates(rig: Rig) -> List<Text> { rig.puzzle().dates.map(date => "{date}") }
 
 // ## In one zone
+
+test "a look at 4 p.m. waits until 4 a.m., and one that's a second later until 4:01" {
+  (late, opening, words) = each((0s, "04:00", "4 a.m."), (1s, "04:01", "4:01 a.m."))
+  var rig = looked_at(march(1, "16:00") + late)
+  expect_next_look(edit rig, march(2, opening), "March 2 at {words}, UTC time")
+}
+
+test "a look that was saved with no time has no 12 hours to wait" {
+  var rig = looked_without_timing(march(1, "23:00"))
+  expect_next_look(edit rig, march(2, "04:00"), "March 2 at 4 a.m., UTC time")
+}
 
 test "the time that's given is the first moment that a look is allowed" {
   (zone, put_back) = (odd_zones[each(0..odd_zones.size)], each(0h, 5h, 240h, 9600h))
@@ -94,8 +112,7 @@ test "changing back restores the wait, whatever was tried in between" {
 }
 
 test "a look that was saved with no time still waits for its evening in the street's first zone" {
-  var rig = looked_at(march(1, "18:00"))
-  _ = rig.db.evenings.update(("street", time.date(rig.now)), evening => { evening.timing = none })
+  var rig = looked_without_timing(march(1, "18:00"))
   for zone in ["Asia/Tokyo", "Pacific/Auckland"] { expect rig.change_zone("Maya", zone) == "" }
   expect_next_look(edit rig, march(2, "04:00"), "March 2 at 5 p.m., Pacific/Auckland time")
 }

@@ -6,7 +6,7 @@ import server/scenarios { becomes_true, kill, set_disk_fault, start, wait }
 import ../../share/notation { on }
 import ../account { joined }
 import ../fence { Plan }
-import ../helpers/invitations { moved_in }
+import ../helpers/invitations { housemate, moved_in }
 import ../helpers/lane { Lane, dealt_lane }
 import ../households
 import ../knocks
@@ -81,6 +81,34 @@ test "Ruth is no longer missing once she writes, 49 hours after the knock" {
     lane.ruth().send(Server.fence.say(lane.id, "Sorry, I was away"))
     expect not door_of_ruth(lane).is_missing
     expect_not_sat_out(lane)
+  })
+}
+
+test "joining Number 9 doesn't answer its knock, but the newcomer's message does" {
+  play(() => {
+    lane = knocked_lane()
+    wait(1h)
+    rob = housemate(lane.ruth(), lane.id, "Rob")
+    expect door_of_ruth(lane).knock is not none
+    rob.send(Server.fence.say(lane.id, "Ruth's away, but I'm here"))
+    expect door_of_ruth(lane).knock is none
+    expect lane.ruth().send(Server.knocks.still_here(lane.id)) fails e
+      and e.message == "There's no knock for you to answer now."
+  })
+}
+
+test "a message that's too long or blank answers nothing, and one of 500 characters does" {
+  refused = each("x".repeat(501), Text("   "))
+  play(() => {
+    lane = knocked_lane()
+    ruth = lane.tab(2)
+    ruth.type("Message", refused)
+    ruth.click("Send")
+    expect ruth.is_visible("Write a message of up to 500 characters.")
+    expect door_of_ruth(lane).knock is not none
+    ruth.type("Message", "x".repeat(500))
+    ruth.click("Send")
+    expect door_of_ruth(lane).knock is none
   })
 }
 

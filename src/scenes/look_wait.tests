@@ -146,6 +146,21 @@ test "a page that's left open overnight offers the next look at 4 a.m." {
   })
 }
 
+test "a page that's left open offers the next look when the 12 hours end, and not at 4 a.m." {
+  set_time_limit(2m)
+  play(() => {
+    lane = dealt_lane(3, 2)
+    wait_until(march(2, "20:30") + 20s)
+    maya = lane.tab(0)
+    maya.click("Reveal tonight's lights")
+    maya.click("Light it up")
+    wait_until(march(3, "04:10"))
+    expect not maya.is_visible("Reveal tonight's lights")
+    wait_until(march(3, "08:33"))
+    expect maya.is_visible("Reveal tonight's lights")
+  })
+}
+
 test "the reveal's dialog doesn't say when the next look will be" {
   play(() => {
     lane = dealt_lane(2, 2, organizer: "Olive")

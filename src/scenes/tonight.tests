@@ -2,10 +2,13 @@
 import test_tabs { css }
 import server/scenarios { becomes_true, wait }
 import ../../share/notation { bulbs, on }
+import ../fence { Plan }
 import ../helpers/drawing { drawn }
 import ../helpers/invitations { moved_in }
-import ../helpers/lane { dealt_lane }
+import ../helpers/lane { dealt_lane, gathered_lane }
 import ../main { play }
+import ../puzzles
+import ../switches
 
 with scenarios, test_tabs
 
@@ -146,6 +149,61 @@ test "a household that moves in late is told why it has no switches" {
     cy = moved_in(lane.organizer, lane.id, "Cy", "The Cedars").open_tab("/streets/{lane.id}")
     expect cy.has_text(css(".alert"), "You moved in after this puzzle was dealt.")
     expect cy.count(css("[role=switch]")) == 0
+  })
+}
+
+test "Luis, who moves in late, can't say that he's ready, but can propose a plan" {
+  play(() => {
+    lane = dealt_lane(3, 2)
+    luis = moved_in(lane.maya(), lane.id, "Luis", "Casa Herrera")
+    expect luis.send(Server.switches.set_ready(lane.id, 1, 1, true)) fails e
+      and e.message == "Your household has no switches in this puzzle."
+    plan = Plan { puzzle: 1, evening: 1, switches: on("A1") }
+    luis.send(Server.fence.propose(lane.id, plan, "Try this"))
+    tab = luis.open_tab("/streets/{lane.id}")
+    expect tab.texts(css(".plan-author")) == ["The plan is by Luis · Casa Herrera"]
+    expect tab.is_visible("0 of 3 households ready") and not tab.is_visible("Follow the plan")
+  })
+}
+
+test "an organizer who has no household isn't told that they moved in late, and can't be ready" {
+  play(() => {
+    lane = dealt_lane(3, 2, organizer: "Olive")
+    olive = lane.organizer_tab()
+    expect olive.count(css(".predicted")) == 1 and not olive.screen().contains("You moved in")
+    expect lane.organizer.send(Server.switches.set_ready(lane.id, 1, 1, true)) fails e
+      and e.message == "You don't have a household on this street."
+  })
+}
+
+test "once Maya gives up, there are no switches, no forecast and nothing to plan" {
+  play(() => {
+    lane = dealt_lane(3, 2)
+    lane.look_at([on("A1")])
+    lane.maya().send(Server.puzzles.give_up(lane.id, 1))
+    tom = lane.tab(1)
+    expect tom.is_visible("Puzzle 1 · Given up after 1 evening")
+    expect tom.is_visible("This one stays tangled")
+    expect tom.has_text(css(".ending"), "Maya can deal a new puzzle.")
+    expect tom.count(css("[role=switch], .everyone, .predicted, .verdict")) == 0
+    expect not tom.is_visible("Deal a puzzle") and lane.tab(0).is_visible("Deal a puzzle")
+    tom.click("Planner")
+    expect tom.is_visible("There's nothing to plan until a new puzzle has been dealt.")
+    expect lane.tab(1, screen: "/notebook/2").is_visible("There's no such puzzle.")
+  })
+}
+
+test "a message that's being typed keeps its words and the focus through a deal and an ending" {
+  play(() => {
+    lane = gathered_lane(2)
+    tom = lane.tab(1)
+    tom.type("Message", "Cocoa at")
+    lane.deal(2)
+    expect becomes_true(15s, () => tom.is_visible("Your switches"))
+    expect tom.value("Message") == "Cocoa at" and tom.is_focused("Message")
+    lane.maya().send(Server.puzzles.give_up(lane.id, 1))
+    expect becomes_true(15s, () => tom.is_visible("This one stays tangled"))
+    expect tom.value("Message") == "Cocoa at" and tom.is_focused("Message")
   })
 }
 
