@@ -27,6 +27,9 @@ pub fn Night.is_over(self, now: Moment) -> Bool { evening_at(now, @zone) > @date
 
 // Returns the first moment from `earliest` on that both are over. It steps from one quarter hour to
 // the next, since a night when the clocks change is longer or shorter.
+//
+// A caller that has a third wait gives its end as `earliest`. Taking the later of the two answers
+// couldn't be proved right, since the prover doesn't know that an evening that's over stays over.
 pub fn end_of_both(first: Night, second: Night, earliest: Moment) -> Moment {
   claim first.is_over(result) and second.is_over(result) and result >= earliest
 

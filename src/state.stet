@@ -1,5 +1,5 @@
 // What the server saves. rules.stet has the rules that every change has to follow.
-part rules
+part look_wait, rules
 
 import time { Date }
 import server/members { Members }
@@ -126,12 +126,6 @@ pub type HandKey = (Text, Int, Text)
 
 // When a look was revealed, and the street's time zone then.
 pub data Timing { at: Moment, zone: Text }
-
-// The app can't know where a street really is, so its looks are this far apart in any zone.
-const look_wait = 12h
-
-// This is a whole minute, so that the time that the street is told is exact.
-fn Timing.wait_ends(self) -> Moment { (@at + look_wait).round_up(1m) }
 
 // `timing` is none if the look is from before a street's zone could be changed.
 pub data Evening { puzzle: Int, look: Look, timing: Timing? = none }
@@ -325,78 +319,6 @@ pub fn State.evenings_of(self, street_id: Str, number: Int) -> List<(Date, Look)
 
 pub fn State.next_evening(self, street_id: Str, number: Int) -> Int {
   @evenings_of(street_id, number).size + 1
-}
-
-// Returns the latest date that has a look, at any puzzle.
-fn State.last_evening(self, street_id: Str) -> Date? {
-  claim if result is some(last) { @evenings.row((street_id, last)) is not none }
-  claim every date: Date {
-    if @evenings.row((street_id, date)) is not none { result is some(last) and date <= last }
-  }
-
-  @evenings.all().under(street_id).reversed().limit(1).keys().first().map(key => key.1)
-}
-
-// A later date counts too, in case the server's clock is put back.
-pub fn State.has_looked(self, street_id: Str, tonight: Date) -> Bool {
-  claim result == any date: Date {
-    date >= tonight and @evenings.row((street_id, date)) is not none
-  }
-
-  @last_evening(street_id) is some(last) and last >= tonight
-}
-
-// Whether the street's last look, if any, was made and dated in the zone that it's in today.
-spec fn State.is_in_last_look_zone(self, street_id: Str, street: Street) -> Bool {
-  last = @last_evening(street_id) else return true
-  match @evenings.row((street_id, last))?.timing {
-    some(made) => made.zone == street.zone and nights.evening_at(made.at, street.zone) == last
-    none => street.starting_zone() == street.zone
-  }
-}
-
-// Whether the street's last look has a saved time, and its 12 hours aren't over.
-spec fn State.has_just_looked(self, street_id: Str, now: Moment) -> Bool {
-  last = @last_evening(street_id) else return false
-  @evenings.row((street_id, last))?.timing is some(made) and now < (made.at + 12h).round_up(1m)
-}
-
-// Whether a look now would be within 12 hours of the last, or in the same evening. If the zone has
-// changed since, that goes by the old clocks and by the new, or changing it would buy a look.
-pub fn State.must_wait(self, street_id: Str, street: Street, now: Moment) -> Bool {
-  spec has_used_date = @has_looked(street_id, nights.evening_at(now, street.zone))
-  spec is_early = has_used_date or @has_just_looked(street_id, now)
-  claim if is_early { result }
-  claim if @is_in_last_look_zone(street_id, street) { result == is_early }
-
-  last = @last_evening(street_id) else return false
-  timing = @evenings.get((street_id, last))?.timing
-  tonight = nights.evening_at(now, street.zone)
-  tonight <= last
-    or nights.evening_at(now, timing?.zone else street.starting_zone()) <= last
-    or (timing is some(made)
-      and (now < made.wait_ends() or tonight <= nights.evening_at(made.at, street.zone)))
-}
-
-// Returns when the street's next look opens, or none if it already has.
-pub fn State.next_look_at(self, street_id: Str, street: Street, now: Moment) -> Moment? {
-  claim (result is not none) == @must_wait(street_id, street, now)
-  claim if result is some(opening) { not @must_wait(street_id, street, opening) }
-
-  if not @must_wait(street_id, street, now) { return none }
-  last = try @last_evening(street_id)
-  timing = @evenings.get((street_id, last))?.timing
-  on_old_clocks = Night { date: last, zone: timing?.zone else street.starting_zone() }
-  on_new_clocks = Night {
-    date: if timing is some(made) {
-      max(last, nights.evening_at(made.at, street.zone))
-    } else {
-      last
-    },
-    zone: street.zone,
-  }
-
-  nights.end_of_both(on_old_clocks, on_new_clocks, timing?.wait_ends() else now)
 }
 
 // ## Knocks
