@@ -147,7 +147,7 @@ pub fn Viewer.is_knocked_for(self, db: State) -> Bool {
 
 // An organizer who has a household may be knocked for in both ways, and this answers both.
 pub fn Viewer.answer_knocks(self, edit db: State) {
-  if @is_organizer() { db.end_organizer_knock(@street_id) }
+  if @is_organizer() { db.answer_organizer_knock(@street_id) }
   if @household_id is some(id) { db.answer_household_knock(@street_id, id) }
 }
 

@@ -58,7 +58,7 @@ export mutation reveal_tonight(
   claim db.puzzles.differs_only_at(old db.puzzles, (street_id, seen.value.puzzle))
 
   // It answers a knock for the organizer, whatever it shows.
-  claim if succeeds { db.has_ended_organizer_knock(old db, street_id) }
+  claim if succeeds { db.has_answered_organizer_knock(old db, street_id) }
 
   viewer = access.organizer(db, user, street_id)
   number = seen.value.puzzle
@@ -78,7 +78,7 @@ export mutation reveal_tonight(
     },
     "The street has changed since you looked. Check the switches, and press again.",
   )
-  db.end_organizer_knock(street_id)
+  db.answer_organizer_knock(street_id)
   record_look(edit db, street_id, number, puzzle, Timing { at: tx.now, zone })
 }
 

@@ -216,7 +216,7 @@ export mutation remove(user: User, edit db: State, edit tx: Tx, street_id: Text,
   }
 
   // It answers a knock for the organizer, even if the household is their own.
-  claim if succeeds { db.has_ended_organizer_knock(old db, street_id) }
+  claim if succeeds { db.has_answered_organizer_knock(old db, street_id) }
 
   viewer = access.organizer(db, user, street_id)
   if not db.households.has((street_id, id)) {
@@ -236,7 +236,7 @@ export mutation remove(user: User, edit db: State, edit tx: Tx, street_id: Text,
 
   close_house(edit db, street_id, id)
   db.streets.put(street_id, state.Street { ..viewer.street, invitation: tx.new_id() })
-  db.end_organizer_knock(street_id)
+  db.answer_organizer_knock(street_id)
 }
 
 // Nobody could set an empty house's switches, and the target would be out of reach.

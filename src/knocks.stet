@@ -80,7 +80,7 @@ pub fn roll_call_on(
 fn shown(knock: Knock, viewer: Viewer, now: Moment) -> OpenKnock {
   OpenKnock {
     runs_out: nights.describe(knock.runs_out(), now, viewer.street.zone),
-    has_run_out: now >= knock.runs_out(),
+    has_run_out: knock.has_run_out(now),
   }
 }
 
@@ -115,8 +115,8 @@ export mutation knock_for_organizer(user: User, edit db: State, edit tx: Tx, str
 
 fn check_not_too_soon(viewer: Viewer, now: Moment, last: Knock?, open: Knock?) {
   if open is not none { fail calls.invalid("The last knock is still open.") }
-  if last is some(knock) and now < knock.runs_out() {
-    when = nights.describe(knock.runs_out(), now, viewer.street.zone)
+  if last is some(knock) and now < knock.next_allowed() {
+    when = nights.describe(knock.next_allowed(), now, viewer.street.zone)
     fail calls.invalid("The last knock was under 48 hours ago. The next can be on {when}.")
   }
 }

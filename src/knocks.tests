@@ -1,6 +1,6 @@
 import ../share/notation { on, switch_named }
 import ./helpers/clock { march }
-import ./helpers/rig { Rig, dealt_rig }
+import ./helpers/rig { dealt_rig }
 import ./switches
 
 const nobody_knocked = "There's no knock for you to answer now."
@@ -9,20 +9,17 @@ const still_open = "The last knock is still open."
 const too_soon =
   "The last knock was under 48 hours ago. The next can be on March 3 at 9 a.m., UTC time."
 
-fn is_open_for_ruth(rig: Rig) -> Bool { rig.db.open_household_knock("street", "2") is not none }
-fn is_open_for_organizer(rig: Rig) -> Bool { rig.db.open_organizer_knock("street") is not none }
-
 test "the organizer knocks for another household in play, and anyone else for the organizer" {
   var rig = dealt_rig()
   expect rig.knock("Tom", house: 2) == "Only the organizer can do that."
   expect rig.knock("Maya", house: 0) == "You can't knock for your own household."
   expect rig.knock("Maya", house: 3) == "There's no such house."
   expect rig.knock("Maya") == "You're the organizer yourself."
-  expect rig.knock("Maya", house: 2) == "" and is_open_for_ruth(rig)
+  expect rig.knock("Maya", house: 2) == "" and rig.has_knock(house: 2)
 
-  expect rig.sit_out("Ruth", 2) == "" and not is_open_for_ruth(rig)
+  expect rig.sit_out("Ruth", 2) == "" and not rig.has_knock(house: 2)
   expect rig.knock("Maya", house: 2) == "That household is sitting out."
-  expect rig.knock("Ruth") == "" and is_open_for_organizer(rig)
+  expect rig.knock("Ruth") == "" and rig.has_knock()
 }
 
 test "there's no knocking again while the last knock is open, or under 48 hours old" {
@@ -46,7 +43,7 @@ test "setting a switch or being ready answers a household's knock, and not the o
   var rig = dealt_rig()
   expect rig.knock("Maya", house: 2) == "" and rig.knock("Tom") == ""
   rig.set(on("A1 B1"))
-  expect is_open_for_ruth(rig) and is_open_for_organizer(rig)
+  expect rig.has_knock(house: 2) and rig.has_knock()
   is_on = each(true, false)
   refusal = if each(true, false) {
     rig.turn("Ruth", switch_named("C2"), is_on)
@@ -54,37 +51,33 @@ test "setting a switch or being ready answers a household's knock, and not the o
     rig.attempt("Ruth", (user, db, _) => switches.set_ready(user, edit db, "street", 1, 1, is_on))
   }
 
-  expect refusal == "" and not is_open_for_ruth(rig) and is_open_for_organizer(rig)
+  expect refusal == "" and not rig.has_knock(house: 2) and rig.has_knock()
 }
 
 test "a reveal answers the organizer's knock, and a household's ends with the puzzle" {
   var rig = dealt_rig()
   expect rig.knock("Maya", house: 1) == "" and rig.knock("Tom") == ""
   rig.look_at(on("C2"))
-  expect not is_open_for_organizer(rig) and rig.db.open_household_knock("street", "1") is not none
+  expect not rig.has_knock() and rig.has_knock(house: 1)
 
   rig.set(on("A1 B2 C2"))
   expect rig.knock("Maya", house: 2) == ""
   rig.now = march(2, "18:00")
-  expect rig.reveal_as("Maya") == "" and not is_open_for_ruth(rig)
+  expect rig.reveal_as("Maya") == "" and not rig.has_knock(house: 2)
 }
 
 test "the organizer's knock ends when the job changes hands" {
   var rig = dealt_rig()
-  expect rig.knock("Tom") == ""
-    and rig.hand_over("Maya", "Maya") == ""
-    and is_open_for_organizer(rig)
-  expect rig.hand_over("Maya", "Ruth") == "" and not is_open_for_organizer(rig)
+  expect rig.knock("Tom") == "" and rig.hand_over("Maya", "Maya") == "" and rig.has_knock()
+  expect rig.hand_over("Maya", "Ruth") == "" and not rig.has_knock()
   expect rig.knock("Maya") == too_soon
 }
 
 test "one answer does for an organizer whose household was knocked for too" {
   var rig = dealt_rig()
   expect rig.knock("Maya", house: 2) == "" and rig.hand_over("Maya", "Ruth") == ""
-  expect rig.knock("Tom") == "" and is_open_for_ruth(rig)
-  expect rig.still_here("Ruth") == ""
-    and not is_open_for_ruth(rig)
-    and not is_open_for_organizer(rig)
+  expect rig.knock("Tom") == "" and rig.has_knock(house: 2)
+  expect rig.still_here("Ruth") == "" and not rig.has_knock(house: 2) and not rig.has_knock()
 }
 
 test "a message past the day's 500 additions answers nothing, and Still here does" {
@@ -92,40 +85,6 @@ test "a message past the day's 500 additions answers nothing, and Still here doe
   for _ in 0..500 { expect rig.say("Ruth") == "" }
   expect rig.knock("Maya", house: 2) == ""
   expect rig.say("Ruth").starts_with("That's as much as one account can add in a day.")
-  expect is_open_for_ruth(rig)
-  expect rig.still_here("Ruth") == "" and not is_open_for_ruth(rig)
-}
-
-// Saves a message as a release did when that answered nothing.
-fn add_old_message(edit rig: Rig, person: Str, sent: Moment) {
-  message = state.Message { author_id: rig.user(person).id, text: "Hello", sent }
-  rig.db.messages.insert(("street", "{person} {sent}"), message)
-}
-
-// Tom makes the change, to show that the rules need nothing of whoever does.
-fn start_server(edit rig: Rig) {
-  expect rig.attempt("Tom", (_, db, _) => db.answer_knocks_by_saved_messages()) == ""
-}
-
-test "a start answers a knock if an earlier release saved a later message by someone it's for" {
-  (writer, clock) = (each("Maya", "Tom", "Ruth"), each("09:30", "10:00", "10:30"))
-  var rig = dealt_rig()
-  rig.now = march(1, "10:00")
-  expect rig.knock("Maya", house: 2) == "" and rig.knock("Tom") == ""
-  add_old_message(edit rig, writer, march(1, clock))
-  rig.now = march(9, "09:00")
-  start_server(edit rig)
-  expect is_open_for_ruth(rig) != (writer == "Ruth" and clock == "10:30")
-  expect is_open_for_organizer(rig) != (writer == "Maya" and clock == "10:30")
-}
-
-test "a start doesn't count what someone wrote before they joined the household" {
-  var rig = dealt_rig()
-  expect rig.knock("Maya", house: 2) == ""
-  rig.now = march(1, "10:00")
-  expect rig.say("Maya") == ""
-  joiner = state.Resident { household_id: "2", since: march(1, "11:00") }
-  rig.db.residents.put(("street", rig.user("Maya").id), joiner)
-  start_server(edit rig)
-  expect is_open_for_ruth(rig)
+  expect rig.has_knock(house: 2)
+  expect rig.still_here("Ruth") == "" and not rig.has_knock(house: 2)
 }

@@ -18,6 +18,7 @@ import ./access
 import ./evenings
 import ./people
 import ./puzzles
+import ./repairs
 import ./routes
 import ./secrecy
 import ./sitting_out
@@ -70,7 +71,9 @@ fn main() {
     // After a deploy, a returning visitor then downloads only what has changed in the scripts.
     earlier_pages.remember(edit page, database.upload_folder().path)
     people.add_first_admin()
-    database.change(rules.no_caller(), (db, _) => db.answer_knocks_by_saved_messages())
+
+    // An earlier release didn't count a message as an answer, so its author would be missing.
+    database.change(rules.no_caller(), (db, _) => repairs.answer_knocks_by_saved_messages(edit db))
 
     // Up to four cores serve requests. They share what's provided above, and each has its own
     // copy of anything that's created inside this call (stet doc SERVICE.cores).

@@ -148,7 +148,7 @@ Deal is backend.Change {
     })
 
     // Nor does the dealer's tally depend on it, or their knock, which dealing answers.
-    claim if succeeds { db.has_ended_organizer_knock(old db, @street_id) }
+    claim if succeeds { db.has_answered_organizer_knock(old db, @street_id) }
     claim if succeeds {
       db.added_today(old tx.user_id, old tx.now)
         == (old db).added_today(old tx.user_id, old tx.now) + 1
@@ -169,7 +169,7 @@ Deal is backend.Change {
     houses = HouseCount.of(lots.size) else fail calls.invalid("A puzzle needs two households.")
     check_can_play(db, tx.members, @street_id, lots)
     access.count_addition(edit db, tx)
-    db.end_organizer_knock(@street_id)
+    db.answer_organizer_knock(@street_id)
     shape = Shape { houses, switches_each: @switches_each }
     tangle = dealing.deal(shape, @noise)
     key = (@street_id, db.latest_puzzle(@street_id) + 1)

@@ -365,7 +365,7 @@ fn knock_rules(before: State, after: State, edit tx: saved_state.Tx) {
         return previous?.at == knock.at
           and (before.is_organizer(street_id, tx.user_id)
             or after.is_organizer(street_id, tx.user_id)
-            or before.has_organizer_written_back(street_id))
+            or repairs.has_organizer_written_back(before, street_id))
       }
 
       before.residents.has((street_id, tx.user_id))
@@ -388,7 +388,7 @@ fn knock_rules(before: State, after: State, edit tx: saved_state.Tx) {
       is_own = before.household_of(street_id, tx.user_id) == id
       if last.knock.is_answered {
         return previous?.knock.at == last.knock.at
-          and (is_own or before.has_household_written_back(street_id, id))
+          and (is_own or repairs.has_household_written_back(before, street_id, id))
       }
 
       before.is_organizer(street_id, tx.user_id)

@@ -1,5 +1,6 @@
-// What the server saves. rules.stet has the rules that every change has to follow.
-part look_wait, rules
+// What the server saves, and how to read it. Its parts say when a street may look, who is missing,
+// and which rules every change has to follow.
+part look_wait, missing, rules
 
 import time { Date }
 import server/members { Members }
@@ -8,6 +9,7 @@ import server/store
 import ../share/dealing { Tangle }
 import ../share/lights { Bulbs, House, Look, Shape, Switch, Switches }
 import ./nights { Night }
+import ./repairs
 import ./roles { Role }
 import ./tangles { Tangles }
 
@@ -135,14 +137,9 @@ pub data Plan { puzzle: Int, evening: Int, switches: Switches }
 
 pub data Message { author_id: Text, text: MessageText, sent: Moment, plan: Plan? = none }
 
-// How long someone has to answer a knock, which is also the least time between two.
-pub const knock_wait = 48h
-
 // The last knock is kept after it ends, since the next has to wait for it. The organizer's also
 // counts as answered once the job changes hands.
 pub data Knock { at: Moment, is_answered: Bool = false }
-
-pub fn Knock.runs_out(self) -> Moment { @at + knock_wait }
 
 // This ends by itself when that puzzle does, or the household sits out.
 pub data HouseholdKnock { puzzle: Int, knock: Knock }
@@ -241,19 +238,6 @@ pub fn State.people_in(self, street_id: Str, household_id: Str) -> List<Text> {
   people.map(((key, _)) => copy key.1)
 }
 
-pub fn can_sign_in(accounts: Members, user_id: Str) -> Bool {
-  accounts.get(user_id) is some(account) and not account.disabled
-}
-
-// Whether nobody who lives in a household can sign in.
-pub fn State.is_locked_out(self, accounts: Members, street_id: Str, household_id: Str) -> Bool {
-  claim result != any user_id: Text {
-    @lives_in(street_id, user_id, household_id) and can_sign_in(accounts, user_id)
-  }
-
-  not @people_in(street_id, household_id).any(user_id => can_sign_in(accounts, user_id))
-}
-
 pub fn State.house_name(self, street_id: Str, lot: Lot) -> Text {
   @households.get((street_id, lot.household_id))?.name else lot.name
 }
@@ -319,98 +303,4 @@ pub fn State.evenings_of(self, street_id: Str, number: Int) -> List<(Date, Look)
 
 pub fn State.next_evening(self, street_id: Str, number: Int) -> Int {
   @evenings_of(street_id, number).size + 1
-}
-
-// ## Knocks
-
-pub fn State.open_organizer_knock(self, street_id: Str) -> Knock? {
-  knock = try @organizer_knocks.get(street_id)
-  if knock.is_answered { none } else { knock }
-}
-
-pub fn State.open_household_knock(self, street_id: Str, household_id: Str) -> Knock? {
-  last = try @household_knocks.get((street_id, household_id))
-  puzzle = try @puzzles.get((street_id, last.puzzle))
-  is_open =
-    not last.knock.is_answered and puzzle.outcome is :running and puzzle.is_in_play(household_id)
-  if is_open { last.knock } else { none }
-}
-
-pub fn State.end_organizer_knock(edit self, street_id: Str) {
-  knock = @open_organizer_knock(street_id) else return
-  @organizer_knocks.put(street_id, Knock { ..knock, is_answered: true })
-}
-
-// Whether this street's organizer has no open knock, and nothing else about a knock has changed.
-pub spec fn State.has_ended_organizer_knock(self, before: State, street_id: Str) -> Bool {
-  @organizer_knocks.differs_only_at(before.organizer_knocks, street_id)
-    and @organizer_knocks.row(street_id)?.at == before.organizer_knocks.row(street_id)?.at
-    and @organizer_knocks.row(street_id)?.is_answered != false
-}
-
-pub fn State.answer_household_knock(edit self, street_id: Str, household_id: Str) {
-  if @open_household_knock(street_id, household_id) is none { return }
-  _ = @household_knocks.update((street_id, household_id), last => { last.knock.is_answered = true })
-}
-
-// An earlier release left a knock open when someone that it was for wrote to the street.
-pub fn State.answer_knocks_by_saved_messages(edit self) {
-  streets = @organizer_knocks.all().keys().filter(id => @has_organizer_written_back(id))
-  homes = @household_knocks.all().keys().filter(key => @has_household_written_back(key.0, key.1))
-  for street_id in streets { @end_organizer_knock(street_id) }
-  for (street_id, id) in homes { @answer_household_knock(street_id, id) }
-}
-
-fn State.has_organizer_written_back(self, street_id: Str) -> Bool {
-  knock = @open_organizer_knock(street_id) else return false
-  street = @streets.get(street_id) else return false
-  @messages_after(street_id, knock.at).any(message => message.author_id == street.organizer_id)
-}
-
-fn State.has_household_written_back(self, street_id: Str, household_id: Str) -> Bool {
-  knock = @open_household_knock(street_id, household_id) else return false
-  @messages_after(street_id, knock.at).any(message => {
-    author = @residents.get((street_id, message.author_id)) else return false
-    author.household_id == household_id and author.since <= message.sent
-  })
-}
-
-fn State.messages_after(self, street_id: Str, moment: Moment) -> List<Message> {
-  @messages.all().under(street_id).values().filter(message => message.sent > moment)
-}
-
-pub fn State.is_organizer_missing(self, accounts: Members, street_id: Str, now: Moment) -> Bool {
-  claim result
-    == (@streets.row(street_id) is some(street)
-      and (not can_sign_in(accounts, street.organizer_id)
-        or (@organizer_knocks.row(street_id) is some(knock)
-          and not knock.is_answered
-          and now >= knock.at + 48h)))
-
-  street = @streets.get(street_id) else return false
-  has_run_out(@open_organizer_knock(street_id), now)
-    or not can_sign_in(accounts, street.organizer_id)
-}
-
-pub fn State.is_household_missing(
-  self,
-  accounts: Members,
-  street_id: Str,
-  household_id: Str,
-  now: Moment,
-) -> Bool {
-  // Nobody who can sign in is missing until they've left a knock unanswered for 48 hours.
-  claim if result and not @is_locked_out(accounts, street_id, household_id) {
-    @household_knocks.row((street_id, household_id)) is some(last)
-      and not last.knock.is_answered
-      and now >= last.knock.at + 48h
-      and @puzzles.row((street_id, last.puzzle))?.outcome is some(:running)
-  }
-
-  has_run_out(@open_household_knock(street_id, household_id), now)
-    or @is_locked_out(accounts, street_id, household_id)
-}
-
-fn has_run_out(open: Knock?, now: Moment) -> Bool {
-  open is some(knock) and now >= knock.runs_out()
 }

@@ -598,7 +598,7 @@ fn may_take(user_id: Str, knock: Knock?, street: Street) -> Bool {
   set_knock(edit before, true, knock)
   broken_in(tx, before, db => {
     db.streets.put("elm", street)
-    db.end_organizer_knock("elm")
+    db.answer_organizer_knock("elm")
   }) == ""
 }
 

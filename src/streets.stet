@@ -146,7 +146,7 @@ export mutation take_over(user: User, edit db: State, edit tx: Tx, id: Text) {
 // The link is replaced, so that the old organizer can no longer invite anyone.
 fn give_job(edit db: State, edit tx: Tx, id: Str, street: state.Street, person_id: Str) {
   db.streets.put(id, state.Street { ..street, organizer_id: person_id, invitation: tx.new_id() })
-  if person_id != street.organizer_id { db.end_organizer_knock(id) }
+  if person_id != street.organizer_id { db.answer_organizer_knock(id) }
 }
 
 // Whether any row is about this street. A new table won't compile until it's listed here.

@@ -157,6 +157,14 @@ pub fn Rig.knock(edit self, person: Str, house: House? = none) -> Text {
   })
 }
 
+// Whether one is open for this house, or with no house, for the organizer.
+pub fn Rig.has_knock(self, house: House? = none) -> Bool {
+  match house {
+    some(door) => @db.open_household_knock("street", "{door}") is not none
+    none => @db.open_organizer_knock("street") is not none
+  }
+}
+
 pub fn Rig.still_here(edit self, person: Str) -> Text {
   @attempt(person, (user, db, _) => knocks.still_here(user, edit db, "street"))
 }

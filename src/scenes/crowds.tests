@@ -14,6 +14,7 @@ import ../helpers/rig { Rig }
 import ../households
 import ../knocks
 import ../puzzles
+import ../repairs
 import ../sitting_out
 import ../state { Evening, Household, Lot, Message, Puzzle, Resident, State, Street, database }
 import ../streets
@@ -131,7 +132,7 @@ test "a street with crowds and a long history is still quick to answer a knock" 
   })
 
   expect_saved(street, "0", (user, db, tx) => households.remove(user, edit db, edit tx, "elm", "2"))
-  expect_saved(street, "", (_, db, _) => db.answer_knocks_by_saved_messages())
+  expect_saved(street, "", (_, db, _) => repairs.answer_knocks_by_saved_messages(edit db))
 }
 
 test "a knock is still quick when there's a crowd to mail" {
