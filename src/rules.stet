@@ -1,5 +1,8 @@
 // The rules that every change has to follow, whichever mutation makes it. Nothing is saved if one
 // is broken.
+//
+// A rule is there to check the code, so it writes out 48h, 12h, 2 and 500. If it used the code's
+// constants, a slip in one would change the rule to match.
 part of state
 
 pub State is saved_state.Stored {
@@ -33,14 +36,21 @@ pub State is saved_state.Stored {
     } = after
 
     name_rule(before.names, after.names, edit tx)
-    people_rules(before, after, edit tx)
-    puzzle_rules(before, after, edit tx)
+    street_rules(before, after, edit tx)
+    household_rules(before, after, edit tx)
+    message_rules(before, after, edit tx)
+    deal_rules(before, after, edit tx)
+    house_rules(before, after, edit tx)
+    switch_rules(before, after, edit tx)
+    ending_rules(before, after, edit tx)
     sitting_out_rules(before, after, edit tx)
     knock_rules(before, after, edit tx)
-    evening_rules(before, after, edit tx)
+    look_rules(before, after, edit tx)
+    look_wait_rules(before, after, edit tx)
     size_rules(before, after, edit tx)
 
-    // These four reach the secret wiring, which no helper may (main.stet).
+    // These four reach the secret wiring, which no helper may (main.stet). That's why the rules on
+    // the target, and on what a look shows, aren't in the groups below.
     wiring_is_fixed = after.tangles.keeps_all(before.tangles, id => not after.streets.has(id))
     kept_wiring_is_fixed = tx.keeps_rule("the wiring never changes", wiring_is_fixed)
     proved require kept_wiring_is_fixed
@@ -93,6 +103,8 @@ spec fn is_refused_or_untouched(before: saved_state.Tx, after: saved_state.Tx) -
   after.broken_rule is not none or identical(after, before)
 }
 
+// ## People
+
 // This is the one rule that's guarded and not proved, so it's given nothing but the names.
 pub fn name_rule(
   before: store.Table<Text, UserName>,
@@ -108,10 +120,10 @@ pub fn name_rule(
   )
 }
 
-fn people_rules(before: State, after: State, edit tx: saved_state.Tx) {
+fn street_rules(before: State, after: State, edit tx: saved_state.Tx) {
   claim is_refused_or_untouched(old tx, tx)
 
-  State { streets, households, residents, messages, .. } = after
+  State { streets, .. } = after
 
   only_organizer = streets.all_changes(before.streets, (street_id, previous, street) => {
     if (previous else street)?.organizer_id == tx.user_id { return true }
@@ -136,6 +148,28 @@ fn people_rules(before: State, after: State, edit tx: saved_state.Tx) {
 
   kept_has_heir = tx.keeps_rule("a street is only handed to someone who can sign in", has_heir)
   proved require kept_has_heir
+
+  remembers_zone = streets.all_changes(before.streets, (_, previous, latest) => {
+    (some(earlier), some(street)) = (previous, latest) else return true
+    street.starting_zone() == earlier.starting_zone()
+      and (street.zone == earlier.zone or nights.is_zone(street.zone))
+  })
+
+  kept_remembers_zone = tx.keeps_rule(
+    "a street only changes to a real time zone, and remembers the one that it was started in",
+    remembers_zone,
+  )
+  proved require kept_remembers_zone
+}
+
+fn State.is_organizer(self, street_id: Str, user_id: Str) -> Bool {
+  @streets.get(street_id)?.organizer_id == user_id
+}
+
+fn household_rules(before: State, after: State, edit tx: saved_state.Tx) {
+  claim is_refused_or_untouched(old tx, tx)
+
+  State { households, residents, .. } = after
 
   by_choice = residents.all_changes(before.residents, ((_, user_id), _, resident) => {
     resident is none or user_id == tx.user_id
@@ -192,6 +226,18 @@ fn people_rules(before: State, after: State, edit tx: saved_state.Tx) {
   kept_lived_in =
     tx.keeps_rule("someone lives in every household", starts_lived_in and goes_when_empty)
   proved require kept_lived_in
+}
+
+// Whether a household is in play, and nobody is left to set its switches.
+fn State.is_stranded(self, street_id: Str, household_id: Str) -> Bool {
+  @running_puzzle(street_id)?.is_in_play(household_id) == true
+    and @people_in(street_id, household_id).is_empty()
+}
+
+fn message_rules(before: State, after: State, edit tx: saved_state.Tx) {
+  claim is_refused_or_untouched(old tx, tx)
+
+  State { messages, .. } = after
 
   in_own_name = messages.all_changes(before.messages, (_, _, message) => {
     message is none or message?.author_id == tx.user_id
@@ -210,28 +256,12 @@ fn people_rules(before: State, after: State, edit tx: saved_state.Tx) {
   proved require kept_stays_said
 }
 
-fn State.is_organizer(self, street_id: Str, user_id: Str) -> Bool {
-  @streets.get(street_id)?.organizer_id == user_id
-}
+// ## Puzzles
 
-// Whether a household is in play, and nobody is left to set its switches.
-fn State.is_stranded(self, street_id: Str, household_id: Str) -> Bool {
-  @running_puzzle(street_id)?.is_in_play(household_id) == true
-    and @people_in(street_id, household_id).is_empty()
-}
-
-fn puzzle_rules(before: State, after: State, edit tx: saved_state.Tx) {
+fn deal_rules(before: State, after: State, edit tx: saved_state.Tx) {
   claim is_refused_or_untouched(old tx, tx)
 
-  State { streets, households, puzzles, hands, .. } = after
-
-  only_own_switches = hands.all_changes(before.hands, ((street_id, _, household_id), _, hand) => {
-    (hand is none and not streets.has(street_id))
-      or before.residents.get((street_id, tx.user_id))?.household_id == household_id
-  })
-
-  kept_only_own_switches = tx.keeps_rule("only a switch's household can set it", only_own_switches)
-  proved require kept_only_own_switches
+  State { households, puzzles, .. } = after
 
   only_organizer = puzzles.all_changes(before.puzzles, ((street_id, _), previous, latest) => {
     previous?.outcome == latest?.outcome or before.is_organizer(street_id, tx.user_id)
@@ -239,21 +269,6 @@ fn puzzle_rules(before: State, after: State, edit tx: saved_state.Tx) {
 
   kept_dealer = tx.keeps_rule("only the organizer can deal a puzzle or end it", only_organizer)
   proved require kept_dealer
-
-  only_ends = puzzles.all_changes(before.puzzles, ((street_id, _), previous, latest) => {
-    dealt = previous else return true
-    puzzle = latest else return not streets.has(street_id)
-    dealt.outcome is :running and puzzle.shape == dealt.shape and every house, lot in dealt.lots {
-      Lot { household_id, name, .. } = puzzle.lots[house]
-      home = (street_id, household_id)
-      is_parting_name = not households.has(home) and name == before.households.get(home)?.name
-      household_id == lot.household_id and (name == lot.name or is_parting_name)
-    }
-  })
-
-  kept_only_ends =
-    tx.keeps_rule("a puzzle keeps its houses, and stays over once it ends", only_ends)
-  proved require kept_only_ends
 
   starts_fresh = puzzles.all_changes(before.puzzles, ((street_id, number), previous, latest) => {
     if previous is not none { return true }
@@ -291,10 +306,109 @@ fn puzzle_rules(before: State, after: State, edit tx: saved_state.Tx) {
   proved require kept_has_players
 }
 
+fn is_fair(puzzle: Puzzle, tangle: Tangle) -> Bool {
+  (tangle.answer & ~puzzle.shape.dealt()) == 0
+    and lights.lit_by(tangle.wiring, tangle.answer) == puzzle.target
+    and lights.only_reaches_neighbors(tangle.wiring)
+}
+
+fn house_rules(before: State, after: State, edit tx: saved_state.Tx) {
+  claim is_refused_or_untouched(old tx, tx)
+
+  State { households, puzzles, .. } = after
+
+  keeps_houses = puzzles.all_changes(before.puzzles, (_, previous, latest) => {
+    (some(earlier), some(puzzle)) = (previous, latest) else return true
+    puzzle.shape == earlier.shape
+      and every house, lot in earlier.lots { puzzle.lots[house].household_id == lot.household_id }
+  })
+
+  kept_keeps_houses = tx.keeps_rule("a puzzle keeps its houses", keeps_houses)
+  proved require kept_keeps_houses
+
+  // Until a household leaves, its house is shown with the household's own name.
+  named_at_parting = puzzles.all_changes(before.puzzles, ((street_id, _), previous, latest) => {
+    (some(earlier), some(puzzle)) = (previous, latest) else return true
+    every house, lot in puzzle.lots {
+      home = (street_id, lot.household_id)
+      lot.name == earlier.lots.get(house)?.name
+        or (not households.has(home) and lot.name == before.households.get(home)?.name)
+    }
+  })
+
+  kept_named_at_parting =
+    tx.keeps_rule("a house only takes its household's name, as that leaves", named_at_parting)
+  proved require kept_named_at_parting
+}
+
+fn switch_rules(before: State, after: State, edit tx: saved_state.Tx) {
+  claim is_refused_or_untouched(old tx, tx)
+
+  State { streets, puzzles, hands, .. } = after
+
+  only_own_switches = hands.all_changes(before.hands, ((street_id, _, household_id), _, hand) => {
+    (hand is none and not streets.has(street_id))
+      or before.residents.get((street_id, tx.user_id))?.household_id == household_id
+  })
+
+  kept_only_own_switches = tx.keeps_rule("only a switch's household can set it", only_own_switches)
+  proved require kept_only_own_switches
+
+  stay_as_left = hands.all_changes(before.hands, ((street_id, number, household_id), _, _) => {
+    puzzles.get((street_id, number))?.sits_out(household_id) != true
+  })
+
+  kept_stay_as_left =
+    tx.keeps_rule("nobody can set the switches of a household that sits out", stay_as_left)
+  proved require kept_stay_as_left
+}
+
+fn ending_rules(before: State, after: State, edit tx: saved_state.Tx) {
+  claim is_refused_or_untouched(old tx, tx)
+
+  State { streets, puzzles, evenings, .. } = after
+
+  stays_over = puzzles.all_changes(before.puzzles, ((street_id, _), previous, latest) => {
+    earlier = previous else return true
+    if latest is none { not streets.has(street_id) } else { earlier.outcome is :running }
+  })
+
+  kept_stays_over = tx.keeps_rule(
+    "a puzzle never changes once it's over, and only goes with its street",
+    stays_over,
+  )
+  proved require kept_stays_over
+
+  target_solves = evenings.all_changes(before.evenings, ((street_id, _), _, latest) => {
+    evening = latest else return true
+    puzzle = puzzles.get((street_id, evening.puzzle)) else return false
+    evening.look.lit != puzzle.target or puzzle.outcome is :solved
+  })
+
+  kept_target_solves = tx.keeps_rule("a look at the target solves the puzzle", target_solves)
+  proved require kept_target_solves
+
+  was_seen = puzzles.all_changes(before.puzzles, ((street_id, number), _, latest) => {
+    puzzle = latest else return true
+    if puzzle.outcome is not :solved { return true }
+    street = before.streets.get(street_id) else return false
+    tonight = (street_id, nights.evening_at(tx.now, street.zone))
+    evening = evenings.get(tonight) else return false
+    not before.evenings.has(tonight)
+      and evening.puzzle == number
+      and evening.look.lit == puzzle.target
+  })
+
+  kept_was_seen = tx.keeps_rule("only a new look at the target solves a puzzle", was_seen)
+  proved require kept_was_seen
+}
+
+// ## Playing on without someone
+
 fn sitting_out_rules(before: State, after: State, edit tx: saved_state.Tx) {
   claim is_refused_or_untouched(old tx, tx)
 
-  State { puzzles, hands, .. } = after
+  State { puzzles, .. } = after
 
   by_choice = puzzles.all_changes(before.puzzles, ((street_id, _), previous, latest) => {
     puzzle = latest else return true
@@ -315,14 +429,6 @@ fn sitting_out_rules(before: State, after: State, edit tx: saved_state.Tx) {
 
   kept_leaves_two = tx.keeps_rule("two households are left in play", leaves_two)
   proved require kept_leaves_two
-
-  stay_as_left = hands.all_changes(before.hands, ((street_id, number, household_id), _, _) => {
-    puzzles.get((street_id, number))?.sits_out(household_id) != true
-  })
-
-  kept_stay_as_left =
-    tx.keeps_rule("nobody can set the switches of a household that sits out", stay_as_left)
-  proved require kept_stay_as_left
 }
 
 // Whether each house is as it was, or has been sat out by someone who may do that.
@@ -444,10 +550,12 @@ fn is_on_time(knock: Knock, last: Knock?, now: Moment) -> Bool {
   knock.at == now and (last is none or (last is some(earlier) and earlier.at + 48h <= now))
 }
 
-fn evening_rules(before: State, after: State, edit tx: saved_state.Tx) {
+// ## Looks
+
+fn look_rules(before: State, after: State, edit tx: saved_state.Tx) {
   claim is_refused_or_untouched(old tx, tx)
 
-  State { streets, puzzles, evenings, .. } = after
+  State { streets, evenings, .. } = after
 
   only_tonight = evenings.all_changes(before.evenings, ((street_id, date), previous, latest) => {
     if previous is not none { return latest is none and not streets.has(street_id) }
@@ -461,6 +569,20 @@ fn evening_rules(before: State, after: State, edit tx: saved_state.Tx) {
   )
   proved require kept_only_tonight
 
+  while_running = evenings.all_changes(before.evenings, ((street_id, _), _, latest) => {
+    evening = latest else return true
+    before.puzzles.get((street_id, evening.puzzle))?.outcome is some(:running)
+  })
+
+  kept_while_running = tx.keeps_rule("there's no look at a puzzle that's over", while_running)
+  proved require kept_while_running
+}
+
+fn look_wait_rules(before: State, after: State, edit tx: saved_state.Tx) {
+  claim is_refused_or_untouched(old tx, tx)
+
+  State { evenings, .. } = after
+
   in_order = evenings.all_changes(before.evenings, ((street_id, date), _, latest) => {
     latest is none or not before.has_looked(street_id, date)
   })
@@ -468,6 +590,8 @@ fn evening_rules(before: State, after: State, edit tx: saved_state.Tx) {
   kept_in_order = tx.keeps_rule("a look is later than all of the street's others", in_order)
   proved require kept_in_order
 
+  // has_waited, below, covers this too, but it asks must_wait just as a reveal does. So it would
+  // share a mistake there, and this wouldn't.
   is_spaced = evenings.all_changes(before.evenings, ((street_id, _), _, latest) => {
     if latest is none { return true }
     last = before.last_evening(street_id) else return true
@@ -478,7 +602,9 @@ fn evening_rules(before: State, after: State, edit tx: saved_state.Tx) {
   kept_is_spaced = tx.keeps_rule("a look is at least 12 hours after the last", is_spaced)
   proved require kept_is_spaced
 
-  // So no two are closer than that, unless an earlier release saved them.
+  // So no two are closer than that, unless an earlier release saved them. That only follows for a
+  // change whose rules are proved. skips_proof marks the others, which are the tests' own changes,
+  // since main.stet lets no route set it.
   if not tx.skips_proof {
     proved require every street_id: Text {
       if before.has_spaced_looks(street_id) { after.has_spaced_looks(street_id) }
@@ -497,49 +623,6 @@ fn evening_rules(before: State, after: State, edit tx: saved_state.Tx) {
     has_waited,
   )
   proved require kept_has_waited
-
-  while_running = evenings.all_changes(before.evenings, ((street_id, _), _, latest) => {
-    evening = latest else return true
-    before.puzzles.get((street_id, evening.puzzle))?.outcome is some(:running)
-  })
-
-  kept_while_running = tx.keeps_rule("there's no look at a puzzle that's over", while_running)
-  proved require kept_while_running
-
-  target_solves = evenings.all_changes(before.evenings, ((street_id, _), _, latest) => {
-    evening = latest else return true
-    puzzle = puzzles.get((street_id, evening.puzzle)) else return false
-    evening.look.lit != puzzle.target or puzzle.outcome is :solved
-  })
-
-  kept_target_solves = tx.keeps_rule("a look at the target solves the puzzle", target_solves)
-  proved require kept_target_solves
-
-  was_seen = puzzles.all_changes(before.puzzles, ((street_id, number), _, latest) => {
-    puzzle = latest else return true
-    if puzzle.outcome is not :solved { return true }
-    street = before.streets.get(street_id) else return false
-    tonight = (street_id, nights.evening_at(tx.now, street.zone))
-    evening = evenings.get(tonight) else return false
-    not before.evenings.has(tonight)
-      and evening.puzzle == number
-      and evening.look.lit == puzzle.target
-  })
-
-  kept_was_seen = tx.keeps_rule("only a new look at the target solves a puzzle", was_seen)
-  proved require kept_was_seen
-
-  remembers_zone = streets.all_changes(before.streets, (_, previous, latest) => {
-    (some(earlier), some(street)) = (previous, latest) else return true
-    street.starting_zone() == earlier.starting_zone()
-      and (street.zone == earlier.zone or nights.is_zone(street.zone))
-  })
-
-  kept_remembers_zone = tx.keeps_rule(
-    "a street only changes to a real time zone, and remembers the one that it was started in",
-    remembers_zone,
-  )
-  proved require kept_remembers_zone
 }
 
 // Whether every look that has a saved time is at least 12 hours before all of the later ones.
@@ -553,13 +636,15 @@ spec fn State.has_spaced_looks(self, street_id: Str) -> Bool {
   }
 }
 
+// ## The server's memory
+
 fn size_rules(before: State, after: State, edit tx: saved_state.Tx) {
   claim is_refused_or_untouched(old tx, tx)
 
   only_own_tally = after.tallies.all_changes(before.tallies, (id, _, _) => id == tx.user_id)
   added = after.added_today(tx.user_id, tx.now)
   counted = added - before.added_today(tx.user_id, tx.now)
-  is_allowed = counted == 0 or (counted > 0 and added <= max_daily_additions)
+  is_allowed = counted == 0 or (counted > 0 and added <= 500)
   kept_allowance = tx.keeps_rule(
     "one account adds only so many streets, puzzles and messages in a day",
     only_own_tally and is_allowed and after.open_ended_rows() - before.open_ended_rows() <= counted,
@@ -569,9 +654,3 @@ fn size_rules(before: State, after: State, edit tx: saved_state.Tx) {
 
 // The other tables only grow with these, with the accounts, or by a look each evening.
 fn State.open_ended_rows(self) -> Int { Int(@streets.size()) + @puzzles.size() + @messages.size() }
-
-fn is_fair(puzzle: Puzzle, tangle: Tangle) -> Bool {
-  (tangle.answer & ~puzzle.shape.dealt()) == 0
-    and lights.lit_by(tangle.wiring, tangle.answer) == puzzle.target
-    and lights.only_reaches_neighbors(tangle.wiring)
-}

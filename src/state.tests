@@ -238,6 +238,22 @@ test "only the organizer can deal a puzzle or end it, and nobody can change it o
   expect not is_allowed("olive", db => db.puzzles.remove(("elm", 2)))
 }
 
+test "a puzzle never changes once it's over, and only goes with its street" {
+  rule = "a puzzle never changes once it's over, and only goes with its street"
+  expect broken_rule(between_puzzles(), "olive", db => db.puzzles.put(("elm", 2), sample_puzzle()))
+    == rule
+  expect broken_rule(sample_state(), "olive", db => db.puzzles.remove(("elm", each(1, 2)))) == rule
+}
+
+test "a puzzle keeps its houses" {
+  var (resized, given_away) = (sample_puzzle(), sample_puzzle())
+  resized.shape.switches_each = 3
+  given_away.lots[1].household_id = "strangers"
+  changed = each(resized, given_away)
+  expect broken_rule(sample_state(), "olive", db => db.puzzles.put(("elm", 2), changed))
+    == "a puzzle keeps its houses"
+}
+
 test "the wiring never changes" {
   rewired = Tangle { wiring: wired([]), answer: on("A1") }
   expect not is_allowed("olive", db => db.tangles.replace("elm", 2, rewired))
@@ -510,7 +526,11 @@ test "a household that sits out can leave, and only then does its house take its
     db.households.remove(("elm", "ashes"))
     _ = db.puzzles.update(("elm", 2), puzzle => { puzzle.lots[0].name = name })
   })
-    == if name == "A house" { "" } else { "a puzzle keeps its houses, and stays over once it ends" }
+    == if name == "A house" {
+      ""
+    } else {
+      "a house only takes its household's name, as that leaves"
+    }
 }
 
 // ## Knocks
