@@ -1,3 +1,4 @@
+import server/backend
 import ./helpers/clock { march }
 import ./helpers/rig { Rig, dealt_rig }
 
@@ -7,9 +8,10 @@ fn add_old_message(edit rig: Rig, person: Str, sent: Moment) {
   rig.db.messages.insert(("street", "{person} {sent}"), message)
 }
 
-// Tom makes the change, to show that the rules need nothing of whoever does.
+// Nobody is signed in at a start.
 fn start_server(edit rig: Rig) {
-  expect rig.attempt("Tom", (_, db, _) => answer_knocks_by_saved_messages(edit db)) == ""
+  nobody = backend.fake_user("")
+  expect rig.attempt_as(nobody, (_, db, _) => answer_knocks_by_saved_messages(edit db)) == ""
 }
 
 test "a start answers a knock if an earlier release saved a later message by someone it's for" {

@@ -457,11 +457,13 @@ fn has_new_sitter(earlier: Puzzle, puzzle: Puzzle) -> Bool {
 }
 
 // An old knock makes someone missing, so these keep one from being backdated, reopened or dropped.
-// Nobody is signed in when the server starts, so a saved message can stand for its author's answer.
 fn knock_rules(before: State, after: State, edit tx: saved_state.Tx) {
   claim is_refused_or_untouched(old tx, tx)
 
   State { streets, households, messages, organizer_knocks, household_knocks, .. } = after
+
+  // The repair at a start has no caller, so there a saved message stands for its author's answer.
+  has_no_caller = tx.user_id == ""
 
   for_organizer = organizer_knocks.all_changes(
     before.organizer_knocks,
@@ -471,7 +473,7 @@ fn knock_rules(before: State, after: State, edit tx: saved_state.Tx) {
         return previous?.at == knock.at
           and (before.is_organizer(street_id, tx.user_id)
             or after.is_organizer(street_id, tx.user_id)
-            or repairs.has_organizer_written_back(before, street_id))
+            or (has_no_caller and repairs.has_organizer_written_back(before, street_id)))
       }
 
       before.residents.has((street_id, tx.user_id))
@@ -494,7 +496,8 @@ fn knock_rules(before: State, after: State, edit tx: saved_state.Tx) {
       is_own = before.household_of(street_id, tx.user_id) == id
       if last.knock.is_answered {
         return previous?.knock.at == last.knock.at
-          and (is_own or repairs.has_household_written_back(before, street_id, id))
+          and (is_own
+            or (has_no_caller and repairs.has_household_written_back(before, street_id, id)))
       }
 
       before.is_organizer(street_id, tx.user_id)

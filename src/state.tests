@@ -572,6 +572,30 @@ test "a knock is made in good time, and only answered by someone it's for" {
   expect not may_knock(knocker, is_for_organizer, answered, none)
 }
 
+test "a saved message only stands for an answer at a start, when nobody is signed in" {
+  (is_for_organizer, author_id, rule) = each(
+    (
+      true,
+      "olive",
+      "a resident knocks for the organizer in good time, and only the organizer answers",
+    ),
+    (false, "ann", "the organizer knocks for another household in good time, and only it answers"),
+  )
+  (caller, has_written) = (each("", "bo", "mal"), each(false, true))
+  var before = sample_state()
+  set_knock(edit before, is_for_organizer, knocked(2h))
+  if has_written {
+    message = Message { author_id, text: "Hi", sent: evening_tx("").now - 1h }
+    before.messages.put(("elm", "1"), message)
+  }
+
+  broken = broken_rule(before, caller, db => {
+    set_knock(edit db, is_for_organizer, knocked(2h, is_answered: true))
+  })
+
+  expect broken == if caller == "" and has_written { "" } else { rule }
+}
+
 test "a new organizer doesn't inherit a knock" {
   var before = sample_state()
   set_knock(edit before, true, knocked(1h))
