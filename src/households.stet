@@ -242,9 +242,12 @@ export mutation remove(user: User, edit db: State, edit tx: Tx, street_id: Text,
 // Nobody could set an empty house's switches, and the target would be out of reach.
 fn close_house(edit db: State, street_id: Str, id: Str) {
   if db.running_puzzle(street_id) is some(puzzle) and puzzle.is_in_play(id) {
-    way_out = if puzzle.can_spare_one() { "it sits out, or " } else { "" }
     fail calls.invalid(
-      "The puzzle needs this household's switches until {way_out}the puzzle is over."
+      if puzzle.can_spare_one() {
+        "The puzzle needs this household's switches until it sits out, or the puzzle is over."
+      } else {
+        "The puzzle needs this household's switches until the puzzle is over."
+      }
     )
   }
 

@@ -8,7 +8,7 @@ import server/jobs
 import server/mail
 import ./mail_settings
 import ./nights
-import ./state { State, database }
+import ./state { Knock, State, Street, database }
 
 // `household_id` is none if the knock is for the organizer.
 pub data Letter { street_id: Text, household_id: Text?, person_id: Text, knocked_at: Moment }
@@ -21,16 +21,19 @@ Letters is jobs.Queue {
   Value = Letter
 }
 
-pub fn queue(edit tx: Tx, street_id: Str, household_id: Text?, people: [Text]) {
-  for person_id in people {
-    if not state.can_sign_in(tx.members, person_id) { continue }
-    Letters {}.add(edit tx, street_id, Letter {
-      street_id,
-      household_id,
-      person_id,
-      knocked_at: tx.now,
-    })
+pub fn queue_for_household(edit tx: Tx, db: State, street_id: Str, household_id: Str) {
+  for person_id in db.people_in(street_id, household_id) {
+    queue(edit tx, Letter { street_id, household_id, person_id, knocked_at: tx.now })
   }
+}
+
+pub fn queue_for_organizer(edit tx: Tx, street_id: Str, person_id: Str) {
+  queue(edit tx, Letter { street_id, household_id: none, person_id, knocked_at: tx.now })
+}
+
+fn queue(edit tx: Tx, letter: Letter) {
+  if not state.can_sign_in(tx.members, letter.person_id) { return }
+  Letters {}.add(edit tx, letter.street_id, letter)
 }
 
 // Runs until the server stops.
@@ -60,34 +63,39 @@ fn send(letter: Letter) {
 
 // Returns none unless the knock is still open, and still for this person.
 fn text_of(db: State, letter: Letter, site_url: Href) -> Text? {
-  Letter { street_id, household_id, person_id, knocked_at } = letter
-  street = try db.streets.get(street_id)
-  (open, is_for_them, otherwise) = match household_id {
-    some(id) => (
-      db.open_household_knock(street_id, id),
-      db.household_of(street_id, person_id) == id,
-      if db.running_puzzle(street_id)?.can_spare_one() == true {
-        "the organizer can sit your household out of this puzzle"
-      } else {
-        "the organizer will be told that your household is missing"
-      },
-    )
-    none => (
-      db.open_organizer_knock(street_id),
-      street.organizer_id == person_id,
-      "a neighbor can take over as organizer",
-    )
+  street = try db.streets.get(letter.street_id)
+  warning = try match letter.household_id {
+    some(id) => household_warning(db, letter, id)
+    none => organizer_warning(db, letter, street)
   }
 
-  knock = try open
-  if knock.at != knocked_at or not is_for_them { return none }
-  link: Href = "{site_url}/streets/{street_id}"
+  knock = Knock { at: letter.knocked_at }
+  deadline = nights.describe(knock.runs_out(), knock.at, street.zone)
+  link: Href = "{site_url}/streets/{letter.street_id}"
   """
     Your neighbors on {street.name} are knocking, to ask if you're still playing.
 
-    If you are, open this link and press "Still here" by {nights.describe(knock.runs_out(), knock.at, street.zone)}. After that, {otherwise}.
+    If you are, open this link and press "Still here" by {deadline}. {warning}
 
     {link}
 
     """
+}
+
+// Each of these says what happens if there's no answer, or is none if the letter is out of date.
+fn household_warning(db: State, letter: Letter, household_id: Str) -> Text? {
+  Letter { street_id, person_id, knocked_at, .. } = letter
+  if db.open_household_knock(street_id, household_id)?.at != knocked_at { return none }
+  if db.household_of(street_id, person_id) != household_id { return none }
+  if db.running_puzzle(street_id)?.can_spare_one() == true {
+    "After that, the organizer can sit your household out of this puzzle."
+  } else {
+    "After that, the organizer will be told that your household is missing."
+  }
+}
+
+fn organizer_warning(db: State, letter: Letter, street: Street) -> Text? {
+  if db.open_organizer_knock(letter.street_id)?.at != letter.knocked_at { return none }
+  if street.organizer_id != letter.person_id { return none }
+  "After that, a neighbor can take over as organizer."
 }

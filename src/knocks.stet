@@ -101,7 +101,7 @@ export mutation knock_for_household(
   check_not_too_soon(viewer, tx.now, last, db.open_household_knock(street_id, id))
   knock = Knock { at: tx.now }
   db.household_knocks.put((street_id, id), HouseholdKnock { puzzle: puzzle_number, knock })
-  knock_mail.queue(edit tx, street_id, id, db.people_in(street_id, id))
+  knock_mail.queue_for_household(edit tx, db, street_id, id)
 }
 
 export mutation knock_for_organizer(user: User, edit db: State, edit tx: Tx, street_id: Text) {
@@ -110,7 +110,7 @@ export mutation knock_for_organizer(user: User, edit db: State, edit tx: Tx, str
   check_not_too_soon(viewer, tx.now, last, db.open_organizer_knock(street_id))
   knock = Knock { at: tx.now }
   db.organizer_knocks.put(street_id, knock)
-  knock_mail.queue(edit tx, street_id, none, [copy viewer.street.organizer_id])
+  knock_mail.queue_for_organizer(edit tx, street_id, viewer.street.organizer_id)
 }
 
 fn check_not_too_soon(viewer: Viewer, now: Moment, last: Knock?, open: Knock?) {

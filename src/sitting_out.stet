@@ -86,11 +86,11 @@ export mutation sit_out(
   lot = puzzles.lot_at(puzzle, house)
   viewer.check_may_sit_out(db, tx, lot.household_id)
   if lot.is_sitting_out { fail calls.invalid("That household is already sitting out.") }
-  puzzle.lots[house].is_sitting_out = true
-  if puzzle.count_in_play() < state.min_in_play {
+  if not puzzle.can_spare_one() {
     fail calls.invalid("A puzzle needs two households in play, so nobody else can sit out.")
   }
 
+  puzzle.lots[house].is_sitting_out = true
   move_target(edit db, street_id, puzzle_number, puzzle)
 }
 

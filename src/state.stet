@@ -94,7 +94,7 @@ pub fn Puzzle.is_in_play(self, household_id: Str) -> Bool {
   @house_of(household_id) is not none and not @sits_out(household_id)
 }
 
-pub const min_in_play = 2
+const min_in_play = 2
 
 pub fn Puzzle.count_in_play(self) -> Size { @lots.count(lot => not lot.is_sitting_out) }
 
