@@ -11,7 +11,7 @@ import ./people_screen
 import ./planner_screen
 import ./practice_screen
 import ./reset_screens
-import ./street_screen
+import ./tonight_screen
 import ./welcome { Welcome }
 
 // The page's settings, which an ordinary app leaves as they are.

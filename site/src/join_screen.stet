@@ -1,7 +1,8 @@
 // Where an invitation's link leads.
 import router
 import ../../src/households
-import ./layout { Field, Shell }
+import ./invitations { MoveInForm }
+import ./layout { Shell }
 
 view JoinScreen(code: Text) at "/join/{code}" in Shell {
   live invitation = await Server.households.invitation(code)
@@ -32,35 +33,5 @@ view JoinScreen(code: Text) at "/join/{code}" in Shell {
         "If someone you live with has already moved in, ask them for your household's own link."
       </p>
     }
-  </div>
-}
-
-// `on.done` gets the street's id.
-view MoveInForm(code: Text, on.done: Text) {
-  <form
-    on.submit={
-      street_id = await Server.households.move_in(code, form)
-      await on.done(street_id)
-    }
-  >
-    <Field
-      label="Household name"
-      name="name"
-      placeholder="The Okafors, or No. 12"
-      required
-      autocomplete="off"
-    />
-    <button class="primary">"Move in"</button>
-  </form>
-}
-
-// For an organizer who has no household.
-pub view OwnHouseOffer(code: Text) {
-  <div class="card stack">
-    <hgroup>
-      <h2>"Play along"</h2>
-      <p>"The wiring is a secret from you too, so you can have a house like anyone else."</p>
-    </hgroup>
-    <MoveInForm code={code}/>
   </div>
 }

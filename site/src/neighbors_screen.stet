@@ -6,7 +6,7 @@ import widgets/menus
 import ../../src/households { Household, Neighbor }
 import ../../src/puzzles
 import ../../src/streets { Street }
-import ./join_screen { OwnHouseOffer }
+import ./invitations { OwnHouseOffer }
 import ./layout { Shell }
 import ./street_settings { HouseholdSettings, OrganizerSettings }
 

@@ -6,8 +6,8 @@ import widgets/toasts
 import ../../src/households { Household }
 import ../../src/puzzles
 import ../../src/streets { Street }
+import ./invitations { InvitationLink, StreetLink }
 import ./layout { Field }
-import ./street_parts { InvitationLink }
 
 pub view HouseholdSettings(street: Street, household: Household, code: Text) {
   var draft = Draft.of(household.name)
@@ -139,14 +139,6 @@ view ZoneForm(street: Street) {
       "Evenings end at 4 a.m. there. A change after a look can delay the next."
     </small>
   </form>
-}
-
-pub view StreetLink(code: Text) {
-  <InvitationLink
-    label="Link for new households"
-    hint="Send it to one person in each house. They can invite the rest."
-    code={code}
-  />
 }
 
 const replaced = "There's a new link, and the old one no longer works."

@@ -1,4 +1,4 @@
-// Getting the switches ready for the next look.
+// The parts of Tonight for getting the switches ready for the next look.
 import icons { Icon }
 import locale
 import ../../share/lights { House, Switches }
@@ -14,22 +14,41 @@ import ./sit_out_button { SitOutButton }
 import ./switch_plates { SwitchPlate }
 import ./words
 
-pub view Tonight(street: Street, puzzle: Puzzle, plan: CurrentPlan?) {
+// How someone takes part in the running puzzle.
+type Part = plays(House) | sits_out(House) | moved_in_late | only_organizes
+
+fn part_in(puzzle: Puzzle, street: Street) -> Part {
+  match puzzle.my_house {
+    some(house) if puzzle.houses[house].is_sitting_out => :sits_out(house)
+    some(house) => :plays(house)
+    none if street.is_organizer => :only_organizes
+    none => :moved_in_late
+  }
+}
+
+// One's own switches, if any, above the forecast.
+pub view OwnColumn(street: Street, puzzle: Puzzle, plan: CurrentPlan?) {
   live notebook = Notebook(puzzle.shape, puzzle.looks)
   live on = lights.with_fixed(with_unsaved(street.id, puzzle), puzzle.fixed, puzzle.switches)
-  live is_playing = puzzle.my_house is some(house) and not puzzle.houses[house].is_sitting_out
+  live part = part_in(puzzle, street)
 
   <div class="stack">
-    if puzzle.my_house is some(house) and puzzle.houses[house].is_sitting_out {
-      <FixedSwitches puzzle={puzzle} house={house}/>
-    } else if puzzle.my_house is some(house) {
-      <OwnSwitches street_id={street.id} puzzle={puzzle} house={house} on={@on} plan={plan}/>
-    } else if not street.is_organizer {
-      <p class="alert">
+    match @part {
+      :plays(house) => <OwnSwitches
+        street_id={street.id}
+        puzzle={puzzle}
+        house={house}
+        on={@on}
+        plan={plan}
+      />
+      :sits_out(house) => <FixedSwitches puzzle={puzzle} house={house}/>
+      :moved_in_late => <p class="alert">
         "You moved in after this puzzle was dealt. You'll get switches in the next one, and can help with the thinking now."
       </p>
+      :only_organizes => {}
     }
-    if not @is_playing and plan is some(proposed) {
+    // OwnSwitches has the plan for someone who plays.
+    if @part is not :plays(_) and plan is some(proposed) {
       <div class="card"><PlanAuthor plan={proposed}/></div>
     }
     <Forecast notebook={@notebook} on={@on} target={puzzle.target}/>

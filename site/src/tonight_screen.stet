@@ -1,4 +1,4 @@
-// A street's first screen, which has its puzzle, or waits for one.
+// Tonight is a street's first screen, which has its puzzle, or waits for one.
 import ../../share/lights
 import ../../src/fence
 import ../../src/households { Neighborhood }
@@ -7,21 +7,21 @@ import ../../src/puzzles { Puzzle }
 import ../../src/streets { Street }
 import ./deal_dialog { DealButton }
 import ./fence_card { FenceCard }
-import ./join_screen { OwnHouseOffer }
+import ./invitations { OwnHouseOffer, StreetLink }
 import ./knocking { KnockCard, KnockNotices }
 import ./layout { Shell }
 import ./reveal_dialog { RevealButton }
 import ./scene { LastLook, Scene }
-import ./street_settings { StreetLink }
-import ./tonight { EveryonesSwitches, Tonight }
+import ./tonight_switches { EveryonesSwitches, OwnColumn }
 import ./words
 
-view StreetScreen(id: Text) at "/streets/{id}" in Shell {
+view TonightScreen(id: Text) at "/streets/{id}" in Shell {
   live street = await Server.streets.one(id)
   live neighborhood = await Server.households.list(id)
   live roll = await Server.knocks.roll_call(id)
   live latest = await Server.puzzles.latest(id)
   live talk = await Server.fence.recent(id)
+  live running = if @latest?.outcome == :running { @latest } else { none }
 
   <title>{@street.name}</title>
   <header>
@@ -29,7 +29,7 @@ view StreetScreen(id: Text) at "/streets/{id}" in Shell {
       <h1>{@street.name}</h1>
       <p>{words.progress(@latest)}</p>
     </hgroup>
-    if @latest is some(puzzle) and puzzle.outcome is :running {
+    if @running is some(puzzle) {
       <NextLook street={@street} puzzle={puzzle}/>
     } else if @street.is_organizer {
       <DealButton street_id={id} households={@neighborhood.households}/>
@@ -37,17 +37,17 @@ view StreetScreen(id: Text) at "/streets/{id}" in Shell {
   </header>
   <KnockNotices street={@street} roll={@roll}/>
   if @latest is some(puzzle) {
-    if puzzle.outcome is not :running { <Ending street={@street} puzzle={puzzle}/> }
+    if @running is none { <Ending street={@street} puzzle={puzzle}/> }
     <LastLook puzzle={puzzle}/>
   } else {
     <Gathering street={@street} neighborhood={@neighborhood}/>
   }
   <div class="columns top">
-    if @latest is some(puzzle) and puzzle.outcome is :running {
-      <Tonight street={@street} puzzle={puzzle} plan={@talk.plan}/>
+    if @running is some(puzzle) {
+      <OwnColumn street={@street} puzzle={puzzle} plan={@talk.plan}/>
     }
     <div class="stack">
-      if @latest is some(puzzle) and puzzle.outcome is :running {
+      if @running is some(puzzle) {
         <EveryonesSwitches puzzle={puzzle} plan={@talk.plan}/>
       }
       <FenceCard street_id={id} messages={@talk.messages}/>
@@ -58,14 +58,14 @@ view StreetScreen(id: Text) at "/streets/{id}" in Shell {
 
 view NextLook(street: Street, puzzle: Puzzle) {
   // Nothing is saved when the wait for a look ends, so the server has no change to announce.
-  task watch_for_morning {
+  task refresh_when_wait_ends {
     restart on puzzle.next_look_at
 
-    morning = puzzle.next_look_at else return
+    opening = puzzle.next_look_at else return
 
     // This tries again, in case the device's clock is ahead of the server's.
     loop {
-      await sleep(max(morning - Clock.now(), 1m))
+      await sleep(max(opening - Clock.now(), 1m))
       Server.refresh()
     }
   }
