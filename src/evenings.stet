@@ -85,6 +85,10 @@ export mutation reveal_tonight(
 // This reads the secret wiring, and returns nothing. So the lights only get out as a saved evening,
 // which the rules allow once a day.
 pub fn record_look(edit db: State, street_id: Str, number: Int, puzzle: Puzzle, timing: Timing) {
+  claim db.evenings.row((street_id, nights.evening_at(timing.at, timing.zone))) is some(evening)
+    and evening.puzzle == number
+    and evening.look.switches == (old db).switches(street_id, number, puzzle)
+
   tangle = db.tangles.read(street_id, number) else panic("each puzzle has a wiring")
   switches = db.switches(street_id, number, puzzle)
   look = Look { switches, lit: lights.lit_by(tangle.wiring, switches) }
