@@ -19,7 +19,7 @@ There are none.
 7. A puzzle is solved when a new look shows the target, and in no other way. A prediction isn't enough, and nor is a past look that matches a new target. There's no look at a puzzle that's over.
 8. Nobody sees the wiring until the puzzle is over, not even the organizer, and it never changes. Until then, nothing that anyone is sent depends on it, not even a refusal, except through the saved targets and looks. It doesn't come from a seed that could be guessed or worked out.
 9. A puzzle is only dealt when every household has someone who can sign in and set its switches. The refusal names each household that doesn't.
-10. A household or an organizer is **missing** while their open knock is at least 48 hours old, or while none of them can sign in. Only someone that a knock is for can answer it, and a message of theirs always does.
+10. A household or an organizer is **missing** while their open knock is at least 48 hours old, or while none of them can sign in. Only someone that a knock is for can answer it, and writing to the street is an answer.
 11. An organizer is only replaced by their own choice, or by a resident while they're missing.
 12. A household only sits out by its own choice, or by the organizer's while it's missing, and only if that leaves two in play.
     - It lasts for the rest of the puzzle. Nobody can then move its switches, which count in every look.
@@ -30,7 +30,7 @@ There are none.
 16. One account can only add so much in a day, and every deal ends, since all streets share the server.
 
 ## Streets and households
-- Whoever starts a street is its organizer, and needn't have a household. They can rename it, hand it to a resident who can sign in, and delete it.
+- Whoever starts a street is its organizer, and needn't have a household. They invite the households, and can rename the street, hand it to a resident who can sign in, and delete it.
 - The organizer can change the zone at any time, to any name that a street can be started with. Neighbors names the zone and mentions the 12 hours between looks, and the street's times are given on its clocks.
 - The street's link starts a new household. Only a household's own link lets someone into it, and only the people who live there see that, or can rename it. Either link can be replaced, which ends the old one.
 - Whenever someone leaves a household, its link is replaced. The street's is replaced when a household is removed, or the organizer changes.
@@ -44,6 +44,7 @@ There are none.
 - One account can add 500 messages, plans, streets and puzzles in all each day, counted in UTC. Past that it can still set switches, reveal, knock, press "Still here", sit out and remove things.
 
 ## Puzzles and looks
+- Only the organizer deals a puzzle, or gives it up. Everyone on the street sees all of the switches, and can write messages and plans.
 - Each house has five bulbs, and every household gets the same number of switches, from two to four.
 - Each switch flips two or three bulbs. Just one setting makes the target, and it has a switch on in every household that's in play.
 - "Ready" is only a signal, and each look clears it. The organizer chooses the hour of a look, and needn't wait for anyone or for dusk.
